@@ -1,0 +1,31 @@
+# Notes
+
+## Open questions
+- **What ranks the table?** The brief gives points for duels, but two big squads shoot more duels than two small ones. So the table ranks by matches won, and then by the *share* of duel points, never by their sum.
+- **Does "everyone" include visitors?** We took it to. The table, the fixtures and opened results, with archers' names, need no account. A league with junior archers may want that changed.
+- **What if one club never signs?** The secretary can give the other a walkover, or call the match off. The one signed sheet then stays sealed, since both were never signed.
+- **How far is the secretary trusted?** They're outside every club that they don't belong to, and can't let themselves into one. But they can appoint people, and so could appoint a second account of their own. Each of their appointments is on the public notice board, where a club would see it.
+- **May a witness also shoot?** Archers needn't have accounts, so the app can't tell. It only keeps apart who enters a sheet and who signs it.
+
+## Rules that must always hold
+### Who may see and do what
+- **Anyone** sees the table, the fixtures, which sheets are signed, the duels of opened matches, each club's officers and the notice board. Anyone can create an account, and ask to join one club.
+- **A member** of a club also sees its squad, its people and its own sheets.
+- **A captain** also keeps the squad, enters the club's scores, lets people in and gives out the club's posts, and agrees a new week with the other club's captain.
+- **A witness** signs the club's sheet, or sends it back.
+- **The secretary** adds clubs and seasons, appoints people, sets the fixtures, rules on matches that aren't finished, adjusts points and looks after accounts. Secretaries can demote or disable each other.
+
+### The rules
+1. Nobody outside a club sees its sheet until both sheets are signed. That includes the secretary.
+2. A signed sheet never changes, and a signature is never taken back.
+3. Both clubs count the same number of archers: as many as the smaller squad has.
+4. The top scores count, and they're paired best against best.
+5. Each duel awards exactly two points: both to the higher score, or one each for a tie.
+6. Only a club's captain enters its scores, and only its witness signs them.
+7. Nobody signs a sheet that they helped to enter.
+8. A witness signs just what they were shown.
+9. A signed sheet was shot in the agreed week, has each archer once, and has no score that the round can't give.
+10. A match's clubs and round never change. Once a sheet is signed, its week doesn't either, and it can't be removed.
+11. Once both sheets are signed, the result stands. Nobody can rule it away.
+12. Nobody lets themselves into a club, or gives themselves a post.
+13. The notice board is never rewritten.
