@@ -1,0 +1,36 @@
+import test_tabs { css, open_tab }
+import server/scenarios
+import ./account { joined, signed_in }
+import ./main { play }
+
+with scenarios
+
+pub fn add_club(name: Name) -> Text {
+  signed_in("secretary").send(Server.clubs.add(ClubDetails { name, island: name, color: :blue }))
+}
+
+test "the secretary adds clubs, and a visitor sees them in order" with test_tabs {
+  play(() => {
+    visitor = open_tab("/", browser: "visitor")
+    expect visitor.is_visible("The secretary hasn't added any clubs yet.")
+    _ = add_club("Yell")
+    tab = signed_in("secretary").open_tab("/")
+    tab.click("Add a club")
+    tab.type("Club name", "YELL ")
+    tab.type("Island", "Barra")
+    tab.click("Save club")
+    expect tab.is_visible("There's already a club with that name.")
+    tab.type("Club name", "Barra Bowmen")
+    tab.click("Save club")
+    visitor.reload()
+    expect visitor.texts(css(".club-card h2")) == ["Barra Bowmen", "Yell"]
+    expect not visitor.is_visible("Add a club")
+  })
+}
+
+test "nobody else can add a club" {
+  play(() => {
+    adding = Server.clubs.add(ClubDetails { name: "Yell", island: "Yell", color: :red })
+    expect joined("ann").send(adding) fails e and e.kind is :forbidden
+  })
+}

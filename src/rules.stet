@@ -1,0 +1,24 @@
+// The rules about saved data. They run after every change, whichever mutation, job or sign-up made
+// it, and nothing is saved if one is broken. A `proved require` also has `stet prove` show that no
+// mutation can break its rule. state.tests breaks each one on purpose.
+part of state
+
+pub State is saved_state.Stored {
+  keeps_members = true
+  keeps_jobs = true
+  staff_role = Role.secretary.rank()
+
+  fn rules(before: State, after: State, edit tx: saved_state.Tx) {
+    // A new table won't compile until it's listed here.
+    State { names, clubs } = after
+    is_secretary = roles.is_secretary(tx.role)
+
+    only_own_name = names.all_changes(before.names, (id, _, _) => id == tx.user_id)
+    tx.guard_rule("only a secretary sets someone else's name", only_own_name or is_secretary)
+
+    clubs_are_kept =
+      clubs.all_changes(before.clubs, (_, _, club) => { is_secretary and club is not none })
+    kept_clubs = tx.keeps_rule("only a secretary edits clubs, and none is removed", clubs_are_kept)
+    proved require kept_clubs
+  }
+}
