@@ -2,6 +2,7 @@
 import calls
 import unicode
 import server/backend { Staff, Tx }
+import ./notices
 import ./state { Color, Name, State }
 
 pub data ClubDetails { name: Name, island: Name, color: Color }
@@ -21,6 +22,7 @@ export query list(db: State) -> List<Badge> by anyone {
 export mutation add(_: Staff, edit db: State, edit tx: Tx, details: ClubDetails) -> Text {
   id = tx.new_id()
   save(edit db, id, details)
+  notices.post(edit db, tx, "{details.name} joined the league.")
   id
 }
 

@@ -10,7 +10,7 @@ pub State is saved_state.Stored {
 
   fn rules(before: State, after: State, edit tx: saved_state.Tx) {
     // A new table won't compile until it's listed here.
-    State { names, clubs } = after
+    State { names, clubs, notices } = after
     is_secretary = roles.is_secretary(tx.role)
 
     only_own_name = names.all_changes(before.names, (id, _, _) => id == tx.user_id)
@@ -20,5 +20,9 @@ pub State is saved_state.Stored {
       clubs.all_changes(before.clubs, (_, _, club) => { is_secretary and club is not none })
     kept_clubs = tx.keeps_rule("only a secretary edits clubs, and none is removed", clubs_are_kept)
     proved require kept_clubs
+
+    notices_stand = notices.all_old_rows(before.notices, _ => false)
+    kept_notices = tx.keeps_rule("the notice board is never rewritten", notices_stand)
+    proved require kept_notices
   }
 }

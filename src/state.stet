@@ -21,12 +21,17 @@ pub type Color = red | orange | gold | green | teal | blue | purple | slate
 
 pub data Club { name: Name, island: Name, color: Color }
 
+// ## The notice board
+
+pub data Notice { at: Moment, author: Text, text: Text }
+
 // ## The tables
 
 pub type State {
   // By user id. Show these to others, and not email addresses.
   pub names: store.Table<Text, UserName> = store.Table(),
-  pub clubs: store.Table<Text, Club> = store.Table(),  // by id
+  pub clubs: store.Table<Text, Club> = store.Table(),     // by id
+  pub notices: store.Table<Int, Notice> = store.Table(),  // numbered from 1
 }
 
 pub State is store.Tables

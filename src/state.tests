@@ -4,9 +4,11 @@
 fn sample_state() -> State {
   var sample = State {}
   for id in ["mull", "skye"] { sample.clubs.put(id, a_club) }
+  sample.notices.put(1, a_notice)
   sample
 }
 
+const a_notice = Notice { at: Moment.epoch(), author: "Someone", text: "Something" }
 const a_club = Club { name: "A club", island: "An island", color: :red }
 
 // Returns whether the rules let `user_id` make this edit to the sample. The user "secretary" has
@@ -29,4 +31,10 @@ test "only a secretary edits clubs, and none is removed" {
   expect is_allowed("secretary", db => db.clubs.put("yell", a_club))
   expect not is_allowed("ann", db => db.clubs.put("yell", a_club))
   expect not is_allowed("secretary", db => db.clubs.remove("mull"))
+}
+
+test "the notice board is never rewritten" {
+  expect is_allowed("secretary", db => db.notices.put(2, a_notice))
+  expect not is_allowed("secretary", db => db.notices.put(1, Notice { ..a_notice, text: "" }))
+  expect not is_allowed("secretary", db => db.notices.remove(1))
 }

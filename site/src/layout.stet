@@ -23,6 +23,9 @@ pub view Layout(children: view()) {
       <a class="brand" href="/"><Roundel/>"Between Islands"</a>
       <nav>
         <a href="/" aria-current={current("")}><Icon name={icons.flag_triangle_right}/>"Clubs"</a>
+        <a href="/notices" aria-current={current("notices")}>
+          <Icon name={icons.megaphone}/>"Notices"
+        </a>
       </nav>
       if @me is some(answer) { <AccountLinks me={answer}/> }
     </header>
