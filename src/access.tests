@@ -2,24 +2,27 @@ import server/access_test { Customer }
 import server/scenarios { anonymous }
 import server/two_worlds
 import ./account { joined, signed_in }
+import ./clubs { add_club }
 import ./main { play }
 import ./people { invited }
+import ./posts { appointed, holder }
 
-// This fails if a user can see or change what's another's, or use what's the secretary's. It finds
+// This fails if a club can see or change what's another's, or use what's the secretary's. It finds
 // each export by itself. What the league publishes is listed here.
-test "each route keeps users apart" with scenarios {
+test "each route keeps clubs apart" with scenarios {
   set_time_limit(5m)
-  access_test.run(play, set_up_users, [
+  access_test.run(play, set_up_club, [
     :shared("/_calls/account/join"),
     :shared("/_calls/reset/*"),
     :shared_reply("/_calls/clubs/list"),
     :shared("/_calls/notices/list"),
+    :shared_input("/_calls/posts/ask_to_join", "club_id"),
   ])
 }
 
 // The test above lets a `:shared` route send anything. This one plays a scene twice, changing only
 // a secret, and fails if any route then sends an outsider something different.
-test "only a secretary can tell what a member's email address is" with scenarios {
+test "a member can't tell what another's email address is" with scenarios {
   set_time_limit(5m)
   two_worlds.run(play, worlds => {
     (secretary, (bo, _)) = (signed_in("secretary"), invited("bo"))
@@ -32,16 +35,33 @@ test "only a secretary can tell what a member's email address is" with scenarios
   })
 }
 
-// This is called for each of two users, on one server.
-fn set_up_users(name: Str) -> Customer {
-  (user, signed_out, secretary) = (joined(name), joined("old-{name}"), signed_in("secretary"))
+// This is called for each of two clubs, on one server.
+fn set_up_club(name: Str) -> Customer {
+  (club, secretary, signed_out) = (add_club(name), signed_in("secretary"), joined("old-{name}"))
   expect signed_out.post("/_calls/sign_out", "").status() == 204
-  (leaver, leaver_id) = invited("left-{name}", :secretary)
+  captain = appointed("captain-{name}", club, :captain)
+  witness = appointed("witness-{name}", club, :witness)
+  member = appointed("member-{name}", club, :member)
+  leaver = appointed("left-{name}", club, :captain)
+  for applicant in ["new-{name}", "unwanted-{name}"] {
+    joined(applicant).send(Server.posts.ask_to_join(club))
+  }
+
+  captain.send(Server.posts.set(holder(captain, club, "new-{name}"), :member))
+  captain.send(Server.posts.remove(holder(captain, club, "unwanted-{name}")))
   Customer {
-    people: [user],
-    staff: [copy secretary],
-    staff_only: ["/_calls/people/*", "/_calls/clubs/add"],
-    refused: [(signed_out, "/_calls/account/my_name")],
-    leavers: [(leaver, secretary.new_call(Server.people.set_disabled(leaver_id, true)))],
+    people: [copy captain, copy witness, copy member],
+    staff: [secretary],
+    staff_only: ["/_calls/people/*", "/_calls/clubs/add", "/_calls/posts/appoint"],
+    refused: [
+      (signed_out, "/_calls/account/my_name"),
+      (witness, only_for_captains),
+      (member, only_for_captains),
+    ],
+    leavers: [
+      (leaver, captain.new_call(Server.posts.remove(holder(captain, club, "left-{name}")))),
+    ],
   }
 }
+
+const only_for_captains = "/_calls/posts/set /_calls/posts/remove"

@@ -10,7 +10,7 @@ pub State is saved_state.Stored {
 
   fn rules(before: State, after: State, edit tx: saved_state.Tx) {
     // A new table won't compile until it's listed here.
-    State { names, clubs, notices } = after
+    State { names, clubs, places, notices } = after
     is_secretary = roles.is_secretary(tx.role)
 
     only_own_name = names.all_changes(before.names, (id, _, _) => id == tx.user_id)
@@ -21,8 +21,26 @@ pub State is saved_state.Stored {
     kept_clubs = tx.keeps_rule("only a secretary edits clubs, and none is removed", clubs_are_kept)
     proved require kept_clubs
 
+    posts_are_given = places.all_changes(before.places, (id, old_place, new_place) => {
+      if id == tx.user_id { return new_place is none or new_place?.post == :applicant }
+      if is_secretary { return true }
+      club_id = old_place?.club_id else return false
+      before.has_post(tx.user_id, club_id, :captain)
+        and (new_place is none or new_place?.club_id == club_id)
+    })
+
+    kept_posts = tx.keeps_rule(
+      "a post is given by that club's captain or a secretary, and never to themselves",
+      posts_are_given,
+    )
+    proved require kept_posts
+
     notices_stand = notices.all_old_rows(before.notices, _ => false)
     kept_notices = tx.keeps_rule("the notice board is never rewritten", notices_stand)
     proved require kept_notices
   }
+}
+
+fn State.has_post(self, user_id: Str, club_id: Str, post: Post) -> Bool {
+  @places.get(user_id) is some(place) and place.club_id == club_id and place.post == post
 }

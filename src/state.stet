@@ -21,6 +21,17 @@ pub type Color = red | orange | gold | green | teal | blue | purple | slate
 
 pub data Club { name: Name, island: Name, color: Color }
 
+// An applicant has asked to join, and isn't in the club yet.
+pub type Post = applicant | captain | witness | member
+
+pub data Place { club_id: Text, post: Post, email: Text }
+
+pub data PlaceIndexes { club: store.Index<Text> }
+
+pub PlaceIndexes is store.Indexes<Text, Place> {
+  fn add_keys(edit self, _user_id: Text, place: Place) { @club.add(place.club_id) }
+}
+
 // ## The notice board
 
 pub data Notice { at: Moment, author: Text, text: Text }
@@ -30,7 +41,9 @@ pub data Notice { at: Moment, author: Text, text: Text }
 pub type State {
   // By user id. Show these to others, and not email addresses.
   pub names: store.Table<Text, UserName> = store.Table(),
-  pub clubs: store.Table<Text, Club> = store.Table(),     // by id
+  pub clubs: store.Table<Text, Club> = store.Table(),  // by id
+  // By user id, so nobody is in two clubs.
+  pub places: store.Table<Text, Place, store.InMemory, PlaceIndexes> = store.Table(),
   pub notices: store.Table<Int, Notice> = store.Table(),  // numbered from 1
 }
 

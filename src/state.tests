@@ -1,12 +1,19 @@
 // These tests break each rule in rules.stet on purpose. The mutations never do, so nothing else
 // would notice if a rule were weakened or removed.
 
+// Ann is Mull's captain and Bo is its witness. Cy and Di have those posts on Skye.
 fn sample_state() -> State {
   var sample = State {}
   for id in ["mull", "skye"] { sample.clubs.put(id, a_club) }
+  sample.places.put("ann", place("mull", :captain))
+  sample.places.put("bo", place("mull", :witness))
+  sample.places.put("cy", place("skye", :captain))
+  sample.places.put("di", place("skye", :witness))
   sample.notices.put(1, a_notice)
   sample
 }
+
+fn place(club_id: Str, post: Post) -> Place { Place { club_id, post, email: "" } }
 
 const a_notice = Notice { at: Moment.epoch(), author: "Someone", text: "Something" }
 const a_club = Club { name: "A club", island: "An island", color: :red }
@@ -37,4 +44,15 @@ test "the notice board is never rewritten" {
   expect is_allowed("secretary", db => db.notices.put(2, a_notice))
   expect not is_allowed("secretary", db => db.notices.put(1, Notice { ..a_notice, text: "" }))
   expect not is_allowed("secretary", db => db.notices.remove(1))
+}
+
+test "a post is given by that club's captain or a secretary, and never to themselves" {
+  expect is_allowed(each("ann", "secretary"), db => db.places.put("bo", place("mull", :member)))
+  expect is_allowed(each("ann", "bo", "secretary"), db => db.places.remove("bo"))
+  expect is_allowed("ed", db => db.places.put("ed", place("mull", :applicant)))
+  expect not is_allowed(each("bo", "cy"), db => db.places.put("bo", place("mull", :captain)))
+  expect not is_allowed(each("ann", "cy"), db => db.places.put("bo", place("skye", :member)))
+  expect not is_allowed("bo", db => db.places.remove("ann"))
+  expect not is_allowed("ann", db => db.places.put("ed", place("mull", :member)))
+  expect not is_allowed("secretary", db => db.places.put("secretary", place("mull", :member)))
 }

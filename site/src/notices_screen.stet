@@ -10,7 +10,7 @@ view NoticesScreen(before: Text? = none) at "/notices" in Layout {
   <header>
     <hgroup>
       <h1>"Notices"</h1>
-      <p>"Every appointment, change of week and ruling. Nothing is ever taken down."</p>
+      <p>"The secretary's decisions, and each change of week. Nothing is ever taken down."</p>
     </hgroup>
   </header>
   <NoticeList notices={@page.notices}/>

@@ -1,0 +1,67 @@
+// Who may see and do what. Queries and mutations ask these functions, and don't test the user
+// themselves.
+import calls
+import server/backend { User }
+import ./roles
+import ./state { Post, State }
+
+// Who is asking. Only this module can make one, so nobody can ask as someone else. A visitor's id
+// is "".
+pub check Viewer {
+  pub readonly id: Text,
+  pub readonly is_secretary: Bool,
+  pub readonly place: state.Place?,
+}
+
+pub fn viewer(db: State, user: User?) -> Viewer {
+  claim if user is some(it) {
+    result.id == it.id and result.place == db.places.row(it.id)
+  } else {
+    result.place is none and not result.is_secretary
+  }
+
+  User { id, role, .. } = user else return Viewer { id: "", is_secretary: false, place: none }
+  Viewer { id, is_secretary: roles.is_secretary(role), place: db.places.get(id) }
+}
+
+pub fn Viewer.post_in(self, club_id: Str) -> Post? {
+  if @place is some(place) and place.club_id == club_id { place.post } else { none }
+}
+
+// What someone may do in one club.
+pub type Action = see_people | manage_people
+
+table post_allows(post: Post, action: Action) -> Bool {
+  :applicant | _           => false
+  _          | :see_people => true
+  :captain   | _           => true
+  _          | _           => false
+}
+
+table secretary_may(action: Action) -> Bool { :see_people or :manage_people => true }
+
+table refusal(action: Action) -> Str {
+  :see_people    => "Only this club's members can see its people."
+  :manage_people => "Only this club's captain or the secretary can do that."
+}
+
+pub fn Viewer.may(self, action: Action, club_id: Str) -> Bool {
+  (@post_in(club_id) is some(post) and post_allows(post, action))
+    or (@is_secretary and secretary_may(action))
+}
+
+pub fn Viewer.permit(self, action: Action, club_id: Str) {
+  if not @may(action, club_id) { fail calls.forbidden(refusal(action)) }
+}
+
+// Nobody sets their own post. Otherwise a secretary could let themselves in to read a club's sheet.
+pub fn Viewer.may_set_post(self, person_id: Str, club_id: Str) -> Bool {
+  @may(:manage_people, club_id) and person_id != @id
+}
+
+pub fn Viewer.permit_setting_post(self, person_id: Str, club_id: Str) {
+  @permit(:manage_people, club_id)
+  if not @may_set_post(person_id, club_id) {
+    fail calls.forbidden("Nobody can give themselves a post. Ask a captain or another secretary.")
+  }
+}

@@ -1,0 +1,106 @@
+// Who belongs to each club, and in what post.
+import calls { Seen }
+import server/backend { Staff, Tx, User }
+import ./access
+import ./access { Viewer }
+import ./account
+import ./clubs
+import ./notices
+import ./state { Place, Post, State }
+
+// A person's post, as whoever changes it was shown.
+pub data Holder { key id: Text, club_id: Text, post: Post }
+
+// Those who let people in get the address, since anyone can join under any name.
+pub data Clubmate { holder: Holder, name: Text, email: Text?, may_change: Bool }
+
+// The posts that can be given to someone.
+pub type GivenPost = Post where it is not :applicant, "Choose a post."
+
+// Those who are waiting come first, and then the captains.
+export query in_club(user: User, db: State, club_id: Text) -> List<Clubmate> {
+  viewer = access.viewer(db, user)
+  viewer.permit(:see_people, club_id)
+  is_manager = viewer.may(:manage_people, club_id)
+  db.places
+    .all_with_key(it => it.club, club_id)
+    .to_list()
+    .map(((id, place)) => Clubmate {
+      holder: Holder { id, club_id, post: place.post },
+      name: account.name_of(db, id),
+      email: if is_manager { place.email } else { none },
+      may_change: viewer.may_set_post(id, club_id),
+    })
+    .sorted_by(mate => (Int(mate.holder.post), copy mate.name))
+}
+
+export mutation ask_to_join(user: User, edit db: State, edit tx: Tx, club_id: Text) {
+  _ = clubs.badge(db, club_id)
+  if db.places.get(user.id) is some(place) {
+    name = clubs.badge(db, place.club_id).name
+    fail calls.invalid("You can only be in one club, and you've already chosen {name}.")
+  }
+
+  db.places.put(user.id, Place { club_id, post: :applicant, email: email_of(tx, user.id) })
+}
+
+// This also withdraws a request to join.
+export mutation leave(user: User, edit db: State, club_id: Text) {
+  if db.places.get(user.id)?.club_id == club_id { db.places.remove(user.id) }
+}
+
+export mutation set(user: User, edit db: State, edit tx: Tx, seen: Seen<Holder>, post: GivenPost) {
+  viewer = access.viewer(db, user)
+  place = place_to_change(db, viewer, seen)
+  db.places.put(seen.value.id, Place { ..place, post })
+  if viewer.is_secretary {
+    announce(edit db, tx, seen.value.id, "is now a {post.name} of", place)
+  }
+}
+
+export mutation remove(user: User, edit db: State, edit tx: Tx, seen: Seen<Holder>) {
+  viewer = access.viewer(db, user)
+  place = place_to_change(db, viewer, seen)
+  db.places.remove(seen.value.id)
+  if viewer.is_secretary and place.post is not :applicant {
+    announce(edit db, tx, seen.value.id, "was removed from", place)
+  }
+}
+
+// Gives a post to someone who hasn't asked to join, such as a new club's first captain.
+export mutation appoint(
+  staff: Staff,
+  edit db: State,
+  edit tx: Tx,
+  club_id: Text,
+  person_id: Text,
+  post: GivenPost,
+) {
+  _ = clubs.badge(db, club_id)
+  access.viewer(db, User.of_staff(staff)).permit_setting_post(person_id, club_id)
+  if db.places.has(person_id) { fail calls.invalid("They've already chosen a club.") }
+  place = Place { club_id, post, email: email_of(tx, person_id) }
+  db.places.put(person_id, place)
+  announce(edit db, tx, person_id, "is now a {post.name} of", place)
+}
+
+fn place_to_change(db: State, viewer: Viewer, seen: Seen<Holder>) -> Place {
+  Holder { id, club_id, .. } = seen.value
+  viewer.permit_setting_post(id, club_id)
+  if db.places.get(id) is some(place) and place.club_id == club_id {
+    seen.check_unchanged(Holder { id, club_id, post: place.post })
+    return place
+  }
+
+  fail calls.not_found("They've left the club.")
+}
+
+fn email_of(tx: Tx, person_id: Str) -> Text {
+  tx.members.get(person_id)?.name else fail calls.not_found("There's no such account.")
+}
+
+// A secretary can change who sees a club's sheets, so they always do it in public.
+fn announce(edit db: State, tx: Tx, person_id: Str, change: Str, place: Place) {
+  (person, club) = (account.name_of(db, person_id), clubs.badge(db, place.club_id))
+  notices.post(edit db, tx, "{person} {change} {club.name}.")
+}

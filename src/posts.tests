@@ -1,0 +1,106 @@
+import server/scenarios { TestClient }
+import ./account { joined, signed_in }
+import ./clubs { add_club }
+import ./main { play }
+import ./notices { newest_notice }
+import ./people { invited }
+
+with scenarios
+
+// Returns someone whom the secretary has invited and given a post.
+pub fn appointed(name: Str, club_id: Str, post: GivenPost) -> TestClient {
+  (person, id) = invited(name)
+  signed_in("secretary").send(Server.posts.appoint(club_id, id, post))
+  person
+}
+
+pub fn holder(client: TestClient, club_id: Str, name: Str) -> Seen<Holder> {
+  everyone = client.send(Server.posts.in_club(club_id))
+  Seen.of((everyone.first_where(it => it.name == name) else panic("not listed")).holder)
+}
+
+test "someone who asks to join sees nothing until a captain lets them in" {
+  play(() => {
+    mull = add_club("Mull")
+    (captain, bo) = (appointed("ann", mull, :captain), joined("bo"))
+    expect newest_notice() == "ann is now a captain of Mull."
+    bo.send(Server.posts.ask_to_join(mull))
+    expect bo.send(Server.posts.in_club(mull)) fails e and e.kind is :forbidden
+    expect captain.send(Server.posts.in_club(mull))[0].email == "bo@example.com"
+
+    captain.send(Server.posts.set(holder(captain, mull, "bo"), :member))
+    expect bo.send(Server.posts.in_club(mull)).map(it => (copy it.name, copy it.email))
+      == [("ann", none), ("bo", none)]
+    captain.send(Server.posts.remove(holder(captain, mull, "bo")))
+    expect bo.send(Server.posts.in_club(mull)) fails e and e.kind is :forbidden
+  })
+}
+
+test "only a club's own captain or the secretary gives out its posts" {
+  play(() => {
+    (mull, skye, secretary) = (add_club("Mull"), add_club("Skye"), signed_in("secretary"))
+    _ = appointed("ann", mull, :member)
+    ann = holder(secretary, mull, "ann")
+    for other in [appointed("bo", mull, :witness), appointed("cy", skye, :captain), joined("di")] {
+      expect other.send(Server.posts.set(ann, :captain)) fails e and e.kind is :forbidden
+      expect other.send(Server.posts.remove(ann)) fails e and e.kind is :forbidden
+    }
+
+    secretary.send(Server.posts.remove(ann))
+    expect newest_notice() == "ann was removed from Mull."
+  })
+}
+
+test "a captain can't reach another club's member by naming their own club" {
+  play(() => {
+    (mull, skye) = (add_club("Mull"), add_club("Skye"))
+    (ann, bo) = (appointed("ann", mull, :member), appointed("bo", skye, :captain))
+    forged = Seen.of(Holder { ..holder(ann, mull, "ann").value, club_id: skye })
+    expect bo.send(Server.posts.remove(forged)) fails e and e.kind is :not_found
+  })
+}
+
+test "a secretary can't let themselves into a club" {
+  play(() => {
+    (mull, (ann, ann_id)) = (add_club("Mull"), invited("ann", :secretary))
+    expect ann.send(Server.posts.appoint(mull, ann_id, :member)) fails e and e.kind is :forbidden
+    ann.send(Server.posts.ask_to_join(mull))
+    expect ann.send(Server.posts.set(holder(ann, mull, "ann"), :member)) fails e
+      and e.message.starts_with("Nobody can give themselves a post.")
+  })
+}
+
+test "nobody is in two clubs, and an old screen can't take someone out of their new one" {
+  play(() => {
+    (mull, skye, (ann, ann_id)) = (add_club("Mull"), add_club("Skye"), invited("ann"))
+    ann.send(Server.posts.ask_to_join(mull))
+    expect ann.send(Server.posts.ask_to_join(skye)) fails e and e.message.contains("chosen Mull")
+    ann.send(Server.posts.leave(mull))
+    ann.send(Server.posts.ask_to_join(skye))
+    ann.send(Server.posts.leave(mull))
+    expect signed_in("secretary").send(Server.posts.appoint(mull, ann_id, :captain)) fails e
+      and e.message == "They've already chosen a club."
+  })
+}
+
+test "turning down a request doesn't remove someone who has been let in meanwhile" {
+  play(() => {
+    mull = add_club("Mull")
+    captain = appointed("ann", mull, :captain)
+    joined("bo").send(Server.posts.ask_to_join(mull))
+    waiting = holder(captain, mull, "bo")
+    signed_in("secretary").send(Server.posts.set(waiting, :witness))
+    expect captain.send(Server.posts.remove(waiting)) fails e and e.code == "changed_elsewhere"
+  })
+}
+
+test "withdrawing an invitation ends the post that came with it" {
+  play(() => {
+    (mull, secretary) = (add_club("Mull"), signed_in("secretary"))
+    secretary.send(Server.people.invite("ann", "ann@example.com", :member))
+    ann = copy (secretary.send(Server.people.list()).first_where(it => it.is_invited) else never)
+    secretary.send(Server.posts.appoint(mull, ann.id, :captain))
+    secretary.send(Server.people.withdraw(ann.id))
+    expect secretary.send(Server.posts.in_club(mull)).is_empty()
+  })
+}
