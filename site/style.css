@@ -50,3 +50,9 @@ fieldset[name=code] { display: contents }
 .cards > li { margin: 0 }
 .club-card { position: relative; display: flex; gap: 1rem; align-items: center; overflow-wrap: anywhere }
 .club-card .pennant { font-size: 2rem }
+.cover { color: inherit; text-decoration: none }
+.cover::after { content: ""; position: absolute; inset: 0 }
+.card:has(.cover:hover) { border-color: var(--primary) }
+.officers { display: flex; flex-wrap: wrap; gap: .5rem 3rem }
+.officers dt { color: var(--muted-foreground); font-size: .85rem; font-weight: 400 }
+.officers dd { margin: 0; font-weight: 500 }

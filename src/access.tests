@@ -15,6 +15,7 @@ test "each route keeps clubs apart" with scenarios {
     :shared("/_calls/account/join"),
     :shared("/_calls/reset/*"),
     :shared_reply("/_calls/clubs/list"),
+    :shared("/_calls/clubs/one"),
     :shared("/_calls/notices/list"),
     :shared_input("/_calls/posts/ask_to_join", "club_id"),
   ])
@@ -52,7 +53,9 @@ fn set_up_club(name: Str) -> Customer {
   Customer {
     people: [copy captain, copy witness, copy member],
     staff: [secretary],
-    staff_only: ["/_calls/people/*", "/_calls/clubs/add", "/_calls/posts/appoint"],
+    staff_only: [
+      "/_calls/people/*", "/_calls/clubs/add", "/_calls/clubs/update", "/_calls/posts/appoint",
+    ],
     refused: [
       (signed_out, "/_calls/account/my_name"),
       (witness, only_for_captains),

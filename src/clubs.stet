@@ -1,14 +1,16 @@
 // The league's clubs. Anyone can see them, and the secretary adds them.
-import calls
+import calls { Edit }
 import unicode
-import server/backend { Staff, Tx }
+import server/backend { Staff, Tx, User }
+import ./access
+import ./account
 import ./notices
-import ./state { Color, Name, State }
+import ./state { Color, Name, Post, State }
 
-pub data ClubDetails { name: Name, island: Name, color: Color }
+pub data ClubDetails { name: Name, island: Name, color: Color = :blue }
 
 // What's shown wherever a club is named.
-pub data Badge { key id: Text, name: Text, island: Text, color: Color }
+pub data Badge { key id: Text, name: Name, island: Name, color: Color }
 
 pub fn badge(db: State, id: Str) -> Badge {
   club = db.clubs.get(id) else fail calls.not_found("There's no such club.")
@@ -19,11 +21,57 @@ export query list(db: State) -> List<Badge> by anyone {
   db.clubs.all().keys().map(id => badge(db, id)).sorted_by(club => unicode.name_key(club.name))
 }
 
+pub data ClubPage {
+  club: Badge,
+  captains: List<Text>,
+  witnesses: List<Text>,
+  my_post: Post?,
+  may_join: Bool,
+  may_see_people: Bool,
+  may_oversee: Bool,
+}
+
+export query one(user: User?, db: State, id: Text) -> ClubPage by anyone {
+  viewer = access.viewer(db, user)
+  ClubPage {
+    club: badge(db, id),
+    captains: holders_of(db, id, :captain).map(person => account.name_of(db, person)),
+    witnesses: holders_of(db, id, :witness).map(person => account.name_of(db, person)),
+    my_post: viewer.post_in(id),
+    may_join: user is not none and viewer.place is none,
+    may_see_people: viewer.may(:see_people, id),
+    may_oversee: viewer.is_secretary,
+  }
+}
+
+// Returns their user ids.
+pub fn holders_of(db: State, club_id: Str, post: Post) -> List<Text> {
+  places = db.places.all_with_key(it => it.club, club_id).to_list()
+  places.filter(((_, place)) => place.post == post).map(((id, _)) => copy id)
+}
+
 export mutation add(_: Staff, edit db: State, edit tx: Tx, details: ClubDetails) -> Text {
   id = tx.new_id()
   save(edit db, id, details)
   notices.post(edit db, tx, "{details.name} joined the league.")
   id
+}
+
+export mutation update(
+  _: Staff,
+  edit db: State,
+  edit tx: Tx,
+  id: Text,
+  change: Edit<ClubDetails>,
+) -> ClubDetails {
+  Badge { name, island, color, .. } = badge(db, id)
+  details = change.over(ClubDetails { name, island, color })
+  save(edit db, id, details)
+  if details.name != name {
+    notices.post(edit db, tx, "{name} is now called {details.name}.")
+  }
+
+  details
 }
 
 fn save(edit db: State, id: Str, details: ClubDetails) {

@@ -2,6 +2,7 @@ import test_tabs { css, open_tab }
 import server/scenarios
 import ./account { joined, signed_in }
 import ./main { play }
+import ./notices { newest_notice }
 
 with scenarios
 
@@ -22,6 +23,7 @@ test "the secretary adds clubs, and a visitor sees them in order" with test_tabs
     expect tab.is_visible("There's already a club with that name.")
     tab.type("Club name", "Barra Bowmen")
     tab.click("Save club")
+    expect tab.texts(css("h1")) == ["Barra Bowmen"]
     visitor.reload()
     expect visitor.texts(css(".club-card h2")) == ["Barra Bowmen", "Yell"]
     expect not visitor.is_visible("Add a club")
@@ -32,5 +34,16 @@ test "nobody else can add a club" {
   play(() => {
     adding = Server.clubs.add(ClubDetails { name: "Yell", island: "Yell", color: :red })
     expect joined("ann").send(adding) fails e and e.kind is :forbidden
+  })
+}
+
+test "the secretary renames a club, and that's posted" with test_tabs {
+  play(() => {
+    tab = signed_in("secretary").open_tab("/clubs/{add_club("Yell")}")
+    tab.click("Edit details")
+    tab.type("Club name", "Yell Archers")
+    tab.click("Save club")
+    expect tab.texts(css("h1")) == ["Yell Archers"]
+    expect newest_notice() == "Yell is now called Yell Archers."
   })
 }

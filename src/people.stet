@@ -10,6 +10,7 @@ import server/password_reset
 import ./account
 import ./account { UserName }
 import ./account_mail
+import ./clubs
 import ./roles
 import ./roles { Role }
 import ./state { database, State }
@@ -31,6 +32,7 @@ pub data Person {
   name: Text,
   email: Text,
   role: Role,
+  club: Text,  // It's empty if they haven't chosen one.
   is_invited: Bool,
   is_disabled: Bool,
   may_change: Bool,
@@ -44,10 +46,16 @@ export query list(staff: Staff) -> List<Person> {
     name: account.name_of(database.state(), member.id),
     email: member.name,
     role: roles.with_rank(member.role),
+    club: club_of(database.state(), member.id),
     is_invited: member.invited,
     is_disabled: member.disabled,
     may_change: member.id != staff.id,
   })
+}
+
+fn club_of(db: State, person_id: Str) -> Text {
+  place = db.places.get(person_id) else return ""
+  clubs.badge(db, place.club_id).name
 }
 
 // Adds a member, and mails them a link. Until they've used it, inviting them again sends a new one.

@@ -1,4 +1,5 @@
-import server/scenarios { TestClient }
+import test_tabs { css, open_tab }
+import server/scenarios { TestClient, becomes_true, wait }
 import ./account { joined, signed_in }
 import ./clubs { add_club }
 import ./main { play }
@@ -102,5 +103,36 @@ test "withdrawing an invitation ends the post that came with it" {
     secretary.send(Server.posts.appoint(mull, ann.id, :captain))
     secretary.send(Server.people.withdraw(ann.id))
     expect secretary.send(Server.posts.in_club(mull)).is_empty()
+  })
+}
+
+// ## Through the page
+
+test "the secretary appoints a captain, who lets a witness in" with test_tabs {
+  play(() => {
+    (club, ann) = ("/clubs/{add_club("Mull")}", joined("ann"))
+    office = signed_in("secretary").open_tab(club)
+    office.click("Appoint someone")
+    office.type("Person", "ann (ann@example.com)")
+    office.click("Appoint")
+    expect office.texts(css(".officers dd")) == ["ann", "Not appointed yet"]
+
+    (captain, newcomer) = (ann.open_tab(club), joined("bo").open_tab(club))
+    newcomer.click("Ask to join")
+    expect newcomer.is_visible("Withdraw request") and not newcomer.is_visible("People")
+    expect becomes_true(15s, () => captain.is_visible("asks to join"))
+    expect not captain.is_visible("Change ann's post")
+    captain.click("Change bo's post")
+    captain.click("Let in as a witness")
+    expect becomes_true(15s, () => newcomer.texts(css(".people .badge")) == ["captain", "witness"])
+    expect not newcomer.is_visible("Change ann's post")
+
+    visitor = open_tab(club, browser: "visitor")
+    expect visitor.texts(css(".officers dd")) == ["ann", "bo"]
+    expect not visitor.is_visible("People") and not visitor.is_visible("Ask to join")
+    wait(2s)  // The page ignores a press on a button that has only just changed.
+    newcomer.click("Leave club")
+    newcomer.click("Leave")
+    expect newcomer.is_visible("Ask to join") and not newcomer.is_visible("People")
   })
 }

@@ -1,9 +1,8 @@
 // Every club in the league.
-import widgets/dialog
 import ../../src/account
 import ../../src/clubs { Badge }
-import ../../src/state { Color }
-import ./layout { Field, Layout }
+import ./club_forms { NewClubDialog }
+import ./layout { Layout }
 import ./pennant { Pennant }
 
 view ClubsScreen() at "/" in Layout {
@@ -30,31 +29,8 @@ view ClubsScreen() at "/" in Layout {
 view ClubCard(club: Badge) {
   <li class="card club-card">
     <Pennant club={club}/>
-    <hgroup><h2>{club.name}</h2><p>{club.island}</p></hgroup>
+    <hgroup>
+      <h2><a class="cover" href="/clubs/{club.id}">{club.name}</a></h2><p>{club.island}</p>
+    </hgroup>
   </li>
-}
-
-view NewClubDialog(on.close) {
-  <dialog.Dialog aria-label="New club" on.close={on.close()}>
-    <h2>"New club"</h2>
-    <form
-      on.submit={
-        _ = await Server.clubs.add(form)
-        await on.close()
-      }
-    >
-      <Field label="Club name" name="name" required autocomplete="off"/>
-      <Field label="Island" name="island" required autocomplete="off"/>
-      <label>
-        "Pennant"
-        <select name="color">
-          for color in Color.all { <option value={color}>{color.name}</option> }
-        </select>
-      </label>
-      <footer>
-        <button type="button" on.click={on.close()}>"Cancel"</button>
-        <button class="primary">"Save club"</button>
-      </footer>
-    </form>
-  </dialog.Dialog>
 }

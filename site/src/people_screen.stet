@@ -8,6 +8,7 @@ import ./layout { Field, Layout }
 const columns = [
   data_table.column("name", "Name"),
   data_table.column("email", "Email"),
+  data_table.column("club", "Club"),
   data_table.column("role", "Role"),
   data_table.actions_column("Changes", width: 320),
 ]
