@@ -29,20 +29,26 @@ pub fn Viewer.post_in(self, club_id: Str) -> Post? {
 }
 
 // What someone may do in one club.
-pub type Action = see_people | manage_people
+pub type Action = see_people | manage_people | see_squad | keep_squad
 
 table post_allows(post: Post, action: Action) -> Bool {
-  :applicant | _           => false
-  _          | :see_people => true
-  :captain   | _           => true
-  _          | _           => false
+  :applicant | _                         => false
+  _          | :see_people or :see_squad => true
+  :captain   | _                         => true
+  _          | _                         => false
 }
 
-table secretary_may(action: Action) -> Bool { :see_people or :manage_people => true }
+// The secretary oversees who is in a club, and otherwise is outside it like anyone else.
+table secretary_may(action: Action) -> Bool {
+  :see_people or :manage_people => true
+  else                          => false
+}
 
 table refusal(action: Action) -> Str {
   :see_people    => "Only this club's members can see its people."
   :manage_people => "Only this club's captain or the secretary can do that."
+  :see_squad     => "Only this club's members can see its squad."
+  :keep_squad    => "Only this club's captain can change its squad."
 }
 
 pub fn Viewer.may(self, action: Action, club_id: Str) -> Bool {

@@ -6,6 +6,7 @@ import ./clubs { add_club }
 import ./main { play }
 import ./people { invited }
 import ./posts { appointed, holder }
+import ./squads
 
 // This fails if a club can see or change what's another's, or use what's the secretary's. It finds
 // each export by itself. What the league publishes is listed here.
@@ -50,6 +51,7 @@ fn set_up_club(name: Str) -> Customer {
 
   captain.send(Server.posts.set(holder(captain, club, "new-{name}"), :member))
   captain.send(Server.posts.remove(holder(captain, club, "unwanted-{name}")))
+  captain.send(Server.squads.add(club, "archer-{name}"))
   Customer {
     people: [copy captain, copy witness, copy member],
     staff: [secretary],
@@ -67,4 +69,5 @@ fn set_up_club(name: Str) -> Customer {
   }
 }
 
-const only_for_captains = "/_calls/posts/set /_calls/posts/remove"
+const only_for_captains =
+  "/_calls/posts/set /_calls/posts/remove /_calls/squads/* except /_calls/squads/list"

@@ -28,6 +28,8 @@ pub data ClubPage {
   my_post: Post?,
   may_join: Bool,
   may_see_people: Bool,
+  may_see_squad: Bool,
+  may_keep_squad: Bool,
   may_oversee: Bool,
 }
 
@@ -40,6 +42,8 @@ export query one(user: User?, db: State, id: Text) -> ClubPage by anyone {
     my_post: viewer.post_in(id),
     may_join: user is not none and viewer.place is none,
     may_see_people: viewer.may(:see_people, id),
+    may_see_squad: viewer.may(:see_squad, id),
+    may_keep_squad: viewer.may(:keep_squad, id),
     may_oversee: viewer.is_secretary,
   }
 }

@@ -10,7 +10,7 @@ pub State is saved_state.Stored {
 
   fn rules(before: State, after: State, edit tx: saved_state.Tx) {
     // A new table won't compile until it's listed here.
-    State { names, clubs, places, notices } = after
+    State { names, clubs, places, archers, notices } = after
     is_secretary = roles.is_secretary(tx.role)
 
     only_own_name = names.all_changes(before.names, (id, _, _) => id == tx.user_id)
@@ -34,6 +34,13 @@ pub State is saved_state.Stored {
       posts_are_given,
     )
     proved require kept_posts
+
+    squads_are_own = archers.all_changes(before.archers, (key, _, _) => {
+      before.has_post(tx.user_id, key.0, :captain)
+    })
+
+    kept_squads = tx.keeps_rule("only its captain changes a club's squad", squads_are_own)
+    proved require kept_squads
 
     notices_stand = notices.all_old_rows(before.notices, _ => false)
     kept_notices = tx.keeps_rule("the notice board is never rewritten", notices_stand)

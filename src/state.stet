@@ -32,6 +32,8 @@ pub PlaceIndexes is store.Indexes<Text, Place> {
   fn add_keys(edit self, _user_id: Text, place: Place) { @club.add(place.club_id) }
 }
 
+pub data Archer { name: Name, is_retired: Bool = false }
+
 // ## The notice board
 
 pub data Notice { at: Moment, author: Text, text: Text }
@@ -44,7 +46,8 @@ pub type State {
   pub clubs: store.Table<Text, Club> = store.Table(),  // by id
   // By user id, so nobody is in two clubs.
   pub places: store.Table<Text, Place, store.InMemory, PlaceIndexes> = store.Table(),
-  pub notices: store.Table<Int, Notice> = store.Table(),  // numbered from 1
+  pub archers: store.Table<(Text, Text), Archer> = store.Table(),  // by club and id
+  pub notices: store.Table<Int, Notice> = store.Table(),           // numbered from 1
 }
 
 pub State is store.Tables

@@ -56,3 +56,9 @@ test "a post is given by that club's captain or a secretary, and never to themse
   expect not is_allowed("ann", db => db.places.put("ed", place("mull", :member)))
   expect not is_allowed("secretary", db => db.places.put("secretary", place("mull", :member)))
 }
+
+test "only its captain changes a club's squad" {
+  archer = Archer { name: "Morag" }
+  expect is_allowed("ann", db => db.archers.put(("mull", "1"), archer))
+  expect not is_allowed(each("bo", "cy", "secretary"), db => db.archers.put(("mull", "1"), archer))
+}

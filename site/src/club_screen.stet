@@ -5,6 +5,7 @@ import ../../src/clubs { ClubPage }
 import ../../src/posts
 import ./club_forms { AppointDialog, EditClubDialog }
 import ./club_people { ClubPeople }
+import ./club_squad { ClubSquad }
 import ./layout { Layout }
 import ./pennant { Pennant }
 
@@ -35,6 +36,12 @@ view ClubScreen(id: Text) at "/clubs/{id}" in Layout {
     <Officers title="Witness" names={@page.witnesses}/>
   </dl>
   <div class="columns">
+    if @page.may_see_squad {
+      <section>
+        <h2>"Squad"</h2>
+        <ClubSquad club_id={id} may_change={@page.may_keep_squad}/>
+      </section>
+    }
     if @page.may_see_people {
       <section>
         <h2>"People"</h2>

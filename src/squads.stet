@@ -1,0 +1,67 @@
+// The archers whom a captain can put on a sheet. They don't need accounts.
+import calls { Edit }
+import unicode
+import server/backend { Tx, User }
+import ./access
+import ./state { Name, State }
+
+// An archer retires and isn't removed, so that their record goes on if they come back.
+pub data Archer { key id: Text, name: Name, is_retired: Bool }
+
+pub fn archers_of(db: State, club_id: Str) -> List<Archer> {
+  db.archers.all()
+    .under(club_id)
+    .to_list()
+    .map(((key, saved)) => Archer { id: key.1, name: saved.name, is_retired: saved.is_retired })
+    .sorted_by(archer => unicode.name_key(archer.name))
+}
+
+export query list(user: User, db: State, club_id: Text) -> List<Archer> {
+  access.viewer(db, user).permit(:see_squad, club_id)
+  archers_of(db, club_id)
+}
+
+export mutation add(user: User, edit db: State, edit tx: Tx, club_id: Text, name: Name) {
+  access.viewer(db, user).permit(:keep_squad, club_id)
+  check_name_is_free(db, club_id, name)
+  db.archers.insert((club_id, tx.new_id()), state.Archer { name })
+}
+
+export mutation rename(
+  user: User,
+  edit db: State,
+  club_id: Text,
+  id: Text,
+  change: Edit<Name>,
+) -> Name {
+  saved = archer_to_change(db, user, club_id, id)
+  name = change.over(saved.name)
+  if unicode.name_key(name) != unicode.name_key(saved.name) {
+    check_name_is_free(db, club_id, name)
+  }
+
+  db.archers.put((club_id, id), state.Archer { ..saved, name })
+  name
+}
+
+export mutation set_retired(user: User, edit db: State, club_id: Text, id: Text, is_retired: Bool) {
+  saved = archer_to_change(db, user, club_id, id)
+  db.archers.put((club_id, id), state.Archer { ..saved, is_retired })
+}
+
+fn archer_to_change(db: State, user: User, club_id: Str, id: Str) -> state.Archer {
+  access.viewer(db, user).permit(:keep_squad, club_id)
+  db.archers.get((club_id, id)) else fail calls.not_found("That archer isn't in your squad.")
+}
+
+// A witness has only the name to tell archers apart by.
+fn check_name_is_free(db: State, club_id: Str, name: Str) {
+  for archer in archers_of(db, club_id) {
+    if unicode.name_key(archer.name) != unicode.name_key(name) { continue }
+    if archer.is_retired {
+      fail calls.invalid("{archer.name} has retired. You can bring them back on the club's page.")
+    }
+
+    fail calls.invalid("{archer.name} is already in the squad. For a namesake, add an initial.")
+  }
+}
