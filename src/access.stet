@@ -29,9 +29,10 @@ pub fn Viewer.post_in(self, club_id: Str) -> Post? {
 }
 
 // What someone may do in one club.
-pub type Action = see_people | manage_people | see_squad | keep_squad
+pub type Action = see_people | manage_people | appoint | see_squad | keep_squad
 
 table post_allows(post: Post, action: Action) -> Bool {
+  _          | :appoint                  => false
   :applicant | _                         => false
   _          | :see_people or :see_squad => true
   :captain   | _                         => true
@@ -40,13 +41,14 @@ table post_allows(post: Post, action: Action) -> Bool {
 
 // The secretary oversees who is in a club, and otherwise is outside it like anyone else.
 table secretary_may(action: Action) -> Bool {
-  :see_people or :manage_people => true
-  else                          => false
+  :see_people or :manage_people or :appoint => true
+  else                                      => false
 }
 
 table refusal(action: Action) -> Str {
   :see_people    => "Only this club's members can see its people."
   :manage_people => "Only this club's captain or the secretary can do that."
+  :appoint       => "Only the secretary can appoint someone who hasn't asked to join."
   :see_squad     => "Only this club's members can see its squad."
   :keep_squad    => "Only this club's captain can change its squad."
 }

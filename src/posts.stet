@@ -1,6 +1,6 @@
 // Who belongs to each club, and in what post.
 import calls { Seen }
-import server/backend { Staff, Tx, User }
+import server/backend { Tx, User }
 import ./access
 import ./access { Viewer }
 import ./account
@@ -69,15 +69,17 @@ export mutation remove(user: User, edit db: State, edit tx: Tx, seen: Seen<Holde
 
 // Gives a post to someone who hasn't asked to join, such as a new club's first captain.
 export mutation appoint(
-  staff: Staff,
+  user: User,
   edit db: State,
   edit tx: Tx,
   club_id: Text,
   person_id: Text,
   post: GivenPost,
 ) {
+  viewer = access.viewer(db, user)
+  viewer.permit(:appoint, club_id)
+  viewer.permit_setting_post(person_id, club_id)
   _ = clubs.badge(db, club_id)
-  access.viewer(db, User.of_staff(staff)).permit_setting_post(person_id, club_id)
   if db.places.has(person_id) { fail calls.invalid("They've already chosen a club.") }
   place = Place { club_id, post, email: email_of(tx, person_id) }
   db.places.put(person_id, place)

@@ -76,6 +76,7 @@ pub view AppointDialog(club: Badge, on.close) {
       <a href="/people">"invite them"</a>
       " first."
     </p>
+    // allow(unchecked-edit): It only adds a post, and is refused if they already have one.
     <form
       on.submit={
         await Server.posts.appoint(club.id, form)
