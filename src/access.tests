@@ -3,6 +3,7 @@ import server/scenarios { anonymous }
 import server/two_worlds
 import ./account { joined, signed_in }
 import ./clubs { add_club }
+import ./fixtures { add_match, add_season, march }
 import ./main { play }
 import ./people { invited }
 import ./posts { appointed, holder }
@@ -17,6 +18,8 @@ test "each route keeps clubs apart" with scenarios {
     :shared("/_calls/reset/*"),
     :shared_reply("/_calls/clubs/list"),
     :shared("/_calls/clubs/one"),
+    :shared("/_calls/matches/*"),
+    :shared("/_calls/seasons/list"),
     :shared("/_calls/notices/list"),
     :shared_input("/_calls/posts/ask_to_join", "club_id"),
   ])
@@ -52,11 +55,13 @@ fn set_up_club(name: Str) -> Customer {
   captain.send(Server.posts.set(holder(captain, club, "new-{name}"), :member))
   captain.send(Server.posts.remove(holder(captain, club, "unwanted-{name}")))
   captain.send(Server.squads.add(club, "archer-{name}"))
+  _ = add_match(add_season(name), club, add_club("rival-{name}"), march(1))
   Customer {
     people: [copy captain, copy witness, copy member],
     staff: [secretary],
     staff_only: [
       "/_calls/people/*", "/_calls/clubs/add", "/_calls/clubs/update", "/_calls/posts/appoint",
+      "/_calls/seasons/add", "/_calls/seasons/rename", "/_calls/fixtures/*",
     ],
     refused: [
       (signed_out, "/_calls/account/my_name"),

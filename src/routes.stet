@@ -4,10 +4,13 @@ import server/http
 import ./account
 import ./account_mail
 import ./clubs
+import ./fixtures
+import ./matches
 import ./notices
 import ./people
 import ./posts
 import ./reset
+import ./seasons
 import ./squads
 import ./state { database }
 
@@ -22,10 +25,13 @@ pub fn config() -> http.Config {
 pub fn add(edit router: backend.Router) {
   account.add_routes(edit router)
   clubs.add_routes(edit router)
+  fixtures.add_routes(edit router)
+  matches.add_routes(edit router)
   notices.add_routes(edit router)
   people.add_routes(edit router)
   posts.add_routes(edit router)
   reset.add_routes(edit router)
+  seasons.add_routes(edit router)
   squads.add_routes(edit router)
   backend.add_sign_out(edit router, database)
   router.background(() => account_mail.send_codes(database))

@@ -10,7 +10,7 @@ pub State is saved_state.Stored {
 
   fn rules(before: State, after: State, edit tx: saved_state.Tx) {
     // A new table won't compile until it's listed here.
-    State { names, clubs, places, archers, notices } = after
+    State { names, clubs, places, archers, seasons, fixtures, notices } = after
     is_secretary = roles.is_secretary(tx.role)
 
     only_own_name = names.all_changes(before.names, (id, _, _) => id == tx.user_id)
@@ -41,6 +41,16 @@ pub State is saved_state.Stored {
 
     kept_squads = tx.keeps_rule("only its captain changes a club's squad", squads_are_own)
     proved require kept_squads
+
+    seasons_are_kept =
+      seasons.all_changes(before.seasons, (_, _, season) => { is_secretary and season is not none })
+    kept_seasons =
+      tx.keeps_rule("only a secretary edits seasons, and none is removed", seasons_are_kept)
+    proved require kept_seasons
+
+    matches_are_set = fixtures.all_changes(before.fixtures, (_, _, _) => is_secretary)
+    kept_matches = tx.keeps_rule("only a secretary sets a match", matches_are_set)
+    proved require kept_matches
 
     notices_stand = notices.all_old_rows(before.notices, _ => false)
     kept_notices = tx.keeps_rule("the notice board is never rewritten", notices_stand)

@@ -2,9 +2,11 @@
 // the reply is sent. rules.stet has the rules that every change has to follow.
 part rules
 
+import time { Date }
 import server/members
 import server/saved_state
 import server/store
+import ../share/rounds { Round }
 import ./roles { Role }
 
 // A form shows the message that follows each `where`.
@@ -34,6 +36,25 @@ pub PlaceIndexes is store.Indexes<Text, Place> {
 
 pub data Archer { name: Name, is_retired: Bool = false }
 
+// ## Matches
+
+pub data Season { name: Name }
+
+// Both clubs shoot at home, so it makes no difference which is first. `week` is a Monday.
+pub data Fixture { season_id: Text, first: Text, second: Text, round: Round, week: Date }
+  where first != second
+
+// A booking is a club and a week, and only one match can have it.
+pub data FixtureIndexes { season: store.Index<Text>, booking: store.Index<(Text, Date)> }
+
+pub FixtureIndexes is store.Indexes<Text, Fixture> {
+  fn add_keys(edit self, _id: Text, fixture: Fixture) {
+    @season.add(fixture.season_id)
+    @booking.add_unique((fixture.first, fixture.week))
+    @booking.add_unique((fixture.second, fixture.week))
+  }
+}
+
 // ## The notice board
 
 pub data Notice { at: Moment, author: Text, text: Text }
@@ -47,7 +68,10 @@ pub type State {
   // By user id, so nobody is in two clubs.
   pub places: store.Table<Text, Place, store.InMemory, PlaceIndexes> = store.Table(),
   pub archers: store.Table<(Text, Text), Archer> = store.Table(),  // by club and id
-  pub notices: store.Table<Int, Notice> = store.Table(),           // numbered from 1
+  pub seasons: store.Table<Text, Season> = store.Table(),          // by id
+  // by id
+  pub fixtures: store.Table<Text, Fixture, store.InMemory, FixtureIndexes> = store.Table(),
+  pub notices: store.Table<Int, Notice> = store.Table(),  // numbered from 1
 }
 
 pub State is store.Tables

@@ -9,11 +9,24 @@ fn sample_state() -> State {
   sample.places.put("bo", place("mull", :witness))
   sample.places.put("cy", place("skye", :captain))
   sample.places.put("di", place("skye", :witness))
+  sample.seasons.put("spring", Season { name: "Spring" })
+  sample.fixtures.put("match", a_fixture)
   sample.notices.put(1, a_notice)
   sample
 }
 
 fn place(club_id: Str, post: Post) -> Place { Place { club_id, post, email: "" } }
+
+const monday = Date { year: 2027, month: 3, day: 1 }
+const next_monday = Date { year: 2027, month: 3, day: 8 }
+
+const a_fixture = Fixture {
+  season_id: "spring",
+  first: "mull",
+  second: "skye",
+  round: :bray,
+  week: monday,
+}
 
 const a_notice = Notice { at: Moment.epoch(), author: "Someone", text: "Something" }
 const a_club = Club { name: "A club", island: "An island", color: :red }
@@ -61,4 +74,17 @@ test "only its captain changes a club's squad" {
   archer = Archer { name: "Morag" }
   expect is_allowed("ann", db => db.archers.put(("mull", "1"), archer))
   expect not is_allowed(each("bo", "cy", "secretary"), db => db.archers.put(("mull", "1"), archer))
+}
+
+test "only a secretary edits seasons, and none is removed" {
+  expect is_allowed("secretary", db => db.seasons.put("summer", Season { name: "Summer" }))
+  expect not is_allowed("ann", db => db.seasons.put("summer", Season { name: "Summer" }))
+  expect not is_allowed("secretary", db => db.seasons.remove("spring"))
+}
+
+test "only a secretary sets a match" {
+  rematch = Fixture { ..a_fixture, week: next_monday }
+  expect is_allowed("secretary", db => db.fixtures.put("rematch", rematch))
+  expect not is_allowed("ann", db => db.fixtures.put("rematch", rematch))
+  expect not is_allowed("ann", db => db.fixtures.remove("match"))
 }

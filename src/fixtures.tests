@@ -1,0 +1,74 @@
+import server/scenarios { anonymous, move_clock }
+import ./account { signed_in }
+import ./clubs { add_club }
+import ./main { play }
+import ./matches
+import ./posts { appointed }
+
+with scenarios
+
+// Scenes start on Monday, March 1.
+pub fn march(day: Int) -> Date { Date.of(2027, 3, day) else panic("March has no such day") }
+
+pub fn add_season(name: Str) -> Text { signed_in("secretary").send(Server.seasons.add(name)) }
+
+pub fn add_match(season: Str, first: Str, second: Str, day: Date) -> Text {
+  signed_in("secretary").send(Server.fixtures.add(season, first, second, :portsmouth, day))
+}
+
+test "a match takes the week of the day that's chosen, and they're listed earliest first" {
+  play(() => {
+    (season, mull, skye) = (add_season("Spring"), add_club("Mull"), add_club("Skye"))
+    for day in [14, 7] { _ = add_match(season, mull, skye, march(day)) }
+    expect anonymous().send(Server.matches.list(none)).map(it => (it.week, it.stage))
+      == [(march(1), :shooting), (march(8), :upcoming)]
+  })
+}
+
+test "a week ends at midnight on Sunday, in the league's time zone" {
+  // In this zone, the scene starts just after 22:00 on Monday.
+  play(settings: ["TZ=NZDT-13"], () => {
+    _ = add_match(add_season("Spring"), add_club("Mull"), add_club("Skye"), march(1))
+    move_clock(145h)
+    expect anonymous().send(Server.matches.list(none))[0].stage is :shooting
+    move_clock(1h)
+    expect anonymous().send(Server.matches.list(none))[0].stage is :overdue
+  })
+}
+
+test "a match that can't be shot is refused, with the reason" {
+  play(() => {
+    (season, mull, skye) = (add_season("Spring"), add_club("Mull"), add_club("Skye"))
+    _ = add_match(season, mull, skye, march(8))
+    expect add_match(season, add_club("Yell"), mull, march(10)) fails e
+      and e.message == "Mull already has a match in the week of March 8, 2027."
+    expect add_match(season, mull, mull, march(1)) fails e and e.message.contains("two different")
+    expect add_match(season, mull, skye, Date { year: 2027, month: 2, day: 28 }) fails e
+      and e.message == "That week is already over."
+    expect add_match(season, mull, skye, Date { year: 9999, month: 12, day: 31 }) fails e
+      and e.message.contains("three years")
+    expect add_match(season, mull, "atlantis", march(1)) fails e and e.kind is :not_found
+    expect add_match("never", mull, skye, march(1)) fails e and e.kind is :not_found
+  })
+}
+
+test "a captain can't add a season or a match" {
+  play(() => {
+    (season, mull, skye) = (add_season("Spring"), add_club("Mull"), add_club("Skye"))
+    ann = appointed("ann", mull, :captain)
+    expect ann.send(Server.seasons.add("Summer")) fails e and e.kind is :forbidden
+    expect ann.send(Server.fixtures.add(season, mull, skye, :bray, march(1))) fails e
+      and e.kind is :forbidden
+  })
+}
+
+test "a new season isn't shown first until its matches begin" {
+  play(() => {
+    (mull, skye) = (add_club("Mull"), add_club("Skye"))
+    _ = add_match(add_season("Winter"), mull, skye, march(1))
+    _ = add_match(add_season("Spring"), mull, skye, march(8))
+    expect anonymous().send(Server.seasons.list(none)).shown?.name == "Winter"
+    move_clock(168h)
+    expect anonymous().send(Server.seasons.list(none)).shown?.name == "Spring"
+  })
+}

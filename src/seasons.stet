@@ -1,0 +1,69 @@
+// Each season has its own matches and its own table.
+import calls { Edit }
+import time { Date }
+import unicode
+import server/backend { Now, ServerZone, Staff, Tx }
+import ../share/weeks
+import ./calendar
+import ./state { Fixture, Name, State }
+
+pub data Season { key id: Text, name: Name }
+
+// `shown` is none until the league has a season.
+pub data Seasons { newest_first: List<Season>, shown: Season? }
+
+export query list(db: State, now: Now, zone: ServerZone, season: Text?) -> Seasons by anyone {
+  shown_id = chosen(db, season, calendar.today(now, zone))
+  newest_first =
+    db.seasons.all().reversed().to_list().map(((id, saved)) => { Season { id, name: saved.name } })
+
+  Seasons { shown: newest_first.first_where(it => it.id == shown_id), newest_first }
+}
+
+// Returns the season that was asked for. Otherwise it's the one whose matches began last, so that
+// planning next season doesn't take this one off the front page.
+pub fn chosen(db: State, asked: Text?, today: Date) -> Text? {
+  if asked is some(id) {
+    check_exists(db, id)
+    return id
+  }
+
+  begun = db.fixtures.all().values().filter(fixture => weeks.has_begun(fixture.week, today))
+  if begun.max_by(fixture => fixture.week.day_number()) is some(latest) { return latest.season_id }
+  db.seasons.all().keys().last()
+}
+
+pub fn check_exists(db: State, id: Str) {
+  if not db.seasons.has(id) { fail calls.not_found("There's no such season.") }
+}
+
+// Returns them with their ids, earliest first.
+pub fn fixtures_of(db: State, season_id: Str) -> List<(Text, Fixture)> {
+  db.fixtures
+    .all_with_key(it => it.season, season_id)
+    .to_list()
+    .sorted_by(((_, fixture)) => fixture.week.day_number())
+}
+
+export mutation add(_: Staff, edit db: State, edit tx: Tx, name: Name) -> Text {
+  id = tx.new_id()
+  save(edit db, id, name)
+  id
+}
+
+export mutation rename(_: Staff, edit db: State, id: Text, change: Edit<Name>) -> Name {
+  saved = db.seasons.get(id) else fail calls.not_found("There's no such season.")
+  name = change.over(saved.name)
+  save(edit db, id, name)
+  name
+}
+
+fn save(edit db: State, id: Str, name: Name) {
+  for row in db.seasons.all() {
+    if row.key() != id and unicode.name_key(row.value().name) == unicode.name_key(name) {
+      fail calls.invalid("There's already a season with that name.")
+    }
+  }
+
+  db.seasons.put(id, state.Season { name })
+}
