@@ -58,3 +58,22 @@ fieldset[name=code] { display: contents }
 .officers { display: flex; flex-wrap: wrap; gap: .5rem 3rem }
 .officers dt { color: var(--muted-foreground); font-size: .85rem; font-weight: 400 }
 .officers dd { margin: 0; font-weight: 500 }
+
+/* Lists of matches */
+.season-picker { width: auto }
+.week { display: grid; gap: .6rem }
+.week h2 { font-size: 1.15rem }
+.week h2 small { margin-inline-start: .5em; color: var(--muted-foreground); font-weight: 400 }
+.match-list { container-type: inline-size; padding: 0; list-style: none; border: 1px solid var(--border); border-radius: var(--radius); background: var(--card); overflow: hidden }
+.match-list li { margin: 0 }
+.match-list li + li { border-top: 1px solid var(--border) }
+.match-line { display: grid; grid-template-columns: 1fr 4.5rem 1fr; gap: .3rem .5rem; align-items: center; padding: .75rem 1rem; color: inherit; text-decoration: none; outline-offset: -2px }
+.match-line:hover { background: var(--accent) }
+.match-line .first, .match-line .second { display: flex; gap: .5rem; align-items: center; min-width: 0; overflow-wrap: anywhere }
+.match-line .first { flex-direction: row-reverse; text-align: end }
+.match-line .outcome { text-align: center; color: var(--muted-foreground); white-space: nowrap }
+.match-line .about { grid-column: 1 / -1; display: flex; gap: .6rem; align-items: center; justify-content: center; color: var(--muted-foreground) }
+@container (min-width: 50rem) {
+  .match-line { grid-template-columns: 1fr 5rem 1fr 19rem }
+  .match-line .about { grid-column: auto; justify-content: end }
+}

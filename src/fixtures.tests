@@ -1,3 +1,4 @@
+import test_tabs { css }
 import server/scenarios { anonymous, move_clock }
 import ./account { signed_in }
 import ./clubs { add_club }
@@ -70,5 +71,39 @@ test "a new season isn't shown first until its matches begin" {
     expect anonymous().send(Server.seasons.list(none)).shown?.name == "Winter"
     move_clock(168h)
     expect anonymous().send(Server.seasons.list(none)).shown?.name == "Spring"
+  })
+}
+
+// ## Through the page
+
+test "the secretary starts a season, adds a match to it, and starts another" with test_tabs {
+  play(() => {
+    _ = (add_club("Mull"), add_club("Skye"))
+    tab = signed_in("secretary").open_tab("/matches")
+    tab.click("Start a season")
+    tab.type("Season name", "Wnter")
+    tab.click("Start season")
+    tab.click("Seasons")
+    tab.click("Rename Wnter")
+    tab.type("Season name", "Winter")
+    tab.click("Rename")
+
+    tab.click("Add a match")
+    tab.type("Club", "Skye")
+    tab.type("Against", "Mull")
+    tab.type("Round", "Bray I: 30 arrows at 20 yards")
+    tab.type("Week", "2027-03-31")
+    tab.click("Add match")
+    expect tab.has_text(css(".week h2"), "Mar 29 – Apr 4")
+    expect tab.texts(css(".match-line .name")) == ["Skye", "Mull"]
+    expect tab.is_visible("Bray I") and tab.is_visible("Upcoming")
+
+    tab.click("Seasons")
+    tab.click("Start a new season")
+    tab.type("Season name", "Spring")
+    tab.click("Start season")
+    expect tab.is_visible("The secretary hasn't set any matches yet.")
+    tab.type("Season", "Winter")
+    expect tab.count(css(".match-line")) == 1
   })
 }

@@ -22,6 +22,9 @@ pub view Layout(children: view()) {
     <header>
       <a class="brand" href="/"><Roundel/>"Between Islands"</a>
       <nav>
+        <a href="/matches" aria-current={current("matches")}>
+          <Icon name={icons.calendar_days}/>"Matches"
+        </a>
         <a href="/" aria-current={current("")}><Icon name={icons.flag_triangle_right}/>"Clubs"</a>
         <a href="/notices" aria-current={current("notices")}>
           <Icon name={icons.megaphone}/>"Notices"

@@ -1,0 +1,57 @@
+// A season's matches, week by week.
+import widgets/menus
+import ../../src/account
+import ../../src/clubs
+import ../../src/matches
+import ../../src/seasons
+import ./dates
+import ./layout { Layout }
+import ./match_list { MatchList }
+import ./season_forms { NewMatchDialog, NewSeasonDialog, RenameSeasonDialog }
+import ./season_picker { SeasonPicker }
+
+view MatchesScreen(edit season: Text? = none) at "/matches" in Layout {
+  live all_seasons = await Server.seasons.list(@season)
+  live all_matches = await Server.matches.list(@season)
+  live me = await Server.account.me()
+  live weeks = Set.of(@all_matches.map(it => it.week))
+
+  <title>"Matches"</title>
+  <header>
+    <hgroup><h1>"Matches"</h1><p>{@all_seasons.shown?.name else "No season yet"}</p></hgroup>
+    <div class="row">
+      <SeasonPicker seasons={@all_seasons} season={edit @season}/>
+      if @me?.is_secretary == true { <Planning season={@all_seasons.shown}/> }
+    </div>
+  </header>
+  if @all_matches.is_empty() { <p class="empty">"The secretary hasn't set any matches yet."</p> }
+  for week in @weeks key week {
+    <div class="week">
+      <h2>{dates.week_text(week)} <small>"{week.year}"</small></h2>
+      <MatchList matches={@all_matches.filter(it => it.week == week)} shows_weeks={false}/>
+    </div>
+  }
+}
+
+type Plan = new_season | rename_season | new_match
+
+view Planning(season: seasons.Season?) {
+  live all_clubs = Server.clubs.list()
+  var open: Plan? = none
+
+  if season is some(shown) {
+    <menus.Menu>
+      view label() { "Seasons" }
+      <menus.MenuItem on.click={@open = :new_season}>"Start a new season"</menus.MenuItem>
+      <menus.MenuItem on.click={@open = :rename_season}>"Rename {shown.name}"</menus.MenuItem>
+    </menus.Menu>
+    <button on.click={@open = :new_match}>"Add a match"</button>
+    if @open == :rename_season { <RenameSeasonDialog season={shown} on.close={@open = none}/> }
+    if @open == :new_match and @all_clubs is some(choices) {
+      <NewMatchDialog season={shown} clubs={choices} on.close={@open = none}/>
+    }
+  } else {
+    <button class="primary" on.click={@open = :new_season}>"Start a season"</button>
+  }
+  if @open == :new_season { <NewSeasonDialog on.close={@open = none}/> }
+}
