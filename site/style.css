@@ -25,6 +25,7 @@ h2 { font-size: 1.3rem }
 /* Forms */
 .small-form { width: 100%; max-width: 28rem; margin-inline: auto }
 .fields { display: grid; gap: 1rem; grid-template-columns: repeat(auto-fit, minmax(11rem, 1fr)); align-items: start }
+.entrants { display: grid; grid-template-columns: repeat(auto-fit, minmax(11rem, 1fr)) }
 .inline-form { flex: 1; align-items: start }
 .inline-form > div { flex: 1; min-width: 9rem }
 

@@ -5,6 +5,8 @@ import server/backend { Now, ServerZone, Staff, Tx }
 import ../share/rounds { Round }
 import ./calendar
 import ./clubs
+import ./notices
+import ./round_robin
 import ./seasons
 import ./state { Fixture, State }
 
@@ -21,13 +23,49 @@ export mutation add(
   round: Round,
   day: Date,
 ) -> Text {
-  seasons.check_exists(db, season_id)
+  _ = seasons.name_of(db, season_id)
   if first == second {
     fail calls.invalid("Choose two different clubs.", field: "second")
   }
 
   week = calendar.week_to_come(day, calendar.today(now, zone))
   insert(edit db, edit tx, Fixture { season_id, first, second, round, week })
+}
+
+pub type WeeksApart = Int where 1 <= it <= 4, "Choose from 1 to 4 weeks."
+
+// Adds a match between every two of the clubs. If any of them can't be set, none is.
+export mutation draw(
+  _: Staff,
+  edit db: State,
+  edit tx: Tx,
+  now: Now,
+  zone: ServerZone,
+  season_id: Text,
+  club_ids: List<Text>,
+  round: Round,
+  day: Date,
+  weeks_apart: WeeksApart,
+) {
+  season = seasons.name_of(db, season_id)
+  entrants = db.clubs.all().keys().filter(id => club_ids.has(id))
+  if entrants.size < 2 {
+    fail calls.invalid("Choose at least two clubs.", field: "club_ids")
+  }
+
+  today = calendar.today(now, zone)
+  opening = calendar.week_to_come(day, today)
+  for number, pairs in round_robin.draw(entrants.size) {
+    monday = opening.plus_days(7 * weeks_apart * number) else fail calls.invalid("That's too long.")
+    week = calendar.week_to_come(monday, today)
+    for (a, b) in pairs {
+      fixture = Fixture { season_id, first: entrants[a], second: entrants[b], round, week }
+      _ = insert(edit db, edit tx, fixture)
+    }
+  }
+
+  start = calendar.describe(opening)
+  notices.post(edit db, tx, "{season} was drawn for {entrants.size} clubs, from {start}.")
 }
 
 fn insert(edit db: State, edit tx: Tx, fixture: Fixture) -> Text {

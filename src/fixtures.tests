@@ -74,6 +74,20 @@ test "a new season isn't shown first until its matches begin" {
   })
 }
 
+test "a draw that clashes with another match adds nothing" {
+  play(() => {
+    (season, secretary) = (add_season("Spring"), signed_in("secretary"))
+    ids = ["Mull", "Skye", "Yell", "Unst"].map(name => add_club(name))
+    _ = add_match(season, ids[0], ids[1], march(15))
+    expect secretary.send(Server.fixtures.draw(season, ids, :bray, march(1), 1)) fails e
+      and e.message.contains("already has a match in the week of March 15")
+    expect secretary.send(
+      Server.fixtures.draw(season, [ids[0], ids[0]], :bray, march(1), 1)
+    ) fails e and e.message == "Choose at least two clubs."
+    expect anonymous().send(Server.matches.list(none)).size == 1
+  })
+}
+
 // ## Through the page
 
 test "the secretary starts a season, adds a match to it, and starts another" with test_tabs {
@@ -105,5 +119,21 @@ test "the secretary starts a season, adds a match to it, and starts another" wit
     expect tab.is_visible("The secretary hasn't set any matches yet.")
     tab.type("Season", "Winter")
     expect tab.count(css(".match-line")) == 1
+  })
+}
+
+test "the secretary draws three of four clubs, to meet every other week" with test_tabs {
+  play(() => {
+    _ = (add_season("Spring"), ["Mull", "Skye", "Yell", "Unst"].map(name => add_club(name)))
+    tab = signed_in("secretary").open_tab("/matches")
+    tab.click("Draw fixtures")
+    tab.click("Skye")
+    tab.type("First week", "2027-03-10")
+    tab.type("How often", "Every 2 weeks")
+    tab.click("Make the draw")
+    expect tab.texts(css(".week h2 span"))
+      == ["Mar 8 – Mar 14", "Mar 22 – Mar 28", "Apr 5 – Apr 11"]
+    expect tab.texts(css(".match-line .name")).sorted()
+      == ["Mull", "Mull", "Unst", "Unst", "Yell", "Yell"]
   })
 }

@@ -24,7 +24,7 @@ export query list(db: State, now: Now, zone: ServerZone, season: Text?) -> Seaso
 // planning next season doesn't take this one off the front page.
 pub fn chosen(db: State, asked: Text?, today: Date) -> Text? {
   if asked is some(id) {
-    check_exists(db, id)
+    _ = name_of(db, id)
     return id
   }
 
@@ -33,8 +33,8 @@ pub fn chosen(db: State, asked: Text?, today: Date) -> Text? {
   db.seasons.all().keys().last()
 }
 
-pub fn check_exists(db: State, id: Str) {
-  if not db.seasons.has(id) { fail calls.not_found("There's no such season.") }
+pub fn name_of(db: State, id: Str) -> Name {
+  db.seasons.get(id)?.name else fail calls.not_found("There's no such season.")
 }
 
 // Returns them with their ids, earliest first.
@@ -52,8 +52,7 @@ export mutation add(_: Staff, edit db: State, edit tx: Tx, name: Name) -> Text {
 }
 
 export mutation rename(_: Staff, edit db: State, id: Text, change: Edit<Name>) -> Name {
-  saved = db.seasons.get(id) else fail calls.not_found("There's no such season.")
-  name = change.over(saved.name)
+  name = change.over(name_of(db, id))
   save(edit db, id, name)
   name
 }

@@ -9,4 +9,6 @@ pub fn week_text(week: Date) -> Text {
 }
 
 // As in "Tuesday, Mar 2".
-pub fn day_text(day: Date) -> Text { "{locale.date(day, :weekday)}, {locale.date(day, :month_and_day)}" }
+pub fn day_text(day: Date) -> Text {
+  "{locale.date(day, :weekday)}, {locale.date(day, :month_and_day)}"
+}

@@ -7,7 +7,7 @@ import ../../src/seasons
 import ./dates
 import ./layout { Layout }
 import ./match_list { MatchList }
-import ./season_forms { NewMatchDialog, NewSeasonDialog, RenameSeasonDialog }
+import ./season_forms { DrawDialog, NewMatchDialog, NewSeasonDialog, RenameSeasonDialog }
 import ./season_picker { SeasonPicker }
 
 view MatchesScreen(edit season: Text? = none) at "/matches" in Layout {
@@ -24,16 +24,18 @@ view MatchesScreen(edit season: Text? = none) at "/matches" in Layout {
       if @me?.is_secretary == true { <Planning season={@all_seasons.shown}/> }
     </div>
   </header>
-  if @all_matches.is_empty() { <p class="empty">"The secretary hasn't set any matches yet."</p> }
+  if @all_matches.is_empty() {
+    <p class="empty">"The secretary hasn't set any matches yet."</p>
+  }
   for week in @weeks key week {
     <div class="week">
-      <h2>{dates.week_text(week)} <small>"{week.year}"</small></h2>
+      <h2><span>{dates.week_text(week)}</span> <small>"{week.year}"</small></h2>
       <MatchList matches={@all_matches.filter(it => it.week == week)} shows_weeks={false}/>
     </div>
   }
 }
 
-type Plan = new_season | rename_season | new_match
+type Plan = new_season | rename_season | new_match | draw
 
 view Planning(season: seasons.Season?) {
   live all_clubs = Server.clubs.list()
@@ -46,7 +48,13 @@ view Planning(season: seasons.Season?) {
       <menus.MenuItem on.click={@open = :rename_season}>"Rename {shown.name}"</menus.MenuItem>
     </menus.Menu>
     <button on.click={@open = :new_match}>"Add a match"</button>
-    if @open == :rename_season { <RenameSeasonDialog season={shown} on.close={@open = none}/> }
+    <button class="primary" on.click={@open = :draw}>"Draw fixtures"</button>
+    if @open == :rename_season {
+      <RenameSeasonDialog season={shown} on.close={@open = none}/>
+    }
+    if @open == :draw and @all_clubs is some(choices) {
+      <DrawDialog season={shown} clubs={choices} on.close={@open = none}/>
+    }
     if @open == :new_match and @all_clubs is some(choices) {
       <NewMatchDialog season={shown} clubs={choices} on.close={@open = none}/>
     }

@@ -63,6 +63,39 @@ pub view NewMatchDialog(season: Season, clubs: [Badge], on.close) {
   </dialog.Dialog>
 }
 
+pub view DrawDialog(season: Season, clubs: [Badge], on.close) {
+  <dialog.Dialog aria-label="Draw fixtures" on.close={on.close()}>
+    <h2>"Draw fixtures for {season.name}"</h2>
+    <p class="muted">
+      "Each club meets every other once. For return matches, draw again afterward."
+    </p>
+    // allow(unchecked-edit): It only adds matches, and every club starts out ticked.
+    <form
+      on.submit={
+        await Server.fixtures.draw(season.id, form)
+        await on.close()
+      }
+    >
+      <fieldset name="club_ids" class="entrants">
+        <legend>"Clubs"</legend>
+        for club in clubs {
+          <label><input type="checkbox" name="club_ids" value={club.id} checked/>{club.name}</label>
+        }
+      </fieldset>
+      <RoundField/>
+      <WeekField label="First week"/>
+      <label>
+        "How often"
+        <select name="weeks_apart">
+          <option value="1">"Every week"</option>
+          for gap in 2..=4 { <option value="{gap}">"Every {gap} weeks"</option> }
+        </select>
+      </label>
+      <DialogButtons accept="Make the draw" on.cancel={on.close()}/>
+    </form>
+  </dialog.Dialog>
+}
+
 pub view ClubField(label: Str, clubs: [Badge], ...select) {
   <div>
     <label>
@@ -79,7 +112,9 @@ view RoundField() {
   <label>
     "Round"
     <select name="round">
-      for round in Round.all { <option value={round}>"{round.title}: {round.course}"</option> }
+      for round in Round.all {
+        <option value={round}>"{round.title}: {round.course}"</option>
+      }
     </select>
   </label>
 }
@@ -87,6 +122,8 @@ view RoundField() {
 pub view WeekField(label: Str) {
   <div>
     <Field label={label} name="day" type="date" required aria-describedby="week-hint"/>
-    <small id="week-hint" class="muted">"Pick any day in it. A week runs from Monday to Sunday."</small>
+    <small id="week-hint" class="muted">
+      "Pick any day in it. A week runs from Monday to Sunday."
+    </small>
   </div>
 }
