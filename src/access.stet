@@ -2,8 +2,9 @@
 // themselves.
 import calls
 import server/backend { User }
+import server/private_rows
 import ./roles
-import ./state { Post, State }
+import ./state { Fixture, Post, Sheet, State }
 
 // Who is asking. Only this module can make one, so nobody can ask as someone else. A visitor's id
 // is "".
@@ -29,14 +30,21 @@ pub fn Viewer.post_in(self, club_id: Str) -> Post? {
 }
 
 // What someone may do in one club.
-pub type Action = see_people | manage_people | appoint | see_squad | keep_squad
+pub type Action =
+  | see_people
+  | manage_people
+  | appoint
+  | see_squad
+  | keep_squad
+  | see_sheets
+  | enter_scores
 
 table post_allows(post: Post, action: Action) -> Bool {
-  _          | :appoint                  => false
-  :applicant | _                         => false
-  _          | :see_people or :see_squad => true
-  :captain   | _                         => true
-  _          | _                         => false
+  _          | :appoint                                 => false
+  :applicant | _                                        => false
+  _          | :see_people or :see_squad or :see_sheets => true
+  :captain   | _                                        => true
+  _          | _                                        => false
 }
 
 // The secretary oversees who is in a club, and otherwise is outside it like anyone else.
@@ -51,6 +59,8 @@ table refusal(action: Action) -> Str {
   :appoint       => "Only the secretary can appoint someone who hasn't asked to join."
   :see_squad     => "Only this club's members can see its squad."
   :keep_squad    => "Only this club's captain can change its squad."
+  :see_sheets    => "Only this club's members can see its sheet until both are signed."
+  :enter_scores  => "Only this club's captain can enter its scores."
 }
 
 pub fn Viewer.may(self, action: Action, club_id: Str) -> Bool {
@@ -72,4 +82,25 @@ pub fn Viewer.permit_setting_post(self, person_id: Str, club_id: Str) {
   if not @may_set_post(person_id, club_id) {
     fail calls.forbidden("Nobody can give themselves a post. Ask a captain or another secretary.")
   }
+}
+
+// ## Sheets
+
+// Returns the viewer's club, if it's in this match.
+pub fn Viewer.side_in(self, fixture: Fixture) -> Text? {
+  club_id = (try @place).club_id
+  if fixture.has_club(club_id) and @may(:see_sheets, club_id) { club_id } else { none }
+}
+
+// Returns none if the club hasn't begun its sheet.
+pub fn own_sheet(db: State, viewer: Viewer, match_id: Str, club_id: Str) -> Sheet? {
+  // It's refused to everyone who hasn't been let into the club, and to nobody else.
+  claim succeeds
+    == (viewer.place is some(place) and place.club_id == club_id and place.post != :applicant)
+  claim if succeeds {
+    identical(result, state.look_inside(db.sheets.row((match_id, club_id)), club_id))
+  }
+
+  viewer.permit(:see_sheets, club_id)
+  (try db.sheets.get((match_id, club_id))).read(private_rows.read_as(club_id))
 }

@@ -7,6 +7,7 @@ import ./fixtures { add_match, add_season, march }
 import ./main { play }
 import ./people { invited }
 import ./posts { appointed, holder }
+import ./sheets { Team }
 import ./squads
 
 // This fails if a club can see or change what's another's, or use what's the secretary's. It finds
@@ -55,7 +56,9 @@ fn set_up_club(name: Str) -> Customer {
   captain.send(Server.posts.set(holder(captain, club, "new-{name}"), :member))
   captain.send(Server.posts.remove(holder(captain, club, "unwanted-{name}")))
   captain.send(Server.squads.add(club, "archer-{name}"))
-  _ = add_match(add_season(name), club, add_club("rival-{name}"), march(1))
+  match_id = add_match(add_season(name), club, add_club("rival-{name}"), march(1))
+  team = Team { id: club, captain, witness }
+  team.hand_in(match_id, [500])
   Customer {
     people: [copy captain, copy witness, copy member],
     staff: [secretary],
@@ -74,5 +77,4 @@ fn set_up_club(name: Str) -> Customer {
   }
 }
 
-const only_for_captains =
-  "/_calls/posts/set /_calls/posts/remove /_calls/squads/* except /_calls/squads/list"
+const only_for_captains = "/_calls/posts/set /_calls/posts/remove /_calls/squads/* /_calls/sheets/* except /_calls/squads/list /_calls/sheets/own"

@@ -10,6 +10,10 @@ import ./round_robin
 import ./seasons
 import ./state { Fixture, State }
 
+pub fn find(db: State, id: Str) -> Fixture {
+  db.fixtures.get(id) else fail calls.not_found("There's no such match. It may have been removed.")
+}
+
 // `day` is any day of the match's week.
 export mutation add(
   _: Staff,

@@ -11,6 +11,7 @@ import ./people
 import ./posts
 import ./reset
 import ./seasons
+import ./sheets
 import ./squads
 import ./state { database }
 
@@ -32,6 +33,7 @@ pub fn add(edit router: backend.Router) {
   posts.add_routes(edit router)
   reset.add_routes(edit router)
   seasons.add_routes(edit router)
+  sheets.add_routes(edit router)
   squads.add_routes(edit router)
   backend.add_sign_out(edit router, database)
   router.background(() => account_mail.send_codes(database))

@@ -10,7 +10,7 @@ pub State is saved_state.Stored {
 
   fn rules(before: State, after: State, edit tx: saved_state.Tx) {
     // A new table won't compile until it's listed here.
-    State { names, clubs, places, archers, seasons, fixtures, notices } = after
+    State { names, clubs, places, archers, seasons, fixtures, sheets, notices } = after
     is_secretary = roles.is_secretary(tx.role)
 
     only_own_name = names.all_changes(before.names, (id, _, _) => id == tx.user_id)
@@ -51,6 +51,14 @@ pub State is saved_state.Stored {
     matches_are_set = fixtures.all_changes(before.fixtures, (_, _, _) => is_secretary)
     kept_matches = tx.keeps_rule("only a secretary sets a match", matches_are_set)
     proved require kept_matches
+
+    sheets_are_own = sheets.all_changes(before.sheets, (key, old_row, new_row) => {
+      (was, now) = (look_inside(old_row, key.1), look_inside(new_row, key.1))
+      is_captains_edit(before, tx.user_id, key.1, was, now)
+    })
+
+    kept_sheets = tx.keeps_rule("only its captain enters a club's scores", sheets_are_own)
+    proved require kept_sheets
 
     notices_stand = notices.all_old_rows(before.notices, _ => false)
     kept_notices = tx.keeps_rule("the notice board is never rewritten", notices_stand)

@@ -1,12 +1,15 @@
 // What the server saves. Rows are held in memory, and each change is synced to a log on disk before
 // the reply is sent. rules.stet has the rules that every change has to follow.
 part rules
+part sheet_rules
 
 import time { Date }
 import server/members
+import server/private_rows { Private }
 import server/saved_state
 import server/store
 import ../share/rounds { Round }
+import ./duels { Card }
 import ./roles { Role }
 
 // A form shows the message that follows each `where`.
@@ -44,6 +47,8 @@ pub data Season { name: Name }
 pub data Fixture { season_id: Text, first: Text, second: Text, round: Round, week: Date }
   where first != second
 
+pub fn Fixture.has_club(self, club_id: Str) -> Bool { club_id == @first or club_id == @second }
+
 // A booking is a club and a week, and only one match can have it.
 pub data FixtureIndexes { season: store.Index<Text>, booking: store.Index<(Text, Date)> }
 
@@ -54,6 +59,22 @@ pub FixtureIndexes is store.Indexes<Text, Fixture> {
     @booking.add_unique((fixture.second, fixture.week))
   }
 }
+
+// ## Sheets
+
+pub type Remarks = Text where it.char_count() <= 300, "Keep that to 300 characters."
+
+// Whose hands a sheet is in.
+pub type Step = draft | with_witness
+
+// `authors` has the id of everyone who has entered anything on it.
+pub data Sheet {
+  shot_on: Date,
+  cards: List<Card>,
+  remarks: Remarks,
+  authors: Set<Text>,
+  step: Step,
+} where Set.of(cards.map(card => card.archer_id)).size == cards.size
 
 // ## The notice board
 
@@ -71,6 +92,8 @@ pub type State {
   pub seasons: store.Table<Text, Season> = store.Table(),          // by id
   // by id
   pub fixtures: store.Table<Text, Fixture, store.InMemory, FixtureIndexes> = store.Table(),
+  // By match and club. Each is owned by its club, and only access.stet can look inside.
+  pub sheets: store.Table<(Text, Text), Private<Sheet>> = store.Table(),
   pub notices: store.Table<Int, Notice> = store.Table(),  // numbered from 1
 }
 

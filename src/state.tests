@@ -11,6 +11,7 @@ fn sample_state() -> State {
   sample.places.put("di", place("skye", :witness))
   sample.seasons.put("spring", Season { name: "Spring" })
   sample.fixtures.put("match", a_fixture)
+  put_sheet(edit sample, "mull", a_sheet)
   sample.notices.put(1, a_notice)
   sample
 }
@@ -26,6 +27,18 @@ const a_fixture = Fixture {
   second: "skye",
   round: :bray,
   week: monday,
+}
+
+const a_sheet = Sheet {
+  shot_on: monday,
+  cards: [Card { archer_id: "1", name: "Morag", score: 300 }],
+  remarks: "",
+  authors: Set.of(["ann"]),
+  step: :with_witness,
+}
+
+fn put_sheet(edit db: State, club_id: Str, sheet: Sheet) {
+  db.sheets.put(("match", club_id), Private(club_id, sheet))
 }
 
 const a_notice = Notice { at: Moment.epoch(), author: "Someone", text: "Something" }
@@ -87,4 +100,24 @@ test "only a secretary sets a match" {
   expect is_allowed("secretary", db => db.fixtures.put("rematch", rematch))
   expect not is_allowed("ann", db => db.fixtures.put("rematch", rematch))
   expect not is_allowed("ann", db => db.fixtures.remove("match"))
+}
+
+test "only its captain enters a club's scores" {
+  emptied = Sheet { ..a_sheet, cards: [] }
+  expect is_allowed("ann", db => put_sheet(edit db, "mull", emptied))
+  for other in ["bo", "cy", "secretary"] {
+    expect not is_allowed(other, db => put_sheet(edit db, "mull", Sheet {
+      ..emptied,
+      authors: Set.of([Text("ann"), Text(other)]),
+    }))
+
+    expect not is_allowed(other, db => db.sheets.remove(("match", "mull")))
+  }
+
+  expect not is_allowed("ann", db => put_sheet(edit db, "mull", Sheet {
+    ..emptied,
+    authors: Set(),
+  }))
+
+  expect not is_allowed("ann", db => db.sheets.put(("match", "mull"), Private("skye", emptied)))
 }

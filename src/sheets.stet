@@ -1,0 +1,134 @@
+// A club's own sheet for a match, and how its captain fills it in.
+import calls { Edit }
+import time { Date }
+import server/backend { Now, ServerZone, Tx, User }
+import ../share/weeks
+import ./access
+import ./calendar
+import ./duels
+import ./duels { Card, Score }
+import ./fixtures
+import ./squads
+import ./squads { Archer }
+import ./state { Fixture, Remarks, Sheet, State, Step }
+
+// What a captain's form edits. An archer who didn't shoot has no score.
+pub data Entries { shot_on: Date?, lines: List<Line>, remarks: Remarks }
+pub data Line { key archer_id: Text, score: Score? }
+
+// `archers` has one for each line, and `days` are those on which they can have shot so far.
+pub data Editor { entries: Entries, archers: List<Archer>, days: List<Date> }
+
+// A sheet as it's read, best score first.
+pub data Paper { match_id: Text, club_id: Text, shot_on: Date, cards: List<Card>, remarks: Text }
+
+pub fn paper(match_id: Str, club_id: Str, sheet: Sheet) -> Paper {
+  Sheet { shot_on, cards, remarks, .. } = sheet
+  Paper { match_id, club_id, shot_on, cards: duels.best_first(cards), remarks }
+}
+
+// `paper` is none until something has been saved, and `editor` is for a captain who may edit now.
+pub data OwnSheet { club_id: Text, step: Step, paper: Paper?, editor: Editor? }
+
+export query own(user: User, db: State, now: Now, zone: ServerZone, match_id: Text) -> OwnSheet {
+  (viewer, fixture) = (access.viewer(db, user), fixtures.find(db, match_id))
+  club_id =
+    viewer.side_in(fixture) else fail calls.forbidden("You aren't in either of these clubs.")
+  (sheet, today) = (access.own_sheet(db, viewer, match_id, club_id), calendar.today(now, zone))
+  may_enter = viewer.may(:enter_scores, club_id) and weeks.has_begun(fixture.week, today)
+  OwnSheet {
+    club_id,
+    step: sheet?.step else :draft,
+    paper: sheet.map(it => paper(match_id, club_id, it)),
+    editor: if may_enter { editor(db, club_id, fixture, sheet, today) } else { none },
+  }
+}
+
+fn editor(db: State, club_id: Str, fixture: Fixture, sheet: Sheet?, today: Date) -> Editor {
+  archers = squads.archers_of(db, club_id).filter(archer => {
+    not archer.is_retired or score_of(sheet, archer.id) is not none
+  })
+
+  days = fixture.week.through(weeks.last_day(fixture.week)).filter(day => day <= today)
+  entries = Entries {
+    // If the match has been moved since, the captain has to choose the day again.
+    shot_on: days.first_where(day => day == sheet?.shot_on),
+    lines: archers.map(archer => Line { archer_id: archer.id, score: score_of(sheet, archer.id) }),
+    remarks: sheet?.remarks else "",
+  }
+
+  Editor { entries, archers, days }
+}
+
+fn score_of(sheet: Sheet?, archer_id: Str) -> Score? {
+  (try sheet).cards.first_where(card => card.archer_id == archer_id)?.score
+}
+
+export mutation save(
+  user: User,
+  edit db: State,
+  edit tx: Tx,
+  zone: ServerZone,
+  match_id: Text,
+  club_id: Text,
+  change: Edit<Entries>,
+  is_for_witness: Bool,
+) -> Entries {
+  (viewer, today) = (access.viewer(db, user), calendar.today(tx.now, zone))
+  fixture = fixture_to_work_on(db, viewer, :enter_scores, match_id, club_id)
+  if not weeks.has_begun(fixture.week, today) {
+    fail calls.invalid("Scores can't be entered until {calendar.describe(fixture.week)}.")
+  }
+
+  saved = access.own_sheet(db, viewer, match_id, club_id)
+  shown = editor(db, club_id, fixture, saved, today)
+  entries = change.over(shown.entries)
+  shot_on = shown.days.first_where(day => day == entries.shot_on) else fail calls.invalid(
+    "Choose the day that you shot on. It has to be in the agreed week, and not still to come."
+  )
+  cards = cards_for(entries.lines, shown.archers, fixture)
+  if is_for_witness and cards.is_empty() {
+    fail calls.invalid("Enter at least one score before you hand the sheet to a witness.")
+  }
+
+  var authors = saved?.authors else Set<Text>()
+  authors.add(tx.user_id)
+  step: Step = if is_for_witness { :with_witness } else { :draft }
+  sheet = Sheet { shot_on, cards, remarks: entries.remarks, authors, step }
+  db.sheets.put((match_id, club_id), state.seal(club_id, sheet))
+  editor(db, club_id, fixture, sheet, today).entries
+}
+
+// The cards come in the squad's order, whatever order the lines were sent in.
+fn cards_for(lines: [Line], archers: [Archer], fixture: Fixture) -> List<Card> {
+  var scores = Map<Text, Score>()
+  for i, line in lines {
+    score = line.score else continue
+    if scores.has(line.archer_id) or not archers.any(it => it.id == line.archer_id) {
+      fail calls.invalid("Each score has to be for a different archer in your squad.")
+    }
+
+    if score > fixture.round.max_score {
+      limit = "The most for a {fixture.round.title} is {fixture.round.max_score}."
+      fail calls.invalid(limit, field: "change.lines[{i}].score")
+    }
+
+    scores[line.archer_id] = score
+  }
+
+  archers.filter_map(it => Card { archer_id: it.id, name: it.name, score: try scores.get(it.id) })
+}
+
+// Returns the match, if the viewer may do `action` to the club's sheet for it.
+pub fn fixture_to_work_on(
+  db: State,
+  viewer: access.Viewer,
+  action: access.Action,
+  match_id: Str,
+  club_id: Str,
+) -> Fixture {
+  viewer.permit(action, club_id)
+  fixture = fixtures.find(db, match_id)
+  if not fixture.has_club(club_id) { fail calls.forbidden("Your club isn't in this match.") }
+  fixture
+}

@@ -1,0 +1,143 @@
+import server/scenarios { TestClient, anonymous, kill, move_clock, start }
+import ./account { joined, signed_in }
+import ./clubs { add_club }
+import ./fixtures { add_match, add_season, march }
+import ./main { play }
+import ./posts { appointed }
+
+with scenarios
+
+pub data Team { id: Text, captain: TestClient, witness: TestClient }
+
+// Adds a club with a captain, a witness, and archers such as "Mull 1" to "Mull 5".
+pub fn add_team(name: Str) -> Team {
+  id = add_club(name)
+  captain = appointed("{name.lower_ascii()}-captain", id, :captain)
+  for number in 1..=5 { captain.send(Server.squads.add(id, "{name} {number}")) }
+  Team { id, captain, witness: appointed("{name.lower_ascii()}-witness", id, :witness) }
+}
+
+// Returns a match between Mull and Skye in the week that has this day of March, and those clubs.
+pub fn mull_against_skye(day: Int = 1) -> (Text, Team, Team) {
+  (mull, skye) = (add_team("Mull"), add_team("Skye"))
+  (add_match(add_season("Spring"), mull.id, skye.id, march(day)), mull, skye)
+}
+
+pub fn sheet_seen_by(client: TestClient, match_id: Str) -> OwnSheet {
+  client.send(Server.sheets.own(match_id))
+}
+
+// Gives the scores to the squad's first archers, on the latest day that's offered.
+pub fn Team.entering(self, match_id: Str, scores: [Score]) -> Edit<Entries> {
+  shown = sheet_seen_by(@captain, match_id).editor else panic("they can't edit it")
+  var typed = Entries { ..shown.entries, shot_on: shown.days.last() }
+  for i, edit line in typed.lines { line.score = scores.get(i) }
+  Edit.of(shown.entries, typed)
+}
+
+pub fn Team.hand_in(self, match_id: Str, scores: [Score]) {
+  _ = @captain.send(Server.sheets.save(match_id, @id, @entering(match_id, scores), true))
+}
+
+pub fn scores_seen_by(client: TestClient, match_id: Str) -> List<Score> {
+  (sheet_seen_by(client, match_id).paper?.cards else []).map(card => card.score)
+}
+
+test "a sheet is seen by its own club, and by nobody else" {
+  play(() => {
+    (id, mull, skye) = mull_against_skye()
+    mull.hand_in(id, [480, 600, 0])
+    for insider in [copy mull.witness, appointed("ann", mull.id, :member)] {
+      expect scores_seen_by(insider, id) == [600, 480, 0]
+      expect sheet_seen_by(insider, id).editor is none
+    }
+
+    applicant = joined("bo")
+    applicant.send(Server.posts.ask_to_join(mull.id))
+    for outsider in [applicant, signed_in("secretary")] {
+      expect outsider.send(Server.sheets.own(id)) fails e and e.kind is :forbidden
+    }
+
+    expect anonymous().send(Server.sheets.own(id)) fails e and e.kind is :signed_out
+    expect sheet_seen_by(skye.captain, id).paper is none
+  })
+}
+
+test "only its own captain enters a club's scores, and only for its own matches" {
+  play(() => {
+    ((id, mull, skye), yell) = (mull_against_skye(), add_team("Yell"))
+    change = mull.entering(id, [500])
+    for other in [copy mull.witness, copy skye.captain, signed_in("secretary")] {
+      expect other.send(Server.sheets.save(id, mull.id, change, true)) fails e
+        and e.message == "Only this club's captain can enter its scores."
+    }
+
+    expect yell.captain.send(Server.sheets.save(id, yell.id, change, true)) fails e
+      and e.message == "Your club isn't in this match."
+  })
+}
+
+// Returns why the captain's sheet is refused once `spoil` has changed it.
+fn refusal_of(team: Team, match_id: Str, spoil: fn(edit Entries)) -> Text {
+  shown = sheet_seen_by(team.captain, match_id).editor else never
+  var typed = Entries { ..shown.entries, shot_on: march(1) }
+  typed.lines[0].score = 500
+  spoil(edit typed)
+  saving = Server.sheets.save(match_id, team.id, Edit.of(shown.entries, typed), true)
+  _ = team.captain.send(saving) catch e { return e.message }
+  "It was saved."
+}
+
+test "a sheet that can't be true is refused, with the reason" {
+  play(() => {
+    (id, mull, _) = mull_against_skye()
+    expect refusal_of(mull, id, it => it.lines[0].score = 601)
+      == "The most for a Portsmouth is 600."
+    expect refusal_of(mull, id, it => it.lines[0].score = none).contains("at least one score")
+    expect refusal_of(mull, id, it => it.lines[1] = it.lines[0]).contains("a different archer")
+    expect refusal_of(mull, id, it => it.lines[0].archer_id = "ringer").contains("in your squad")
+    expect refusal_of(mull, id, it => it.shot_on = march(2)).contains("not still to come")
+
+    // A sheet can be late, as long as it was shot in time.
+    move_clock(240h)
+    expect refusal_of(mull, id, it => it.shot_on = march(8)).contains("in the agreed week")
+    expect refusal_of(mull, id, it => it.shot_on = march(1).plus_days(-1)).contains("agreed week")
+    expect refusal_of(mull, id, it => it.shot_on = march(7)) == "It was saved."
+  })
+}
+
+test "scores can't be entered before the week begins" {
+  play(() => {
+    (id, mull, _) = mull_against_skye(day: 8)
+    expect sheet_seen_by(mull.captain, id).editor is none
+    blank = Entries { shot_on: march(8), lines: [], remarks: "" }
+    expect mull.captain.send(Server.sheets.save(id, mull.id, Edit.of(blank, blank), false)) fails e
+      and e.message == "Scores can't be entered until the week of March 8, 2027."
+  })
+}
+
+test "a save from an old screen doesn't undo a newer one, which outlasts a restart" {
+  play(() => {
+    (id, mull, _) = mull_against_skye()
+    stale = mull.entering(id, [100])
+    mull.hand_in(id, [500, 400])
+    kill()
+    start([])
+    expect mull.captain.send(Server.sheets.save(id, mull.id, stale, true)) fails e
+      and e.code == "changed_elsewhere"
+    expect scores_seen_by(mull.captain, id) == [500, 400]
+  })
+}
+
+test "an archer who retires keeps a score that they've shot, and gets no new line" {
+  play(() => {
+    (id, mull, _) = mull_against_skye()
+    mull.hand_in(id, [500])
+    for archer in mull.captain.send(Server.squads.list(mull.id))[..2] {
+      mull.captain.send(Server.squads.set_retired(mull.id, archer.id, true))
+    }
+
+    shown = sheet_seen_by(mull.captain, id).editor else never
+    expect shown.archers.map(it => copy it.name) == ["Mull 1", "Mull 3", "Mull 4", "Mull 5"]
+  })
+}
