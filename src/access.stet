@@ -38,11 +38,14 @@ pub type Action =
   | keep_squad
   | see_sheets
   | enter_scores
+  | witness_sheet
 
 table post_allows(post: Post, action: Action) -> Bool {
   _          | :appoint                                 => false
   :applicant | _                                        => false
   _          | :see_people or :see_squad or :see_sheets => true
+  :witness   | :witness_sheet                           => true
+  _          | :witness_sheet                           => false
   :captain   | _                                        => true
   _          | _                                        => false
 }
@@ -61,6 +64,7 @@ table refusal(action: Action) -> Str {
   :keep_squad    => "Only this club's captain can change its squad."
   :see_sheets    => "Only this club's members can see its sheet until both are signed."
   :enter_scores  => "Only this club's captain can enter its scores."
+  :witness_sheet => "Only this club's witness can sign its sheet or send it back."
 }
 
 pub fn Viewer.may(self, action: Action, club_id: Str) -> Bool {
@@ -90,6 +94,10 @@ pub fn Viewer.permit_setting_post(self, person_id: Str, club_id: Str) {
 pub fn Viewer.side_in(self, fixture: Fixture) -> Text? {
   club_id = (try @place).club_id
   if fixture.has_club(club_id) and @may(:see_sheets, club_id) { club_id } else { none }
+}
+
+pub fn Viewer.may_sign(self, club_id: Str, sheet: Sheet) -> Bool {
+  @may(:witness_sheet, club_id) and not sheet.authors.has(@id)
 }
 
 // Returns none if the club hasn't begun its sheet.

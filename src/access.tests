@@ -7,8 +7,9 @@ import ./fixtures { add_match, add_season, march }
 import ./main { play }
 import ./people { invited }
 import ./posts { appointed, holder }
-import ./sheets { Team }
+import ./sheets { Team, paper_seen_by }
 import ./squads
+import ./signing
 
 // This fails if a club can see or change what's another's, or use what's the secretary's. It finds
 // each export by itself. What the league publishes is listed here.
@@ -56,9 +57,12 @@ fn set_up_club(name: Str) -> Customer {
   captain.send(Server.posts.set(holder(captain, club, "new-{name}"), :member))
   captain.send(Server.posts.remove(holder(captain, club, "unwanted-{name}")))
   captain.send(Server.squads.add(club, "archer-{name}"))
-  match_id = add_match(add_season(name), club, add_club("rival-{name}"), march(1))
+  (season, rival) = (add_season(name), add_club("rival-{name}"))
+  match_id = add_match(season, club, rival, march(1))
   team = Team { id: club, captain, witness }
   team.hand_in(match_id, [500])
+  witness.send(Server.signing.send_back(paper_seen_by(witness, match_id), "reason-{name}"))
+  team.shoot_and_sign(match_id, [510])
   Customer {
     people: [copy captain, copy witness, copy member],
     staff: [secretary],
@@ -70,6 +74,8 @@ fn set_up_club(name: Str) -> Customer {
       (signed_out, "/_calls/account/my_name"),
       (witness, only_for_captains),
       (member, only_for_captains),
+      (member, "/_calls/signing/*"),
+      (captain, "/_calls/signing/*"),
     ],
     leavers: [
       (leaver, captain.new_call(Server.posts.remove(holder(captain, club, "left-{name}")))),

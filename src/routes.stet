@@ -12,6 +12,7 @@ import ./posts
 import ./reset
 import ./seasons
 import ./sheets
+import ./signing
 import ./squads
 import ./state { database }
 
@@ -34,6 +35,7 @@ pub fn add(edit router: backend.Router) {
   reset.add_routes(edit router)
   seasons.add_routes(edit router)
   sheets.add_routes(edit router)
+  signing.add_routes(edit router)
   squads.add_routes(edit router)
   backend.add_sign_out(edit router, database)
   router.background(() => account_mail.send_codes(database))

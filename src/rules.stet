@@ -10,7 +10,7 @@ pub State is saved_state.Stored {
 
   fn rules(before: State, after: State, edit tx: saved_state.Tx) {
     // A new table won't compile until it's listed here.
-    State { names, clubs, places, archers, seasons, fixtures, sheets, notices } = after
+    State { names, clubs, places, archers, seasons, fixtures, sheets, signatures, notices } = after
     is_secretary = roles.is_secretary(tx.role)
 
     only_own_name = names.all_changes(before.names, (id, _, _) => id == tx.user_id)
@@ -55,10 +55,26 @@ pub State is saved_state.Stored {
     sheets_are_own = sheets.all_changes(before.sheets, (key, old_row, new_row) => {
       (was, now) = (look_inside(old_row, key.1), look_inside(new_row, key.1))
       is_captains_edit(before, tx.user_id, key.1, was, now)
+        or is_sent_back(before, tx.user_id, key.1, was, now)
     })
 
     kept_sheets = tx.keeps_rule("only its captain enters a club's scores", sheets_are_own)
     proved require kept_sheets
+
+    signed_sheets_stand = signatures.all_old_rows(before.signatures, _ => false)
+      and sheets.all_changes(before.sheets, (key, _, _) => not after.is_signed(key.0, key.1))
+    kept_signed = tx.keeps_rule("a signed sheet never changes", signed_sheets_stand)
+    proved require kept_signed
+
+    is_witnessed = signatures.all_changes(before.signatures, (key, _, signature) => {
+      signature?.witness_id == tx.user_id and can_witness(before, tx.user_id, key.0, key.1)
+    })
+
+    kept_witnesses = tx.keeps_rule(
+      "a sheet is signed by its club's witness, who didn't enter it, and only if it can be true",
+      is_witnessed,
+    )
+    proved require kept_witnesses
 
     notices_stand = notices.all_old_rows(before.notices, _ => false)
     kept_notices = tx.keeps_rule("the notice board is never rewritten", notices_stand)

@@ -27,20 +27,40 @@ pub fn paper(match_id: Str, club_id: Str, sheet: Sheet) -> Paper {
   Paper { match_id, club_id, shot_on, cards: duels.best_first(cards), remarks }
 }
 
+pub data Signed { witness: Text, at: Moment }
+
+pub fn signed(db: State, match_id: Str, club_id: Str) -> Signed? {
+  db.signatures.get((match_id, club_id)).map(it => Signed { witness: it.witness, at: it.at })
+}
+
 // `paper` is none until something has been saved, and `editor` is for a captain who may edit now.
-pub data OwnSheet { club_id: Text, step: Step, paper: Paper?, editor: Editor? }
+pub data OwnSheet {
+  club_id: Text,
+  step: Step,
+  paper: Paper?,
+  signed: Signed?,
+  editor: Editor?,
+  may_sign: Bool,
+  may_send_back: Bool,
+}
 
 export query own(user: User, db: State, now: Now, zone: ServerZone, match_id: Text) -> OwnSheet {
   (viewer, fixture) = (access.viewer(db, user), fixtures.find(db, match_id))
   club_id =
     viewer.side_in(fixture) else fail calls.forbidden("You aren't in either of these clubs.")
   (sheet, today) = (access.own_sheet(db, viewer, match_id, club_id), calendar.today(now, zone))
-  may_enter = viewer.may(:enter_scores, club_id) and weeks.has_begun(fixture.week, today)
+  can_change = not db.is_signed(match_id, club_id)
+  is_waiting = can_change and sheet?.step == :with_witness
+  may_enter =
+    can_change and viewer.may(:enter_scores, club_id) and weeks.has_begun(fixture.week, today)
   OwnSheet {
     club_id,
     step: sheet?.step else :draft,
     paper: sheet.map(it => paper(match_id, club_id, it)),
+    signed: signed(db, match_id, club_id),
     editor: if may_enter { editor(db, club_id, fixture, sheet, today) } else { none },
+    may_sign: is_waiting and sheet is some(it) and viewer.may_sign(club_id, it),
+    may_send_back: is_waiting and viewer.may(:witness_sheet, club_id),
   }
 }
 
@@ -130,5 +150,9 @@ pub fn fixture_to_work_on(
   viewer.permit(action, club_id)
   fixture = fixtures.find(db, match_id)
   if not fixture.has_club(club_id) { fail calls.forbidden("Your club isn't in this match.") }
+  if db.is_signed(match_id, club_id) {
+    fail calls.invalid("This sheet has been signed, so it can't change.")
+  }
+
   fixture
 }

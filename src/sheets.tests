@@ -1,9 +1,11 @@
+import calls { Seen }
 import server/scenarios { TestClient, anonymous, kill, move_clock, start }
 import ./account { joined, signed_in }
 import ./clubs { add_club }
 import ./fixtures { add_match, add_season, march }
 import ./main { play }
 import ./posts { appointed }
+import ./signing
 
 with scenarios
 
@@ -37,6 +39,15 @@ pub fn Team.entering(self, match_id: Str, scores: [Score]) -> Edit<Entries> {
 
 pub fn Team.hand_in(self, match_id: Str, scores: [Score]) {
   _ = @captain.send(Server.sheets.save(match_id, @id, @entering(match_id, scores), true))
+}
+
+pub fn paper_seen_by(client: TestClient, match_id: Str) -> Seen<Paper> {
+  Seen.of(sheet_seen_by(client, match_id).paper else panic("nothing has been entered"))
+}
+
+pub fn Team.shoot_and_sign(self, match_id: Str, scores: [Score]) {
+  @hand_in(match_id, scores)
+  @witness.send(Server.signing.sign(paper_seen_by(@witness, match_id)))
 }
 
 pub fn scores_seen_by(client: TestClient, match_id: Str) -> List<Score> {

@@ -9,6 +9,7 @@ import server/private_rows { Private }
 import server/saved_state
 import server/store
 import ../share/rounds { Round }
+import ../share/weeks
 import ./duels { Card }
 import ./roles { Role }
 
@@ -62,10 +63,13 @@ pub FixtureIndexes is store.Indexes<Text, Fixture> {
 
 // ## Sheets
 
+pub type Reason = Text
+  where not it.is_blank() and it.char_count() <= 300, "Give a reason, in up to 300 characters."
+
 pub type Remarks = Text where it.char_count() <= 300, "Keep that to 300 characters."
 
 // Whose hands a sheet is in.
-pub type Step = draft | with_witness
+pub type Step = draft | with_witness | sent_back(Reason)
 
 // `authors` has the id of everyone who has entered anything on it.
 pub data Sheet {
@@ -75,6 +79,8 @@ pub data Sheet {
   authors: Set<Text>,
   step: Step,
 } where Set.of(cards.map(card => card.archer_id)).size == cards.size
+
+pub data Signature { witness_id: Text, witness: Text, at: Moment }
 
 // ## The notice board
 
@@ -94,10 +100,19 @@ pub type State {
   pub fixtures: store.Table<Text, Fixture, store.InMemory, FixtureIndexes> = store.Table(),
   // By match and club. Each is owned by its club, and only access.stet can look inside.
   pub sheets: store.Table<(Text, Text), Private<Sheet>> = store.Table(),
+  // By match and club. These are apart from the sheets, since everyone may know what's signed.
+  pub signatures: store.Table<(Text, Text), Signature> = store.Table(),
   pub notices: store.Table<Int, Notice> = store.Table(),  // numbered from 1
 }
 
 pub State is store.Tables
+
+pub fn State.is_signed(self, match_id: Str, club_id: Str) -> Bool {
+  // The rules and the code both call this, so only this claim would notice a mistake in it.
+  claim result == (@signatures.row((match_id, club_id)) is not none)
+
+  @signatures.has((match_id, club_id))
+}
 
 pub const database = saved_state.Database<State>.new()
 

@@ -41,13 +41,25 @@ fn put_sheet(edit db: State, club_id: Str, sheet: Sheet) {
   db.sheets.put(("match", club_id), Private(club_id, sheet))
 }
 
+fn sign(edit db: State, club_id: Str, witness_id: Str) {
+  db.signatures.put(("match", club_id), Signature { witness_id, witness: "", at: Moment.epoch() })
+}
+
+fn sign_for_mull(edit db: State) { sign(edit db, "mull", "bo") }
+
 const a_notice = Notice { at: Moment.epoch(), author: "Someone", text: "Something" }
 const a_club = Club { name: "A club", island: "An island", color: :red }
 
 // Returns whether the rules let `user_id` make this edit to the sample. The user "secretary" has
 // that role.
 fn is_allowed(user_id: Str, make_edit: fn(edit State)) -> Bool {
-  before = sample_state()
+  is_allowed_after(_ => {}, user_id, make_edit)
+}
+
+// The same, once `set_up` has changed the sample.
+fn is_allowed_after(set_up: fn(edit State), user_id: Str, make_edit: fn(edit State)) -> Bool {
+  var before = sample_state()
+  set_up(edit before)
   role: Role = if user_id == "secretary" { :secretary } else { :member }
   var after = copy before, tx = saved_state.fake_tx(user_id, Moment.epoch(), role.rank())
   make_edit(edit after)
@@ -120,4 +132,36 @@ test "only its captain enters a club's scores" {
   }))
 
   expect not is_allowed("ann", db => db.sheets.put(("match", "mull"), Private("skye", emptied)))
+}
+
+test "a witness can send a sheet back, but not correct it" {
+  returned = Sheet { ..a_sheet, step: :sent_back("Check Morag's total.") }
+  expect is_allowed("bo", db => put_sheet(edit db, "mull", returned))
+  expect not is_allowed("di", db => put_sheet(edit db, "mull", returned))
+  expect not is_allowed("bo", db => put_sheet(edit db, "mull", Sheet { ..returned, cards: [] }))
+}
+
+test "a signed sheet never changes" {
+  emptied = Sheet { ..a_sheet, cards: [] }
+  expect not is_allowed_after(sign_for_mull, "ann", db => put_sheet(edit db, "mull", emptied))
+  expect not is_allowed_after(sign_for_mull, each("bo", "secretary"), db => {
+    db.signatures.remove(("match", "mull"))
+  })
+}
+
+test "a sheet is signed by its club's witness, who didn't enter it, and only if it can be true" {
+  expect is_allowed("bo", sign_for_mull)
+  for other in ["ann", "di", "secretary"] {
+    expect not is_allowed(other, db => sign(edit db, "mull", each(other, "bo")))
+  }
+
+  expect not is_allowed("di", db => sign(edit db, "skye", "di"))
+  unfit = each(
+    Sheet { ..a_sheet, step: :draft },
+    Sheet { ..a_sheet, authors: Set.of(["ann", "bo"]) },
+    Sheet { ..a_sheet, shot_on: next_monday },
+    Sheet { ..a_sheet, cards: [] },
+    Sheet { ..a_sheet, cards: [Card { archer_id: "1", name: "Morag", score: 301 }] },
+  )
+  expect not is_allowed_after(db => put_sheet(edit db, "mull", unfit), "bo", sign_for_mull)
 }

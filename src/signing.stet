@@ -1,0 +1,53 @@
+// A witness signs their club's sheet, or sends it back.
+import calls { Seen }
+import server/backend { Tx, User }
+import ../share/weeks
+import ./access
+import ./access { Viewer }
+import ./account
+import ./sheets
+import ./sheets { Paper }
+import ./state { Reason, Sheet, Signature, State }
+
+export mutation sign(user: User, edit db: State, edit tx: Tx, seen: Seen<Paper>) {
+  Paper { match_id, club_id, .. } = seen.value
+  viewer = access.viewer(db, user)
+  fixture = sheets.fixture_to_work_on(db, viewer, :witness_sheet, match_id, club_id)
+  sheet = sheet_with_witness(db, viewer, seen)
+  if not viewer.may_sign(club_id, sheet) {
+    fail calls.forbidden("You helped to enter this sheet, so another witness has to sign it.")
+  }
+
+  // The match may have been moved since the captain saved the sheet.
+  if not weeks.has(fixture.week, sheet.shot_on) {
+    fail calls.invalid("This wasn't shot in the agreed week. Send it back to the captain.")
+  }
+
+  if sheet.cards.is_empty() or sheet.cards.any(card => card.score > fixture.round.max_score) {
+    panic("a sheet is checked as it's handed in, and a match's round never changes")
+  }
+
+  signature = Signature { witness_id: user.id, witness: account.name_of(db, user.id), at: tx.now }
+  db.signatures.insert((match_id, club_id), signature)
+}
+
+export mutation send_back(user: User, edit db: State, seen: Seen<Paper>, reason: Reason) {
+  Paper { match_id, club_id, .. } = seen.value
+  viewer = access.viewer(db, user)
+  _ = sheets.fixture_to_work_on(db, viewer, :witness_sheet, match_id, club_id)
+  sheet = Sheet { ..sheet_with_witness(db, viewer, seen), step: :sent_back(reason) }
+  db.sheets.put((match_id, club_id), state.seal(club_id, sheet))
+}
+
+// Returns the sheet if it's waiting for a witness, and is just as this one was shown it.
+fn sheet_with_witness(db: State, viewer: Viewer, seen: Seen<Paper>) -> Sheet {
+  Paper { match_id, club_id, .. } = seen.value
+  if access.own_sheet(db, viewer, match_id, club_id) is some(sheet)
+      and sheet.step is :with_witness {
+    changed = "The captain has changed this sheet since you saw it. Please check it again."
+    seen.check_unchanged(sheets.paper(match_id, club_id, sheet), message: changed)
+    return sheet
+  }
+
+  fail calls.invalid("This sheet is with the captain, so there's nothing to witness yet.")
+}

@@ -1,0 +1,100 @@
+import calls { Edit }
+import tasks
+import server/scenarios { kill, start }
+import ./account { signed_in }
+import ./main { play }
+import ./posts { appointed, holder }
+import ./sheets { Team, mull_against_skye, paper_seen_by, scores_seen_by, sheet_seen_by }
+import ./squads
+
+with scenarios
+
+test "nobody can change a signed sheet, even after a restart" {
+  play(() => {
+    (id, mull, _) = mull_against_skye()
+    mull.hand_in(id, [500])
+    (correction, seen) = (mull.entering(id, [600]), paper_seen_by(mull.witness, id))
+    mull.witness.send(Server.signing.sign(seen))
+    kill()
+    start([])
+    refusal = "This sheet has been signed, so it can't change."
+    expect mull.captain.send(Server.sheets.save(id, mull.id, correction, true)) fails e
+      and e.message == refusal
+    expect mull.witness.send(Server.signing.send_back(seen, "Oops")) fails e
+      and e.message == refusal
+    expect mull.witness.send(Server.signing.sign(seen)) fails e and e.message == refusal
+
+    archer = copy mull.captain.send(Server.squads.list(mull.id))[0]
+    _ = mull.captain.send(Server.squads.rename(mull.id, archer.id, Edit.of(archer.name, "Ringer")))
+    own = sheet_seen_by(mull.captain, id)
+    expect own.paper == seen.value and own.editor is none
+  })
+}
+
+test "only the club's own witness signs a sheet or sends it back" {
+  play(() => {
+    (id, mull, skye) = mull_against_skye()
+    mull.hand_in(id, [500])
+    (seen, member) = (paper_seen_by(mull.witness, id), appointed("ann", mull.id, :member))
+    for other in [copy mull.captain, member, copy skye.witness, signed_in("secretary")] {
+      expect other.send(Server.signing.sign(seen)) fails e and e.kind is :forbidden
+      expect other.send(Server.signing.send_back(seen, "No")) fails e and e.kind is :forbidden
+    }
+  })
+}
+
+test "a captain who becomes a witness can't sign what they entered" {
+  play(() => {
+    (id, mull, _) = mull_against_skye()
+    mull.hand_in(id, [500])
+    successor = Team { ..mull, captain: appointed("ann", mull.id, :captain) }
+    successor.hand_in(id, [500, 400])
+    successor.captain.send(
+      Server.posts.set(holder(mull.captain, mull.id, "mull-captain"), :witness)
+    )
+    expect not sheet_seen_by(mull.captain, id).may_sign
+    expect mull.captain.send(Server.signing.sign(paper_seen_by(mull.captain, id))) fails e
+      and e.message.starts_with("You helped to enter this sheet")
+  })
+}
+
+test "a witness can't sign a draft, or scores that have changed since they looked" {
+  play(() => {
+    (id, mull, _) = mull_against_skye()
+    mull.hand_in(id, [500])
+    signing = Server.signing.sign(paper_seen_by(mull.witness, id))
+    _ = mull.captain.send(Server.sheets.save(id, mull.id, mull.entering(id, [500]), false))
+    expect mull.witness.send(signing) fails e and e.message.contains("with the captain")
+    mull.hand_in(id, [590])
+    expect mull.witness.send(signing) fails e and e.message.contains("changed this sheet")
+  })
+}
+
+test "of a correction and a signature that race, exactly one wins" {
+  play(() => {
+    simulate(only: [], () => {
+      (id, mull, _) = mull_against_skye()
+      mull.hand_in(id, [500])
+      racers = [
+        mull.witness.new_call(Server.signing.sign(paper_seen_by(mull.witness, id))),
+        mull.captain.new_call(Server.sheets.save(id, mull.id, mull.entering(id, [600]), true)),
+      ]
+      won = tasks.map_index(2, i => racers[i].send().status() == 200)
+      expect won[0] != won[1]
+      expect (sheet_seen_by(mull.captain, id).signed is not none) == won[0]
+      expect scores_seen_by(mull.captain, id) == if won[0] { [500] } else { [600] }
+    })
+  })
+}
+
+test "a signature is saved once, even if the server crashes or its disk fails" {
+  play(() => {
+    (id, mull, _) = mull_against_skye()
+    mull.hand_in(id, [500])
+    signing = Server.signing.sign(paper_seen_by(mull.witness, id))
+    same_call = mull.witness.with_header("idempotency-key", "first-signature")
+    _ = simulate(() => same_call.post_call(signing))
+    same_call.send(signing)
+    expect sheet_seen_by(mull.captain, id).signed?.witness == "mull-witness"
+  })
+}
