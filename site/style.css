@@ -73,8 +73,15 @@ fieldset[name=code] { display: contents }
 .match-line .first, .match-line .second { display: flex; gap: .5rem; align-items: center; min-width: 0; overflow-wrap: anywhere }
 .match-line .first { flex-direction: row-reverse; text-align: end }
 .match-line .outcome { text-align: center; color: var(--muted-foreground); white-space: nowrap }
+.match-line .outcome.final { color: var(--foreground); font-weight: 700; font-size: 1.1rem; font-variant-numeric: tabular-nums }
 .match-line .about { grid-column: 1 / -1; display: flex; gap: .6rem; align-items: center; justify-content: center; color: var(--muted-foreground) }
 @container (min-width: 50rem) {
   .match-line { grid-template-columns: 1fr 5rem 1fr 19rem }
   .match-line .about { grid-column: auto; justify-content: end }
 }
+
+/* A wax seal marks a sheet that's signed but not yet opened. */
+.seal { display: inline-grid; place-items: center; flex: none; width: 3.2rem; height: 3.2rem; border-radius: 47% 53% 50% 50% / 52% 48% 52% 48%; background: #a72f28; color: #ffe9e4; box-shadow: inset 0 0 0 .25rem #bf4037, inset 0 0 0 .35rem #8b231e, 0 1px 3px #0005 }
+.seal svg { width: 45%; height: 45% }
+.seal.small { width: 1.25rem; height: 1.25rem; box-shadow: none }
+.seal.small svg { width: 60%; height: 60% }

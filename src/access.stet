@@ -112,3 +112,26 @@ pub fn own_sheet(db: State, viewer: Viewer, match_id: Str, club_id: Str) -> Shee
   viewer.permit(:see_sheets, club_id)
   (try db.sheets.get((match_id, club_id))).read(private_rows.read_as(club_id))
 }
+
+// Returns the first club's sheet and the second's, which anyone may see once both are signed.
+pub fn opened_sheets(db: State, match_id: Str) -> (Sheet, Sheet)? {
+  claim if result is some((first, second)) {
+    db.fixtures.row(match_id) is some(it)
+      and db.signatures.row((match_id, it.first)) is not none
+      and db.signatures.row((match_id, it.second)) is not none
+      and state.look_inside(db.sheets.row((match_id, it.first)), it.first) == first
+      and state.look_inside(db.sheets.row((match_id, it.second)), it.second) == second
+  }
+
+  fixture = try db.fixtures.get(match_id)
+  if not db.is_signed(match_id, fixture.first) or not db.is_signed(match_id, fixture.second) {
+    return none
+  }
+
+  first_row = try db.sheets.get((match_id, fixture.first))
+  second_row = try db.sheets.get((match_id, fixture.second))
+  (
+    try first_row.read(private_rows.read_as(fixture.first)),
+    try second_row.read(private_rows.read_as(fixture.second)),
+  )
+}

@@ -1,13 +1,14 @@
 import server/access_test { Customer }
-import server/scenarios { anonymous }
+import server/scenarios { Reply, TestClient, anonymous }
 import server/two_worlds
 import ./account { joined, signed_in }
 import ./clubs { add_club }
+import ./duels { Score }
 import ./fixtures { add_match, add_season, march }
 import ./main { play }
 import ./people { invited }
 import ./posts { appointed, holder }
-import ./sheets { Team, paper_seen_by }
+import ./sheets { Team, mull_against_skye, paper_seen_by }
 import ./squads
 import ./signing
 
@@ -40,6 +41,43 @@ test "a member can't tell what another's email address is" with scenarios {
       () => secretary.post_call(Server.people.invite("Ann", "amy@example.com", :member)),
     )
   })
+}
+
+// Here the outsiders can't even tell whether there's a sheet, or what its witness made of it.
+test "nobody outside a club can tell anything about its unsigned sheet" with scenarios {
+  set_time_limit(5m)
+  two_worlds.run(play, worlds => {
+    (id, mull, skye) = mull_against_skye()
+    skye.shoot_and_sign(id, [500, 400])
+    _ = worlds.secretly(owner: mull.captain, outsiders: outsiders_of(mull, skye), () => {
+      mull.hand_in(id, [510])
+      mull.witness.post_call(Server.signing.send_back(paper_seen_by(mull.witness, id), "Too good"))
+    })
+  })
+}
+
+test "nobody outside a club can tell what's on a sheet that only it has signed" with scenarios {
+  set_time_limit(5m)
+  two_worlds.run(play, worlds => {
+    (id, mull, skye) = mull_against_skye()
+    _ = worlds.secretly_either(
+      owner: mull.captain,
+      outsiders: outsiders_of(mull, skye),
+      () => signed_with(mull, id, [510]),
+      () => signed_with(mull, id, [300, 200, 100]),
+    )
+  })
+}
+
+fn signed_with(team: Team, match_id: Str, scores: [Score]) -> Reply {
+  team.hand_in(match_id, scores)
+  team.witness.post_call(Server.signing.sign(paper_seen_by(team.witness, match_id)))
+}
+
+fn outsiders_of(team: Team, rival: Team) -> List<TestClient> {
+  applicant = joined("applicant")
+  applicant.send(Server.posts.ask_to_join(team.id))
+  [rival.captain, signed_in("secretary"), applicant, anonymous()]
 }
 
 // This is called for each of two clubs, on one server.

@@ -1,4 +1,5 @@
 // Matches, a line for each.
+import icons { Icon }
 import ../../src/matches { Match, Side, Stage }
 import ./dates
 import ./pennant { Pennant }
@@ -7,6 +8,7 @@ table label(stage: Stage) -> Str {
   :upcoming => "Upcoming"
   :shooting => "This week"
   :overdue  => "Overdue"
+  :played   => "Final"
 }
 
 pub view StageBadge(stage: Stage) {
@@ -15,13 +17,19 @@ pub view StageBadge(stage: Stage) {
   </span>
 }
 
+// As in "5 – 1", or "v" until there's a result.
+pub fn outcome(fixture: Match) -> Text {
+  (some(first), some(second)) = (fixture.first.points, fixture.second.points) else return "v"
+  "{first} – {second}"
+}
+
 pub view MatchList(matches: [Match], shows_weeks: Bool = true) {
   <ul class="match-list">
     for fixture in matches {
       <li>
         <a href="/matches/{fixture.id}" class="match-line">
           <SideName side={fixture.first} class="first"/>
-          <span class="outcome">"v"</span>
+          <span class="outcome" class.final={fixture.stage is :played}>{outcome(fixture)}</span>
           <SideName side={fixture.second} class="second"/>
           <span class="about">
             <small>
@@ -37,5 +45,13 @@ pub view MatchList(matches: [Match], shows_weeks: Bool = true) {
 }
 
 view SideName(side: Side, ...span) {
-  <span ...><Pennant club={side.club}/><span class="name">{side.club.name}</span></span>
+  <span ...>
+    <Pennant club={side.club}/>
+    <span class="name">{side.club.name}</span>
+    if side.is_signed and side.points is none {
+      <span class="seal small" role="img" aria-label="Signed and sealed">
+        <Icon name={icons.lock}/>
+      </span>
+    }
+  </span>
 }
