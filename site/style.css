@@ -72,6 +72,7 @@ fieldset[name=code] { display: contents }
 .match-line:hover { background: var(--accent) }
 .match-line .first, .match-line .second { display: flex; gap: .5rem; align-items: center; min-width: 0; overflow-wrap: anywhere }
 .match-line .first { flex-direction: row-reverse; text-align: end }
+.match-line .won { font-weight: 650 }
 .match-line .outcome { text-align: center; color: var(--muted-foreground); white-space: nowrap }
 .match-line .outcome.final { color: var(--foreground); font-weight: 700; font-size: 1.1rem; font-variant-numeric: tabular-nums }
 .match-line .about { grid-column: 1 / -1; display: flex; gap: .6rem; align-items: center; justify-content: center; color: var(--muted-foreground) }

@@ -1,5 +1,6 @@
 import tasks
-import server/scenarios { anonymous }
+import test_tabs { css, open_tab }
+import server/scenarios { anonymous, becomes_true }
 import ./main { play }
 import ./sheets { mull_against_skye, paper_seen_by }
 import ./signing
@@ -38,5 +39,46 @@ test "two witnesses who sign at the same moment open the match" {
       expect tasks.map_index(2, i => racers[i].send().status()) == [200, 200]
       expect public_page(id).summary.stage is :played
     })
+  })
+}
+
+// ## Through the page
+
+test "a visitor watches a match open, and reads each duel" with test_tabs {
+  play(() => {
+    (id, mull, skye) = mull_against_skye()
+    mull.shoot_and_sign(id, [480, 551, 300, 530, 512])
+    tab = open_tab("/matches/{id}")
+    expect tab.texts(css(".signing")) == ["Signed and sealed", "Not signed yet"]
+    expect not tab.received_text().contains("Mull 2")
+
+    skye.shoot_and_sign(id, [480, 560, 512, 540])
+    expect becomes_true(15s, () => tab.is_visible("Skye won"))
+    expect tab.texts(css(".score")) == ["2 – 6"]
+    expect tab.is_visible("The squads were 5 and 4, so the top 4 from each count.")
+    expect tab.texts(css(".duels .first .name")) == ["Mull 2", "Mull 4", "Mull 5", "Mull 1"]
+    expect tab.texts(css(".duels .first .total")) == ["551", "530", "512", "480"]
+    expect tab.texts(css(".duels .second .total")) == ["560", "540", "512", "480"]
+    expect tab.texts(css(".duels .points")) == ["0–2", "0–2", "1–1", "1–1"]
+    expect tab.texts(css(".duels .won .name")) == ["Skye 2", "Skye 4"]
+    expect tab.attribute(css(".duels li:last-child .first .bar span"), "style")?.contains("80%")
+      == true
+    expect tab.texts(css(".reserves")) == ["Also shot: Mull 3 300"]
+    expect tab.texts(css(".witnessed"))[1]
+      == "Shot on Monday, Mar 1. Signed by skye-witness on Mar 1, 2027."
+
+    tab.click("Spring")
+    expect tab.texts(css(".outcome")) == ["2 – 6"] and tab.texts(css(".won .name")) == ["Skye"]
+  })
+}
+
+test "a level match is shown as a draw" with test_tabs {
+  play(() => {
+    (id, mull, skye) = mull_against_skye()
+    mull.shoot_and_sign(id, [590, 100])
+    skye.shoot_and_sign(id, [500, 101])
+    tab = open_tab("/matches/{id}")
+    expect tab.is_visible("2 – 2") and tab.is_visible("A draw")
+    expect tab.is_visible("Each club fielded 2 archers, so every score counts.")
   })
 }

@@ -23,14 +23,20 @@ pub fn outcome(fixture: Match) -> Text {
   "{first} – {second}"
 }
 
+pub fn winner(fixture: Match) -> Side? {
+  (first, second) = (try fixture.first.points, try fixture.second.points)
+  if first == second { return none }
+  if first > second { fixture.first } else { fixture.second }
+}
+
 pub view MatchList(matches: [Match], shows_weeks: Bool = true) {
   <ul class="match-list">
     for fixture in matches {
       <li>
         <a href="/matches/{fixture.id}" class="match-line">
-          <SideName side={fixture.first} class="first"/>
+          <SideName side={fixture.first} class="first" class.won={winner(fixture) == fixture.first}/>
           <span class="outcome" class.final={fixture.stage is :played}>{outcome(fixture)}</span>
-          <SideName side={fixture.second} class="second"/>
+          <SideName side={fixture.second} class="second" class.won={winner(fixture) == fixture.second}/>
           <span class="about">
             <small>
               if shows_weeks { "{dates.week_text(fixture.week)} · " }

@@ -1,0 +1,25 @@
+// One match, from the week before it's shot to its result.
+import ../../src/matches
+import ./dates
+import ./duel_list { Duels }
+import ./layout { Layout }
+import ./scoreboard { Scoreboard }
+
+view MatchScreen(id: Text) at "/matches/{id}" in Layout {
+  live page = await Server.matches.one(id)
+  live fixture = @page.summary
+  live title = "{@fixture.first.club.name} v {@fixture.second.club.name}"
+
+  <title>{@title}</title>
+  <header>
+    <hgroup>
+      <h1>"{@fixture.round.title}, {dates.week_text(@fixture.week)}"</h1>
+      <p>
+        <a href="/matches?season={@page.season.id}">{@page.season.name}</a>
+        " · {@fixture.round.course}, out of {@fixture.round.max_score}"
+      </p>
+    </hgroup>
+  </header>
+  <Scoreboard fixture={@fixture}/>
+  if @page.opened is some(opened) { <Duels fixture={@fixture} opened={opened}/> }
+}
