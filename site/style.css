@@ -86,3 +86,17 @@ fieldset[name=code] { display: contents }
 .seal svg { width: 45%; height: 45% }
 .seal.small { width: 1.25rem; height: 1.25rem; box-shadow: none }
 .seal.small svg { width: 60%; height: 60% }
+
+/* A club's own sheet */
+.own-sheet { width: 100%; max-width: 44rem; margin-inline: auto }
+.own-sheet hgroup svg { display: inline; vertical-align: -.15em }
+.own-sheet .signed { display: flex; gap: 1rem; align-items: center; font-weight: 500 }
+.own-sheet footer { align-items: center }
+.score-lines > div { padding-block: .4rem; border-bottom: 1px solid var(--border) }
+.score-lines label { grid-template-columns: 1fr 6rem; align-items: center; gap: 1rem; overflow-wrap: anywhere }
+.newcomer { display: grid; grid-template-columns: 1fr auto 6rem; gap: .5rem; align-items: start }
+.score-lines input[inputmode] { text-align: end; font-size: 1.1rem; font-variant-numeric: tabular-nums }
+.score-lines .field-error { display: block; text-align: end }
+.paper { padding: 0; list-style: none }
+.paper li { display: flex; justify-content: space-between; align-items: baseline; gap: 1rem; margin: 0; padding-block: .5rem; border-bottom: 1px dashed var(--border); overflow-wrap: anywhere }
+.paper .total { flex: none; font-size: 1.2rem; font-weight: 600; font-variant-numeric: tabular-nums }

@@ -2,19 +2,31 @@
 import calls { Edit }
 import time { Date }
 import server/backend { Now, ServerZone, Tx, User }
+import ../share/rounds { Round }
 import ../share/weeks
 import ./access
+import ./account
 import ./calendar
+import ./clubs
 import ./duels
 import ./duels { Card, Score }
 import ./fixtures
 import ./squads
 import ./squads { Archer }
-import ./state { Fixture, Remarks, Sheet, State, Step }
+import ./state { Fixture, Name, Remarks, Sheet, State, Step }
 
 // What a captain's form edits. An archer who didn't shoot has no score.
-pub data Entries { shot_on: Date?, lines: List<Line>, remarks: Remarks }
+pub data Entries {
+  shot_on: Date?,
+  lines: List<Line>,
+  newcomers: List<Newcomer> = [],
+  remarks: Remarks,
+}
+
 pub data Line { key archer_id: Text, score: Score? }
+
+// Someone who shot but isn't in the squad yet. `row` only tells the form's rows apart.
+pub data Newcomer { key row: Int, name: Name, score: Score }
 
 // `archers` has one for each line, and `days` are those on which they can have shot so far.
 pub data Editor { entries: Entries, archers: List<Archer>, days: List<Date> }
@@ -39,6 +51,7 @@ pub data OwnSheet {
   step: Step,
   paper: Paper?,
   signed: Signed?,
+  witnesses: List<Text>,  // the names of those who could sign it
   editor: Editor?,
   may_sign: Bool,
   may_send_back: Bool,
@@ -58,6 +71,9 @@ export query own(user: User, db: State, now: Now, zone: ServerZone, match_id: Te
     step: sheet?.step else :draft,
     paper: sheet.map(it => paper(match_id, club_id, it)),
     signed: signed(db, match_id, club_id),
+    witnesses: clubs.holders_of(db, club_id, :witness)
+      .filter(id => sheet?.authors.has(id) != true)
+      .map(id => account.name_of(db, id)),
     editor: if may_enter { editor(db, club_id, fixture, sheet, today) } else { none },
     may_sign: is_waiting and sheet is some(it) and viewer.may_sign(club_id, it),
     may_send_back: is_waiting and viewer.may(:witness_sheet, club_id),
@@ -106,7 +122,7 @@ export mutation save(
   shot_on = shown.days.first_where(day => day == entries.shot_on) else fail calls.invalid(
     "Choose the day that you shot on. It has to be in the agreed week, and not still to come."
   )
-  cards = cards_for(entries.lines, shown.archers, fixture)
+  cards = make_cards(edit db, edit tx, club_id, fixture.round, entries, shown.archers)
   if is_for_witness and cards.is_empty() {
     fail calls.invalid("Enter at least one score before you hand the sheet to a witness.")
   }
@@ -119,8 +135,7 @@ export mutation save(
   editor(db, club_id, fixture, sheet, today).entries
 }
 
-// The cards come in the squad's order, whatever order the lines were sent in.
-fn cards_for(lines: [Line], archers: [Archer], fixture: Fixture) -> List<Card> {
+fn scores_by_archer(lines: [Line], archers: [Archer], round: Round) -> Map<Text, Score> {
   var scores = Map<Text, Score>()
   for i, line in lines {
     score = line.score else continue
@@ -128,15 +143,37 @@ fn cards_for(lines: [Line], archers: [Archer], fixture: Fixture) -> List<Card> {
       fail calls.invalid("Each score has to be for a different archer in your squad.")
     }
 
-    if score > fixture.round.max_score {
-      limit = "The most for a {fixture.round.title} is {fixture.round.max_score}."
-      fail calls.invalid(limit, field: "change.lines[{i}].score")
-    }
-
+    check_score(score, round, field: "change.lines[{i}].score")
     scores[line.archer_id] = score
   }
 
-  archers.filter_map(it => Card { archer_id: it.id, name: it.name, score: try scores.get(it.id) })
+  scores
+}
+
+fn check_score(score: Score, round: Round, field: Str) {
+  if score > round.max_score {
+    fail calls.invalid("The most for a {round.title} is {round.max_score}.", field)
+  }
+}
+
+// Returns a card for each score, in the squad's order. Any newcomers join the squad.
+fn make_cards(
+  edit db: State,
+  edit tx: Tx,
+  club_id: Str,
+  round: Round,
+  entries: Entries,
+  archers: [Archer],
+) -> List<Card> {
+  var scores = scores_by_archer(entries.lines, archers, round)
+  for i, newcomer in entries.newcomers {
+    check_score(newcomer.score, round, field: "change.newcomers[{i}].score")
+    scores[squads.enroll(edit db, edit tx, club_id, newcomer.name)] = newcomer.score
+  }
+
+  squads.archers_of(db, club_id).filter_map(archer => {
+    Card { archer_id: archer.id, name: archer.name, score: try scores.get(archer.id) }
+  })
 }
 
 // Returns the match, if the viewer may do `action` to the club's sheet for it.

@@ -1,5 +1,6 @@
 import calls { Seen }
-import server/scenarios { TestClient, anonymous, kill, move_clock, start }
+import test_tabs { css }
+import server/scenarios { TestClient, anonymous, kill, move_clock, start, wait }
 import ./account { joined, signed_in }
 import ./clubs { add_club }
 import ./fixtures { add_match, add_season, march }
@@ -107,6 +108,8 @@ test "a sheet that can't be true is refused, with the reason" {
     expect refusal_of(mull, id, it => it.lines[0].score = none).contains("at least one score")
     expect refusal_of(mull, id, it => it.lines[1] = it.lines[0]).contains("a different archer")
     expect refusal_of(mull, id, it => it.lines[0].archer_id = "ringer").contains("in your squad")
+    twin = Newcomer { row: 1, name: "mull 1", score: 500 }
+    expect refusal_of(mull, id, it => it.newcomers.push(twin)).contains("already in the squad")
     expect refusal_of(mull, id, it => it.shot_on = march(2)).contains("not still to come")
 
     // A sheet can be late, as long as it was shot in time.
@@ -150,5 +153,71 @@ test "an archer who retires keeps a score that they've shot, and gets no new lin
 
     shown = sheet_seen_by(mull.captain, id).editor else never
     expect shown.archers.map(it => copy it.name) == ["Mull 1", "Mull 3", "Mull 4", "Mull 5"]
+  })
+}
+
+// ## Through the page
+
+test "a captain is told of each mistake, and then hands the sheet in" with test_tabs {
+  play(() => {
+    (id, mull, _) = mull_against_skye()
+    tab = mull.captain.open_tab("/matches/{id}")
+    tab.type("Mull 2", "5l0")
+    tab.type("Mull 4", "640")
+    tab.type("Day shot", "Monday, Mar 1")
+    tab.click("Save draft")
+    expect tab.count(css(".score-lines > :nth-child(2) .field-error")) == 1
+    tab.type("Mull 2", "510")
+    tab.click("Save draft")
+    expect tab.texts(css(".score-lines > :nth-child(4) .field-error"))
+      == ["The most for a Portsmouth is 600."]
+
+    tab.type("Mull 4", "540")
+    tab.click("Save draft")
+    tab.reload()
+    expect tab.value("Mull 4") == "540" and tab.is_visible("2 scores entered")
+    expect sheet_seen_by(mull.witness, id).step is :draft
+
+    tab.click("Hand to witness")
+    expect tab.is_visible("Waiting for mull-witness to sign.")
+    expect tab.texts(css(".paper span")) == ["Mull 4", "540", "Mull 2", "510"]
+    expect not tab.is_visible("Sign as witness")
+  })
+}
+
+test "a captain adds a missing archer on the sheet itself" with test_tabs {
+  play(() => {
+    (id, mull, _) = mull_against_skye()
+    tab = mull.captain.open_tab("/matches/{id}")
+    tab.type("Mull 1", "510")
+    tab.type("Day shot", "Monday, Mar 1")
+    tab.click("Add an archer")
+    tab.type("New archer's name", "Ailsa")
+    tab.type("New archer's score", "620")
+    tab.click("Save draft")
+    expect tab.texts(css(".newcomer .field-error")) == ["The most for a Portsmouth is 600."]
+    tab.type("New archer's score", "520")
+    expect tab.is_visible("2 scores entered")
+    tab.click("Save draft")
+    expect tab.value("Ailsa") == "520" and tab.count(css(".newcomer")) == 0
+    tab.click("Hand to witness")
+    expect tab.texts(css(".paper span")) == ["Ailsa", "520", "Mull 1", "510"]
+    expect mull.captain.send(Server.squads.list(mull.id)).size == 6
+  })
+}
+
+test "a sheet is handed in, whatever the network does" with test_tabs {
+  play(() => {
+    (id, mull, _) = mull_against_skye()
+    tab = mull.captain.open_tab("/matches/{id}")
+    tab.type("Mull 1", "510")
+    tab.type("Day shot", "Monday, Mar 1")
+    tab.set_network(
+      each(:lost_request(1), :lost_reply(1), :repeat(5s)),
+      only: "/_calls/sheets/save",
+    )
+    tab.click("Hand to witness")
+    wait(45s)
+    expect tab.texts(css(".paper span")) == ["Mull 1", "510"]
   })
 }

@@ -1,6 +1,7 @@
 import calls { Edit }
 import tasks
-import server/scenarios { kill, start }
+import test_tabs { css }
+import server/scenarios { becomes_true, kill, start, wait }
 import ./account { signed_in }
 import ./main { play }
 import ./posts { appointed, holder }
@@ -96,5 +97,46 @@ test "a signature is saved once, even if the server crashes or its disk fails" {
     _ = simulate(() => same_call.post_call(signing))
     same_call.send(signing)
     expect sheet_seen_by(mull.captain, id).signed?.witness == "mull-witness"
+  })
+}
+
+// ## Through the page
+
+test "a witness sends a sheet back, and signs it once it's corrected" with test_tabs {
+  play(() => {
+    (id, mull, _) = mull_against_skye()
+    mull.hand_in(id, [590, 400])
+    (witness, captain) =
+      (mull.witness.open_tab("/matches/{id}"), mull.captain.open_tab("/matches/{id}"))
+    expect not witness.is_visible("Make a correction")
+    witness.click("Send back")
+    witness.type("What needs correcting?", "It was 509")
+    witness.click("Send to captain")
+    expect not witness.is_visible("Sign as witness")
+
+    expect becomes_true(15s, () => captain.is_visible("The witness sent this back: “It was 509”"))
+    captain.type("Mull 1", "509")
+    captain.click("Hand to witness")
+    expect becomes_true(15s, () => witness.is_visible("Sign as witness"))
+    expect witness.texts(css(".paper .total")) == ["509", "400"]
+    wait(2s)
+    witness.click("Sign as witness")
+    witness.click("Sign and seal")
+    expect witness.is_visible("Signed by mull-witness on Mar 1, 2027. It can't be changed.")
+    expect becomes_true(15s, () => not captain.is_visible("Make a correction"))
+  })
+}
+
+test "a correction that arrives while the witness is confirming isn't signed" with test_tabs {
+  play(() => {
+    (id, mull, _) = mull_against_skye()
+    mull.hand_in(id, [500])
+    witness = mull.witness.open_tab("/matches/{id}")
+    witness.click("Sign as witness")
+    mull.hand_in(id, [590])
+    wait(10s)
+    witness.click("Sign and seal")
+    expect witness.has_text(css("body"), "changed")
+    expect sheet_seen_by(mull.witness, id).signed is none
   })
 }

@@ -23,8 +23,15 @@ export query list(user: User, db: State, club_id: Text) -> List<Archer> {
 
 export mutation add(user: User, edit db: State, edit tx: Tx, club_id: Text, name: Name) {
   access.viewer(db, user).permit(:keep_squad, club_id)
+  _ = enroll(edit db, edit tx, club_id, name)
+}
+
+// Returns the new archer's id.
+pub fn enroll(edit db: State, edit tx: Tx, club_id: Str, name: Name) -> Text {
   check_name_is_free(db, club_id, name)
-  db.archers.insert((club_id, tx.new_id()), state.Archer { name })
+  id = tx.new_id()
+  db.archers.insert((club_id, id), state.Archer { name })
+  id
 }
 
 export mutation rename(

@@ -16,7 +16,7 @@ pub view ClubSquad(club_id: Text, may_change: Bool) {
   if may_change { <NewArcherForm club_id={club_id}/> }
 }
 
-pub view NewArcherForm(club_id: Text) {
+view NewArcherForm(club_id: Text) {
   <form
     class="row inline-form"
     on.submit={

@@ -3,6 +3,7 @@ import ../../src/matches
 import ./dates
 import ./duel_list { Duels }
 import ./layout { Layout }
+import ./own_sheet { OwnSheetCard }
 import ./scoreboard { Scoreboard }
 
 view MatchScreen(id: Text) at "/matches/{id}" in Layout {
@@ -21,5 +22,11 @@ view MatchScreen(id: Text) at "/matches/{id}" in Layout {
     </hgroup>
   </header>
   <Scoreboard fixture={@fixture}/>
-  if @page.opened is some(opened) { <Duels fixture={@fixture} opened={opened}/> }
+  if @page.opened is some(opened) {
+    <Duels fixture={@fixture} opened={opened}/>
+  } else if @page.my_club is not none {
+    <OwnSheetCard fixture={@fixture}/>
+  } else {
+    <p class="empty">"Each club shoots at home. The duels appear here once both sheets are signed."</p>
+  }
 }
