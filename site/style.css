@@ -100,3 +100,18 @@ fieldset[name=code] { display: contents }
 .paper { padding: 0; list-style: none }
 .paper li { display: flex; justify-content: space-between; align-items: baseline; gap: 1rem; margin: 0; padding-block: .5rem; border-bottom: 1px dashed var(--border); overflow-wrap: anywhere }
 .paper .total { flex: none; font-size: 1.2rem; font-weight: 600; font-variant-numeric: tabular-nums }
+
+/* The front page */
+.club-link { display: inline-flex; gap: .5rem; align-items: center; color: inherit; font-weight: 500; text-decoration: none }
+.club-link:hover { text-decoration: underline }
+.position { display: inline-grid; place-items: center; width: 1.7em; height: 1.7em; border-radius: 50% }
+.position.leader { background: var(--gold); color: #2b2100; font-weight: 700 }
+.form-guide { display: inline-flex; gap: .2rem }
+.form-guide abbr { display: grid; place-items: center; width: 1.35rem; height: 1.35rem; border-radius: 50%; background: var(--muted); color: var(--muted-foreground); font-size: .7rem; font-weight: 700; text-decoration: none }
+.form-guide .finish-won { background: var(--gold); color: #2b2100 }
+.form-guide .finish-drawn { background: #a9d6ee; color: #0b2c42 }
+.table-key { font-size: .85rem }
+.how-it-works { display: grid; grid-template-columns: repeat(auto-fit, minmax(13rem, 1fr)); gap: 1.5rem; padding: 0; list-style: none; counter-reset: step; color: var(--muted-foreground) }
+.how-it-works li { margin: 0; counter-increment: step }
+.how-it-works strong { display: flex; gap: .6rem; align-items: center; margin-bottom: .4rem; color: var(--foreground) }
+.how-it-works strong::before { content: counter(step); display: grid; place-items: center; width: 1.7rem; height: 1.7rem; border-radius: 50%; background: var(--primary); color: var(--primary-foreground); font-size: .85rem }

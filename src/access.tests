@@ -21,6 +21,7 @@ test "each route keeps clubs apart" with scenarios {
     :shared("/_calls/reset/*"),
     :shared_reply("/_calls/clubs/list"),
     :shared("/_calls/clubs/one"),
+    :shared("/_calls/league/*"),
     :shared("/_calls/matches/*"),
     :shared("/_calls/seasons/list"),
     :shared("/_calls/notices/list"),

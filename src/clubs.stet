@@ -17,7 +17,9 @@ pub fn badge(db: State, id: Str) -> Badge {
   Badge { id, name: club.name, island: club.island, color: club.color }
 }
 
-export query list(db: State) -> List<Badge> by anyone {
+export query list(db: State) -> List<Badge> by anyone { by_name(db) }
+
+pub fn by_name(db: State) -> List<Badge> {
   db.clubs.all().keys().map(id => badge(db, id)).sorted_by(club => unicode.name_key(club.name))
 }
 

@@ -12,10 +12,10 @@ pub fn add_club(name: Name) -> Text {
 
 test "the secretary adds clubs, and a visitor sees them in order" with test_tabs {
   play(() => {
-    visitor = open_tab("/", browser: "visitor")
+    visitor = open_tab("/clubs", browser: "visitor")
     expect visitor.is_visible("The secretary hasn't added any clubs yet.")
     _ = add_club("Yell")
-    tab = signed_in("secretary").open_tab("/")
+    tab = signed_in("secretary").open_tab("/clubs")
     tab.click("Add a club")
     tab.type("Club name", "YELL ")
     tab.type("Island", "Barra")

@@ -5,6 +5,7 @@ import ./account
 import ./account_mail
 import ./clubs
 import ./fixtures
+import ./league
 import ./matches
 import ./notices
 import ./people
@@ -28,6 +29,7 @@ pub fn add(edit router: backend.Router) {
   account.add_routes(edit router)
   clubs.add_routes(edit router)
   fixtures.add_routes(edit router)
+  league.add_routes(edit router)
   matches.add_routes(edit router)
   notices.add_routes(edit router)
   people.add_routes(edit router)

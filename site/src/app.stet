@@ -6,6 +6,7 @@ import ./layout { Layout }
 import ./account_screen
 import ./club_screen
 import ./clubs_screen
+import ./league_screen
 import ./match_screen
 import ./matches_screen
 import ./notices_screen

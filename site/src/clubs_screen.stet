@@ -5,7 +5,7 @@ import ./club_forms { NewClubDialog }
 import ./layout { Layout }
 import ./pennant { Pennant }
 
-view ClubsScreen() at "/" in Layout {
+view ClubsScreen() at "/clubs" in Layout {
   live all_clubs = await Server.clubs.list()
   live me = await Server.account.me()
   var is_adding = false
@@ -14,7 +14,10 @@ view ClubsScreen() at "/" in Layout {
   <header>
     <h1>"Clubs"</h1>
     if @me?.is_secretary == true {
-      <button class="primary" on.click={@is_adding = true}>"Add a club"</button>
+      <div class="row">
+        <a class="button" href="/people">"Accounts"</a>
+        <button class="primary" on.click={@is_adding = true}>"Add a club"</button>
+      </div>
     }
   </header>
   if @all_clubs.is_empty() {

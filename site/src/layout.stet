@@ -22,13 +22,10 @@ pub view Layout(children: view()) {
     <header>
       <a class="brand" href="/"><Roundel/>"Between Islands"</a>
       <nav>
-        <a href="/matches" aria-current={current("matches")}>
-          <Icon name={icons.calendar_days}/>"Matches"
-        </a>
-        <a href="/" aria-current={current("")}><Icon name={icons.flag_triangle_right}/>"Clubs"</a>
-        <a href="/notices" aria-current={current("notices")}>
-          <Icon name={icons.megaphone}/>"Notices"
-        </a>
+        <NavLink section="" icon={icons.trophy}>"League"</NavLink>
+        <NavLink section="matches" icon={icons.calendar_days}>"Matches"</NavLink>
+        <NavLink section="clubs" icon={icons.flag_triangle_right}>"Clubs"</NavLink>
+        <NavLink section="notices" icon={icons.megaphone}>"Notices"</NavLink>
       </nav>
       if @me is some(answer) { <AccountLinks me={answer}/> }
     </header>
@@ -44,8 +41,13 @@ pub view Layout(children: view()) {
 // Goes around a screen that's just one small form.
 pub view FormLayout(children: view()) in Layout { <div class="stack small-form">children()</div> }
 
-fn current(section: Str) -> Literal? {
-  if (router.segments().first() else "") == section { "page" } else { none }
+view NavLink(section: Str, icon: icons.Drawing, children: view()) {
+  live is_current = (router.segments().first() else "") == section
+
+  <a href={if section.is_empty() { "/" } else { "/{section}" }} aria-current={if @is_current { "page" }}>
+    <Icon name={icon}/>
+    children()
+  </a>
 }
 
 view AccountLinks(me: Me?) {

@@ -7,3 +7,7 @@ pub view Pennant(club: Badge) {
     <line x1="3" y1="1.5" x2="3" y2="19"/>
   </svg>
 }
+
+pub view ClubLink(club: Badge) {
+  <a class="club-link" href="/clubs/{club.id}"><Pennant club={club}/>{club.name}</a>
+}

@@ -1,0 +1,52 @@
+// The league table.
+import extra/data_table
+import ../../src/league { TableRow }
+import ../../src/standings { Finish }
+import ./pennant { ClubLink }
+
+const columns = [
+  data_table.column("position", "Place"),
+  data_table.column("club.name", "Club"),
+  data_table.column("record.points", "Points"),
+  data_table.column("played", "Shot"),
+  data_table.column("record.won", "Won"),
+  data_table.column("record.drawn", "Drawn"),
+  data_table.column("record.lost", "Lost"),
+  data_table.column("record.scored", "Duel points", sortable: false),
+  data_table.column("record.share", "Share"),
+  data_table.column("recent", "Form", has_data: false),
+]
+
+pub view LeagueTable(rows: List<TableRow>) {
+  live table = data_table.table(rows, row => row.club.id, columns, default_sort: "position", is_paged: false)
+
+  <data_table.Table table={@table} label="League table" cards={false} class="league-table">
+    view cell(row, field) {
+      match field {
+        "position" => <span class="position" class.leader={row.position == 1 and row.played > 0}>"{row.position}"</span>
+        "club.name" => <ClubLink club={row.club}/>
+        "record.points" => <strong>"{row.record.points}"</strong>
+        "record.scored" => "{row.record.scored}–{row.record.conceded}"
+        "record.share" => if row.record.scored + row.record.conceded == 0 { "–" } else { {percent(row.record.share)} }
+        "recent" => <Form finishes={row.form}/>
+        else => "{@table.cell_text(row, field)}"
+      }
+    }
+  </data_table.Table>
+}
+
+pub fn percent(tenths: Int) -> Text { "{tenths / 10}.{tenths % 10}%" }
+
+table letter(finish: Finish) -> Str {
+  :won   => "W"
+  :drawn => "D"
+  :lost  => "L"
+}
+
+view Form(finishes: [Finish]) {
+  <span class="form-guide">
+    for i, finish in finishes key i {
+      <abbr class="finish-{finish.name}" title={finish.name}>{letter(finish)}</abbr>
+    }
+  </span>
+}
