@@ -5,13 +5,17 @@
 
 :root {
   --font-heading: "Iowan Old Style", "Palatino Linotype", Palatino, Georgia, "Liberation Serif", serif;
+  --font-size: 15px;
+  --sea: linear-gradient(#17516f, #0b2c42);
   --gold: #f2c233;
   --target-red: #d9453a;
   --target-blue: #3f9fd0;
 }
 
 h1 { font-size: 2rem }
-h2 { font-size: 1.3rem }
+@media (max-width: 40rem) { h1 { font-size: 1.55rem } }
+h2 { font-family: var(--font-heading); font-size: 1.4rem }
+main.flow > section, main.flow .columns > section { border-top: 0; padding-top: 0 }
 
 /* The frame */
 .brand { font-family: var(--font-heading); font-size: 1.2rem }
@@ -56,14 +60,16 @@ fieldset[name=code] { display: contents }
 .cover { color: inherit; text-decoration: none }
 .cover::after { content: ""; position: absolute; inset: 0 }
 .card:has(.cover:hover) { border-color: var(--primary) }
+header > .club-card { flex: 1 1 16rem }
+.people > li { align-items: center; gap: .75rem }
 .officers { display: flex; flex-wrap: wrap; gap: .5rem 3rem }
 .officers dt { color: var(--muted-foreground); font-size: .85rem; font-weight: 400 }
 .officers dd { margin: 0; font-weight: 500 }
 
 /* Lists of matches */
 .season-picker { width: auto }
-.week { display: grid; gap: .6rem }
-.week h2 { font-size: 1.15rem }
+.week { margin-top: 1.75rem; display: grid; gap: .6rem }
+.week h2 { margin: 0; font-size: 1.15rem }
 .week h2 small { margin-inline-start: .5em; color: var(--muted-foreground); font-weight: 400 }
 .match-list { container-type: inline-size; padding: 0; list-style: none; border: 1px solid var(--border); border-radius: var(--radius); background: var(--card); overflow: hidden }
 .match-list li { margin: 0 }
@@ -76,6 +82,13 @@ fieldset[name=code] { display: contents }
 .match-line .outcome { text-align: center; color: var(--muted-foreground); white-space: nowrap }
 .match-line .outcome.final { color: var(--foreground); font-weight: 700; font-size: 1.1rem; font-variant-numeric: tabular-nums }
 .match-line .about { grid-column: 1 / -1; display: flex; gap: .6rem; align-items: center; justify-content: center; color: var(--muted-foreground) }
+@container (max-width: 28rem) {
+  .match-line { grid-template: "first outcome" "second outcome" "about about" / 1fr auto }
+  .match-line .first { grid-area: first; flex-direction: row; text-align: start }
+  .match-line .second { grid-area: second }
+  .match-line .outcome { grid-area: outcome }
+  .match-line .about { grid-area: about; justify-content: space-between }
+}
 @container (min-width: 50rem) {
   .match-line { grid-template-columns: 1fr 5rem 1fr 19rem }
   .match-line .about { grid-column: auto; justify-content: end }
@@ -93,7 +106,8 @@ fieldset[name=code] { display: contents }
 .own-sheet .signed { display: flex; gap: 1rem; align-items: center; font-weight: 500 }
 .own-sheet footer { align-items: center }
 .score-lines > div { padding-block: .4rem; border-bottom: 1px solid var(--border) }
-.score-lines label { grid-template-columns: 1fr 6rem; align-items: center; gap: 1rem; overflow-wrap: anywhere }
+.score-lines label { display: grid; grid-template-columns: 1fr 6rem; align-items: center; gap: 1rem; overflow-wrap: anywhere }
+.score-lines label > * { grid-column: auto }
 .newcomer { display: grid; grid-template-columns: 1fr auto 6rem; gap: .5rem; align-items: start }
 .score-lines input[inputmode] { text-align: end; font-size: 1.1rem; font-variant-numeric: tabular-nums }
 .score-lines .field-error { display: block; text-align: end }
@@ -102,7 +116,26 @@ fieldset[name=code] { display: contents }
 .paper .total { flex: none; font-size: 1.2rem; font-weight: 600; font-variant-numeric: tabular-nums }
 
 /* The front page */
-.club-link { display: inline-flex; gap: .5rem; align-items: center; color: inherit; font-weight: 500; text-decoration: none }
+.masthead { position: relative; min-height: 10rem; padding: 2rem; align-items: start; overflow: hidden; border-radius: calc(var(--radius) * 1.6); background: var(--sea); color: #f3f8fb }
+.masthead > * { position: relative }
+.masthead h1 { font-size: clamp(1.7rem, 5vw, 2.6rem) }
+.masthead p { color: #cfe2ee }
+.masthead .archipelago { position: absolute; inset: auto 1.5rem .5rem auto; display: flex; align-items: end; width: 42% }
+.archipelago svg:nth-child(odd) { width: 28%; margin-bottom: 1.5rem; opacity: .75 }
+.archipelago svg:nth-child(even) { width: 44% }
+.league-table th:first-child, .league-table td:first-child { width: 3.5rem }
+.league-table th:nth-child(2) { width: 28% }
+@media (max-width: 56rem) {
+  .masthead { padding: 1.25rem 1.25rem 5.5rem }
+  .masthead .archipelago { width: 16rem }
+  .league-table :is(th, td):is(:nth-child(8), :nth-child(10)) { display: none }
+}
+@media (max-width: 40rem) {
+  .league-table :is(th, td):is(:nth-child(5), :nth-child(6), :nth-child(7)) { display: none }
+  .league-table :is(th, td) { padding-inline: .25rem; font-size: .9rem }
+  .league-table th:nth-child(2) { width: auto }
+}
+.club-link { display: flex; gap: .5rem; align-items: center; color: inherit; font-weight: 500; text-decoration: none }
 .club-link:hover { text-decoration: underline }
 .position { display: inline-grid; place-items: center; width: 1.7em; height: 1.7em; border-radius: 50% }
 .position.leader { background: var(--gold); color: #2b2100; font-weight: 700 }

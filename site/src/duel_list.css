@@ -16,4 +16,5 @@
 .points { padding: .2rem .6rem; border-radius: 1rem; background: var(--muted); font-weight: 650; font-variant-numeric: tabular-nums }
 .footnotes { display: grid; grid-template-columns: repeat(auto-fit, minmax(15rem, 1fr)); gap: 1.25rem 3rem; align-items: start }
 .footnotes > div { display: grid; gap: .3rem; overflow-wrap: anywhere }
+.footnotes p, .footnotes h3 { margin: 0 }
 .remarks { font-style: italic }

@@ -6,6 +6,7 @@ import ../../src/seasons
 import ./layout { Layout }
 import ./league_table { LeagueTable }
 import ./match_list { MatchList }
+import ./scoreboard { Island }
 import ./season_picker { SeasonPicker }
 
 const matches_shown = 4
@@ -18,6 +19,7 @@ view LeagueScreen(edit season: Text? = none) at "/" in Layout {
   live results = @all_matches.filter(it => it.stage is :played).reversed()
 
   <header class="masthead">
+    <div class="archipelago"><Island color={:gold}/><Island color={:red}/><Island color={:blue}/></div>
     <hgroup>
       <h1>{@all_seasons.shown?.name else "Archery Between Islands"}</h1>
       <p>"Shot at home, sealed by a witness, and opened together."</p>

@@ -5,8 +5,8 @@ import ../../src/standings { Finish }
 import ./pennant { ClubLink }
 
 const columns = [
-  data_table.column("position", "Place"),
-  data_table.column("club.name", "Club"),
+  data_table.column("position", "#", width: 56),
+  data_table.column("club.name", "Club", cell_class: "wrap"),
   data_table.column("record.points", "Points"),
   data_table.column("played", "Shot"),
   data_table.column("record.won", "Won"),
@@ -18,7 +18,7 @@ const columns = [
 ]
 
 pub view LeagueTable(rows: List<TableRow>) {
-  live table = data_table.table(rows, row => row.club.id, columns, default_sort: "position", is_paged: false)
+  live table = data_table.table(rows, row => row.club.id, columns, default_sort: "position")
 
   <data_table.Table table={@table} label="League table" cards={false} class="league-table">
     view cell(row, field) {
@@ -33,6 +33,7 @@ pub view LeagueTable(rows: List<TableRow>) {
       }
     }
   </data_table.Table>
+  if @table.page_count > 1 { <data_table.Footer table={@table}/> }
 }
 
 pub fn percent(tenths: Int) -> Text { "{tenths / 10}.{tenths % 10}%" }

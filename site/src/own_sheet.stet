@@ -50,7 +50,9 @@ view Progress(sheet: OwnSheet, fixture: Match) {
 
   match sheet.step {
     :sent_back(reason) => <p class="alert warning">"The witness sent this back: “{reason}”"</p>
-    :with_witness => if not sheet.witnesses.is_empty() {
+    :with_witness => if sheet.may_sign {
+      <p class="alert primary">"Check these against the scores that you saw shot, and then sign."</p>
+    } else if not sheet.witnesses.is_empty() {
       <p class="alert">"Waiting for {locale.list(sheet.witnesses, :disjunction)} to sign."</p>
     }
     :draft => if fixture.stage is :upcoming {

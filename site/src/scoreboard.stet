@@ -1,6 +1,7 @@
 // Two islands across the water, and how their match stands.
 import icons { Icon }
 import ../../src/matches { Match, Side }
+import ../../src/state { Color }
 import ./match_list
 
 pub view Scoreboard(fixture: Match) {
@@ -24,8 +25,8 @@ fn verdict(fixture: Match) -> Text {
 }
 
 view Shore(side: Side, is_open: Bool) {
-  <div class="shore club-{side.club.color.name}">
-    <Island/>
+  <div class="shore">
+    <Island color={side.club.color}/>
     <h2><a href="/clubs/{side.club.id}">{side.club.name}</a></h2>
     <p>{side.club.island}</p>
     if not is_open {
@@ -42,8 +43,8 @@ view Shore(side: Side, is_open: Bool) {
 }
 
 // An island with a target on it, flying the club's pennant.
-view Island() {
-  <svg class="island" viewBox="0 0 160 84" aria-hidden="true">
+pub view Island(color: Color) {
+  <svg class="island club-{color.name}" viewBox="0 0 160 84" aria-hidden="true">
     <path class="far-hill" d="M58 72C78 50 92 38 106 40S134 60 152 72Z"/>
     <path class="pole" d="M104 41V8"/>
     <path class="flag" d="M105 8 132 16 105 25Z"/>
