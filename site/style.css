@@ -93,6 +93,7 @@ header > .club-card { flex: 1 1 16rem }
   .match-line { grid-template-columns: 1fr 5rem 1fr 19rem }
   .match-line .about { grid-column: auto; justify-content: end }
 }
+.proposal { display: flex; flex-wrap: wrap; gap: .75rem; align-items: center; justify-content: space-between }
 
 /* A wax seal marks a sheet that's signed but not yet opened. */
 .seal { display: inline-grid; place-items: center; flex: none; width: 3.2rem; height: 3.2rem; border-radius: 47% 53% 50% 50% / 52% 48% 52% 48%; background: #a72f28; color: #ffe9e4; box-shadow: inset 0 0 0 .25rem #bf4037, inset 0 0 0 .35rem #8b231e, 0 1px 3px #0005 }

@@ -88,12 +88,17 @@ pub fn Viewer.permit_setting_post(self, person_id: Str, club_id: Str) {
   }
 }
 
-// ## Sheets
+// ## Matches and sheets
 
 // Returns the viewer's club, if it's in this match.
 pub fn Viewer.side_in(self, fixture: Fixture) -> Text? {
   club_id = (try @place).club_id
   if fixture.has_club(club_id) and @may(:see_sheets, club_id) { club_id } else { none }
+}
+
+pub fn Viewer.captained_side(self, fixture: Fixture) -> Text? {
+  club_id = try @side_in(fixture)
+  if @post_in(club_id) == :captain { club_id } else { none }
 }
 
 pub fn Viewer.may_sign(self, club_id: Str, sheet: Sheet) -> Bool {

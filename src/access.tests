@@ -6,11 +6,13 @@ import ./clubs { add_club }
 import ./duels { Score }
 import ./fixtures { add_match, add_season, march }
 import ./main { play }
+import ./matches { terms_of }
 import ./people { invited }
 import ./posts { appointed, holder }
 import ./sheets { Team, mull_against_skye, paper_seen_by }
 import ./squads
 import ./signing
+import ./moving
 
 // This fails if a club can see or change what's another's, or use what's the secretary's. It finds
 // each export by itself. What the league publishes is listed here.
@@ -102,12 +104,15 @@ fn set_up_club(name: Str) -> Customer {
   team.hand_in(match_id, [500])
   witness.send(Server.signing.send_back(paper_seen_by(witness, match_id), "reason-{name}"))
   team.shoot_and_sign(match_id, [510])
+  later = add_match(season, club, rival, march(8))
+  captain.send(Server.moving.propose(terms_of(later), march(15)))
   Customer {
     people: [copy captain, copy witness, copy member],
     staff: [secretary],
     staff_only: [
       "/_calls/people/*", "/_calls/clubs/add", "/_calls/clubs/update", "/_calls/posts/appoint",
       "/_calls/seasons/add", "/_calls/seasons/rename", "/_calls/fixtures/*",
+      "/_calls/moving/set_week",
     ],
     refused: [
       (signed_out, "/_calls/account/my_name"),
@@ -122,4 +127,4 @@ fn set_up_club(name: Str) -> Customer {
   }
 }
 
-const only_for_captains = "/_calls/posts/set /_calls/posts/remove /_calls/squads/* /_calls/sheets/* except /_calls/squads/list /_calls/sheets/own"
+const only_for_captains = "/_calls/posts/set /_calls/posts/remove /_calls/squads/* /_calls/sheets/* /_calls/moving/* except /_calls/squads/list /_calls/sheets/own"

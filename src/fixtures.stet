@@ -1,5 +1,5 @@
 // The secretary sets who meets whom, and when.
-import calls
+import calls { Seen }
 import time { Date }
 import server/backend { Now, ServerZone, Staff, Tx }
 import ../share/rounds { Round }
@@ -8,10 +8,28 @@ import ./clubs
 import ./notices
 import ./round_robin
 import ./seasons
-import ./state { Fixture, State }
+import ./state { Fixture, Proposal, State }
 
 pub fn find(db: State, id: Str) -> Fixture {
   db.fixtures.get(id) else fail calls.not_found("There's no such match. It may have been removed.")
+}
+
+// All that a decision about a match depends on. It's refused if any of this has changed meanwhile.
+pub data Terms { key id: Text, week: Date, proposal: Proposal?, has_signature: Bool }
+
+pub fn terms(db: State, id: Str, fixture: Fixture) -> Terms {
+  Fixture { week, proposal, .. } = fixture
+  Terms { id, week, proposal, has_signature: db.has_any_signature(id, fixture) }
+}
+
+pub fn as_seen(db: State, seen: Seen<Terms>) -> Fixture {
+  fixture = find(db, seen.value.id)
+  seen.check_unchanged(terms(db, seen.value.id, fixture))
+  fixture
+}
+
+pub fn title(db: State, fixture: Fixture) -> Text {
+  "{clubs.badge(db, fixture.first).name} v {clubs.badge(db, fixture.second).name}"
 }
 
 // `day` is any day of the match's week.

@@ -3,7 +3,6 @@ import server/scenarios { move_clock }
 import ./fixtures { add_match, add_season, march }
 import ./main { play }
 import ./sheets { Team, add_team }
-import ./signing
 
 with scenarios
 

@@ -10,6 +10,7 @@ import ./clubs { Badge }
 import ./duels
 import ./duels { Comparison }
 import ./fixtures
+import ./moving
 import ./seasons
 import ./sheets
 import ./sheets { Signed }
@@ -62,7 +63,16 @@ pub data Footnote { shot_on: Date, remarks: Text, signed: Signed? }
 pub data Opened { comparison: Comparison, first: Footnote, second: Footnote }
 
 // `my_club` is the viewer's, if it's one of the two.
-pub data MatchPage { summary: Match, season: seasons.Season, opened: Opened?, my_club: Text? }
+pub data MatchPage {
+  summary: Match,
+  season: seasons.Season,
+  opened: Opened?,
+  terms: fixtures.Terms,
+  can_move: Bool,
+  my_club: Text?,
+  is_captain: Bool,
+  may_oversee: Bool,
+}
 
 export query one(
   user: User?,
@@ -76,7 +86,11 @@ export query one(
     summary: summary(db, id, fixture, calendar.today(now, zone)),
     season: seasons.Season { id: fixture.season_id, name: seasons.name_of(db, fixture.season_id) },
     opened: opened(db, id, fixture),
+    terms: fixtures.terms(db, id, fixture),
+    can_move: moving.can_move(db, id, fixture),
     my_club: viewer.side_in(fixture),
+    is_captain: viewer.captained_side(fixture) is not none,
+    may_oversee: viewer.is_secretary,
   }
 }
 

@@ -1,3 +1,4 @@
+import calls { Seen }
 import tasks
 import test_tabs { css, open_tab }
 import server/scenarios { anonymous, becomes_true }
@@ -8,6 +9,8 @@ import ./signing
 with scenarios
 
 pub fn public_page(match_id: Str) -> MatchPage { anonymous().send(Server.matches.one(match_id)) }
+
+pub fn terms_of(match_id: Str) -> Seen<fixtures.Terms> { Seen.of(public_page(match_id).terms) }
 
 test "a match opens to everyone with the second signature, and not before" {
   play(() => {

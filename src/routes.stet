@@ -7,6 +7,7 @@ import ./clubs
 import ./fixtures
 import ./league
 import ./matches
+import ./moving
 import ./notices
 import ./people
 import ./posts
@@ -31,6 +32,7 @@ pub fn add(edit router: backend.Router) {
   fixtures.add_routes(edit router)
   league.add_routes(edit router)
   matches.add_routes(edit router)
+  moving.add_routes(edit router)
   notices.add_routes(edit router)
   people.add_routes(edit router)
   posts.add_routes(edit router)

@@ -48,9 +48,21 @@ pub State is saved_state.Stored {
       tx.keeps_rule("only a secretary edits seasons, and none is removed", seasons_are_kept)
     proved require kept_seasons
 
-    matches_are_set = fixtures.all_changes(before.fixtures, (_, _, _) => is_secretary)
-    kept_matches = tx.keeps_rule("only a secretary sets a match", matches_are_set)
+    matches_are_set = fixtures.all_changes(before.fixtures, (_, was, now) => {
+      is_secretary or is_captains_move(before, tx.user_id, was, now)
+    })
+
+    kept_matches = tx.keeps_rule(
+      "only a secretary sets a match, though both its captains can move it",
+      matches_are_set,
+    )
     proved require kept_matches
+
+    terms_stand =
+      fixtures.all_changes(before.fixtures, (id, was, now) => keeps_terms(after, id, was, now))
+    kept_terms =
+      tx.keeps_rule("a match keeps its clubs and round, and once signed, its week", terms_stand)
+    proved require kept_terms
 
     sheets_are_own = sheets.all_changes(before.sheets, (key, old_row, new_row) => {
       (was, now) = (look_inside(old_row, key.1), look_inside(new_row, key.1))

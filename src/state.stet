@@ -1,6 +1,7 @@
 // What the server saves. Rows are held in memory, and each change is synced to a log on disk before
 // the reply is sent. rules.stet has the rules that every change has to follow.
 part rules
+part fixture_rules
 part sheet_rules
 
 import time { Date }
@@ -44,9 +45,18 @@ pub data Archer { name: Name, is_retired: Bool = false }
 
 pub data Season { name: Name }
 
+// Another week, which one club has asked for.
+pub data Proposal { club_id: Text, week: Date }
+
 // Both clubs shoot at home, so it makes no difference which is first. `week` is a Monday.
-pub data Fixture { season_id: Text, first: Text, second: Text, round: Round, week: Date }
-  where first != second
+pub data Fixture {
+  season_id: Text,
+  first: Text,
+  second: Text,
+  round: Round,
+  week: Date,
+  proposal: Proposal? = none,
+} where first != second
 
 pub fn Fixture.has_club(self, club_id: Str) -> Bool { club_id == @first or club_id == @second }
 
@@ -112,6 +122,10 @@ pub fn State.is_signed(self, match_id: Str, club_id: Str) -> Bool {
   claim result == (@signatures.row((match_id, club_id)) is not none)
 
   @signatures.has((match_id, club_id))
+}
+
+pub fn State.has_any_signature(self, match_id: Str, fixture: Fixture) -> Bool {
+  @is_signed(match_id, fixture.first) or @is_signed(match_id, fixture.second)
 }
 
 pub const database = saved_state.Database<State>.new()

@@ -165,3 +165,29 @@ test "a sheet is signed by its club's witness, who didn't enter it, and only if 
   )
   expect not is_allowed_after(db => put_sheet(edit db, "mull", unfit), "bo", sign_for_mull)
 }
+
+fn put_match(edit db: State, fixture: Fixture) { db.fixtures.put("match", fixture) }
+
+test "it takes both captains to move a match" {
+  proposed = Fixture { ..a_fixture, proposal: Proposal { club_id: "mull", week: next_monday } }
+  moved = Fixture { ..a_fixture, week: next_monday }
+  expect is_allowed("ann", db => put_match(edit db, proposed))
+  expect not is_allowed(each("bo", "cy"), db => put_match(edit db, proposed))
+  expect not is_allowed("cy", db => put_match(edit db, moved))
+  for user in ["ann", "cy", "di"] {
+    expect is_allowed_after(
+      db => put_match(edit db, proposed),
+      user,
+      db => put_match(edit db, moved),
+    ) == (user == "cy")
+  }
+}
+
+test "a match keeps its clubs and round, and once signed, its week" {
+  changed = each(Fixture { ..a_fixture, round: :wa_18 }, Fixture { ..a_fixture, second: "yell" })
+  expect not is_allowed("secretary", db => put_match(edit db, changed))
+  moved = Fixture { ..a_fixture, week: next_monday }
+  expect is_allowed("secretary", db => put_match(edit db, moved))
+  expect not is_allowed_after(sign_for_mull, "secretary", db => put_match(edit db, moved))
+  expect not is_allowed_after(sign_for_mull, "secretary", db => db.fixtures.remove("match"))
+}

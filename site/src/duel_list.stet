@@ -15,16 +15,28 @@ pub view Duels(fixture: Match, opened: Opened) {
       }
     </ol>
     <div class="footnotes">
-      <SheetNotes club={fixture.first.club.name} notes={opened.first} reserves={@compared.first_reserves}/>
-      <SheetNotes club={fixture.second.club.name} notes={opened.second} reserves={@compared.second_reserves}/>
+      <SheetNotes
+        club={fixture.first.club.name}
+        notes={opened.first}
+        reserves={@compared.first_reserves}
+      />
+      <SheetNotes
+        club={fixture.second.club.name}
+        notes={opened.second}
+        reserves={@compared.second_reserves}
+      />
     </div>
   </div>
 }
 
 fn how_many_count(compared: duels.Comparison) -> Text {
   counted = compared.duels.size
-  (first, second) = (counted + compared.first_reserves.size, counted + compared.second_reserves.size)
-  if first == second { return "Each club fielded {counted.with_noun("archer", "archers")}, so every score counts." }
+  (first, second) =
+    (counted + compared.first_reserves.size, counted + compared.second_reserves.size)
+  if first == second {
+    return "Each club fielded {counted.with_noun("archer", "archers")}, so every score counts."
+  }
+
   top = if counted == 1 { "top score from each counts" } else { "top {counted} from each count" }
   "The squads were {first} and {second}, so the {top}."
 }
@@ -51,11 +63,15 @@ view SheetNotes(club: Str, notes: Footnote, reserves: [Card]) {
     <h3>{club}</h3>
     <p class="muted witnessed">
       "Shot on {dates.day_text(notes.shot_on)}."
-      if notes.signed is some(signed) { " Signed by {signed.witness} on {locale.moment_date(signed.at)}." }
+      if notes.signed is some(signed) {
+        " Signed by {signed.witness} on {locale.moment_date(signed.at)}."
+      }
     </p>
     if not notes.remarks.is_blank() { <p class="remarks">"“{notes.remarks}”"</p> }
     if not reserves.is_empty() {
-      <p class="reserves">"Also shot: {reserves.map(card => "{card.name} {card.score}").join(", ")}"</p>
+      <p class="reserves">
+        "Also shot: {reserves.map(card => "{card.name} {card.score}").join(", ")}"
+      </p>
     }
   </div>
 }

@@ -44,7 +44,10 @@ pub view FormLayout(children: view()) in Layout { <div class="stack small-form">
 view NavLink(section: Str, icon: icons.Drawing, children: view()) {
   live is_current = (router.segments().first() else "") == section
 
-  <a href={if section.is_empty() { "/" } else { "/{section}" }} aria-current={if @is_current { "page" }}>
+  <a
+    href={if section.is_empty() { "/" } else { "/{section}" }}
+    aria-current={if @is_current { "page" }}
+  >
     <Icon name={icon}/>
     children()
   </a>

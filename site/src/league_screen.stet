@@ -19,7 +19,9 @@ view LeagueScreen(edit season: Text? = none) at "/" in Layout {
   live results = @all_matches.filter(it => it.stage is :played).reversed()
 
   <header class="masthead">
-    <div class="archipelago"><Island color={:gold}/><Island color={:red}/><Island color={:blue}/></div>
+    <div class="archipelago">
+      <Island color={:gold}/><Island color={:red}/><Island color={:blue}/>
+    </div>
     <hgroup>
       <h1>{@all_seasons.shown?.name else "Archery Between Islands"}</h1>
       <p>"Shot at home, sealed by a witness, and opened together."</p>
@@ -61,10 +63,22 @@ view HowItWorks() {
   <section>
     <h2>"How a match works"</h2>
     <ol class="how-it-works">
-      <li><strong>"Shoot at home"</strong>"Both clubs shoot the same round, on any day of the agreed week."</li>
-      <li><strong>"Sign and seal"</strong>"The captain enters the scores and a local witness signs. Nobody outside the club can look."</li>
-      <li><strong>"Open together"</strong>"When both are signed, each club counts as many top scores as the smaller squad has."</li>
-      <li><strong>"Best against best"</strong>"Each duel is worth two points, or one each for a tie. Most points wins the match."</li>
+      <li>
+        <strong>"Shoot at home"</strong>
+        "Both clubs shoot the same round, on any day of the agreed week."
+      </li>
+      <li>
+        <strong>"Sign and seal"</strong>
+        "The captain enters the scores and a local witness signs. Nobody outside the club can look."
+      </li>
+      <li>
+        <strong>"Open together"</strong>
+        "When both are signed, each club counts as many top scores as the smaller squad has."
+      </li>
+      <li>
+        <strong>"Best against best"</strong>
+        "Each duel is worth two points, or one each for a tie. Most points wins the match."
+      </li>
     </ol>
   </section>
 }

@@ -23,11 +23,17 @@ pub view LeagueTable(rows: List<TableRow>) {
   <data_table.Table table={@table} label="League table" cards={false} class="league-table">
     view cell(row, field) {
       match field {
-        "position" => <span class="position" class.leader={row.position == 1 and row.played > 0}>"{row.position}"</span>
+        "position" => <span class="position" class.leader={row.position == 1 and row.played > 0}>
+          "{row.position}"
+        </span>
         "club.name" => <ClubLink club={row.club}/>
         "record.points" => <strong>"{row.record.points}"</strong>
         "record.scored" => "{row.record.scored}–{row.record.conceded}"
-        "record.share" => if row.record.scored + row.record.conceded == 0 { "–" } else { {percent(row.record.share)} }
+        "record.share" => if row.record.scored + row.record.conceded == 0 {
+          "–"
+        } else {
+          {percent(row.record.share)}
+        }
         "recent" => <Form finishes={row.form}/>
         else => "{@table.cell_text(row, field)}"
       }

@@ -34,9 +34,17 @@ pub view MatchList(matches: [Match], shows_weeks: Bool = true) {
     for fixture in matches {
       <li>
         <a href="/matches/{fixture.id}" class="match-line">
-          <SideName side={fixture.first} class="first" class.won={winner(fixture) == fixture.first}/>
+          <SideName
+            side={fixture.first}
+            class="first"
+            class.won={winner(fixture) == fixture.first}
+          />
           <span class="outcome" class.final={fixture.stage is :played}>{outcome(fixture)}</span>
-          <SideName side={fixture.second} class="second" class.won={winner(fixture) == fixture.second}/>
+          <SideName
+            side={fixture.second}
+            class="second"
+            class.won={winner(fixture) == fixture.second}
+          />
           <span class="about">
             <small>
               if shows_weeks { "{dates.week_text(fixture.week)} · " }

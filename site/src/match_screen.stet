@@ -3,6 +3,8 @@ import ../../src/matches
 import ./dates
 import ./duel_list { Duels }
 import ./layout { Layout }
+import ./match_oversight { OversightMenu }
+import ./match_week { ProposalNotice, ProposeButton }
 import ./own_sheet { OwnSheetCard }
 import ./scoreboard { Scoreboard }
 
@@ -20,13 +22,20 @@ view MatchScreen(id: Text) at "/matches/{id}" in Layout {
         " · {@fixture.round.course}, out of {@fixture.round.max_score}"
       </p>
     </hgroup>
+    <div class="row">
+      if @page.is_captain and @page.can_move { <ProposeButton page={@page}/> }
+      if @page.may_oversee and @page.opened is none { <OversightMenu page={@page}/> }
+    </div>
   </header>
+  <ProposalNotice page={@page}/>
   <Scoreboard fixture={@fixture}/>
   if @page.opened is some(opened) {
     <Duels fixture={@fixture} opened={opened}/>
   } else if @page.my_club is not none {
     <OwnSheetCard fixture={@fixture}/>
   } else {
-    <p class="empty">"Each club shoots at home. The duels appear here once both sheets are signed."</p>
+    <p class="empty">
+      "Each club shoots at home. The duels appear here once both sheets are signed."
+    </p>
   }
 }

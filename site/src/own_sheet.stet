@@ -15,10 +15,14 @@ pub view OwnSheetCard(fixture: Match) {
   var is_correcting = false
 
   sheet = @answer else return
+
   <div class="card stack own-sheet">
     <hgroup>
       <h2>"Your club's sheet"</h2>
-      <p><Icon name={icons.eye_off}/>" Nobody outside your club sees this until both sheets are signed."</p>
+      <p>
+        <Icon name={icons.eye_off}/>
+        " Nobody outside your club sees this until both sheets are signed."
+      </p>
     </hgroup>
     <Progress sheet={sheet} fixture={fixture}/>
     if sheet.editor is some(editor) and (sheet.step is not :with_witness or @is_correcting) {
@@ -43,7 +47,9 @@ view Progress(sheet: OwnSheet, fixture: Match) {
   if sheet.signed is some(signed) {
     <p class="signed">
       <span class="seal"><Icon name={icons.lock}/></span>
-      <span>"Signed by {signed.witness} on {locale.moment_date(signed.at)}. It can't be changed."</span>
+      <span>
+        "Signed by {signed.witness} on {locale.moment_date(signed.at)}. It can't be changed."
+      </span>
     </p>
     return
   }
@@ -51,7 +57,9 @@ view Progress(sheet: OwnSheet, fixture: Match) {
   match sheet.step {
     :sent_back(reason) => <p class="alert warning">"The witness sent this back: “{reason}”"</p>
     :with_witness => if sheet.may_sign {
-      <p class="alert primary">"Check these against the scores that you saw shot, and then sign."</p>
+      <p class="alert primary">
+        "Check these against the scores that you saw shot, and then sign."
+      </p>
     } else if not sheet.witnesses.is_empty() {
       <p class="alert">"Waiting for {locale.list(sheet.witnesses, :disjunction)} to sign."</p>
     }
@@ -91,19 +99,24 @@ view Witnessing(paper: Paper, may_sign: Bool) {
   action sign() {
     skip if running
 
-    detail = "You're saying that you saw these scores shot. Once it's signed, nobody can change the sheet."
+    detail =
+      "You're saying that you saw these scores shot. Once it's signed, nobody can change the sheet."
     if await dialog.confirm("Sign this sheet?", detail, accept: "Sign and seal") {
       await Server.signing.sign(@decision.seen)
     }
   }
 
   if not may_sign {
-    <p class="alert warning">"You helped to enter this sheet, so another witness has to sign it."</p>
+    <p class="alert warning">
+      "You helped to enter this sheet, so another witness has to sign it."
+    </p>
   }
   <div class="row">
     <button class="end" on.click={@is_sending_back = true}>"Send back"</button>
     if may_sign {
-      <button class="primary" on.click={sign()}><Icon name={icons.signature}/>"Sign as witness"</button>
+      <button class="primary" on.click={sign()}>
+        <Icon name={icons.signature}/>"Sign as witness"
+      </button>
     }
   </div>
   if @is_sending_back {

@@ -20,7 +20,9 @@ pub view SheetEditor(match_id: Text, club_id: Text, round: Round, editor: Editor
       await on.saved()
     }
   >
-    <p class="muted">"Enter each total out of {round.max_score}. Leave it blank for anyone who didn't shoot."</p>
+    <p class="muted">
+      "Enter each total out of {round.max_score}. Leave it blank for anyone who didn't shoot."
+    </p>
     <div class="score-lines">
       for i, line in @draft.lines {
         archer = editor.archers.first_where(it => it.id == line.archer_id.text()) else continue
@@ -32,11 +34,18 @@ pub view SheetEditor(match_id: Text, club_id: Text, round: Round, editor: Editor
         </div>
       }
       for i, _ in @draft.newcomers {
-        <NewcomerLine newcomer={edit @draft.newcomers[i]} on.remove={_ = @draft.newcomers.remove(i)}/>
+        <NewcomerLine
+          newcomer={edit @draft.newcomers[i]}
+          on.remove={_ = @draft.newcomers.remove(i)}
+        />
       }
     </div>
     <div>
-      <button type="button" class="ghost" on.click={@draft.newcomers.add().row.set(Random.below(1 << 50))}>
+      <button
+        type="button"
+        class="ghost"
+        on.click={@draft.newcomers.add().row.set(Random.below(1 << 50))}
+      >
         <Icon name={icons.plus}/>"Add an archer"
       </button>
     </div>
@@ -68,13 +77,24 @@ pub view SheetEditor(match_id: Text, club_id: Text, round: Round, editor: Editor
 view NewcomerLine(edit newcomer: Draft<Newcomer>, on.remove) {
   <div class="newcomer">
     <div>
-      <input aria-label="New archer's name" placeholder="Name" value={edit @newcomer.name} required autofocus/>
+      <input
+        aria-label="New archer's name"
+        placeholder="Name"
+        value={edit @newcomer.name}
+        required
+        autofocus
+      />
     </div>
     <button type="button" class="ghost icon" aria-label="Remove this line" on.click={on.remove()}>
       <Icon name={icons.x}/>
     </button>
     <div>
-      <input aria-label="New archer's score" inputmode="numeric" value={edit @newcomer.score} required/>
+      <input
+        aria-label="New archer's score"
+        inputmode="numeric"
+        value={edit @newcomer.score}
+        required
+      />
     </div>
   </div>
 }

@@ -1,0 +1,101 @@
+import test_tabs { css }
+import server/scenarios { becomes_true, move_clock, wait }
+import ./account { signed_in }
+import ./fixtures { add_match, march }
+import ./main { play }
+import ./matches { public_page, terms_of }
+import ./notices { newest_notice }
+import ./sheets { add_team, mull_against_skye, paper_seen_by, sheet_seen_by }
+import ./signing
+
+with scenarios
+
+test "a match only moves when the other club's captain agrees" {
+  play(() => {
+    ((id, mull, skye), yell) = (mull_against_skye(), add_team("Yell"))
+    mull.captain.send(Server.moving.propose(terms_of(id), march(10)))
+    for other in [copy mull.captain, copy skye.witness, copy yell.captain] {
+      expect other.send(Server.moving.accept(terms_of(id))) fails e and e.kind is :forbidden
+      expect other.send(Server.moving.set_week(terms_of(id), march(8))) fails e
+        and e.kind is :forbidden
+    }
+
+    for other in [copy skye.witness, copy yell.captain] {
+      expect other.send(Server.moving.propose(terms_of(id), march(15))) fails e
+        and e.kind is :forbidden
+      expect other.send(Server.moving.drop_proposal(terms_of(id))) fails e and e.kind is :forbidden
+    }
+
+    expect public_page(id).summary.week == march(1)
+    skye.captain.send(Server.moving.accept(terms_of(id)))
+    expect public_page(id).summary.week == march(8) and public_page(id).terms.proposal is none
+    expect newest_notice() == "Mull v Skye was moved by agreement to the week of March 8, 2027."
+  })
+}
+
+test "a proposal can't be accepted if it has changed, been overtaken or gone by" {
+  play(() => {
+    (id, mull, skye) = mull_against_skye()
+    mull.captain.send(Server.moving.propose(terms_of(id), march(8)))
+    stale = terms_of(id)
+    mull.captain.send(Server.moving.propose(terms_of(id), march(15)))
+    expect skye.captain.send(Server.moving.accept(stale)) fails e and e.code == "changed_elsewhere"
+
+    _ = add_match(public_page(id).season.id, skye.id, add_team("Yell").id, march(15))
+    expect skye.captain.send(Server.moving.accept(terms_of(id))) fails e
+      and e.message.starts_with("Skye already has a match")
+    move_clock(504h)
+    expect skye.captain.send(Server.moving.accept(terms_of(id))) fails e
+      and e.message == "That week is already over."
+  })
+}
+
+test "nobody can move a match once a sheet is signed" {
+  play(() => {
+    (id, mull, skye) = mull_against_skye()
+    mull.captain.send(Server.moving.propose(terms_of(id), march(8)))
+    skye.shoot_and_sign(id, [500])
+    refusal = "A sheet has been signed, so the week can't change now."
+    expect skye.captain.send(Server.moving.accept(terms_of(id))) fails e and e.message == refusal
+    expect signed_in("secretary").send(Server.moving.set_week(terms_of(id), march(8))) fails e
+      and e.message == refusal
+  })
+}
+
+test "scores from the old week can't be signed once a match has moved" {
+  play(() => {
+    (id, mull, _) = mull_against_skye()
+    mull.hand_in(id, [500])
+    signed_in("secretary").send(Server.moving.set_week(terms_of(id), march(8)))
+    move_clock(168h)
+    expect mull.witness.send(Server.signing.sign(paper_seen_by(mull.witness, id))) fails e
+      and e.message.starts_with("This wasn't shot in the agreed week.")
+    expect (sheet_seen_by(mull.captain, id).editor else never).entries.shot_on is none
+  })
+}
+
+test "one captain proposes a week, the other agrees, and the secretary moves it on" with test_tabs {
+  play(() => {
+    (id, mull, skye) = mull_against_skye()
+    (asking, answering) =
+      (mull.captain.open_tab("/matches/{id}"), skye.captain.open_tab("/matches/{id}"))
+    asking.click("Propose another week")
+    asking.type("New week", "2027-03-17")
+    asking.click("Propose")
+    expect asking.is_visible("Withdraw") and not asking.is_visible("Agree")
+    expect becomes_true(15s, () => {
+      answering.is_visible("Mull would like to shoot in Mar 15 – Mar 21 instead.")
+    })
+
+    wait(2s)
+    answering.click("Agree")
+    expect answering.texts(css("h1")) == ["Portsmouth, Mar 15 – Mar 21"]
+
+    office = signed_in("secretary").open_tab("/matches/{id}")
+    office.click("Oversee")
+    office.click("Move to another week")
+    office.type("New week", "2027-03-28")
+    office.click("Move")
+    expect office.texts(css("h1")) == ["Portsmouth, Mar 22 – Mar 28"]
+  })
+}
