@@ -112,7 +112,7 @@ fn set_up_club(name: Str) -> Customer {
     staff_only: [
       "/_calls/people/*", "/_calls/clubs/add", "/_calls/clubs/update", "/_calls/posts/appoint",
       "/_calls/seasons/add", "/_calls/seasons/rename", "/_calls/fixtures/*",
-      "/_calls/moving/set_week",
+      "/_calls/moving/set_week", "/_calls/rulings/*",
     ],
     refused: [
       (signed_out, "/_calls/account/my_name"),

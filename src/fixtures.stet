@@ -8,24 +8,30 @@ import ./clubs
 import ./notices
 import ./round_robin
 import ./seasons
-import ./state { Fixture, Proposal, State }
+import ./state { Fixture, Proposal, Ruling, State }
 
 pub fn find(db: State, id: Str) -> Fixture {
   db.fixtures.get(id) else fail calls.not_found("There's no such match. It may have been removed.")
 }
 
 // All that a decision about a match depends on. It's refused if any of this has changed meanwhile.
-pub data Terms { key id: Text, week: Date, proposal: Proposal?, has_signature: Bool }
+pub data Terms { key id: Text, week: Date, proposal: Proposal?, ruling: Ruling?, signed_count: Int }
 
 pub fn terms(db: State, id: Str, fixture: Fixture) -> Terms {
-  Fixture { week, proposal, .. } = fixture
-  Terms { id, week, proposal, has_signature: db.has_any_signature(id, fixture) }
+  Fixture { week, proposal, ruling, .. } = fixture
+  Terms { id, week, proposal, ruling, signed_count: db.signatures.count_under(id) }
 }
 
 pub fn as_seen(db: State, seen: Seen<Terms>) -> Fixture {
   fixture = find(db, seen.value.id)
   seen.check_unchanged(terms(db, seen.value.id, fixture))
   fixture
+}
+
+pub fn check_not_ruled_on(fixture: Fixture) {
+  if fixture.ruling is not none {
+    fail calls.invalid("The secretary has ruled on this match, so it's closed.")
+  }
 }
 
 pub fn title(db: State, fixture: Fixture) -> Text {

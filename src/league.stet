@@ -7,8 +7,8 @@ import ./clubs { Badge }
 import ./matches
 import ./seasons
 import ./standings
-import ./standings { Finish, Outing, Record }
-import ./state { Fixture, State }
+import ./standings { Finish, Record }
+import ./state { State }
 
 // `form` is how the club's latest matches finished, oldest first.
 pub data TableRow { position: Int, club: Badge, played: Int, record: Record, form: List<Finish> }
@@ -26,7 +26,7 @@ export query table(
 ) -> List<TableRow> by anyone {
   season_id = seasons.chosen(db, season, calendar.today(now, zone)) else return []
   fixtures = seasons.fixtures_of(db, season_id)
-  outings = fixtures.flat_map(((id, fixture)) => outings_in(db, id, fixture))
+  outings = fixtures.flat_map(((id, fixture)) => matches.outings_in(db, id, fixture))
   entrants = clubs.by_name(db).filter(club => fixtures.any(((_, it)) => it.has_club(club.id)))
   standings.rank(entrants.map(club => standings.record(club.id, outings))).map(standing => {
     club = clubs.badge(db, standing.record.club_id)
@@ -39,13 +39,4 @@ export query table(
       form: finishes[max(0, finishes.size - form_length)..],
     }
   })
-}
-
-// Returns one for each club, or none if the match has no result yet.
-fn outings_in(db: State, id: Str, fixture: Fixture) -> List<Outing> {
-  compared = matches.comparison(db, id) else return []
-  [
-    standings.outing(fixture.first, compared.first_points, compared.second_points),
-    standings.outing(fixture.second, compared.second_points, compared.first_points),
-  ]
 }

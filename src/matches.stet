@@ -11,15 +11,18 @@ import ./duels
 import ./duels { Comparison }
 import ./fixtures
 import ./moving
+import ./rulings
 import ./seasons
 import ./sheets
 import ./sheets { Signed }
+import ./standings
+import ./standings { Outing }
 import ./state { Fixture, State }
 
-pub type Stage = upcoming | shooting | overdue | played
+pub type Stage = upcoming | shooting | overdue | played | walkover | called_off
 
 // `points` are duel points, which are none until both sheets are signed.
-pub data Side { club: Badge, is_signed: Bool, points: Int? }
+pub data Side { club: Badge, is_signed: Bool, points: Int?, has_won: Bool }
 
 pub data Match { key id: Text, week: Date, round: Round, stage: Stage, first: Side, second: Side }
 
@@ -29,23 +32,48 @@ pub fn comparison(db: State, id: Str) -> Comparison? {
   duels.compare(first.cards, second.cards)
 }
 
+// Returns one for each club, or none if the match doesn't count in the table.
+pub fn outings_in(db: State, id: Str, fixture: Fixture) -> List<Outing> {
+  if fixture.ruling?.walkover_to is some(winner) {
+    return [fixture.first[..], fixture.second[..]].map(
+      club_id => standings.walkover(club_id, winner)
+    )
+  }
+
+  compared = comparison(db, id) else return []
+  [
+    standings.outing(fixture.first, compared.first_points, compared.second_points),
+    standings.outing(fixture.second, compared.second_points, compared.first_points),
+  ]
+}
+
 pub fn summary(db: State, id: Str, fixture: Fixture, today: Date) -> Match {
   compared = comparison(db, id)
+  outings = outings_in(db, id, fixture)
   Match {
     id,
     week: fixture.week,
     round: fixture.round,
     stage: if compared is none { stage_before_result(fixture, today) } else { :played },
-    first: side(db, id, fixture.first, compared?.first_points),
-    second: side(db, id, fixture.second, compared?.second_points),
+    first: side(db, id, fixture.first, compared?.first_points, outings),
+    second: side(db, id, fixture.second, compared?.second_points, outings),
   }
 }
 
-fn side(db: State, id: Str, club_id: Str, points: Int?) -> Side {
-  Side { club: clubs.badge(db, club_id), is_signed: db.is_signed(id, club_id), points }
+fn side(db: State, id: Str, club_id: Str, points: Int?, outings: [Outing]) -> Side {
+  Side {
+    club: clubs.badge(db, club_id),
+    is_signed: db.is_signed(id, club_id),
+    points,
+    has_won: outings.any(it => it.club_id == club_id and it.finish is :won),
+  }
 }
 
 fn stage_before_result(fixture: Fixture, today: Date) -> Stage {
+  if fixture.ruling is some(ruling) {
+    return if ruling.walkover_to is none { :called_off } else { :walkover }
+  }
+
   if weeks.has_ended(fixture.week, today) { return :overdue }
   if weeks.has_begun(fixture.week, today) { :shooting } else { :upcoming }
 }
@@ -69,6 +97,7 @@ pub data MatchPage {
   opened: Opened?,
   terms: fixtures.Terms,
   can_move: Bool,
+  walkover_claimant: Badge?,
   my_club: Text?,
   is_captain: Bool,
   may_oversee: Bool,
@@ -82,12 +111,15 @@ export query one(
   id: Text,
 ) -> MatchPage by anyone {
   (viewer, fixture) = (access.viewer(db, user), fixtures.find(db, id))
+  today = calendar.today(now, zone)
   MatchPage {
-    summary: summary(db, id, fixture, calendar.today(now, zone)),
+    summary: summary(db, id, fixture, today),
     season: seasons.Season { id: fixture.season_id, name: seasons.name_of(db, fixture.season_id) },
     opened: opened(db, id, fixture),
     terms: fixtures.terms(db, id, fixture),
     can_move: moving.can_move(db, id, fixture),
+    walkover_claimant: rulings.walkover_claimant(db, id, fixture, today)
+      .map(it => clubs.badge(db, it)),
     my_club: viewer.side_in(fixture),
     is_captain: viewer.captained_side(fixture) is not none,
     may_oversee: viewer.is_secretary,

@@ -60,7 +60,7 @@ export mutation set_week(
 }
 
 pub fn can_move(db: State, id: Str, fixture: Fixture) -> Bool {
-  not db.has_any_signature(id, fixture)
+  fixture.ruling is none and not db.has_any_signature(id, fixture)
 }
 
 // Returns the captain's club too.
@@ -72,6 +72,7 @@ fn captains_match(db: State, user: User, seen: Seen<Terms>) -> (Text, Fixture) {
 
 fn movable_match(db: State, seen: Seen<Terms>) -> Fixture {
   fixture = fixtures.as_seen(db, seen)
+  fixtures.check_not_ruled_on(fixture)
   if not can_move(db, seen.value.id, fixture) {
     fail calls.invalid("A sheet has been signed, so the week can't change now.")
   }

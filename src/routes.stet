@@ -12,6 +12,7 @@ import ./notices
 import ./people
 import ./posts
 import ./reset
+import ./rulings
 import ./seasons
 import ./sheets
 import ./signing
@@ -37,6 +38,7 @@ pub fn add(edit router: backend.Router) {
   people.add_routes(edit router)
   posts.add_routes(edit router)
   reset.add_routes(edit router)
+  rulings.add_routes(edit router)
   seasons.add_routes(edit router)
   sheets.add_routes(edit router)
   signing.add_routes(edit router)

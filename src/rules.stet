@@ -64,10 +64,20 @@ pub State is saved_state.Stored {
       tx.keeps_rule("a match keeps its clubs and round, and once signed, its week", terms_stand)
     proved require kept_terms
 
+    results_stand = fixtures.all_changes(before.fixtures, (id, was, _) => {
+      was is not some(it)
+        or not before.is_signed(id, it.first)
+        or not before.is_signed(id, it.second)
+    })
+
+    kept_results = tx.keeps_rule("once both sheets are signed, the result stands", results_stand)
+    proved require kept_results
+
     sheets_are_own = sheets.all_changes(before.sheets, (key, old_row, new_row) => {
       (was, now) = (look_inside(old_row, key.1), look_inside(new_row, key.1))
       is_captains_edit(before, tx.user_id, key.1, was, now)
         or is_sent_back(before, tx.user_id, key.1, was, now)
+        or (new_row is none and not fixtures.has(key.0))
     })
 
     kept_sheets = tx.keeps_rule("only its captain enters a club's scores", sheets_are_own)

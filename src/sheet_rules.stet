@@ -34,6 +34,7 @@ fn can_witness(before: State, user_id: Str, match_id: Str, club_id: Str) -> Bool
   sheet = look_inside(before.sheets.get((match_id, club_id)), club_id) else return false
   before.has_post(user_id, club_id, :witness)
     and fixture.has_club(club_id)
+    and fixture.ruling is none
     and sheet.step is :with_witness
     and not sheet.authors.has(user_id)
     and weeks.has(fixture.week, sheet.shot_on)

@@ -62,7 +62,7 @@ export query own(user: User, db: State, now: Now, zone: ServerZone, match_id: Te
   club_id =
     viewer.side_in(fixture) else fail calls.forbidden("You aren't in either of these clubs.")
   (sheet, today) = (access.own_sheet(db, viewer, match_id, club_id), calendar.today(now, zone))
-  can_change = not db.is_signed(match_id, club_id)
+  can_change = fixture.ruling is none and not db.is_signed(match_id, club_id)
   is_waiting = can_change and sheet?.step == :with_witness
   may_enter =
     can_change and viewer.may(:enter_scores, club_id) and weeks.has_begun(fixture.week, today)
@@ -191,5 +191,6 @@ pub fn fixture_to_work_on(
     fail calls.invalid("This sheet has been signed, so it can't change.")
   }
 
+  fixtures.check_not_ruled_on(fixture)
   fixture
 }

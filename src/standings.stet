@@ -13,6 +13,10 @@ pub fn outing(club_id: Str, scored: Size, conceded: Size) -> Outing {
   Outing { club_id, finish, scored, conceded }
 }
 
+pub fn walkover(club_id: Str, winner: Str) -> Outing {
+  Outing { club_id, finish: if club_id == winner { :won } else { :lost }, scored: 0, conceded: 0 }
+}
+
 // `share` is the part of its duel points that the club took, in tenths of a percent.
 pub data Record {
   club_id: Text,

@@ -48,6 +48,9 @@ pub data Season { name: Name }
 // Another week, which one club has asked for.
 pub data Proposal { club_id: Text, week: Date }
 
+// How the secretary has settled a match that wasn't finished. With no walkover, it's called off.
+pub data Ruling { walkover_to: Text?, reason: Reason }
+
 // Both clubs shoot at home, so it makes no difference which is first. `week` is a Monday.
 pub data Fixture {
   season_id: Text,
@@ -56,16 +59,18 @@ pub data Fixture {
   round: Round,
   week: Date,
   proposal: Proposal? = none,
+  ruling: Ruling? = none,
 } where first != second
 
 pub fn Fixture.has_club(self, club_id: Str) -> Bool { club_id == @first or club_id == @second }
 
-// A booking is a club and a week, and only one match can have it.
+// A booking is a club and a week, and only one match can have it. Calling it off gives it up.
 pub data FixtureIndexes { season: store.Index<Text>, booking: store.Index<(Text, Date)> }
 
 pub FixtureIndexes is store.Indexes<Text, Fixture> {
   fn add_keys(edit self, _id: Text, fixture: Fixture) {
     @season.add(fixture.season_id)
+    if fixture.ruling is some(ruling) and ruling.walkover_to is none { return }
     @booking.add_unique((fixture.first, fixture.week))
     @booking.add_unique((fixture.second, fixture.week))
   }

@@ -47,6 +47,11 @@ fn sign(edit db: State, club_id: Str, witness_id: Str) {
 
 fn sign_for_mull(edit db: State) { sign(edit db, "mull", "bo") }
 
+fn sign_for_both(edit db: State) {
+  sign(edit db, "mull", "bo")
+  sign(edit db, "skye", "di")
+}
+
 const a_notice = Notice { at: Moment.epoch(), author: "Someone", text: "Something" }
 const a_club = Club { name: "A club", island: "An island", color: :red }
 
@@ -190,4 +195,12 @@ test "a match keeps its clubs and round, and once signed, its week" {
   expect is_allowed("secretary", db => put_match(edit db, moved))
   expect not is_allowed_after(sign_for_mull, "secretary", db => put_match(edit db, moved))
   expect not is_allowed_after(sign_for_mull, "secretary", db => db.fixtures.remove("match"))
+}
+
+test "once both sheets are signed, the result stands" {
+  called_off = Fixture { ..a_fixture, ruling: Ruling { walkover_to: none, reason: "Storm" } }
+  expect is_allowed_after(sign_for_mull, "secretary", db => put_match(edit db, called_off))
+  expect not is_allowed("ann", db => put_match(edit db, called_off))
+  expect not is_allowed_after(db => put_match(edit db, called_off), "bo", sign_for_mull)
+  expect not is_allowed_after(sign_for_both, "secretary", db => put_match(edit db, called_off))
 }

@@ -16,7 +16,7 @@ view LeagueScreen(edit season: Text? = none) at "/" in Layout {
   live rows = await Server.league.table(@season)
   live all_matches = await Server.matches.list(@season)
   live to_come = @all_matches.filter(it => it.stage is :overdue | :shooting | :upcoming)
-  live results = @all_matches.filter(it => it.stage is :played).reversed()
+  live results = @all_matches.filter(it => it.stage is :played | :walkover).reversed()
 
   <header class="masthead">
     <div class="archipelago">

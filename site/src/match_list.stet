@@ -9,6 +9,8 @@ table label(stage: Stage) -> Str {
   :shooting => "This week"
   :overdue  => "Overdue"
   :played   => "Final"
+  :walkover => "Walkover"
+  :called_off => "Called off"
 }
 
 pub view StageBadge(stage: Stage) {
@@ -23,12 +25,6 @@ pub fn outcome(fixture: Match) -> Text {
   "{first} – {second}"
 }
 
-pub fn winner(fixture: Match) -> Side? {
-  (first, second) = (try fixture.first.points, try fixture.second.points)
-  if first == second { return none }
-  if first > second { fixture.first } else { fixture.second }
-}
-
 pub view MatchList(matches: [Match], shows_weeks: Bool = true) {
   <ul class="match-list">
     for fixture in matches {
@@ -37,13 +33,13 @@ pub view MatchList(matches: [Match], shows_weeks: Bool = true) {
           <SideName
             side={fixture.first}
             class="first"
-            class.won={winner(fixture) == fixture.first}
+            
           />
           <span class="outcome" class.final={fixture.stage is :played}>{outcome(fixture)}</span>
           <SideName
             side={fixture.second}
             class="second"
-            class.won={winner(fixture) == fixture.second}
+            
           />
           <span class="about">
             <small>
@@ -59,7 +55,7 @@ pub view MatchList(matches: [Match], shows_weeks: Bool = true) {
 }
 
 view SideName(side: Side, ...span) {
-  <span ...>
+  <span class.won={side.has_won} ...>
     <Pennant club={side.club}/>
     <span class="name">{side.club.name}</span>
     if side.is_signed and side.points is none {

@@ -29,11 +29,14 @@ view MatchScreen(id: Text) at "/matches/{id}" in Layout {
   </header>
   <ProposalNotice page={@page}/>
   <Scoreboard fixture={@fixture}/>
+  if @page.terms.ruling is some(ruling) {
+    <p class="alert">"The secretary's ruling: {ruling.reason}"</p>
+  }
   if @page.opened is some(opened) {
     <Duels fixture={@fixture} opened={opened}/>
   } else if @page.my_club is not none {
     <OwnSheetCard fixture={@fixture}/>
-  } else {
+  } else if @page.terms.ruling is none {
     <p class="empty">
       "Each club shoots at home. The duels appear here once both sheets are signed."
     </p>

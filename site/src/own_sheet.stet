@@ -15,6 +15,7 @@ pub view OwnSheetCard(fixture: Match) {
   var is_correcting = false
 
   sheet = @answer else return
+  if sheet.paper is none and fixture.stage is :walkover | :called_off { return }
 
   <div class="card stack own-sheet">
     <hgroup>
@@ -54,6 +55,7 @@ view Progress(sheet: OwnSheet, fixture: Match) {
     return
   }
 
+  if fixture.stage is :walkover | :called_off { return }
   match sheet.step {
     :sent_back(reason) => <p class="alert warning">"The witness sent this back: “{reason}”"</p>
     :with_witness => if sheet.may_sign {

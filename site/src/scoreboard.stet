@@ -16,11 +16,14 @@ pub view Scoreboard(fixture: Match) {
 }
 
 fn verdict(fixture: Match) -> Text {
+  winner = [fixture.first, fixture.second].first_where(side => side.has_won)?.club.name
   match fixture.stage {
     :upcoming => "Still to be shot"
     :shooting => "Sealed until both sign"
     :overdue => "Overdue, and still sealed"
-    :played => match_list.winner(fixture).map(side => "{side.club.name} won") else "A draw"
+    :played => winner.map(name => "{name} won") else "A draw"
+    :walkover => "Walkover to {winner else ""}"
+    :called_off => "Called off"
   }
 }
 

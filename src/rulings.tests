@@ -1,0 +1,132 @@
+import test_tabs { css, open_tab }
+import server/scenarios { anonymous, move_clock }
+import ./account { signed_in }
+import ./fixtures { add_match, march }
+import ./league { rows_in }
+import ./main { play }
+import ./matches { public_page, terms_of }
+import ./moving
+import ./notices { newest_notice }
+import ./sheets { mull_against_skye, paper_seen_by }
+import ./signing
+
+with scenarios
+
+test "a walkover needs a signed sheet and a week that's over, and opens nothing" {
+  play(() => {
+    ((id, mull, skye), secretary) = (mull_against_skye(), signed_in("secretary"))
+    mull.hand_in(id, [500])
+    move_clock(each(0h, 168h))
+    if public_page(id).summary.stage is :shooting { skye.shoot_and_sign(id, [400]) }
+    expect secretary.send(Server.rulings.give_walkover(terms_of(id), "No sheet")) fails e
+      and e.message.starts_with("A walkover goes to a club that has signed")
+
+    if not public_page(id).summary.second.is_signed { skye.shoot_and_sign(id, [400]) }
+    move_clock(168h)
+    secretary.send(Server.rulings.give_walkover(terms_of(id), "No sheet"))
+    expect newest_notice() == "Mull v Skye was awarded to Skye: No sheet"
+    expect public_page(id).opened is none and public_page(id).summary.second.points is none
+  })
+}
+
+test "nothing happens in a match that's been ruled on, until it's reopened" {
+  play(() => {
+    ((id, mull, skye), secretary) = (mull_against_skye(), signed_in("secretary"))
+    mull.hand_in(id, [500])
+    signing = Server.signing.sign(paper_seen_by(mull.witness, id))
+    saving = Server.sheets.save(id, skye.id, skye.entering(id, [400]), true)
+    secretary.send(Server.rulings.call_off(terms_of(id), "Storm"))
+    refusal = "The secretary has ruled on this match, so it's closed."
+    expect mull.witness.send(signing) fails e and e.message == refusal
+    expect skye.captain.send(saving) fails e and e.message == refusal
+    expect skye.captain.send(Server.moving.propose(terms_of(id), march(8))) fails e
+      and e.message == refusal
+
+    secretary.send(Server.rulings.reopen(terms_of(id)))
+    mull.witness.send(signing)
+  })
+}
+
+test "calling a match off frees its week, and it can't be reopened into a clash" {
+  play(() => {
+    ((id, mull, skye), secretary) = (mull_against_skye(), signed_in("secretary"))
+    secretary.send(Server.rulings.call_off(terms_of(id), "Wrong round"))
+    _ = add_match(public_page(id).season.id, skye.id, mull.id, march(1))
+    expect secretary.send(Server.rulings.reopen(terms_of(id))) fails e
+      and e.message.starts_with("Mull already has a match")
+  })
+}
+
+test "a result stands, even against a ruling that was begun before it" {
+  play(() => {
+    ((id, mull, skye), secretary) = (mull_against_skye(), signed_in("secretary"))
+    mull.shoot_and_sign(id, [500])
+    expect secretary.send(Server.rulings.remove(terms_of(id))) fails e
+      and e.message == "A sheet has been signed, so this match can't be removed."
+    move_clock(168h)
+    stale = terms_of(id)
+    skye.shoot_and_sign(id, [600])
+    expect secretary.send(Server.rulings.give_walkover(stale, "Late")) fails e
+      and e.code == "changed_elsewhere"
+    expect secretary.send(Server.rulings.call_off(terms_of(id), "I say so")) fails e
+      and e.message == "Both sheets are signed, so the result stands."
+  })
+}
+
+test "a captain can't rule on a match" {
+  play(() => {
+    (id, mull, _) = mull_against_skye()
+    seen = terms_of(id)
+    ruling = each(
+      Server.rulings.give_walkover(seen, "We deserve it"),
+      Server.rulings.call_off(seen, "We'd lose"),
+      Server.rulings.reopen(seen),
+      Server.rulings.remove(seen),
+    )
+    expect mull.captain.send(ruling) fails e and e.kind is :forbidden
+  })
+}
+
+// ## Through the page
+
+test "a walkover is a win with no duels, and a match that's called off isn't counted"
+    with test_tabs {
+  play(() => {
+    (id, _, skye) = mull_against_skye()
+    skye.shoot_and_sign(id, [400])
+    move_clock(168h)
+    tab = signed_in("secretary").open_tab("/matches/{id}")
+    tab.click("Oversee")
+    tab.click("Give Skye a walkover")
+    tab.type("Reason", "No sheet from Mull")
+    tab.click("Post ruling")
+    expect tab.is_visible("Walkover to Skye")
+    expect tab.is_visible("The secretary's ruling: No sheet from Mull")
+    table = open_tab("/", browser: "visitor")
+    expect rows_in(table, ".league-table")
+      == ["1 Skye 2 1 1 0 0 0–0 – W", "2 Mull 0 1 0 0 1 0–0 – L"]
+
+    tab.click("Oversee")
+    tab.click("Reopen it")
+    tab.click("Oversee")
+    tab.click("Call it off")
+    tab.type("Reason", "Storm")
+    tab.click("Post ruling")
+    expect tab.texts(css(".verdict")) == ["Called off"]
+    table.reload()
+    expect rows_in(table, ".league-table") == ["1 Mull 0 0 0 0 0 0–0 –", "1 Skye 0 0 0 0 0 0–0 –"]
+  })
+}
+
+test "the secretary removes a match that was set by mistake" with test_tabs {
+  play(() => {
+    (id, mull, _) = mull_against_skye()
+    mull.hand_in(id, [500])
+    tab = signed_in("secretary").open_tab("/matches/{id}")
+    tab.click("Oversee")
+    tab.click("Remove it")
+    tab.click("Remove")
+    expect tab.is_visible("The secretary hasn't set any matches yet.")
+    expect anonymous().send(Server.matches.one(id)) fails e and e.kind is :not_found
+  })
+}
