@@ -144,7 +144,8 @@ header > .club-card { flex: 1 1 16rem }
 .form-guide abbr { display: grid; place-items: center; width: 1.35rem; height: 1.35rem; border-radius: 50%; background: var(--muted); color: var(--muted-foreground); font-size: .7rem; font-weight: 700; text-decoration: none }
 .form-guide .finish-won { background: var(--gold); color: #2b2100 }
 .form-guide .finish-drawn { background: #a9d6ee; color: #0b2c42 }
-.table-key { font-size: .85rem }
+.table-key { flex: 1 1 20rem; max-width: 48rem; font-size: .85rem }
+.adjustments { padding: 0; list-style: none; font-size: .85rem }
 .how-it-works { display: grid; grid-template-columns: repeat(auto-fit, minmax(13rem, 1fr)); gap: 1.5rem; padding: 0; list-style: none; counter-reset: step; color: var(--muted-foreground) }
 .how-it-works li { margin: 0; counter-increment: step }
 .how-it-works strong { display: flex; gap: .6rem; align-items: center; margin-bottom: .4rem; color: var(--foreground) }

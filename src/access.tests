@@ -23,6 +23,7 @@ test "each route keeps clubs apart" with scenarios {
     :shared("/_calls/reset/*"),
     :shared_reply("/_calls/clubs/list"),
     :shared("/_calls/clubs/one"),
+    :shared("/_calls/adjustments/list"),
     :shared("/_calls/league/*"),
     :shared("/_calls/matches/*"),
     :shared("/_calls/seasons/list"),
@@ -112,7 +113,7 @@ fn set_up_club(name: Str) -> Customer {
     staff_only: [
       "/_calls/people/*", "/_calls/clubs/add", "/_calls/clubs/update", "/_calls/posts/appoint",
       "/_calls/seasons/add", "/_calls/seasons/rename", "/_calls/fixtures/*",
-      "/_calls/moving/set_week", "/_calls/rulings/*",
+      "/_calls/moving/set_week", "/_calls/rulings/*", "/_calls/adjustments/add",
     ],
     refused: [
       (signed_out, "/_calls/account/my_name"),

@@ -1,6 +1,7 @@
 // A season's league table, which anyone can see.
 import fields
 import server/backend { Now, ServerZone }
+import ./adjustments
 import ./calendar
 import ./clubs
 import ./clubs { Badge }
@@ -28,7 +29,11 @@ export query table(
   fixtures = seasons.fixtures_of(db, season_id)
   outings = fixtures.flat_map(((id, fixture)) => matches.outings_in(db, id, fixture))
   entrants = clubs.by_name(db).filter(club => fixtures.any(((_, it)) => it.has_club(club.id)))
-  standings.rank(entrants.map(club => standings.record(club.id, outings))).map(standing => {
+  records = entrants.map(club => {
+    standings.record(club.id, outings, adjustments.total_for(db, season_id, club.id))
+  })
+
+  standings.rank(records).map(standing => {
     club = clubs.badge(db, standing.record.club_id)
     finishes = outings.filter(it => it.club_id == club.id).map(it => it.finish)
     TableRow {

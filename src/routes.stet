@@ -3,6 +3,7 @@ import server/backend
 import server/http
 import ./account
 import ./account_mail
+import ./adjustments
 import ./clubs
 import ./fixtures
 import ./league
@@ -29,6 +30,7 @@ pub fn config() -> http.Config {
 // A file's add_routes serves its queries and mutations.
 pub fn add(edit router: backend.Router) {
   account.add_routes(edit router)
+  adjustments.add_routes(edit router)
   clubs.add_routes(edit router)
   fixtures.add_routes(edit router)
   league.add_routes(edit router)

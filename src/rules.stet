@@ -10,7 +10,19 @@ pub State is saved_state.Stored {
 
   fn rules(before: State, after: State, edit tx: saved_state.Tx) {
     // A new table won't compile until it's listed here.
-    State { names, clubs, places, archers, seasons, fixtures, sheets, signatures, notices } = after
+    State {
+      names,
+      clubs,
+      places,
+      archers,
+      seasons,
+      fixtures,
+      sheets,
+      signatures,
+      adjustments,
+      notices,
+    } = after
+
     is_secretary = roles.is_secretary(tx.role)
 
     only_own_name = names.all_changes(before.names, (id, _, _) => id == tx.user_id)
@@ -97,6 +109,12 @@ pub State is saved_state.Stored {
       is_witnessed,
     )
     proved require kept_witnesses
+
+    adjustments_stand =
+      adjustments.all_changes(before.adjustments, (_, was, _) => is_secretary and was is none)
+    kept_adjustments =
+      tx.keeps_rule("only a secretary adjusts points, and that stays on record", adjustments_stand)
+    proved require kept_adjustments
 
     notices_stand = notices.all_old_rows(before.notices, _ => false)
     kept_notices = tx.keeps_rule("the notice board is never rewritten", notices_stand)

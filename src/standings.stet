@@ -26,6 +26,7 @@ pub data Record {
   scored: Int,
   conceded: Int,
   share: Int,
+  adjustment: Int,
   points: Int,
 }
 
@@ -36,11 +37,12 @@ pub fn share_of(part: Int, whole: Int) -> Int {
   if whole == 0 { 0 } else { (2_000 * part + whole) / (2 * whole) }
 }
 
-pub fn record(club_id: Str, outings: [Outing]) -> Record {
+pub fn record(club_id: Str, outings: [Outing], adjustment: Int = 0) -> Record {
   // A win is worth two points and a draw one, however many duels there were.
   claim result.points
     == 2 * outings.count(it => it.club_id == club_id and it.finish is :won)
       + outings.count(it => it.club_id == club_id and it.finish is :drawn)
+      + adjustment
 
   (won, drawn) = (tally(club_id, :won, outings), tally(club_id, :drawn, outings))
   own = outings.filter(it => it.club_id == club_id)
@@ -53,7 +55,8 @@ pub fn record(club_id: Str, outings: [Outing]) -> Record {
     scored,
     conceded,
     share: share_of(scored, scored + conceded),
-    points: 2 * won + drawn,
+    adjustment,
+    points: 2 * won + drawn + adjustment,
   }
 }
 

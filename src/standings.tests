@@ -14,6 +14,7 @@ test "a record adds up the club's own matches" {
     scored: 11,
     conceded: 7,
     share: 611,
+    adjustment: 0,
     points: 5,
   }
 }

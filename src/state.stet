@@ -76,6 +76,11 @@ pub FixtureIndexes is store.Indexes<Text, Fixture> {
   }
 }
 
+pub type PointsChange = Int
+  where -20 <= it <= 20 and it != 0, "Enter a number from -20 to 20, other than 0."
+
+pub data Adjustment { club_id: Text, points: PointsChange, reason: Reason }
+
 // ## Sheets
 
 pub type Reason = Text
@@ -117,6 +122,8 @@ pub type State {
   pub sheets: store.Table<(Text, Text), Private<Sheet>> = store.Table(),
   // By match and club. These are apart from the sheets, since everyone may know what's signed.
   pub signatures: store.Table<(Text, Text), Signature> = store.Table(),
+  // By season, and numbered from 1 in each.
+  pub adjustments: store.Table<(Text, Int), Adjustment> = store.Table(),
   pub notices: store.Table<Int, Notice> = store.Table(),  // numbered from 1
 }
 

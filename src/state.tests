@@ -204,3 +204,15 @@ test "once both sheets are signed, the result stands" {
   expect not is_allowed_after(db => put_match(edit db, called_off), "bo", sign_for_mull)
   expect not is_allowed_after(sign_for_both, "secretary", db => put_match(edit db, called_off))
 }
+
+test "only a secretary adjusts points, and that stays on record" {
+  penalty = Adjustment { club_id: "mull", points: -2, reason: "Late" }
+  for user in ["secretary", "cy"] {
+    expect is_allowed(user, db => db.adjustments.put(("spring", 1), penalty))
+      == (user == "secretary")
+  }
+
+  expect not is_allowed_after(db => db.adjustments.put(("spring", 1), penalty), "secretary", db => {
+    db.adjustments.remove(("spring", 1))
+  })
+}

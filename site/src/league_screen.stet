@@ -1,8 +1,11 @@
 // The front page: the table, and the matches that people are asking about.
 import router
+import ../../src/account
+import ../../src/adjustments
 import ../../src/league
 import ../../src/matches
 import ../../src/seasons
+import ./adjustments_note { AdjustButton, AdjustmentList }
 import ./layout { Layout }
 import ./league_table { LeagueTable }
 import ./match_list { MatchList }
@@ -15,6 +18,8 @@ view LeagueScreen(edit season: Text? = none) at "/" in Layout {
   live all_seasons = await Server.seasons.list(@season)
   live rows = await Server.league.table(@season)
   live all_matches = await Server.matches.list(@season)
+  live adjusted = await Server.adjustments.list(@season)
+  live me = await Server.account.me()
   live to_come = @all_matches.filter(it => it.stage is :overdue | :shooting | :upcoming)
   live results = @all_matches.filter(it => it.stage is :played | :walkover).reversed()
 
@@ -33,9 +38,15 @@ view LeagueScreen(edit season: Text? = none) at "/" in Layout {
   } else {
     <div class="stack">
       <LeagueTable rows={@rows}/>
-      <p class="muted table-key">
-        "A win is two points and a draw is one. Level clubs are split by their share of the duel points, so a bigger squad earns nothing by shooting more duels."
-      </p>
+      <AdjustmentList adjustments={@adjusted}/>
+      <div class="row">
+        <p class="muted table-key">
+          "A win is two points and a draw is one. Level clubs are split by their share of the duel points, so a bigger squad earns nothing by shooting more duels."
+        </p>
+        if @me?.is_secretary == true and @all_seasons.shown is some(shown) {
+          <AdjustButton season_id={shown.id} clubs={@rows.map(row => copy row.club)}/>
+        }
+      </div>
     </div>
     <div class="columns">
       <FewMatches title="Still to finish" matches={@to_come} empty="Every match has been settled."/>

@@ -1,0 +1,48 @@
+import test_tabs { css }
+import server/scenarios { anonymous }
+import ./account { signed_in }
+import ./fixtures { add_match, add_season, march }
+import ./league { rows_in, shoot_two_weeks }
+import ./main { play }
+import ./notices { newest_notice }
+import ./sheets { add_team }
+
+with scenarios
+
+test "adjustments add up, move a club in the table, and are listed with their reasons"
+    with test_tabs {
+  play(() => {
+    (season, mull) = shoot_two_weeks()
+    signed_in("secretary").send(Server.adjustments.add(season, mull.id, 1, "Fair play"))
+    tab = signed_in("secretary").open_tab("/")
+    tab.click("Adjust points")
+    tab.type("Which club", "Mull")
+    tab.type("Points to add", "0")
+    tab.type("Reason", "Wrong distance")
+    tab.click("Post adjustment")
+    expect tab.is_visible("Enter a number from -20 to 20, other than 0.")
+    tab.type("Points to add", "-4")
+    tab.click("Post adjustment")
+    expect rows_in(tab, ".league-table")[3] == "4 Mull -1* 2 1 0 1 5–3 62.5% W L"
+    expect tab.texts(css(".adjustments li"))
+      == ["* Mull +1: Fair play", "* Mull −4: Wrong distance"]
+    expect newest_notice() == "Mull lost 4 points in Spring: Wrong distance"
+    expect not mull.captain.open_tab("/").is_visible("Adjust points")
+  })
+}
+
+test "only the secretary adjusts points, for a club in that season, and for that season alone" {
+  play(() => {
+    (mull, skye, secretary) = (add_team("Mull"), add_team("Skye"), signed_in("secretary"))
+    (spring, summer) = (add_season("Spring"), add_season("Summer"))
+    _ = add_match(spring, mull.id, skye.id, march(1))
+    expect mull.captain.send(Server.adjustments.add(spring, mull.id, 2, "Please")) fails e
+      and e.kind is :forbidden
+    expect secretary.send(Server.adjustments.add(summer, mull.id, 2, "Why not")) fails e
+      and e.message == "Mull has no match in Summer."
+
+    secretary.send(Server.adjustments.add(spring, mull.id, 2, "Fair play"))
+    _ = add_match(summer, mull.id, skye.id, march(8))
+    expect anonymous().send(Server.league.table(summer)).map(it => it.record.points) == [0, 0]
+  })
+}
