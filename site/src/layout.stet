@@ -24,6 +24,7 @@ pub view Layout(children: view()) {
       <nav>
         <NavLink section="" icon={icons.trophy}>"League"</NavLink>
         <NavLink section="matches" icon={icons.calendar_days}>"Matches"</NavLink>
+        <NavLink section="archers" icon={icons.bow_arrow}>"Archers"</NavLink>
         <NavLink section="clubs" icon={icons.flag_triangle_right}>"Clubs"</NavLink>
         <NavLink section="notices" icon={icons.megaphone}>"Notices"</NavLink>
       </nav>
