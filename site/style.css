@@ -144,6 +144,13 @@ header > .club-card { flex: 1 1 16rem }
 .form-guide abbr { display: grid; place-items: center; width: 1.35rem; height: 1.35rem; border-radius: 50%; background: var(--muted); color: var(--muted-foreground); font-size: .7rem; font-weight: 700; text-decoration: none }
 .form-guide .finish-won { background: var(--gold); color: #2b2100 }
 .form-guide .finish-drawn { background: #a9d6ee; color: #0b2c42 }
+.agenda { border-inline-start: .3rem solid var(--gold) }
+.agenda h2 { margin: 0 0 .4rem; font-size: 1.15rem }
+.agenda ul { margin: 0; padding: 0; list-style: none }
+.agenda li { margin: 0 }
+.agenda a { display: flex; gap: 1rem; align-items: center; justify-content: space-between; padding-block: .45rem; font-weight: 500; text-decoration: none }
+.agenda a:hover { text-decoration: underline }
+.agenda svg { flex: none }
 .table-key { flex: 1 1 20rem; max-width: 48rem; font-size: .85rem }
 .adjustments { padding: 0; list-style: none; font-size: .85rem }
 .how-it-works { display: grid; grid-template-columns: repeat(auto-fit, minmax(13rem, 1fr)); gap: 1.5rem; padding: 0; list-style: none; counter-reset: step; color: var(--muted-foreground) }

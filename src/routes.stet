@@ -4,6 +4,7 @@ import server/http
 import ./account
 import ./account_mail
 import ./adjustments
+import ./agenda
 import ./archers
 import ./clubs
 import ./fixtures
@@ -32,6 +33,7 @@ pub fn config() -> http.Config {
 pub fn add(edit router: backend.Router) {
   account.add_routes(edit router)
   adjustments.add_routes(edit router)
+  agenda.add_routes(edit router)
   archers.add_routes(edit router)
   clubs.add_routes(edit router)
   fixtures.add_routes(edit router)

@@ -71,7 +71,7 @@ export mutation remove(_: Staff, edit db: State, edit tx: Tx, seen: Seen<Terms>)
 
 fn unfinished_match(db: State, seen: Seen<Terms>) -> Fixture {
   (id, fixture) = (seen.value.id, fixtures.as_seen(db, seen))
-  if db.is_signed(id, fixture.first) and db.is_signed(id, fixture.second) {
+  if db.is_signed_by_both(id, fixture) {
     fail calls.invalid("Both sheets are signed, so the result stands.")
   }
 

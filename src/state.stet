@@ -64,6 +64,8 @@ pub data Fixture {
 
 pub fn Fixture.has_club(self, club_id: Str) -> Bool { club_id == @first or club_id == @second }
 
+pub fn Fixture.rival_of(self, club_id: Str) -> Text { if club_id == @first { @second } else { @first } }
+
 // A booking is a club and a week, and only one match can have it. Calling it off gives it up.
 pub data FixtureIndexes { season: store.Index<Text>, booking: store.Index<(Text, Date)> }
 
@@ -138,6 +140,10 @@ pub fn State.is_signed(self, match_id: Str, club_id: Str) -> Bool {
 
 pub fn State.has_any_signature(self, match_id: Str, fixture: Fixture) -> Bool {
   @is_signed(match_id, fixture.first) or @is_signed(match_id, fixture.second)
+}
+
+pub fn State.is_signed_by_both(self, match_id: Str, fixture: Fixture) -> Bool {
+  @is_signed(match_id, fixture.first) and @is_signed(match_id, fixture.second)
 }
 
 pub const database = saved_state.Database<State>.new()

@@ -2,10 +2,12 @@
 import router
 import ../../src/account
 import ../../src/adjustments
+import ../../src/agenda
 import ../../src/league
 import ../../src/matches
 import ../../src/seasons
 import ./adjustments_note { AdjustButton, AdjustmentList }
+import ./agenda_card { AgendaCard }
 import ./layout { Layout }
 import ./league_table { LeagueTable }
 import ./match_list { MatchList }
@@ -20,6 +22,7 @@ view LeagueScreen(edit season: Text? = none) at "/" in Layout {
   live all_matches = await Server.matches.list(@season)
   live adjusted = await Server.adjustments.list(@season)
   live me = await Server.account.me()
+  live tasks = await Server.agenda.mine()
   live to_come = @all_matches.filter(it => it.stage is :overdue | :shooting | :upcoming)
   live results = @all_matches.filter(it => it.stage is :played | :walkover).reversed()
 
@@ -33,6 +36,7 @@ view LeagueScreen(edit season: Text? = none) at "/" in Layout {
     </hgroup>
     <SeasonPicker seasons={@all_seasons} season={edit @season}/>
   </header>
+  <AgendaCard tasks={@tasks}/>
   if @rows.is_empty() {
     <p class="empty">"The table will be here once the secretary has set some matches."</p>
   } else {
