@@ -3,6 +3,7 @@ import calls { Seen }
 import time { Date }
 import server/backend { ServerZone, Staff, Tx, User }
 import ./access
+import ./alerts
 import ./calendar
 import ./fixtures
 import ./fixtures { Terms }
@@ -21,6 +22,7 @@ export mutation propose(
   (club_id, fixture) = captains_match(db, user, seen)
   week = new_week(db, seen.value.id, fixture, day, calendar.today(tx.now, zone))
   db.fixtures.put(seen.value.id, Fixture { ..fixture, proposal: Proposal { club_id, week } })
+  alerts.tell(db, edit tx, fixture.rival_of(club_id), :captain, seen.value.id, :proposed)
 }
 
 export mutation accept(
@@ -37,7 +39,7 @@ export mutation accept(
   }
 
   _ = new_week(db, seen.value.id, fixture, proposal.week, calendar.today(tx.now, zone))
-  move(edit db, tx, seen.value.id, fixture, proposal.week, "by agreement")
+  move(edit db, edit tx, seen.value.id, fixture, proposal.week, "by agreement")
 }
 
 // One captain withdraws a proposal, or the other declines it.
@@ -56,7 +58,7 @@ export mutation set_week(
 ) {
   fixture = movable_match(db, seen)
   week = new_week(db, seen.value.id, fixture, day, calendar.today(tx.now, zone))
-  move(edit db, tx, seen.value.id, fixture, week, "by the secretary")
+  move(edit db, edit tx, seen.value.id, fixture, week, "by the secretary")
 }
 
 pub fn can_move(db: State, id: Str, fixture: Fixture) -> Bool {
@@ -91,8 +93,9 @@ fn new_week(db: State, id: Str, fixture: Fixture, day: Date, today: Date) -> Dat
   week
 }
 
-fn move(edit db: State, tx: Tx, id: Str, fixture: Fixture, week: Date, how: Str) {
+fn move(edit db: State, edit tx: Tx, id: Str, fixture: Fixture, week: Date, how: Str) {
   db.fixtures.put(id, Fixture { ..fixture, week, proposal: none })
   title = fixtures.title(db, fixture)
   notices.post(edit db, tx, "{title} was moved {how} to {calendar.describe(week)}.")
+  alerts.tell_both_captains(db, edit tx, id, fixture, :moved)
 }

@@ -5,6 +5,7 @@ import ./account
 import ./account_mail
 import ./adjustments
 import ./agenda
+import ./alerts
 import ./archers
 import ./clubs
 import ./fixtures
@@ -52,6 +53,7 @@ pub fn add(edit router: backend.Router) {
   backend.add_sign_out(edit router, database)
   router.background(() => account_mail.send_codes(database))
   router.background(() => account_mail.send_links(database))
+  router.background(() => alerts.send_queued())
 }
 
 // Says who sent each request.

@@ -6,6 +6,7 @@ import ../share/rounds { Round }
 import ../share/weeks
 import ./access
 import ./account
+import ./alerts
 import ./calendar
 import ./clubs
 import ./duels
@@ -132,6 +133,10 @@ export mutation save(
   step: Step = if is_for_witness { :with_witness } else { :draft }
   sheet = Sheet { shot_on, cards, remarks: entries.remarks, authors, step }
   db.sheets.put((match_id, club_id), state.seal(club_id, sheet))
+  if is_for_witness and saved?.step != :with_witness {
+    alerts.tell(db, edit tx, club_id, :witness, match_id, :to_sign)
+  }
+
   editor(db, club_id, fixture, sheet, today).entries
 }
 

@@ -5,6 +5,7 @@ import ../share/weeks
 import ./access
 import ./access { Viewer }
 import ./account
+import ./alerts
 import ./sheets
 import ./sheets { Paper }
 import ./state { Reason, Sheet, Signature, State }
@@ -29,14 +30,18 @@ export mutation sign(user: User, edit db: State, edit tx: Tx, seen: Seen<Paper>)
 
   signature = Signature { witness_id: user.id, witness: account.name_of(db, user.id), at: tx.now }
   db.signatures.insert((match_id, club_id), signature)
+  if db.is_signed_by_both(match_id, fixture) {
+    alerts.tell_both_captains(db, edit tx, match_id, fixture, :opened)
+  }
 }
 
-export mutation send_back(user: User, edit db: State, seen: Seen<Paper>, reason: Reason) {
+export mutation send_back(user: User, edit db: State, edit tx: Tx, seen: Seen<Paper>, reason: Reason) {
   Paper { match_id, club_id, .. } = seen.value
   viewer = access.viewer(db, user)
   _ = sheets.fixture_to_work_on(db, viewer, :witness_sheet, match_id, club_id)
   sheet = Sheet { ..sheet_with_witness(db, viewer, seen), step: :sent_back(reason) }
   db.sheets.put((match_id, club_id), state.seal(club_id, sheet))
+  alerts.tell(db, edit tx, club_id, :captain, match_id, :sent_back)
 }
 
 // Returns the sheet if it's waiting for a witness, and is just as this one was shown it.
