@@ -56,6 +56,7 @@ fieldset[name=code] { display: contents }
 .cards { display: grid; gap: 1rem; grid-template-columns: repeat(auto-fill, minmax(min(19rem, 100%), 1fr)); padding: 0; list-style: none }
 .cards > li { margin: 0 }
 .club-card { position: relative; display: flex; gap: 1rem; align-items: center; overflow-wrap: anywhere }
+.club-card hgroup { flex: 1 }
 .club-card .pennant { font-size: 2rem }
 .cover { color: inherit; text-decoration: none }
 .cover::after { content: ""; position: absolute; inset: 0 }

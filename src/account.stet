@@ -12,12 +12,13 @@ pub fn name_of(db: State, user_id: Str) -> Text { db.names.get(user_id) else "" 
 
 export query my_name(user: User, db: State) -> Text { name_of(db, user.id) }
 
-pub data Me { name: Text, is_secretary: Bool }
+// `club_id` is the club that they're in, or have asked to join.
+pub data Me { name: Text, is_secretary: Bool, club_id: Text? }
 
 // Returns none to a visitor.
 export query me(user: User?, db: State) -> Me? by anyone {
   User { id, role, .. } = try user
-  Me { name: name_of(db, id), is_secretary: roles.is_secretary(role) }
+  Me { name: name_of(db, id), is_secretary: roles.is_secretary(role), club_id: db.places.get(id)?.club_id }
 }
 
 // The page calls this twice: the first call mails a code, and the second brings it. Without that, a

@@ -1,6 +1,7 @@
 import test_tabs { css, open_tab }
 import server/scenarios
 import ./account { joined, signed_in }
+import ./league { shoot_two_weeks }
 import ./main { play }
 import ./notices { newest_notice }
 
@@ -45,5 +46,17 @@ test "the secretary renames a club, and that's posted" with test_tabs {
     tab.click("Save club")
     expect tab.texts(css("h1")) == ["Yell Archers"]
     expect newest_notice() == "Yell is now called Yell Archers."
+  })
+}
+
+test "a member finds their club, whose page has its own matches" with test_tabs {
+  play(() => {
+    (_, mull) = shoot_two_weeks()
+    tab = mull.witness.open_tab("/clubs")
+    expect tab.texts(css(".club-card:has(.badge) h2")) == ["Mull"]
+    tab.click("Yell")
+    expect tab.texts(css(".match-line .name")) == ["Unst", "Yell", "Mull", "Yell"]
+    expect tab.texts(css(".outcome")) == ["2 – 2", "0 – 2"]
+    expect not tab.is_visible("Squad") and not tab.is_visible("Ask to join")
   })
 }

@@ -2,15 +2,19 @@
 import locale
 import widgets/dialog
 import ../../src/clubs { ClubPage }
+import ../../src/matches
 import ../../src/posts
 import ./club_forms { AppointDialog, EditClubDialog }
 import ./club_people { ClubPeople }
 import ./club_squad { ClubSquad }
 import ./layout { Layout }
+import ./match_list { MatchList }
 import ./pennant { Pennant }
 
 view ClubScreen(id: Text) at "/clubs/{id}" in Layout {
   live page = await Server.clubs.one(id)
+  live all_matches = await Server.matches.list(none)
+  live own_matches = @all_matches.filter(it => it.first.club.id == id or it.second.club.id == id)
   var is_editing = false
   var is_appointing = false
 
@@ -49,6 +53,14 @@ view ClubScreen(id: Text) at "/clubs/{id}" in Layout {
       </section>
     }
   </div>
+  <section>
+    <h2>"This season's matches"</h2>
+    if @own_matches.is_empty() {
+      <p class="empty">"This club has no matches this season."</p>
+    } else {
+      <MatchList matches={@own_matches}/>
+    }
+  </section>
   if @is_editing {
     <EditClubDialog club={@page.club} on.close={@is_editing = false}/>
   }

@@ -24,16 +24,17 @@ view ClubsScreen() at "/clubs" in Layout {
     <p class="empty">"The secretary hasn't added any clubs yet."</p>
   }
   <ul class="cards">
-    for club in @all_clubs { <ClubCard club={club}/> }
+    for club in @all_clubs { <ClubCard club={club} is_mine={@me?.club_id == club.id}/> }
   </ul>
   if @is_adding { <NewClubDialog on.close={@is_adding = false}/> }
 }
 
-view ClubCard(club: Badge) {
+view ClubCard(club: Badge, is_mine: Bool) {
   <li class="card club-card">
     <Pennant club={club}/>
     <hgroup>
       <h2><a class="cover" href="/clubs/{club.id}">{club.name}</a></h2><p>{club.island}</p>
     </hgroup>
+    if is_mine { <span class="badge primary">"Yours"</span> }
   </li>
 }
