@@ -35,7 +35,13 @@ export mutation sign(user: User, edit db: State, edit tx: Tx, seen: Seen<Paper>)
   }
 }
 
-export mutation send_back(user: User, edit db: State, edit tx: Tx, seen: Seen<Paper>, reason: Reason) {
+export mutation send_back(
+  user: User,
+  edit db: State,
+  edit tx: Tx,
+  seen: Seen<Paper>,
+  reason: Reason,
+) {
   Paper { match_id, club_id, .. } = seen.value
   viewer = access.viewer(db, user)
   _ = sheets.fixture_to_work_on(db, viewer, :witness_sheet, match_id, club_id)

@@ -1,8 +1,8 @@
 import calls { Edit }
 import tasks
-import test_tabs { css }
+import test_tabs { css, open_tab }
 import server/scenarios { becomes_true, kill, start, wait }
-import ./account { signed_in }
+import ./account { sign_in_by_form, signed_in }
 import ./main { play }
 import ./posts { appointed, holder }
 import ./sheets { Team, mull_against_skye, paper_seen_by, scores_seen_by, sheet_seen_by }
@@ -138,5 +138,16 @@ test "a correction that arrives while the witness is confirming isn't signed" wi
     witness.click("Sign and seal")
     expect witness.has_text(css("body"), "changed")
     expect sheet_seen_by(mull.witness, id).signed is none
+  })
+}
+
+test "a witness who follows a link while signed out is brought back to the sheet" with test_tabs {
+  play(() => {
+    (id, mull, _) = mull_against_skye()
+    mull.hand_in(id, [500])
+    tab = open_tab("/matches/{id}")
+    tab.click("Sign in to see your club's sheet")
+    sign_in_by_form(tab, "mull-witness", "a-password")
+    expect tab.address() == "/matches/{id}" and tab.is_visible("Sign as witness")
   })
 }

@@ -1,4 +1,5 @@
 // One match, from the week before it's shot to its result.
+import ../../src/account
 import ../../src/matches
 import ./dates
 import ./duel_list { Duels }
@@ -10,6 +11,7 @@ import ./scoreboard { Scoreboard }
 
 view MatchScreen(id: Text) at "/matches/{id}" in Layout {
   live page = await Server.matches.one(id)
+  live me = await Server.account.me()
   live fixture = @page.summary
   live title = "{@fixture.first.club.name} v {@fixture.second.club.name}"
 
@@ -37,8 +39,9 @@ view MatchScreen(id: Text) at "/matches/{id}" in Layout {
   } else if @page.my_club is not none {
     <OwnSheetCard fixture={@fixture}/>
   } else if @page.terms.ruling is none {
-    <p class="empty">
-      "Each club shoots at home. The duels appear here once both sheets are signed."
-    </p>
+    <div class="empty">
+      <p>"Each club shoots at home. The duels appear here once both sheets are signed."</p>
+      if @me is none { <a class="button" href="/sign-in?for_match={id}">"Sign in to see your club's sheet"</a> }
+    </div>
   }
 }

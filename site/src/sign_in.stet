@@ -5,12 +5,14 @@ import ../../share/joining { anyone_may_join }
 import ../../src/account
 import ./layout { Field, Layout }
 
-view SignInScreen() at "/sign-in" in Layout {
+// Someone who has followed a mailed link to a match goes back to it.
+view SignInScreen(for_match: Text? = none) at "/sign-in" in Layout {
   live me = await Server.account.me()
 
   task leave {
     restart on @me
-    if @me is not none { router.replace("/") }
+    if @me is none { return }
+    if for_match is some(id) { router.replace("/matches/{id}") } else { router.replace("/") }
   }
 
   <title>"Sign in"</title>
