@@ -86,10 +86,10 @@ pub State is saved_state.Stored {
     proved require kept_results
 
     sheets_are_own = sheets.all_changes(before.sheets, (key, old_row, new_row) => {
+      if new_row is none { return not fixtures.has(key.0) }  // It can only go with its match.
       (was, now) = (look_inside(old_row, key.1), look_inside(new_row, key.1))
       is_captains_edit(before, tx.user_id, key.1, was, now)
         or is_sent_back(before, tx.user_id, key.1, was, now)
-        or (new_row is none and not fixtures.has(key.0))
     })
 
     kept_sheets = tx.keeps_rule("only its captain enters a club's scores", sheets_are_own)

@@ -9,6 +9,7 @@ import ./clubs
 import ./fixtures
 import ./fixtures { Terms }
 import ./notices
+import ./seasons
 import ./state { Fixture, Reason, Ruling, State }
 
 // Returns the club that could be given a walkover. It's the only one to have signed, once the week
@@ -59,6 +60,45 @@ export mutation reopen(_: Staff, edit db: State, edit tx: Tx, seen: Seen<Terms>)
 // This is for a match that was set by mistake. Any unsigned sheets go with it, unread.
 export mutation remove(_: Staff, edit db: State, edit tx: Tx, seen: Seen<Terms>) {
   (id, fixture) = (seen.value.id, fixtures.as_seen(db, seen))
+  remove_unsigned(edit db, id)
+  announce(edit db, tx, fixture, "was removed from {calendar.describe(fixture.week)}.")
+}
+
+// This undoes a mistaken draw. `seen` has the ids of the season's upcoming matches, earliest first.
+export mutation clear_upcoming(
+  _: Staff,
+  edit db: State,
+  edit tx: Tx,
+  zone: ServerZone,
+  season_id: Text,
+  seen: Seen<List<Text>>,
+) {
+  (season, today) = (seasons.name_of(db, season_id), calendar.today(tx.now, zone))
+  ids = seasons.fixtures_of(db, season_id)
+    .filter(((_, fixture)) => fixture.ruling is none and not weeks.has_begun(fixture.week, today))
+    .map(((id, _)) => copy id)
+  seen.check_unchanged(ids)
+  if ids.is_empty() { return }
+  spec sheets_before = db.sheets
+  for id in ids {
+    // A sheet only goes with its match.
+    invariant every key: (Text, Text) {
+      identical(db.sheets.row(key), sheets_before.row(key))
+        or (db.sheets.row(key) is none and db.fixtures.row(key.0) is none)
+    }
+
+    remove_unsigned(edit db, id)
+  }
+
+  notices.post(
+    edit db,
+    tx,
+    "{season} was cleared of {ids.size.with_noun("upcoming match", "upcoming matches")}.",
+  )
+}
+
+fn remove_unsigned(edit db: State, id: Str) {
+  fixture = fixtures.find(db, id)
   if db.has_any_signature(id, fixture) {
     fail calls.invalid("A sheet has been signed, so this match can't be removed.")
   }
@@ -66,7 +106,6 @@ export mutation remove(_: Staff, edit db: State, edit tx: Tx, seen: Seen<Terms>)
   db.fixtures.remove(id)
   db.sheets.remove((id, fixture.first))
   db.sheets.remove((id, fixture.second))
-  announce(edit db, tx, fixture, "was removed from {calendar.describe(fixture.week)}.")
 }
 
 fn unfinished_match(db: State, seen: Seen<Terms>) -> Fixture {

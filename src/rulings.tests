@@ -1,7 +1,7 @@
 import test_tabs { css, open_tab }
 import server/scenarios { anonymous, move_clock }
 import ./account { signed_in }
-import ./fixtures { add_match, march }
+import ./fixtures { add_match, add_season, march }
 import ./league { rows_in }
 import ./main { play }
 import ./matches { public_page, terms_of }
@@ -128,5 +128,26 @@ test "the secretary removes a match that was set by mistake" with test_tabs {
     tab.click("Remove")
     expect tab.is_visible("The secretary hasn't set any matches yet.")
     expect anonymous().send(Server.matches.one(id)) fails e and e.kind is :not_found
+  })
+}
+
+test "clearing a mistaken draw keeps this week's match, and other seasons'" with test_tabs {
+  play(() => {
+    ((id, mull, skye), secretary) = (mull_against_skye(), signed_in("secretary"))
+    season = copy public_page(id).season.id
+    first_mistake = add_match(season, mull.id, skye.id, march(8))
+    _ = add_match(season, mull.id, skye.id, march(15))
+    other_season = add_match(add_season("Summer"), mull.id, skye.id, march(22))
+    clearing = Server.rulings.clear_upcoming(season, Seen.of([first_mistake]))
+    expect secretary.send(clearing) fails e and e.code == "changed_elsewhere"
+    expect mull.captain.send(clearing) fails e and e.kind is :forbidden
+
+    tab = secretary.open_tab("/matches")
+    tab.click("Seasons")
+    tab.click("Clear upcoming matches")
+    tab.click("Remove")
+    expect tab.texts(css(".week h2 span")) == ["Mar 1 – Mar 7"]
+    expect newest_notice() == "Spring was cleared of 2 upcoming matches."
+    expect public_page(other_season).summary.stage is :upcoming
   })
 }

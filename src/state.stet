@@ -64,7 +64,9 @@ pub data Fixture {
 
 pub fn Fixture.has_club(self, club_id: Str) -> Bool { club_id == @first or club_id == @second }
 
-pub fn Fixture.rival_of(self, club_id: Str) -> Text { if club_id == @first { @second } else { @first } }
+pub fn Fixture.rival_of(self, club_id: Str) -> Text {
+  if club_id == @first { @second } else { @first }
+}
 
 // A booking is a club and a week, and only one match can have it. Calling it off gives it up.
 pub data FixtureIndexes { season: store.Index<Text>, booking: store.Index<(Text, Date)> }

@@ -1,8 +1,11 @@
 // A season's matches, week by week.
+import calls
+import widgets/dialog
 import widgets/menus
 import ../../src/account
 import ../../src/clubs
 import ../../src/matches
+import ../../src/rulings
 import ../../src/seasons
 import ./dates
 import ./layout { Layout }
@@ -14,6 +17,7 @@ view MatchesScreen(edit season: Text? = none) at "/matches" in Layout {
   live all_seasons = await Server.seasons.list(@season)
   live all_matches = await Server.matches.list(@season)
   live me = await Server.account.me()
+  live upcoming = @all_matches.filter(it => it.stage is :upcoming).map(it => copy it.id)
   live weeks = Set.of(@all_matches.map(it => it.week))
 
   <title>"Matches"</title>
@@ -21,7 +25,7 @@ view MatchesScreen(edit season: Text? = none) at "/matches" in Layout {
     <hgroup><h1>"Matches"</h1><p>{@all_seasons.shown?.name else "No season yet"}</p></hgroup>
     <div class="row">
       <SeasonPicker seasons={@all_seasons} season={edit @season}/>
-      if @me?.is_secretary == true { <Planning season={@all_seasons.shown}/> }
+      if @me?.is_secretary == true { <Planning season={@all_seasons.shown} upcoming={@upcoming} key={@all_seasons.shown?.id else ""}/> }
     </div>
   </header>
   if @all_matches.is_empty() {
@@ -37,15 +41,29 @@ view MatchesScreen(edit season: Text? = none) at "/matches" in Layout {
 
 type Plan = new_season | rename_season | new_match | draw
 
-view Planning(season: seasons.Season?) {
+view Planning(season: seasons.Season?, upcoming: List<Text>) {
   live all_clubs = Server.clubs.list()
+  live decision = calls.deciding_on(upcoming)
   var open: Plan? = none
+
+  action clear(season_id: Text) {
+    skip if running
+
+    question = "Remove {upcoming.size.with_noun("upcoming match", "upcoming matches")}?"
+    detail = "Matches whose week has begun are kept."
+    if await dialog.confirm(question, detail, accept: "Remove", is_destructive: true) {
+      await Server.rulings.clear_upcoming(season_id, @decision.seen)
+    }
+  }
 
   if season is some(shown) {
     <menus.Menu>
       view label() { "Seasons" }
       <menus.MenuItem on.click={@open = :new_season}>"Start a new season"</menus.MenuItem>
       <menus.MenuItem on.click={@open = :rename_season}>"Rename {shown.name}"</menus.MenuItem>
+      if not upcoming.is_empty() {
+        <menus.MenuItem on.click={clear(shown.id)}>"Clear upcoming matches"</menus.MenuItem>
+      }
     </menus.Menu>
     <button on.click={@open = :new_match}>"Add a match"</button>
     <button class="primary" on.click={@open = :draw}>"Draw fixtures"</button>
