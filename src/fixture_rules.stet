@@ -1,5 +1,45 @@
-// What the rules in rules.stet ask of a match.
+// The rules about seasons, their matches and their points.
 part of state
+
+fn fixture_rules(before: State, after: State, edit tx: saved_state.Tx) {
+  State { seasons, fixtures, adjustments, .. } = after
+  is_secretary = roles.is_secretary(tx.role)
+
+  seasons_are_kept =
+    seasons.all_changes(before.seasons, (_, _, season) => { is_secretary and season is not none })
+  kept_seasons =
+    tx.keeps_rule("only a secretary edits seasons, and none is removed", seasons_are_kept)
+  proved require kept_seasons
+
+  matches_are_set = fixtures.all_changes(before.fixtures, (_, was, now) => {
+    is_secretary or is_captains_move(before, tx.user_id, was, now)
+  })
+
+  kept_matches = tx.keeps_rule(
+    "only a secretary sets a match, though both its captains can move it",
+    matches_are_set,
+  )
+  proved require kept_matches
+
+  terms_stand =
+    fixtures.all_changes(before.fixtures, (id, was, now) => keeps_terms(after, id, was, now))
+  kept_terms =
+    tx.keeps_rule("a match keeps its clubs and round, and once signed, its week", terms_stand)
+  proved require kept_terms
+
+  results_stand = fixtures.all_changes(before.fixtures, (id, was, _) => {
+    was is not some(it) or not before.is_signed(id, it.first) or not before.is_signed(id, it.second)
+  })
+
+  kept_results = tx.keeps_rule("once both sheets are signed, the result stands", results_stand)
+  proved require kept_results
+
+  adjustments_stand =
+    adjustments.all_changes(before.adjustments, (_, was, _) => is_secretary and was is none)
+  kept_adjustments =
+    tx.keeps_rule("only a secretary adjusts points, and that stays on record", adjustments_stand)
+  proved require kept_adjustments
+}
 
 // A captain can make or drop a proposal, or take up the other club's.
 fn is_captains_move(before: State, user_id: Str, was: Fixture?, now: Fixture?) -> Bool {
@@ -7,7 +47,7 @@ fn is_captains_move(before: State, user_id: Str, was: Fixture?, now: Fixture?) -
   club_id = before.places.get(user_id)?.club_id else return false
   is_agreed = earlier.proposal is some(it) and it.club_id != club_id and it.week == fixture.week
   before.has_post(user_id, club_id, :captain)
-    and earlier.has_club(club_id)
+    and (club_id == earlier.first or club_id == earlier.second)
     and fixture == Fixture { ..earlier, week: fixture.week, proposal: fixture.proposal }
     and (fixture.week == earlier.week or is_agreed)
     and (fixture.proposal is none or fixture.proposal?.club_id == club_id)

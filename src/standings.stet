@@ -75,7 +75,10 @@ pub fn rank(records: [Record]) -> List<Standing> {
 
   // No club is listed below one that has fewer points, or as many and a smaller share.
   claim every i in 0..result.size {
-    every j in i..result.size { not is_ahead(result[j].record, result[i].record) }
+    every j in i..result.size {
+      result[i].record.points >= result[j].record.points
+        and (result[i].record.points > result[j].record.points or result[i].record.share >= result[j].record.share)
+    }
   }
 
   records.sorted_by(it => (-it.points, -it.share)).map(record => {

@@ -1,6 +1,7 @@
 // What the server saves. Rows are held in memory, and each change is synced to a log on disk before
 // the reply is sent. rules.stet has the rules that every change has to follow.
 part rules
+part club_rules
 part fixture_rules
 part sheet_rules
 
@@ -10,7 +11,6 @@ import server/private_rows { Private }
 import server/saved_state
 import server/store
 import ../share/rounds { Round }
-import ../share/weeks
 import ./duels { Card }
 import ./roles { Role }
 

@@ -1,0 +1,37 @@
+// The rules about clubs, their people and their squads.
+part of state
+
+fn club_rules(before: State, after: State, edit tx: saved_state.Tx) {
+  State { clubs, places, archers, .. } = after
+  is_secretary = roles.is_secretary(tx.role)
+
+  clubs_are_kept =
+    clubs.all_changes(before.clubs, (_, _, club) => { is_secretary and club is not none })
+  kept_clubs = tx.keeps_rule("only a secretary edits clubs, and none is removed", clubs_are_kept)
+  proved require kept_clubs
+
+  posts_are_given = places.all_changes(before.places, (id, old_place, new_place) => {
+    if id == tx.user_id { return new_place is none or new_place?.post == :applicant }
+    if is_secretary { return true }
+    club_id = old_place?.club_id else return false
+    before.has_post(tx.user_id, club_id, :captain)
+      and (new_place is none or new_place?.club_id == club_id)
+  })
+
+  kept_posts = tx.keeps_rule(
+    "a post is given by that club's captain or a secretary, and never to themselves",
+    posts_are_given,
+  )
+  proved require kept_posts
+
+  squads_are_own = archers.all_changes(before.archers, (key, _, _) => {
+    before.has_post(tx.user_id, key.0, :captain)
+  })
+
+  kept_squads = tx.keeps_rule("only its captain changes a club's squad", squads_are_own)
+  proved require kept_squads
+}
+
+fn State.has_post(self, user_id: Str, club_id: Str, post: Post) -> Bool {
+  @places.get(user_id) is some(place) and place.club_id == club_id and place.post == post
+}
