@@ -63,6 +63,7 @@ fieldset[name=code] { display: contents }
 .card:has(.cover:hover) { border-color: var(--primary) }
 header > .club-card { flex: 1 1 16rem }
 .people > li { align-items: center; gap: .75rem }
+.person { display: grid }
 .officers { display: flex; flex-wrap: wrap; gap: .5rem 3rem }
 .officers dt { color: var(--muted-foreground); font-size: .85rem; font-weight: 400 }
 .officers dd { margin: 0; font-weight: 500 }

@@ -84,7 +84,7 @@ test "one captain proposes a week, the other agrees, and the secretary moves it 
     asking.click("Propose")
     expect asking.is_visible("Withdraw") and not asking.is_visible("Agree")
     expect becomes_true(15s, () => {
-      answering.is_visible("Mull would like to shoot in Mar 15 – Mar 21 instead.")
+      answering.is_visible("Mull would like to move this to Mar 15 – Mar 21.")
     })
 
     wait(2s)

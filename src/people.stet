@@ -32,7 +32,7 @@ pub data Person {
   name: Text,
   email: Text,
   role: Role,
-  club: Text,  // It's empty if they haven't chosen one.
+  club: Text,  // This has their post too, and is empty if they haven't chosen one.
   is_invited: Bool,
   is_disabled: Bool,
   may_change: Bool,
@@ -55,7 +55,8 @@ export query list(staff: Staff) -> List<Person> {
 
 fn club_of(db: State, person_id: Str) -> Text {
   place = db.places.get(person_id) else return ""
-  clubs.badge(db, place.club_id).name
+  name = clubs.badge(db, place.club_id).name
+  "{name} ({place.post.name})"
 }
 
 // Adds a member, and mails them a link. Until they've used it, inviting them again sends a new one.

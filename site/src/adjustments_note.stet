@@ -24,10 +24,21 @@ pub view AdjustButton(season_id: Text, clubs: [Badge]) {
     <dialog.Dialog aria-label="Adjustment" on.close={@is_open = false}>
       <h2>"Adjust a club's points"</h2>
       <p class="muted">"This is shown under the table for good. To undo one, add its opposite."</p>
-      <form on.submit={await Server.adjustments.add(season_id, form); @is_open = false}>
+      <form
+        on.submit={
+          await Server.adjustments.add(season_id, form)
+          @is_open = false
+        }
+      >
         <div class="fields">
           <ClubField label="Which club" name="club_id" clubs={clubs}/>
-          <Field label="Points to add" name="points" type="number" placeholder="-2 takes two away" required/>
+          <Field
+            label="Points to add"
+            name="points"
+            type="number"
+            placeholder="-2 takes two away"
+            required
+          />
         </div>
         <Field label="Reason" name="reason" required autocomplete="off"/>
         <DialogButtons accept="Post adjustment" on.cancel={@is_open = false}/>

@@ -28,11 +28,18 @@ view ArchersScreen(edit season: Text? = none) at "/archers" in Layout {
   <header>
     <hgroup>
       <h1>"Archers"</h1>
-      <p>"Averages are a part of each round's maximum, and include scores that didn't make the duels."</p>
+      <p>
+        "Averages are a part of each round's maximum, and include scores that didn't make the duels."
+      </p>
     </hgroup>
     <SeasonPicker seasons={@all_seasons} season={edit @season}/>
   </header>
-  <DataTable table={@table} label="Archers" empty="Archers are listed once one of their matches has opened." class="archers">
+  <DataTable
+    table={@table}
+    label="Archers"
+    empty="Archers are listed once one of their matches has opened."
+    class="archers"
+  >
     view cell(row, field) {
       match field {
         "club.name" => <ClubLink club={row.club}/>

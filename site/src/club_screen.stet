@@ -97,7 +97,7 @@ view JoinOrLeave(page: ClubPage) {
     some(:applicant) => <button on.click={await Server.posts.leave(page.club.id)}>
       "Withdraw request"
     </button>
-    some(_) => <button class="ghost" on.click={leave()}>"Leave club"</button>
+    some(_) => <button on.click={leave()}>"Leave club"</button>
     none => if page.may_join {
       <button
         class.primary={not page.may_oversee}

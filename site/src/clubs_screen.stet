@@ -24,7 +24,9 @@ view ClubsScreen() at "/clubs" in Layout {
     <p class="empty">"The secretary hasn't added any clubs yet."</p>
   }
   <ul class="cards">
-    for club in @all_clubs { <ClubCard club={club} is_mine={@me?.club_id == club.id}/> }
+    for club in @all_clubs {
+      <ClubCard club={club} is_mine={@me?.club_id == club.id}/>
+    }
   </ul>
   if @is_adding { <NewClubDialog on.close={@is_adding = false}/> }
 }

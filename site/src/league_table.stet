@@ -27,7 +27,9 @@ pub view LeagueTable(rows: List<TableRow>) {
           "{row.position}"
         </span>
         "club.name" => <ClubLink club={row.club}/>
-        "record.points" => <strong>"{row.record.points}" if row.record.adjustment != 0 { "*" }</strong>
+        "record.points" => <strong>
+          "{row.record.points}" if row.record.adjustment != 0 { "*" }
+        </strong>
         "record.scored" => "{row.record.scored}–{row.record.conceded}"
         "record.share" => if row.record.scored + row.record.conceded == 0 {
           "–"

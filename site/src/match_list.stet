@@ -5,11 +5,11 @@ import ./dates
 import ./pennant { Pennant }
 
 table label(stage: Stage) -> Str {
-  :upcoming => "Upcoming"
-  :shooting => "This week"
-  :overdue  => "Overdue"
-  :played   => "Final"
-  :walkover => "Walkover"
+  :upcoming   => "Upcoming"
+  :shooting   => "This week"
+  :overdue    => "Overdue"
+  :played     => "Final"
+  :walkover   => "Walkover"
   :called_off => "Called off"
 }
 
@@ -30,17 +30,9 @@ pub view MatchList(matches: [Match], shows_weeks: Bool = true) {
     for fixture in matches {
       <li>
         <a href="/matches/{fixture.id}" class="match-line">
-          <SideName
-            side={fixture.first}
-            class="first"
-            
-          />
+          <SideName side={fixture.first} class="first"/>
           <span class="outcome" class.final={fixture.stage is :played}>{outcome(fixture)}</span>
-          <SideName
-            side={fixture.second}
-            class="second"
-            
-          />
+          <SideName side={fixture.second} class="second"/>
           <span class="about">
             <small>
               if shows_weeks { "{dates.week_text(fixture.week)} · " }

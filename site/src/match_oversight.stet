@@ -38,7 +38,9 @@ pub view OversightMenu(page: MatchPage) {
       }
       <menus.MenuItem on.click={@open = :call_off}>"Call it off"</menus.MenuItem>
     } else {
-      <menus.MenuItem on.click={await Server.rulings.reopen(@decision.seen)}>"Reopen it"</menus.MenuItem>
+      <menus.MenuItem on.click={await Server.rulings.reopen(@decision.seen)}>
+        "Reopen it"
+      </menus.MenuItem>
     }
     if page.terms.signed_count == 0 {
       <menus.MenuItem on.click={remove()}>"Remove it"</menus.MenuItem>
@@ -47,7 +49,12 @@ pub view OversightMenu(page: MatchPage) {
   match @open {
     some(:move) => <dialog.Dialog aria-label="Move the match" on.close={@open = none}>
       <h2>"Move the match"</h2>
-      <form on.submit={await Server.moving.set_week(@decision.seen, form); @open = none}>
+      <form
+        on.submit={
+          await Server.moving.set_week(@decision.seen, form)
+          @open = none
+        }
+      >
         <WeekField label="New week"/>
         <DialogButtons accept="Move" on.cancel={@open = none}/>
       </form>
@@ -55,13 +62,19 @@ pub view OversightMenu(page: MatchPage) {
     some(:walkover) => <RulingDialog
       title="Give a walkover"
       effect="The club that signed gets two points, and there are no duels."
-      on.rule={await Server.rulings.give_walkover(@decision.seen, value); @open = none}
+      on.rule={
+        await Server.rulings.give_walkover(@decision.seen, value)
+        @open = none
+      }
       on.close={@open = none}
     />
     some(:call_off) => <RulingDialog
       title="Call off the match"
       effect="It won't count in the table for either club."
-      on.rule={await Server.rulings.call_off(@decision.seen, value); @open = none}
+      on.rule={
+        await Server.rulings.call_off(@decision.seen, value)
+        @open = none
+      }
       on.close={@open = none}
     />
     none => {}
@@ -73,7 +86,9 @@ view RulingDialog(title: Str, effect: Str, on.rule: Reason, on.close) {
 
   <dialog.Dialog aria-label={title} on.close={on.close()}>
     <h2>{title}</h2>
-    <p class="muted">"{effect} The sheets stay sealed, and your reason goes on the notice board."</p>
+    <p class="muted">
+      "{effect} The sheets stay sealed, and your reason goes on the notice board."
+    </p>
     <form on.submit={await rule(form)}>
       <Field label="Reason" name="reason" required autocomplete="off"/>
       <DialogButtons accept="Post ruling" on.cancel={on.close()}/>

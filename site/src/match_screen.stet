@@ -41,7 +41,9 @@ view MatchScreen(id: Text) at "/matches/{id}" in Layout {
   } else if @page.terms.ruling is none {
     <div class="empty">
       <p>"Each club shoots at home. The duels appear here once both sheets are signed."</p>
-      if @me is none { <a class="button" href="/sign-in?for_match={id}">"Sign in to see your club's sheet"</a> }
+      if @me is none {
+        <a class="button" href="/sign-in?for_match={id}">"Sign in to see your club's sheet"</a>
+      }
     </div>
   }
 }

@@ -18,7 +18,7 @@ pub view ProposalNotice(page: MatchPage) {
   proposer = if proposal.club_id == first.id { first } else { second }
 
   <div class="alert warning proposal">
-    <span>"{proposer.name} would like to shoot in {dates.week_text(proposal.week)} instead."</span>
+    <span>"{proposer.name} would like to move this to {dates.week_text(proposal.week)}."</span>
     if page.is_captain {
       <span class="row">
         <button on.click={await Server.moving.drop_proposal(@decision.seen)}>

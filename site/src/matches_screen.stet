@@ -25,7 +25,13 @@ view MatchesScreen(edit season: Text? = none) at "/matches" in Layout {
     <hgroup><h1>"Matches"</h1><p>{@all_seasons.shown?.name else "No season yet"}</p></hgroup>
     <div class="row">
       <SeasonPicker seasons={@all_seasons} season={edit @season}/>
-      if @me?.is_secretary == true { <Planning season={@all_seasons.shown} upcoming={@upcoming} key={@all_seasons.shown?.id else ""}/> }
+      if @me?.is_secretary == true {
+        <Planning
+          season={@all_seasons.shown}
+          upcoming={@upcoming}
+          key={@all_seasons.shown?.id else ""}
+        />
+      }
     </div>
   </header>
   if @all_matches.is_empty() {

@@ -15,6 +15,7 @@ pub view OwnSheetCard(fixture: Match) {
   var is_correcting = false
 
   sheet = @answer else return
+
   if sheet.paper is none and fixture.stage is :walkover | :called_off { return }
 
   <div class="card stack own-sheet">

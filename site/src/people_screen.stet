@@ -6,8 +6,7 @@ import ../../src/roles { Role }
 import ./layout { Field, Layout }
 
 const columns = [
-  data_table.column("name", "Name"),
-  data_table.column("email", "Email"),
+  data_table.column("name", "Name", also_shows: ["email"]),
   data_table.column("club", "Club"),
   data_table.column("role", "Role"),
   data_table.actions_column("Changes", width: 320),
@@ -27,6 +26,9 @@ view PeopleScreen() at "/people" in Layout {
   <DataTable table={@table} label="Accounts">
     view cell(person, field) {
       match field {
+        "name" => <span class="person">
+          {person.name}<small class="muted">{person.email}</small>
+        </span>
         "role" => <RoleCell person={person}/>
         "actions" => if person.may_change { <AccountButtons person={person}/> }
         else => "{@table.cell_text(person, field)}"
