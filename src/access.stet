@@ -129,9 +129,7 @@ pub fn opened_sheets(db: State, match_id: Str) -> (Sheet, Sheet)? {
   }
 
   fixture = try db.fixtures.get(match_id)
-  if not db.is_signed_by_both(match_id, fixture) {
-    return none
-  }
+  if not db.is_signed_by_both(match_id, fixture) { return none }
 
   first_row = try db.sheets.get((match_id, fixture.first))
   second_row = try db.sheets.get((match_id, fixture.second))

@@ -33,7 +33,7 @@ test "each route keeps clubs apart" with scenarios {
   ])
 }
 
-// The test above lets a `:shared` route send anything. This one plays a scene twice, changing only
+// The first test lets a `:shared` route send anything. This one plays a scene twice, changing only
 // a secret, and fails if any route then sends an outsider something different.
 test "a member can't tell what another's email address is" with scenarios {
   set_time_limit(5m)
@@ -85,7 +85,8 @@ fn outsiders_of(team: Team, rival: Team) -> List<TestClient> {
   [rival.captain, signed_in("secretary"), applicant, anonymous()]
 }
 
-// This is called for each of two clubs, on one server.
+// This is called for each of two clubs, on one server. Everyone is appointed first, so that they
+// can all try the calls that only work once.
 fn set_up_club(name: Str) -> Customer {
   (club, secretary, signed_out) = (add_club(name), signed_in("secretary"), joined("old-{name}"))
   expect signed_out.post("/_calls/sign_out", "").status() == 204
@@ -93,23 +94,12 @@ fn set_up_club(name: Str) -> Customer {
   witness = appointed("witness-{name}", club, :witness)
   member = appointed("member-{name}", club, :member)
   leaver = appointed("left-{name}", club, :captain)
-  for applicant in ["new-{name}", "unwanted-{name}"] {
-    joined(applicant).send(Server.posts.ask_to_join(club))
-  }
-
-  captain.send(Server.posts.set(holder(captain, club, "new-{name}"), :member))
-  captain.send(Server.posts.remove(holder(captain, club, "unwanted-{name}")))
-  captain.send(Server.squads.add(club, "archer-{name}"))
-  (season, rival) = (add_season(name), add_club("rival-{name}"))
-  match_id = add_match(season, club, rival, march(1))
-  team = Team { id: club, captain, witness }
-  team.hand_in(match_id, [500])
-  witness.send(Server.signing.send_back(paper_seen_by(witness, match_id), "reason-{name}"))
-  team.shoot_and_sign(match_id, [510])
-  later = add_match(season, club, rival, march(8))
-  captain.send(Server.moving.propose(terms_of(later), march(15)))
+  rival = add_club("rival-{name}")
+  rival_captain = appointed("rival-{name}", rival, :captain)
+  answer_applicants(name, club, captain)
+  play_matches(name, Team { id: club, captain, witness }, rival, rival_captain)
   Customer {
-    people: [copy captain, copy witness, copy member],
+    people: [copy captain, rival_captain, copy witness, copy member],
     staff: [secretary],
     staff_only: [
       "/_calls/people/*", "/_calls/clubs/add", "/_calls/clubs/update", "/_calls/posts/appoint",
@@ -130,3 +120,28 @@ fn set_up_club(name: Str) -> Customer {
 }
 
 const only_for_captains = "/_calls/posts/set /_calls/posts/remove /_calls/squads/* /_calls/sheets/* /_calls/moving/* except /_calls/squads/list /_calls/sheets/own"
+
+fn answer_applicants(name: Str, club: Str, captain: TestClient) {
+  for applicant in ["new-{name}", "unwanted-{name}"] {
+    joined(applicant).send(Server.posts.ask_to_join(club))
+  }
+
+  captain.send(Server.posts.set(holder(captain, club, "new-{name}"), :member))
+  captain.send(Server.posts.remove(holder(captain, club, "unwanted-{name}")))
+}
+
+// This leaves one match with the club's sheet signed, and one with a proposal to answer.
+fn play_matches(name: Str, team: Team, rival: Str, rival_captain: TestClient) {
+  season = add_season(name)
+  id = add_match(season, team.id, rival, march(1))
+  team.captain.send(Server.squads.add(team.id, "archer-{name}"))
+  team.hand_in(id, [500])
+  team.witness.send(Server.signing.send_back(paper_seen_by(team.witness, id), "reason-{name}"))
+  team.shoot_and_sign(id, [510])
+
+  later = add_match(season, team.id, rival, march(8))
+  rival_captain.send(Server.moving.propose(terms_of(later), march(15)))
+  team.captain.send(Server.moving.accept(terms_of(later)))
+  team.captain.send(Server.moving.propose(terms_of(later), march(22)))
+  rival_captain.send(Server.moving.propose(terms_of(later), march(29)))
+}

@@ -18,7 +18,11 @@ pub data Me { name: Text, is_secretary: Bool, club_id: Text? }
 // Returns none to a visitor.
 export query me(user: User?, db: State) -> Me? by anyone {
   User { id, role, .. } = try user
-  Me { name: name_of(db, id), is_secretary: roles.is_secretary(role), club_id: db.places.get(id)?.club_id }
+  Me {
+    name: name_of(db, id),
+    is_secretary: roles.is_secretary(role),
+    club_id: db.places.get(id)?.club_id,
+  }
 }
 
 // The page calls this twice: the first call mails a code, and the second brings it. Without that, a

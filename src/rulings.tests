@@ -7,7 +7,7 @@ import ./main { play }
 import ./matches { public_page, terms_of }
 import ./moving
 import ./notices { newest_notice }
-import ./sheets { mull_against_skye, paper_seen_by }
+import ./sheets { Team, mull_against_skye, paper_seen_by, sheet_seen_by }
 import ./signing
 
 with scenarios
@@ -149,5 +149,91 @@ test "clearing a mistaken draw keeps this week's match, and other seasons'" with
     expect tab.texts(css(".week h2 span")) == ["Mar 1 – Mar 7"]
     expect newest_notice() == "Spring was cleared of 2 upcoming matches."
     expect public_page(other_season).summary.stage is :upcoming
+  })
+}
+
+// ## In any order
+
+type Club = mull | skye
+
+type Move =
+  | hand_in(Club, u8)
+  | hand_in_and_sign(Club, u8)
+  | sign(Club)
+  | send_back(Club)
+  | propose(Club)
+  | accept(Club)
+  | give_walkover
+  | call_off
+  | reopen
+  | wait_a_week
+
+// Returns the status of the reply, or none if there's no reply to judge.
+fn attempt(move: Move, id: Str, teams: [Team]) -> Int? {
+  (terms, office) = (terms_of(id), signed_in("secretary"))
+  reply = match move {
+    :hand_in(club, score) | :hand_in_and_sign(club, score) => {
+      team = teams[Int(club)]
+      _ = try sheet_seen_by(team.captain, id).editor
+      team.hand_in(id, [Int(score)])
+      return if move is :hand_in(_, _) { none } else { attempt(:sign(club), id, teams) }
+    }
+    :sign(club) | :send_back(club) => {
+      witness = teams[Int(club)].witness
+      seen = Seen.of(try sheet_seen_by(witness, id).paper)
+      if move is :sign(_) {
+        witness.post_call(Server.signing.sign(seen))
+      } else {
+        witness.post_call(Server.signing.send_back(seen, "Check it"))
+      }
+    }
+    :propose(club) => {
+      next_week = try terms.value.week.plus_days(7)
+      teams[Int(club)].captain.post_call(Server.moving.propose(terms, next_week))
+    }
+    :accept(club) => teams[Int(club)].captain.post_call(Server.moving.accept(terms))
+    :give_walkover => office.post_call(Server.rulings.give_walkover(terms, "Late"))
+    :call_off => office.post_call(Server.rulings.call_off(terms, "Storm"))
+    :reopen => office.post_call(Server.rulings.reopen(terms))
+    :wait_a_week => return none
+  }
+
+  reply.status()
+}
+
+test "whatever is tried, in any order, a match is sealed until it opens on what was signed" (
+  moves: [Move; 12],
+) {
+  set_time_limit(5m)
+  play(() => {
+    (id, mull, skye) = mull_against_skye()
+    teams = [mull, skye]
+    var signed: List<Int?> = [none, none]
+    var weeks_passed = 0
+    for move in moves {
+      // After thirty days, everyone would be signed out.
+      if move is :wait_a_week and weeks_passed < 4 {
+        move_clock(168h)
+        weeks_passed += 1
+      }
+
+      expect (attempt(move, id, teams) else 200) < 500
+      for i, team in teams {
+        own = sheet_seen_by(team.witness, id)
+        score = if own.signed is none { none } else { own.paper.map(it => Int(it.cards[0].score)) }
+        expect signed[i] is none or signed[i] == score
+        signed[i] = score
+      }
+
+      page = public_page(id)
+      shown = page.opened.map(
+        it => it.comparison.duels.map(duel => (Int(duel.first.score), Int(duel.second.score)))
+      )
+      if signed[0] is some(first) and signed[1] is some(second) {
+        expect shown == [(first, second)] and page.terms.ruling is none
+      } else {
+        expect shown is none
+      }
+    }
   })
 }

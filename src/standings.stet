@@ -77,7 +77,8 @@ pub fn rank(records: [Record]) -> List<Standing> {
   claim every i in 0..result.size {
     every j in i..result.size {
       result[i].record.points >= result[j].record.points
-        and (result[i].record.points > result[j].record.points or result[i].record.share >= result[j].record.share)
+        and (result[i].record.points > result[j].record.points
+          or result[i].record.share >= result[j].record.share)
     }
   }
 
