@@ -18,15 +18,19 @@ h2 { font-family: var(--font-heading); font-size: 1.4rem }
 main.flow > section, main.flow .columns > section { border-top: 0; padding-top: 0 }
 
 /* The frame */
-.brand { font-family: var(--font-heading); font-size: 1.2rem }
+.brand { font-family: var(--font-heading); font-size: 1.2rem; white-space: nowrap }
 .roundel { width: 1.6rem; height: 1.6rem; flex: none }
 .ring-blue { fill: var(--target-blue) }
 .ring-red { fill: var(--target-red) }
 .ring-gold { fill: var(--gold) }
 .account-links, .account-links > a { flex-wrap: nowrap; --gap: .5rem }
 .account-links > a.row { color: inherit; text-decoration: none }
+.account-name { max-width: 10rem; overflow: hidden; text-overflow: ellipsis; white-space: nowrap }
+@media (max-width: 72rem) { .account-name { display: none } }
+@media (48rem <= width <= 60rem) { .shell > header nav svg { display: none } }
 
 /* Forms */
+dialog input[role=combobox] { width: 100% }
 .small-form { width: 100%; max-width: 28rem; margin-inline: auto }
 .fields { display: grid; gap: 1rem; grid-template-columns: repeat(auto-fit, minmax(11rem, 1fr)); align-items: start }
 .entrants { display: grid; grid-template-columns: repeat(auto-fit, minmax(11rem, 1fr)) }
@@ -111,7 +115,8 @@ header > .club-card { flex: 1 1 16rem }
 .score-lines > div { padding-block: .4rem; border-bottom: 1px solid var(--border) }
 .score-lines label { display: grid; grid-template-columns: 1fr 6rem; align-items: center; gap: 1rem; overflow-wrap: anywhere }
 .score-lines label > * { grid-column: auto }
-.newcomer { display: grid; grid-template-columns: 1fr auto 6rem; gap: .5rem; align-items: start }
+.newcomer { display: grid; grid-template-columns: minmax(0, 1fr) auto 6rem; gap: .5rem; align-items: start }
+.newcomer input { width: 100% }
 .score-lines input[inputmode] { text-align: end; font-size: 1.1rem; font-variant-numeric: tabular-nums }
 .score-lines .field-error { display: block; text-align: end }
 .paper { padding: 0; list-style: none }
@@ -120,6 +125,7 @@ header > .club-card { flex: 1 1 16rem }
 
 /* The front page */
 .masthead { position: relative; min-height: 10rem; padding: 2rem; align-items: start; overflow: hidden; border-radius: calc(var(--radius) * 1.6); background: var(--sea); color: #f3f8fb }
+.masthead:has(select) { min-height: 13.5rem }
 .masthead > * { position: relative }
 .masthead h1 { font-size: clamp(1.7rem, 5vw, 2.6rem) }
 .masthead p { color: #cfe2ee }
@@ -136,7 +142,7 @@ header > .club-card { flex: 1 1 16rem }
 @media (max-width: 40rem) {
   .league-table :is(th, td):is(:nth-child(5), :nth-child(6), :nth-child(7)) { display: none }
   .league-table :is(th, td) { padding-inline: .25rem; font-size: .9rem }
-  .league-table th:nth-child(2) { width: auto }
+  .league-table :is(th, td):nth-child(2) { width: auto; min-width: 0 }
 }
 .club-link { display: flex; gap: .5rem; align-items: center; color: inherit; font-weight: 500; text-decoration: none }
 .club-link:hover { text-decoration: underline }

@@ -59,7 +59,7 @@ view AccountLinks(me: Me?) {
     if me is some(person) {
       <a href="/account" class="row" aria-label="Your account">
         <Avatar name={person.name}/>
-        <span class="wide-only">{person.name}</span>
+        <span class="account-name">{person.name}</span>
       </a>
       // This waits for unfinished saves itself, and holds even if the tab is closed meanwhile.
       <button class="ghost small" on.click={Server.sign_out("/")}>"Sign out"</button>
