@@ -29,3 +29,20 @@
 11. Once both sheets are signed, the result stands. Nobody can rule it away.
 12. Nobody lets themselves into a club, or gives themselves a post.
 13. The notice board is never rewritten.
+
+## Other rules that a user would notice
+- A week runs from Monday to Sunday, in the server's time zone. A match can be set for this week or one within three years.
+- A club has at most one match in a week, so that one result can't give away its sheet for another. Calling a match off frees its week.
+- Scores can be entered once the week begins. They can be entered and signed late, until the secretary rules on the match.
+- A sheet needs at least one score. A score of 0 counts, and a blank means that the archer didn't shoot.
+- A captain can correct a sheet until it's signed. If the match moves, the captain has to give the sheet a day in the new week.
+- A sheet keeps the names that its archers had when it was saved.
+- If clubmates tie for the last place that counts, the one whose name comes first takes it. The others are shown as having also shot.
+- The club with more duel points wins the match. A win is two points in the table, and a draw is one.
+- Shares are compared as they're shown, to a tenth of a percent. Clubs that are still level share a place.
+- A walkover can only go to the one club that has signed, once the week is over. It's a win and a loss with no duels. A match that's called off doesn't count. The secretary can take either ruling back.
+- The secretary can't correct a result, but can adjust a club's points by up to 20 at a time, with a public reason.
+- A club can have several captains and witnesses. Each person has one post, in one club.
+- Only a club's captains and the secretary see its people's email addresses.
+- The front page shows the season whose matches began most recently.
+- Witnesses are mailed when a sheet is handed in. Captains are mailed when it's sent back, when a week is proposed or changed, and when the match opens. No mail has a score in it.
