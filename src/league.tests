@@ -1,6 +1,7 @@
 import test_tabs { BrowserTab, css, open_tab }
 import server/scenarios { move_clock }
 import ./fixtures { add_match, add_season, march }
+import ./account { signed_in }
 import ./main { play }
 import ./sheets { Team, add_team }
 
@@ -43,6 +44,7 @@ test "the table counts each opened match, and no sealed one" with test_tabs {
       "4 Skye 0 1 0 0 1 1–5 16.7% L",
     ]
     expect tab.texts(css("[aria-label='Still to finish'] .name")) == ["Skye", "Unst"]
+    expect tab.texts(css(".match-line > :has(.seal) .name")) == ["Skye"]
     expect tab.texts(css("[aria-label='Latest results'] .outcome")) == ["0 – 2", "2 – 2", "5 – 1"]
   })
 }
@@ -57,5 +59,26 @@ test "each season has its own table, of the clubs that are in it" with test_tabs
     expect rows_in(tab, ".league-table").size == 4
     tab.type("Season", "Summer")
     expect rows_in(tab, ".league-table") == ["1 Coll 0 0 0 0 0 0–0 –", "1 Mull 0 0 0 0 0 0–0 –"]
+  })
+}
+
+test "a club's form is its last five matches" with test_tabs {
+  play(() => {
+    (season, mull, skye) = (add_season("Spring"), add_team("Mull"), add_team("Skye"))
+    for week, score in [100, 100, 300, 300, 200, 300] {
+      // They sign in each week, since a session doesn't last for six.
+      [home, away] = [(mull, "mull"), (skye, "skye")].map(((team, name)) => {
+        Team { ..team, captain: signed_in("{name}-captain"), witness: signed_in("{name}-witness") }
+      }) else never
+
+      id = add_match(season, mull.id, skye.id, march(1).plus_days(7 * week) else never)
+      home.shoot_and_sign(id, [score])
+      away.shoot_and_sign(id, [200])
+      move_clock(168h)
+    }
+
+    tab = open_tab("/")
+    expect rows_in(tab, ".league-table")[0] == "1 Mull 7 6 3 1 2 7–5 58.3% L W W D W"
+    expect tab.count(css(".match-line")) == 4 and tab.is_visible("2 more")
   })
 }

@@ -67,8 +67,10 @@ test "a visitor watches a match open, and reads each duel" with test_tabs {
     expect tab.attribute(css(".duels li:last-child .first .bar span"), "style")?.contains("80%")
       == true
     expect tab.texts(css(".reserves")) == ["Also shot: Mull 3 300"]
-    expect tab.texts(css(".witnessed"))[1]
-      == "Shot on Monday, Mar 1. Signed by skye-witness on Mar 1, 2027."
+    expect tab.texts(css(".witnessed")) == [
+      "Shot on Monday, Mar 1. Signed by mull-witness on Mar 1, 2027.",
+      "Shot on Monday, Mar 1. Signed by skye-witness on Mar 1, 2027.",
+    ]
 
     tab.click("Spring")
     expect tab.texts(css(".outcome")) == ["2 – 6"] and tab.texts(css(".won .name")) == ["Skye"]
