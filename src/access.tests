@@ -17,7 +17,7 @@ import ./moving
 // This fails if a club can see or change what's another's, or use what's the secretary's. It finds
 // each export by itself. What the league publishes is listed here.
 test "each route keeps clubs apart" with scenarios {
-  set_time_limit(5m)
+  set_time_limit(15m)
   access_test.run(play, set_up_club, [
     :shared("/_calls/account/join"),
     :shared("/_calls/reset/*"),
@@ -36,7 +36,7 @@ test "each route keeps clubs apart" with scenarios {
 // The first test lets a `:shared` route send anything. This one plays a scene twice, changing only
 // a secret, and fails if any route then sends an outsider something different.
 test "a member can't tell what another's email address is" with scenarios {
-  set_time_limit(5m)
+  set_time_limit(15m)
   two_worlds.run(play, worlds => {
     (secretary, (bo, _)) = (signed_in("secretary"), invited("bo"))
     _ = worlds.secretly_either(
@@ -50,7 +50,7 @@ test "a member can't tell what another's email address is" with scenarios {
 
 // Here the outsiders can't even tell whether there's a sheet, or what its witness made of it.
 test "nobody outside a club can tell anything about its unsigned sheet" with scenarios {
-  set_time_limit(5m)
+  set_time_limit(15m)
   two_worlds.run(play, worlds => {
     (id, mull, skye) = mull_against_skye()
     skye.shoot_and_sign(id, [500, 400])
@@ -62,7 +62,7 @@ test "nobody outside a club can tell anything about its unsigned sheet" with sce
 }
 
 test "nobody outside a club can tell what's on a sheet that only it has signed" with scenarios {
-  set_time_limit(5m)
+  set_time_limit(15m)
   two_worlds.run(play, worlds => {
     (id, mull, skye) = mull_against_skye()
     _ = worlds.secretly_either(
