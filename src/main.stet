@@ -15,6 +15,7 @@ import server/saved_state
 import ./access
 import ./people
 import ./routes
+import ./signing
 import ./state { database }
 
 // These are the only ways to look inside a saved sheet.
@@ -23,6 +24,9 @@ claim never uses private_rows.read_as except [
   access.opened_sheets,
   state.State.rules,
 ]
+
+// This is the only way to sign a sheet, and it's proved to sign just what the witness was shown.
+claim never uses state.State.add_signature except [signing.sign]
 
 fn main() {
   system.private_file_modes()  // so that this machine's other users can't read what it saves

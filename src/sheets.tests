@@ -42,6 +42,14 @@ pub fn Team.hand_in(self, match_id: Str, scores: [Score]) {
   _ = @captain.send(Server.sheets.save(match_id, @id, @entering(match_id, scores), true))
 }
 
+// Hands in the sheet as it stands, once `change` has edited it.
+pub fn Team.hand_in_edited(self, match_id: Str, change: fn(edit Entries)) {
+  shown = sheet_seen_by(@captain, match_id).editor else panic("they can't edit it")
+  var typed = copy shown.entries
+  change(edit typed)
+  _ = @captain.send(Server.sheets.save(match_id, @id, Edit.of(shown.entries, typed), true))
+}
+
 pub fn paper_seen_by(client: TestClient, match_id: Str) -> Seen<Paper> {
   Seen.of(sheet_seen_by(client, match_id).paper else panic("nothing has been entered"))
 }

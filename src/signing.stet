@@ -11,6 +11,14 @@ import ./sheets { Paper }
 import ./state { Reason, Sheet, Signature, State }
 
 export mutation sign(user: User, edit db: State, edit tx: Tx, seen: Seen<Paper>) {
+  // The witness signs just the sheet that they were shown.
+  claim if succeeds {
+    spec key = (seen.value.match_id, seen.value.club_id)
+    is_as_shown(db, seen.value)
+      and db.signatures.row(key)?.witness_id == user.id
+      and db.signatures.differs_only_at(old db.signatures, key)
+  }
+
   Paper { match_id, club_id, .. } = seen.value
   viewer = access.viewer(db, user)
   fixture = sheets.fixture_to_work_on(db, viewer, :witness_sheet, match_id, club_id)
@@ -29,7 +37,7 @@ export mutation sign(user: User, edit db: State, edit tx: Tx, seen: Seen<Paper>)
   }
 
   signature = Signature { witness_id: user.id, witness: account.name_of(db, user.id), at: tx.now }
-  db.signatures.insert((match_id, club_id), signature)
+  db.add_signature(match_id, club_id, signature)
   if db.is_signed_by_both(match_id, fixture) {
     alerts.tell_both_captains(db, edit tx, match_id, fixture, :opened)
   }
@@ -42,12 +50,24 @@ export mutation send_back(
   seen: Seen<Paper>,
   reason: Reason,
 ) {
+  claim if succeeds { is_as_shown(old db, seen.value) }
+
   Paper { match_id, club_id, .. } = seen.value
   viewer = access.viewer(db, user)
   _ = sheets.fixture_to_work_on(db, viewer, :witness_sheet, match_id, club_id)
   sheet = Sheet { ..sheet_with_witness(db, viewer, seen), step: :sent_back(reason) }
   db.sheets.put((match_id, club_id), state.seal(club_id, sheet))
   alerts.tell(db, edit tx, club_id, :captain, match_id, :sent_back)
+}
+
+// This doesn't call `sheets.paper`, so it would notice if that left something out.
+spec fn is_as_shown(db: State, shown: Paper) -> Bool {
+  Paper { match_id, club_id, .. } = shown
+  sheet = state.look_inside(db.sheets.row((match_id, club_id)), club_id) else return false
+
+  // A new field won't compile until it's listed here.
+  Sheet { shot_on, cards, remarks, authors: _, step: _ } = sheet
+  shown.shot_on == shot_on and shown.remarks == remarks and is_permutation(shown.cards, cards)
 }
 
 // Returns the sheet if it's waiting for a witness, and is just as this one was shown it.

@@ -1,8 +1,10 @@
 import calls { Edit }
 import tasks
 import test_tabs { css, open_tab }
-import server/scenarios { becomes_true, kill, start, wait }
+import server/scenarios { becomes_true, kill, move_clock, start, wait }
 import ./account { sign_in_by_form, signed_in }
+import ./duels { Card }
+import ./fixtures { march }
 import ./main { play }
 import ./posts { appointed, holder }
 import ./sheets { Team, mull_against_skye, paper_seen_by, scores_seen_by, sheet_seen_by }
@@ -71,6 +73,34 @@ test "a witness can't sign a draft, or scores that have changed since they looke
   })
 }
 
+test "a witness can't sign or send back a day, remarks or names that they weren't shown" {
+  play(() => {
+    (id, mull, _) = mull_against_skye()
+    move_clock(24h)
+    mull.hand_in(id, [500])
+    stale = paper_seen_by(mull.witness, id)
+    match each("day", "remarks", "archer", "name") {
+      "day" => mull.hand_in_edited(id, it => it.shot_on = march(1))
+      "remarks" => mull.hand_in_edited(id, it => it.remarks = "We moved the targets in.")
+      "archer" => mull.hand_in_edited(id, it => {
+        it.lines[0].score = none
+        it.lines[1].score = 500
+      })
+      else => {
+        Card { archer_id, name, .. } = stale.value.cards[0]
+        _ = mull.captain.send(Server.squads.rename(mull.id, archer_id, Edit.of(name, "Ringer")))
+        mull.hand_in(id, [500])
+      }
+    }
+
+    for call in [Server.signing.sign(stale), Server.signing.send_back(stale, "No")] {
+      expect mull.witness.send(call) fails e and e.message.contains("changed this sheet")
+    }
+
+    mull.witness.send(Server.signing.sign(paper_seen_by(mull.witness, id)))
+  })
+}
+
 test "of a correction and a signature that race, exactly one wins" {
   play(() => {
     simulate(only: [], () => {
@@ -124,6 +154,22 @@ test "a witness sends a sheet back, and signs it once it's corrected" with test_
     witness.click("Sign and seal")
     expect witness.is_visible("Signed by mull-witness on Mar 1, 2027. It can't be changed.")
     expect becomes_true(15s, () => not captain.is_visible("Make a correction"))
+  })
+}
+
+test "a witness is shown the names, the scores, the day and the remarks" with test_tabs {
+  play(() => {
+    (id, mull, _) = mull_against_skye()
+    move_clock(48h)
+    mull.hand_in(id, [400, 590])
+    mull.hand_in_edited(id, it => {
+      it.shot_on = march(2)
+      it.remarks = "A stiff wind."
+    })
+
+    tab = mull.witness.open_tab("/matches/{id}")
+    expect tab.texts(css(".paper span")) == ["Mull 2", "590", "Mull 1", "400"]
+    expect tab.is_visible("Shot on Tuesday, Mar 2. “A stiff wind.”")
   })
 }
 

@@ -125,7 +125,7 @@ pub type State {
   // By match and club. Each is owned by its club, and only access.stet can look inside.
   pub sheets: store.Table<(Text, Text), Private<Sheet>> = store.Table(),
   // By match and club. These are apart from the sheets, since everyone may know what's signed.
-  pub signatures: store.Table<(Text, Text), Signature> = store.Table(),
+  pub readonly signatures: store.Table<(Text, Text), Signature> = store.Table(),
   // By season, and numbered from 1 in each.
   pub adjustments: store.Table<(Text, Int), Adjustment> = store.Table(),
   pub notices: store.Table<Int, Notice> = store.Table(),  // numbered from 1
@@ -138,6 +138,11 @@ pub fn State.is_signed(self, match_id: Str, club_id: Str) -> Bool {
   claim result == (@signatures.row((match_id, club_id)) is not none)
 
   @signatures.has((match_id, club_id))
+}
+
+// The rules can't see what a witness was shown, so main.stet only lets `signing.sign` call this.
+pub fn State.add_signature(edit self, match_id: Str, club_id: Str, signature: Signature) {
+  @signatures.insert((match_id, club_id), signature)
 }
 
 pub fn State.has_any_signature(self, match_id: Str, fixture: Fixture) -> Bool {
