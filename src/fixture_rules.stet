@@ -41,6 +41,35 @@ fn fixture_rules(before: State, after: State, edit tx: saved_state.Tx) {
   proved require kept_adjustments
 }
 
+fn walkover_rules(before: State, after: State, edit tx: saved_state.Tx) {
+  are_earned = after.fixtures.all_changes(before.fixtures, (id, was, now) => {
+    (some(fixture), some(winner)) = (now, new_walkover(was, now)) else return true
+    loser = if winner == fixture.first { fixture.second } else { fixture.first }
+    (winner == fixture.first or winner == fixture.second)
+      and after.is_signed(id, winner)
+      and not after.is_signed(id, loser)
+  })
+
+  kept_walkovers = tx.keeps_rule("a walkover only goes to the one club that has signed", are_earned)
+  proved require kept_walkovers
+
+  // A rule doesn't know the league's time zone, so this only refuses a week that isn't over in any
+  // real one, since its Sunday hasn't begun in UTC. `rulings.give_walkover` claims the exact day.
+  today = time.date(tx.now).day_number()
+  are_due = after.fixtures.all_changes(before.fixtures, (_, was, now) => {
+    fixture = now else return true
+    new_walkover(was, now) is none or today - fixture.week.day_number() >= 6
+  })
+
+  tx.guard_rule("a walkover waits until the week is over", are_due)
+}
+
+// Returns the winner, if this change gives a walkover.
+fn new_walkover(was: Fixture?, now: Fixture?) -> Text? {
+  winner = try now?.ruling?.walkover_to
+  if was?.ruling?.walkover_to == winner { none } else { winner }
+}
+
 // A captain can make or drop a proposal, or take up the other club's.
 fn is_captains_move(before: State, user_id: Str, was: Fixture?, now: Fixture?) -> Bool {
   (some(earlier), some(fixture)) = (was, now) else return false

@@ -25,6 +25,7 @@ pub State is saved_state.Stored {
 
     club_rules(before, after, edit tx)
     fixture_rules(before, after, edit tx)
+    walkover_rules(before, after, edit tx)
     sheet_rules(before, after, edit tx)
 
     only_own_name = names.all_changes(before.names, (id, _, _) => id == tx.user_id)

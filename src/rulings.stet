@@ -31,6 +31,12 @@ export mutation give_walkover(
   seen: Seen<Terms>,
   reason: Reason,
 ) {
+  // The week is over in the league's time zone. The rules about saved data say who can win.
+  claim if succeeds {
+    db.fixtures.row(seen.value.id) is some(it)
+      and zone.to_local(old tx.now).date.day_number() - it.week.day_number() >= 7
+  }
+
   fixture = unfinished_match(db, seen)
   fixtures.check_not_ruled_on(fixture)
   winner = walkover_claimant(db, seen.value.id, fixture, calendar.today(tx.now, zone))

@@ -29,6 +29,21 @@ test "a walkover needs a signed sheet and a week that's over, and opens nothing"
   })
 }
 
+test "a walkover can be given as soon as the week is over, in the league's time zone" {
+  // The scene starts just after 09:00 UTC on Monday. One zone is far ahead of it, and one behind.
+  (zone, to_midnight) = each(("TZ=LINT-14", 145h), ("TZ=HST10", 169h))
+  play(settings: [zone], () => {
+    ((id, _, skye), secretary) = (mull_against_skye(), signed_in("secretary"))
+    move_clock(24h)
+    skye.shoot_and_sign(id, [400])
+    move_clock(to_midnight - 24h - 5m)
+    ruling = Server.rulings.give_walkover(terms_of(id), "No sheet")
+    expect secretary.send(ruling) fails e and e.kind is :invalid
+    move_clock(5m)
+    secretary.send(ruling)
+  })
+}
+
 test "nothing happens in a match that's been ruled on, until it's reopened" {
   play(() => {
     ((id, mull, skye), secretary) = (mull_against_skye(), signed_in("secretary"))

@@ -55,8 +55,8 @@ fn sign_for_both(edit db: State) {
 const a_notice = Notice { at: Moment.epoch(), author: "Someone", text: "Something" }
 const a_club = Club { name: "A club", island: "An island", color: :red }
 
-// Returns whether the rules let `user_id` make this edit to the sample. The user "secretary" has
-// that role.
+// Returns whether the rules let `user_id` make this edit to the sample, on `next_monday`. The user
+// "secretary" has that role.
 fn is_allowed(user_id: Str, make_edit: fn(edit State)) -> Bool {
   is_allowed_after(_ => {}, user_id, make_edit)
 }
@@ -66,7 +66,8 @@ fn is_allowed_after(set_up: fn(edit State), user_id: Str, make_edit: fn(edit Sta
   var before = sample_state()
   set_up(edit before)
   role: Role = if user_id == "secretary" { :secretary } else { :member }
-  var after = copy before, tx = saved_state.fake_tx(user_id, Moment.epoch(), role.rank())
+  now = time.parse("2027-03-08T09:00:00Z") else never
+  var after = copy before, tx = saved_state.fake_tx(user_id, now, role.rank())
   make_edit(edit after)
   saved_state.run_rules(before, after, edit tx)
   tx.broken_rule is none
@@ -203,6 +204,41 @@ test "once both sheets are signed, the result stands" {
   expect not is_allowed("ann", db => put_match(edit db, called_off))
   expect not is_allowed_after(db => put_match(edit db, called_off), "bo", sign_for_mull)
   expect not is_allowed_after(sign_for_both, "secretary", db => put_match(edit db, called_off))
+}
+
+fn awarded_to(club_id: Str) -> Fixture {
+  Fixture { ..a_fixture, ruling: Ruling { walkover_to: club_id, reason: "No sheet" } }
+}
+
+test "a walkover only goes to the one club that has signed" {
+  for winner in ["mull", "skye", "yell"] {
+    award = awarded_to(winner)
+    expect is_allowed_after(sign_for_mull, "secretary", db => put_match(edit db, award))
+      == (winner == "mull")
+    expect not is_allowed("secretary", db => put_match(edit db, award))
+    expect not is_allowed("secretary", db => db.fixtures.put("rematch", Fixture {
+      ..award,
+      week: Date { year: 2027, month: 2, day: 22 },
+    }))
+  }
+
+  expect not is_allowed_after(
+    db => sign(edit db, "yell", "ed"),
+    "secretary",
+    db => put_match(edit db, awarded_to("yell")),
+  )
+}
+
+test "a walkover waits until the week is over" {
+  later = Fixture { ..a_fixture, week: next_monday }
+  expect not is_allowed_after(
+    db => {
+      put_match(edit db, later)
+      sign_for_mull(edit db)
+    },
+    "secretary",
+    db => put_match(edit db, Fixture { ..later, ruling: awarded_to("mull").ruling }),
+  )
 }
 
 test "only a secretary adjusts points, and that stays on record" {
