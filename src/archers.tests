@@ -7,7 +7,6 @@ import ./league { rows_in, shoot_two_weeks }
 import ./main { play }
 import ./matches { public_page }
 import ./sheets { mull_against_skye }
-import ./signing
 
 with scenarios
 

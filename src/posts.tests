@@ -37,6 +37,17 @@ test "someone who asks to join sees nothing until a captain lets them in" {
   })
 }
 
+test "the secretary lets someone in, or changes their post, in public" {
+  play(() => {
+    (mull, secretary) = (add_club("Mull"), signed_in("secretary"))
+    joined("bo").send(Server.posts.ask_to_join(mull))
+    for post in [Post.member, :witness] {
+      secretary.send(Server.posts.set(holder(secretary, mull, "bo"), post))
+      expect newest_notice() == "bo is now a {post.name} of Mull."
+    }
+  })
+}
+
 test "only a club's own captain or the secretary gives out its posts" {
   play(() => {
     (mull, skye, secretary) = (add_club("Mull"), add_club("Skye"), signed_in("secretary"))

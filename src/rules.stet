@@ -27,6 +27,7 @@ pub State is saved_state.Stored {
     fixture_rules(before, after, edit tx)
     walkover_rules(before, after, edit tx)
     sheet_rules(before, after, edit tx)
+    notice_rules(before, after, edit tx)
 
     only_own_name = names.all_changes(before.names, (id, _, _) => id == tx.user_id)
     tx.guard_rule(
@@ -34,6 +35,7 @@ pub State is saved_state.Stored {
       only_own_name or roles.is_secretary(tx.role),
     )
 
+    // Keep a `proved require` in this function itself, or the others aren't left to each mutation.
     notices_stand = notices.all_old_rows(before.notices, _ => false)
     kept_notices = tx.keeps_rule("the notice board is never rewritten", notices_stand)
     proved require kept_notices

@@ -4,6 +4,7 @@ part rules
 part club_rules
 part fixture_rules
 part sheet_rules
+part notice_rules
 
 import time { Date }
 import server/members

@@ -52,6 +52,28 @@ fn sign_for_both(edit db: State) {
   sign(edit db, "skye", "di")
 }
 
+// These post a notice too, so that a test of another rule doesn't pass just for the lack of one.
+fn put_match(edit db: State, fixture: Fixture?, id: Str = "match") {
+  if fixture is some(it) { db.fixtures.put(id, it) } else { db.fixtures.remove(id) }
+  post_notice(edit db, "The match has changed.")
+}
+
+fn adjust(edit db: State, adjustment: Adjustment?) {
+  key = ("spring", 1)
+  if adjustment is some(it) { db.adjustments.put(key, it) } else { db.adjustments.remove(key) }
+  post_notice(edit db, "The points have changed.")
+}
+
+fn make_member(edit db: State, id: Str) {
+  db.places.put(id, place("mull", :member))
+  post_notice(edit db, " is now a member of A club.")
+}
+
+// The users in the sample have no names.
+fn post_notice(edit db: State, text: Str, author: Str = "") {
+  db.notices.insert(db.notices.size() + 1, Notice { at: Moment.epoch(), author, text })
+}
+
 const a_notice = Notice { at: Moment.epoch(), author: "Someone", text: "Something" }
 const a_club = Club { name: "A club", island: "An island", color: :red }
 
@@ -91,14 +113,14 @@ test "the notice board is never rewritten" {
 }
 
 test "a post is given by that club's captain or a secretary, and never to themselves" {
-  expect is_allowed(each("ann", "secretary"), db => db.places.put("bo", place("mull", :member)))
+  expect is_allowed(each("ann", "secretary"), db => make_member(edit db, "bo"))
   expect is_allowed(each("ann", "bo", "secretary"), db => db.places.remove("bo"))
   expect is_allowed("ed", db => db.places.put("ed", place("mull", :applicant)))
   expect not is_allowed(each("bo", "cy"), db => db.places.put("bo", place("mull", :captain)))
   expect not is_allowed(each("ann", "cy"), db => db.places.put("bo", place("skye", :member)))
   expect not is_allowed("bo", db => db.places.remove("ann"))
   expect not is_allowed("ann", db => db.places.put("ed", place("mull", :member)))
-  expect not is_allowed("secretary", db => db.places.put("secretary", place("mull", :member)))
+  expect not is_allowed("secretary", db => make_member(edit db, "secretary"))
 }
 
 test "only its captain changes a club's squad" {
@@ -117,7 +139,7 @@ test "only a secretary sets a match" {
   rematch = Fixture { ..a_fixture, week: next_monday }
   expect is_allowed("secretary", db => db.fixtures.put("rematch", rematch))
   expect not is_allowed("ann", db => db.fixtures.put("rematch", rematch))
-  expect not is_allowed("ann", db => db.fixtures.remove("match"))
+  expect not is_allowed("ann", db => put_match(edit db, none))
 }
 
 test "only its captain enters a club's scores" {
@@ -172,8 +194,6 @@ test "a sheet is signed by its club's witness, who didn't enter it, and only if 
   expect not is_allowed_after(db => put_sheet(edit db, "mull", unfit), "bo", sign_for_mull)
 }
 
-fn put_match(edit db: State, fixture: Fixture) { db.fixtures.put("match", fixture) }
-
 test "it takes both captains to move a match" {
   proposed = Fixture { ..a_fixture, proposal: Proposal { club_id: "mull", week: next_monday } }
   moved = Fixture { ..a_fixture, week: next_monday }
@@ -195,7 +215,7 @@ test "a match keeps its clubs and round, and once signed, its week" {
   moved = Fixture { ..a_fixture, week: next_monday }
   expect is_allowed("secretary", db => put_match(edit db, moved))
   expect not is_allowed_after(sign_for_mull, "secretary", db => put_match(edit db, moved))
-  expect not is_allowed_after(sign_for_mull, "secretary", db => db.fixtures.remove("match"))
+  expect not is_allowed_after(sign_for_mull, "secretary", db => put_match(edit db, none))
 }
 
 test "once both sheets are signed, the result stands" {
@@ -216,10 +236,8 @@ test "a walkover only goes to the one club that has signed" {
     expect is_allowed_after(sign_for_mull, "secretary", db => put_match(edit db, award))
       == (winner == "mull")
     expect not is_allowed("secretary", db => put_match(edit db, award))
-    expect not is_allowed("secretary", db => db.fixtures.put("rematch", Fixture {
-      ..award,
-      week: Date { year: 2027, month: 2, day: 22 },
-    }))
+    rematch = Fixture { ..award, week: Date { year: 2027, month: 2, day: 22 } }
+    expect not is_allowed("secretary", db => put_match(edit db, rematch, id: "rematch"))
   }
 
   expect not is_allowed_after(
@@ -244,11 +262,58 @@ test "a walkover waits until the week is over" {
 test "only a secretary adjusts points, and that stays on record" {
   penalty = Adjustment { club_id: "mull", points: -2, reason: "Late" }
   for user in ["secretary", "cy"] {
-    expect is_allowed(user, db => db.adjustments.put(("spring", 1), penalty))
-      == (user == "secretary")
+    expect is_allowed(user, db => adjust(edit db, penalty)) == (user == "secretary")
   }
 
-  expect not is_allowed_after(db => db.adjustments.put(("spring", 1), penalty), "secretary", db => {
-    db.adjustments.remove(("spring", 1))
+  expect not is_allowed_after(db => adjust(edit db, penalty), "secretary", db => {
+    adjust(edit db, none)
   })
+}
+
+fn ed_applies(edit db: State) {
+  db.names.put("ed", "Ed")
+  db.names.put("secretary", "Flora")
+  db.places.put("ed", place("mull", :applicant))
+}
+
+test "a secretary's appointments are posted" {
+  (text, author, is_fair) = each(
+    ("Ed is now a member of A club.", "Flora", true),
+    ("Ed is now a member of A club.", "Someone else", false),
+    ("Bo is now a member of A club.", "Flora", false),
+    ("Ed is now a witness of A club.", "Flora", false),
+    ("Ed is now a member of another club.", "Flora", false),
+  )
+  expect is_allowed_after(ed_applies, "secretary", db => {
+    db.places.put("ed", place("mull", :member))
+    post_notice(edit db, text, author)
+  }) == is_fair
+
+  for user in ["ann", "secretary"] {
+    expect is_allowed_after(ed_applies, user, db => db.places.put("ed", place("mull", :member)))
+      == (user == "ann")
+  }
+}
+
+test "a ruling, a move, a match's removal and an adjustment are posted" {
+  called_off = Fixture { ..a_fixture, ruling: Ruling { walkover_to: none, reason: "Storm" } }
+  moved = Fixture { ..a_fixture, week: next_monday }
+  penalty = Adjustment { club_id: "mull", points: -2, reason: "Late" }
+  (decision, is_posted) =
+    (each("call off", "reopen", "move", "remove", "adjust"), each(true, false))
+  expect is_allowed_after(
+    db => if decision == "reopen" { put_match(edit db, called_off) },
+    "secretary",
+    db => {
+      match decision {
+        "call off" => db.fixtures.put("match", called_off)
+        "reopen" => db.fixtures.put("match", a_fixture)
+        "move" => db.fixtures.put("match", moved)
+        "remove" => db.fixtures.remove("match")
+        else => db.adjustments.put(("spring", 1), penalty)
+      }
+
+      if is_posted { post_notice(edit db, "It's decided.") }
+    },
+  ) == is_posted
 }

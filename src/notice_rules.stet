@@ -1,0 +1,49 @@
+// The notice board is the only check on a secretary, so what they decide has to be posted there, in
+// the same change.
+part of state
+
+fn notice_rules(before: State, after: State, edit tx: saved_state.Tx) {
+  State { places, fixtures, adjustments, .. } = after
+  notice = new_notice(before, after, tx.user_id)
+
+  posts_are_announced = places.all_changes(before.places, (id, _, new_place) => {
+    place = new_place else return true
+    place.post is :applicant
+      or not roles.is_secretary(tx.role)
+      or (notice is some(text) and names_appointment(after, text, id, place))
+  })
+
+  kept_posts = tx.keeps_rule("a secretary's appointments are posted", posts_are_announced)
+  proved require kept_posts
+
+  rulings_are_announced = fixtures.all_changes(before.fixtures, (_, was, now) => {
+    notice is not none or not is_decision(was, now)
+  })
+
+  adjustments_are_announced =
+    adjustments.all_changes(before.adjustments, (_, _, _) => notice is not none)
+  kept_decisions = tx.keeps_rule(
+    "a ruling, a move, a match's removal and an adjustment are posted",
+    rulings_are_announced and adjustments_are_announced,
+  )
+  proved require kept_decisions
+}
+
+// Returns the text of the first notice that this change adds, if it's under the user's own name.
+fn new_notice(before: State, after: State, user_id: Str) -> Text? {
+  number = before.notices.size() + 1
+  if before.notices.has(number) { return none }
+  notice = try after.notices.get(number)
+  if notice.author == (after.names.get(user_id) else "") { notice.text } else { none }
+}
+
+fn names_appointment(db: State, text: Str, person_id: Str, place: Place) -> Bool {
+  club = db.clubs.get(place.club_id) else return false
+  person = db.names.get(person_id) else ""
+  text == "{person} is now a {place.post.name} of {club.name}."
+}
+
+// Setting a match isn't one, and nor is proposing another week.
+fn is_decision(was: Fixture?, now: Fixture?) -> Bool {
+  was?.ruling != now?.ruling or (was is not none and was?.week != now?.week)
+}
