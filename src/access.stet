@@ -2,7 +2,6 @@
 // themselves.
 import calls
 import server/backend { User }
-import server/private_rows
 import ./roles
 import ./state { Fixture, Post, Sheet, State }
 
@@ -105,36 +104,42 @@ pub fn Viewer.may_sign(self, club_id: Str, sheet: Sheet) -> Bool {
   @may(:witness_sheet, club_id) and not sheet.authors.has(@id)
 }
 
+spec fn Viewer.is_inside(self, club_id: Str) -> Bool {
+  @place is some(place) and place.club_id == club_id and place.post is not :applicant
+}
+
 // Returns none if the club hasn't begun its sheet.
 pub fn own_sheet(db: State, viewer: Viewer, match_id: Str, club_id: Str) -> Sheet? {
   // It's refused to everyone who hasn't been let into the club, and to nobody else.
-  claim succeeds
-    == (viewer.place is some(place) and place.club_id == club_id and place.post != :applicant)
-  claim if succeeds {
-    identical(result, state.look_inside(db.sheets.row((match_id, club_id)), club_id))
-  }
+  claim succeeds == viewer.is_inside(club_id)
+  claim if succeeds { identical(result, db.sheet(match_id, club_id)) }
+
+  // Nor is a sheet read for them, so the refusal can't depend on one.
+  claim before State.read_sheet(_, _, owner) { viewer.is_inside(owner) }
 
   viewer.permit(:see_sheets, club_id)
-  (try db.sheets.get((match_id, club_id))).read(private_rows.read_as(club_id))
+  db.read_sheet(match_id, club_id)
+}
+
+spec fn has_opened(db: State, match_id: Str) -> Bool {
+  db.fixtures.row(match_id) is some(it)
+    and db.signatures.row((match_id, it.first)) is not none
+    and db.signatures.row((match_id, it.second)) is not none
 }
 
 // Returns the first club's sheet and the second's, which anyone may see once both are signed.
 pub fn opened_sheets(db: State, match_id: Str) -> (Sheet, Sheet)? {
   claim if result is some((first, second)) {
-    db.fixtures.row(match_id) is some(it)
-      and db.signatures.row((match_id, it.first)) is not none
-      and db.signatures.row((match_id, it.second)) is not none
-      and state.look_inside(db.sheets.row((match_id, it.first)), it.first) == first
-      and state.look_inside(db.sheets.row((match_id, it.second)), it.second) == second
+    has_opened(db, match_id)
+      and db.fixtures.row(match_id) is some(it)
+      and db.sheet(match_id, it.first) == first
+      and db.sheet(match_id, it.second) == second
   }
+
+  // No sheet is read until its match has opened.
+  claim before State.read_sheet(_, id, _) { has_opened(db, id) }
 
   fixture = try db.fixtures.get(match_id)
   if not db.is_signed_by_both(match_id, fixture) { return none }
-
-  first_row = try db.sheets.get((match_id, fixture.first))
-  second_row = try db.sheets.get((match_id, fixture.second))
-  (
-    try first_row.read(private_rows.read_as(fixture.first)),
-    try second_row.read(private_rows.read_as(fixture.second)),
-  )
+  (try db.read_sheet(match_id, fixture.first), try db.read_sheet(match_id, fixture.second))
 }

@@ -32,6 +32,8 @@ pub table News | headline: Str {
 
 // The mail is queued in the caller's change, so it's only sent if that's saved.
 pub fn tell(db: State, edit tx: Tx, club_id: Str, post: Post, match_id: Str, news: News) {
+  claim never uses State.read_sheet
+
   subject = "{fixtures.title(db, fixtures.find(db, match_id))}: {news.headline}"
   for person_id in clubs.holders_of(db, club_id, post) {
     if person_id != tx.user_id {

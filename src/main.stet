@@ -10,19 +10,43 @@ import server/compression
 import server/config
 import server/earlier_pages
 import server/http
+import server/jobs
 import server/private_rows
 import server/saved_state
 import ./access
+import ./account
+import ./agenda
+import ./alerts
 import ./people
+import ./reset
 import ./routes
+import ./secrecy
+import ./sheets
 import ./signing
 import ./state { database }
 
-// These are the only ways to look inside a saved sheet.
-claim never uses private_rows.read_as except [
-  access.own_sheet,
-  access.opened_sheets,
-  state.State.rules,
+// These are the only ways to learn anything about a saved sheet.
+claim never uses private_rows.read_as except [state.State.read_sheet, state.State.rules]
+claim never uses state.State.read_sheet except [access.own_sheet, access.opened_sheets]
+
+// Only these ever hold a sealed sheet. A query saves nothing, and only answers its caller. Each
+// mutation claims that it leaves no copy, and so must any that's added here.
+claim never uses access.own_sheet except [
+  agenda.mine,
+  sheets.own,
+  sheets.save,
+  signing.send_back,
+  signing.sign,
+]
+
+claim never uses state.State.put_sheet except [sheets.save, signing.send_back]
+
+// All mail about a match is queued by `alerts.tell`, which can't be given anything from a sheet.
+claim never uses jobs.Queue.add except [
+  alerts.tell,
+  account.join,
+  people.Invitation.save,
+  reset.send_link,
 ]
 
 // This is the only way to sign a sheet, and it's proved to sign just what the witness was shown.

@@ -85,12 +85,12 @@ export mutation clear_upcoming(
     .map(((id, _)) => copy id)
   seen.check_unchanged(ids)
   if ids.is_empty() { return }
-  spec sheets_before = db.sheets
+  spec at_first = db
   for id in ids {
     // A sheet only goes with its match.
     invariant every key: (Text, Text) {
-      identical(db.sheets.row(key), sheets_before.row(key))
-        or (db.sheets.row(key) is none and db.fixtures.row(key.0) is none)
+      identical(db.sheet_row(key), at_first.sheet_row(key))
+        or (db.sheet_row(key) is none and db.fixtures.row(key.0) is none)
     }
 
     remove_unsigned(edit db, id)
@@ -110,8 +110,8 @@ fn remove_unsigned(edit db: State, id: Str) {
   }
 
   db.fixtures.remove(id)
-  db.sheets.remove((id, fixture.first))
-  db.sheets.remove((id, fixture.second))
+  db.remove_sheet(id, fixture.first)
+  db.remove_sheet(id, fixture.second)
 }
 
 fn unfinished_match(db: State, seen: Seen<Terms>) -> Fixture {

@@ -30,15 +30,7 @@ fn sheet_rules(before: State, after: State, edit tx: saved_state.Tx) {
   proved require kept_witnesses
 }
 
-// The claim lets the proofs of the rules follow a sheet into its table.
-pub fn seal(club_id: Str, sheet: Sheet) -> Private<Sheet> {
-  claim look_inside(result, club_id) is some(inside) and identical(inside, sheet)
-
-  Private(club_id, sheet)
-}
-
-// This is for `State.rules` and for claims. A claim in main.stet keeps other code from calling it.
-pub fn look_inside(stored: Private<Sheet>?, club_id: Str) -> Sheet? {
+fn look_inside(stored: Private<Sheet>?, club_id: Str) -> Sheet? {
   (try stored).read(private_rows.read_as(club_id))
 }
 

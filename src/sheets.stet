@@ -111,6 +111,10 @@ export mutation save(
   change: Edit<Entries>,
   is_for_witness: Bool,
 ) -> Entries {
+  // Nothing that an outsider can see changes, and only this club is mailed.
+  claim if succeeds { db.differs_only_in_secret(old db, match_id, club_id) }
+  claim before alerts.tell(club_id: told, match_id: about) { told == club_id and about == match_id }
+
   (viewer, today) = (access.viewer(db, user), calendar.today(tx.now, zone))
   fixture = fixture_to_work_on(db, viewer, :enter_scores, match_id, club_id)
   if not weeks.has_begun(fixture.week, today) {
@@ -132,7 +136,7 @@ export mutation save(
   authors.add(tx.user_id)
   step: Step = if is_for_witness { :with_witness } else { :draft }
   sheet = Sheet { shot_on, cards, remarks: entries.remarks, authors, step }
-  db.sheets.put((match_id, club_id), state.seal(club_id, sheet))
+  db.put_sheet(match_id, club_id, sheet)
   if is_for_witness and saved?.step != :with_witness {
     alerts.tell(db, edit tx, club_id, :witness, match_id, :to_sign)
   }

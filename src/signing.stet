@@ -12,11 +12,19 @@ import ./state { Reason, Sheet, Signature, State }
 
 export mutation sign(user: User, edit db: State, edit tx: Tx, seen: Seen<Paper>) {
   // The witness signs just the sheet that they were shown.
+  claim if succeeds { is_as_shown(db, seen.value) }
+
+  // All that's saved is its signature, which has nothing from the sheet in it.
   claim if succeeds {
     spec key = (seen.value.match_id, seen.value.club_id)
-    is_as_shown(db, seen.value)
-      and db.signatures.row(key)?.witness_id == user.id
+    spec witness = db.names.row(user.id) else ""
+    db.differs_only_in_signatures(old db)
       and db.signatures.differs_only_at(old db.signatures, key)
+      and db.signatures.row(key) == Signature { witness_id: user.id, witness, at: old tx.now }
+  }
+
+  claim before alerts.tell(match_id: about, news: news) {
+    about == seen.value.match_id and news is :opened
   }
 
   Paper { match_id, club_id, .. } = seen.value
@@ -52,18 +60,27 @@ export mutation send_back(
 ) {
   claim if succeeds { is_as_shown(old db, seen.value) }
 
+  // Nothing that an outsider can see changes, and only this club is mailed.
+  claim if succeeds {
+    db.differs_only_in_secret(old db, seen.value.match_id, seen.value.club_id)
+  }
+
+  claim before alerts.tell(club_id: told, match_id: about) {
+    told == seen.value.club_id and about == seen.value.match_id
+  }
+
   Paper { match_id, club_id, .. } = seen.value
   viewer = access.viewer(db, user)
   _ = sheets.fixture_to_work_on(db, viewer, :witness_sheet, match_id, club_id)
   sheet = Sheet { ..sheet_with_witness(db, viewer, seen), step: :sent_back(reason) }
-  db.sheets.put((match_id, club_id), state.seal(club_id, sheet))
+  db.put_sheet(match_id, club_id, sheet)
   alerts.tell(db, edit tx, club_id, :captain, match_id, :sent_back)
 }
 
 // This doesn't call `sheets.paper`, so it would notice if that left something out.
 spec fn is_as_shown(db: State, shown: Paper) -> Bool {
   Paper { match_id, club_id, .. } = shown
-  sheet = state.look_inside(db.sheets.row((match_id, club_id)), club_id) else return false
+  sheet = db.sheet(match_id, club_id) else return false
 
   // A new field won't compile until it's listed here.
   Sheet { shot_on, cards, remarks, authors: _, step: _ } = sheet

@@ -1,5 +1,6 @@
 // What the server saves. Rows are held in memory, and each change is synced to a log on disk before
 // the reply is sent. rules.stet has the rules that every change has to follow.
+part sealed
 part rules
 part club_rules
 part fixture_rules
@@ -123,8 +124,8 @@ pub type State {
   pub seasons: store.Table<Text, Season> = store.Table(),          // by id
   // by id
   pub fixtures: store.Table<Text, Fixture, store.InMemory, FixtureIndexes> = store.Table(),
-  // By match and club. Each is owned by its club, and only access.stet can look inside.
-  pub sheets: store.Table<(Text, Text), Private<Sheet>> = store.Table(),
+  // By match and club. Each is owned by its club, and sealed.stet has the only ways to them.
+  sheets: store.Table<(Text, Text), Private<Sheet>> = store.Table(),
   // By match and club. These are apart from the sheets, since everyone may know what's signed.
   pub readonly signatures: store.Table<(Text, Text), Signature> = store.Table(),
   // By season, and numbered from 1 in each.
