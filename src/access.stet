@@ -3,7 +3,7 @@
 import calls
 import server/backend { User }
 import ./roles
-import ./state { Fixture, Post, Sheet, State }
+import ./state { Archer, Fixture, Post, Sheet, State }
 
 // Who is asking. Only this module can make one, so nobody can ask as someone else. A visitor's id
 // is "".
@@ -119,6 +119,15 @@ pub fn own_sheet(db: State, viewer: Viewer, match_id: Str, club_id: Str) -> Shee
 
   viewer.permit(:see_sheets, club_id)
   db.read_sheet(match_id, club_id)
+}
+
+// Returns the archers with their ids.
+pub fn own_squad(db: State, viewer: Viewer, club_id: Str) -> List<(Text, Archer)> {
+  claim succeeds == viewer.is_inside(club_id)
+  claim before State.read_squad(_, owner) { viewer.is_inside(owner) }
+
+  viewer.permit(:see_squad, club_id)
+  db.read_squad(club_id)
 }
 
 spec fn has_opened(db: State, match_id: Str) -> Bool {

@@ -33,6 +33,7 @@ pub table News | headline: Str {
 // The mail is queued in the caller's change, so it's only sent if that's saved.
 pub fn tell(db: State, edit tx: Tx, club_id: Str, post: Post, match_id: Str, news: News) {
   claim never uses State.read_sheet
+  claim never uses State.read_squad
 
   subject = "{fixtures.title(db, fixtures.find(db, match_id))}: {news.headline}"
   for person_id in clubs.holders_of(db, club_id, post) {

@@ -23,6 +23,7 @@ import ./routes
 import ./secrecy
 import ./sheets
 import ./signing
+import ./squads
 import ./state { database }
 
 // These are the only ways to learn anything about a saved sheet.
@@ -40,6 +41,18 @@ claim never uses access.own_sheet except [
 ]
 
 claim never uses state.State.put_sheet except [sheets.save, signing.send_back]
+
+// The same goes for a squad, which has the names of a sheet's newcomers.
+claim never uses state.State.read_squad except [access.own_squad]
+
+claim never uses access.own_squad except [
+  sheets.own,
+  sheets.save,
+  squads.add,
+  squads.list,
+  squads.rename,
+  squads.set_retired,
+]
 
 // All mail about a match is queued by `alerts.tell`, which can't be given anything from a sheet.
 claim never uses jobs.Queue.add except [

@@ -1,5 +1,6 @@
-// The only ways to the table of sheets, which is private so that no other code can even count them.
-// The claims in main.stet say who may call each of these.
+// The only ways to the sheets and the squads, whose tables are private so that no other code can
+// even count them. A squad is as secret as a sheet, since a newcomer on a sheet joins it. The
+// claims in main.stet say who may call these.
 part of state
 
 pub fn State.read_sheet(self, match_id: Str, club_id: Str) -> Sheet? {
@@ -14,6 +15,17 @@ pub fn State.put_sheet(edit self, match_id: Str, club_id: Str, sheet: Sheet) {
 
 pub fn State.remove_sheet(edit self, match_id: Str, club_id: Str) {
   @sheets.remove((match_id, club_id))
+}
+
+// Returns the archers with their ids.
+pub fn State.read_squad(self, club_id: Str) -> List<(Text, Archer)> {
+  claim every (id, archer) in result { @archer(club_id, id) == archer }
+
+  @archers.all().under(club_id).to_list().map(((key, archer)) => (copy key.1, copy archer))
+}
+
+pub fn State.put_archer(edit self, club_id: Str, id: Str, archer: Archer) {
+  @archers.put((club_id, id), archer)
 }
 
 // The claim lets the proofs of the rules follow a sheet into its table.
@@ -31,8 +43,14 @@ pub spec fn State.sheet(self, match_id: Str, club_id: Str) -> Sheet? {
 
 pub spec fn State.sheet_row(self, key: (Text, Text)) -> Private<Sheet>? { @sheets.row(key) }
 
-// Whether nothing has changed but this club's sheet for this match, and the squads. A table that's
-// added later has to stay the same too.
+pub spec fn State.archer(self, club_id: Str, id: Str) -> Archer? { @archers.row((club_id, id)) }
+
+// In these, a table that's added later has to stay the same too.
+pub spec fn State.differs_only_in_squads(self, was: State) -> Bool {
+  identical(self, State { ..was, archers: @archers })
+}
+
+// Whether nothing has changed but this club's sheet for this match, and the squads.
 pub spec fn State.differs_only_in_secret(self, was: State, match_id: Str, club_id: Str) -> Bool {
   identical(self, State { ..was, sheets: @sheets, archers: @archers })
     and @sheets.differs_only_at(was.sheets, (match_id, club_id))

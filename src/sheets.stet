@@ -5,6 +5,7 @@ import server/backend { Now, ServerZone, Tx, User }
 import ../share/rounds { Round }
 import ../share/weeks
 import ./access
+import ./access { Viewer }
 import ./account
 import ./alerts
 import ./calendar
@@ -75,14 +76,21 @@ export query own(user: User, db: State, now: Now, zone: ServerZone, match_id: Te
     witnesses: clubs.holders_of(db, club_id, :witness)
       .filter(id => sheet?.authors.has(id) != true)
       .map(id => account.name_of(db, id)),
-    editor: if may_enter { editor(db, club_id, fixture, sheet, today) } else { none },
+    editor: if may_enter { editor(db, viewer, club_id, fixture, sheet, today) } else { none },
     may_sign: is_waiting and sheet is some(it) and viewer.may_sign(club_id, it),
     may_send_back: is_waiting and viewer.may(:witness_sheet, club_id),
   }
 }
 
-fn editor(db: State, club_id: Str, fixture: Fixture, sheet: Sheet?, today: Date) -> Editor {
-  archers = squads.archers_of(db, club_id).filter(archer => {
+fn editor(
+  db: State,
+  viewer: Viewer,
+  club_id: Str,
+  fixture: Fixture,
+  sheet: Sheet?,
+  today: Date,
+) -> Editor {
+  archers = squads.archers_of(db, viewer, club_id).filter(archer => {
     not archer.is_retired or score_of(sheet, archer.id) is not none
   })
 
@@ -122,12 +130,12 @@ export mutation save(
   }
 
   saved = access.own_sheet(db, viewer, match_id, club_id)
-  shown = editor(db, club_id, fixture, saved, today)
+  shown = editor(db, viewer, club_id, fixture, saved, today)
   entries = change.over(shown.entries)
   shot_on = shown.days.first_where(day => day == entries.shot_on) else fail calls.invalid(
     "Choose the day that you shot on. It has to be in the agreed week, and not still to come."
   )
-  cards = make_cards(edit db, edit tx, club_id, fixture.round, entries, shown.archers)
+  cards = make_cards(edit db, edit tx, viewer, club_id, fixture.round, entries, shown.archers)
   if is_for_witness and cards.is_empty() {
     fail calls.invalid("Enter at least one score before you hand the sheet to a witness.")
   }
@@ -141,7 +149,7 @@ export mutation save(
     alerts.tell(db, edit tx, club_id, :witness, match_id, :to_sign)
   }
 
-  editor(db, club_id, fixture, sheet, today).entries
+  editor(db, viewer, club_id, fixture, sheet, today).entries
 }
 
 fn scores_by_archer(lines: [Line], archers: [Archer], round: Round) -> Map<Text, Score> {
@@ -169,6 +177,7 @@ fn check_score(score: Score, round: Round, field: Str) {
 fn make_cards(
   edit db: State,
   edit tx: Tx,
+  viewer: Viewer,
   club_id: Str,
   round: Round,
   entries: Entries,
@@ -177,10 +186,10 @@ fn make_cards(
   var scores = scores_by_archer(entries.lines, archers, round)
   for i, newcomer in entries.newcomers {
     check_score(newcomer.score, round, field: "change.newcomers[{i}].score")
-    scores[squads.enroll(edit db, edit tx, club_id, newcomer.name)] = newcomer.score
+    scores[squads.enroll(edit db, edit tx, viewer, club_id, newcomer.name)] = newcomer.score
   }
 
-  squads.archers_of(db, club_id).filter_map(archer => {
+  squads.archers_of(db, viewer, club_id).filter_map(archer => {
     Card { archer_id: archer.id, name: archer.name, score: try scores.get(archer.id) }
   })
 }
@@ -188,7 +197,7 @@ fn make_cards(
 // Returns the match, if the viewer may do `action` to the club's sheet for it.
 pub fn fixture_to_work_on(
   db: State,
-  viewer: access.Viewer,
+  viewer: Viewer,
   action: access.Action,
   match_id: Str,
   club_id: Str,

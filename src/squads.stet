@@ -3,34 +3,35 @@ import calls { Edit }
 import unicode
 import server/backend { Tx, User }
 import ./access
+import ./access { Viewer }
 import ./state { Name, State }
 
 // An archer retires and isn't removed, so that their record goes on if they come back.
 pub data Archer { key id: Text, name: Name, is_retired: Bool }
 
-pub fn archers_of(db: State, club_id: Str) -> List<Archer> {
-  db.archers.all()
-    .under(club_id)
-    .to_list()
-    .map(((key, saved)) => Archer { id: key.1, name: saved.name, is_retired: saved.is_retired })
+pub fn archers_of(db: State, viewer: Viewer, club_id: Str) -> List<Archer> {
+  access.own_squad(db, viewer, club_id)
+    .map(((id, saved)) => Archer { id, name: saved.name, is_retired: saved.is_retired })
     .sorted_by(archer => unicode.name_key(archer.name))
 }
 
 export query list(user: User, db: State, club_id: Text) -> List<Archer> {
-  access.viewer(db, user).permit(:see_squad, club_id)
-  archers_of(db, club_id)
+  archers_of(db, access.viewer(db, user), club_id)
 }
 
 export mutation add(user: User, edit db: State, edit tx: Tx, club_id: Text, name: Name) {
-  access.viewer(db, user).permit(:keep_squad, club_id)
-  _ = enroll(edit db, edit tx, club_id, name)
+  claim if succeeds { db.differs_only_in_squads(old db) }
+
+  viewer = access.viewer(db, user)
+  viewer.permit(:keep_squad, club_id)
+  _ = enroll(edit db, edit tx, viewer, club_id, name)
 }
 
 // Returns the new archer's id.
-pub fn enroll(edit db: State, edit tx: Tx, club_id: Str, name: Name) -> Text {
-  check_name_is_free(db, club_id, name)
+pub fn enroll(edit db: State, edit tx: Tx, viewer: Viewer, club_id: Str, name: Name) -> Text {
+  check_name_is_free(db, viewer, club_id, name)
   id = tx.new_id()
-  db.archers.insert((club_id, id), state.Archer { name })
+  db.put_archer(club_id, id, state.Archer { name })
   id
 }
 
@@ -41,29 +42,38 @@ export mutation rename(
   id: Text,
   change: Edit<Name>,
 ) -> Name {
-  saved = archer_to_change(db, user, club_id, id)
+  claim if succeeds { db.differs_only_in_squads(old db) }
+
+  viewer = access.viewer(db, user)
+  saved = archer_to_change(db, viewer, club_id, id)
   name = change.over(saved.name)
   if unicode.name_key(name) != unicode.name_key(saved.name) {
-    check_name_is_free(db, club_id, name)
+    check_name_is_free(db, viewer, club_id, name)
   }
 
-  db.archers.put((club_id, id), state.Archer { ..saved, name })
+  db.put_archer(club_id, id, state.Archer { ..saved, name })
   name
 }
 
 export mutation set_retired(user: User, edit db: State, club_id: Text, id: Text, is_retired: Bool) {
-  saved = archer_to_change(db, user, club_id, id)
-  db.archers.put((club_id, id), state.Archer { ..saved, is_retired })
+  claim if succeeds { db.differs_only_in_squads(old db) }
+
+  saved = archer_to_change(db, access.viewer(db, user), club_id, id)
+  db.put_archer(club_id, id, state.Archer { ..saved, is_retired })
 }
 
-fn archer_to_change(db: State, user: User, club_id: Str, id: Str) -> state.Archer {
-  access.viewer(db, user).permit(:keep_squad, club_id)
-  db.archers.get((club_id, id)) else fail calls.not_found("That archer isn't in your squad.")
+fn archer_to_change(db: State, viewer: Viewer, club_id: Str, id: Str) -> state.Archer {
+  viewer.permit(:keep_squad, club_id)
+  for (archer_id, archer) in access.own_squad(db, viewer, club_id) {
+    if archer_id == id { return archer }
+  }
+
+  fail calls.not_found("That archer isn't in your squad.")
 }
 
 // A witness has only the name to tell archers apart by.
-fn check_name_is_free(db: State, club_id: Str, name: Str) {
-  for archer in archers_of(db, club_id) {
+fn check_name_is_free(db: State, viewer: Viewer, club_id: Str, name: Str) {
+  for archer in archers_of(db, viewer, club_id) {
     if unicode.name_key(archer.name) != unicode.name_key(name) { continue }
     if archer.is_retired {
       fail calls.invalid("{archer.name} has retired. You can bring them back on the club's page.")

@@ -120,8 +120,9 @@ pub type State {
   pub clubs: store.Table<Text, Club> = store.Table(),  // by id
   // By user id, so nobody is in two clubs.
   pub places: store.Table<Text, Place, store.InMemory, PlaceIndexes> = store.Table(),
-  pub archers: store.Table<(Text, Text), Archer> = store.Table(),  // by club and id
-  pub seasons: store.Table<Text, Season> = store.Table(),          // by id
+  // By club and id. sealed.stet has the only ways to these.
+  archers: store.Table<(Text, Text), Archer> = store.Table(),
+  pub seasons: store.Table<Text, Season> = store.Table(),  // by id
   // by id
   pub fixtures: store.Table<Text, Fixture, store.InMemory, FixtureIndexes> = store.Table(),
   // By match and club. Each is owned by its club, and sealed.stet has the only ways to them.
