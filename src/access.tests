@@ -54,10 +54,13 @@ test "nobody outside a club can tell anything about its unsigned sheet" with sce
   two_worlds.run(play, worlds => {
     (id, mull, skye) = mull_against_skye()
     skye.shoot_and_sign(id, [500, 400])
-    _ = worlds.secretly(owner: mull.captain, outsiders: outsiders_of(mull, skye), () => {
+    outsiders = outsiders_of(mull, skye)
+    _ = worlds.secretly(owner: mull.captain, outsiders, () => {
       mull.hand_in(id, [510])
       mull.witness.post_call(Server.signing.send_back(paper_seen_by(mull.witness, id), "Too good"))
     })
+
+    all_try(outsiders, confirming_the_witness(mull))
   })
 }
 
@@ -65,12 +68,15 @@ test "nobody outside a club can tell what's on a sheet that only it has signed" 
   set_time_limit(15m)
   two_worlds.run(play, worlds => {
     (id, mull, skye) = mull_against_skye()
+    outsiders = outsiders_of(mull, skye)
     _ = worlds.secretly_either(
       owner: mull.captain,
-      outsiders: outsiders_of(mull, skye),
+      outsiders,
       () => signed_with(mull, id, [510]),
       () => signed_with(mull, id, [300, 200, 100]),
     )
+
+    all_try(outsiders, confirming_the_witness(mull))
   })
 }
 
@@ -79,7 +85,16 @@ fn signed_with(team: Team, match_id: Str, scores: [Score]) -> Reply {
   team.witness.post_call(Server.signing.sign(paper_seen_by(team.witness, match_id)))
 }
 
-fn outsiders_of(team: Team, rival: Team) -> List<TestClient> {
+// This is for the calls whose arguments two_worlds can't make up.
+pub fn all_try(outsiders: [TestClient], call: calls.ExportCall<()>) {
+  for outsider in outsiders { _ = outsider.post_call(call) }
+}
+
+pub fn confirming_the_witness(team: Team) -> calls.ExportCall<()> {
+  Server.posts.set(holder(team.captain, team.id, "mull-witness"), :witness)
+}
+
+pub fn outsiders_of(team: Team, rival: Team) -> List<TestClient> {
   applicant = joined("applicant")
   applicant.send(Server.posts.ask_to_join(team.id))
   [rival.captain, signed_in("secretary"), applicant, anonymous()]
