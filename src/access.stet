@@ -3,6 +3,7 @@
 import calls
 import server/backend { User }
 import ./roles
+import ./roles { Role }
 import ./state { Archer, Fixture, Post, Sheet, State }
 
 // Who is asking. Only this module can make one, so nobody can ask as someone else. A visitor's id
@@ -15,7 +16,9 @@ pub check Viewer {
 
 pub fn viewer(db: State, user: User?) -> Viewer {
   claim if user is some(it) {
-    result.id == it.id and result.place == db.places.row(it.id)
+    result.id == it.id
+      and result.place == db.places.row(it.id)
+      and result.is_secretary == (it.role >= Role.secretary.rank())
   } else {
     result.place is none and not result.is_secretary
   }
@@ -26,6 +29,14 @@ pub fn viewer(db: State, user: User?) -> Viewer {
 
 pub fn Viewer.post_in(self, club_id: Str) -> Post? {
   if @place is some(place) and place.club_id == club_id { place.post } else { none }
+}
+
+spec fn Viewer.is_inside(self, club_id: Str) -> Bool {
+  @place is some(place) and place.club_id == club_id and place.post is not :applicant
+}
+
+spec fn Viewer.holds(self, post: Post, club_id: Str) -> Bool {
+  @place is some(place) and place.club_id == club_id and place.post == post
 }
 
 // What someone may do in one club.
@@ -67,11 +78,23 @@ table refusal(action: Action) -> Str {
 }
 
 pub fn Viewer.may(self, action: Action, club_id: Str) -> Bool {
+  // This is NOTES.md's list of who may do what, by action and not by post.
+  claim result == match action {
+    :see_sheets | :see_squad => @is_inside(club_id)
+    :enter_scores | :keep_squad => @holds(:captain, club_id)
+    :witness_sheet => @holds(:witness, club_id)
+    :see_people => @is_inside(club_id) or @is_secretary
+    :manage_people => @holds(:captain, club_id) or @is_secretary
+    :appoint => @is_secretary
+  }
+
   (@post_in(club_id) is some(post) and post_allows(post, action))
     or (@is_secretary and secretary_may(action))
 }
 
 pub fn Viewer.permit(self, action: Action, club_id: Str) {
+  claim succeeds == @may(action, club_id)
+
   if not @may(action, club_id) { fail calls.forbidden(refusal(action)) }
 }
 
@@ -102,10 +125,6 @@ pub fn Viewer.captained_side(self, fixture: Fixture) -> Text? {
 
 pub fn Viewer.may_sign(self, club_id: Str, sheet: Sheet) -> Bool {
   @may(:witness_sheet, club_id) and not sheet.authors.has(@id)
-}
-
-spec fn Viewer.is_inside(self, club_id: Str) -> Bool {
-  @place is some(place) and place.club_id == club_id and place.post is not :applicant
 }
 
 // Returns none if the club hasn't begun its sheet.

@@ -19,6 +19,13 @@ pub type GivenPost = Post where it is not :applicant, "Choose a post."
 
 // Those who are waiting come first, and then the captains.
 export query in_club(user: User, db: State, club_id: Text) -> List<Clubmate> {
+  // Only the club's captains and the secretary are given an email address.
+  claim if succeeds {
+    every mate in result {
+      mate.email is none or access.viewer(db, user).may(:manage_people, club_id)
+    }
+  }
+
   viewer = access.viewer(db, user)
   viewer.permit(:see_people, club_id)
   is_manager = viewer.may(:manage_people, club_id)

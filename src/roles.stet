@@ -12,6 +12,9 @@ pub table Role.rank(self) -> Int {
 
 pub fn is_secretary(rank: Int) -> Bool { rank >= Role.secretary.rank() }
 
+// The rules and the code both call `is_secretary`, so only this would notice a mistake in it.
+claim every role: Role { is_secretary(role.rank()) == (role is :secretary) }
+
 pub fn with_rank(rank: Int) -> Role {
   if is_secretary(rank) { :secretary } else { :member }
 }
