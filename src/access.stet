@@ -155,14 +155,15 @@ spec fn has_opened(db: State, match_id: Str) -> Bool {
     and db.signatures.row((match_id, it.second)) is not none
 }
 
+pub spec fn signed_sheets(db: State, match_id: Str) -> (Sheet, Sheet)? {
+  if not has_opened(db, match_id) { return none }
+  fixture = try db.fixtures.row(match_id)
+  (try db.sheet(match_id, fixture.first), try db.sheet(match_id, fixture.second))
+}
+
 // Returns the first club's sheet and the second's, which anyone may see once both are signed.
 pub fn opened_sheets(db: State, match_id: Str) -> (Sheet, Sheet)? {
-  claim if result is some((first, second)) {
-    has_opened(db, match_id)
-      and db.fixtures.row(match_id) is some(it)
-      and db.sheet(match_id, it.first) == first
-      and db.sheet(match_id, it.second) == second
-  }
+  claim identical(result, signed_sheets(db, match_id))
 
   // No sheet is read until its match has opened.
   claim before State.read_sheet(_, id, _) { has_opened(db, id) }

@@ -26,14 +26,34 @@ pub data Side { club: Badge, is_signed: Bool, points: Int?, has_won: Bool }
 
 pub data Match { key id: Text, week: Date, round: Round, stage: Stage, first: Side, second: Side }
 
+// The result of a match is the comparison of its two signed sheets, each under its own club.
+pub spec fn result_of(db: State, id: Str) -> Comparison? {
+  (first, second) = try access.signed_sheets(db, id)
+  duels.compare(first.cards, second.cards)
+}
+
 // Returns none until both sheets are signed.
 pub fn comparison(db: State, id: Str) -> Comparison? {
+  claim identical(result, result_of(db, id))
+
   (first, second) = try access.opened_sheets(db, id)
   duels.compare(first.cards, second.cards)
 }
 
 // Returns one for each club, or none if the match doesn't count in the table.
 pub fn outings_in(db: State, id: Str, fixture: Fixture) -> List<Outing> {
+  claim if fixture.ruling?.walkover_to is some(winner) {
+    result
+      == [standings.walkover(fixture.first, winner), standings.walkover(fixture.second, winner)]
+  } else if result_of(db, id) is some(it) {
+    result == [
+      standings.outing(fixture.first, it.first_points, it.second_points),
+      standings.outing(fixture.second, it.second_points, it.first_points),
+    ]
+  } else {
+    result.is_empty()
+  }
+
   if fixture.ruling?.walkover_to is some(winner) {
     return [fixture.first[..], fixture.second[..]].map(
       club_id => standings.walkover(club_id, winner)
@@ -48,6 +68,21 @@ pub fn outings_in(db: State, id: Str, fixture: Fixture) -> List<Outing> {
 }
 
 pub fn summary(db: State, id: Str, fixture: Fixture, today: Date) -> Match {
+  // Each club is shown with its own points, and only the one with more has won.
+  claim if succeeds {
+    spec compared = result_of(db, id)
+    result.first.club.id == fixture.first
+      and result.second.club.id == fixture.second
+      and result.first.points == compared?.first_points
+      and result.second.points == compared?.second_points
+      and (result.stage is :played) == (compared is not none)
+  }
+
+  claim if succeeds and fixture.ruling is none and result_of(db, id) is some(it) {
+    result.first.has_won == (it.first_points > it.second_points)
+      and result.second.has_won == (it.second_points > it.first_points)
+  }
+
   compared = comparison(db, id)
   outings = outings_in(db, id, fixture)
   Match {
@@ -110,6 +145,19 @@ export query one(
   zone: ServerZone,
   id: Text,
 ) -> MatchPage by anyone {
+  // The page has the result, and each club's own day and remarks.
+  claim if succeeds { identical(result.opened?.comparison, result_of(db, id)) }
+  claim if succeeds and result.opened is some(shown) {
+    access.signed_sheets(db, id) is some((first, second))
+      and (shown.first.shot_on, shown.first.remarks) == (first.shot_on, first.remarks)
+      and (shown.second.shot_on, shown.second.remarks) == (second.shot_on, second.remarks)
+  }
+
+  claim if succeeds {
+    db.fixtures.row(id) is some(it)
+      and result.summary == summary(db, id, it, calendar.today(now, zone))
+  }
+
   (viewer, fixture) = (access.viewer(db, user), fixtures.find(db, id))
   today = calendar.today(now, zone)
   MatchPage {

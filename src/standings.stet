@@ -6,6 +6,7 @@ pub type Finish = won | drawn | lost
 pub data Outing { club_id: Text, finish: Finish, scored: Size, conceded: Size }
 
 pub fn outing(club_id: Str, scored: Size, conceded: Size) -> Outing {
+  claim result.club_id == club_id and result.scored == scored and result.conceded == conceded
   claim (result.finish is :won) == (scored > conceded)
   claim (result.finish is :lost) == (scored < conceded)
 
@@ -14,6 +15,10 @@ pub fn outing(club_id: Str, scored: Size, conceded: Size) -> Outing {
 }
 
 pub fn walkover(club_id: Str, winner: Str) -> Outing {
+  // It's a win or a loss, with no duels.
+  claim result.club_id == club_id and result.scored == 0 and result.conceded == 0
+  claim (result.finish is :won) == (club_id == winner) and result.finish is not :drawn
+
   Outing { club_id, finish: if club_id == winner { :won } else { :lost }, scored: 0, conceded: 0 }
 }
 
@@ -34,6 +39,11 @@ pub data Standing { position: Int, record: Record }
 
 // Returns `part` of `whole` in tenths of a percent, to the nearest.
 pub fn share_of(part: Int, whole: Int) -> Int {
+  claim if whole == 0 { result == 0 }
+
+  // It's within a half of the true share, and exactly a half goes up.
+  claim if whole > 0 and part >= 0 { -whole < 2 * (result * whole - 1_000 * part) <= whole }
+
   if whole == 0 { 0 } else { (2_000 * part + whole) / (2 * whole) }
 }
 
@@ -43,6 +53,15 @@ pub fn record(club_id: Str, outings: [Outing], adjustment: Int = 0) -> Record {
     == 2 * outings.count(it => it.club_id == club_id and it.finish is :won)
       + outings.count(it => it.club_id == club_id and it.finish is :drawn)
       + adjustment
+
+  // The other figures are of the club's own matches too.
+  claim result.club_id == club_id and result.adjustment == adjustment
+  claim result.won == outings.count(it => it.club_id == club_id and it.finish is :won)
+  claim result.drawn == outings.count(it => it.club_id == club_id and it.finish is :drawn)
+  claim result.lost == outings.count(it => it.club_id == club_id and it.finish is :lost)
+  claim result.scored == outings.filter(it => it.club_id == club_id).sum(it => Int(it.scored))
+  claim result.conceded == outings.filter(it => it.club_id == club_id).sum(it => Int(it.conceded))
+  claim result.share == share_of(result.scored, result.scored + result.conceded)
 
   (won, drawn) = (tally(club_id, :won, outings), tally(club_id, :drawn, outings))
   own = outings.filter(it => it.club_id == club_id)
@@ -82,7 +101,25 @@ pub fn rank(records: [Record]) -> List<Standing> {
     }
   }
 
+  // A club's place is one more than the number that are ahead of it.
+  claim every it in result {
+    it.position
+      == 1 + records.count(other => {
+        other.points > it.record.points
+          or (other.points == it.record.points and other.share > it.record.share)
+      })
+  }
+
   records.sorted_by(it => (-it.points, -it.share)).map(record => {
     Standing { position: 1 + records.count(other => is_ahead(other, record)), record }
   })
+}
+
+// A squad's size does nothing for its share: several times the duels, won in the same proportion,
+// give the same one.
+pub proof fn size_is_no_advantage(scored: u16, conceded: u16, times: u8) {
+  claim if times > 0 {
+    share_of(times * Int(scored), times * (Int(scored) + conceded))
+      == share_of(scored, Int(scored) + conceded)
+  }
 }
