@@ -20,6 +20,12 @@ pub fn badge(db: State, id: Str) -> Badge {
 export query list(db: State) -> List<Badge> by anyone { by_name(db) }
 
 pub fn by_name(db: State) -> List<Badge> {
+  claim if succeeds {
+    every id: Text {
+      (any club in result { club.id == id }) == (db.clubs.row(id) is not none)
+    }
+  }
+
   db.clubs.all().keys().map(id => badge(db, id)).sorted_by(club => unicode.name_key(club.name))
 }
 

@@ -1,9 +1,12 @@
 import test_tabs { BrowserTab, css, open_tab }
+import time { Date }
 import server/scenarios { move_clock }
 import ./fixtures { add_match, add_season, march }
 import ./account { signed_in }
+import ./duels { Score, cards }
 import ./main { play }
 import ./sheets { Team, add_team }
+import ./state { Adjustment, PointsChange, Ruling, Sheet, Signature }
 
 with scenarios
 
@@ -81,4 +84,125 @@ test "a club's form is its last five matches" with test_tabs {
     expect rows_in(tab, ".league-table")[0] == "1 Mull 7 6 3 1 2 7–5 58.3% L W W D W"
     expect tab.count(css(".match-line")) == 4 and tab.is_visible("2 more")
   })
+}
+
+// ## Against a plain model
+
+type Island = coll | mull | skye | yell
+type Season = spring | summer
+type Ending = unsigned | first_signed | played | walkover_to_first | walkover_to_second | called_off
+
+// Few different scores make for many ties.
+type LowScore = Int where 0 <= it <= 3
+type Scores = List<LowScore> where 1 <= it.size <= 4
+
+data Game {
+  season: Season,
+  first: Island,
+  second: Island,
+  first_scores: Scores,
+  second_scores: Scores,
+  ending: Ending,
+} where first != second
+
+data Penalty { season: Season, club: Island, points: PointsChange }
+
+fn saved(games: [Game], penalties: [Penalty]) -> State {
+  var db = state.empty_state()
+  for it in Island.all {
+    db.clubs.put(it.name, state.Club { name: it.name, island: it.name, color: :red })
+  }
+
+  for i, game in games {
+    save_game(edit db, "{i}", march(1).plus_days(7 * i) else never, game)
+  }
+
+  for i, it in penalties {
+    adjustment = Adjustment { club_id: it.club.name, points: it.points, reason: "Late" }
+    db.adjustments.put((it.season.name, i + 1), adjustment)
+  }
+
+  db
+}
+
+fn save_game(edit db: State, id: Str, week: Date, game: Game) {
+  (first, second) = (game.first.name, game.second.name)
+  ruling: Ruling? = match game.ending {
+    :walkover_to_first => Ruling { walkover_to: first, reason: "Late" }
+    :walkover_to_second => Ruling { walkover_to: second, reason: "Late" }
+    :called_off => Ruling { walkover_to: none, reason: "Storm" }
+    else => none
+  }
+
+  season_id = game.season.name
+  db.fixtures.put(id, Fixture { season_id, first, second, round: :bray, week, ruling })
+  for (club_id, scores, is_signed) in [
+    (first, copy game.first_scores, game.ending is not :unsigned | :walkover_to_second),
+    (second, copy game.second_scores, game.ending is :played | :walkover_to_second),
+  ] {
+    shot = cards(scores.map(score => Score(score)))
+    sheet = Sheet { shot_on: week, cards: shot, remarks: "", authors: Set(), step: :with_witness }
+    db.put_sheet(id, club_id, sheet)
+    if is_signed {
+      db.add_signature(id, club_id, Signature { witness_id: "", witness: "", at: Moment.epoch() })
+    }
+  }
+}
+
+// This is written from NOTES.md, and calls none of the league's code.
+fn modeled(club: Island, games: [Game], penalties: [Penalty]) -> (Record, List<Finish>) {
+  var finishes = List<Finish>(), scored = 0, conceded = 0
+  for game in games {
+    if club != game.first and club != game.second { continue }
+    is_first = club == game.first
+    if game.ending is :walkover_to_first | :walkover_to_second {
+      finishes.push(if is_first == (game.ending is :walkover_to_first) { :won } else { :lost })
+    }
+
+    if game.ending is not :played { continue }
+    var ours = (if is_first { game.first_scores } else { game.second_scores }).sorted()
+    var theirs = (if is_first { game.second_scores } else { game.first_scores }).sorted()
+    var lead = 0
+    while ours.pop() is some(our) and theirs.pop() is some(their) {
+      edge = (our - their).clamp(-1, 1)
+      scored += 1 + edge
+      conceded += 1 - edge
+      lead += edge
+    }
+
+    finishes.push(if lead > 0 { :won } else if lead < 0 { :lost } else { :drawn })
+  }
+
+  (won, drawn) = (finishes.count(it => it is :won), finishes.count(it => it is :drawn))
+  adjustment = penalties.filter(it => it.club == club).sum(it => Int(it.points))
+  share = (F64(1_000 * scored) / F64(max(1, scored + conceded))).round().to_int() else never
+  record = Record {
+    club_id: club.name,
+    won,
+    drawn,
+    lost: finishes.size - won - drawn,
+    scored,
+    conceded,
+    share,
+    adjustment,
+    points: 2 * won + drawn + adjustment,
+  }
+
+  (record, finishes)
+}
+
+test "the table agrees with a plain model" (all_games: List<Game>, all_penalties: List<Penalty>) {
+  rows = table_of(saved(all_games, all_penalties), "spring")
+  games = all_games.filter(it => it.season is :spring)
+  penalties = all_penalties.filter(it => it.season is :spring)
+  expected = Island.all
+    .filter(club => games.any(it => it.first == club or it.second == club))
+    .map(club => modeled(club, games, penalties))
+    .sorted_by(((it, _)) => (-it.points, -it.share))
+  expect rows.map(it => copy it.record) == expected.map(it => copy it.0)
+  for i, (record, finishes) in expected {
+    level = expected.find_where(((it, _)) => (it.points, it.share) == (record.points, record.share))
+    expect rows[i].position - 1 == level and rows[i].played == finishes.size
+    expect rows[i].form.reversed() == finishes.reversed()[..min(5, finishes.size)]
+  }
 }

@@ -39,6 +39,21 @@ pub fn name_of(db: State, id: Str) -> Name {
 
 // Returns them with their ids, earliest first.
 pub fn fixtures_of(db: State, season_id: Str) -> List<(Text, Fixture)> {
+  // It has each of the season's matches once, and no others.
+  claim every (id, fixture) in result {
+    db.fixtures.row(id) == fixture and fixture.season_id == season_id
+  }
+
+  claim every id: Text {
+    if db.fixtures.row(id)?.season_id == season_id {
+      any it in result { it.0 == id }
+    }
+  }
+
+  claim every i in 0..result.size {
+    every j in 0..i { result[i].0 != result[j].0 }
+  }
+
   db.fixtures
     .all_with_key(it => it.season, season_id)
     .to_list()

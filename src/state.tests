@@ -1,6 +1,8 @@
 // These tests break each rule in rules.stet on purpose. The mutations never do, so nothing else
 // would notice if a rule were weakened or removed.
 
+pub fn empty_state() -> State { State {} }
+
 // Ann is Mull's captain and Bo is its witness. Cy and Di have those posts on Skye.
 fn sample_state() -> State {
   var sample = State {}
