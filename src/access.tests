@@ -100,18 +100,28 @@ pub fn outsiders_of(team: Team, rival: Team) -> List<TestClient> {
   [rival.captain, signed_in("secretary"), applicant, anonymous()]
 }
 
-// This is called for each of two clubs, on one server. Everyone is appointed first, so that they
-// can all try the calls that only work once.
+// This is called for each of two clubs, on one server. A call that only works once is only tried by
+// those whom the set-up has finished with. So everyone is appointed and looked up first, and those
+// who have to be refused send nothing. That leaves the four calls that it takes to appoint them,
+// which callers.tests tries.
 fn set_up_club(name: Str) -> Customer {
   (club, secretary, signed_out) = (add_club(name), signed_in("secretary"), joined("old-{name}"))
   expect signed_out.post("/_calls/sign_out", "").status() == 204
   captain = appointed("captain-{name}", club, :captain)
   witness = appointed("witness-{name}", club, :witness)
   member = appointed("member-{name}", club, :member)
+  idle_captain = appointed("idle-captain-{name}", club, :captain)
+  idle_witness = appointed("idle-witness-{name}", club, :witness)
   leaver = appointed("left-{name}", club, :captain)
   rival = add_club("rival-{name}")
   rival_captain = appointed("rival-{name}", rival, :captain)
-  answer_applicants(name, club, captain)
+  applicants = ["new-{name}", "unwanted-{name}"]
+  for applicant in applicants { joined(applicant).send(Server.posts.ask_to_join(club)) }
+  [welcome, unwanted] = applicants.map(it => holder(captain, club, it)) else never
+  removing_leaver = Server.posts.remove(holder(captain, club, "left-{name}"))
+
+  captain.send(Server.posts.set(welcome, :member))
+  captain.send(Server.posts.remove(unwanted))
   play_matches(name, Team { id: club, captain, witness }, rival, rival_captain)
   Customer {
     people: [copy captain, rival_captain, copy witness, copy member],
@@ -123,27 +133,16 @@ fn set_up_club(name: Str) -> Customer {
     ],
     refused: [
       (signed_out, "/_calls/account/my_name"),
-      (witness, only_for_captains),
+      (idle_witness, only_for_captains),
       (member, only_for_captains),
       (member, "/_calls/signing/*"),
-      (captain, "/_calls/signing/*"),
+      (idle_captain, "/_calls/signing/*"),
     ],
-    leavers: [
-      (leaver, captain.new_call(Server.posts.remove(holder(captain, club, "left-{name}")))),
-    ],
+    leavers: [(leaver, captain.new_call(removing_leaver))],
   }
 }
 
 const only_for_captains = "/_calls/posts/set /_calls/posts/remove /_calls/squads/* /_calls/sheets/* /_calls/moving/* except /_calls/squads/list /_calls/sheets/own"
-
-fn answer_applicants(name: Str, club: Str, captain: TestClient) {
-  for applicant in ["new-{name}", "unwanted-{name}"] {
-    joined(applicant).send(Server.posts.ask_to_join(club))
-  }
-
-  captain.send(Server.posts.set(holder(captain, club, "new-{name}"), :member))
-  captain.send(Server.posts.remove(holder(captain, club, "unwanted-{name}")))
-}
 
 // This leaves one match with the club's sheet signed, and one with a proposal to answer.
 fn play_matches(name: Str, team: Team, rival: Str, rival_captain: TestClient) {
