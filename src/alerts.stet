@@ -55,6 +55,8 @@ pub fn send_queued() {
 }
 
 fn send(mailer: Mailer, site_url: Href, job: jobs.Job<Alert>) {
+  claim never uses State.read_sheet
+
   member = database.members().get(job.value.person_id) else return
   address = smtp.Address.parse_international(member.name) else return
   if member.disabled { return }

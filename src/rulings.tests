@@ -51,6 +51,7 @@ test "nothing happens in a match that's been ruled on, until it's reopened" {
     signing = Server.signing.sign(paper_seen_by(mull.witness, id))
     saving = Server.sheets.save(id, skye.id, skye.entering(id, [400]), true)
     secretary.send(Server.rulings.call_off(terms_of(id), "Storm"))
+    expect newest_notice() == "Mull v Skye was called off: Storm"
     refusal = "The secretary has ruled on this match, so it's closed."
     expect mull.witness.send(signing) fails e and e.message == refusal
     expect skye.captain.send(saving) fails e and e.message == refusal
@@ -58,6 +59,7 @@ test "nothing happens in a match that's been ruled on, until it's reopened" {
       and e.message == refusal
 
     secretary.send(Server.rulings.reopen(terms_of(id)))
+    expect newest_notice() == "Mull v Skye was reopened."
     mull.witness.send(signing)
   })
 }
@@ -142,6 +144,7 @@ test "the secretary removes a match that was set by mistake" with test_tabs {
     tab.click("Remove it")
     tab.click("Remove")
     expect tab.is_visible("The secretary hasn't set any matches yet.")
+    expect newest_notice() == "Mull v Skye was removed from the week of March 1, 2027."
     expect anonymous().send(Server.matches.one(id)) fails e and e.kind is :not_found
   })
 }

@@ -23,8 +23,12 @@ export mutation sign(user: User, edit db: State, edit tx: Tx, seen: Seen<Paper>)
       and db.signatures.row(key) == Signature { witness_id: user.id, witness, at: old tx.now }
   }
 
+  // Nobody is mailed unless this opens the match.
   claim before alerts.tell(match_id: about, news: news) {
-    about == seen.value.match_id and news is :opened
+    about == seen.value.match_id
+      and news is :opened
+      and (old db).fixtures.row(about) is some(it)
+      and (old db).is_signed(about, it.rival_of(seen.value.club_id))
   }
 
   Paper { match_id, club_id, .. } = seen.value
