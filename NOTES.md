@@ -4,7 +4,7 @@
 - **What ranks the table?** The brief gives points for duels, but two big squads shoot more duels than two small ones. So the table ranks by matches won, and then by the *share* of duel points, never by their sum.
 - **Does "everyone" include visitors?** We took it to. The table, the fixtures and opened results, with archers' names, need no account. A league with junior archers may want that changed.
 - **What if one club never signs?** The secretary can give the other a walkover, or call the match off. The one signed sheet then stays sealed, since both were never signed.
-- **How far is the secretary trusted?** They're outside every club that they don't belong to, and can't let themselves into one. But they can appoint people, and so could appoint a second account of their own. Each of their appointments is on the public notice board, where a club would see it.
+- **How far is the secretary trusted?** They're outside every club that they don't belong to, and can't let themselves into one. But they can appoint people, and so could appoint a second account of their own, under any name. Each of their appointments is on the public notice board, where a club would see it.
 - **May a witness also shoot?** Archers needn't have accounts, so the app can't tell. It only keeps apart who enters a sheet and who signs it.
 
 ## Rules that must always hold
@@ -29,6 +29,8 @@
 11. Once both sheets are signed, the result stands. Nobody can rule it away.
 12. Nobody lets themselves into a club, or gives themselves a post.
 13. The notice board is never rewritten.
+14. A secretary's appointments, rulings and adjustments are posted on the notice board, and so is a match's move or removal.
+15. A walkover only goes to the one club that has signed, once the week is over.
 
 ## Other rules that a user would notice
 - A week runs from Monday to Sunday, in the server's time zone. A match can be set for this week or one within three years.
@@ -40,9 +42,10 @@
 - If clubmates tie for the last place that counts, the one whose name comes first takes it. The others are shown as having also shot.
 - The club with more duel points wins the match. A win is two points in the table, and a draw is one.
 - Shares are compared as they're shown, to a tenth of a percent. Clubs that are still level share a place.
-- A walkover can only go to the one club that has signed, once the week is over. It's a win and a loss with no duels. A match that's called off doesn't count. The secretary can take either ruling back.
+- A walkover is a win and a loss with no duels. A match that's called off doesn't count. The secretary can take either ruling back.
 - The secretary can't correct a result, but can adjust a club's points by up to 20 at a time, with a public reason.
 - A club can have several captains and witnesses. Each person has one post, in one club.
+- It's posted when a secretary removes someone from a club, but not when they turn down a request or withdraw an invitation, which ends any post that came with it.
 - Only a club's captains and the secretary see its people's email addresses.
 - The front page shows the season whose matches began most recently.
 - Witnesses are mailed when a sheet is handed in. Captains are mailed when it's sent back, when a week is proposed or changed, and when the match opens. No mail has a score in it.

@@ -17,24 +17,52 @@ Those two settings add the first secretary. Sign in, and the front page says wha
 - Each duel awards exactly two points, to the higher score or one each for a tie, and a club's total is the sum of its duels.
 - It makes no difference which club is named first.
 
-**Saved data** (src/rules.stet and its parts), for every mutation. These are also checked on each save.
+**Sealed sheets** (the claims in src/main.stet, and src/access.stet). These cover routes that are added later too.
+- A saved sheet is only read for someone who has been let into its club, or once both sheets are signed. A squad is only read for its club's people. Apart from the rules below, no other code can read or even count them, so nothing that an outsider is sent can depend on them, not even a refusal.
+- Saving a sheet, sending it back and changing a squad change none of the league's other tables. Signing saves only the witness's id, their name and the time. No other mutation can read a sealed sheet or a squad.
+- Mail about a match has nothing from a sheet in it. When a sheet is saved or sent back, only its own club is mailed, and a signature is only mailed when it opens the match.
+- As a second check, src/secrecy.stet shows that replacing or removing a sealed sheet changes nothing that an outsider is told on a match's page.
+
+This says nothing of how long a reply takes, or of when a screen refreshes. That a sheet isn't written to the log is only tested. Whoever can read the server's disk can read every sheet.
+
+**Signing** (src/signing.stet). A signature is only ever added to a sheet whose day, remarks, names and scores are the ones that the witness's call says they were shown. That the page shows them, and sends back what it showed, is only tested.
+
+**Saved data** (src/rules.stet and its parts), for every mutation. These are also checked on each save. They're about changes, so they say nothing of rows that an earlier version saved.
 - A signed sheet never changes, and a signature is never taken back.
 - Only a club's captain enters its scores or changes its squad.
-- A sheet is only signed by its club's witness, who didn't enter it, and only if its day is in the agreed week. That it has at least one score, and none above the round's maximum, is checked on every call.
+- A sheet is only signed by its club's witness, who didn't enter it, and only if its day is in the agreed week.
 - A match keeps its clubs and round. Once a sheet is signed it keeps its week and can't be removed, and once both are, it can't change at all.
 - Only a secretary sets matches, rules on them or adjusts points. Otherwise a match only moves to a week that one club proposed and the other's captain accepted.
+- A walkover only goes to a club that's in the match and has signed, when the other hasn't. That it waits for the end of the week, in the league's time zone, is proved of the one mutation that gives it.
 - A post is given by that club's captain or a secretary, and never to themselves.
+- When a secretary gives a post, a notice under their name says who, which post and which club. A ruling, a move, a match's removal and an adjustment each post a notice too, whose words are only tested.
 - Notices and adjustments are never rewritten.
 
-**Sealed sheets** (src/access.stet). Apart from the rules above, only two functions can look inside a saved sheet. One refuses anyone who hasn't been let into that club, and the other gives nothing until both sheets are signed. That no reply gives a sheet away by some other means is only tested.
+**Who may do what** (src/access.stet). A caller counts as a secretary just when their account has that role, and each post allows just the actions in a club that NOTES.md gives it. The list of a club's people only has addresses for its captains and the secretary. That each route asks about the right action is only tested, except where a rule above covers it.
 
-**The table** (src/standings.stet). From the results that it's given, a club gets two points for a win and one for a draw, plus its adjustments, and clubs are ordered by points and then share. Gathering those results, working out the share and numbering the places are only tested.
+**From the sheets to the table** (src/matches.stet, src/standings.stet and src/league.stet).
+- A match has a result just when both of its sheets are signed. It's the comparison of those two, each under its own club, and it's what the match's page is sent.
+- The club with more duel points wins. A walkover is a win and a loss with no duels, and a match with neither a result nor a walkover doesn't count.
+- A season's table has the clubs that have a match in it, and counts each of its matches once. A club gets two points for a win and one for a draw, plus its adjustment.
+- A club's share is its part of the duel points, to the nearest tenth of a percent. Clubs are ordered by points and then share, and level clubs share a place.
+
+Choosing the season, adding up a club's adjustments, that no club is listed twice, and the columns for matches played and form are only tested.
+
+## What's checked as it runs
+A call that would break one of these is refused, and saves nothing.
+- A signed sheet has at least one score, none above the round's maximum, and each archer once.
+- A club has at most one match in a week.
+- No mutation gives a walkover before its week's Sunday has begun in UTC.
+- Only a secretary sets someone else's name.
 
 ## What's only tested
-Everything else, including the whole page, that a proper request is accepted, that a witness signs just what they were shown, the draw, archers' averages and the mail. The tests run the real server and page for several people at once, with stale screens, races, lost replies and crashes. Two of them play a match twice with different secrets, and compare what outsiders are sent.
+Everything else, including the whole page, that a proper request is accepted, accounts, the draw, archers' averages and that mail arrives. The tests run the real server and page for several people at once, with stale screens, races, lost replies and crashes.
+- Three tests play matches twice with different sheets, and compare what outsiders are sent. One varies everything on a sheet, and has a former captain and matches that are moved, overdue, awarded and called off.
+- src/callers.tests has twelve kinds of person send every call that isn't open to all. It covers the four routes that the access test notes as not tested for some callers.
+- The table is compared with a plain model, on generated seasons.
 
 ## Finding your way
-- src/ is the server. Begin with state.stet for the data, rules.stet, and access.stet for who may do what. Most other files export one feature's queries and mutations, and have a .tests file beside them.
+- src/ is the server. Begin with state.stet for the data, rules.stet, access.stet for who may do what, and the claims in main.stet. Most other files export one feature's queries and mutations, and have a .tests file beside them.
 - site/ is the page, which starts in site/src/app.stet. share/ has what both use, such as the list of rounds.
 - The tables are extra/data_table. The duels and a sheet's scores are plain lists, since their order is their meaning and mustn't be sorted away. Scores are typed in an ordinary form, and not in data_table's grid, so that a whole sheet is saved at once and is easy to fill in on a phone.
 - Run `stet accept` after changing a saved type.

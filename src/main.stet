@@ -20,7 +20,7 @@ import ./alerts
 import ./people
 import ./reset
 import ./routes
-import ./secrecy
+import ./secrecy  // so that its claims are proved
 import ./sheets
 import ./signing
 import ./squads
