@@ -39,12 +39,21 @@ test "a member can't tell what another's email address is" with scenarios {
   set_time_limit(15m)
   two_worlds.run(play, worlds => {
     (secretary, (bo, _)) = (signed_in("secretary"), invited("bo"))
+    (mull, skye, season) = (add_club("Mull"), add_club("Skye"), add_season("Spring"))
+    outsiders = [bo, anonymous()]
     _ = worlds.secretly_either(
       owner: secretary,
-      outsiders: [bo, anonymous()],
+      outsiders,
       () => secretary.post_call(Server.people.invite("Ann", "ann@example.com", :member)),
       () => secretary.post_call(Server.people.invite("Ann", "amy@example.com", :member)),
     )
+
+    ann = copy (secretary.send(Server.people.list()).first_where(it => it.is_invited) else never)
+    appointing = Server.posts.appoint(mull, ann.id, :member)
+    all_try(outsiders, appointing)
+    secretary.send(appointing)
+    all_try(outsiders, Server.posts.set(holder(secretary, mull, "Ann"), :witness))
+    all_try(outsiders, Server.fixtures.draw(season, [mull, skye], :bray, march(8), 1))
   })
 }
 
