@@ -30,6 +30,12 @@ fn club_rules(before: State, after: State, edit tx: saved_state.Tx) {
 
   kept_squads = tx.keeps_rule("only its captain changes a club's squad", squads_are_own)
   proved require kept_squads
+
+  squads_fit = archers.all_changes(before.archers, (key, old_archer, _) => {
+    old_archer is not none or archers.count_under(key.0) <= max_squad
+  })
+
+  tx.guard_rule("a squad doesn't grow past its limit", squads_fit)
 }
 
 fn State.has_post(self, user_id: Str, club_id: Str, post: Post) -> Bool {

@@ -123,6 +123,9 @@ export mutation save(
   claim if succeeds { db.differs_only_in_secret(old db, match_id, club_id) }
   claim before alerts.tell(club_id: told, match_id: about) { told == club_id and about == match_id }
 
+  // Every other save waits for this one, so it can't go through the squad again for each line.
+  claim State.read_squad.calls.size <= 4
+
   (viewer, today) = (access.viewer(db, user), calendar.today(tx.now, zone))
   fixture = fixture_to_work_on(db, viewer, :enter_scores, match_id, club_id)
   if not weeks.has_begun(fixture.week, today) {

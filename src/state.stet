@@ -43,6 +43,9 @@ pub PlaceIndexes is store.Indexes<Text, Place> {
 
 pub data Archer { name: Name, is_retired: Bool = false }
 
+// Saves take turns, so this keeps one club's from holding up the rest. It counts retired archers.
+pub const max_squad = 500
+
 // ## Matches
 
 pub data Season { name: Name }

@@ -131,6 +131,27 @@ test "only its captain changes a club's squad" {
   expect not is_allowed(each("bo", "cy", "secretary"), db => db.archers.put(("mull", "1"), archer))
 }
 
+fn add_archers(edit db: State, club_id: Str, count: Int) {
+  for _ in 0..count {
+    db.archers.put((club_id, "{db.archers.size()}"), Archer { name: "Morag" })
+  }
+}
+
+test "a squad doesn't grow past its limit" {
+  for count in [500, 501] {
+    expect is_allowed_after(
+      db => add_archers(edit db, "skye", 1),
+      "ann",
+      db => add_archers(edit db, "mull", count),
+    ) == (count == 500)
+  }
+
+  // One that was saved before there was a limit can still be kept.
+  expect is_allowed_after(db => add_archers(edit db, "mull", 501), "ann", db => {
+    db.archers.put(("mull", "0"), Archer { name: "Morag", is_retired: true })
+  })
+}
+
 test "only a secretary edits seasons, and none is removed" {
   expect is_allowed("secretary", db => db.seasons.put("summer", Season { name: "Summer" }))
   expect not is_allowed("ann", db => db.seasons.put("summer", Season { name: "Summer" }))
