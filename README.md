@@ -51,7 +51,7 @@ Choosing the season, adding up a club's adjustments, that no club is listed twic
 ## What's checked as it runs
 A call that would break one of these is refused, and saves nothing.
 - A signed sheet has at least one score, none above the round's maximum, and each archer once.
-- A club has at most one match in a week.
+- A club has at most one match in a week, and its squad can't grow past 500.
 - No mutation gives a walkover before its week's Sunday has begun in UTC.
 - Only a secretary sets someone else's name.
 

@@ -189,7 +189,11 @@ fn make_cards(
   var scores = scores_by_archer(entries.lines, archers, round)
   for i, newcomer in entries.newcomers {
     check_score(newcomer.score, round, field: "change.newcomers[{i}].score")
-    scores[squads.enroll(edit db, edit tx, viewer, club_id, newcomer.name)] = newcomer.score
+  }
+
+  names = entries.newcomers.map(it => copy it.name)
+  for i, id in squads.enroll(edit db, edit tx, viewer, club_id, names) {
+    scores[id] = entries.newcomers[i].score
   }
 
   squads.archers_of(db, viewer, club_id).filter_map(archer => {

@@ -118,6 +118,11 @@ test "a sheet that can't be true is refused, with the reason" {
     expect refusal_of(mull, id, it => it.lines[0].archer_id = "ringer").contains("in your squad")
     twin = Newcomer { row: 1, name: "mull 1", score: 500 }
     expect refusal_of(mull, id, it => it.newcomers.push(twin)).contains("already in the squad")
+    twins = [
+      Newcomer { row: 1, name: "Ailsa", score: 1 },
+      Newcomer { row: 2, name: "AILSA", score: 2 },
+    ]
+    expect refusal_of(mull, id, it => it.newcomers.extend(twins)).contains("already in the squad")
     expect refusal_of(mull, id, it => it.shot_on = march(2)).contains("not still to come")
 
     // A sheet can be late, as long as it was shot in time.
@@ -161,6 +166,20 @@ test "an archer who retires keeps a score that they've shot, and gets no new lin
 
     shown = sheet_seen_by(mull.captain, id).editor else never
     expect shown.archers.map(it => copy it.name) == ["Mull 1", "Mull 3", "Mull 4", "Mull 5"]
+  })
+}
+
+test "newcomers keep their own scores, and can fill a squad but not overfill it" {
+  play(() => {
+    (id, mull, _) = mull_against_skye()
+    crowd = List.filled_by(496, i => Newcomer { row: i, name: "Archer {i}", score: i })
+    full = "A squad can have up to 500 archers, counting retired ones."
+    expect refusal_of(mull, id, it => it.newcomers = crowd) == full
+    expect refusal_of(mull, id, it => it.newcomers = crowd[1..]) == "It was saved."
+    cards = copy paper_seen_by(mull.witness, id).value.cards
+    expect cards.size == 496 and cards[1..].all(it => it.name == "Archer {it.score}")
+    expect mull.captain.send(Server.squads.add(mull.id, "Ailsa")) fails e and e.message == full
+    mull.hand_in(id, [500])
   })
 }
 

@@ -4,7 +4,7 @@ import unicode
 import server/backend { Tx, User }
 import ./access
 import ./access { Viewer }
-import ./state { Name, State }
+import ./state { max_squad, Name, State }
 
 // An archer retires and isn't removed, so that their record goes on if they come back.
 pub data Archer { key id: Text, name: Name, is_retired: Bool }
@@ -24,15 +24,31 @@ export mutation add(user: User, edit db: State, edit tx: Tx, club_id: Text, name
 
   viewer = access.viewer(db, user)
   viewer.permit(:keep_squad, club_id)
-  _ = enroll(edit db, edit tx, viewer, club_id, name)
+  _ = enroll(edit db, edit tx, viewer, club_id, [name])
 }
 
-// Returns the new archer's id.
-pub fn enroll(edit db: State, edit tx: Tx, viewer: Viewer, club_id: Str, name: Name) -> Text {
-  check_name_is_free(db, viewer, club_id, name)
-  id = tx.new_id()
-  db.put_archer(club_id, id, state.Archer { name })
-  id
+// Returns the new archers' ids, one for each name.
+pub fn enroll(
+  edit db: State,
+  edit tx: Tx,
+  viewer: Viewer,
+  club_id: Str,
+  names: [Name],
+) -> List<Text> {
+  var squad = by_name(db, viewer, club_id), ids = List<Text>()
+  for name in names {
+    if squad.size >= max_squad {
+      fail calls.invalid("A squad can have up to {max_squad} archers, counting retired ones.")
+    }
+
+    check_name_is_free(squad, name)
+    (id, archer) = (tx.new_id(), state.Archer { name })
+    db.put_archer(club_id, id, archer)
+    squad[unicode.name_key(name)] = archer
+    ids.push(id)
+  }
+
+  ids
 }
 
 export mutation rename(
@@ -48,7 +64,7 @@ export mutation rename(
   saved = archer_to_change(db, viewer, club_id, id)
   name = change.over(saved.name)
   if unicode.name_key(name) != unicode.name_key(saved.name) {
-    check_name_is_free(db, viewer, club_id, name)
+    check_name_is_free(by_name(db, viewer, club_id), name)
   }
 
   db.put_archer(club_id, id, state.Archer { ..saved, name })
@@ -71,14 +87,16 @@ fn archer_to_change(db: State, viewer: Viewer, club_id: Str, id: Str) -> state.A
   fail calls.not_found("That archer isn't in your squad.")
 }
 
-// A witness has only the name to tell archers apart by.
-fn check_name_is_free(db: State, viewer: Viewer, club_id: Str, name: Str) {
-  for archer in archers_of(db, viewer, club_id) {
-    if unicode.name_key(archer.name) != unicode.name_key(name) { continue }
-    if archer.is_retired {
-      fail calls.invalid("{archer.name} has retired. You can bring them back on the club's page.")
-    }
+fn by_name(db: State, viewer: Viewer, club_id: Str) -> Map<Text, state.Archer> {
+  Map.of(access.own_squad(db, viewer, club_id), ((_, it)) => (unicode.name_key(it.name), copy it))
+}
 
-    fail calls.invalid("{archer.name} is already in the squad. For a namesake, add an initial.")
+// A witness has only the name to tell archers apart by.
+fn check_name_is_free(squad: Map<Text, state.Archer>, name: Str) {
+  archer = squad.get(unicode.name_key(name)) else return
+  if archer.is_retired {
+    fail calls.invalid("{archer.name} has retired. You can bring them back on the club's page.")
   }
+
+  fail calls.invalid("{archer.name} is already in the squad. For a namesake, add an initial.")
 }
