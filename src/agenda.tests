@@ -12,7 +12,7 @@ import ./signing
 
 with scenarios
 
-fn tasks_of(client: TestClient) -> List<Text> {
+pub fn tasks_of(client: TestClient) -> List<Text> {
   client.send(Server.agenda.mine()).map(it => copy it.text)
 }
 

@@ -1,6 +1,8 @@
 import test_tabs { css }
-import server/scenarios { becomes_true, move_clock, wait }
+import server/scenarios { becomes_true, checkpoint, move_clock, wait }
 import ./account { signed_in }
+import ./agenda { tasks_of }
+import ./alerts { mail_to }
 import ./fixtures { add_match, march }
 import ./main { play }
 import ./matches { public_page, terms_of }
@@ -71,6 +73,28 @@ test "scores from the old week can't be signed once a match has moved" {
     expect mull.witness.send(Server.signing.sign(paper_seen_by(mull.witness, id))) fails e
       and e.message.starts_with("This wasn't shot in the agreed week.")
     expect (sheet_seen_by(mull.captain, id).editor else never).entries.shot_on is none
+  })
+}
+
+test "a sheet that was handed in goes back to its captain when the match moves" with test_tabs {
+  play(() => {
+    (id, mull, _) = mull_against_skye()
+    mull.hand_in(id, [500])
+    signed_in("secretary").send(Server.moving.set_week(terms_of(id), march(8)))
+    witness = mull.witness.open_tab("/matches/{id}")
+    expect not witness.is_visible("Sign as witness")
+    expect witness.is_visible("Your captain can enter scores from Monday, Mar 8.")
+    witness.close()
+
+    move_clock(168h)
+    expect tasks_of(mull.witness).is_empty()
+    expect tasks_of(mull.captain) == ["Enter and hand in your scores against Skye."]
+    (captain, since) = (mull.captain.open_tab("/matches/{id}"), checkpoint())
+    captain.type("Mull 1", "510")
+    captain.type("Day shot", "Monday, Mar 8")
+    captain.click("Hand to witness")
+    expect captain.is_visible("Waiting for mull-witness to sign.")
+    expect mail_to("mull-witness", since) == ["Mull v Skye: a sheet is ready for you to sign."]
   })
 }
 
