@@ -5,9 +5,10 @@ import ./clubs { add_club }
 import ./fixtures { march }
 import ./main { play }
 import ./matches { terms_of }
+import ./moving
 import ./posts { appointed }
 import ./rulings
-import ./sheets { mull_against_skye, paper_seen_by }
+import ./sheets { mull_against_skye, paper_seen_by, sheet_seen_by }
 import ./signing
 
 with scenarios
@@ -32,6 +33,43 @@ test "a sheet is on the list of whoever has to act on it next" {
 
     mull.shoot_and_sign(id, [501])
     expect tasks_of(mull.captain).is_empty() and tasks_of(mull.witness).is_empty()
+  })
+}
+
+type Upset = move_to_next_week | move_to_this_week | call_off | reopen | wait_a_week
+
+// A call that doesn't suit the match as it stands is refused, and changes nothing.
+fn undergo(upset: Upset, id: Str, weeks_passed: Int) {
+  (office, terms) = (signed_in("secretary"), terms_of(id))
+  _ = office.post_call(match upset {
+    :move_to_next_week => Server.moving.set_week(terms, march(8 + 7 * weeks_passed))
+    :move_to_this_week => Server.moving.set_week(terms, march(1 + 7 * weeks_passed))
+    :call_off => Server.rulings.call_off(terms, "Storm")
+    :reopen => Server.rulings.reopen(terms)
+    :wait_a_week => return move_clock(168h)
+  })
+}
+
+test "whatever befalls a match, its witness is asked to sign just when that would work" {
+  set_time_limit(2m)
+  upsets = [each(Upset.all), each(Upset.all)]
+  play(() => {
+    (id, mull, _) = mull_against_skye()
+    mull.hand_in(id, [500])
+    for i, upset in upsets {
+      undergo(upset, id, upsets[..i].count(it => it is :wait_a_week))
+    }
+
+    (for_captain, for_witness) = (sheet_seen_by(mull.captain, id), sheet_seen_by(mull.witness, id))
+    is_asked = [mull.captain, mull.witness].map(it => not tasks_of(it).is_empty())
+    signing = Server.signing.sign(paper_seen_by(mull.witness, id))
+    is_signed = mull.witness.post_call(signing).status() == 200
+    expect for_witness.may_sign == is_signed and is_asked[1] == is_signed
+
+    // Otherwise, if anything can be done, the captain is asked and isn't told to wait.
+    if for_captain.editor is not none {
+      expect is_asked[0] != is_signed and (for_captain.step is :with_witness) == is_signed
+    }
   })
 }
 

@@ -60,6 +60,13 @@ pub data OwnSheet {
 }
 
 export query own(user: User, db: State, now: Now, zone: ServerZone, match_id: Text) -> OwnSheet {
+  // Nobody is asked to sign a sheet, or told to wait for that, unless its day is in the agreed week.
+  claim if succeeds and (result.may_sign or result.step is :with_witness) {
+    db.fixtures.row(match_id) is some(it)
+      and result.paper is some(shown)
+      and 0 <= shown.shot_on.day_number() - it.week.day_number() <= 6
+  }
+
   (viewer, fixture) = (access.viewer(db, user), fixtures.find(db, match_id))
   club_id =
     viewer.side_in(fixture) else fail calls.forbidden("You aren't in either of these clubs.")
