@@ -37,7 +37,7 @@
 - A club has at most one match in a week, so that one result can't give away its sheet for another. Calling a match off frees its week.
 - Scores can be entered once the week begins. They can be entered and signed late, until the secretary rules on the match.
 - A sheet needs at least one score. A score of 0 counts, and a blank means that the archer didn't shoot.
-- A captain can correct a sheet until it's signed. If the match moves, the captain has to give the sheet a day in the new week.
+- A captain can correct a sheet until it's signed. If the match moves, the sheet is theirs again, to hand in with a day in the new week.
 - A squad can have up to 500 archers, counting retired ones.
 - A sheet keeps the names that its archers had when it was saved.
 - If clubmates tie for the last place that counts, the one whose name comes first takes it. The others are shown as having also shot.

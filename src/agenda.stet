@@ -8,6 +8,7 @@ import ./calendar
 import ./clubs
 import ./fixtures
 import ./moving
+import ./sheets
 import ./state { Fixture, State }
 
 // The screen on which a task is done.
@@ -44,18 +45,19 @@ fn match_tasks(db: State, viewer: Viewer, id: Str, fixture: Fixture, today: Date
     texts.push("{rival} has proposed another week. Agree or decline.")
   }
 
-  if weeks.has_begun(fixture.week, today) and sheet_task(db, viewer, id, club_id) is some(verb) {
+  if weeks.has_begun(fixture.week, today)
+      and sheet_task(db, viewer, id, fixture, club_id) is some(verb) {
     texts.push("{verb} against {rival}.")
   }
 
   texts
 }
 
-fn sheet_task(db: State, viewer: Viewer, id: Str, club_id: Str) -> Text? {
+fn sheet_task(db: State, viewer: Viewer, id: Str, fixture: Fixture, club_id: Str) -> Text? {
   if db.is_signed(id, club_id) { return none }
   sheet = access.own_sheet(db, viewer, id, club_id)
   may_enter = viewer.may(:enter_scores, club_id)
-  match sheet?.step else :draft {
+  match sheets.step_of(sheet, fixture) {
     :draft if may_enter => "Enter and hand in your scores"
     :sent_back(_) if may_enter => "Correct the sheet that your witness sent back, for the match"
     :with_witness if sheet is some(it) and viewer.may_sign(club_id, it) =>

@@ -41,6 +41,13 @@ pub fn paper(match_id: Str, club_id: Str, sheet: Sheet) -> Paper {
   Paper { match_id, club_id, shot_on, cards: duels.best_first(cards), remarks }
 }
 
+// Moving a match can't touch its sealed sheets. So one that was handed in for the old week still
+// says that it's with the witness, though it's the captain who has to act.
+pub fn step_of(sheet: Sheet?, fixture: Fixture) -> Step {
+  Sheet { step, shot_on, .. } = sheet else return :draft
+  if step is :with_witness and not weeks.has(fixture.week, shot_on) { :draft } else { step }
+}
+
 pub data Signed { witness: Text, at: Moment }
 
 pub fn signed(db: State, match_id: Str, club_id: Str) -> Signed? {
@@ -72,12 +79,13 @@ export query own(user: User, db: State, now: Now, zone: ServerZone, match_id: Te
     viewer.side_in(fixture) else fail calls.forbidden("You aren't in either of these clubs.")
   (sheet, today) = (access.own_sheet(db, viewer, match_id, club_id), calendar.today(now, zone))
   can_change = fixture.ruling is none and not db.is_signed(match_id, club_id)
-  is_waiting = can_change and sheet?.step == :with_witness
+  step = step_of(sheet, fixture)
+  is_waiting = can_change and step is :with_witness
   may_enter =
     can_change and viewer.may(:enter_scores, club_id) and weeks.has_begun(fixture.week, today)
   OwnSheet {
     club_id,
-    step: sheet?.step else :draft,
+    step,
     paper: sheet.map(it => paper(match_id, club_id, it)),
     signed: signed(db, match_id, club_id),
     witnesses: clubs.holders_of(db, club_id, :witness)
@@ -155,7 +163,7 @@ export mutation save(
   step: Step = if is_for_witness { :with_witness } else { :draft }
   sheet = Sheet { shot_on, cards, remarks: entries.remarks, authors, step }
   db.put_sheet(match_id, club_id, sheet)
-  if is_for_witness and saved?.step != :with_witness {
+  if is_for_witness and step_of(saved, fixture) is not :with_witness {
     alerts.tell(db, edit tx, club_id, :witness, match_id, :to_sign)
   }
 

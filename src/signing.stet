@@ -41,7 +41,7 @@ export mutation sign(user: User, edit db: State, edit tx: Tx, seen: Seen<Paper>)
 
   // The match may have been moved since the captain saved the sheet.
   if not weeks.has(fixture.week, sheet.shot_on) {
-    fail calls.invalid("This wasn't shot in the agreed week. Send it back to the captain.")
+    fail calls.invalid("This wasn't shot in the agreed week. The captain has to hand it in again.")
   }
 
   if sheet.cards.is_empty() or sheet.cards.any(card => card.score > fixture.round.max_score) {
