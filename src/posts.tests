@@ -1,10 +1,12 @@
 import test_tabs { css, open_tab }
 import server/scenarios { TestClient, becomes_true, wait }
 import ./account { joined, signed_in }
+import ./agenda { tasks_of }
 import ./clubs { add_club }
 import ./main { play }
 import ./notices { newest_notice }
 import ./people { invited }
+import ./sheets { mull_against_skye, sheet_seen_by }
 
 with scenarios
 
@@ -106,14 +108,52 @@ test "turning down a request doesn't remove someone who has been let in meanwhil
   })
 }
 
-test "withdrawing an invitation ends the post that came with it" {
+// Returns the id of Ann, who has been invited and hasn't accepted.
+fn invite_ann(secretary: TestClient) -> Text {
+  secretary.send(Server.people.invite("ann", "ann@example.com", :member))
+  copy (secretary.send(Server.people.list()).first_where(it => it.is_invited) else never).id
+}
+
+test "withdrawing an invitation ends the post that came with it, in public" {
   play(() => {
     (mull, secretary) = (add_club("Mull"), signed_in("secretary"))
-    secretary.send(Server.people.invite("ann", "ann@example.com", :member))
-    ann = copy (secretary.send(Server.people.list()).first_where(it => it.is_invited) else never)
-    secretary.send(Server.posts.appoint(mull, ann.id, :captain))
-    secretary.send(Server.people.withdraw(ann.id))
+    ann_id = invite_ann(secretary)
+    secretary.send(Server.posts.appoint(mull, ann_id, :captain))
+    secretary.send(Server.people.withdraw(ann_id))
     expect secretary.send(Server.posts.in_club(mull)).is_empty()
+    expect newest_notice() == "ann was removed from Mull."
+  })
+}
+
+test "inviting someone again under another name is posted, once they have a post" {
+  play(() => {
+    (mull, secretary) = (add_club("Mull"), signed_in("secretary"))
+    ann_id = invite_ann(secretary)
+    secretary.send(Server.people.invite("Anne", "ann@example.com", :member))
+    expect newest_notice() == "Mull joined the league."
+    secretary.send(Server.posts.appoint(mull, ann_id, :witness))
+    secretary.send(Server.people.invite("Anne", "ann@example.com", :member))
+    expect newest_notice() == "Anne is now a witness of Mull."
+    secretary.send(Server.people.invite("Morag", "ann@example.com", :member))
+    expect newest_notice() == "Anne is now called Morag."
+  })
+}
+
+test "a club isn't left waiting for a witness whose account has been disabled" {
+  play(() => {
+    ((id, mull, _), secretary) = (mull_against_skye(), signed_in("secretary"))
+    mull.hand_in(id, [500])
+    witness_id = copy holder(secretary, mull.id, "mull-witness").value.id
+    secretary.send(Server.people.set_disabled(witness_id, true))
+    expect sheet_seen_by(mull.captain, id).witnesses.is_empty()
+    expect tasks_of(mull.captain) == ["Appoint a witness, who can sign your sheets."]
+    expect newest_notice() == "mull-witness was removed from Mull."
+
+    appointing = Server.posts.appoint(mull.id, witness_id, :witness)
+    expect secretary.send(appointing) fails e and e.message == "That account is disabled."
+    secretary.send(Server.people.set_disabled(witness_id, false))
+    secretary.send(appointing)
+    expect sheet_seen_by(mull.captain, id).witnesses == ["mull-witness"]
   })
 }
 
