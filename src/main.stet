@@ -11,6 +11,7 @@ import server/config
 import server/earlier_pages
 import server/http
 import server/jobs
+import server/members
 import server/private_rows
 import server/saved_state
 import ./access
@@ -64,6 +65,9 @@ claim never uses jobs.Queue.add except [
 
 // This is the only way to sign a sheet, and it's proved to sign just what the witness was shown.
 claim never uses state.State.add_signature except [signing.sign]
+
+// This is the only way to shut someone out, and it's proved to end their post.
+claim never uses members.disable except [people.set_disabled]
 
 fn main() {
   system.private_file_modes()  // so that this machine's other users can't read what it saves

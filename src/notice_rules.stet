@@ -3,7 +3,7 @@
 part of state
 
 fn notice_rules(before: State, after: State, edit tx: saved_state.Tx) {
-  State { places, fixtures, adjustments, .. } = after
+  State { names, places, fixtures, adjustments, .. } = after
   notice = new_notice(before, after, tx.user_id)
 
   posts_are_announced = places.all_changes(before.places, (id, _, new_place) => {
@@ -15,6 +15,22 @@ fn notice_rules(before: State, after: State, edit tx: saved_state.Tx) {
 
   kept_posts = tx.keeps_rule("a secretary's appointments are posted", posts_are_announced)
   proved require kept_posts
+
+  nobody_is_removed = places.all_changes(before.places, (id, _, new_place) => {
+    new_place is not none or id == tx.user_id or not before.is_in_a_club(id)
+  })
+
+  nobody_is_renamed = names.all_changes(before.names, (id, was, now) => {
+    was is none or now is none or was == now or not before.is_in_a_club(id)
+  })
+
+  kept_people = tx.keeps_rule(
+    "it's posted when a secretary removes or renames one of a club's people",
+    (nobody_is_removed and nobody_is_renamed)
+      or notice is not none
+      or not roles.is_secretary(tx.role),
+  )
+  proved require kept_people
 
   rulings_are_announced = fixtures.all_changes(before.fixtures, (_, was, now) => {
     notice is not none or not is_decision(was, now)

@@ -91,11 +91,14 @@ export mutation set_role(staff: Staff, edit _db: State, edit tx: Tx, id: Text, r
 // For someone who has left. They're signed out and can't sign in, and their rows stay.
 export mutation set_disabled(
   staff: Staff,
-  edit _db: State,
+  edit db: State,
   edit tx: Tx,
   id: Text,
   is_disabled: Bool,
 ) {
+  // No club is left counting on someone who can't sign in.
+  claim if succeeds and is_disabled { db.places.row(id) is none }
+
   if is_disabled {
     members.disable(edit tx, id, members.as_staff(staff), database)
   } else {

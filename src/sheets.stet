@@ -67,7 +67,8 @@ pub data OwnSheet {
 }
 
 export query own(user: User, db: State, now: Now, zone: ServerZone, match_id: Text) -> OwnSheet {
-  // Nobody is asked to sign a sheet, or told to wait for that, unless its day is in the agreed week.
+  // Nobody is asked to sign a sheet, or told to wait for that, unless its day is in the agreed
+  // week.
   claim if succeeds and (result.may_sign or result.step is :with_witness) {
     db.fixtures.row(match_id) is some(it)
       and result.paper is some(shown)

@@ -139,6 +139,10 @@ pub type State {
 
 pub State is store.Tables
 
+pub fn State.is_in_a_club(self, user_id: Str) -> Bool {
+  @places.get(user_id) is some(place) and place.post is not :applicant
+}
+
 pub fn State.is_signed(self, match_id: Str, club_id: Str) -> Bool {
   // The rules and the code both call this, so only this claim would notice a mistake in it.
   claim result == (@signatures.row((match_id, club_id)) is not none)

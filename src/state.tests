@@ -71,6 +71,11 @@ fn make_member(edit db: State, id: Str) {
   post_notice(edit db, " is now a member of A club.")
 }
 
+fn remove_from_club(edit db: State, id: Str) {
+  db.places.remove(id)
+  post_notice(edit db, " was removed from A club.")
+}
+
 // The users in the sample have no names.
 fn post_notice(edit db: State, text: Str, author: Str = "") {
   db.notices.insert(db.notices.size() + 1, Notice { at: Moment.epoch(), author, text })
@@ -116,7 +121,7 @@ test "the notice board is never rewritten" {
 
 test "a post is given by that club's captain or a secretary, and never to themselves" {
   expect is_allowed(each("ann", "secretary"), db => make_member(edit db, "bo"))
-  expect is_allowed(each("ann", "bo", "secretary"), db => db.places.remove("bo"))
+  expect is_allowed(each("ann", "bo", "secretary"), db => remove_from_club(edit db, "bo"))
   expect is_allowed("ed", db => db.places.put("ed", place("mull", :applicant)))
   expect not is_allowed(each("bo", "cy"), db => db.places.put("bo", place("mull", :captain)))
   expect not is_allowed(each("ann", "cy"), db => db.places.put("bo", place("skye", :member)))
@@ -316,6 +321,21 @@ test "a secretary's appointments are posted" {
     expect is_allowed_after(ed_applies, user, db => db.places.put("ed", place("mull", :member)))
       == (user == "ann")
   }
+}
+
+test "it's posted when a secretary removes or renames one of a club's people" {
+  (post, is_renamed, is_posted) = (each(Post.all), each(true, false), each(true, false))
+  expect is_allowed_after(
+    db => {
+      db.names.put("ed", "Ed")
+      db.places.put("ed", place("mull", post))
+    },
+    "secretary",
+    db => {
+      if is_renamed { db.names.put("ed", "Edwin") } else { db.places.remove("ed") }
+      if is_posted { post_notice(edit db, "It's done.") }
+    },
+  ) == (is_posted or post is :applicant)
 }
 
 test "a ruling, a move, a match's removal and an adjustment are posted" {
