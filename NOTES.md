@@ -29,7 +29,7 @@
 11. Once both sheets are signed, the result stands. Nobody can rule it away.
 12. Nobody lets themselves into a club, or gives themselves a post.
 13. The notice board is never rewritten.
-14. A secretary's appointments, rulings and adjustments are posted on the notice board, and so is a match's move or removal.
+14. It's posted on the notice board when a secretary appoints, removes or renames one of a club's people, rules on a match or adjusts points, and when a match is moved or removed.
 15. A walkover only goes to the one club that has signed, once the week is over.
 
 ## Other rules that a user would notice
@@ -46,7 +46,8 @@
 - A walkover is a win and a loss with no duels. A match that's called off doesn't count. The secretary can take either ruling back.
 - The secretary can't correct a result, but can adjust a club's points by up to 20 at a time, with a public reason.
 - A club can have several captains and witnesses. Each person has one post, in one club.
-- It's posted when a secretary removes someone from a club, but not when they turn down a request or withdraw an invitation, which ends any post that came with it.
+- Disabling an account or withdrawing its invitation takes it out of its club. Enabling it doesn't put it back, and a disabled account can't be appointed.
+- Turning down a request to join isn't posted. Nor is what a captain does about posts, or someone's leaving.
 - Only a club's captains and the secretary see its people's email addresses.
 - The front page shows the season whose matches began most recently.
 - Witnesses are mailed when a sheet is handed in. Captains are mailed when it's sent back, when a week is proposed or changed, and when the match opens. No mail has a score in it.

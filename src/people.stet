@@ -11,6 +11,8 @@ import ./account
 import ./account { UserName }
 import ./account_mail
 import ./clubs
+import ./notices
+import ./posts
 import ./roles
 import ./roles { Role }
 import ./state { database, State }
@@ -73,22 +75,28 @@ Invitation is backend.Change {
   fn save(self, staff: Staff, edit db: State, edit tx: Tx) {
     member = password_reset.invite(edit tx, @email, members.as_staff(staff), database)
     members.set_role(edit tx, member.id, @role.rank(), members.as_staff(staff), database)
+    earlier_name = account.name_of(db, member.id)
     db.names.put(member.id, @name)
+
+    // Otherwise the notice of their appointment would name nobody.
+    if earlier_name != @name and db.is_in_a_club(member.id) {
+      notices.post(edit db, tx, "{earlier_name} is now called {@name}.")
+    }
   }
 }
 
 // Removes someone who hasn't accepted, which ends their link and frees their address.
 export mutation withdraw(staff: Staff, edit db: State, edit tx: Tx, id: Text) {
   members.withdraw_invitation(edit tx, id, members.as_staff(staff), database)
+  posts.remove_in_public(edit db, tx, id)
   db.names.remove(id)
-  db.places.remove(id)
 }
 
 export mutation set_role(staff: Staff, edit _db: State, edit tx: Tx, id: Text, role: Role) {
   members.set_role(edit tx, id, role.rank(), members.as_staff(staff), database)
 }
 
-// For someone who has left. They're signed out and can't sign in, and their rows stay.
+// For someone who has left. They're signed out, can't sign in, and are taken out of their club.
 export mutation set_disabled(
   staff: Staff,
   edit db: State,
@@ -101,6 +109,7 @@ export mutation set_disabled(
 
   if is_disabled {
     members.disable(edit tx, id, members.as_staff(staff), database)
+    posts.remove_in_public(edit db, tx, id)
   } else {
     members.enable(edit tx, id, members.as_staff(staff), database)
   }

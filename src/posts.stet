@@ -67,11 +67,19 @@ export mutation set(user: User, edit db: State, edit tx: Tx, seen: Seen<Holder>,
 
 export mutation remove(user: User, edit db: State, edit tx: Tx, seen: Seen<Holder>) {
   viewer = access.viewer(db, user)
-  place = place_to_change(db, viewer, seen)
-  db.places.remove(seen.value.id)
-  if viewer.is_secretary and place.post is not :applicant {
-    announce(edit db, tx, seen.value.id, "was removed from", place)
+  _ = place_to_change(db, viewer, seen)
+  if viewer.is_secretary {
+    remove_in_public(edit db, tx, seen.value.id)
+  } else {
+    db.places.remove(seen.value.id)
   }
+}
+
+// This is how a secretary ends someone's post, if they have one, or their request to join.
+pub fn remove_in_public(edit db: State, tx: Tx, person_id: Str) {
+  place = db.places.get(person_id) else return
+  db.places.remove(person_id)
+  if place.post is not :applicant { announce(edit db, tx, person_id, "was removed from", place) }
 }
 
 // Gives a post to someone who hasn't asked to join, such as a new club's first captain.
@@ -88,6 +96,7 @@ export mutation appoint(
   viewer.permit_setting_post(person_id, club_id)
   _ = clubs.badge(db, club_id)
   if db.places.has(person_id) { fail calls.invalid("They've already chosen a club.") }
+  if tx.members.get(person_id)?.disabled == true { fail calls.invalid("That account is disabled.") }
   place = Place { club_id, post, email: email_of(tx, person_id) }
   db.places.put(person_id, place)
   announce(edit db, tx, person_id, "is now a {post.name} of", place)
