@@ -233,6 +233,22 @@ test "a captain adds a missing archer on the sheet itself" with test_tabs {
   })
 }
 
+test "a captain can keep the score of an archer who was retired as they typed" with test_tabs {
+  play(() => {
+    (id, mull, _) = mull_against_skye()
+    tab = mull.captain.open_tab("/matches/{id}")
+    tab.type("Mull 1", "510")
+    tab.type("Day shot", "Monday, Mar 1")
+    archer = copy mull.captain.send(Server.squads.list(mull.id))[0]
+    mull.captain.send(Server.squads.set_retired(mull.id, archer.id, true))
+    wait(20s)
+    tab.click("Hand to witness")
+    tab.click("Keep mine")
+    tab.click("Hand to witness")
+    expect tab.texts(css(".paper span")) == ["Mull 1", "510"]
+  })
+}
+
 test "a sheet is handed in, whatever the network does" with test_tabs {
   play(() => {
     (id, mull, _) = mull_against_skye()
