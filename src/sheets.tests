@@ -249,6 +249,48 @@ test "a captain can keep the score of an archer who was retired as they typed" w
   })
 }
 
+test "however the squad changes as a captain types, they hand in what their form shows"
+    with test_tabs {
+  set_time_limit(2m)
+  (change, whose) = (each("add", "rename", "retire", "bring back"), each(0, 2))
+  answer = each("Keep mine", "Use theirs")
+  play(() => {
+    (id, mull, _) = mull_against_skye()
+    archer = copy mull.captain.send(Server.squads.list(mull.id))[whose]
+    if change == "bring back" {
+      mull.captain.send(Server.squads.set_retired(mull.id, archer.id, true))
+    }
+
+    tab = mull.captain.open_tab("/matches/{id}")
+    for (name, score) in [("Mull 1", "510"), ("Mull 2", "520")] {
+      if tab.is_visible(name) { tab.type(name, score) }
+    }
+
+    tab.type("Day shot", "Monday, Mar 1")
+    match change {
+      "add" => mull.captain.send(Server.squads.add(mull.id, "Ailsa"))
+      "rename" => {
+        _ = mull.captain.send(
+          Server.squads.rename(mull.id, archer.id, Edit.of(archer.name, "Ailsa"))
+        )
+      }
+      else => mull.captain.send(Server.squads.set_retired(mull.id, archer.id, change == "retire"))
+    }
+
+    wait(20s)
+    tab.click("Save draft")
+    if tab.is_visible(answer) { tab.click(answer) }
+    shown = tab.texts(css(".score-lines label span"))
+      .map(name => "{name} {tab.value(name)}")
+      .filter(line => not line.ends_with(" "))
+    expect shown.has("Mull 2 520")
+    tab.click("Hand to witness")
+    expect tab.is_visible("Waiting for mull-witness to sign.")
+    cards = copy paper_seen_by(mull.witness, id).value.cards
+    expect cards.map(it => "{it.name} {it.score}").sorted() == shown.sorted()
+  })
+}
+
 test "a sheet is handed in, whatever the network does" with test_tabs {
   play(() => {
     (id, mull, _) = mull_against_skye()
