@@ -30,7 +30,8 @@ pub data Line { key archer_id: Text, score: Score? }
 // Someone who shot but isn't in the squad yet. `row` only tells the form's rows apart.
 pub data Newcomer { key row: Int, name: Name, score: Score }
 
-// `archers` has one for each line, and `days` are those on which they can have shot so far.
+// `archers` is the whole squad, since a form can keep the line of one who retires while it's open.
+// `days` are those on which they can have shot so far.
 pub data Editor { entries: Entries, archers: List<Archer>, days: List<Date> }
 
 // A sheet as it's read, best score first.
@@ -106,15 +107,17 @@ fn editor(
   sheet: Sheet?,
   today: Date,
 ) -> Editor {
-  archers = squads.archers_of(db, viewer, club_id).filter(archer => {
-    not archer.is_retired or score_of(sheet, archer.id) is not none
+  archers = squads.archers_of(db, viewer, club_id)
+  lines = archers.filter_map(archer => {
+    score = score_of(sheet, archer.id)
+    if archer.is_retired and score is none { none } else { Line { archer_id: archer.id, score } }
   })
 
   days = fixture.week.through(weeks.last_day(fixture.week)).filter(day => day <= today)
   entries = Entries {
     // If the match has been moved since, the captain has to choose the day again.
     shot_on: days.first_where(day => day == sheet?.shot_on),
-    lines: archers.map(archer => Line { archer_id: archer.id, score: score_of(sheet, archer.id) }),
+    lines,
     remarks: sheet?.remarks else "",
   }
 

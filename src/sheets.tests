@@ -165,7 +165,9 @@ test "an archer who retires keeps a score that they've shot, and gets no new lin
     }
 
     shown = sheet_seen_by(mull.captain, id).editor else never
-    expect shown.archers.map(it => copy it.name) == ["Mull 1", "Mull 3", "Mull 4", "Mull 5"]
+    listed =
+      shown.archers.filter(archer => shown.entries.lines.any(it => it.archer_id == archer.id))
+    expect listed.map(it => copy it.name) == ["Mull 1", "Mull 3", "Mull 4", "Mull 5"]
   })
 }
 
