@@ -3,7 +3,8 @@ import server/scenarios { anonymous, move_clock }
 import ./account { signed_in }
 import ./clubs { add_club }
 import ./main { play }
-import ./matches
+import ./matches { terms_of }
+import ./moving
 import ./posts { appointed }
 
 with scenarios
@@ -70,6 +71,17 @@ test "a new season isn't shown first until its matches begin" {
     _ = add_match(add_season("Spring"), mull, skye, march(8))
     expect anonymous().send(Server.seasons.list(none)).shown?.name == "Winter"
     move_clock(168h)
+    expect anonymous().send(Server.seasons.list(none)).shown?.name == "Spring"
+  })
+}
+
+test "a match that's put off from last season doesn't bring that season back to the front" {
+  play(() => {
+    (mull, skye, winter) = (add_club("Mull"), add_club("Skye"), add_season("Winter"))
+    put_off = [march(1), march(8)].map(day => add_match(winter, mull, skye, day))
+    _ = add_match(add_season("Spring"), mull, skye, march(15))
+    signed_in("secretary").send(Server.moving.set_week(terms_of(put_off[1]), march(22)))
+    move_clock(504h)
     expect anonymous().send(Server.seasons.list(none)).shown?.name == "Spring"
   })
 }
