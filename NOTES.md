@@ -49,5 +49,5 @@
 - Disabling an account or withdrawing its invitation takes it out of its club. Enabling it doesn't put it back, and a disabled account can't be appointed.
 - Turning down a request to join isn't posted. Nor is what a captain does about posts, or someone's leaving.
 - Only a club's captains and the secretary see its people's email addresses.
-- The front page shows the season whose matches began most recently.
+- The front page shows the season that began most recently, going by each one's earliest match. Of two that began in the same week, it shows the one that was added first.
 - Witnesses are mailed when a sheet is handed in. Captains are mailed when it's sent back, when a week is proposed or changed, and when the match opens. No mail has a score in it.

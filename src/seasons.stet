@@ -20,17 +20,27 @@ export query list(db: State, now: Now, zone: ServerZone, season: Text?) -> Seaso
   Seasons { shown: newest_first.first_where(it => it.id == shown_id), newest_first }
 }
 
-// Returns the season that was asked for. Otherwise it's the one whose matches began last, so that
-// planning next season doesn't take this one off the front page.
+// Returns the season that was asked for. Otherwise it's the one that began last, so that neither
+// planning next season nor finishing the last one takes this one off the front page.
 pub fn chosen(db: State, asked: Text?, today: Date) -> Text? {
   if asked is some(id) {
     _ = name_of(db, id)
     return id
   }
 
-  begun = db.fixtures.all().values().filter(fixture => weeks.has_begun(fixture.week, today))
-  if begun.max_by(fixture => fixture.week.day_number()) is some(latest) { return latest.season_id }
-  db.seasons.all().keys().last()
+  ids = db.seasons.all().keys()
+  begun = ids.filter_map(id => {
+    week = try opening_week(db, id)
+    if weeks.has_begun(week, today) { (copy id, week) } else { none }
+  })
+
+  if begun.max_by(((_, week)) => week.day_number()) is some((id, _)) { return id }
+  ids.last()
+}
+
+// Returns none if the season has no matches.
+fn opening_week(db: State, season_id: Str) -> Date? {
+  db.fixtures.all_with_key(it => it.season, season_id).values().map(it => it.week).min()
 }
 
 pub fn name_of(db: State, id: Str) -> Name {
