@@ -1,5 +1,5 @@
 import test_tabs { css, open_tab }
-import server/scenarios
+import server/scenarios { anonymous }
 import ./account { joined, signed_in }
 import ./league { shoot_two_weeks }
 import ./main { play }
@@ -28,6 +28,14 @@ test "the secretary adds clubs, and a visitor sees them in order" with test_tabs
     visitor.reload()
     expect visitor.texts(css(".club-card h2")) == ["Barra Bowmen", "Yell"]
     expect not visitor.is_visible("Add a club")
+  })
+}
+
+test "clubs are in alphabetical order, whatever their accents" {
+  play(() => {
+    for name in ["Yell", "Èirisgeigh", "Barra", "Åland"] { _ = add_club(name) }
+    expect anonymous().send(Server.clubs.list()).map(it => copy it.name)
+      == ["Åland", "Barra", "Èirisgeigh", "Yell"]
   })
 }
 

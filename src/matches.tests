@@ -3,7 +3,8 @@ import tasks
 import test_tabs { css, open_tab }
 import server/scenarios { anonymous, becomes_true }
 import ./main { play }
-import ./sheets { mull_against_skye, paper_seen_by }
+import ./fixtures { march }
+import ./sheets { Newcomer, mull_against_skye, paper_seen_by }
 import ./signing
 
 with scenarios
@@ -27,6 +28,22 @@ test "a match opens to everyone with the second signature, and not before" {
     expect page.summary.stage is :played
     expect page.summary.first.points == 5 and page.summary.second.points == 1
     expect page.opened?.second.signed?.witness == "skye-witness"
+  })
+}
+
+test "of clubmates who tie for the last place, the first in the alphabet takes it" {
+  (earlier, later) = each(("Éilidh", "Torquil"), ("Eòin", "Euan"), ("ailsa", "Calum"))
+  play(() => {
+    (id, mull, skye) = mull_against_skye()
+    mull.hand_in_edited(id, it => {
+      it.shot_on = march(1)
+      it.newcomers.push(Newcomer { row: 1, name: later, score: 500 })
+      it.newcomers.push(Newcomer { row: 2, name: earlier, score: 500 })
+    })
+
+    mull.witness.send(Server.signing.sign(paper_seen_by(mull.witness, id)))
+    skye.shoot_and_sign(id, [400])
+    expect (public_page(id).opened else never).comparison.duels[0].first.name == earlier
   })
 }
 

@@ -39,6 +39,21 @@ test "someone who asks to join sees nothing until a captain lets them in" {
   })
 }
 
+test "a club's people are listed by post, and then alphabetically" {
+  play(() => {
+    (mull, secretary) = (add_club("Mull"), signed_in("secretary"))
+    for i, name in ["Torquil", "Òran", "calum", "Una"] {
+      secretary.send(Server.people.invite(name, "person-{i}@example.com", :member))
+      person =
+        copy (secretary.send(Server.people.list()).first_where(it => it.name == name) else never)
+      secretary.send(Server.posts.appoint(mull, person.id, if i == 3 { :captain } else { :member }))
+    }
+
+    expect secretary.send(Server.posts.in_club(mull)).map(it => copy it.name)
+      == ["Una", "calum", "Òran", "Torquil"]
+  })
+}
+
 test "the secretary lets someone in, or changes their post, in public" {
   play(() => {
     (mull, secretary) = (add_club("Mull"), signed_in("secretary"))
