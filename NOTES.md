@@ -40,7 +40,7 @@
 - A captain can correct a sheet until it's signed. If the match moves, the sheet is theirs again, to hand in with a day in the new week.
 - A squad can have up to 500 archers, counting retired ones. A retired archer gets no new line on a sheet, but keeps a score that was saved or being typed.
 - A sheet keeps the names that its archers had when it was saved.
-- If clubmates tie for the last place that counts, the one whose name comes first takes it. The others are shown as having also shot.
+- If clubmates tie for the last place that counts, the one whose name comes first in the alphabet takes it, whatever its accents. The others are shown as having also shot.
 - The club with more duel points wins the match. A win is two points in the table, and a draw is one.
 - Shares are compared as they're shown, to a tenth of a percent. Clubs that are still level share a place.
 - A walkover is a win and a loss with no duels. A match that's called off doesn't count. The secretary can take either ruling back.

@@ -1,6 +1,7 @@
 // The league's clubs. Anyone can see them, and the secretary adds them.
 import calls { Edit }
 import unicode
+import extra/text_order
 import server/backend { Staff, Tx, User }
 import ./access
 import ./account
@@ -26,7 +27,7 @@ pub fn by_name(db: State) -> List<Badge> {
     }
   }
 
-  db.clubs.all().keys().map(id => badge(db, id)).sorted_by(club => unicode.name_key(club.name))
+  db.clubs.all().keys().map(id => badge(db, id)).sorted_by(club => text_order.sort_key(club.name))
 }
 
 pub data ClubPage {

@@ -1,5 +1,6 @@
 // Who belongs to each club, and in what post.
 import calls { Seen }
+import extra/text_order
 import server/backend { Tx, User }
 import ./access
 import ./access { Viewer }
@@ -38,7 +39,7 @@ export query in_club(user: User, db: State, club_id: Text) -> List<Clubmate> {
       email: if is_manager { place.email } else { none },
       may_change: viewer.may_set_post(id, club_id),
     })
-    .sorted_by(mate => (Int(mate.holder.post), copy mate.name))
+    .sorted_by(mate => (Int(mate.holder.post), text_order.sort_key(mate.name)))
 }
 
 export mutation ask_to_join(user: User, edit db: State, edit tx: Tx, club_id: Text) {

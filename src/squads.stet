@@ -1,6 +1,7 @@
 // The archers whom a captain can put on a sheet. They don't need accounts.
 import calls { Edit }
 import unicode
+import extra/text_order
 import server/backend { Tx, User }
 import ./access
 import ./access { Viewer }
@@ -12,7 +13,7 @@ pub data Archer { key id: Text, name: Name, is_retired: Bool }
 pub fn archers_of(db: State, viewer: Viewer, club_id: Str) -> List<Archer> {
   access.own_squad(db, viewer, club_id)
     .map(((id, saved)) => Archer { id, name: saved.name, is_retired: saved.is_retired })
-    .sorted_by(archer => unicode.name_key(archer.name))
+    .sorted_by(archer => text_order.sort_key(archer.name))
 }
 
 export query list(user: User, db: State, club_id: Text) -> List<Archer> {
