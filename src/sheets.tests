@@ -171,6 +171,15 @@ test "an archer who retires keeps a score that they've shot, and gets no new lin
   })
 }
 
+test "a stray space doesn't put an archer on a sheet twice" {
+  play(() => {
+    (id, mull, _) = mull_against_skye()
+    twin = Newcomer { row: 1, name: "Mull  1", score: 500 }
+    expect refusal_of(mull, id, it => it.newcomers.push(twin))
+      == "Mull 1 is already in the squad. For a namesake, add an initial."
+  })
+}
+
 test "newcomers keep their own scores, and can fill a squad but not overfill it" {
   play(() => {
     (id, mull, _) = mull_against_skye()
