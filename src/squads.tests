@@ -2,6 +2,7 @@ import test_tabs { css }
 import server/scenarios
 import ./account { signed_in }
 import ./clubs { add_club }
+import ./fixtures { add_season }
 import ./main { play }
 import ./posts { appointed }
 
@@ -49,6 +50,39 @@ test "only its own captain changes a squad, and only the club sees it" {
         and e.kind is :forbidden
       renaming = Server.squads.rename(mull, morag, Edit.of("Morag", "Calum"))
       expect other.send(renaming) fails e and e.kind is :forbidden
+    }
+  })
+}
+
+// Returns ways to write "Eòin Bàn" that a reader would take for the same name.
+fn lookalikes() -> List<Text> {
+  var spellings: List<Text> = ["EÒIN BÀN", "Eo\u{300}in Ba\u{300}n", "Eo\u{ad}\u{300}in Bàn"]
+  for gap in [" ", "  ", "\t", "\n", "\u{a0}", "\u{2009}", " \u{200b} ", "\u{2060} "] {
+    for tail in ["", " ", "\u{200b}", " \u{feff}"] { spellings.push("{tail}Eòin{gap}Bàn{tail}") }
+  }
+
+  spellings
+}
+
+test "no two archers, clubs or seasons have names that read the same" {
+  play(() => {
+    (club, _) = (add_club("Eòin Bàn"), add_season("Eòin Bàn"))
+    captain = appointed("ann", club, :captain)
+    for name in ["Eòin Bàn", "Torquil"] { captain.send(Server.squads.add(club, name)) }
+    torquil = copy captain.send(Server.squads.list(club))[1]
+    for name in lookalikes() {
+      renaming = Server.squads.rename(club, torquil.id, Edit.of(torquil.name, name))
+      expect captain.send(renaming) fails e and e.message.contains("already in the squad")
+      expect captain.send(Server.squads.add(club, name)) fails e
+        and e.message.contains("already in the squad")
+      expect add_club(name) fails e and e.message.contains("already a club")
+      expect add_season(name) fails e and e.message.contains("already a season")
+    }
+
+    // These read differently.
+    for name in ["Eoin Ban", "EòinBàn", "Eòin Bàn M"] {
+      captain.send(Server.squads.add(club, name))
+      _ = (add_club(name), add_season(name))
     }
   })
 }
