@@ -39,6 +39,7 @@
 - A sheet needs at least one score. A score of 0 counts, and a blank means that the archer didn't shoot.
 - A captain can correct a sheet until it's signed. If the match moves, the sheet is theirs again, to hand in with a day in the new week.
 - A squad can have up to 500 archers, counting retired ones. A retired archer gets no new line on a sheet, but keeps a score that was saved or being typed.
+- Two archers in a squad can't have the same name, and nor can two clubs or two seasons. Capitals, extra spaces and invisible characters make no difference, but accents do.
 - A sheet keeps the names that its archers had when it was saved.
 - If clubmates tie for the last place that counts, the one whose name comes first in the alphabet takes it, whatever its accents. The others are shown as having also shot.
 - The club with more duel points wins the match. A win is two points in the table, and a draw is one.

@@ -1,10 +1,10 @@
 // The league's clubs. Anyone can see them, and the secretary adds them.
 import calls { Edit }
-import unicode
 import extra/text_order
 import server/backend { Staff, Tx, User }
 import ./access
 import ./account
+import ./namesakes
 import ./notices
 import ./state { Color, Name, Post, State }
 
@@ -90,7 +90,7 @@ export mutation update(
 fn save(edit db: State, id: Str, details: ClubDetails) {
   ClubDetails { name, island, color } = details
   for row in db.clubs.all() {
-    if row.key() != id and unicode.name_key(row.value().name) == unicode.name_key(name) {
+    if row.key() != id and namesakes.key(row.value().name) == namesakes.key(name) {
       fail calls.invalid("There's already a club with that name.", field: "name")
     }
   }

@@ -1,10 +1,10 @@
 // Each season has its own matches and its own table.
 import calls { Edit }
 import time { Date }
-import unicode
 import server/backend { Now, ServerZone, Staff, Tx }
 import ../share/weeks
 import ./calendar
+import ./namesakes
 import ./state { Fixture, Name, State }
 
 pub data Season { key id: Text, name: Name }
@@ -84,7 +84,7 @@ export mutation rename(_: Staff, edit db: State, id: Text, change: Edit<Name>) -
 
 fn save(edit db: State, id: Str, name: Name) {
   for row in db.seasons.all() {
-    if row.key() != id and unicode.name_key(row.value().name) == unicode.name_key(name) {
+    if row.key() != id and namesakes.key(row.value().name) == namesakes.key(name) {
       fail calls.invalid("There's already a season with that name.")
     }
   }

@@ -1,10 +1,10 @@
 // The archers whom a captain can put on a sheet. They don't need accounts.
 import calls { Edit }
-import unicode
 import extra/text_order
 import server/backend { Tx, User }
 import ./access
 import ./access { Viewer }
+import ./namesakes
 import ./state { max_squad, Name, State }
 
 // An archer retires and isn't removed, so that their record goes on if they come back.
@@ -36,16 +36,17 @@ pub fn enroll(
   club_id: Str,
   names: [Name],
 ) -> List<Text> {
-  var squad = by_name(db, viewer, club_id), ids = List<Text>()
+  squad = access.own_squad(db, viewer, club_id)
+  var taken = by_name(squad), ids = List<Text>()
   for name in names {
-    if squad.size >= max_squad {
+    if squad.size + ids.size >= max_squad {
       fail calls.invalid("A squad can have up to {max_squad} archers, counting retired ones.")
     }
 
-    check_name_is_free(squad, name)
+    check_name_is_free(taken, name)
     (id, archer) = (tx.new_id(), state.Archer { name })
     db.put_archer(club_id, id, archer)
-    squad[unicode.name_key(name)] = archer
+    taken[namesakes.key(name)] = archer
     ids.push(id)
   }
 
@@ -64,8 +65,8 @@ export mutation rename(
   viewer = access.viewer(db, user)
   saved = archer_to_change(db, viewer, club_id, id)
   name = change.over(saved.name)
-  if unicode.name_key(name) != unicode.name_key(saved.name) {
-    check_name_is_free(by_name(db, viewer, club_id), name)
+  if namesakes.key(name) != namesakes.key(saved.name) {
+    check_name_is_free(by_name(access.own_squad(db, viewer, club_id)), name)
   }
 
   db.put_archer(club_id, id, state.Archer { ..saved, name })
@@ -88,13 +89,13 @@ fn archer_to_change(db: State, viewer: Viewer, club_id: Str, id: Str) -> state.A
   fail calls.not_found("That archer isn't in your squad.")
 }
 
-fn by_name(db: State, viewer: Viewer, club_id: Str) -> Map<Text, state.Archer> {
-  Map.of(access.own_squad(db, viewer, club_id), ((_, it)) => (unicode.name_key(it.name), copy it))
+fn by_name(squad: [(Text, state.Archer)]) -> Map<Text, state.Archer> {
+  Map.of(squad, ((_, it)) => (namesakes.key(it.name), copy it))
 }
 
 // A witness has only the name to tell archers apart by.
-fn check_name_is_free(squad: Map<Text, state.Archer>, name: Str) {
-  archer = squad.get(unicode.name_key(name)) else return
+fn check_name_is_free(taken: Map<Text, state.Archer>, name: Str) {
+  archer = taken.get(namesakes.key(name)) else return
   if archer.is_retired {
     fail calls.invalid("{archer.name} has retired. You can bring them back on the club's page.")
   }
