@@ -35,13 +35,22 @@ pub fn tell(db: State, edit tx: Tx, club_id: Str, post: Post, match_id: Str, new
   claim never uses State.read_sheet
   claim never uses State.read_squad
 
+  // Nobody is mailed but those who hold that post in that club.
+  claim before queue(alert: alert) {
+    db.places.row(alert.person_id) is some(it) and it.club_id == club_id and it.post == post
+  }
+
+  claim never uses jobs.Queue.add except [queue]
+
   subject = "{fixtures.title(db, fixtures.find(db, match_id))}: {news.headline}"
   for person_id in clubs.holders_of(db, club_id, post) {
     if person_id != tx.user_id {
-      Alerts {}.add(edit tx, club_id, Alert { person_id, match_id, subject })
+      queue(edit tx, club_id, Alert { person_id, match_id, subject })
     }
   }
 }
+
+fn queue(edit tx: Tx, club_id: Str, alert: Alert) { Alerts {}.add(edit tx, club_id, alert) }
 
 pub fn tell_both_captains(db: State, edit tx: Tx, match_id: Str, fixture: Fixture, news: News) {
   tell(db, edit tx, fixture.first, :captain, match_id, news)

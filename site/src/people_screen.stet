@@ -20,7 +20,9 @@ view PeopleScreen() at "/people" in Layout {
   <header>
     <hgroup>
       <h1>"Accounts"</h1>
-      <p>"Captains and witnesses are appointed on their club's page. Disabling an account ends its post."</p>
+      <p>
+        "Captains and witnesses are appointed on their club's page. Disabling an account ends its post."
+      </p>
     </hgroup>
   </header>
   <DataTable table={@table} label="Accounts">
