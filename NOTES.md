@@ -4,7 +4,11 @@
 - **What ranks the table?** The brief gives points for duels, but two big squads shoot more duels than two small ones. So the table ranks by matches won, and then by the *share* of duel points, never by their sum.
 - **Does "everyone" include visitors?** We took it to. The table, the fixtures and opened results, with archers' names, need no account. A league with junior archers may want that changed.
 - **What if one club never signs?** The secretary can give the other a walkover, or call the match off. The one signed sheet then stays sealed, since both were never signed.
-- **How far is the secretary trusted?** They're outside every club that they don't belong to, and can't let themselves into one. But they can appoint people, and so could appoint a second account of their own, under any name. Each of their appointments is on the public notice board, where a club would see it.
+- **How far is the secretary trusted?** They can't let their own account into a club, but they can appoint a second one under any name, even a real member's. It can then read the sealed sheet, sign it as a witness, and leave. The only sign is one notice of the appointment, and the club isn't mailed. The alternative is that a captain has to agree to each appointment, unless the club has none.
+- **Must a witness be approved?** A captain can make a second account of their own the witness, and sign their own sheet. The alternative is that only the secretary appoints witnesses.
+- **May a secretary rule on their own club?** They may, in public. So one who has seen a poor sheet can call that match off, or add points. The alternative needs a second secretary.
+- **Should a walkover count against a club's share?** It doesn't, so a club that shot badly protects its tie-break by never signing.
+- **Should mail be limited?** Each proposal of a week mails the other captain, with no limit, so a captain could flood a rival or use up the relay's allowance.
 - **May a witness also shoot?** Archers needn't have accounts, so the app can't tell. It only keeps apart who enters a sheet and who signs it.
 
 ## Rules that must always hold

@@ -12,20 +12,24 @@ NOTES.md has the rules, who may do what, and the open questions.
 Those two settings add the first secretary. Sign in, and the front page says what to do next: add the clubs, appoint their captains, and draw a season. `stet run` prints each mail that it would send, including the codes to join. It and the tests need Node 22.15 or later.
 
 ## What's proved
+These are about accounts. They don't stop one person from holding two, as NOTES.md's open questions explain.
+
 **Comparing two sheets** (src/duels.stet), for any scores:
 - Both clubs count as many archers as the smaller squad has. They're the top scores, paired best against best.
 - Each duel awards exactly two points, to the higher score or one each for a tie, and a club's total is the sum of its duels.
 - It makes no difference which club is named first.
 
+Which of two clubmates with the same score counts is only tested.
+
 **Sealed sheets** (the claims in src/main.stet, and src/access.stet). These cover routes that are added later too.
 - A saved sheet is only read for someone who has been let into its club, or once both sheets are signed. A squad is only read for its club's people. Apart from the rules below, no other code can read or even count them, so nothing that an outsider is sent can depend on them, not even a refusal.
 - Saving a sheet, sending it back and changing a squad change none of the league's other tables. Signing saves only the witness's id, their name and the time. No other mutation can read a sealed sheet or a squad.
-- Mail about a match has nothing from a sheet in it. When a sheet is saved or sent back, only its own club is mailed, and a signature is only mailed when it opens the match.
+- Mail about a match has nothing from a sheet in it. When a sheet is saved or sent back, only its own club's officers are mailed, and a signature is only mailed when it opens the match.
 - As a second check, src/secrecy.stet shows that replacing or removing a sealed sheet changes nothing that an outsider is told on a match's page.
 
-This says nothing of how long a reply takes, or of when a screen refreshes. That a sheet isn't written to the log is only tested. Whoever can read the server's disk can read every sheet.
+This says nothing of how long a reply takes, or of when a screen refreshes. That a sheet isn't written to the log is only tested. Whoever can read the server's disk can read every sheet, and a captain's browser keeps what they've typed until it's saved or they sign out.
 
-**Signing** (src/signing.stet). A signature is only ever added to a sheet whose day, remarks, names and scores are the ones that the witness's call says they were shown. That the page shows them, and sends back what it showed, is only tested.
+**Signing** (src/signing.stet). A signature is only ever added to a sheet whose day, remarks, names and scores are the ones that the witness's call says they were shown. A match's page is only told that a sheet is waiting for its witness if its day is in the agreed week. That the page shows them, and sends back what it showed, is only tested.
 
 **Saved data** (src/rules.stet and its parts), for every mutation. These are also checked on each save. They're about changes, so they say nothing of rows that an earlier version saved.
 - A signed sheet never changes, and a signature is never taken back.
@@ -35,10 +39,10 @@ This says nothing of how long a reply takes, or of when a screen refreshes. That
 - Only a secretary sets matches, rules on them or adjusts points. Otherwise a match only moves to a week that one club proposed and the other's captain accepted.
 - A walkover only goes to a club that's in the match and has signed, when the other hasn't. That it waits for the end of the week, in the league's time zone, is proved of the one mutation that gives it.
 - A post is given by that club's captain or a secretary, and never to themselves.
-- When a secretary gives a post, a notice under their name says who, which post and which club. A ruling, a move, a match's removal and an adjustment each post a notice too, whose words are only tested.
+- When a secretary gives a post, a notice under their name says who, which post and which club. A notice is also posted when a secretary removes or renames one of a club's people, and for a ruling, a move, a match's removal and an adjustment. The words of those are only tested.
 - Notices and adjustments are never rewritten.
 
-**Who may do what** (src/access.stet). A caller counts as a secretary just when their account has that role, and each post allows just the actions in a club that NOTES.md gives it. The list of a club's people only has addresses for its captains and the secretary. That each route asks about the right action is only tested, except where a rule above covers it.
+**Who may do what** (src/access.stet). A caller counts as a secretary just when their account has that role, and each post allows just the actions in a club that NOTES.md gives it. The list of a club's people only has addresses for its captains and the secretary. Disabling an account ends its post. That each route asks about the right action is only tested, except where a rule above covers it.
 
 **From the sheets to the table** (src/matches.stet, src/standings.stet and src/league.stet).
 - A match has a result just when both of its sheets are signed. It's the comparison of those two, each under its own club, and it's what the match's page is sent.
@@ -59,7 +63,8 @@ A call that would break one of these is refused, and saves nothing.
 Everything else, including the whole page, that a proper request is accepted, accounts, the draw, archers' averages and that mail arrives. The tests run the real server and page for several people at once, with stale screens, races, lost replies and crashes.
 - Three tests play matches twice with different sheets, and compare what outsiders are sent. One varies everything on a sheet, and has a former captain and matches that are moved, overdue, awarded and called off.
 - src/callers.tests has twelve kinds of person send every call that isn't open to all. It covers the four routes that the access test notes as not tested for some callers.
-- The table is compared with a plain model, on generated seasons.
+- The table and the choice of season are compared with plain models, on generated seasons.
+- The scripts in test/ run 40 clubs, and squads of 500, through the built server.
 
 ## Finding your way
 - src/ is the server. Begin with state.stet for the data, rules.stet, access.stet for who may do what, and the claims in main.stet. Most other files export one feature's queries and mutations, and have a .tests file beside them.
