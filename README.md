@@ -29,7 +29,7 @@ Which of two clubmates with the same score counts is only tested.
 
 This says nothing of how long a reply takes, or of when a screen refreshes. That a sheet isn't written to the log is only tested. Whoever can read the server's disk can read every sheet, and a captain's browser keeps what they've typed until it's saved or they sign out.
 
-**Signing** (src/signing.stet). A signature is only ever added to a sheet whose day, remarks, names and scores are the ones that the witness's call says they were shown. A match's page is only told that a sheet is waiting for its witness if its day is in the agreed week. That the page shows them, and sends back what it showed, is only tested.
+**Signing** (src/signing.stet). A signature is only ever added to a sheet whose day, remarks, names and scores are the ones that the witness's call says they were shown. That the page shows them, and sends back what it showed, is only tested. It's proved that the server only offers a sheet for signing if its day is in the agreed week.
 
 **Saved data** (src/rules.stet and its parts), for every mutation. These are also checked on each save. They're about changes, so they say nothing of rows that an earlier version saved.
 - A signed sheet never changes, and a signature is never taken back.
