@@ -1,3 +1,4 @@
+import calls { Seen }
 import server/access_test { Customer }
 import server/scenarios { Reply, TestClient, anonymous }
 import server/two_worlds
@@ -8,7 +9,7 @@ import ./fixtures { add_match, add_season, march }
 import ./main { play }
 import ./matches { terms_of }
 import ./people { invited }
-import ./posts { appointed, holder }
+import ./posts { Holder, appointed, holder }
 import ./sheets { Team, mull_against_skye, paper_seen_by }
 import ./squads
 import ./signing
@@ -111,24 +112,28 @@ pub fn outsiders_of(team: Team, rival: Team) -> List<TestClient> {
 
 // This is called for each of two clubs, on one server. A call that only works once is only tried by
 // those whom the set-up has finished with. So everyone is appointed and looked up first, and those
-// who have to be refused send nothing. That leaves the four calls that it takes to appoint them,
-// which callers.tests tries.
+// who have to be refused send nothing. That leaves the four calls that it takes to appoint them
+// and one try at posts/set, which callers.tests covers.
 fn set_up_club(name: Str) -> Customer {
   (club, secretary, signed_out) = (add_club(name), signed_in("secretary"), joined("old-{name}"))
   expect signed_out.post("/_calls/sign_out", "").status() == 204
-  captain = appointed("captain-{name}", club, :captain)
   witness = appointed("witness-{name}", club, :witness)
   member = appointed("member-{name}", club, :member)
-  idle_captain = appointed("idle-captain-{name}", club, :captain)
   idle_witness = appointed("idle-witness-{name}", club, :witness)
-  leaver = appointed("left-{name}", club, :captain)
+  idle_captain = appointed("idle-captain-{name}", club, :member)
+  leaver = appointed("left-{name}", club, :member)
+  captain = appointed("captain-{name}", club, :captain)
   rival = add_club("rival-{name}")
   rival_captain = appointed("rival-{name}", rival, :captain)
   applicants = ["new-{name}", "unwanted-{name}"]
   for applicant in applicants { joined(applicant).send(Server.posts.ask_to_join(club)) }
   [welcome, unwanted] = applicants.map(it => holder(captain, club, it)) else never
-  removing_leaver = Server.posts.remove(holder(captain, club, "left-{name}"))
+  [idle, leaving] =
+    ["idle-captain-{name}", "left-{name}"].map(it => holder(captain, club, it)) else never
+  removing_leaver = Server.posts.remove(Seen.of(Holder { ..leaving.value, post: :captain }))
 
+  captain.send(Server.posts.set(idle, :captain))
+  captain.send(Server.posts.set(leaving, :captain))
   captain.send(Server.posts.set(welcome, :member))
   captain.send(Server.posts.remove(unwanted))
   play_matches(name, Team { id: club, captain, witness }, rival, rival_captain)

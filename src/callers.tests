@@ -3,12 +3,12 @@
 import calls { Edit, ExportCall, Seen }
 import server/scenarios { TestClient, anonymous, move_clock, served_routes }
 import ./account { joined, signed_in }
-import ./clubs { ClubDetails }
+import ./clubs { ClubDetails, add_club }
 import ./fixtures { march }
 import ./main { play }
 import ./matches { terms_of }
 import ./people { invited }
-import ./posts { appointed, holder }
+import ./posts { holder, let_in }
 import ./sheets { Team, add_team, mull_against_skye, paper_seen_by }
 import ./squads
 import ./seasons
@@ -50,11 +50,11 @@ fn client_for(who: Who, mull: Team, skye: Team) -> TestClient {
       applicant
     }
     :former_captain => {
-      leaver = appointed("leaver", mull.id, :captain)
+      leaver = let_in(mull.captain, "leaver", mull.id, :captain)
       leaver.send(Server.posts.leave(mull.id))
       leaver
     }
-    :member => appointed("member", mull.id, :member)
+    :member => let_in(mull.captain, "member", mull.id, :member)
     :witness => copy mull.witness
     :captain => copy mull.captain
     :rival_witness => copy skye.witness
@@ -95,7 +95,7 @@ test "each call is refused to everyone but those whom it's for" {
   play(() => {
     (id, mull, skye) = mull_against_skye()
     var cast = cast_for(mull, skye)
-    try_accounts(edit cast, mull)
+    try_accounts(edit cast)
     try_a_club(edit cast, mull)
     try_a_season(edit cast, mull, skye)
     try_a_match(edit cast, id, mull)
@@ -108,7 +108,7 @@ test "each call is refused to everyone but those whom it's for" {
   })
 }
 
-fn try_accounts(edit cast: Cast, mull: Team) {
+fn try_accounts(edit cast: Cast) {
   cast.only([:secretary], Server.people.invite("guest", "guest@example.com", :secretary))
   everyone = cast.only([:secretary], Server.people.list())
   guest = everyone.first_where(it => it.is_invited) else never
@@ -116,7 +116,7 @@ fn try_accounts(edit cast: Cast, mull: Team) {
 
   (_, ann_id) = invited("ann")
   cast.only([:secretary], Server.people.set_role(ann_id, :secretary))
-  cast.only([:secretary], Server.posts.appoint(mull.id, ann_id, :member))
+  cast.only([:secretary], Server.posts.appoint(add_club("Unst"), ann_id, :member))
   cast.only([:secretary], Server.people.set_disabled(ann_id, true))
 }
 

@@ -17,6 +17,14 @@ pub fn appointed(name: Str, club_id: Str, post: GivenPost) -> TestClient {
   person
 }
 
+// Returns someone who has asked to join, and whom the captain has given a post.
+pub fn let_in(captain: TestClient, name: Str, club_id: Str, post: GivenPost) -> TestClient {
+  person = joined(name)
+  person.send(Server.posts.ask_to_join(club_id))
+  captain.send(Server.posts.set(holder(captain, club_id, name), post))
+  person
+}
+
 pub fn holder(client: TestClient, club_id: Str, name: Str) -> Seen<Holder> {
   everyone = client.send(Server.posts.in_club(club_id))
   Seen.of((everyone.first_where(it => it.name == name) else panic("not listed")).holder)
@@ -118,7 +126,7 @@ test "turning down a request doesn't remove someone who has been let in meanwhil
     captain = appointed("ann", mull, :captain)
     joined("bo").send(Server.posts.ask_to_join(mull))
     waiting = holder(captain, mull, "bo")
-    signed_in("secretary").send(Server.posts.set(waiting, :witness))
+    let_in(captain, "cy", mull, :captain).send(Server.posts.set(waiting, :witness))
     expect captain.send(Server.posts.remove(waiting)) fails e and e.code == "changed_elsewhere"
   })
 }
@@ -175,6 +183,7 @@ test "a club isn't left waiting for a witness whose account has been disabled" {
 // ## Through the page
 
 test "the secretary appoints a captain, who lets a witness in" with test_tabs {
+  set_time_limit(2m)
   play(() => {
     (club, ann) = ("/clubs/{add_club("Mull")}", joined("ann"))
     office = signed_in("secretary").open_tab(club)

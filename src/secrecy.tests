@@ -7,7 +7,7 @@ import ./duels { Score }
 import ./fixtures { add_match, add_season, march }
 import ./main { play }
 import ./matches { public_page, terms_of }
-import ./posts { appointed, holder }
+import ./posts { holder, let_in }
 import ./sheets { Newcomer, Team, add_team, mull_against_skye, paper_seen_by }
 import ./signing
 import ./rulings
@@ -47,7 +47,8 @@ test "nobody outside a club can tell what's on its sheets, whatever becomes of t
     (mull, skye, season) = (add_team("Mull"), add_team("Skye"), add_season("Spring"))
     ids = [1, 8, 15, 29, 22].map(day => add_match(season, mull.id, skye.id, march(day)))
     [moved, won, lost, called_off, overdue] = ids else never
-    (secretary, leaver) = (signed_in("secretary"), appointed("leaver", mull.id, :captain))
+    (secretary, leaver) =
+      (signed_in("secretary"), let_in(mull.captain, "leaver", mull.id, :captain))
     mull.captain.send(Server.posts.remove(holder(mull.captain, mull.id, "leaver")))
     outsiders = outsiders_of(mull, skye) + [leaver]
     move_clock(29 * 24h)

@@ -5,7 +5,7 @@ import ./account { joined, signed_in }
 import ./clubs { add_club }
 import ./fixtures { add_match, add_season, march }
 import ./main { play }
-import ./posts { appointed }
+import ./posts { appointed, let_in }
 import ./signing
 
 with scenarios
@@ -17,7 +17,7 @@ pub fn add_team(name: Str) -> Team {
   id = add_club(name)
   captain = appointed("{name.lower_ascii()}-captain", id, :captain)
   for number in 1..=5 { captain.send(Server.squads.add(id, "{name} {number}")) }
-  Team { id, captain, witness: appointed("{name.lower_ascii()}-witness", id, :witness) }
+  Team { id, captain, witness: let_in(captain, "{name.lower_ascii()}-witness", id, :witness) }
 }
 
 // Returns a match between Mull and Skye in the week that has this day of March, and those clubs.
@@ -67,7 +67,7 @@ test "a sheet is seen by its own club, and by nobody else" {
   play(() => {
     (id, mull, skye) = mull_against_skye()
     mull.hand_in(id, [480, 600, 0])
-    for insider in [copy mull.witness, appointed("ann", mull.id, :member)] {
+    for insider in [copy mull.witness, let_in(mull.captain, "ann", mull.id, :member)] {
       expect scores_seen_by(insider, id) == [600, 480, 0]
       expect sheet_seen_by(insider, id).editor is none
     }

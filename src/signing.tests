@@ -6,7 +6,7 @@ import ./account { sign_in_by_form, signed_in }
 import ./duels { Card }
 import ./fixtures { march }
 import ./main { play }
-import ./posts { appointed, holder }
+import ./posts { holder, let_in }
 import ./sheets { Team, mull_against_skye, paper_seen_by, scores_seen_by, sheet_seen_by }
 import ./squads
 
@@ -38,7 +38,8 @@ test "only the club's own witness signs a sheet or sends it back" {
   play(() => {
     (id, mull, skye) = mull_against_skye()
     mull.hand_in(id, [500])
-    (seen, member) = (paper_seen_by(mull.witness, id), appointed("ann", mull.id, :member))
+    (seen, member) =
+      (paper_seen_by(mull.witness, id), let_in(mull.captain, "ann", mull.id, :member))
     for other in [copy mull.captain, member, copy skye.witness, signed_in("secretary")] {
       expect other.send(Server.signing.sign(seen)) fails e and e.kind is :forbidden
       expect other.send(Server.signing.send_back(seen, "No")) fails e and e.kind is :forbidden
@@ -50,7 +51,7 @@ test "a captain who becomes a witness can't sign what they entered" {
   play(() => {
     (id, mull, _) = mull_against_skye()
     mull.hand_in(id, [500])
-    successor = Team { ..mull, captain: appointed("ann", mull.id, :captain) }
+    successor = Team { ..mull, captain: let_in(mull.captain, "ann", mull.id, :captain) }
     successor.hand_in(id, [500, 400])
     successor.captain.send(
       Server.posts.set(holder(mull.captain, mull.id, "mull-captain"), :witness)

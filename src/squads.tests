@@ -4,14 +4,15 @@ import ./account { signed_in }
 import ./clubs { add_club }
 import ./fixtures { add_season }
 import ./main { play }
-import ./posts { appointed }
+import ./posts { appointed, let_in }
 
 with scenarios
 
 test "a captain adds, renames and retires archers, and a member only looks" with test_tabs {
   play(() => {
     mull = add_club("Mull")
-    tab = appointed("ann", mull, :captain).open_tab("/clubs/{mull}")
+    captain = appointed("ann", mull, :captain)
+    tab = captain.open_tab("/clubs/{mull}")
     expect tab.is_visible("There's nobody in the squad yet.")
     for name in ["Morag", "Calum", "Ishbel", "morag "] {
       tab.type("New archer", name)
@@ -27,7 +28,7 @@ test "a captain adds, renames and retires archers, and a member only looks" with
     tab.click("Save")
     tab.click("Retire Calum")
 
-    member = appointed("bo", mull, :member).open_tab("/clubs/{mull}")
+    member = let_in(captain, "bo", mull, :member).open_tab("/clubs/{mull}")
     expect member.texts(css(".squad .name")) == ["Ailsa", "Ishbel", "Calum"]
     expect member.count(css(".squad .badge")) == 1 and member.count(css(".squad button")) == 0
   })
@@ -44,7 +45,7 @@ test "only its own captain changes a squad, and only the club sees it" {
       expect other.send(Server.squads.list(mull)) fails e and e.kind is :forbidden
     }
 
-    for other in outsiders[..] + [appointed("bo", mull, :witness)] {
+    for other in outsiders[..] + [let_in(captain, "bo", mull, :witness)] {
       expect other.send(Server.squads.add(mull, "Calum")) fails e and e.kind is :forbidden
       expect other.send(Server.squads.set_retired(mull, morag, true)) fails e
         and e.kind is :forbidden

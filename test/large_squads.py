@@ -31,8 +31,8 @@ with tempfile.TemporaryDirectory() as folder, server(folder, "UTC0"):
     season = secretary.call("seasons/add", name="Spring")
     match = secretary.call("fixtures/add", season_id=season, first=mull, second=skye, round="portsmouth", day=TODAY)
     for name, club in [("mull", mull), ("skye", skye)]:
-        captain = appointed(secretary, folder, f"{name}-captain", club, "captain")
         witness = appointed(secretary, folder, f"{name}-witness", club, "witness")
+        captain = appointed(secretary, folder, f"{name}-captain", club, "captain")
         assert hand_in(captain, match, club, 8000).startswith("A squad can have up to")
         assert hand_in(captain, match, club, LARGEST_SQUAD) is None
         assert hand_in(captain, match, club, 0) is None
