@@ -1,10 +1,16 @@
 import server/scenarios { Checkpoint, checkpoint, wait }
-import ./fixtures { march }
+import ./account { joined, signed_in }
+import ./clubs { add_club }
+import ./fixtures { add_match, add_season, march }
 import ./main { play }
 import ./matches { terms_of }
 import ./moving
-import ./sheets { mull_against_skye, paper_seen_by }
+import ./notices { newest_notice }
+import ./posts { appointed, captain_decides, holder, let_in }
+import ./sheets { Team, add_team, mull_against_skye, paper_seen_by }
+import ./squads
 import ./signing
+import ./people
 
 with scenarios
 
@@ -43,5 +49,57 @@ test "a proposal is mailed to the other captain, and their agreement to the firs
     skye.captain.send(Server.moving.accept(terms_of(id)))
     expect mail_to("skye-captain", since) == ["Mull v Skye: another week has been proposed."]
     expect mail_to("mull-captain", since) == ["Mull v Skye: the match has moved to another week."]
+  })
+}
+
+// ## What a secretary does to a club
+
+// Returns the id of Mull, which has a saved sheet. Cal is its captain, Wyn its witness and Mo a
+// member, and Ann has asked to join.
+fn mull_with_an_applicant() -> Text {
+  (id, skye) = (add_club("Mull"), add_team("Skye"))
+  captain = appointed("cal", id, :captain)
+  mull = Team { id, captain, witness: let_in(captain, "wyn", id, :witness) }
+  _ = let_in(captain, "mo", id, :member)
+  joined("ann").send(Server.posts.ask_to_join(id))
+  captain.send(Server.squads.add(id, "Ailsa"))
+  mull.hand_in(add_match(add_season("Spring"), id, skye.id, march(1)), [512])
+  wait(30s)
+  id
+}
+
+// Returns a name for each mail to anyone, once it has checked that they all have just this notice.
+fn readers_of(notice: Str, since: Checkpoint) -> List<Text> {
+  wait(30s)
+  for call in since.outgoing_calls("MAIL") {
+    expect call.body.trim() == "{notice}\n\nhttps://app.example/notices"
+  }
+
+  since.outgoing_calls("MAIL").map(call => Text(call.text.cut('@').0["MAIL ".size..])).sorted()
+}
+
+test "a club is mailed when a secretary unseats its captain, and then lets someone in" {
+  play(() => {
+    (mull, secretary) = (mull_with_an_applicant(), signed_in("secretary"))
+    joined("bo").send(Server.posts.ask_to_join(mull))
+    unseating = checkpoint()
+    secretary.send(Server.posts.set(holder(secretary, mull, "cal"), :member))
+    expect readers_of("cal is now a member of Mull.", unseating) == ["cal", "mo", "wyn"]
+
+    letting_in = checkpoint()
+    secretary.send(Server.posts.set(holder(secretary, mull, "ann"), :captain))
+    expect secretary.send(Server.posts.set(holder(secretary, mull, "bo"), :member)) fails e
+      and e.message == captain_decides
+    expect readers_of("ann is now a captain of Mull.", letting_in) == ["ann", "cal", "mo", "wyn"]
+  })
+}
+
+test "a club is mailed when a secretary disables its captain, but not when one is promoted" {
+  play(() => {
+    (mull, secretary, since) = (mull_with_an_applicant(), signed_in("secretary"), checkpoint())
+    secretary.send(Server.people.set_disabled(holder(secretary, mull, "cal").value.id, true))
+    secretary.send(Server.posts.set(holder(secretary, mull, "mo"), :captain))
+    expect newest_notice() == "mo is now a captain of Mull."
+    expect readers_of("cal was removed from Mull.", since) == ["mo", "wyn"]
   })
 }

@@ -6,7 +6,7 @@ import ./clubs { add_club }
 import ./main { play }
 import ./notices { newest_notice }
 import ./people { invited }
-import ./sheets { mull_against_skye, sheet_seen_by }
+import ./sheets { mull_against_skye, scores_seen_by, sheet_seen_by }
 
 with scenarios
 
@@ -177,6 +177,31 @@ test "a club isn't left waiting for a witness whose account has been disabled" {
     secretary.send(Server.people.set_disabled(witness_id, false))
     secretary.send(appointing)
     expect sheet_seen_by(mull.captain, id).witnesses == ["mull-witness"]
+  })
+}
+
+// ## A club that has a captain
+
+pub const captain_decides = "This club has a captain, who decides who joins."
+
+test "a secretary can't get anyone past a captain to read a sealed sheet" {
+  play(() => {
+    ((id, mull, _), secretary) = (mull_against_skye(), signed_in("secretary"))
+    mull.hand_in(id, [512])
+    ((ann, ann_id), board) = (invited("ann"), newest_notice())
+    for post in [Post.member, :witness, :captain] {
+      expect secretary.send(Server.posts.appoint(mull.id, ann_id, post)) fails e
+        and e.message == captain_decides
+    }
+
+    ann.send(Server.posts.ask_to_join(mull.id))
+    letting_in = Server.posts.set(holder(secretary, mull.id, "ann"), :member)
+    expect secretary.send(letting_in) fails e and e.message == captain_decides
+    expect ann.send(Server.sheets.own(id)) fails e and e.kind is :forbidden
+    expect newest_notice() == board
+
+    mull.captain.send(letting_in)
+    expect scores_seen_by(ann, id) == [512]
   })
 }
 
