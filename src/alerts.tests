@@ -1,3 +1,4 @@
+import calls { Seen }
 import server/scenarios { Checkpoint, checkpoint, wait }
 import ./account { joined, signed_in }
 import ./clubs { add_club }
@@ -6,11 +7,11 @@ import ./main { play }
 import ./matches { terms_of }
 import ./moving
 import ./notices { newest_notice }
-import ./posts { appointed, captain_decides, holder, let_in }
+import ./posts { GivenPost, Holder, appointed, captain_decides, holder, invite_ann, let_in }
 import ./sheets { Team, add_team, mull_against_skye, paper_seen_by }
 import ./squads
 import ./signing
-import ./people
+import ./people { invited }
 
 with scenarios
 
@@ -101,5 +102,75 @@ test "a club is mailed when a secretary disables its captain, but not when one i
     secretary.send(Server.posts.set(holder(secretary, mull, "mo"), :captain))
     expect newest_notice() == "mo is now a captain of Mull."
     expect readers_of("cal was removed from Mull.", since) == ["mo", "wyn"]
+  })
+}
+
+// Each thing that a secretary can do to Ann.
+type Deed = appoint(GivenPost) | set(GivenPost) | remove | disable | withdraw
+
+// Returns the ids of Mull and of Ann, who has this post there. Cal has his, Mo is a member and Bo
+// has asked to join. Only an invitation that hasn't been accepted can be withdrawn.
+fn mull_with(ann_post: Post?, cal_post: GivenPost, is_only_invited: Bool) -> (Text, Text) {
+  (mull, secretary) = (add_club("Mull"), signed_in("secretary"))
+  _ = appointed("di", add_club("Skye"), :captain)
+  for name in ["cal", "mo"] { _ = appointed(name, mull, :member) }
+  joined("bo").send(Server.posts.ask_to_join(mull))
+  ann_id = if is_only_invited { invite_ann(secretary) } else { invited("ann").1 }
+  match ann_post {
+    none => {}
+    some(:applicant) => signed_in("ann").send(Server.posts.ask_to_join(mull))
+    some(post) => secretary.send(Server.posts.appoint(mull, ann_id, post))
+  }
+
+  secretary.send(Server.posts.set(holder(secretary, mull, "cal"), cal_post))
+  wait(30s)
+  (mull, ann_id)
+}
+
+test "whatever a secretary does, a club is mailed just when it loses a captain or gains anyone" {
+  set_time_limit(2m)
+  deed = each(
+    Deed.appoint(:captain),
+    :appoint(:member),
+    :set(:captain),
+    :set(:witness),
+    :set(:member),
+    :remove,
+    :disable,
+    :withdraw,
+  )
+  was = each(none, some(Post.applicant), some(:captain), some(:witness), some(:member))
+  cal_post = each(Post.captain, :member)
+  if deed is :withdraw and was == :applicant { return }
+  play(() => {
+    (mull, ann_id) = mull_with(was, cal_post, is_only_invited: deed is :withdraw)
+    (secretary, since) = (signed_in("secretary"), checkpoint())
+    seen = Seen.of(Holder { id: ann_id, club_id: mull, post: was else :applicant })
+    reply = secretary.post_call(match deed {
+      :appoint(post) => Server.posts.appoint(mull, ann_id, post)
+      :set(post) => Server.posts.set(seen, post)
+      :remove => Server.posts.remove(seen)
+      :disable => Server.people.set_disabled(ann_id, true)
+      :withdraw => Server.people.withdraw(ann_id)
+    })
+
+    is_door_open = cal_post is not :captain
+    expect (reply.status() == 200) == match deed {
+      :appoint(_) => was is none and is_door_open
+      :set(_) => was is not none and (was != :applicant or is_door_open)
+      :remove => was is not none
+      :disable | :withdraw => true
+    }
+
+    everyone = secretary.send(Server.posts.in_club(mull))
+    now = everyone.first_where(it => it.name == "ann")?.holder.post
+    is_unseated = was == :captain and now != :captain
+    is_brought_in = was is none | some(:applicant) and now is not none | some(:applicant)
+    var readers = List<Text>()
+    if is_unseated or is_brought_in {
+      readers = if deed is :disable | :withdraw { ["cal", "mo"] } else { ["ann", "cal", "mo"] }
+    }
+
+    expect readers_of(newest_notice(), since) == readers
   })
 }

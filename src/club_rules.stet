@@ -24,6 +24,18 @@ fn club_rules(before: State, after: State, edit tx: saved_state.Tx) {
   )
   proved require kept_posts
 
+  captains_decide = places.all_changes(before.places, (_, old_place, new_place) => {
+    place = new_place else return true
+    place.post is :applicant
+      or (old_place is some(was) and was.club_id == place.club_id and was.post is not :applicant)
+      or before.has_post(tx.user_id, place.club_id, :captain)
+      or not before.has_captain(place.club_id)
+  })
+
+  kept_doors =
+    tx.keeps_rule("while a club has a captain, only its captains bring anyone in", captains_decide)
+  proved require kept_doors
+
   squads_are_own = archers.all_changes(before.archers, (key, _, _) => {
     before.has_post(tx.user_id, key.0, :captain)
   })

@@ -132,7 +132,7 @@ test "turning down a request doesn't remove someone who has been let in meanwhil
 }
 
 // Returns the id of Ann, who has been invited and hasn't accepted.
-fn invite_ann(secretary: TestClient) -> Text {
+pub fn invite_ann(secretary: TestClient) -> Text {
   secretary.send(Server.people.invite("ann", "ann@example.com", :member))
   copy (secretary.send(Server.people.list()).first_where(it => it.is_invited) else never).id
 }

@@ -143,6 +143,15 @@ pub fn State.is_in_a_club(self, user_id: Str) -> Bool {
   @places.get(user_id) is some(place) and place.post is not :applicant
 }
 
+pub fn State.has_captain(self, club_id: Str) -> Bool {
+  // The rules and the code both call this, so only this claim would notice a mistake in it.
+  claim result == (any id: Text {
+    @places.row(id) is some(it) and it.club_id == club_id and it.post is :captain
+  })
+
+  @places.all_with_key(it => it.club, club_id).to_list().any(((_, it)) => it.post is :captain)
+}
+
 pub fn State.is_signed(self, match_id: Str, club_id: Str) -> Bool {
   // The rules and the code both call this, so only this claim would notice a mistake in it.
   claim result == (@signatures.row((match_id, club_id)) is not none)

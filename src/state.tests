@@ -130,6 +130,26 @@ test "a post is given by that club's captain or a secretary, and never to themse
   expect not is_allowed("secretary", db => make_member(edit db, "secretary"))
 }
 
+test "while a club has a captain, only its captains bring anyone in" {
+  earlier = each(none, some(place("mull", :applicant)), some(place("skye", :member)))
+  for has_captain in [true, false] {
+    expect is_allowed_after(
+      db => {
+        if earlier is some(it) { db.places.put("ed", it) }
+        if not has_captain { db.places.remove("ann") }
+      },
+      "secretary",
+      db => make_member(edit db, "ed"),
+    ) != has_captain
+  }
+
+  // Nor can one change unseat the captain and bring someone in.
+  expect not is_allowed("secretary", db => {
+    db.places.remove("ann")
+    make_member(edit db, "ed")
+  })
+}
+
 test "only its captain changes a club's squad" {
   archer = Archer { name: "Morag" }
   expect is_allowed("ann", db => db.archers.put(("mull", "1"), archer))
@@ -304,6 +324,11 @@ fn ed_applies(edit db: State) {
   db.places.put("ed", place("mull", :applicant))
 }
 
+fn ed_applies_with_no_captain(edit db: State) {
+  ed_applies(edit db)
+  db.places.remove("ann")
+}
+
 test "a secretary's appointments are posted" {
   (text, author, is_fair) = each(
     ("Ed is now a member of A club.", "Flora", true),
@@ -312,15 +337,15 @@ test "a secretary's appointments are posted" {
     ("Ed is now a witness of A club.", "Flora", false),
     ("Ed is now a member of another club.", "Flora", false),
   )
-  expect is_allowed_after(ed_applies, "secretary", db => {
+  expect is_allowed_after(ed_applies_with_no_captain, "secretary", db => {
     db.places.put("ed", place("mull", :member))
     post_notice(edit db, text, author)
   }) == is_fair
 
-  for user in ["ann", "secretary"] {
-    expect is_allowed_after(ed_applies, user, db => db.places.put("ed", place("mull", :member)))
-      == (user == "ann")
-  }
+  expect is_allowed_after(ed_applies, "ann", db => db.places.put("ed", place("mull", :member)))
+  expect not is_allowed_after(ed_applies_with_no_captain, "secretary", db => {
+    db.places.put("ed", place("mull", :member))
+  })
 }
 
 test "it's posted when a secretary removes or renames one of a club's people" {
