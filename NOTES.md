@@ -4,7 +4,7 @@
 - **What ranks the table?** The brief gives points for duels, but two big squads shoot more duels than two small ones. So the table ranks by matches won, and then by the *share* of duel points, never by their sum.
 - **Does "everyone" include visitors?** We took it to. The table, the fixtures and opened results, with archers' names, need no account. A league with junior archers may want that changed.
 - **What if one club never signs?** The secretary can give the other a walkover, or call the match off. The one signed sheet then stays sealed, since both were never signed.
-- **How far is the secretary trusted?** They can't let their own account into a club, but they can appoint a second one under any name, even a real member's. It can then read the sealed sheet, sign it as a witness, and leave. The only sign is one notice of the appointment, and the club isn't mailed. The alternative is that a captain has to agree to each appointment, unless the club has none.
+- **Should more of what a secretary does to a club be mailed?** Removing a witness or a member is only posted, and a disabled captain isn't mailed. So a secretary who first removes everyone else, and then disables the captain, leaves nobody to mail. Each step is still on the notice board.
 - **Must a witness be approved?** A captain can make a second account of their own the witness, and sign their own sheet. The alternative is that only the secretary appoints witnesses.
 - **May a secretary rule on their own club?** They may, in public. So one who has seen a poor sheet can call that match off, or add points. The alternative needs a second secretary.
 - **Should a walkover count against a club's share?** It doesn't, so a club that shot badly protects its tie-break by never signing.
@@ -17,7 +17,7 @@
 - **A member** of a club also sees its squad, its people and its own sheets.
 - **A captain** also keeps the squad, enters the club's scores, lets people in and gives out the club's posts, and agrees a new week with the other club's captain.
 - **A witness** signs the club's sheet, or sends it back.
-- **The secretary** adds clubs and seasons, appoints people, sets the fixtures, rules on matches that aren't finished, adjusts points and looks after accounts. Secretaries can demote or disable each other.
+- **The secretary** adds clubs and seasons, brings people into a club that has no captain, turns down requests to join, changes or ends the posts of those who are in, sets the fixtures, rules on matches that aren't finished, adjusts points and looks after accounts. Secretaries can demote or disable each other.
 
 ### The rules
 1. Nobody outside a club sees its sheet until both sheets are signed. That includes the secretary.
@@ -35,6 +35,8 @@
 13. The notice board is never rewritten.
 14. It's posted on the notice board when a secretary appoints, removes or renames one of a club's people, rules on a match or adjusts points, and when a match is moved or removed.
 15. A walkover only goes to the one club that has signed, once the week is over.
+16. While a club has a captain, nobody gets into it unless one of its captains lets them in.
+17. When a secretary ends a captain's post in any way, or brings anyone in, the notice is mailed to the club's people, and to that former captain if they can still sign in.
 
 ## Other rules that a user would notice
 - A week runs from Monday to Sunday, in the server's time zone. A match can be set for this week or one within three years.
@@ -52,6 +54,8 @@
 - The secretary can't correct a result, but can adjust a club's points by up to 20 at a time, with a public reason.
 - A club can have several captains and witnesses. Each person has one post, in one club.
 - Disabling an account or withdrawing its invitation takes it out of its club. Enabling it doesn't put it back, and a disabled account can't be appointed.
+- A secretary who is a club's captain can bring people into it, and that's posted and mailed as any secretary's doing is. A captain who has been invited but hasn't accepted counts as one.
+- A notice is mailed to those who are in the club just after the change, including a newcomer but not an applicant. It still goes to someone who is removed or disabled before it's sent.
 - Turning down a request to join isn't posted. Nor is what a captain does about posts, or someone's leaving.
 - Only a club's captains and the secretary see its people's email addresses.
 - The front page shows the season that began most recently, going by each one's earliest match. Of two that began in the same week, it shows the one that was added first.

@@ -9,10 +9,12 @@ NOTES.md has the rules, who may do what, and the open questions.
     stet prove
     stet test --scripts
 
-Those two settings add the first secretary. Sign in, and the front page says what to do next: add the clubs, appoint their captains, and draw a season. `stet run` prints each mail that it would send, including the codes to join. It and the tests need Node 22.15 or later.
+Those two settings add the first secretary. Sign in, and the front page says what to do next: add the clubs, appoint their captains, and draw a season. Everyone else asks to join, and their captain lets them in. `stet run` prints each mail that it would send, including the codes to join. It and the tests need Node 22.15 or later.
 
 ## What's proved
-These are about accounts. They don't stop one person from holding two, as NOTES.md's open questions explain.
+These are about accounts. They don't stop one person from holding two, so a captain could be their own witness.
+
+**A secretary can still get into a club by unseating every captain, but not quietly.** Each unseating and each newcomer is posted on the notice board, and mailed to the club's people. If the secretary has first removed them all and disabled the captain, there's only the board.
 
 **Comparing two sheets** (src/duels.stet), for any scores:
 - Both clubs count as many archers as the smaller squad has. They're the top scores, paired best against best.
@@ -39,10 +41,11 @@ This says nothing of how long a reply takes, or of when a screen refreshes. That
 - Only a secretary sets matches, rules on them or adjusts points. Otherwise a match only moves to a week that one club proposed and the other's captain accepted.
 - A walkover only goes to a club that's in the match and has signed, when the other hasn't. That it waits for the end of the week, in the league's time zone, is proved of the one mutation that gives it.
 - A post is given by that club's captain or a secretary, and never to themselves.
+- While a club has a captain, only its captains bring anyone in.
 - When a secretary gives a post, a notice under their name says who, which post and which club. A notice is also posted when a secretary removes or renames one of a club's people, and for a ruling, a move, a match's removal and an adjustment. The words of those are only tested.
 - Notices and adjustments are never rewritten.
 
-**Who may do what** (src/access.stet). A caller counts as a secretary just when their account has that role, and each post allows just the actions in a club that NOTES.md gives it. The list of a club's people only has addresses for its captains and the secretary. Disabling an account ends its post. That each route asks about the right action is only tested, except where a rule above covers it.
+**Who may do what** (src/access.stet). A caller counts as a secretary just when their account has that role, and each post allows just the actions in a club that NOTES.md gives it. The list of a club's people only has addresses for its captains and the secretary. Disabling an account ends its post. A secretary may bring someone into a club just when it has no captain, or they're one of its captains. That each route asks about the right action is only tested, except where a rule above covers it.
 
 **From the sheets to the table** (src/matches.stet, src/standings.stet and src/league.stet).
 - A match has a result just when both of its sheets are signed. It's the comparison of those two, each under its own club, and it's what the match's page is sent.
@@ -62,7 +65,8 @@ A call that would break one of these is refused, and saves nothing.
 ## What's only tested
 Everything else, including the whole page, that a proper request is accepted, accounts, the draw, archers' averages and that mail arrives. The tests run the real server and page for several people at once, with stale screens, races, lost replies and crashes.
 - Three tests play matches twice with different sheets, and compare what outsiders are sent. One varies everything on a sheet, and has a former captain and matches that are moved, overdue, awarded and called off.
-- src/callers.tests has twelve kinds of person send every call that isn't open to all. It covers the four routes that the access test notes as not tested for some callers.
+- src/callers.tests has twelve kinds of person send every call that isn't open to all. It covers the routes that the access test notes as not tested for some callers.
+- Who is mailed a notice is tested for each thing that a secretary can do to someone in each post.
 - The table and the choice of season are compared with plain models, on generated seasons.
 - The scripts in test/ run 40 clubs, and squads of 500, through the built server.
 

@@ -1,5 +1,5 @@
-// Mail that tells a club's officers when a match needs them, or has opened. It never has a score in
-// it, since a mailbox isn't sealed.
+// Mail that tells a club's officers when a match needs them or has opened, and its people what a
+// secretary has done to it. It never has a score in it, since a mailbox isn't sealed.
 import json { Json }
 import smtp
 import server/backend { Tx }
@@ -67,15 +67,61 @@ fn send(mailer: Mailer, site_url: Href, job: jobs.Job<Alert>) {
   claim never uses State.read_sheet
 
   member = database.members().get(job.value.person_id) else return
-  address = smtp.Address.parse_international(member.name) else return
   if member.disabled { return }
   link: Href = "{site_url}/matches/{job.value.match_id}"
+  subject = job.value.subject
+  send_mail(mailer, job.idempotency_key, member.name, subject, "{subject}.\n\n{link}\n")
+}
+
+fn send_mail(mailer: Mailer, key: Str, email: Str, subject: Str, text: Str) {
+  address = smtp.Address.parse_international(email) else return
   message = smtp.Mail {
     sender: smtp.Mailbox { name: "Archery Between Islands", address: mailer.sender },
     to: [smtp.Mailbox { name: "", address }],
-    subject: job.value.subject,
-    text: "{job.value.subject}.\n\n{link}\n",
+    subject,
+    text,
   }
 
-  jobs.require_sent(mail.try_send_smtp(mailer.relay, job.idempotency_key, message))
+  jobs.require_sent(mail.try_send_smtp(mailer.relay, key, message))
+}
+
+// ## Notices
+
+// Who gets it is settled as it's queued, so a secretary can't stop it by disabling them afterward.
+data MailedNotice { email: Text, text: Text }
+
+MailedNotice is Json { is_saved = true }
+
+data MailedNotices {}
+
+MailedNotices is jobs.Queue {
+  name = "mailed_notices"
+  Value = MailedNotice
+}
+
+// Mails the club's people and the one whom the notice is about, apart from any who can't sign in.
+pub fn tell_club(db: State, edit tx: Tx, club_id: Str, person_id: Str, notice: Str) {
+  claim never uses State.read_sheet
+  claim never uses State.read_squad
+
+  var readers =
+    [Post.captain, :witness, :member].flat_map(post => clubs.holders_of(db, club_id, post))
+  if not readers.has(person_id) { readers.push(person_id) }
+  for id in readers {
+    if tx.members.get(id) is some(member) and not member.disabled {
+      MailedNotices {}.add(edit tx, club_id, MailedNotice { email: member.name, text: notice })
+    }
+  }
+}
+
+// Sends until the server stops.
+pub fn send_queued_notices() {
+  (mailer, site_url) = (mail_settings.mailer(), mail_settings.site_url()) catch _ { return }
+  link: Href = "{site_url}/notices"
+
+  // A secretary chooses the names in a notice, and could choose one that no subject may have.
+  subject = "A notice about your club"
+  MailedNotices {}.run_calls(database, :one_peer, job => {
+    send_mail(mailer, job.idempotency_key, job.value.email, subject, "{job.value.text}\n\n{link}\n")
+  })
 }

@@ -1,5 +1,5 @@
 import calls { Seen }
-import server/scenarios { Checkpoint, checkpoint, wait }
+import server/scenarios { Checkpoint, checkpoint, kill, set_peer, start, wait }
 import ./account { joined, signed_in }
 import ./clubs { add_club }
 import ./fixtures { add_match, add_season, march }
@@ -102,6 +102,37 @@ test "a club is mailed when a secretary disables its captain, but not when one i
     secretary.send(Server.posts.set(holder(secretary, mull, "mo"), :captain))
     expect newest_notice() == "mo is now a captain of Mull."
     expect readers_of("cal was removed from Mull.", since) == ["mo", "wyn"]
+  })
+}
+
+test "a secretary can't stop a notice's mail by disabling its readers before it's sent" {
+  play(() => {
+    (mull, secretary) = (mull_with_an_applicant(), signed_in("secretary"))
+    set_peer("smtp", :down)
+    secretary.send(Server.posts.set(holder(secretary, mull, "cal"), :member))
+    for name in ["cal", "wyn", "mo"] {
+      secretary.send(Server.people.set_disabled(holder(secretary, mull, name).value.id, true))
+    }
+
+    kill()
+    set_peer("smtp", :ok)
+    since = checkpoint()
+    start([])
+    expect readers_of("cal is now a member of Mull.", since) == ["cal", "mo", "wyn"]
+  })
+}
+
+test "a secretary can't stop a notice's mail by the name that they give someone" {
+  name = each("Ann\r\nBcc: x", "Ann\n.\n", "Ann\r", "Ann\u{0}", "Éilidh 🏹")
+  play(() => {
+    (mull, secretary) = (add_club("Mull"), signed_in("secretary"))
+    _ = appointed("mo", mull, :member)
+    ann_id = invite_ann(secretary)
+    secretary.send(Server.people.invite(name, "ann@example.com", :member))
+    wait(30s)
+    since = checkpoint()
+    secretary.send(Server.posts.appoint(mull, ann_id, :member))
+    expect mail_to("mo", since).size == 1
   })
 }
 

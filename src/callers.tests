@@ -128,7 +128,8 @@ fn try_a_club(edit cast: Cast, mull: Team) {
 
   cast.only([:member, :witness, :captain, :secretary], Server.posts.in_club(mull.id))
   joined("bo").send(Server.posts.ask_to_join(mull.id))
-  cast.only([:captain, :secretary], Server.posts.set(holder(mull.captain, mull.id, "bo"), :member))
+  cast.only([:captain], Server.posts.set(holder(mull.captain, mull.id, "bo"), :member))
+  cast.only([:captain, :secretary], Server.posts.set(holder(mull.captain, mull.id, "bo"), :witness))
   cast.only([:secretary, :captain], Server.posts.remove(holder(mull.captain, mull.id, "bo")))
 
   cast.only([:captain], Server.squads.add(mull.id, "Ailsa"))

@@ -40,6 +40,7 @@ pub data ClubPage {
   may_see_squad: Bool,
   may_keep_squad: Bool,
   may_oversee: Bool,
+  may_appoint: Bool,
 }
 
 export query one(user: User?, db: State, id: Text) -> ClubPage by anyone {
@@ -54,6 +55,7 @@ export query one(user: User?, db: State, id: Text) -> ClubPage by anyone {
     may_see_squad: viewer.may(:see_squad, id),
     may_keep_squad: viewer.may(:keep_squad, id),
     may_oversee: viewer.is_secretary,
+    may_appoint: viewer.may(:appoint, id) and access.may_bring_in(db, viewer, id),
   }
 }
 

@@ -19,6 +19,7 @@ import ./account
 import ./agenda
 import ./alerts
 import ./people
+import ./posts
 import ./reset
 import ./routes
 import ./secrecy  // so that its claims are proved
@@ -58,10 +59,14 @@ claim never uses access.own_squad except [
 // All mail about a match is queued by `alerts.tell`, which can't be given anything from a sheet.
 claim never uses jobs.Queue.add except [
   alerts.tell,
+  alerts.tell_club,
   account.join,
   people.Invitation.save,
   reset.send_link,
 ]
+
+// A whole club is only mailed a notice about someone's post.
+claim never uses alerts.tell_club except [posts.announce]
 
 // This is the only way to sign a sheet, and it's proved to sign just what the witness was shown.
 claim never uses state.State.add_signature except [signing.sign]

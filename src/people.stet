@@ -88,7 +88,7 @@ Invitation is backend.Change {
 // Removes someone who hasn't accepted, which ends their link and frees their address.
 export mutation withdraw(staff: Staff, edit db: State, edit tx: Tx, id: Text) {
   members.withdraw_invitation(edit tx, id, members.as_staff(staff), database)
-  posts.remove_in_public(edit db, tx, id)
+  posts.remove_in_public(edit db, edit tx, id)
   db.names.remove(id)
 }
 
@@ -109,7 +109,7 @@ export mutation set_disabled(
 
   if is_disabled {
     members.disable(edit tx, id, members.as_staff(staff), database)
-    posts.remove_in_public(edit db, tx, id)
+    posts.remove_in_public(edit db, edit tx, id)
   } else {
     members.enable(edit tx, id, members.as_staff(staff), database)
   }

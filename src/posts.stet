@@ -5,6 +5,7 @@ import server/backend { Tx, User }
 import ./access
 import ./access { Viewer }
 import ./account
+import ./alerts
 import ./clubs
 import ./notices
 import ./state { Place, Post, State }
@@ -13,7 +14,13 @@ import ./state { Place, Post, State }
 pub data Holder { key id: Text, club_id: Text, post: Post }
 
 // Those who let people in get the address, since anyone can join under any name.
-pub data Clubmate { holder: Holder, name: Text, email: Text?, may_change: Bool }
+pub data Clubmate {
+  holder: Holder,
+  name: Text,
+  email: Text?,
+  may_remove: Bool,
+  may_give_post: Bool,
+}
 
 // The posts that can be given to someone.
 pub type GivenPost = Post where it is not :applicant, "Choose a post."
@@ -30,6 +37,7 @@ export query in_club(user: User, db: State, club_id: Text) -> List<Clubmate> {
   viewer = access.viewer(db, user)
   viewer.permit(:see_people, club_id)
   is_manager = viewer.may(:manage_people, club_id)
+  may_let_in = access.may_bring_in(db, viewer, club_id)
   db.places
     .all_with_key(it => it.club, club_id)
     .to_list()
@@ -37,7 +45,9 @@ export query in_club(user: User, db: State, club_id: Text) -> List<Clubmate> {
       holder: Holder { id, club_id, post: place.post },
       name: account.name_of(db, id),
       email: if is_manager { place.email } else { none },
-      may_change: viewer.may_set_post(id, club_id),
+      may_remove: viewer.may_set_post(id, club_id),
+      may_give_post: viewer.may_set_post(id, club_id)
+        and (may_let_in or place.post is not :applicant),
     })
     .sorted_by(mate => (Int(mate.holder.post), text_order.sort_key(mate.name)))
 }
@@ -60,9 +70,10 @@ export mutation leave(user: User, edit db: State, club_id: Text) {
 export mutation set(user: User, edit db: State, edit tx: Tx, seen: Seen<Holder>, post: GivenPost) {
   viewer = access.viewer(db, user)
   place = place_to_change(db, viewer, seen)
+  if place.post is :applicant { access.permit_bringing_in(db, viewer, place.club_id) }
   db.places.put(seen.value.id, Place { ..place, post })
   if viewer.is_secretary {
-    announce(edit db, tx, seen.value.id, "is now a {post.name} of", place)
+    announce(edit db, edit tx, seen.value.id, place.club_id, was: place.post, now: post)
   }
 }
 
@@ -70,17 +81,19 @@ export mutation remove(user: User, edit db: State, edit tx: Tx, seen: Seen<Holde
   viewer = access.viewer(db, user)
   _ = place_to_change(db, viewer, seen)
   if viewer.is_secretary {
-    remove_in_public(edit db, tx, seen.value.id)
+    remove_in_public(edit db, edit tx, seen.value.id)
   } else {
     db.places.remove(seen.value.id)
   }
 }
 
 // This is how a secretary ends someone's post, if they have one, or their request to join.
-pub fn remove_in_public(edit db: State, tx: Tx, person_id: Str) {
+pub fn remove_in_public(edit db: State, edit tx: Tx, person_id: Str) {
   place = db.places.get(person_id) else return
   db.places.remove(person_id)
-  if place.post is not :applicant { announce(edit db, tx, person_id, "was removed from", place) }
+  if place.post is not :applicant {
+    announce(edit db, edit tx, person_id, place.club_id, was: place.post, now: none)
+  }
 }
 
 // Gives a post to someone who hasn't asked to join, such as a new club's first captain.
@@ -95,12 +108,12 @@ export mutation appoint(
   viewer = access.viewer(db, user)
   viewer.permit(:appoint, club_id)
   viewer.permit_setting_post(person_id, club_id)
+  access.permit_bringing_in(db, viewer, club_id)
   _ = clubs.badge(db, club_id)
   if db.places.has(person_id) { fail calls.invalid("They've already chosen a club.") }
   if tx.members.get(person_id)?.disabled == true { fail calls.invalid("That account is disabled.") }
-  place = Place { club_id, post, email: email_of(tx, person_id) }
-  db.places.put(person_id, place)
-  announce(edit db, tx, person_id, "is now a {post.name} of", place)
+  db.places.put(person_id, Place { club_id, post, email: email_of(tx, person_id) })
+  announce(edit db, edit tx, person_id, club_id, was: none, now: post)
 }
 
 fn place_to_change(db: State, viewer: Viewer, seen: Seen<Holder>) -> Place {
@@ -118,8 +131,14 @@ fn email_of(tx: Tx, person_id: Str) -> Text {
   tx.members.get(person_id)?.name else fail calls.not_found("There's no such account.")
 }
 
-// A secretary can change who sees a club's sheets, so they always do it in public.
-fn announce(edit db: State, tx: Tx, person_id: Str, change: Str, place: Place) {
-  (person, club) = (account.name_of(db, person_id), clubs.badge(db, place.club_id))
-  notices.post(edit db, tx, "{person} {change} {club.name}.")
+// A secretary can change who sees a club's sheets, so they always do it in public. The club is
+// also mailed at each step by which they could get past its captains.
+fn announce(edit db: State, edit tx: Tx, person_id: Str, club_id: Str, was: Post?, now: Post?) {
+  (person, club) = (account.name_of(db, person_id), clubs.badge(db, club_id))
+  change = if now is some(post) { "is now a {post.name} of" } else { "was removed from" }
+  notice = "{person} {change} {club.name}."
+  notices.post(edit db, tx, notice)
+  is_brought_in = was is none or was == :applicant
+  is_unseated = was == :captain and now != :captain
+  if is_brought_in or is_unseated { alerts.tell_club(db, edit tx, club_id, person_id, notice) }
 }

@@ -1,4 +1,5 @@
-import test_tabs { css, open_tab }
+import tasks
+import test_tabs { css, open_tab, role }
 import server/scenarios { TestClient, becomes_true, wait }
 import ./account { joined, signed_in }
 import ./agenda { tasks_of }
@@ -172,6 +173,7 @@ test "a club isn't left waiting for a witness whose account has been disabled" {
     expect tasks_of(mull.captain) == ["Appoint a witness, who can sign your sheets."]
     expect newest_notice() == "mull-witness was removed from Mull."
 
+    secretary.send(Server.posts.set(holder(secretary, mull.id, "mull-captain"), :member))
     appointing = Server.posts.appoint(mull.id, witness_id, :witness)
     expect secretary.send(appointing) fails e and e.message == "That account is disabled."
     secretary.send(Server.people.set_disabled(witness_id, false))
@@ -205,7 +207,61 @@ test "a secretary can't get anyone past a captain to read a sealed sheet" {
   })
 }
 
+test "a secretary who is a club's captain brings people into that club, and no other" {
+  play(() => {
+    ((_, mull, skye), (ann, _), (_, bo_id)) =
+      (mull_against_skye(), invited("ann", :secretary), invited("bo"))
+    ann.send(Server.posts.ask_to_join(mull.id))
+    mull.captain.send(Server.posts.set(holder(ann, mull.id, "ann"), :captain))
+    expect ann.send(Server.posts.appoint(skye.id, bo_id, :member)) fails e
+      and e.message == captain_decides
+    ann.send(Server.posts.appoint(mull.id, bo_id, :member))
+    _ = let_in(ann, "cy", mull.id, :witness)
+    expect newest_notice() == "cy is now a witness of Mull."
+  })
+}
+
+test "of two captains who are appointed at once, only one gets in" {
+  play(() => {
+    simulate(only: [], () => {
+      (mull, secretary) = (add_club("Mull"), signed_in("secretary"))
+      racers = ["ann", "bo"].map(name => {
+        secretary.new_call(Server.posts.appoint(mull, invited(name).1, :captain))
+      })
+
+      expect tasks.map_index(2, i => racers[i].send().status()).sorted() == [200, 403]
+      expect secretary.send(Server.posts.in_club(mull)).size == 1
+    })
+  })
+}
+
 // ## Through the page
+
+test "a secretary is only offered ways to bring someone in while a club has no captain"
+    with test_tabs {
+  set_time_limit(2m)
+  play(() => {
+    mull = add_club("Mull")
+    (captain, newcomer) = (appointed("ann", mull, :captain), joined("bo").open_tab("/clubs/{mull}"))
+    newcomer.click("Ask to join")
+    expect newcomer.is_visible("You've asked to join. A captain will let you in.")
+    office = signed_in("secretary").open_tab("/clubs/{mull}")
+    expect office.is_visible("Edit details") and not office.is_visible("Appoint someone")
+    office.click("Change bo's post")
+    expect office.texts(role(:menuitem)) == ["Turn down"]
+    office.press("escape")
+    office.click("Change ann's post")
+    expect office.texts(role(:menuitem))
+      == ["Make a witness", "Make a member", "Remove from the club"]
+
+    captain.send(Server.posts.leave(mull))
+    for tab in [office, newcomer] { tab.reload() }
+    expect newcomer.is_visible("You've asked to join. The secretary will let you in.")
+    expect office.is_visible("Appoint someone")
+    office.click("Change bo's post")
+    expect office.is_visible("Let in as a captain")
+  })
+}
 
 test "the secretary appoints a captain, who lets a witness in" with test_tabs {
   set_time_limit(2m)

@@ -72,7 +72,7 @@ pub view AppointDialog(club: Badge, on.close) {
   <dialog.Dialog aria-label="Appoint someone" on.close={on.close()}>
     <h2>"Appoint someone to {club.name}"</h2>
     <p class="muted">
-      "They'll see the club's sealed sheets, so this goes on the notice board. If they have no account, "
+      "They'll see the club's sealed sheets, so this goes on the notice board and is mailed to the club. If they have no account, "
       <a href="/people">"invite them"</a>
       " first."
     </p>

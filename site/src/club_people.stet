@@ -44,12 +44,12 @@ view ClubmateRow(mate: Clubmate) {
     >
       if @post is :applicant { "asks to join" } else { {@post.name} }
     </span>
-    if mate.may_change {
+    if mate.may_remove {
       <menus.Menu class="small" aria-label="Change {mate.name}'s post">
         view label() {
           if @post is :applicant { "Answer" } else { "Change" }
         }
-        for given in given_posts if given != @post key given {
+        for given in given_posts if mate.may_give_post and given != @post key given {
           <menus.MenuItem on.click={await Server.posts.set(@decision.seen, given)}>
             if @post is :applicant { "Let in as a {given.name}" } else { "Make a {given.name}" }
           </menus.MenuItem>

@@ -27,13 +27,16 @@ view ClubScreen(id: Text) at "/clubs/{id}" in Layout {
     <div class="row">
       if @page.may_oversee {
         <button on.click={@is_editing = true}>"Edit details"</button>
+      }
+      if @page.may_appoint {
         <button on.click={@is_appointing = true}>"Appoint someone"</button>
       }
       <JoinOrLeave page={@page}/>
     </div>
   </header>
   if @page.my_post == :applicant {
-    <p class="alert">"You've asked to join. A captain or the secretary will let you in."</p>
+    decider = if @page.captains.is_empty() { "The secretary" } else { "A captain" }
+    <p class="alert">"You've asked to join. {decider} will let you in."</p>
   }
   <dl class="officers">
     <Officers title="Captain" names={@page.captains}/>
