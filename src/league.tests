@@ -1,10 +1,12 @@
 import test_tabs { BrowserTab, css, open_tab }
 import time { Date }
-import server/scenarios { move_clock }
+import server/scenarios { anonymous, move_clock }
 import ./fixtures { add_match, add_season, march }
 import ./account { signed_in }
 import ./duels { Score, cards }
 import ./main { play }
+import ./matches { terms_of }
+import ./rulings
 import ./sheets { Team, add_team }
 import ./state { Adjustment, PointsChange, Ruling, Sheet, Signature }
 
@@ -83,6 +85,54 @@ test "a club's form is its last five matches" with test_tabs {
     tab = open_tab("/")
     expect rows_in(tab, ".league-table")[0] == "1 Mull 7 6 3 1 2 7–5 58.3% L W W D W"
     expect tab.count(css(".match-line")) == 4 and tab.is_visible("2 more")
+  })
+}
+
+// Mull beats Skye 4–2, and Skye beats Unst 4–2. In the last match only Unst has signed, and its
+// week is over. Returns the season, that match and Mull.
+fn mull_has_yet_to_sign() -> (Text, Text, Team) {
+  season = add_season("Spring")
+  [mull, skye, unst] = ["Mull", "Skye", "Unst"].map(name => add_team(name)) else never
+  first = add_match(season, mull.id, skye.id, march(1))
+  second = add_match(season, skye.id, unst.id, march(8))
+  last = add_match(season, mull.id, unst.id, march(15))
+  move_clock(504h)
+  for (id, winner, loser) in [(first, copy mull, copy skye), (second, skye, copy unst)] {
+    winner.shoot_and_sign(id, [500, 480, 400])
+    loser.shoot_and_sign(id, [490, 470, 410])
+  }
+
+  unst.shoot_and_sign(last, [500, 480, 400])
+  (season, last, mull)
+}
+
+// Returns each club's place, name, points and share.
+fn places() -> List<Text> {
+  anonymous().send(Server.league.table(none)).map(row => {
+    "{row.position} {row.club.name} {row.record.points} {row.record.share}"
+  })
+}
+
+test "a club that signs a bad sheet is placed by its share" {
+  play(() => {
+    (_, last, mull) = mull_has_yet_to_sign()
+    mull.shoot_and_sign(last, [400, 380, 300])
+    expect places() == ["1 Unst 2 667", "2 Skye 2 500", "3 Mull 2 333"]
+  })
+}
+
+test "a club that concedes a walkover is behind the others that have its points" {
+  play(() => {
+    ((season, last, mull), secretary) = (mull_has_yet_to_sign(), signed_in("secretary"))
+    secretary.send(Server.rulings.give_walkover(terms_of(last), "No sheet"))
+    expect places() == ["1 Skye 2 500", "2 Unst 2 333", "3 Mull 2 667"]
+    if each(true, false) {
+      secretary.send(Server.adjustments.add(season, mull.id, 1, "Good sports"))
+      expect places() == ["1 Mull 3 667", "2 Skye 2 500", "3 Unst 2 333"]
+    } else {
+      secretary.send(Server.rulings.reopen(terms_of(last)))
+      expect places() == ["1 Mull 2 667", "2 Skye 2 500", "3 Unst 0 333"]
+    }
   })
 }
 
