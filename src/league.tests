@@ -256,3 +256,24 @@ test "the table agrees with a plain model" (all_games: List<Game>, all_penalties
     expect rows[i].form.reversed() == finishes.reversed()[..min(5, finishes.size)]
   }
 }
+
+test "conceding a walkover never puts a club higher than signing would have" (
+  games: List<Game>,
+  penalties: List<Penalty>,
+) {
+  for i, game in games {
+    for (club, walkover) in [
+      (game.first, Ending.walkover_to_second),
+      (game.second, Ending.walkover_to_first),
+    ] {
+      [signed, conceded] = [Ending.played, walkover].map(ending => {
+        var season = copy games
+        season[i].ending = ending
+        rows = table_of(saved(season, penalties), game.season.name)
+        (rows.first_where(it => it.club.id == club.name) else never).position
+      }) else never
+
+      expect conceded >= signed
+    }
+  }
+}

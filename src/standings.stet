@@ -123,3 +123,26 @@ pub proof fn size_is_no_advantage(scored: u16, conceded: u16, times: u8) {
       == share_of(scored, Int(scored) + conceded)
   }
 }
+
+// Whatever the duels would have been, a club that concedes a walkover is still behind each `other`
+// that would have been ahead of it had it signed. The two seasons differ only in that match.
+pub proof fn conceding_never_pays(
+  signed: [Outing],
+  awarded: [Outing],
+  rest: [Outing],
+  club: Str,
+  rival: Str,
+  other: Str,
+  scored: Size,
+  conceded: Size,
+  adjustment: Int,
+  other_adjustment: Int,
+) {
+  require club != rival and club != other
+  require is_permutation(signed, rest + [outing(club, scored, conceded), outing(rival, conceded, scored)])
+  require is_permutation(awarded, rest + [walkover(club, rival), walkover(rival, rival)])
+
+  claim if is_ahead(record(other, signed, other_adjustment), record(club, signed, adjustment)) {
+    is_ahead(record(other, awarded, other_adjustment), record(club, awarded, adjustment))
+  }
+}
