@@ -7,7 +7,6 @@
 - **Should more of what a secretary does to a club be mailed?** Removing a witness or a member is only posted, and a disabled captain isn't mailed. So a secretary who first removes everyone else, and then disables the captain, leaves nobody to mail. Each step is still on the notice board.
 - **Must a witness be approved?** A captain can make a second account of their own the witness, and sign their own sheet. The alternative is that only the secretary appoints witnesses.
 - **May a secretary rule on their own club?** They may, in public. So one who has seen a poor sheet can call that match off, or add points. The alternative needs a second secretary.
-- **Should a walkover count against a club's share?** It doesn't, so a club that shot badly protects its tie-break by never signing.
 - **Should mail be limited?** Each proposal of a week mails the other captain, with no limit, so a captain could flood a rival or use up the relay's allowance.
 - **May a witness also shoot?** Archers needn't have accounts, so the app can't tell. It only keeps apart who enters a sheet and who signs it.
 
@@ -37,6 +36,7 @@
 15. A walkover only goes to the one club that has signed, once the week is over.
 16. While a club has a captain, nobody gets into it unless one of its captains lets them in.
 17. When a secretary ends a captain's post in any way, or brings anyone in, the notice is mailed to the club's people, and to that former captain if they can still sign in.
+18. Conceding a walkover never puts a club higher in the table than signing would have, whatever its scores.
 
 ## Other rules that a user would notice
 - A week runs from Monday to Sunday, in the server's time zone. A match can be set for this week or one within three years.
@@ -49,8 +49,8 @@
 - A sheet keeps the names that its archers had when it was saved.
 - If clubmates tie for the last place that counts, the one whose name comes first in the alphabet takes it, whatever its accents. The others are shown as having also shot.
 - The club with more duel points wins the match. A win is two points in the table, and a draw is one.
-- Shares are compared as they're shown, to a tenth of a percent. Clubs that are still level share a place.
-- A walkover is a win and a loss with no duels. A match that's called off doesn't count. The secretary can take either ruling back.
+- Clubs are ranked by points, then by fewer walkovers conceded in that season, and then by share. Shares are compared as they're shown, to a tenth of a percent. Clubs that are level on all three share a place.
+- A walkover is a win and a loss with no duels, and counts as played. A club that hasn't signed concedes nothing until the secretary gives it. A match that's called off doesn't count. The secretary can take either ruling back.
 - The secretary can't correct a result, but can adjust a club's points by up to 20 at a time, with a public reason.
 - A club can have several captains and witnesses. Each person has one post, in one club.
 - Disabling an account or withdrawing its invitation takes it out of its club. Enabling it doesn't put it back, and a disabled account can't be appointed.

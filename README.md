@@ -51,7 +51,8 @@ This says nothing of how long a reply takes, or of when a screen refreshes. That
 - A match has a result just when both of its sheets are signed. It's the comparison of those two, each under its own club, and it's what the match's page is sent.
 - The club with more duel points wins. A walkover is a win and a loss with no duels, and a match with neither a result nor a walkover doesn't count.
 - A season's table has the clubs that have a match in it, and counts each of its matches once. A club gets two points for a win and one for a draw, plus its adjustment.
-- A club's share is its part of the duel points, to the nearest tenth of a percent. Clubs are ordered by points and then share, and level clubs share a place.
+- A club's share is its part of the duel points, to the nearest tenth of a percent. Clubs are ordered by points, then by fewer walkovers conceded and then by share, and level clubs share a place.
+- Conceding a walkover never puts a club higher than signing would have: whatever the duels, each club that would have been ahead of it still is. This says nothing of a match that's left overdue or called off.
 
 Choosing the season, adding up a club's adjustments, that no club is listed twice, and the columns for matches played and form are only tested.
 

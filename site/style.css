@@ -134,14 +134,19 @@ header > .club-card { flex: 1 1 16rem }
 .archipelago svg:nth-child(even) { width: 44% }
 .league-table th:first-child, .league-table td:first-child { width: 3.5rem }
 .league-table th:nth-child(2) { width: 28% }
+.league-table .walkovers { display: none; font-size: .75rem }
+@media (max-width: 76rem) {
+  .league-table :is(th, td):nth-child(8) { display: none }
+  .league-table .walkovers { display: block }
+}
 @media (max-width: 56rem) {
   .masthead { padding: 1.25rem 1.25rem 5.5rem }
   .masthead .archipelago { width: 16rem }
-  .league-table :is(th, td):is(:nth-child(8), :nth-child(10)) { display: none }
+  .league-table :is(th, td):is(:nth-child(9), :nth-child(11)) { display: none }
 }
-@media (max-width: 40rem) {
+@media (max-width: 44rem) {
   .league-table :is(th, td):is(:nth-child(5), :nth-child(6), :nth-child(7)) { display: none }
-  .league-table :is(th, td) { padding-inline: .25rem; font-size: .9rem }
+  .league-table :is(th, td) { padding-inline: .2rem; font-size: .9rem }
   .league-table :is(th, td):nth-child(2) { width: auto; min-width: 0 }
 }
 .club-link { display: flex; gap: .5rem; align-items: center; color: inherit; font-weight: 500; text-decoration: none }

@@ -110,13 +110,15 @@ pub fn Viewer.permit_setting_post(self, person_id: Str, club_id: Str) {
   }
 }
 
-// Whoever is brought in can read the club's sealed sheets, so that's up to its captains if it has any.
+// Whoever is brought in can read the club's sealed sheets, so that's up to its captains if it has
+// any.
 pub fn may_bring_in(db: State, viewer: Viewer, club_id: Str) -> Bool {
-  claim result == if db.has_captain(club_id) {
-    viewer.holds(:captain, club_id)
-  } else {
-    viewer.may(:manage_people, club_id)
-  }
+  claim result
+    == if db.has_captain(club_id) {
+      viewer.holds(:captain, club_id)
+    } else {
+      viewer.may(:manage_people, club_id)
+    }
 
   viewer.post_in(club_id) == :captain or (viewer.is_secretary and not db.has_captain(club_id))
 }

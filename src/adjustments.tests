@@ -23,7 +23,7 @@ test "adjustments add up, move a club in the table, and are listed with their re
     expect tab.is_visible("Enter a number from -20 to 20, other than 0.")
     tab.type("Points to add", "-4")
     tab.click("Post adjustment")
-    expect rows_in(tab, ".league-table")[3] == "4 Mull -1* 2 1 0 1 5–3 62.5% W L"
+    expect rows_in(tab, ".league-table")[3] == "4 Mull -1* 2 1 0 1 0 5–3 62.5% W L"
     expect tab.texts(css(".adjustments li"))
       == ["* Mull +1: Fair play", "* Mull −4: Wrong distance"]
     expect newest_notice() == "Mull lost 4 points in Spring: Wrong distance"

@@ -8,7 +8,7 @@ import ./clubs { Badge }
 import ./matches
 import ./seasons
 import ./standings
-import ./standings { Finish, Outing, Record, Standing }
+import ./standings { Finish, Outing, Record, Standing, is_ahead }
 import ./state { Fixture, State }
 
 // `form` is how the club's latest matches finished, oldest first.
@@ -111,8 +111,4 @@ fn row_for(db: State, standing: Standing, outings: [Outing]) -> TableRow {
 spec fn is_entrant(db: State, fixtures: [(Text, Fixture)], club_id: Str) -> Bool {
   db.clubs.row(club_id) is not none
     and any (_, it) in fixtures { it.first == club_id or it.second == club_id }
-}
-
-spec fn is_ahead(a: Record, b: Record) -> Bool {
-  a.points > b.points or (a.points == b.points and a.share > b.share)
 }

@@ -43,10 +43,10 @@ test "the table counts each opened match, and no sealed one" with test_tabs {
     _ = shoot_two_weeks()
     tab = open_tab("/")
     expect rows_in(tab, ".league-table") == [
-      "1 Yell 3 2 1 1 0 4–2 66.7% D W",
-      "2 Mull 2 2 1 0 1 5–3 62.5% W L",
-      "3 Unst 1 1 0 1 0 2–2 50.0% D",
-      "4 Skye 0 1 0 0 1 1–5 16.7% L",
+      "1 Yell 3 2 1 1 0 0 4–2 66.7% D W",
+      "2 Mull 2 2 1 0 1 0 5–3 62.5% W L",
+      "3 Unst 1 1 0 1 0 0 2–2 50.0% D",
+      "4 Skye 0 1 0 0 1 0 1–5 16.7% L",
     ]
     expect tab.texts(css("[aria-label='Still to finish'] .name")) == ["Skye", "Unst"]
     expect tab.texts(css(".match-line > :has(.seal) .name")) == ["Skye"]
@@ -63,7 +63,7 @@ test "each season has its own table, of the clubs that are in it" with test_tabs
     tab.reload()
     expect rows_in(tab, ".league-table").size == 4
     tab.type("Season", "Summer")
-    expect rows_in(tab, ".league-table") == ["1 Coll 0 0 0 0 0 0–0 –", "1 Mull 0 0 0 0 0 0–0 –"]
+    expect rows_in(tab, ".league-table") == ["1 Coll 0 0 0 0 0 0 0–0 –", "1 Mull 0 0 0 0 0 0 0–0 –"]
   })
 }
 
@@ -83,7 +83,7 @@ test "a club's form is its last five matches" with test_tabs {
     }
 
     tab = open_tab("/")
-    expect rows_in(tab, ".league-table")[0] == "1 Mull 7 6 3 1 2 7–5 58.3% L W W D W"
+    expect rows_in(tab, ".league-table")[0] == "1 Mull 7 6 3 1 2 0 7–5 58.3% L W W D W"
     expect tab.count(css(".match-line")) == 4 and tab.is_visible("2 more")
   })
 }
@@ -132,6 +132,33 @@ test "a club that concedes a walkover is behind the others that have its points"
     } else {
       secretary.send(Server.rulings.reopen(terms_of(last)))
       expect places() == ["1 Mull 2 667", "2 Skye 2 500", "3 Unst 0 333"]
+    }
+  })
+}
+
+test "the table shows walkovers conceded, on a phone too" with test_tabs {
+  set_time_limit(2m)
+  play(() => {
+    (_, last, _) = mull_has_yet_to_sign()
+    signed_in("secretary").send(Server.rulings.give_walkover(terms_of(last), "No sheet"))
+    tab = open_tab("/")
+    tab.resize(1220, 700)
+    expect tab.texts(css(".league-table th")) == [
+      "#", "Club", "Points", "Played", "Won", "Drawn", "Lost", "Walkovers conceded", "Duel points",
+      "Share", "Form",
+    ]
+    expect tab.texts(css(".league-table td:nth-child(8)")) == ["0", "0", "1"]
+    expect tab.has_text(
+      css(".table-key"),
+      "by points, then by fewer walkovers conceded, and then by",
+    )
+
+    for width in [320, 390, 660, 910] {
+      tab.resize(width, 700)
+      expect tab.texts(css(".league-table td:nth-child(2)"))
+        == ["Skye", "Unst", "Mull 1 walkover conceded"]
+      share = tab.bounding_box(css(".league-table th", text: "Share"))
+      expect share.x + share.width <= F64(width)
     }
   })
 }
@@ -201,12 +228,14 @@ fn save_game(edit db: State, id: Str, week: Date, game: Game) {
 
 // This is written from NOTES.md, and calls none of the league's code.
 fn modeled(club: Island, games: [Game], penalties: [Penalty]) -> (Record, List<Finish>) {
-  var finishes = List<Finish>(), scored = 0, conceded = 0
+  var finishes = List<Finish>(), scored = 0, conceded = 0, walkovers_conceded = 0
   for game in games {
     if club != game.first and club != game.second { continue }
     is_first = club == game.first
     if game.ending is :walkover_to_first | :walkover_to_second {
-      finishes.push(if is_first == (game.ending is :walkover_to_first) { :won } else { :lost })
+      is_awarded = is_first == (game.ending is :walkover_to_first)
+      finishes.push(if is_awarded { :won } else { :lost })
+      if not is_awarded { walkovers_conceded += 1 }
     }
 
     if game.ending is not :played { continue }
@@ -231,6 +260,7 @@ fn modeled(club: Island, games: [Game], penalties: [Penalty]) -> (Record, List<F
     won,
     drawn,
     lost: finishes.size - won - drawn,
+    walkovers_conceded,
     scored,
     conceded,
     share,
@@ -248,10 +278,14 @@ test "the table agrees with a plain model" (all_games: List<Game>, all_penalties
   expected = Island.all
     .filter(club => games.any(it => it.first == club or it.second == club))
     .map(club => modeled(club, games, penalties))
-    .sorted_by(((it, _)) => (-it.points, -it.share))
+    .sorted_by(((it, _)) => (-it.points, it.walkovers_conceded, -it.share))
   expect rows.map(it => copy it.record) == expected.map(it => copy it.0)
   for i, (record, finishes) in expected {
-    level = expected.find_where(((it, _)) => (it.points, it.share) == (record.points, record.share))
+    level = expected.find_where(((it, _)) => {
+      (it.points, it.walkovers_conceded, it.share)
+        == (record.points, record.walkovers_conceded, record.share)
+    })
+
     expect rows[i].position - 1 == level and rows[i].played == finishes.size
     expect rows[i].form.reversed() == finishes.reversed()[..min(5, finishes.size)]
   }

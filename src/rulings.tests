@@ -121,7 +121,7 @@ test "a walkover is a win with no duels, and a match that's called off isn't cou
     expect tab.is_visible("The secretary's ruling: No sheet from Mull")
     table = open_tab("/", browser: "visitor")
     expect rows_in(table, ".league-table")
-      == ["1 Skye 2 1 1 0 0 0–0 – W", "2 Mull 0 1 0 0 1 0–0 – L"]
+      == ["1 Skye 2 1 1 0 0 0 0–0 – W", "2 Mull 0 1 0 0 1 1 0–0 – L"]
 
     tab.click("Oversee")
     tab.click("Reopen it")
@@ -131,7 +131,8 @@ test "a walkover is a win with no duels, and a match that's called off isn't cou
     tab.click("Post ruling")
     expect tab.texts(css(".verdict")) == ["Called off"]
     table.reload()
-    expect rows_in(table, ".league-table") == ["1 Mull 0 0 0 0 0 0–0 –", "1 Skye 0 0 0 0 0 0–0 –"]
+    expect rows_in(table, ".league-table")
+      == ["1 Mull 0 0 0 0 0 0 0–0 –", "1 Skye 0 0 0 0 0 0 0–0 –"]
   })
 }
 

@@ -11,6 +11,7 @@ test "a record adds up the club's own matches" {
     won: 2,
     drawn: 1,
     lost: 1,
+    walkovers_conceded: 0,
     scored: 11,
     conceded: 7,
     share: 611,
@@ -27,6 +28,17 @@ test "a small squad that wins every duel is ahead of a big one that takes more d
 test "match points come before the share" {
   outings = [outing("a", 20, 0), outing("a", 0, 2), outing("b", 3, 1), outing("b", 2, 2)]
   expect positions(["a", "b"], outings) == [(1, "b"), (2, "a")]
+}
+
+test "fewer walkovers conceded come before the share, and one that's won doesn't count" {
+  outings = [
+    outing("twice", 2, 0), walkover("twice", "x"), walkover("twice", "x"),
+    outing("once", 3, 1), walkover("once", "x"),
+    outing("also once", 6, 2), walkover("also once", "x"),
+    outing("never", 0, 2), walkover("never", "never"),
+  ]
+  expect positions(["twice", "once", "also once", "never"], outings)
+    == [(1, "never"), (2, "once"), (2, "also once"), (4, "twice")]
 }
 
 test "level clubs share a position, and the next is skipped" {

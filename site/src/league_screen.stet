@@ -45,7 +45,7 @@ view LeagueScreen(edit season: Text? = none) at "/" in Layout {
       <AdjustmentList adjustments={@adjusted}/>
       <div class="row">
         <p class="muted table-key">
-          "A win is two points and a draw is one. Level clubs are split by their share of the duel points, so a bigger squad earns nothing by shooting more duels."
+          "A win is two points and a draw is one. Clubs are ranked by points, then by fewer walkovers conceded, and then by their share of the duel points, so a bigger squad earns nothing by shooting more duels."
         </p>
         if @me?.is_secretary == true and @all_seasons.shown is some(shown) {
           <AdjustButton season_id={shown.id} clubs={@rows.map(row => copy row.club)}/>

@@ -8,10 +8,11 @@ const columns = [
   data_table.column("position", "#", width: 56),
   data_table.column("club.name", "Club", cell_class: "wrap"),
   data_table.column("record.points", "Points"),
-  data_table.column("played", "Shot"),
+  data_table.column("played", "Played"),
   data_table.column("record.won", "Won"),
   data_table.column("record.drawn", "Drawn"),
   data_table.column("record.lost", "Lost"),
+  data_table.column("record.walkovers_conceded", "Walkovers conceded"),
   data_table.column("record.scored", "Duel points", sortable: false),
   data_table.column("record.share", "Share"),
   data_table.column("recent", "Form", has_data: false),
@@ -26,7 +27,7 @@ pub view LeagueTable(rows: List<TableRow>) {
         "position" => <span class="position" class.leader={row.position == 1 and row.played > 0}>
           "{row.position}"
         </span>
-        "club.name" => <ClubLink club={row.club}/>
+        "club.name" => <ClubCell row={row}/>
         "record.points" => <strong>
           "{row.record.points}" if row.record.adjustment != 0 { "*" }
         </strong>
@@ -42,6 +43,16 @@ pub view LeagueTable(rows: List<TableRow>) {
     }
   </data_table.Table>
   if @table.page_count > 1 { <data_table.Footer table={@table}/> }
+}
+
+// A narrow screen has no room for the column of walkovers, so there they go under the club's name.
+view ClubCell(row: TableRow) {
+  count = row.record.walkovers_conceded
+
+  <ClubLink club={row.club}/>
+  if count > 0 {
+    <small class="walkovers muted">"{count.with_noun("walkover", "walkovers")} conceded"</small>
+  }
 }
 
 pub fn percent(tenths: Int) -> Text { "{tenths / 10}.{tenths % 10}%" }
