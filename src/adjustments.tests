@@ -1,11 +1,11 @@
 import test_tabs { css }
-import server/scenarios { anonymous }
+import server/scenarios { anonymous, becomes_true, move_clock }
 import ./account { signed_in }
 import ./fixtures { add_match, add_season, march }
 import ./league { rows_in, shoot_two_weeks }
 import ./main { play }
 import ./notices { newest_notice }
-import ./sheets { add_team }
+import ./sheets { add_team, mull_against_skye }
 
 with scenarios
 
@@ -44,5 +44,21 @@ test "only the secretary adjusts points, for a club in that season, and for that
     secretary.send(Server.adjustments.add(spring, mull.id, 2, "Fair play"))
     _ = add_match(summer, mull.id, skye.id, march(8))
     expect anonymous().send(Server.league.table(summer)).map(it => it.record.points) == [0, 0]
+  })
+}
+
+test "an adjustment that's being typed isn't carried over when the front page changes season"
+    with test_tabs {
+  play(() => {
+    (_, mull, skye) = mull_against_skye()
+    final = add_match(add_season("Cup"), mull.id, skye.id, march(8))
+    move_clock(168h)
+    mull.shoot_and_sign(final, [500])
+    tab = signed_in("secretary").open_tab("/")
+    tab.click("Adjust points")
+    tab.type("Points to add", "-2")
+    skye.shoot_and_sign(final, [400])
+    expect becomes_true(15s, () => tab.texts(css("h1")) == ["Spring"])
+    expect not tab.is_visible("Post adjustment")
   })
 }

@@ -20,8 +20,10 @@ export query list(db: State, now: Now, zone: ServerZone, season: Text?) -> Seaso
   Seasons { shown: newest_first.first_where(it => it.id == shown_id), newest_first }
 }
 
-// Returns the season that was asked for. Otherwise it's the one that began last, so that neither
-// planning next season nor finishing the last one takes this one off the front page.
+// Returns the season that was asked for. Otherwise it's the unfinished one that began last, so that
+// neither planning next season nor finishing the last one takes this one off the front page.
+// Between seasons it's the one that ended last. `max_by` gives a tie to the one that was added
+// first.
 pub fn chosen(db: State, asked: Text?, today: Date) -> Text? {
   if asked is some(id) {
     _ = name_of(db, id)
@@ -29,18 +31,26 @@ pub fn chosen(db: State, asked: Text?, today: Date) -> Text? {
   }
 
   ids = db.seasons.all().keys()
-  begun = ids.filter_map(id => {
-    week = try opening_week(db, id)
-    if weeks.has_begun(week, today) { (copy id, week) } else { none }
-  })
-
-  if begun.max_by(((_, week)) => week.day_number()) is some((id, _)) { return id }
+  begun = ids.filter_map(id => span_of(db, id)).filter(it => weeks.has_begun(it.first_week, today))
+  running = begun.filter(it => not it.is_finished)
+  if running.max_by(it => it.first_week.day_number()) is some(it) { return it.season_id }
+  if begun.max_by(it => it.last_week.day_number()) is some(it) { return it.season_id }
   ids.last()
 }
 
+// A season is finished when each of its matches has a result or a ruling.
+data Span { season_id: Text, first_week: Date, last_week: Date, is_finished: Bool }
+
 // Returns none if the season has no matches.
-fn opening_week(db: State, season_id: Str) -> Date? {
-  db.fixtures.all_with_key(it => it.season, season_id).values().map(it => it.week).min()
+fn span_of(db: State, season_id: Str) -> Span? {
+  fixtures = db.fixtures.all_with_key(it => it.season, season_id).to_list()
+  match_weeks = fixtures.map(((_, it)) => it.week)
+  Span {
+    season_id,
+    first_week: try match_weeks.min(),
+    last_week: try match_weeks.max(),
+    is_finished: fixtures.all(((id, it)) => it.ruling is not none or db.is_signed_by_both(id, it)),
+  }
 }
 
 pub fn name_of(db: State, id: Str) -> Name {
