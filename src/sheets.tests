@@ -1,5 +1,5 @@
 import calls { Seen }
-import test_tabs { css }
+import test_tabs { BrowserTab, css }
 import server/scenarios { TestClient, anonymous, kill, move_clock, start, wait }
 import ./account { joined, signed_in }
 import ./clubs { add_club }
@@ -315,5 +315,55 @@ test "a sheet is handed in, whatever the network does" with test_tabs {
     tab.click("Hand to witness")
     wait(45s)
     expect tab.texts(css(".paper span")) == ["Mull 1", "510"]
+  })
+}
+
+// ## Typing that hasn't been saved
+
+fn newcomer_field(number: Int, field: Str) -> Text {
+  // They come after the squad's five lines.
+  css(".score-lines > :nth-child({5 + number}) [aria-label$='{field}']")
+}
+
+fn add_newcomer(tab: BrowserTab, name: Str, score: Str) {
+  tab.click("Add an archer")
+  number = tab.count(css(".newcomer"))
+  tab.type(newcomer_field(number, "name"), name)
+  if not score.is_empty() { tab.type(newcomer_field(number, "score"), score) }
+}
+
+// Returns what's in each of the form's fields, from the top.
+fn form_of(tab: BrowserTab) -> List<Text> {
+  var values = List.filled_by(5, i => tab.value("Mull {i + 1}"))
+  for number in 1..=tab.count(css(".newcomer")) {
+    for field in ["name", "score"] { values.push(tab.value(newcomer_field(number, field))) }
+  }
+
+  values + [tab.value("Day shot"), tab.value("Remarks")]
+}
+
+test "a reload puts back a sheet's newcomers and all the rest, still unsaved" with test_tabs {
+  set_time_limit(2m)
+  play(() => {
+    (id, mull, _) = mull_against_skye()
+    tab = mull.captain.open_tab("/matches/{id}")
+    tab.type("Mull 1", "512")
+    add_newcomer(tab, "Ailsa", "480")
+    add_newcomer(tab, "Bo", "")
+    tab.type("Day shot", "Monday, Mar 1")
+    tab.type("Remarks", "Dead calm")
+    tab.reload()
+    expect form_of(tab)
+      == ["512", "", "", "", "", "Ailsa", "480", "Bo", "", "2027-03-01", "Dead calm"]
+    expect mull.captain.send(Server.squads.list(mull.id)).size == 5
+    expect sheet_seen_by(mull.captain, id).paper is none
+
+    tab.type(newcomer_field(2, "score"), "455")
+    tab.click("Save draft")
+    tab.reload()
+    expect tab.count(css(".newcomer")) == 0 and tab.is_visible("3 scores entered")
+    expect paper_seen_by(mull.captain, id).value.cards.map(it => "{it.name} {it.score}")
+      == ["Mull 1 512", "Ailsa 480", "Bo 455"]
+    expect mull.captain.send(Server.squads.list(mull.id)).size == 7
   })
 }
