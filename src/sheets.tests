@@ -1,11 +1,11 @@
 import calls { Seen }
 import test_tabs { BrowserTab, css }
 import server/scenarios { TestClient, anonymous, kill, move_clock, start, wait }
-import ./account { joined, signed_in }
+import ./account { joined, sign_in_by_form, signed_in }
 import ./clubs { add_club }
 import ./fixtures { add_match, add_season, march }
 import ./main { play }
-import ./posts { appointed, let_in }
+import ./posts { appointed, holder, let_in }
 import ./signing
 
 with scenarios
@@ -365,5 +365,104 @@ test "a reload puts back a sheet's newcomers and all the rest, still unsaved" wi
     expect paper_seen_by(mull.captain, id).value.cards.map(it => "{it.name} {it.score}")
       == ["Mull 1 512", "Ailsa 480", "Bo 455"]
     expect mull.captain.send(Server.squads.list(mull.id)).size == 7
+  })
+}
+
+type Typing = a_score | a_mistake | a_cleared_score | a_blank_row | rows_added_and_removed
+
+test "whatever is typed, at whatever step the sheet is, a reload leaves the form as it was"
+    with test_tabs {
+  set_time_limit(2m)
+  (typing, step) = (each(Typing.all), each("new", "draft", "with witness", "sent back"))
+  play(() => {
+    (id, mull, _) = mull_against_skye()
+    if step != "new" {
+      _ = mull.captain.send(
+        Server.sheets.save(id, mull.id, mull.entering(id, [500, 400]), step != "draft")
+      )
+    }
+
+    if step == "sent back" {
+      mull.witness.send(Server.signing.send_back(paper_seen_by(mull.witness, id), "Check it"))
+    }
+
+    (tab, saved) = (mull.captain.open_tab("/matches/{id}"), sheet_seen_by(mull.captain, id))
+    if step == "with witness" { tab.click("Make a correction") }
+    tab.type("Remarks", "Dead calm")
+    match typing {
+      :a_score => tab.type("Mull 3", "512")
+      :a_mistake => add_newcomer(tab, "Ailsa", "4B0")
+      :a_cleared_score => tab.type("Mull 1", "")
+      :a_blank_row => tab.click("Add an archer")
+      :rows_added_and_removed => {
+        for name in ["Ailsa", "Bo", "Calum"] { add_newcomer(tab, name, "{name.size}") }
+        tab.click(css(".score-lines > :nth-child(7) button"))
+      }
+    }
+
+    typed = form_of(tab)
+    for _ in 0..2 {
+      tab.reload()
+      expect form_of(tab) == typed
+    }
+
+    expect sheet_seen_by(mull.captain, id) == saved
+  })
+}
+
+fn type_a_secret(tab: BrowserTab) {
+  tab.type("Mull 1", "512")
+  add_newcomer(tab, "Ailsa", "480")
+  tab.reload()
+  expect form_of(tab).has("Ailsa")
+}
+
+fn shows_the_secret(tab: BrowserTab) -> Bool {
+  ["512", "Ailsa", "480"].any(it => tab.screen().contains(it))
+    or tab.count(css(".newcomer")) > 0
+    or (tab.is_visible("Mull 1") and tab.value("Mull 1") != "")
+}
+
+test "what a captain has typed isn't shown to the next account on that device" with test_tabs {
+  set_time_limit(2m)
+  (next, signs_out) = (each("ann", "mull-witness", "skye-captain"), each(true, false))
+  play(() => {
+    (id, mull, _) = mull_against_skye()
+    _ = let_in(mull.captain, "ann", mull.id, :captain)
+    tab = mull.captain.open_tab("/matches/{id}")
+    type_a_secret(tab)
+    if signs_out { tab.click("Sign out") } else { move_clock(31 * 24h) }
+    tab.visit("/matches/{id}")
+    expect not shows_the_secret(tab)
+    tab.visit("/sign-in?for_match={id}")
+    sign_in_by_form(tab, next, "a-password")
+    expect tab.is_visible("Your club's sheet") and not shows_the_secret(tab)
+  })
+}
+
+test "signing out takes what a captain has typed off the device" with test_tabs {
+  set_time_limit(2m)
+  play(() => {
+    (id, mull, _) = mull_against_skye()
+    tab = mull.captain.open_tab("/matches/{id}")
+    type_a_secret(tab)
+    tab.click("Sign out")
+    tab.visit("/sign-in?for_match={id}")
+    sign_in_by_form(tab, "mull-captain", "a-password")
+    expect tab.is_visible("Mull 1") and not shows_the_secret(tab)
+  })
+}
+
+test "what was typed for one club isn't put on the other's sheet" with test_tabs {
+  set_time_limit(2m)
+  play(() => {
+    (id, mull, skye) = mull_against_skye()
+    tab = mull.captain.open_tab("/matches/{id}")
+    type_a_secret(tab)
+    mull.captain.send(Server.posts.leave(mull.id))
+    mull.captain.send(Server.posts.ask_to_join(skye.id))
+    skye.captain.send(Server.posts.set(holder(skye.captain, skye.id, "mull-captain"), :captain))
+    tab.reload()
+    expect tab.is_visible("Skye 1") and tab.count(css(".newcomer")) == 0
   })
 }
