@@ -44,6 +44,7 @@
 - Scores can be entered once the week begins. They can be entered and signed late, until the secretary rules on the match.
 - A sheet needs at least one score. A score of 0 counts, and a blank means that the archer didn't shoot.
 - A captain can correct a sheet until it's signed. If the match moves, the sheet is theirs again, to hand in with a day in the new week.
+- What a captain types on a sheet, including new archers, comes back unsaved after a reload or a closed tab, for that account alone. It's erased when it's saved or discarded, when they sign out or another account signs in, and perhaps when their session expires. If the form has gone, or an archer with a typed score has retired, it's all listed instead, to copy.
 - A squad can have up to 500 archers, counting retired ones. A retired archer gets no new line on a sheet, but keeps a score that was saved or being typed.
 - Two archers in a squad can't have the same name, and nor can two clubs or two seasons. Capitals, extra spaces and invisible characters make no difference, but accents do.
 - A sheet keeps the names that its archers had when it was saved.

@@ -413,6 +413,7 @@ test "whatever is typed, at whatever step the sheet is, a reload leaves the form
 fn type_a_secret(tab: BrowserTab) {
   tab.type("Mull 1", "512")
   add_newcomer(tab, "Ailsa", "480")
+  tab.type("Day shot", "Monday, Mar 1")
   tab.reload()
   expect form_of(tab).has("Ailsa")
 }
@@ -425,16 +426,22 @@ fn shows_the_secret(tab: BrowserTab) -> Bool {
 
 test "what a captain has typed isn't shown to the next account on that device" with test_tabs {
   set_time_limit(2m)
-  (next, signs_out) = (each("ann", "mull-witness", "skye-captain"), each(true, false))
+  (next, ending) =
+    (each("ann", "mull-witness", "skye-captain"), each("signs out", "expires", "expires on screen"))
   play(() => {
     (id, mull, _) = mull_against_skye()
     _ = let_in(mull.captain, "ann", mull.id, :captain)
     tab = mull.captain.open_tab("/matches/{id}")
     type_a_secret(tab)
-    if signs_out { tab.click("Sign out") } else { move_clock(31 * 24h) }
-    tab.visit("/matches/{id}")
-    expect not shows_the_secret(tab)
-    tab.visit("/sign-in?for_match={id}")
+    if ending == "signs out" { tab.click("Sign out") } else { move_clock(31 * 24h) }
+    if ending == "expires on screen" {
+      tab.click("Save draft")
+    } else {
+      tab.visit("/matches/{id}")
+      expect not shows_the_secret(tab)
+      tab.visit("/sign-in?for_match={id}")
+    }
+
     sign_in_by_form(tab, next, "a-password")
     expect tab.is_visible("Your club's sheet") and not shows_the_secret(tab)
   })
@@ -464,5 +471,23 @@ test "what was typed for one club isn't put on the other's sheet" with test_tabs
     skye.captain.send(Server.posts.set(holder(skye.captain, skye.id, "mull-captain"), :captain))
     tab.reload()
     expect tab.is_visible("Skye 1") and tab.count(css(".newcomer")) == 0
+  })
+}
+
+test "what can't go back in its place after a reload is listed" with test_tabs {
+  set_time_limit(2m)
+  play(() => {
+    (id, mull, _) = mull_against_skye()
+    tab = mull.captain.open_tab("/matches/{id}")
+    type_a_secret(tab)
+    if each(true, false) {
+      archer = copy mull.captain.send(Server.squads.list(mull.id))[0]
+      mull.captain.send(Server.squads.set_retired(mull.id, archer.id, true))
+    } else {
+      mull.shoot_and_sign(id, [500])
+    }
+
+    tab.reload()
+    expect ["Mull 1\n512", "Ailsa", "480"].all(it => tab.screen().contains(it))
   })
 }

@@ -15,8 +15,8 @@ import ./people_screen
 import ./reset_screens
 import ./sign_in { SignInForm }
 
-// The page's settings, which an ordinary app leaves as they are.
-const config = site.Config {}
+// A club may share a device, and an unsaved sheet is as secret as a saved one.
+const config = site.Config { erase_unsent_at_sign_out: true }
 
 // This takes a screen's place if there's no such address, or if a query that the screen awaits is
 // refused.

@@ -1,5 +1,6 @@
 // The frame around every screen.
 import avatar { Avatar }
+import drafts
 import icons { Icon }
 import router
 import widgets/dialog
@@ -30,7 +31,7 @@ pub view Layout(children: view()) {
       </nav>
       if @me is some(answer) { <AccountLinks me={answer}/> }
     </header>
-    <main class="flow">children()</main>
+    <main class="flow">children()<drafts.UnsavedDrafts/></main>
   </div>
   <dialog.ConfirmDialog/>
   <toasts.ToastList/>

@@ -36,8 +36,8 @@ view MatchScreen(id: Text) at "/matches/{id}" in Layout {
   }
   if @page.opened is some(opened) {
     <Duels fixture={@fixture} opened={opened}/>
-  } else if @page.my_club is not none {
-    <OwnSheetCard fixture={@fixture}/>
+  } else if @page.my_club is some(club_id) {
+    <OwnSheetCard fixture={@fixture} club_id={club_id} key={club_id}/>
   } else if @page.terms.ruling is none {
     <div class="empty">
       <p>"Each club shoots at home. The duels appear here once both sheets are signed."</p>

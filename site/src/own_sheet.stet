@@ -1,5 +1,6 @@
 // A club's own sheet, which only its members see until the match opens.
 import calls
+import drafts
 import icons { Icon }
 import locale
 import widgets/dialog
@@ -8,11 +9,11 @@ import ../../src/sheets { OwnSheet, Paper }
 import ../../src/signing
 import ./dates
 import ./layout { DialogButtons, Field }
-import ./sheet_editor { SheetEditor }
+import ./sheet_editor { SheetEditor, draft_name }
 
-pub view OwnSheetCard(fixture: Match) {
+pub view OwnSheetCard(fixture: Match, club_id: Text) {
   live answer = Server.sheets.own(fixture.id)
-  var is_correcting = false
+  var is_correcting = drafts.exists(draft_name(club_id))
 
   sheet = @answer else return
 

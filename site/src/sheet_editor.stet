@@ -1,10 +1,14 @@
 // The form in which a captain enters their archers' scores.
+import drafts
 import editing { Draft }
 import icons { Icon }
 import widgets/toasts
 import ../../share/rounds { Round }
 import ../../src/sheets { Editor, Newcomer }
 import ./dates
+
+// What's typed is kept on the device, for this account and this match's page, under this name.
+pub fn draft_name(club_id: Str) -> Text { "sheet of {club_id}" }
 
 pub view SheetEditor(match_id: Text, club_id: Text, round: Round, editor: Editor, on.saved) {
   var draft = Draft.of(editor.entries)
@@ -66,6 +70,7 @@ pub view SheetEditor(match_id: Text, club_id: Text, round: Round, editor: Editor
         </label>
       </div>
     </div>
+    <drafts.Autosave name={draft_name(club_id)}/>
     <footer>
       <output class="muted">"{@entered.with_noun("score", "scores")} entered"</output>
       <button name="is_for_witness" value="false" class="end">"Save draft"</button>
