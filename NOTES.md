@@ -1,25 +1,18 @@
 # Notes
 
 ## Open questions
-- **What ranks the table?** The brief gives points for duels, but two big squads shoot more duels than two small ones. So the table ranks by matches won, and then by the *share* of duel points, never by their sum.
-- **Does "everyone" include visitors?** We took it to. The table, the fixtures and opened results, with archers' names, need no account. A league with junior archers may want that changed.
-- **What if one club never signs?** The secretary can give the other a walkover, or call the match off. The one signed sheet then stays sealed, since both were never signed.
 - **Should more of what a secretary does to a club be mailed?** Removing a witness or a member is only posted, and a disabled captain isn't mailed. So a secretary who first removes everyone else, and then disables the captain, leaves nobody to mail. Each step is still on the notice board.
-- **Must a witness be approved?** A captain can make a second account of their own the witness, and sign their own sheet. The alternative is that only the secretary appoints witnesses.
-- **May a secretary rule on their own club?** They may, in public. So one who has seen a poor sheet can call that match off, or add points. The alternative needs a second secretary.
-- **Should mail be limited?** Each proposal of a week mails the other captain, with no limit, so a captain could flood a rival or use up the relay's allowance.
-- **May a witness also shoot?** Archers needn't have accounts, so the app can't tell. It only keeps apart who enters a sheet and who signs it.
 
 ## Rules that must always hold
 ### Who may see and do what
-- **Anyone** sees the table, the fixtures, which sheets are signed, the duels of opened matches, each club's officers and the notice board. Anyone can create an account, and ask to join one club.
+- **Anyone** sees the table, the fixtures, which sheets are signed, the duels of opened matches, each club's officers and the notice board. That includes visitors with no account, and the archers' names in a result. Anyone can create an account, and ask to join one club.
 - **A member** of a club also sees its squad, its people and its own sheets.
-- **A captain** also keeps the squad, enters the club's scores, lets people in and gives out the club's posts, and agrees a new week with the other club's captain.
-- **A witness** signs the club's sheet, or sends it back.
-- **The secretary** adds clubs and seasons, brings people into a club that has no captain, turns down requests to join, changes or ends the posts of those who are in, sets the fixtures, rules on matches that aren't finished, adjusts points and looks after accounts. Secretaries can demote or disable each other.
+- **A captain** also keeps the squad, enters the club's scores, lets people in and gives out the club's posts, including the witness's, and agrees a new week with the other club's captain.
+- **A witness** signs the club's sheet, or sends it back. They may also shoot.
+- **The secretary** adds clubs and seasons, brings people into a club that has no captain, turns down requests to join, changes or ends the posts of those who are in, sets the fixtures, rules on matches that aren't finished, adjusts points and looks after accounts. They may rule on their own club or adjust its points, in public as for any other. Secretaries can demote or disable each other.
 
 ### The rules
-1. Nobody outside a club sees its sheet until both sheets are signed. That includes the secretary.
+1. Nobody outside a club sees its sheet until both sheets are signed. That includes the secretary. A lone signed sheet stays sealed, even after a walkover or once the match is called off.
 2. A signed sheet never changes, and a signature is never taken back.
 3. Both clubs count the same number of archers: as many as the smaller squad has.
 4. The top scores count, and they're paired best against best.
@@ -49,7 +42,7 @@
 - Two archers in a squad can't have the same name, and nor can two clubs or two seasons. Capitals, extra spaces and invisible characters make no difference, but accents do.
 - A sheet keeps the names that its archers had when it was saved.
 - If clubmates tie for the last place that counts, the one whose name comes first in the alphabet takes it, whatever its accents. The others are shown as having also shot.
-- The club with more duel points wins the match. A win is two points in the table, and a draw is one.
+- The club with more duel points wins the match. A win is two points in the table, and a draw is one. So matches won rank the table before duels do, and duels only count as a share, never as a sum.
 - Clubs are ranked by points, then by fewer walkovers conceded in that season, and then by share. Shares are compared as they're shown, to a tenth of a percent. Clubs that are level on all three share a place.
 - A walkover is a win and a loss with no duels, and counts as played. A club that hasn't signed concedes nothing until the secretary gives it. A match that's called off doesn't count. The secretary can take either ruling back.
 - The secretary can't correct a result, but can adjust a club's points by up to 20 at a time, with a public reason.
@@ -60,4 +53,4 @@
 - Turning down a request to join isn't posted. Nor is what a captain does about posts, or someone's leaving.
 - Only a club's captains and the secretary see its people's email addresses.
 - A season begins with its earliest match, and a match is unfinished if it has neither a result nor a ruling. Unless another is chosen, every screen shows the season that began most recently, of those that have an unfinished match. If all that have begun are finished, it's the one of them whose last match has the latest week, even if that was called off. A tie goes to the one that was added first. Before any has begun, it's the one that was added last.
-- Witnesses are mailed when a sheet is handed in. Captains are mailed when it's sent back, when a week is proposed or changed, and when the match opens. No mail has a score in it.
+- Witnesses are mailed when a sheet is handed in. Captains are mailed when it's sent back, when a week is proposed or changed, and when the match opens. No mail has a score in it. Mail about proposed weeks has no limit.
