@@ -69,7 +69,7 @@ Everything else, including the whole page, that a proper request is accepted, ac
 - src/callers.tests has twelve kinds of person send every call that isn't open to all. It covers the routes that the access test notes as not tested for some callers.
 - Who is mailed a notice is tested for each thing that a secretary can do to someone in each post.
 - The table and the choice of season are compared with plain models, on generated seasons.
-- The scripts in test/ run 40 clubs, and squads of 500, through the built server.
+- The scripts in test/ run 40 clubs, squads of 500, and a club of 100 people who are all mailed, through the built server.
 
 ## Finding your way
 - src/ is the server. Begin with state.stet for the data, rules.stet, access.stet for who may do what, and the claims in main.stet. Most other files export one feature's queries and mutations, and have a .tests file beside them.
