@@ -48,7 +48,11 @@ view LeagueScreen(edit season: Text? = none) at "/" in Layout {
           "A win is two points and a draw is one. Clubs are ranked by points, then by fewer walkovers conceded, and then by their share of the duel points, so a bigger squad earns nothing by shooting more duels."
         </p>
         if @me?.is_secretary == true and @all_seasons.shown is some(shown) {
-          <AdjustButton season_id={shown.id} clubs={@rows.map(row => copy row.club)} key={shown.id}/>
+          <AdjustButton
+            season_id={shown.id}
+            clubs={@rows.map(row => copy row.club)}
+            key={shown.id}
+          />
         }
       </div>
     </div>
