@@ -14,7 +14,7 @@ Those two settings add the first secretary. Sign in, and the front page says wha
 ## What's proved
 These are about accounts. They don't stop one person from holding two, so a captain could be their own witness.
 
-**A secretary can still get into a club by unseating every captain, but not quietly.** Each unseating and each newcomer is posted on the notice board, and mailed to the club's people. If the secretary has first removed them all and disabled the captain, there's only the board.
+**A secretary can still get into a club by unseating every captain, but not quietly.** Each unseating, removal and newcomer is posted on the notice board, and mailed to the club's people and to that person, even if they've been disabled. The mail is only tested.
 
 **Comparing two sheets** (src/duels.stet), for any scores:
 - Both clubs count as many archers as the smaller squad has. They're the top scores, paired best against best.

@@ -9,7 +9,7 @@ import ./clubs
 import ./fixtures
 import ./mail_settings
 import ./mail_settings { Mailer }
-import ./state { database, Fixture, Post, State }
+import ./state { database, Fixture, Place, Post, State }
 
 data Alert { person_id: Text, match_id: Text, subject: Text }
 
@@ -99,18 +99,17 @@ MailedNotices is jobs.Queue {
   Value = MailedNotice
 }
 
-// Mails the club's people and the one whom the notice is about, apart from any who can't sign in.
-pub fn tell_club(db: State, edit tx: Tx, club_id: Str, person_id: Str, notice: Str) {
+// Mails the club's people, and the one whom the notice is about. `place` is what they hold or have
+// just lost, and has their address even if their account has gone.
+pub fn tell_club(db: State, edit tx: Tx, place: Place, notice: Str) {
   claim never uses State.read_sheet
   claim never uses State.read_squad
 
-  var readers =
-    [Post.captain, :witness, :member].flat_map(post => clubs.holders_of(db, club_id, post))
-  if not readers.has(person_id) { readers.push(person_id) }
-  for id in readers {
-    if tx.members.get(id) is some(member) and not member.disabled {
-      MailedNotices {}.add(edit tx, club_id, MailedNotice { email: member.name, text: notice })
-    }
+  places = db.places.all_with_key(it => it.club, place.club_id).values()
+  var emails = places.filter(it => it.post is not :applicant).map(it => copy it.email)
+  if not emails.has(place.email) { emails.push(place.email) }
+  for email in emails {
+    MailedNotices {}.add(edit tx, place.club_id, MailedNotice { email, text: notice })
   }
 }
 

@@ -101,7 +101,25 @@ test "a club is mailed when a secretary disables its captain, but not when one i
     secretary.send(Server.people.set_disabled(holder(secretary, mull, "cal").value.id, true))
     secretary.send(Server.posts.set(holder(secretary, mull, "mo"), :captain))
     expect newest_notice() == "mo is now a captain of Mull."
-    expect readers_of("cal was removed from Mull.", since) == ["mo", "wyn"]
+    expect readers_of("cal was removed from Mull.", since) == ["cal", "mo", "wyn"]
+  })
+}
+
+test "a secretary who takes a club's people out one by one mails each of them, and those left" {
+  play(() => {
+    (mull, secretary, removing) = (mull_with_an_applicant(), signed_in("secretary"), checkpoint())
+    secretary.send(Server.posts.remove(holder(secretary, mull, "mo")))
+    expect readers_of("mo was removed from Mull.", removing) == ["cal", "mo", "wyn"]
+
+    for (name, readers) in [("wyn", "cal wyn"), ("cal", "cal")] {
+      disabling = checkpoint()
+      secretary.send(Server.people.set_disabled(holder(secretary, mull, name).value.id, true))
+      expect readers_of("{name} was removed from Mull.", disabling).join(" ") == readers
+    }
+
+    turning_down = checkpoint()
+    secretary.send(Server.posts.remove(holder(secretary, mull, "ann")))
+    expect readers_of(newest_notice(), turning_down).is_empty()
   })
 }
 
@@ -118,7 +136,12 @@ test "a secretary can't stop a notice's mail by disabling its readers before it'
     set_peer("smtp", :ok)
     since = checkpoint()
     start([])
-    expect readers_of("cal is now a member of Mull.", since) == ["cal", "mo", "wyn"]
+    (unseated, removed) = ("cal is now a member of Mull.", "was removed from Mull.")
+    expect mail_to("cal", since).sorted() == [unseated, "cal {removed}"]
+    expect mail_to("wyn", since).sorted() == [unseated, "cal {removed}", "wyn {removed}"]
+    expect mail_to("mo", since).sorted()
+      == [unseated, "cal {removed}", "mo {removed}", "wyn {removed}"]
+    expect since.outgoing_calls("MAIL").size == 9
   })
 }
 
@@ -158,7 +181,7 @@ fn mull_with(ann_post: Post?, cal_post: GivenPost, is_only_invited: Bool) -> (Te
   (mull, ann_id)
 }
 
-test "whatever a secretary does, a club is mailed just when it loses a captain or gains anyone" {
+test "whatever a secretary does, a club is mailed just when it loses a captain, or anyone comes or goes" {
   set_time_limit(2m)
   deed = each(
     Deed.appoint(:captain),
@@ -197,11 +220,9 @@ test "whatever a secretary does, a club is mailed just when it loses a captain o
     now = everyone.first_where(it => it.name == "ann")?.holder.post
     is_unseated = was == :captain and now != :captain
     is_brought_in = was is none | some(:applicant) and now is not none | some(:applicant)
+    is_taken_out = was is not none | some(:applicant) and now is none
     var readers = List<Text>()
-    if is_unseated or is_brought_in {
-      readers = if deed is :disable | :withdraw { ["cal", "mo"] } else { ["ann", "cal", "mo"] }
-    }
-
+    if is_unseated or is_brought_in or is_taken_out { readers = ["ann", "cal", "mo"] }
     expect readers_of(newest_notice(), since) == readers
   })
 }

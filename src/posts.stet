@@ -73,7 +73,7 @@ export mutation set(user: User, edit db: State, edit tx: Tx, seen: Seen<Holder>,
   if place.post is :applicant { access.permit_bringing_in(db, viewer, place.club_id) }
   db.places.put(seen.value.id, Place { ..place, post })
   if viewer.is_secretary {
-    announce(edit db, edit tx, seen.value.id, place.club_id, was: place.post, now: post)
+    announce(edit db, edit tx, seen.value.id, place, was: place.post, now: post)
   }
 }
 
@@ -92,7 +92,7 @@ pub fn remove_in_public(edit db: State, edit tx: Tx, person_id: Str) {
   place = db.places.get(person_id) else return
   db.places.remove(person_id)
   if place.post is not :applicant {
-    announce(edit db, edit tx, person_id, place.club_id, was: place.post, now: none)
+    announce(edit db, edit tx, person_id, place, was: place.post, now: none)
   }
 }
 
@@ -112,8 +112,9 @@ export mutation appoint(
   _ = clubs.badge(db, club_id)
   if db.places.has(person_id) { fail calls.invalid("They've already chosen a club.") }
   if tx.members.get(person_id)?.disabled == true { fail calls.invalid("That account is disabled.") }
-  db.places.put(person_id, Place { club_id, post, email: email_of(tx, person_id) })
-  announce(edit db, edit tx, person_id, club_id, was: none, now: post)
+  place = Place { club_id, post, email: email_of(tx, person_id) }
+  db.places.put(person_id, place)
+  announce(edit db, edit tx, person_id, place, was: none, now: post)
 }
 
 fn place_to_change(db: State, viewer: Viewer, seen: Seen<Holder>) -> Place {
@@ -132,13 +133,13 @@ fn email_of(tx: Tx, person_id: Str) -> Text {
 }
 
 // A secretary can change who sees a club's sheets, so they always do it in public. The club is
-// also mailed at each step by which they could get past its captains.
-fn announce(edit db: State, edit tx: Tx, person_id: Str, club_id: Str, was: Post?, now: Post?) {
-  (person, club) = (account.name_of(db, person_id), clubs.badge(db, club_id))
+// also mailed at each step by which they could get past its captains, or leave nobody to tell.
+fn announce(edit db: State, edit tx: Tx, person_id: Str, place: Place, was: Post?, now: Post?) {
+  (person, club) = (account.name_of(db, person_id), clubs.badge(db, place.club_id))
   change = if now is some(post) { "is now a {post.name} of" } else { "was removed from" }
   notice = "{person} {change} {club.name}."
   notices.post(edit db, tx, notice)
   is_brought_in = was is none or was == :applicant
   is_unseated = was == :captain and now != :captain
-  if is_brought_in or is_unseated { alerts.tell_club(db, edit tx, club_id, person_id, notice) }
+  if is_brought_in or is_unseated or now is none { alerts.tell_club(db, edit tx, place, notice) }
 }
