@@ -83,7 +83,7 @@ test "a visitor watches a match open, and reads each duel" with test_tabs {
     expect tab.texts(css(".duels .won .name")) == ["Skye 2", "Skye 4"]
     expect tab.attribute(css(".duels li:last-child .first .bar span"), "style")?.contains("80%")
       == true
-    expect tab.texts(css(".reserves")) == ["Also shot: Mull 3 300"]
+    expect tab.texts(css(".reserves li > *")) == ["Mull 3", "300"]
     expect tab.texts(css(".witnessed")) == [
       "Shot on Monday, Mar 1. Signed by mull-witness on Mar 1, 2027.",
       "Shot on Monday, Mar 1. Signed by skye-witness on Mar 1, 2027.",
@@ -102,5 +102,21 @@ test "a level match is shown as a draw" with test_tabs {
     tab = open_tab("/matches/{id}")
     expect tab.is_visible("2 – 2") and tab.is_visible("A draw")
     expect tab.is_visible("Each club fielded 2 archers, so every score counts.")
+  })
+}
+
+test "those who also shot are listed one to a line, on a phone too" with test_tabs {
+  set_time_limit(2m)
+  play(() => {
+    (id, mull, skye) = mull_against_skye()
+    mull.shoot_and_sign(id, [480, 551, 300])
+    skye.shoot_and_sign(id, [500])
+    tab = open_tab("/matches/{id}")
+    for width in [320, 1200] {
+      tab.resize(width, 700)
+      expect tab.texts(css(".reserves li > *")) == ["Mull 1", "480", "Mull 3", "300"]
+      upper = tab.bounding_box(css(".reserves li:first-child"))
+      expect tab.bounding_box(css(".reserves li:last-child")).y >= upper.y + upper.height
+    }
   })
 }

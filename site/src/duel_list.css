@@ -18,3 +18,7 @@
 .footnotes > div { display: grid; gap: .3rem; overflow-wrap: anywhere }
 .footnotes p, .footnotes h3 { margin: 0 }
 .remarks { font-style: italic }
+.footnotes h4 { margin: .5rem 0 0 }
+.reserves { margin: 0; padding: 0; list-style: none }
+.reserves li { display: grid; grid-template: "name total" / 1fr auto; gap: 0 1rem; align-items: baseline; margin: 0; padding-block: .3rem; border-bottom: 1px dashed var(--border) }
+.reserves .total { font-size: 1rem }

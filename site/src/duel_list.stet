@@ -69,9 +69,12 @@ view SheetNotes(club: Str, notes: Footnote, reserves: [Card]) {
     </p>
     if not notes.remarks.is_blank() { <p class="remarks">"“{notes.remarks}”"</p> }
     if not reserves.is_empty() {
-      <p class="reserves">
-        "Also shot: {reserves.map(card => "{card.name} {card.score}").join(", ")}"
-      </p>
+      <h4>"Also shot"</h4>
+      <ul class="reserves">
+        for card in reserves key card.archer_id {
+          <li><span class="name">{card.name}</span><span class="total">"{card.score}"</span></li>
+        }
+      </ul>
     }
   </div>
 }
