@@ -141,6 +141,7 @@ fn try_a_club(edit cast: Cast, mull: Team) {
 fn try_a_season(edit cast: Cast, mull: Team, skye: Team) {
   season = cast.only([:secretary], Server.seasons.add("Summer"))
   cast.only([:secretary], Server.seasons.rename(season, Edit.of("Summer", "Autumn")))
+  cast.only([:secretary], Server.seasons.set_scoring(season, Edit.of(:level, :handicap)))
   id = cast.only([:secretary], Server.fixtures.add(season, mull.id, skye.id, :bray, march(8)))
   cast.only([:secretary], Server.adjustments.add(season, mull.id, 1, "Good sports"))
 

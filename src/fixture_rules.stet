@@ -11,6 +11,14 @@ fn fixture_rules(before: State, after: State, edit tx: saved_state.Tx) {
     tx.keeps_rule("only a secretary edits seasons, and none is removed", seasons_are_kept)
   proved require kept_seasons
 
+  scoring_stands = seasons.all_changes(before.seasons, (id, was, now) => {
+    was is none or was?.scoring == now?.scoring or not after.has_signature_in(id)
+  })
+
+  kept_scoring =
+    tx.keeps_rule("once a sheet is signed, its season keeps its scoring", scoring_stands)
+  proved require kept_scoring
+
   matches_are_set = fixtures.all_changes(before.fixtures, (_, was, now) => {
     is_secretary or is_captains_move(before, tx.user_id, was, now)
   })

@@ -16,7 +16,9 @@ with scenarios
 // Scenes start on Monday, March 1.
 pub fn march(day: Int) -> Date { Date.of(2027, 3, day) else panic("March has no such day") }
 
-pub fn add_season(name: Str) -> Text { signed_in("secretary").send(Server.seasons.add(name)) }
+pub fn add_season(name: Str, scoring: state.Scoring = :level) -> Text {
+  signed_in("secretary").send(Server.seasons.add(name, scoring))
+}
 
 pub fn add_match(season: Str, first: Str, second: Str, day: Date) -> Text {
   signed_in("secretary").send(Server.fixtures.add(season, first, second, :portsmouth, day))

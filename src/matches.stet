@@ -162,7 +162,7 @@ export query one(
   today = calendar.today(now, zone)
   MatchPage {
     summary: summary(db, id, fixture, today),
-    season: seasons.Season { id: fixture.season_id, name: seasons.name_of(db, fixture.season_id) },
+    season: seasons.find(db, fixture.season_id),
     opened: opened(db, id, fixture),
     terms: fixtures.terms(db, id, fixture),
     can_move: moving.can_move(db, id, fixture),

@@ -3,7 +3,7 @@
 part of state
 
 fn notice_rules(before: State, after: State, edit tx: saved_state.Tx) {
-  State { names, places, fixtures, adjustments, .. } = after
+  State { names, places, seasons, fixtures, adjustments, .. } = after
   notice = new_notice(before, after, tx.user_id)
 
   posts_are_announced = places.all_changes(before.places, (id, _, new_place) => {
@@ -43,6 +43,13 @@ fn notice_rules(before: State, after: State, edit tx: saved_state.Tx) {
     rulings_are_announced and adjustments_are_announced,
   )
   proved require kept_decisions
+
+  scoring_is_announced = seasons.all_changes(before.seasons, (_, was, now) => {
+    notice is not none or was is none or was?.scoring == now?.scoring
+  })
+
+  kept_scoring = tx.keeps_rule("a change to a season's scoring is posted", scoring_is_announced)
+  proved require kept_scoring
 }
 
 // Returns the text of the first notice that this change adds, if it's under the user's own name.

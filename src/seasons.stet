@@ -5,18 +5,17 @@ import server/backend { Now, ServerZone, Staff, Tx }
 import ../share/weeks
 import ./calendar
 import ./namesakes
-import ./state { Fixture, Name, State }
+import ./notices
+import ./state { Fixture, Name, Scoring, State }
 
-pub data Season { key id: Text, name: Name }
+pub data Season { key id: Text, name: Name, scoring: Scoring }
 
 // `shown` is none until the league has a season.
 pub data Seasons { newest_first: List<Season>, shown: Season? }
 
 export query list(db: State, now: Now, zone: ServerZone, season: Text?) -> Seasons by anyone {
   shown_id = chosen(db, season, calendar.today(now, zone))
-  newest_first =
-    db.seasons.all().reversed().to_list().map(((id, saved)) => { Season { id, name: saved.name } })
-
+  newest_first = db.seasons.all().reversed().keys().map(id => find(db, id))
   Seasons { shown: newest_first.first_where(it => it.id == shown_id), newest_first }
 }
 
@@ -53,9 +52,12 @@ fn span_of(db: State, season_id: Str) -> Span? {
   }
 }
 
-pub fn name_of(db: State, id: Str) -> Name {
-  db.seasons.get(id)?.name else fail calls.not_found("There's no such season.")
+pub fn find(db: State, id: Str) -> Season {
+  saved = db.seasons.get(id) else fail calls.not_found("There's no such season.")
+  Season { id, name: saved.name, scoring: saved.scoring }
 }
+
+pub fn name_of(db: State, id: Str) -> Name { find(db, id).name }
 
 // Returns them with their ids, earliest first.
 pub fn fixtures_of(db: State, season_id: Str) -> List<(Text, Fixture)> {
@@ -80,24 +82,52 @@ pub fn fixtures_of(db: State, season_id: Str) -> List<(Text, Fixture)> {
     .sorted_by(((_, fixture)) => fixture.week.day_number())
 }
 
-export mutation add(_: Staff, edit db: State, edit tx: Tx, name: Name) -> Text {
+export mutation add(
+  _: Staff,
+  edit db: State,
+  edit tx: Tx,
+  name: Name,
+  scoring: Scoring = :level,
+) -> Text {
   id = tx.new_id()
-  save(edit db, id, name)
+  save(edit db, id, name, scoring)
   id
 }
 
 export mutation rename(_: Staff, edit db: State, id: Text, change: Edit<Name>) -> Name {
-  name = change.over(name_of(db, id))
-  save(edit db, id, name)
+  season = find(db, id)
+  name = change.over(season.name)
+  save(edit db, id, name, season.scoring)
   name
 }
 
-fn save(edit db: State, id: Str, name: Name) {
+export mutation set_scoring(
+  _: Staff,
+  edit db: State,
+  edit tx: Tx,
+  id: Text,
+  change: Edit<Scoring>,
+) -> Scoring {
+  season = find(db, id)
+  if db.has_signature_in(id) {
+    fail calls.invalid("A sheet has been signed, so this season's scoring can't change.")
+  }
+
+  scoring = change.over(season.scoring)
+  if scoring != season.scoring {
+    db.seasons.put(id, state.Season { name: season.name, scoring })
+    notices.post(edit db, tx, "{season.name} is now a {scoring.name} season.")
+  }
+
+  scoring
+}
+
+fn save(edit db: State, id: Str, name: Name, scoring: Scoring) {
   for row in db.seasons.all() {
     if row.key() != id and namesakes.key(row.value().name) == namesakes.key(name) {
       fail calls.invalid("There's already a season with that name.")
     }
   }
 
-  db.seasons.put(id, state.Season { name })
+  db.seasons.put(id, state.Season { name, scoring })
 }

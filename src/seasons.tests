@@ -1,4 +1,17 @@
+import tasks
+import test_tabs { css, open_tab }
+import server/scenarios { anonymous, wait }
+import ./account { signed_in }
+import ./fixtures { add_match, add_season, march }
+import ./main { play }
+import ./matches { public_page, terms_of }
+import ./notices { newest_notice }
+import ./rulings
+import ./sheets { add_team, mull_against_skye, paper_seen_by }
+import ./signing
 import ./state { Ruling, Signature }
+
+with scenarios
 
 // The seasons are added in this order.
 type Added = first | second | third
@@ -84,4 +97,85 @@ test "however the matches end, the front page has the season that a plain model 
       expect chosen(db, none, monday_of(week)) == "{Int(modeled(booked, week))}"
     }
   }
+}
+
+// ## Scoring
+
+const too_late = "A sheet has been signed, so this season's scoring can't change."
+
+test "the secretary can change a season's scoring until a sheet is signed" with test_tabs {
+  play(() => {
+    (winter, mull, secretary) = (add_season("Winter"), add_team("Mull"), signed_in("secretary"))
+    id = add_match(winter, mull.id, add_team("Skye").id, march(1))
+    mull.hand_in(id, [500])
+    expect mull.captain.send(Server.seasons.set_scoring(winter, Edit.of(:level, :handicap))) fails e
+      and e.kind is :forbidden
+
+    tab = secretary.open_tab("/matches")
+    tab.click("Seasons")
+    tab.click("Change scoring")
+    expect tab.value("Scoring") == "level"
+    tab.type("Scoring", "Handicap")
+    tab.click("Save")
+    expect newest_notice() == "Winter is now a handicap season."
+
+    tab.click("Seasons")
+    tab.click("Change scoring")
+    tab.type("Scoring", "Level")
+    mull.witness.send(Server.signing.sign(paper_seen_by(mull.witness, id)))
+    wait(20s)
+    tab.click("Save")
+    expect tab.is_visible(too_late)
+
+    secretary.send(Server.rulings.call_off(terms_of(id), "Storm"))
+    expect secretary.send(Server.seasons.set_scoring(winter, Edit.of(:handicap, :level))) fails e
+      and e.message == too_late
+    _ = secretary.send(Server.seasons.rename(winter, Edit.of("Winter", "Yule")))
+    expect public_page(id).season == Season { id: winter, name: "Yule", scoring: :handicap }
+  })
+}
+
+test "saving the scoring that a season already has posts nothing" {
+  play(() => {
+    (winter, secretary) = (add_season("Winter", scoring: :handicap), signed_in("secretary"))
+    _ = secretary.send(Server.seasons.set_scoring(winter, Edit.of(:handicap, :handicap)))
+    expect anonymous().send(Server.notices.list(none)).notices.is_empty()
+    _ = secretary.send(Server.seasons.set_scoring(winter, Edit.of(:handicap, :level)))
+    expect newest_notice() == "Winter is now a level season."
+  })
+}
+
+test "a change of scoring that races a signature is saved before it, or not at all" {
+  play(() => {
+    (id, mull, _) = mull_against_skye()
+    mull.hand_in(id, [500])
+    changing = Server.seasons.set_scoring(public_page(id).season.id, Edit.of(:level, :handicap))
+    racers = [
+      mull.witness.new_call(Server.signing.sign(paper_seen_by(mull.witness, id))),
+      signed_in("secretary").new_call(changing),
+    ]
+    simulate(only: [], () => {
+      replies = tasks.map_index(2, i => racers[i].send())
+      expect replies[0].status() == 200
+      expect replies[1].status() == 200 or replies[1].contains(too_late)
+      expect (public_page(id).season.scoring is :handicap) == (replies[1].status() == 200)
+    })
+  })
+}
+
+test "a new season is level unless handicap is chosen, and then its screens say so" with test_tabs {
+  is_handicap = each(true, false)
+  play(() => {
+    tab = signed_in("secretary").open_tab("/matches")
+    tab.click("Start a season")
+    tab.type("Season name", "Winter")
+    if is_handicap { tab.type("Scoring", "Handicap") }
+    tab.click("Start season")
+    winter = anonymous().send(Server.seasons.list(none)).shown else never
+    id = add_match(winter.id, add_team("Mull").id, add_team("Skye").id, march(1))
+    for address in [Text("/"), "/matches", "/matches/{id}"] {
+      notes = open_tab(address).texts(css(".handicap-note strong"))
+      expect notes.join("") == if is_handicap { "Handicap season." } else { "" }
+    }
+  })
 }

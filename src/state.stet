@@ -48,7 +48,9 @@ pub const max_squad = 500
 
 // ## Matches
 
-pub data Season { name: Name }
+pub type Scoring = level | handicap
+
+pub data Season { name: Name, scoring: Scoring = :level }
 
 // Another week, which one club has asked for.
 pub data Proposal { club_id: Text, week: Date }
@@ -170,6 +172,18 @@ pub fn State.has_any_signature(self, match_id: Str, fixture: Fixture) -> Bool {
 
 pub fn State.is_signed_by_both(self, match_id: Str, fixture: Fixture) -> Bool {
   @is_signed(match_id, fixture.first) and @is_signed(match_id, fixture.second)
+}
+
+pub fn State.has_signature_in(self, season_id: Str) -> Bool {
+  // The rules and the code both call this, so only this claim would notice a mistake in it.
+  claim result == (any id: Text {
+    @fixtures.row(id) is some(it)
+      and it.season_id == season_id
+      and (@is_signed(id, it.first) or @is_signed(id, it.second))
+  })
+
+  fixtures = @fixtures.all_with_key(it => it.season, season_id).to_list()
+  fixtures.any(((id, it)) => @has_any_signature(id, it))
 }
 
 pub const database = saved_state.Database<State>.new()

@@ -183,6 +183,39 @@ test "only a secretary edits seasons, and none is removed" {
   expect not is_allowed("secretary", db => db.seasons.remove("spring"))
 }
 
+fn make_handicap(edit db: State, season_id: Str = "spring") {
+  db.seasons.put(season_id, Season { name: "Spring", scoring: :handicap })
+  post_notice(edit db, "The scoring has changed.")
+}
+
+test "once a sheet is signed, its season keeps its scoring" {
+  expect is_allowed("secretary", db => make_handicap(edit db))
+  signer = each("mull", "skye")
+  expect not is_allowed_after(
+    db => sign(edit db, signer, "bo"),
+    "secretary",
+    db => make_handicap(edit db),
+  )
+  expect is_allowed_after(sign_for_mull, "secretary", db => db.seasons.put("spring", Season {
+    name: "Lent",
+  }))
+
+  expect is_allowed_after(
+    db => {
+      sign_for_mull(edit db)
+      db.seasons.put("summer", Season { name: "Summer" })
+    },
+    "secretary",
+    db => make_handicap(edit db, season_id: "summer"),
+  )
+}
+
+test "a change to a season's scoring is posted" {
+  season = Season { name: "Spring", scoring: :handicap }
+  expect not is_allowed("secretary", db => db.seasons.put("spring", season))
+  expect is_allowed("secretary", db => db.seasons.put("summer", season))
+}
+
 test "only a secretary sets a match" {
   rematch = Fixture { ..a_fixture, week: next_monday }
   expect is_allowed("secretary", db => db.fixtures.put("rematch", rematch))

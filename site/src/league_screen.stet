@@ -8,6 +8,7 @@ import ../../src/matches
 import ../../src/seasons
 import ./adjustments_note { AdjustButton, AdjustmentList }
 import ./agenda_card { AgendaCard }
+import ./handicap_note { HandicapNote }
 import ./layout { Layout }
 import ./league_table { LeagueTable }
 import ./match_list { MatchList }
@@ -37,6 +38,7 @@ view LeagueScreen(edit season: Text? = none) at "/" in Layout {
     <SeasonPicker seasons={@all_seasons} season={edit @season}/>
   </header>
   <AgendaCard tasks={@tasks}/>
+  <HandicapNote season={@all_seasons.shown}/>
   if @rows.is_empty() {
     <p class="empty">"The table will be here once the secretary has set some matches."</p>
   } else {

@@ -3,6 +3,7 @@ import ../../src/account
 import ../../src/matches
 import ./dates
 import ./duel_list { Duels }
+import ./handicap_note { HandicapNote }
 import ./layout { Layout }
 import ./match_oversight { OversightMenu }
 import ./match_week { ProposalNotice, ProposeButton }
@@ -31,6 +32,7 @@ view MatchScreen(id: Text) at "/matches/{id}" in Layout {
   </header>
   <ProposalNotice page={@page}/>
   <Scoreboard fixture={@fixture}/>
+  <HandicapNote season={@page.season}/>
   if @page.terms.ruling is some(ruling) {
     <p class="alert">"The secretary's ruling: {ruling.reason}"</p>
   }

@@ -8,9 +8,10 @@ import ../../src/matches
 import ../../src/rulings
 import ../../src/seasons
 import ./dates
+import ./handicap_note { HandicapNote }
 import ./layout { Layout }
 import ./match_list { MatchList }
-import ./season_forms { DrawDialog, NewMatchDialog, NewSeasonDialog, RenameSeasonDialog }
+import ./season_forms { DrawDialog, NewMatchDialog, NewSeasonDialog, RenameSeasonDialog, ScoringDialog }
 import ./season_picker { SeasonPicker }
 
 view MatchesScreen(edit season: Text? = none) at "/matches" in Layout {
@@ -34,6 +35,7 @@ view MatchesScreen(edit season: Text? = none) at "/matches" in Layout {
       }
     </div>
   </header>
+  <HandicapNote season={@all_seasons.shown}/>
   if @all_matches.is_empty() {
     <p class="empty">"The secretary hasn't set any matches yet."</p>
   }
@@ -45,7 +47,7 @@ view MatchesScreen(edit season: Text? = none) at "/matches" in Layout {
   }
 }
 
-type Plan = new_season | rename_season | new_match | draw
+type Plan = new_season | rename_season | scoring | new_match | draw
 
 view Planning(season: seasons.Season?, upcoming: List<Text>) {
   live all_clubs = Server.clubs.list()
@@ -67,6 +69,7 @@ view Planning(season: seasons.Season?, upcoming: List<Text>) {
       view label() { "Seasons" }
       <menus.MenuItem on.click={@open = :new_season}>"Start a new season"</menus.MenuItem>
       <menus.MenuItem on.click={@open = :rename_season}>"Rename {shown.name}"</menus.MenuItem>
+      <menus.MenuItem on.click={@open = :scoring}>"Change scoring"</menus.MenuItem>
       if not upcoming.is_empty() {
         <menus.MenuItem on.click={clear(shown.id)}>"Clear upcoming matches"</menus.MenuItem>
       }
@@ -76,6 +79,7 @@ view Planning(season: seasons.Season?, upcoming: List<Text>) {
     if @open == :rename_season {
       <RenameSeasonDialog season={shown} on.close={@open = none}/>
     }
+    if @open == :scoring { <ScoringDialog season={shown} on.close={@open = none}/> }
     if @open == :draw and @all_clubs is some(choices) {
       <DrawDialog season={shown} clubs={choices} on.close={@open = none}/>
     }

@@ -19,6 +19,8 @@ pub view NewSeasonDialog(on.close) {
       }
     >
       <Field label="Season name" name="name" placeholder="Winter 2027" required autocomplete="off"/>
+      <label>"Scoring" <select name="scoring"><ScoringOptions/></select></label>
+      <ScoringHint/>
       <DialogButtons accept="Start season" on.cancel={on.close()}/>
     </form>
   </dialog.Dialog>
@@ -41,6 +43,37 @@ pub view RenameSeasonDialog(season: Season, on.close) {
       <DialogButtons accept="Rename" on.cancel={on.close()}/>
     </form>
   </dialog.Dialog>
+}
+
+pub view ScoringDialog(season: Season, on.close) {
+  var draft = Draft.of(season.scoring)
+
+  <dialog.Dialog aria-label="Change scoring" on.close={on.close()}>
+    <h2>"Scoring for {season.name}"</h2>
+    <form
+      edits={edit @draft}
+      key={season.id}
+      on.submit={
+        await Server.seasons.set_scoring(season.id, form)
+        await on.close()
+      }
+    >
+      <label>"Scoring" <select value={edit @draft}><ScoringOptions/></select></label>
+      <ScoringHint/>
+      <DialogButtons accept="Save" on.cancel={on.close()}/>
+    </form>
+  </dialog.Dialog>
+}
+
+view ScoringOptions() {
+  <option value="level">"Level"</option>
+  <option value="handicap">"Handicap"</option>
+}
+
+view ScoringHint() {
+  <p class="muted">
+    "Level compares the scores as shot. Handicap gives head starts, which come from each archer's recent scores. This can't change once a sheet has been signed."
+  </p>
 }
 
 pub view NewMatchDialog(season: Season, clubs: [Badge], on.close) {

@@ -1,0 +1,13 @@
+// What a handicap season's screens say about it.
+import ../../src/seasons { Season }
+
+pub view HandicapNote(season: Season?) {
+  if season?.scoring != :handicap { return }
+
+  <p class="alert handicap-note">
+    <span>
+      <strong>"Handicap season."</strong>
+      " An archer's par is the middle one of their last five scores on the round. In each duel, the lower par gets the difference as a head start, and the higher total wins."
+    </span>
+  </p>
+}
