@@ -142,8 +142,9 @@ fn set_up_club(name: Str) -> Customer {
     staff: [secretary],
     staff_only: [
       "/_calls/people/*", "/_calls/clubs/add", "/_calls/clubs/update", "/_calls/posts/appoint",
-      "/_calls/seasons/add", "/_calls/seasons/rename", "/_calls/seasons/set_scoring", "/_calls/fixtures/*",
-      "/_calls/moving/set_week", "/_calls/rulings/*", "/_calls/adjustments/add",
+      "/_calls/seasons/add", "/_calls/seasons/rename", "/_calls/seasons/set_scoring",
+      "/_calls/fixtures/*", "/_calls/moving/set_week", "/_calls/rulings/*",
+      "/_calls/adjustments/add",
     ],
     refused: [
       (signed_out, "/_calls/account/my_name"),

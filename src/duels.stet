@@ -5,6 +5,9 @@ pub type Score = Int where 0 <= it <= 720, "Enter a whole number, from 0 to the 
 // One archer's line on a sheet. It keeps their name, so renaming them can't change a signed sheet.
 pub data Card { archer_id: Text, name: Text, score: Score }
 
+// By archer id. An archer who has no par isn't in it.
+pub type Pars = Map<Text, Score>
+
 pub type DuelPoints = Int where 0 <= it <= 2
 
 pub data Duel { first: Card, second: Card, first_points: DuelPoints, second_points: DuelPoints }

@@ -11,8 +11,9 @@ import ./alerts
 import ./calendar
 import ./clubs
 import ./duels
-import ./duels { Card, Score }
+import ./duels { Card, Pars, Score }
 import ./fixtures
+import ./pars
 import ./squads
 import ./squads { Archer }
 import ./state { Fixture, Name, Remarks, Sheet, State, Step }
@@ -56,6 +57,7 @@ pub fn signed(db: State, match_id: Str, club_id: Str) -> Signed? {
 }
 
 // `paper` is none until something has been saved, and `editor` is for a captain who may edit now.
+// `pars` go with the editor, in a handicap match.
 pub data OwnSheet {
   club_id: Text,
   step: Step,
@@ -63,6 +65,7 @@ pub data OwnSheet {
   signed: Signed?,
   witnesses: List<Text>,  // the names of those who could sign it
   editor: Editor?,
+  pars: Pars?,
   may_sign: Bool,
   may_send_back: Bool,
 }
@@ -94,6 +97,11 @@ export query own(user: User, db: State, now: Now, zone: ServerZone, match_id: Te
       .filter(id => sheet?.authors.has(id) != true)
       .map(id => account.name_of(db, id)),
     editor: if may_enter { editor(db, viewer, club_id, fixture, sheet, today) } else { none },
+    pars: if may_enter and db.is_handicap(fixture) {
+      pars.of_club(db, club_id, fixture, zone)
+    } else {
+      none
+    },
     may_sign: is_waiting and sheet is some(it) and viewer.may_sign(club_id, it),
     may_send_back: is_waiting and viewer.may(:witness_sheet, club_id),
   }

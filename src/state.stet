@@ -174,6 +174,10 @@ pub fn State.is_signed_by_both(self, match_id: Str, fixture: Fixture) -> Bool {
   @is_signed(match_id, fixture.first) and @is_signed(match_id, fixture.second)
 }
 
+pub fn State.is_handicap(self, fixture: Fixture) -> Bool {
+  @seasons.get(fixture.season_id)?.scoring == :handicap
+}
+
 pub fn State.has_signature_in(self, season_id: Str) -> Bool {
   // The rules and the code both call this, so only this claim would notice a mistake in it.
   claim result == (any id: Text {

@@ -1,5 +1,8 @@
 // What a handicap season's screens say about it.
+import ../../src/duels { Score }
 import ../../src/seasons { Season }
+
+pub fn par_text(par: Score?) -> Text { par.map(it => "Par {it}") else "No par yet" }
 
 pub view HandicapNote(season: Season?) {
   if season?.scoring != :handicap { return }

@@ -11,7 +11,9 @@ import ./dates
 import ./handicap_note { HandicapNote }
 import ./layout { Layout }
 import ./match_list { MatchList }
-import ./season_forms { DrawDialog, NewMatchDialog, NewSeasonDialog, RenameSeasonDialog, ScoringDialog }
+import ./season_forms {
+  DrawDialog, NewMatchDialog, NewSeasonDialog, RenameSeasonDialog, ScoringDialog,
+}
 import ./season_picker { SeasonPicker }
 
 view MatchesScreen(edit season: Text? = none) at "/matches" in Layout {

@@ -34,6 +34,7 @@ pub view OwnSheetCard(fixture: Match, club_id: Text) {
         club_id={sheet.club_id}
         round={fixture.round}
         editor={editor}
+        pars={sheet.pars}
         on.saved={@is_correcting = false}
       />
     } else if sheet.paper is some(paper) {

@@ -4,13 +4,22 @@ import editing { Draft }
 import icons { Icon }
 import widgets/toasts
 import ../../share/rounds { Round }
+import ../../src/duels { Pars }
 import ../../src/sheets { Editor, Newcomer }
 import ./dates
+import ./handicap_note { par_text }
 
 // What's typed is kept on the device, for this account and this match's page, under this name.
 pub fn draft_name(club_id: Str) -> Text { "sheet of {club_id}" }
 
-pub view SheetEditor(match_id: Text, club_id: Text, round: Round, editor: Editor, on.saved) {
+pub view SheetEditor(
+  match_id: Text,
+  club_id: Text,
+  round: Round,
+  editor: Editor,
+  pars: Pars?,
+  on.saved,
+) {
   var draft = Draft.of(editor.entries)
   live entered = @draft.lines.count(line => line.score.value() is not none)
     + @draft.newcomers.count(newcomer => newcomer.score.value() is not none)
@@ -32,14 +41,23 @@ pub view SheetEditor(match_id: Text, club_id: Text, round: Round, editor: Editor
         archer = editor.archers.first_where(it => it.id == line.archer_id.text()) else continue
         <div>
           <label>
-            <span>{archer.name}</span>
-            <input inputmode="numeric" autocomplete="off" value={edit @draft.lines[i].score}/>
+            <span class="name">{archer.name}</span>
+            <input
+              inputmode="numeric"
+              autocomplete="off"
+              aria-describedby={if pars is not none { "par-{i}" }}
+              value={edit @draft.lines[i].score}
+            />
           </label>
+          if pars is some(known) {
+            <small id="par-{i}" class="par muted">{par_text(known.get(archer.id))}</small>
+          }
         </div>
       }
       for i, _ in @draft.newcomers {
         <NewcomerLine
           newcomer={edit @draft.newcomers[i]}
+          shows_par={pars is not none}
           on.remove={_ = @draft.newcomers.remove(i)}
         />
       }
@@ -79,7 +97,7 @@ pub view SheetEditor(match_id: Text, club_id: Text, round: Round, editor: Editor
   </form>
 }
 
-view NewcomerLine(edit newcomer: Draft<Newcomer>, on.remove) {
+view NewcomerLine(edit newcomer: Draft<Newcomer>, shows_par: Bool, on.remove) {
   <div class="newcomer">
     <div>
       <input
@@ -101,5 +119,6 @@ view NewcomerLine(edit newcomer: Draft<Newcomer>, on.remove) {
         required
       />
     </div>
+    if shows_par { <small class="par muted">{par_text(none)}</small> }
   </div>
 }
