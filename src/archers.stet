@@ -4,14 +4,14 @@ import server/backend { Now, ServerZone }
 import ./calendar
 import ./clubs
 import ./clubs { Badge }
-import ./duels { Card }
+import ./duels { Competitor }
 import ./matches
 import ./seasons
 import ./standings
 import ./state { Fixture, State }
 
 // One archer's score in one match. `points` is none for a reserve.
-data Appearance { club_id: Text, card: Card, max_score: Int, points: Int? }
+data Appearance { club_id: Text, card: Competitor, max_score: Int, points: Int? }
 
 // Rounds have different maximums, so `average` and `best` are tenths of a percent of those.
 pub data ArcherRow {

@@ -29,7 +29,7 @@ pub data Match { key id: Text, week: Date, round: Round, stage: Stage, first: Si
 // The result of a match is the comparison of its two signed sheets, each under its own club.
 pub spec fn result_of(db: State, id: Str) -> Comparison? {
   (first, second) = try access.signed_sheets(db, id)
-  duels.compare(first.cards, second.cards)
+  duels.compare(duels.competitors(first.cards, Map()), duels.competitors(second.cards, Map()))
 }
 
 // Returns none until both sheets are signed.
@@ -37,7 +37,7 @@ pub fn comparison(db: State, id: Str) -> Comparison? {
   claim identical(result, result_of(db, id))
 
   (first, second) = try access.opened_sheets(db, id)
-  duels.compare(first.cards, second.cards)
+  duels.compare(duels.competitors(first.cards, Map()), duels.competitors(second.cards, Map()))
 }
 
 // Returns one for each club, or none if the match doesn't count in the table.
@@ -177,7 +177,10 @@ export query one(
 fn opened(db: State, id: Str, fixture: Fixture) -> Opened? {
   (first, second) = try access.opened_sheets(db, id)
   Opened {
-    comparison: duels.compare(first.cards, second.cards),
+    comparison: duels.compare(
+      duels.competitors(first.cards, Map()),
+      duels.competitors(second.cards, Map()),
+    ),
     first: footnote(first, sheets.signed(db, id, fixture.first)),
     second: footnote(second, sheets.signed(db, id, fixture.second)),
   }

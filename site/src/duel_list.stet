@@ -1,6 +1,6 @@
 // An opened match, duel by duel.
 import locale
-import ../../src/duels { Card, Duel }
+import ../../src/duels { Competitor, Duel }
 import ../../src/matches { Footnote, Match, Opened }
 import ./dates
 
@@ -50,7 +50,7 @@ view DuelRow(duel: Duel, max_score: Int) {
 }
 
 // The bar is the score as a part of the round's maximum.
-view Duelist(card: Card, points: Int, max_score: Int, ...div) {
+view Duelist(card: Competitor, points: Int, max_score: Int, ...div) {
   <div class.won={points == 2} class.tied={points == 1} ...>
     <span class="name">{card.name}</span>
     <span class="total">"{card.score}"</span>
@@ -58,7 +58,7 @@ view Duelist(card: Card, points: Int, max_score: Int, ...div) {
   </div>
 }
 
-view SheetNotes(club: Str, notes: Footnote, reserves: [Card]) {
+view SheetNotes(club: Str, notes: Footnote, reserves: [Competitor]) {
   <div>
     <h3>{club}</h3>
     <p class="muted witnessed">
