@@ -58,7 +58,7 @@ fn archer(name: Str, score: Score, par: Score?) -> Competitor {
   Competitor { archer_id: name, name, score, par }
 }
 
-fn described(comparison: Comparison) -> List<Text> {
+pub fn described(comparison: Comparison) -> List<Text> {
   comparison.duels.map(it => {
     "{it.first.name} +{it.first_head_start} {it.first_points}–{it.second_points} {it.second.name} +{it.second_head_start}"
   })

@@ -17,7 +17,7 @@ import ./sheets
 import ./sheets { Signed }
 import ./standings
 import ./standings { Outing }
-import ./state { Fixture, State }
+import ./state { Fixture, MatchPars, State }
 
 pub type Stage = upcoming | shooting | overdue | played | walkover | called_off
 
@@ -26,10 +26,15 @@ pub data Side { club: Badge, is_signed: Bool, points: Int?, has_won: Bool }
 
 pub data Match { key id: Text, week: Date, round: Round, stage: Stage, first: Side, second: Side }
 
-// The result of a match is the comparison of its two signed sheets, each under its own club.
+// The result of a match is the comparison of its two signed sheets, each under its own club and
+// with the pars that were saved for it.
 pub spec fn result_of(db: State, id: Str) -> Comparison? {
   (first, second) = try access.signed_sheets(db, id)
-  duels.compare(duels.competitors(first.cards, Map()), duels.competitors(second.cards, Map()))
+  pars = db.pars.row(id)
+  duels.compare(
+    duels.competitors(first.cards, pars?.first else Map()),
+    duels.competitors(second.cards, pars?.second else Map()),
+  )
 }
 
 // Returns none until both sheets are signed.
@@ -37,7 +42,16 @@ pub fn comparison(db: State, id: Str) -> Comparison? {
   claim identical(result, result_of(db, id))
 
   (first, second) = try access.opened_sheets(db, id)
-  duels.compare(duels.competitors(first.cards, Map()), duels.competitors(second.cards, Map()))
+  compare(db, id, first, second)
+}
+
+// A level match has no pars.
+fn compare(db: State, id: Str, first: state.Sheet, second: state.Sheet) -> Comparison {
+  pars = db.pars.get(id) else MatchPars { first: Map(), second: Map() }
+  duels.compare(
+    duels.competitors(first.cards, pars.first),
+    duels.competitors(second.cards, pars.second),
+  )
 }
 
 // Returns one for each club, or none if the match doesn't count in the table.
@@ -177,10 +191,7 @@ export query one(
 fn opened(db: State, id: Str, fixture: Fixture) -> Opened? {
   (first, second) = try access.opened_sheets(db, id)
   Opened {
-    comparison: duels.compare(
-      duels.competitors(first.cards, Map()),
-      duels.competitors(second.cards, Map()),
-    ),
+    comparison: compare(db, id, first, second),
     first: footnote(first, sheets.signed(db, id, fixture.first)),
     second: footnote(second, sheets.signed(db, id, fixture.second)),
   }

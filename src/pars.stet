@@ -4,7 +4,7 @@ import ../share/weeks
 import ./access
 import ./calendar
 import ./duels { Card, Pars, Score }
-import ./state { Fixture, State }
+import ./state { Fixture, MatchPars, State }
 
 // How many of an archer's latest scores make their par.
 pub const scores_used = 5
@@ -47,6 +47,13 @@ pub fn of_club(db: State, club_id: Str, fixture: Fixture, zone: ServerZone) -> P
   counted =
     matches_of(db, club_id).filter(((id, earlier)) => counts_for(db, id, earlier, fixture, zone))
   pars_from(counted.flat_map(((id, earlier)) => opened_cards(db, id, earlier, club_id)))
+}
+
+pub fn of_match(db: State, fixture: Fixture, zone: ServerZone) -> MatchPars {
+  MatchPars {
+    first: of_club(db, fixture.first, fixture, zone),
+    second: of_club(db, fixture.second, fixture, zone),
+  }
 }
 
 // Returns them with their ids, latest week first. That leaves out any that were called off.

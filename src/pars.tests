@@ -1,12 +1,15 @@
 import calls { Edit }
+import tasks
 import test_tabs { css }
 import time { Date }
-import server/scenarios { move_clock }
+import server/scenarios { move_clock, start }
 import ../share/rounds
 import ./account { signed_in }
+import ./duels { described }
 import ./fixtures { add_match, add_season, march }
 import ./main { play }
-import ./matches { terms_of }
+import ./matches { public_page, terms_of }
+import ./moving
 import ./rulings
 import ./sheets { Newcomer, Team, add_team, paper_seen_by, sheet_seen_by }
 import ./signing
@@ -27,8 +30,8 @@ pub fn rivals(scoring: state.Scoring = :handicap) -> Rivals {
 }
 
 // They sign in again, since a session doesn't last for six weeks.
-pub fn Rivals.next_week(edit self) {
-  move_clock(168h)
+pub fn Rivals.next_week(edit self, after: Duration = 168h) {
+  move_clock(after)
   @monday = @monday.plus_days(7) else never
   @mull = Team { ..@mull, captain: signed_in("mull-captain"), witness: signed_in("mull-witness") }
   @skye = Team { ..@skye, captain: signed_in("skye-captain"), witness: signed_in("skye-witness") }
@@ -51,8 +54,13 @@ pub fn Rivals.meet(
   id
 }
 
-// Signs a sheet such as "Ann 440, Bo 400". Anyone who isn't in the squad joins it.
 pub fn sign(team: Team, match_id: Str, sheet: Str) {
+  hand_in(team, match_id, sheet)
+  team.witness.send(Server.signing.sign(paper_seen_by(team.witness, match_id)))
+}
+
+// Hands in a sheet such as "Ann 440, Bo 400". Anyone who isn't in the squad joins it.
+fn hand_in(team: Team, match_id: Str, sheet: Str) {
   shown = sheet_seen_by(team.captain, match_id).editor else panic("they can't edit it")
   team.hand_in_edited(match_id, it => {
     it.shot_on = shown.days.first()
@@ -66,8 +74,6 @@ pub fn sign(team: Team, match_id: Str, sheet: Str) {
       }
     }
   })
-
-  team.witness.send(Server.signing.sign(paper_seen_by(team.witness, match_id)))
 }
 
 pub fn archer_id(team: Team, name: Str) -> Text {
@@ -134,5 +140,104 @@ test "the captain's form has each archer's par for its round, in a handicap seas
 
     tab.type("Ann", "440")
     expect tab.is_visible("1 score entered")
+  })
+}
+
+// ## In a result
+
+pub fn duels_of(match_id: Str) -> List<Text> {
+  described((public_page(match_id).opened else panic("it hasn't opened")).comparison)
+}
+
+// Ann shoots 400, and then 460 in a match that Skye has yet to sign, which this returns. It's then
+// just after 09:00 on Monday, March 8.
+fn skye_is_late(edit league: Rivals) -> Text {
+  league.meet("Ann 400", "Dee 480")
+  league.next_week()
+  late = league.add_match()
+  sign(league.mull, late, "Ann 460")
+  late
+}
+
+type Opening = on_sunday | on_monday | afterward
+
+test "a score counts if its match opened before the week began, and no time zone changes a result" {
+  set_time_limit(2m)
+  opening = each(Opening.all)
+  (zone, to_monday) = each(("TZ=UTC0", 159h), ("TZ=NZDT-13", 146h), ("TZ=EST5", 164h))
+  play(settings: [zone], () => {
+    var league = rivals()
+    late = skye_is_late(edit league)
+    move_clock(if opening is :on_sunday { to_monday - 30m } else { to_monday + 30m })
+    if opening is not :afterward { sign(league.skye, late, "Dee 480") }
+    league.next_week(after: 1h)
+    id = league.meet("Ann 450", "Dee 500")
+    if opening is :afterward { sign(league.skye, late, "Dee 480") }
+    expect duels_of(id)
+      == [if opening is :on_sunday { "Ann +20 0–2 Dee +0" } else { "Ann +80 2–0 Dee +0" }]
+
+    page = public_page(id)
+    for other in ["TZ=PKT-5", "TZ=EST5", "TZ=LINT-14", "TZ=HST10"] {
+      start([other])
+      expect public_page(id) == page
+    }
+  })
+}
+
+test "a match that moves has the pars of its new week" {
+  play(() => {
+    var league = rivals()
+    late = skye_is_late(edit league)
+    league.next_week()
+    sign(league.skye, late, "Dee 480")
+    id = league.add_match()
+    expect par_on_form(league.mull, id, "Ann") == 400
+    signed_in("secretary").send(Server.moving.set_week(terms_of(id), march(22)))
+    league.next_week()
+    expect par_on_form(league.mull, id, "Ann") == 460
+    sign(league.mull, id, "Ann 450")
+    sign(league.skye, id, "Dee 500")
+    expect duels_of(id) == ["Ann +20 0–2 Dee +0"]
+  })
+}
+
+test "a clock that's put back changes no result, and no match counts toward its own pars" {
+  play(() => {
+    var league = rivals()
+    late = skye_is_late(edit league)
+    hand_in(league.skye, late, "Dee 480")
+    league.next_week()
+    id = league.add_match()
+    hand_in(league.mull, id, "Ann 450")
+    hand_in(league.skye, id, "Dee 500")
+    move_clock(-24h)
+    for (team, signed) in [
+      (copy league.mull, copy id),
+      (copy league.skye, copy id),
+      (copy league.skye, late),
+    ] {
+      team.witness.send(Server.signing.sign(paper_seen_by(team.witness, signed)))
+    }
+
+    expect duels_of(id) == ["Ann +80 2–0 Dee +0"]
+  })
+}
+
+test "two witnesses who sign at the same moment open a handicap match with its pars" {
+  play(() => {
+    var league = rivals()
+    league.meet("Ann 400", "Dee 480")
+    league.next_week()
+    id = league.add_match()
+    hand_in(league.mull, id, "Ann 450")
+    hand_in(league.skye, id, "Dee 500")
+    racers = [league.mull.witness, league.skye.witness].map(witness => {
+      witness.new_call(Server.signing.sign(paper_seen_by(witness, id)))
+    })
+
+    simulate(only: [], () => {
+      expect tasks.map_index(2, i => racers[i].send().status()) == [200, 200]
+      expect duels_of(id) == ["Ann +80 2–0 Dee +0"]
+    })
   })
 }

@@ -19,6 +19,7 @@ pub State is saved_state.Stored {
       fixtures: _,
       sheets: _,
       signatures: _,
+      pars: _,
       adjustments: _,
       notices,
     } = after
@@ -27,6 +28,7 @@ pub State is saved_state.Stored {
     fixture_rules(before, after, edit tx)
     walkover_rules(before, after, edit tx)
     sheet_rules(before, after, edit tx)
+    par_rules(before, after, edit tx)
     notice_rules(before, after, edit tx)
 
     only_own_name = names.all_changes(before.names, (id, _, _) => id == tx.user_id)

@@ -56,6 +56,6 @@ pub spec fn State.differs_only_in_secret(self, was: State, match_id: Str, club_i
     and @sheets.differs_only_at(was.sheets, (match_id, club_id))
 }
 
-pub spec fn State.differs_only_in_signatures(self, was: State) -> Bool {
-  identical(self, State { ..was, signatures: @signatures })
+pub spec fn State.differs_only_in_signatures_and_pars(self, was: State) -> Bool {
+  identical(self, State { ..was, signatures: @signatures, pars: @pars })
 }

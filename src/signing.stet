@@ -1,26 +1,40 @@
 // A witness signs their club's sheet, or sends it back.
 import calls { Seen }
-import server/backend { Tx, User }
+import server/backend { ServerZone, Tx, User }
 import ../share/weeks
 import ./access
 import ./access { Viewer }
 import ./account
 import ./alerts
+import ./pars
 import ./sheets
 import ./sheets { Paper }
 import ./state { Reason, Sheet, Signature, State }
 
-export mutation sign(user: User, edit db: State, edit tx: Tx, seen: Seen<Paper>) {
+export mutation sign(user: User, edit db: State, edit tx: Tx, zone: ServerZone, seen: Seen<Paper>) {
   // The witness signs just the sheet that they were shown.
   claim if succeeds { is_as_shown(db, seen.value) }
 
-  // All that's saved is its signature, which has nothing from the sheet in it.
+  // All that's saved is its signature, which has nothing from the sheet in it, and perhaps pars.
   claim if succeeds {
     spec key = (seen.value.match_id, seen.value.club_id)
     spec witness = db.names.row(user.id) else ""
-    db.differs_only_in_signatures(old db)
+    db.differs_only_in_signatures_and_pars(old db)
       and db.signatures.differs_only_at(old db.signatures, key)
       and db.signatures.row(key) == Signature { witness_id: user.id, witness, at: old tx.now }
+  }
+
+  // Those are saved if this opens a handicap match, and come from the matches that were open
+  // already.
+  claim if succeeds {
+    spec id = seen.value.match_id
+    db.fixtures.row(id) is some(it)
+      and if db.seasons.row(it.season_id)?.scoring == :handicap and db.is_signed_by_both(id, it) {
+        db.pars.differs_only_at(old db.pars, id)
+          and identical(db.pars.row(id), some(pars.of_match(old db, it, zone)))
+      } else {
+        identical(db.pars, old db.pars)
+      }
   }
 
   // Nobody is mailed unless this opens the match.
@@ -46,6 +60,11 @@ export mutation sign(user: User, edit db: State, edit tx: Tx, seen: Seen<Paper>)
 
   if sheet.cards.is_empty() or sheet.cards.any(card => card.score > fixture.round.max_score) {
     panic("a sheet is checked as it's handed in, and a match's round never changes")
+  }
+
+  // This comes before the signature, so that a match can't count toward its own pars.
+  if db.is_handicap(fixture) and db.is_signed(match_id, fixture.rival_of(club_id)) {
+    db.pars.insert(match_id, pars.of_match(db, fixture, zone))
   }
 
   signature = Signature { witness_id: user.id, witness: account.name_of(db, user.id), at: tx.now }

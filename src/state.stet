@@ -5,6 +5,7 @@ part rules
 part club_rules
 part fixture_rules
 part sheet_rules
+part par_rules
 part notice_rules
 
 import time { Date }
@@ -13,7 +14,7 @@ import server/private_rows { Private }
 import server/saved_state
 import server/store
 import ../share/rounds { Round }
-import ./duels { Card }
+import ./duels { Card, Pars }
 import ./roles { Role }
 
 // A form shows the message that follows each `where`.
@@ -113,6 +114,10 @@ pub data Sheet {
 
 pub data Signature { witness_id: Text, witness: Text, at: Moment }
 
+// Each club's pars for a handicap match. They're saved as it opens, since a change to the time zone
+// or the clock could otherwise change its result.
+pub data MatchPars { first: Pars, second: Pars }
+
 // ## The notice board
 
 pub data Notice { at: Moment, author: Text, text: Text }
@@ -134,6 +139,7 @@ pub type State {
   sheets: store.Table<(Text, Text), Private<Sheet>> = store.Table(),
   // By match and club. These are apart from the sheets, since everyone may know what's signed.
   pub readonly signatures: store.Table<(Text, Text), Signature> = store.Table(),
+  pub pars: store.Table<Text, MatchPars> = store.Table(),  // by match
   // By season, and numbered from 1 in each.
   pub adjustments: store.Table<(Text, Int), Adjustment> = store.Table(),
   pub notices: store.Table<Int, Notice> = store.Table(),  // numbered from 1

@@ -1,6 +1,8 @@
 // These tests break each rule in rules.stet on purpose. The mutations never do, so nothing else
 // would notice if a rule were weakened or removed.
 
+import ./duels { Score }
+
 pub fn empty_state() -> State { State {} }
 
 // Ann is Mull's captain and Bo is its witness. Cy and Di have those posts on Skye.
@@ -273,6 +275,36 @@ test "a sheet is signed by its club's witness, who didn't enter it, and only if 
     Sheet { ..a_sheet, cards: [Card { archer_id: "1", name: "Morag", score: 301 }] },
   )
   expect not is_allowed_after(db => put_sheet(edit db, "mull", unfit), "bo", sign_for_mull)
+}
+
+const some_pars = MatchPars { first: Map.of(["1"], id => (Text(id), Score(250))), second: Map() }
+
+test "pars are saved just as a handicap match opens, and never change" {
+  (is_handicap, is_last, has_pars) = (each(true, false), each(true, false), each(true, false))
+  expect is_allowed_after(
+    db => {
+      if is_handicap { make_handicap(edit db) }
+      if is_last { sign(edit db, "skye", "di") }
+    },
+    "bo",
+    db => {
+      sign_for_mull(edit db)
+      if has_pars { db.pars.put("match", some_pars) }
+    },
+  ) == (has_pars == (is_handicap and is_last))
+
+  expect not is_allowed_after(
+    db => {
+      make_handicap(edit db)
+      sign_for_both(edit db)
+      if has_pars { db.pars.put("match", some_pars) }
+    },
+    each("bo", "secretary"),
+    db => {
+      if has_pars and is_last { return db.pars.remove("match") }
+      db.pars.put("match", MatchPars { ..some_pars, first: Map() })
+    },
+  )
 }
 
 test "it takes both captains to move a match" {
