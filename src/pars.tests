@@ -1,12 +1,13 @@
 import calls { Edit }
 import tasks
-import test_tabs { css }
+import test_tabs { css, open_tab }
 import time { Date }
 import server/scenarios { move_clock, start }
 import ../share/rounds
 import ./account { signed_in }
 import ./duels { described }
 import ./fixtures { add_match, add_season, march }
+import ./league { rows_in }
 import ./main { play }
 import ./matches { public_page, terms_of }
 import ./moving
@@ -239,5 +240,76 @@ test "two witnesses who sign at the same moment open a handicap match with its p
       expect tasks.map_index(2, i => racers[i].send().status()) == [200, 200]
       expect duels_of(id) == ["Ann +80 2–0 Dee +0"]
     })
+  })
+}
+
+// The first week is in another season, and gives everyone the par that the ticket has for them.
+fn barebows_against_recurves(scoring: state.Scoring) -> Text {
+  var league = rivals(scoring: :level)
+  league.meet("Ann 430, Bo 410, Cal 330", "Dee 555, Ed 515, Flo 480, Gus 400")
+  league.next_week()
+  league.season = add_season("Summer", scoring)
+  league.meet("Ann 440, Bo 400, Cal 350", "Dee 560, Ed 520, Flo 500, Gus 470")
+}
+
+test "a handicap result shows how each total is made, on a phone too, and the tables follow it"
+    with test_tabs {
+  set_time_limit(2m)
+  play(() => {
+    tab = open_tab("/matches/{barebows_against_recurves(:handicap)}")
+    for width in [320, 1200] {
+      tab.resize(width, 800)
+      expect tab.texts(css(".score")) == ["3 – 3"]
+      expect tab.texts(css(".duels .name")) == ["Ann", "Dee", "Bo", "Ed", "Cal", "Flo"]
+      expect tab.texts(css(".duels .total")) == ["565", "560", "505", "520", "500", "500"]
+      expect tab.texts(css(".duels .points")) == ["2–0", "0–2", "1–1"]
+      expect tab.texts(css(".first .working")) == [
+        "Shot 440 Par 430 Head start 125",
+        "Shot 400 Par 410 Head start 105",
+        "Shot 350 Par 330 Head start 150",
+      ]
+      expect tab.texts(css(".second .working"))
+        == ["Shot 560 Par 555", "Shot 520 Par 515", "Shot 500 Par 480"]
+      expect tab.texts(css(".reserves li > *")) == ["Gus", "Par 400", "470"]
+      rightmost = tab.bounding_box(css(".duels li:first-child .second .working"))
+      expect rightmost.x + rightmost.width <= F64(width)
+    }
+
+    tab.resize(1300, 800)
+    tab.visit("/")
+    expect rows_in(tab, ".league-table")
+      == ["1 Mull 1 1 0 1 0 0 3–3 50.0% D", "1 Skye 1 1 0 1 0 0 3–3 50.0% D"]
+    tab.visit("/archers")
+    expect rows_in(tab, ".archers").has("Ann Mull 2 1 0 0 1 73.3% 73.3%")
+  })
+}
+
+test "in a level season the same sheets are compared as shot, and no par is shown" with test_tabs {
+  play(() => {
+    tab = open_tab("/matches/{barebows_against_recurves(:level)}")
+    expect tab.texts(css(".score")) == ["0 – 6"]
+    expect tab.texts(css(".duels .total")) == ["440", "560", "400", "520", "350", "500"]
+    expect tab.count(css(".working, .par, .handicap-note")) == 0
+  })
+}
+
+test "pars order clubmates with the same score, and either side can get the head start"
+    with test_tabs {
+  (dees_par, outcome, cal, dee) = each(
+    (560, "2 – 2", "Shot 500 Par 450 Head start 110", "Shot 595 Par 560"),
+    (440, "0 – 4", "Shot 500 Par 450", "Shot 595 Par 440 Head start 10"),
+  )
+  play(() => {
+    var league = rivals()
+    league.meet("Bo 490, Cal 450", "Dee {dees_par}")
+    league.next_week()
+    tab = open_tab("/matches/{league.meet("Ann 500, Bo 500, Cal 500", "Dee 595, Ed 510")}")
+    expect tab.texts(css(".score")) == [outcome]
+    expect tab.texts(css(".duels .name")) == ["Cal", "Dee", "Bo", "Ed"]
+    expect tab.texts(css(".duels .total"))[..2]
+      == if dees_par == 560 { ["610", "595"] } else { ["500", "605"] }
+    expect tab.texts(css(".working > *")).join(" ")
+      == "{cal} {dee} Shot 500 Par 490 Shot 510 No par yet"
+    expect tab.texts(css(".reserves li > *")) == ["Ann", "No par yet", "500"]
   })
 }

@@ -13,6 +13,9 @@
 .bar span { border-radius: inherit; background: color-mix(in srgb, var(--muted-foreground) 40%, transparent) }
 .won .bar span { background: var(--gold) }
 .tied .bar span { background: var(--target-blue) }
+.working { grid-column: 1 / -1; display: flex; flex-wrap: wrap; gap: 0 .9rem; color: var(--muted-foreground); font-weight: 400 }
+.second .working { justify-content: end }
+.duels li:has(.working) > div { align-self: start }
 .points { padding: .2rem .6rem; border-radius: 1rem; background: var(--muted); font-weight: 650; font-variant-numeric: tabular-nums }
 .footnotes { display: grid; grid-template-columns: repeat(auto-fit, minmax(15rem, 1fr)); gap: 1.25rem 3rem; align-items: start }
 .footnotes > div { display: grid; gap: .3rem; overflow-wrap: anywhere }
@@ -20,5 +23,5 @@
 .remarks { font-style: italic }
 .footnotes h4 { margin: .5rem 0 0 }
 .reserves { margin: 0; padding: 0; list-style: none }
-.reserves li { display: grid; grid-template: "name total" / 1fr auto; gap: 0 1rem; align-items: baseline; margin: 0; padding-block: .3rem; border-bottom: 1px dashed var(--border) }
-.reserves .total { font-size: 1rem }
+.reserves li { display: grid; grid-template: "name par total" / 1fr auto 2rem; gap: 0 1rem; align-items: baseline; margin: 0; padding-block: .3rem; border-bottom: 1px dashed var(--border) }
+.reserves .total { font-size: 1rem; text-align: end }

@@ -3,15 +3,16 @@ import locale
 import ../../src/duels { Competitor, Duel }
 import ../../src/matches { Footnote, Match, Opened }
 import ./dates
+import ./handicap_note { par_text }
 
-pub view Duels(fixture: Match, opened: Opened) {
+pub view Duels(fixture: Match, opened: Opened, shows_pars: Bool) {
   live compared = opened.comparison
 
   <div class="stack">
     <hgroup><h2>"The duels"</h2><p class="counted">{how_many_count(@compared)}</p></hgroup>
     <ol class="duels">
       for i, duel in @compared.duels key i {
-        <DuelRow duel={duel} max_score={fixture.round.max_score}/>
+        <DuelRow duel={duel} max_score={fixture.round.max_score} shows_pars={shows_pars}/>
       }
     </ol>
     <div class="footnotes">
@@ -19,11 +20,13 @@ pub view Duels(fixture: Match, opened: Opened) {
         club={fixture.first.club.name}
         notes={opened.first}
         reserves={@compared.first_reserves}
+        shows_pars={shows_pars}
       />
       <SheetNotes
         club={fixture.second.club.name}
         notes={opened.second}
         reserves={@compared.second_reserves}
+        shows_pars={shows_pars}
       />
     </div>
   </div>
@@ -41,24 +44,54 @@ fn how_many_count(compared: duels.Comparison) -> Text {
   "The squads were {first} and {second}, so the {top}."
 }
 
-view DuelRow(duel: Duel, max_score: Int) {
+view DuelRow(duel: Duel, max_score: Int, shows_pars: Bool) {
   <li>
-    <Duelist card={duel.first} points={duel.first_points} max_score={max_score} class="first"/>
+    <Duelist
+      archer={duel.first}
+      head_start={duel.first_head_start}
+      points={duel.first_points}
+      max_score={max_score}
+      shows_par={shows_pars}
+      class="first"
+    />
     <span class="points">"{duel.first_points}–{duel.second_points}"</span>
-    <Duelist card={duel.second} points={duel.second_points} max_score={max_score} class="second"/>
+    <Duelist
+      archer={duel.second}
+      head_start={duel.second_head_start}
+      points={duel.second_points}
+      max_score={max_score}
+      shows_par={shows_pars}
+      class="second"
+    />
   </li>
 }
 
-// The bar is the score as a part of the round's maximum.
-view Duelist(card: Competitor, points: Int, max_score: Int, ...div) {
+// The bar is the total as a part of the round's maximum, which a head start can take it past.
+view Duelist(
+  archer: Competitor,
+  head_start: Int,
+  points: Int,
+  max_score: Int,
+  shows_par: Bool,
+  ...div,
+) {
+  total = archer.score + head_start
+
   <div class.won={points == 2} class.tied={points == 1} ...>
-    <span class="name">{card.name}</span>
-    <span class="total">"{card.score}"</span>
-    <span class="bar"><span style.width="{card.score * 100 / max_score}%"></span></span>
+    <span class="name">{archer.name}</span>
+    <span class="total">"{total}"</span>
+    <span class="bar"><span style.width="{min(100, total * 100 / max_score)}%"></span></span>
+    if shows_par {
+      <small class="working">
+        <span>"Shot {archer.score}"</span>
+        <span>{par_text(archer.par)}</span>
+        if head_start > 0 { <span>"Head start {head_start}"</span> }
+      </small>
+    }
   </div>
 }
 
-view SheetNotes(club: Str, notes: Footnote, reserves: [Competitor]) {
+view SheetNotes(club: Str, notes: Footnote, reserves: [Competitor], shows_pars: Bool) {
   <div>
     <h3>{club}</h3>
     <p class="muted witnessed">
@@ -71,8 +104,12 @@ view SheetNotes(club: Str, notes: Footnote, reserves: [Competitor]) {
     if not reserves.is_empty() {
       <h4>"Also shot"</h4>
       <ul class="reserves">
-        for card in reserves key card.archer_id {
-          <li><span class="name">{card.name}</span><span class="total">"{card.score}"</span></li>
+        for archer in reserves key archer.archer_id {
+          <li>
+            <span class="name">{archer.name}</span>
+            if shows_pars { <small class="par muted">{par_text(archer.par)}</small> }
+            <span class="total">"{archer.score}"</span>
+          </li>
         }
       </ul>
     }

@@ -37,7 +37,7 @@ view MatchScreen(id: Text) at "/matches/{id}" in Layout {
     <p class="alert">"The secretary's ruling: {ruling.reason}"</p>
   }
   if @page.opened is some(opened) {
-    <Duels fixture={@fixture} opened={opened}/>
+    <Duels fixture={@fixture} opened={opened} shows_pars={@page.season.scoring is :handicap}/>
   } else if @page.my_club is some(club_id) {
     <OwnSheetCard fixture={@fixture} club_id={club_id} key={club_id}/>
   } else if @page.terms.ruling is none {
