@@ -124,6 +124,9 @@ header > .club-card { flex: 1 1 16rem }
 .paper li { display: flex; justify-content: space-between; align-items: baseline; gap: 1rem; margin: 0; padding-block: .5rem; border-bottom: 1px dashed var(--border); overflow-wrap: anywhere }
 .paper .total { flex: none; font-size: 1.2rem; font-weight: 600; font-variant-numeric: tabular-nums }
 
+/* An archer's page */
+.archer { min-width: 0; overflow-wrap: anywhere }
+
 /* The front page */
 .masthead { position: relative; min-height: 10rem; padding: 2rem; align-items: start; overflow: hidden; border-radius: calc(var(--radius) * 1.6); background: var(--sea); color: #f3f8fb }
 .masthead:has(select) { min-height: 13.5rem }

@@ -25,7 +25,7 @@ test "each route keeps clubs apart" with scenarios {
     :shared_reply("/_calls/clubs/list"),
     :shared("/_calls/clubs/one"),
     :shared("/_calls/adjustments/list"),
-    :shared("/_calls/archers/list"),
+    :shared("/_calls/archers/*"),
     :shared("/_calls/league/*"),
     :shared("/_calls/matches/*"),
     :shared("/_calls/seasons/list"),

@@ -1,11 +1,15 @@
-// Each archer's season, from the matches that have opened.
+// Each archer's season and their own page, from the matches that have opened.
+import calls
 import fields
+import time { Date }
 import server/backend { Now, ServerZone }
+import ../share/rounds { Round }
 import ./calendar
 import ./clubs
 import ./clubs { Badge }
-import ./duels { Competitor }
+import ./duels { Competitor, Score }
 import ./matches
+import ./pars
 import ./seasons
 import ./standings
 import ./state { Fixture, State }
@@ -99,4 +103,58 @@ fn row(db: State, appearances: [Appearance]) -> ArcherRow {
     ),
     best: appearances.map(it => standings.share_of(it.card.score, it.max_score)).max() else 0,
   }
+}
+
+// ## One archer's page
+
+// `points` is none if the score didn't make the duels.
+pub data Shoot {
+  match_id: Text,
+  week: Date,
+  rival: Badge,
+  round: Round,
+  score: Score,
+  points: Int?,
+  is_in_par: Bool,
+}
+
+pub Shoot is fields.Fields
+
+pub data RoundRecord { round: Round, best: Score, par: Score }
+
+// `shoots` has the latest week first.
+pub data ArcherPage { name: Text, club: Badge, rounds: List<RoundRecord>, shoots: List<Shoot> }
+
+// A squad is secret, so it can't say whose archer this is, or whether there's one at all. The
+// caller names the club, which saves reading every match in the league.
+export query one(db: State, club_id: Text, id: Text) -> ArcherPage by anyone {
+  var name: Text? = none, shoots = List<Shoot>()
+  for (match_id, fixture) in pars.matches_of(db, club_id) {
+    found = appearances_in(db, match_id, fixture)
+        .first_where(it => it.club_id == club_id and it.card.archer_id == id)
+      else continue
+    if name is none { name = found.card.name }
+    shoots.push(Shoot {
+      match_id,
+      week: fixture.week,
+      rival: clubs.badge(db, fixture.rival_of(club_id)),
+      round: fixture.round,
+      score: found.card.score,
+      points: found.points,
+      is_in_par: shoots.count(it => it.round == fixture.round) < pars.scores_used,
+    })
+  }
+
+  ArcherPage {
+    name: name else fail calls.not_found("There's no such archer."),
+    club: clubs.badge(db, club_id),
+    rounds: Round.all.filter_map(round => round_record(round, shoots)),
+    shoots,
+  }
+}
+
+// Returns none if they haven't shot that round.
+fn round_record(round: Round, shoots: [Shoot]) -> RoundRecord? {
+  scores = shoots.filter(it => it.round == round).map(it => it.score)
+  RoundRecord { round, best: try scores.max(), par: try pars.par_of(scores) }
 }

@@ -4,6 +4,7 @@ import calls { CallError }
 import site
 import ./layout { Layout }
 import ./account_screen
+import ./archer_screen
 import ./archers_screen
 import ./club_screen
 import ./clubs_screen

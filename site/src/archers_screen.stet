@@ -42,6 +42,7 @@ view ArchersScreen(edit season: Text? = none) at "/archers" in Layout {
   >
     view cell(row, field) {
       match field {
+        "name" => <a href="/archers/{row.club.id}/{row.id}">{row.name}</a>
         "club.name" => <ClubLink club={row.club}/>
         "points" => <strong>"{row.points}"</strong>
         "average" => "{percent(row.average)}"

@@ -6,7 +6,7 @@
 .second { grid-template: "total name" "bar bar" / auto 1fr; text-align: end }
 .won, .tied { color: var(--foreground) }
 .won { font-weight: 650 }
-.name { grid-area: name; overflow-wrap: anywhere }
+.name { grid-area: name; overflow-wrap: anywhere; color: inherit; text-decoration-color: color-mix(in srgb, currentColor 35%, transparent) }
 .total { grid-area: total; font-size: 1.2rem; font-variant-numeric: tabular-nums }
 .bar { grid-area: bar; display: flex; height: .35rem; border-radius: 1rem; background: var(--muted) }
 .first .bar { justify-content: end }

@@ -1,5 +1,6 @@
 // An opened match, duel by duel.
 import locale
+import ../../src/clubs { Badge }
 import ../../src/duels { Competitor, Duel }
 import ../../src/matches { Footnote, Match, Opened }
 import ./dates
@@ -12,18 +13,18 @@ pub view Duels(fixture: Match, opened: Opened, shows_pars: Bool) {
     <hgroup><h2>"The duels"</h2><p class="counted">{how_many_count(@compared)}</p></hgroup>
     <ol class="duels">
       for i, duel in @compared.duels key i {
-        <DuelRow duel={duel} max_score={fixture.round.max_score} shows_pars={shows_pars}/>
+        <DuelRow duel={duel} fixture={fixture} shows_pars={shows_pars}/>
       }
     </ol>
     <div class="footnotes">
       <SheetNotes
-        club={fixture.first.club.name}
+        club={fixture.first.club}
         notes={opened.first}
         reserves={@compared.first_reserves}
         shows_pars={shows_pars}
       />
       <SheetNotes
-        club={fixture.second.club.name}
+        club={fixture.second.club}
         notes={opened.second}
         reserves={@compared.second_reserves}
         shows_pars={shows_pars}
@@ -44,10 +45,13 @@ fn how_many_count(compared: duels.Comparison) -> Text {
   "The squads were {first} and {second}, so the {top}."
 }
 
-view DuelRow(duel: Duel, max_score: Int, shows_pars: Bool) {
+view DuelRow(duel: Duel, fixture: Match, shows_pars: Bool) {
+  max_score = fixture.round.max_score
+
   <li>
     <Duelist
       archer={duel.first}
+      club_id={fixture.first.club.id}
       head_start={duel.first_head_start}
       points={duel.first_points}
       max_score={max_score}
@@ -57,6 +61,7 @@ view DuelRow(duel: Duel, max_score: Int, shows_pars: Bool) {
     <span class="points">"{duel.first_points}–{duel.second_points}"</span>
     <Duelist
       archer={duel.second}
+      club_id={fixture.second.club.id}
       head_start={duel.second_head_start}
       points={duel.second_points}
       max_score={max_score}
@@ -69,6 +74,7 @@ view DuelRow(duel: Duel, max_score: Int, shows_pars: Bool) {
 // The bar is the total as a part of the round's maximum, which a head start can take it past.
 view Duelist(
   archer: Competitor,
+  club_id: Text,
   head_start: Int,
   points: Int,
   max_score: Int,
@@ -78,7 +84,7 @@ view Duelist(
   total = archer.score + head_start
 
   <div class.won={points == 2} class.tied={points == 1} ...>
-    <span class="name">{archer.name}</span>
+    <a class="name" href="/archers/{club_id}/{archer.archer_id}">{archer.name}</a>
     <span class="total">"{total}"</span>
     <span class="bar"><span style.width="{min(100, total * 100 / max_score)}%"></span></span>
     if shows_par {
@@ -91,9 +97,9 @@ view Duelist(
   </div>
 }
 
-view SheetNotes(club: Str, notes: Footnote, reserves: [Competitor], shows_pars: Bool) {
+view SheetNotes(club: Badge, notes: Footnote, reserves: [Competitor], shows_pars: Bool) {
   <div>
-    <h3>{club}</h3>
+    <h3>{club.name}</h3>
     <p class="muted witnessed">
       "Shot on {dates.day_text(notes.shot_on)}."
       if notes.signed is some(signed) {
@@ -106,7 +112,7 @@ view SheetNotes(club: Str, notes: Footnote, reserves: [Competitor], shows_pars: 
       <ul class="reserves">
         for archer in reserves key archer.archer_id {
           <li>
-            <span class="name">{archer.name}</span>
+            <a class="name" href="/archers/{club.id}/{archer.archer_id}">{archer.name}</a>
             if shows_pars { <small class="par muted">{par_text(archer.par)}</small> }
             <span class="total">"{archer.score}"</span>
           </li>
