@@ -4,6 +4,7 @@ import fields
 import time { Date }
 import server/backend { Now, ServerZone }
 import ../share/rounds { Round }
+import ./access
 import ./calendar
 import ./clubs
 import ./clubs { Badge }
@@ -128,6 +129,9 @@ pub data ArcherPage { name: Text, club: Badge, rounds: List<RoundRecord>, shoots
 // A squad is secret, so it can't say whose archer this is, or whether there's one at all. The
 // caller names the club, which saves reading every match in the league.
 export query one(db: State, club_id: Text, id: Text) -> ArcherPage by anyone {
+  claim never uses access.own_sheet
+  claim never uses access.own_squad
+
   var name: Text? = none, shoots = List<Shoot>()
   for (match_id, fixture) in pars.matches_of(db, club_id) {
     found = appearances_in(db, match_id, fixture)

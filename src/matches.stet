@@ -41,6 +41,14 @@ pub spec fn result_of(db: State, id: Str) -> Comparison? {
 pub fn comparison(db: State, id: Str) -> Comparison? {
   claim identical(result, result_of(db, id))
 
+  // With no pars saved, as in a level season, each duel goes to the higher score as shot.
+  claim if db.pars.row(id) is none and result is some(compared) {
+    every it in compared.duels {
+      (it.first_points == 2) == (it.first.score > it.second.score)
+        and (it.first_points == 1) == (it.first.score == it.second.score)
+    }
+  }
+
   (first, second) = try access.opened_sheets(db, id)
   compare(db, id, first, second)
 }

@@ -26,17 +26,28 @@ pub fn par_of(latest_first: [Score]) -> Score? {
 
 fn pars_from(latest_first: [Card]) -> Pars {
   // Each archer's par comes from all of their own scores, and nobody else's.
-  claim every id: Text {
-    result.get(id) == par_of(latest_first.filter(it => it.archer_id == id).map(it => it.score))
-  }
+  claim every id: Text { result.get(id) == par_of(scores_of(id, latest_first)) }
 
   var scores = Map<Text, List<Score>>(), pars = Pars()
-  for card in latest_first { scores.get_or_insert(card.archer_id, []).push(card.score) }
+  for i, card in latest_first {
+    invariant every id: Text { (scores.get(id) else []) == scores_of(id, latest_first[..i]) }
+
+    scores.get_or_insert(card.archer_id, []).push(card.score)
+  }
+
   for id, own in scores {
+    invariant every other: Text {
+      pars.get(other) == if _rest.has(other) { none } else { par_of(scores.get(other) else []) }
+    }
+
     if par_of(own) is some(par) { pars[id] = par }
   }
 
   pars
+}
+
+spec fn scores_of(archer_id: Str, cards: [Card]) -> [Score] {
+  cards.filter(it => it.archer_id == archer_id).map(it => it.score)
 }
 
 // Returns the pars that a club's archers have for a match, whether or not they shoot in it.
@@ -44,9 +55,7 @@ pub fn of_club(db: State, club_id: Str, fixture: Fixture, zone: ServerZone) -> P
   claim never uses access.own_sheet
   claim never uses access.own_squad
 
-  counted =
-    matches_of(db, club_id).filter(((id, earlier)) => counts_for(db, id, earlier, fixture, zone))
-  pars_from(counted.flat_map(((id, earlier)) => opened_cards(db, id, earlier, club_id)))
+  pars_from(matches_of(db, club_id).flat_map(it => counted_cards(db, it, club_id, fixture, zone)))
 }
 
 pub fn of_match(db: State, fixture: Fixture, zone: ServerZone) -> MatchPars {
@@ -58,7 +67,24 @@ pub fn of_match(db: State, fixture: Fixture, zone: ServerZone) -> MatchPars {
 
 // Returns them with their ids, latest week first. That leaves out any that were called off.
 pub fn matches_of(db: State, club_id: Str) -> List<(Text, Fixture)> {
-  db.fixtures.all_by(it => it.booking).under(club_id).reversed().to_list()
+  claim every (id, fixture) in result {
+    db.fixtures.row(id) == fixture and fixture.has_club(club_id)
+  }
+
+  claim every id: Text {
+    if db.fixtures.row(id) is some(it) and it.has_club(club_id) and it.ruling is none {
+      any found in result { found.0 == id }
+    }
+  }
+
+  claim every i in 0..result.size {
+    every j in i..result.size {
+      result[j].1.week.day_number() <= result[i].1.week.day_number()
+    }
+  }
+
+  booked = db.fixtures.all_by(it => it.booking).under(club_id).to_list()
+  booked.sorted_by(((_, fixture)) => -fixture.week.day_number())
 }
 
 // Whether the scores from `earlier`, which has this id, count toward the pars for `fixture`.
@@ -77,7 +103,40 @@ fn counts_for(db: State, id: Str, earlier: Fixture, fixture: Fixture, zone: Serv
   })
 }
 
-fn opened_cards(db: State, id: Str, fixture: Fixture, club_id: Str) -> List<Card> {
+// Returns the club's cards from one of its matches, if they count toward the pars for `fixture`.
+fn counted_cards(
+  db: State,
+  shot: (Text, Fixture),
+  club_id: Str,
+  fixture: Fixture,
+  zone: ServerZone,
+) -> List<Card> {
+  (id, earlier) = shot
+  if not counts_for(db, id, earlier, fixture, zone) { return [] }
   (first, second) = access.opened_sheets(db, id) else return []
-  if club_id == fixture.first { first.cards } else { second.cards }
+  if club_id == earlier.first { first.cards } else { second.cards }
+}
+
+// Two leagues that have the same matches, signatures and opened sheets have the same pars, whatever
+// is on their sealed ones.
+pub proof fn no_par_depends_on_a_sealed_sheet(
+  a: State,
+  b: State,
+  club_id: Str,
+  fixture: Fixture,
+  zone: ServerZone,
+) {
+  require identical(a.fixtures, b.fixtures) and identical(a.signatures, b.signatures)
+  require every id: Text {
+    identical(access.signed_sheets(a, id), access.signed_sheets(b, id))
+  }
+
+  claim identical(of_club(a, club_id, fixture, zone), of_club(b, club_id, fixture, zone))
+
+  flat_map_same(
+    matches_of(a, club_id),
+    it => counted_cards(a, it, club_id, fixture, zone),
+    matches_of(b, club_id),
+    it => counted_cards(b, it, club_id, fixture, zone),
+  )
 }

@@ -90,14 +90,16 @@ export mutation add(
   scoring: Scoring = :level,
 ) -> Text {
   id = tx.new_id()
-  save(edit db, id, name, scoring)
+  check_name_is_free(db, id, name)
+  db.seasons.insert(id, state.Season { name, scoring })
   id
 }
 
 export mutation rename(_: Staff, edit db: State, id: Text, change: Edit<Name>) -> Name {
   season = find(db, id)
   name = change.over(season.name)
-  save(edit db, id, name, season.scoring)
+  check_name_is_free(db, id, name)
+  db.seasons.put(id, state.Season { name, scoring: season.scoring })
   name
 }
 
@@ -122,12 +124,10 @@ export mutation set_scoring(
   scoring
 }
 
-fn save(edit db: State, id: Str, name: Name, scoring: Scoring) {
+fn check_name_is_free(db: State, id: Str, name: Name) {
   for row in db.seasons.all() {
     if row.key() != id and namesakes.key(row.value().name) == namesakes.key(name) {
       fail calls.invalid("There's already a season with that name.")
     }
   }
-
-  db.seasons.put(id, state.Season { name, scoring })
 }

@@ -3,7 +3,9 @@
 // difference to what an outsider is told, even in a refusal. These are the two queries that show a
 // sheet. Nothing calls this code.
 import server/backend { Now, ServerZone, User }
+import ./access
 import ./matches
+import ./pars
 import ./sheets
 import ./state { Sheet, State }
 
@@ -39,7 +41,16 @@ pub fn an_own_sheet_keeps_the_secret(
 
   if not is_sealed_from(db, user, other) { return proof_only(true) }
   before = outcome(() => sheets.own(user, db, now, zone, id))
+  spec was = db
   swap_in(edit db, other)
+  prove every it: Text {
+    identical(access.signed_sheets(db, it), access.signed_sheets(was, it))
+  }
+
+  if db.places.get(user.id)?.club_id is some(club_id) and db.fixtures.get(id) is some(fixture) {
+    proof pars.no_par_depends_on_a_sealed_sheet(db, was, club_id, fixture, zone)
+  }
+
   after = outcome(() => sheets.own(user, db, now, zone, id))
   proof_only(identical(before, after))
 }
