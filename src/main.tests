@@ -3,7 +3,7 @@ import server/scenarios
 import ./account { joined }  // so that stet eval has it
 
 // Starts the server and runs a scene.
-pub fn play(settings: [Str] = [], scene: fn()) {
+pub fn play(settings: [Str] = [], files: [(Str, [u8])] = [], scene: fn()) {
   usual: [Str] = [
     "ADMIN_EMAIL=secretary@example.com",
     "ADMIN_PASSWORD=a-password",
@@ -12,5 +12,5 @@ pub fn play(settings: [Str] = [], scene: fn()) {
     "SITE_URL=https://app.example",
   ]
 
-  scenarios.run(main, settings: usual + settings, scene)
+  scenarios.run(main, settings: usual + settings, files: files, scene)
 }

@@ -2,9 +2,11 @@ import calls { Edit }
 import tasks
 import test_tabs { css, open_tab }
 import time { Date }
-import server/scenarios { move_clock, start }
+import zone
+import server/scenarios { anonymous, move_clock, start }
 import ../share/rounds
 import ./account { signed_in }
+import ./clubs
 import ./duels { described }
 import ./fixtures { add_match, add_season, march }
 import ./league { rows_in }
@@ -15,6 +17,8 @@ import ./rulings
 import ./sheets { Newcomer, Team, add_team, paper_seen_by, sheet_seen_by }
 import ./signing
 import ./squads
+import ./state { Sheet, Signature }
+import ./seasons
 
 with scenarios
 
@@ -312,4 +316,127 @@ test "pars order clubmates with the same score, and either side can get the head
       == "{cal} {dee} Shot 500 Par 490 Shot 510 No par yet"
     expect tab.texts(css(".reserves li > *")) == ["Ann", "No par yet", "500"]
   })
+}
+
+// The last build before handicaps saved these, in a scene. In the week of March 1, Ann's 512 for
+// Mull beat Skye's 500 and 400, in a season called Spring.
+const old_log: [u8] = embed "../test/before_handicaps/state.0"
+const old_other_log: [u8] = embed "../test/before_handicaps/state.1"
+
+test "a season that was saved before handicaps is level, and its scores make pars" with test_tabs {
+  play(files: [("data/state.0", old_log), ("data/state.1", old_other_log)], () => {
+    move_clock(168h)
+    expect anonymous().send(Server.seasons.list(none)).shown?.scoring == :level
+    tab = open_tab("/")
+    expect rows_in(tab, ".league-table")
+      == ["1 Mull 2 1 1 0 0 0 2–0 100.0% W", "2 Skye 0 1 0 0 1 0 0–2 0.0% L"]
+    tab.click(css(".match-line"))
+    expect tab.texts(css(".duels .total, .reserves .total")) == ["512", "500", "400"]
+    tab.click("Ann")
+    expect rows_in(tab, ".shoots") == ["Mar 1 – Mar 7, 2027 Skye Portsmouth Used for par 512 2"]
+
+    [mull, skye] = anonymous().send(Server.clubs.list()).map(club => {
+      name = club.name.lower_ascii()
+      Team {
+        id: club.id,
+        captain: signed_in("{name}-captain"),
+        witness: signed_in("{name}-witness"),
+      }
+    }) else never
+
+    id = add_match(add_season("Summer", :handicap), mull.id, skye.id, march(8))
+    expect par_on_form(mull, id, "Ann") == 512
+    mull.shoot_and_sign(id, [505])
+    skye.shoot_and_sign(id, [495])
+    expect duels_of(id) == ["Ann +0 0–2 Skye 1 +12"]
+  })
+}
+
+// ## Against a plain model
+
+type Delay = Int where 0 <= it <= 400
+type Archer = Int where 0 <= it <= 2
+
+// Mull's match in one week. Each club signs this many hours after the week began, if at all.
+data Week {
+  is_bray: Bool,
+  is_mull_first: Bool,
+  mull_signs: Delay?,
+  skye_signs: Delay,
+  scores: Map<Archer, Score>,
+}
+
+fn fixture_in(number: Int, week: Week) -> Fixture {
+  (first, second) = if week.is_mull_first { ("mull", "skye") } else { ("skye", "mull") }
+  monday = march(1).plus_days(7 * number) else never
+  Fixture {
+    season_id: "any",
+    first,
+    second,
+    round: if week.is_bray { :bray } else { :wa_70 },
+    week: monday,
+  }
+}
+
+fn saved(history: [Week]) -> State {
+  var db = state.empty_state()
+  first_monday = time.parse("2027-03-01T00:00:00Z") else never
+  for number, week in history {
+    // The ids aren't in the weeks' order.
+    (id, fixture) = ("{number % 3}-{number}", fixture_in(number, week))
+    db.fixtures.put(id, fixture)
+    cards = week.scores.map((archer, score) => Card { archer_id: "{archer}", name: "", score })
+    sheet = Sheet { shot_on: fixture.week, cards, remarks: "", authors: Set(), step: :with_witness }
+    db.put_sheet(id, "mull", sheet)
+    db.put_sheet(id, "skye", Sheet {
+      ..sheet,
+      cards: [Card { archer_id: "dee", name: "", score: 1 }],
+    })
+
+    for (club_id, delay) in [("mull", week.mull_signs), ("skye", some(week.skye_signs))] {
+      hours = 168 * number + (delay else continue)
+      db.add_signature(id, club_id, Signature {
+        witness_id: "",
+        witness: "",
+        at: first_monday + 1h * hours,
+      })
+    }
+  }
+
+  db
+}
+
+// This is written from the ticket. It drops the lowest and the highest score in turn.
+fn modeled(history: [Week], archer: Archer, number: Int) -> Score? {
+  var recent = List<Score>()
+  for earlier, week in reverse history {
+    opened = 168 * earlier + max(week.mull_signs else continue, week.skye_signs)
+    if week.is_bray == history[number].is_bray and opened < 168 * number and recent.size < 5 {
+      recent.push(week.scores.get(archer) else continue)
+    }
+  }
+
+  var drops_lowest = true
+  while recent.size > 1 {
+    dropped = (if drops_lowest { recent.min() } else { recent.max() }) else never
+    _ = recent.remove(recent.find(dropped) else never)
+    drops_lowest = not drops_lowest
+  }
+
+  recent.first()
+}
+
+test "pars agree with a plain model, however late the sheets are signed" (drawn: List<Week>) {
+  // Few drawn lists are long enough for a score to drop out of a par.
+  history = drawn + drawn.reversed() + drawn
+  db = saved(history)
+  utc = ServerZone(zone.Zone.new_utc())
+  for number, week in history {
+    found = of_club(db, "mull", fixture_in(number, week), utc)
+    for archer in 0..=2 {
+      expect found.get("{archer}") == modeled(history, archer, number)
+    }
+
+    expect not found.has("dee")
+  }
 }
