@@ -82,7 +82,7 @@ pub fn best_first(cards: [Card]) -> List<Card> {
 }
 
 // Those with the same score and par stay in the sheet's order.
-fn line_up(squad: [Competitor]) -> List<Competitor> {
+fn line_up(take squad: List<Competitor>) -> List<Competitor> {
   claim is_permutation(result, squad)
   claim every i in 0..result.size {
     every j in i..result.size { result[i].score >= result[j].score }
@@ -97,10 +97,11 @@ fn line_up(squad: [Competitor]) -> List<Competitor> {
     }
   }
 
-  squad.sorted_by(it => (-it.score, it.par is none, it.par else 0))
+  squad.sort_by(it => (-it.score, it.par is none, it.par else 0))
+  squad
 }
 
-pub fn compare(first: [Competitor], second: [Competitor]) -> Comparison {
+pub fn compare(take first: List<Competitor>, take second: List<Competitor>) -> Comparison {
   // Both clubs count as many archers as the smaller squad has.
   claim result.duels.size == min(first.size, second.size)
 
@@ -157,6 +158,6 @@ pub fn compare(first: [Competitor], second: [Competitor]) -> Comparison {
 }
 
 // A club gains nothing by being named first.
-pub proof fn neither_side_is_favored(a: [Competitor], b: [Competitor]) {
+pub proof fn neither_side_is_favored(a: List<Competitor>, b: List<Competitor>) {
   claim compare(a, b).first_points == compare(b, a).second_points
 }
