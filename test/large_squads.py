@@ -28,7 +28,7 @@ def hand_in(captain, match, club, newcomer_count):
 with tempfile.TemporaryDirectory() as folder, server(folder, "UTC0"):
     secretary = signed_in(SECRETARY)
     mull, skye = add_club(secretary, "Mull"), add_club(secretary, "Skye")
-    season = secretary.call("seasons/add", name="Spring")
+    season = secretary.call("seasons/add", name="Spring", scoring="handicap")
     match = secretary.call("fixtures/add", season_id=season, first=mull, second=skye, round="portsmouth", day=TODAY)
     for name, club in [("mull", mull), ("skye", skye)]:
         witness = appointed(secretary, folder, f"{name}-witness", club, "witness")
@@ -38,4 +38,7 @@ with tempfile.TemporaryDirectory() as folder, server(folder, "UTC0"):
         assert hand_in(captain, match, club, 0) is None
         witness.call("signing/sign", seen=witness.call("sheets/own", match_id=match)["paper"])
 
-    assert len(Browser().call("matches/one", id=match)["opened"]["comparison"]["duels"]) == LARGEST_SQUAD
+    duels = Browser().call("matches/one", id=match)["opened"]["comparison"]["duels"]
+    assert len(duels) == LARGEST_SQUAD
+    page = Browser().call("archers/one", club_id=skye, id=duels[-1]["second"]["archer_id"])
+    assert page["rounds"] == [{"round": "portsmouth", "best": 0, "par": 0}]
