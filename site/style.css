@@ -115,7 +115,8 @@ header > .club-card { flex: 1 1 16rem }
 .score-lines > div { padding-block: .4rem; border-bottom: 1px solid var(--border) }
 .score-lines label { display: grid; grid-template-columns: 1fr 6rem; align-items: center; gap: 1rem; overflow-wrap: anywhere }
 .score-lines label > * { grid-column: auto }
-.score-lines .par { display: block; margin-top: -.4rem }
+.score-lines .par { display: block }
+.score-lines label + .par { margin-top: -.4rem }
 .newcomer { display: grid; grid-template-columns: minmax(0, 1fr) auto 6rem; gap: .5rem; align-items: start }
 .newcomer input { width: 100% }
 .score-lines input[inputmode] { text-align: end; font-size: 1.1rem; font-variant-numeric: tabular-nums }
