@@ -2,6 +2,10 @@
 
 A league for island archery clubs that can rarely travel. Two clubs shoot the same round at home in an agreed week. Each captain enters the scores and a local witness signs them. When both sheets are signed, the match opens: the top scores meet best against best, and the table follows. A secretary draws the fixtures and rules on matches that go unfinished.
 
+A season has level or handicap scoring. In a handicap season, an archer's par is the middle one of their last five scores on the round, and in each duel the lower par gets the difference as a head start. Each archer has a page with their opened scores and their pars.
+
+**Pars can be gamed.** A club can lower its pars by shooting badly or holding scores back, or shed one by entering an archer as new. Nothing here prevents that. So the promise about walkovers, below, takes other matches' results as given.
+
 NOTES.md has the rules, who may do what, and the open questions.
 
 ## Starting it
@@ -16,16 +20,24 @@ These are about accounts. They don't stop one person from holding two, so a capt
 
 **A secretary can still get into a club by unseating every captain, but not quietly.** Each unseating, removal and newcomer is posted on the notice board, and mailed to the club's people and to that person, even if they've been disabled. The mail is only tested.
 
-**Comparing two sheets** (src/duels.stet), for any scores:
-- Both clubs count as many archers as the smaller squad has. They're the top scores, paired best against best.
-- Each duel awards exactly two points, to the higher score or one each for a tie, and a club's total is the sum of its duels.
+**Comparing two sheets** (src/duels.stet), for any scores and pars:
+- Both clubs count as many archers as the smaller squad has. They're the top scores as shot, paired best against best. Clubmates with the same score stand lowest par first, and then those with none.
+- The lower par gets the difference as a head start, and there's none if either has no par. So where both have one, whoever is further above theirs wins.
+- Each duel awards exactly two points, to the higher total or one each for a tie, and a club's total is the sum of its duels.
 - It makes no difference which club is named first.
 
-Which of two clubmates with the same score counts is only tested.
+That clubmates with the same score and par stand by name is only tested.
+
+**Pars** (src/pars.stet).
+- Given a club's scores with the latest first, each archer's par is the middle one of their own last five, or the higher of two middle ones. With no scores they have none.
+- A club's matches are taken latest week first. One is held to count just when it's on the same round, and both its sheets were signed before this match's week began, in the league's time zone.
+- What's on a sealed sheet makes no difference to any par. Neither a par nor an archer's page reads one, or a squad.
+
+That those steps are put together rightly, with each club's own scores, is only tested. So is what the captain's form and an archer's page show.
 
 **Sealed sheets** (the claims in src/main.stet, and src/access.stet). These cover routes that are added later too.
 - A saved sheet is only read for someone who has been let into its club, or once both sheets are signed. A squad is only read for its club's people. Apart from the rules below, no other code can read or even count them, so nothing that an outsider is sent can depend on them, not even a refusal.
-- Saving a sheet, sending it back and changing a squad change none of the league's other tables. Signing saves only the witness's id, their name and the time. No other mutation can read a sealed sheet or a squad.
+- Saving a sheet, sending it back and changing a squad change none of the league's other tables. Signing saves only the witness's id, their name and the time. If it opens a handicap match it also saves the pars, which come from matches that were open already. No other mutation can read a sealed sheet or a squad.
 - Mail about a match has nothing from a sheet in it. When a sheet is saved or sent back, only its own club's officers are mailed, and a signature is only mailed when it opens the match.
 - As a second check, src/secrecy.stet shows that replacing or removing a sealed sheet changes nothing that an outsider is told on a match's page.
 
@@ -38,21 +50,23 @@ This says nothing of how long a reply takes, or of when a screen refreshes. That
 - Only a club's captain enters its scores or changes its squad.
 - A sheet is only signed by its club's witness, who didn't enter it, and only if its day is in the agreed week.
 - A match keeps its clubs and round. Once a sheet is signed it keeps its week and can't be removed, and once both are, it can't change at all.
+- Pars are saved just when a match opens in a handicap season, and never change. A result is made from those and the two signed sheets alone, so neither a later opening nor another time zone can change it.
+- Once one of a season's sheets is signed, its scoring can't change.
 - Only a secretary sets matches, rules on them or adjusts points. Otherwise a match only moves to a week that one club proposed and the other's captain accepted.
 - A walkover only goes to a club that's in the match and has signed, when the other hasn't. That it waits for the end of the week, in the league's time zone, is proved of the one mutation that gives it.
 - A post is given by that club's captain or a secretary, and never to themselves.
 - While a club has a captain, only its captains bring anyone in.
-- When a secretary gives a post, a notice under their name says who, which post and which club. A notice is also posted when a secretary removes or renames one of a club's people, and for a ruling, a move, a match's removal and an adjustment. The words of those are only tested.
+- When a secretary gives a post, a notice under their name says who, which post and which club. A notice is also posted when a secretary removes or renames one of a club's people, and for a ruling, a move, a match's removal, an adjustment and a change of scoring. The words of those are only tested.
 - Notices and adjustments are never rewritten.
 
 **Who may do what** (src/access.stet). A caller counts as a secretary just when their account has that role, and each post allows just the actions in a club that NOTES.md gives it. The list of a club's people only has addresses for its captains and the secretary. Disabling an account ends its post. A secretary may bring someone into a club just when it has no captain, or they're one of its captains. That each route asks about the right action is only tested, except where a rule above covers it.
 
 **From the sheets to the table** (src/matches.stet, src/standings.stet and src/league.stet).
-- A match has a result just when both of its sheets are signed. It's the comparison of those two, each under its own club, and it's what the match's page is sent.
+- A match has a result just when both of its sheets are signed. It's the comparison of those two, each under its own club and with its saved pars, and it's what the match's page is sent. With no pars saved, as in a level season, each duel goes to the higher score.
 - The club with more duel points wins. A walkover is a win and a loss with no duels, and a match with neither a result nor a walkover doesn't count.
 - A season's table has the clubs that have a match in it, and counts each of its matches once. A club gets two points for a win and one for a draw, plus its adjustment.
 - A club's share is its part of the duel points, to the nearest tenth of a percent. Clubs are ordered by points, then by fewer walkovers conceded and then by share, and level clubs share a place.
-- Conceding a walkover never puts a club higher than signing would have: whatever the duels, each club that would have been ahead of it still is. This says nothing of a match that's left overdue or called off.
+- Conceding a walkover never puts a club higher than signing would have: whatever the duels, each club that would have been ahead of it still is. This takes the other matches' results as given, though scores that are held back can change later pars. It says nothing of a match that's left overdue or called off.
 
 Choosing the season, adding up a club's adjustments, that no club is listed twice, and the columns for matches played and form are only tested.
 
@@ -68,13 +82,14 @@ Everything else, including the whole page, that a proper request is accepted, ac
 - Three tests play matches twice with different sheets, and compare what outsiders are sent. One varies everything on a sheet, and has a former captain and matches that are moved, overdue, awarded and called off.
 - src/callers.tests has twelve kinds of person send every call that isn't open to all. It covers the routes that the access test notes as not tested for some callers.
 - Who is mailed a notice is tested for each thing that a secretary can do to someone in each post.
-- The table and the choice of season are compared with plain models, on generated seasons.
+- The table, the pars and the choice of season are compared with plain models, on generated seasons.
+- One test starts on data that the last build before handicaps saved, which is in test/before_handicaps/.
 - The scripts in test/ run 40 clubs, squads of 500, and a club of 100 people who are all mailed, through the built server.
 
 ## Finding your way
 - src/ is the server. Begin with state.stet for the data, rules.stet, access.stet for who may do what, and the claims in main.stet. Most other files export one feature's queries and mutations, and have a .tests file beside them.
 - site/ is the page, which starts in site/src/app.stet. share/ has what both use, such as the list of rounds.
-- The tables are extra/data_table. The duels and a sheet's scores are plain lists, since their order is their meaning and mustn't be sorted away. Scores are typed in an ordinary form, and not in data_table's grid, so that a whole sheet is saved at once and is easy to fill in on a phone.
+- The tables are extra/data_table. The duels, those who also shot and a sheet's scores are plain lists, since their order is their meaning and mustn't be sorted away. Scores are typed in an ordinary form, and not in data_table's grid, so that a whole sheet is saved at once and is easy to fill in on a phone.
 - Run `stet accept` after changing a saved type.
 
 ## Putting it online
@@ -83,7 +98,7 @@ Stet's pages are experimental.
 For a hosting service, run `stet release --verify --target x86_64-linux-gnu` and then `stet deploy docker`, which adds a Dockerfile and out/backup. Ship everything in out/, and give it these settings. `stet doc DEPLOY BACKUPS` has the rest.
 - HOST=0.0.0.0 serves other machines, and PORT is 8080 by default. HOSTS lists the names that people call it by, separated by commas, such as notes.example.com or a router's nas.lan or nas.fritz.box. The server refuses any other, apart from an address or a local name such as localhost.
 - STET_BEHIND_PROXY=https says that a proxy in front of it handles TLS. With no proxy, as on a local network, set it to `none`. Passwords and cookies then travel unencrypted.
-- DATA is the folder that it saves in, which has to be on a disk that lasts. After the first start, set DATA_THERE=1, so that it won't start empty if that disk is missing. Back it up with `out/backup --from FOLDER --to NEW_FOLDER`, and never with cp. Whoever can read that folder can read the sealed sheets.
+- DATA is the folder that it saves in, which has to be on a disk that lasts. After the first start, set DATA_THERE=1, so that it won't start empty if that disk is missing. Back it up with `out/backup --from FOLDER --to NEW_FOLDER`, and never with cp. Whoever can read that folder can read the sealed sheets. A build from before handicaps won't start on this one's data, so back it up before you upgrade.
 - TZ is the league's time zone, such as Europe/London, which decides when each week begins and ends.
 - ADMIN_EMAIL and ADMIN_PASSWORD add a secretary. Use an address that's yours, since its mail can reset the password. If no secretary can sign in, a new address adds another.
 - SMTP is the mail relay's HOST:PORT, and SMTP_LOGIN is user:password@HOST if it needs a login. MAIL_FROM is the sender's address, and SITE_URL is where a mail's links lead.
