@@ -3,6 +3,7 @@ import server/scenarios { Reply, checkpoint, move_clock, stored_rows, wait }
 import server/two_worlds
 import ./access { all_try, confirming_the_witness, outsiders_of }
 import ./account { signed_in }
+import ./archers
 import ./duels { Score }
 import ./fixtures { add_match, add_season, march }
 import ./main { play }
@@ -10,6 +11,7 @@ import ./matches { public_page, terms_of }
 import ./posts { holder, let_in }
 import ./sheets { Newcomer, Team, add_team, mull_against_skye, paper_seen_by }
 import ./signing
+import ./squads
 import ./rulings
 import ./moving
 
@@ -51,6 +53,7 @@ test "nobody outside a club can tell what's on its sheets, whatever becomes of t
       (signed_in("secretary"), let_in(mull.captain, "leaver", mull.id, :captain))
     mull.captain.send(Server.posts.remove(holder(mull.captain, mull.id, "leaver")))
     outsiders = outsiders_of(mull, skye) + [leaver]
+    squad = mull.captain.send(Server.squads.list(mull.id))
     move_clock(29 * 24h)
     _ = worlds.secretly_either(
       owner: mull.captain,
@@ -78,6 +81,11 @@ test "nobody outside a club can tell what's on its sheets, whatever becomes of t
     all_try(outsiders, Server.moving.accept(terms_of(moved)))
     all_try(outsiders, Server.moving.propose(terms_of(moved), april))
     all_try(outsiders, confirming_the_witness(mull))
+
+    // The second archer has a score in one world alone.
+    for outsider in outsiders {
+      _ = outsider.post_call(Server.archers.one(mull.id, squad[1].id))
+    }
 
     expect ids.map(id => public_page(id).summary.stage)
       == [:shooting, :walkover, :walkover, :called_off, :overdue]
