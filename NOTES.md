@@ -1,12 +1,12 @@
 # Notes
 
 ## Open questions
-There are none.
+- **Should a captain be able to list a sheet's newcomer early?** The ticket on squad lists has every archer listed who hasn't retired. But an archer who is added on a sheet joins the squad as it's saved, so listing them would show who is on a sealed sheet. Rule 1 outranks the ticket, so they're held back (rule 22). If that match never opens, they wait until they shoot in one that does. The same goes for some archers who were added before there were lists, since nothing says where they were added.
 
 ## Rules that must always hold
 ### Who may see and do what
-- **Anyone** sees the table, the fixtures, which sheets are signed, the duels of opened matches, the page of each archer who has shot in one, each club's officers and the notice board. That includes visitors with no account, and the archers' names in a result. Anyone can create an account, and ask to join one club.
-- **A member** of a club also sees its squad, its people and its own sheets.
+- **Anyone** sees the table, the fixtures, which sheets are signed, the squads in a match that has neither a result nor a ruling, the duels of opened matches, the page of each archer who has shot in one, each club's officers and the notice board. That includes visitors with no account, and the archers' names in a result. Anyone can create an account, and ask to join one club.
+- **A member** of a club also sees its whole squad, its people and its own sheets.
 - **A captain** also keeps the squad, enters the club's scores, lets people in and gives out the club's posts, including the witness's, and agrees a new week with the other club's captain.
 - **A witness** signs the club's sheet, or sends it back. They may also shoot.
 - **The secretary** adds clubs and seasons, chooses each season's scoring, brings people into a club that has no captain, turns down requests to join, changes or ends the posts of those who are in, sets the fixtures, rules on matches that aren't finished, adjusts points and looks after accounts. They may rule on their own club or adjust its points, in public as for any other. Secretaries can demote or disable each other.
@@ -32,7 +32,10 @@ There are none.
 18. Conceding a walkover never puts a club higher in the table than signing would have, whatever its scores. That takes the other matches' results as given.
 19. Once one of a season's sheets is signed, its scoring never changes, even if that match is called off.
 20. Once a match opens, its pars, head starts and result never change, whatever opens later, and even if the league's time zone changes.
-21. No par or archer's page depends on anything in a sealed sheet. An archer with no opened score gets the same reply as one who doesn't exist.
+21. No par or archer's page depends on anything in a sealed sheet. For their page, an archer with no opened score gets the same reply as one who doesn't exist.
+22. No squad list depends on anything in a sealed sheet. An archer who was added on a sheet isn't listed until that match opens, or they have an opened score. That holds even if they're renamed, brought back or taken off the sheet, or the match is moved, ruled on or removed.
+23. A listed par is the one that the match would use if it opened at that moment.
+24. Only a club's captain changes its squad, and doing so changes no result.
 
 ## Other rules that a user would notice
 - A week runs from Monday to Sunday, in the server's time zone. A match can be set for this week or one within three years.
@@ -43,6 +46,9 @@ There are none.
 - What a captain types on a sheet, including new archers, comes back unsaved after a reload or a closed tab, for that account alone. It's erased when it's saved or discarded, when they sign out or another account signs in, and perhaps when their session expires. If the form has gone, or an archer with a typed score has retired, it's all listed instead, to copy.
 - A squad can have up to 500 archers, counting retired ones. A retired archer gets no new line on a sheet, but keeps a score that was saved or being typed.
 - Two archers in a squad can't have the same name, and nor can two clubs or two seasons. Capitals, extra spaces and invisible characters make no difference, but accents do.
+- While a match has neither a result nor a ruling, its page lists both squads, below a club's own sheet. Everyone sees the same lists: today's names in alphabetical order, without those who have retired or are held back by rule 22. A name links to the archer's page if they have one. A club with nobody to list has "No archers yet."
+- In a handicap match the lists have each archer's par for that match, and until its week begins the page says that pars can still change.
+- An archer from before there were lists is held back if they could have been added on a sheet that was still sealed at the upgrade. That's when their club's match had been set before they were added, and either its week was less than a day off or had begun, or it may have been moved since. They're listed once those matches open, or they have an opened score.
 - A sheet keeps the names that its archers had when it was saved.
 - A season has level scoring unless the secretary chooses handicap. A season that was added before there was a choice is level.
 - An archer's par for a match is the middle one, by size, of their last five scores on that round, or of as many as they have. Of two middle scores it's the higher, and with no scores they have no par. "Last" goes by the matches' weeks.
