@@ -117,6 +117,7 @@ header > .club-card { flex: 1 1 16rem }
 .score-lines label > * { grid-column: auto }
 .score-lines .par { display: block }
 .score-lines label + .par { margin-top: -.4rem }
+.score-lines label:has(+ .par) .name { margin-block: .4rem } /* room for that, if the name wraps */
 .newcomer { display: grid; grid-template-columns: minmax(0, 1fr) auto 6rem; gap: .5rem; align-items: start }
 .newcomer input { width: 100% }
 .score-lines input[inputmode] { text-align: end; font-size: 1.1rem; font-variant-numeric: tabular-nums }
