@@ -2,6 +2,7 @@
 // themselves.
 import calls
 import server/backend { User }
+import ./pars
 import ./roles
 import ./roles { Role }
 import ./state { Archer, Fixture, Post, Sheet, State }
@@ -190,4 +191,23 @@ pub fn opened_sheets(db: State, match_id: Str) -> (Sheet, Sheet)? {
   fixture = try db.fixtures.get(match_id)
   if not db.is_signed_by_both(match_id, fixture) { return none }
   (try db.read_sheet(match_id, fixture.first), try db.read_sheet(match_id, fixture.second))
+}
+
+// ## What anyone may know of a squad
+
+pub data PublicArcher { id: Text, name: Text, has_opened_score: Bool }
+
+// Leaves out those who have retired, and any whose name could give away a sealed sheet.
+pub fn public_squad(db: State, club_id: Str) -> List<PublicArcher> {
+  seen = pars.archers_with_scores(db, club_id)
+  db.read_squad(club_id)
+    .filter(((id, archer)) => {
+      not archer.is_retired
+        and (seen.has(id) or db.read_hold(club_id, id).all(match_id => is_open(db, match_id)))
+    })
+    .map(((id, archer)) => PublicArcher { id, name: archer.name, has_opened_score: seen.has(id) })
+}
+
+fn is_open(db: State, match_id: Str) -> Bool {
+  db.fixtures.get(match_id) is some(fixture) and db.is_signed_by_both(match_id, fixture)
 }

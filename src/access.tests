@@ -30,6 +30,7 @@ test "each route keeps clubs apart" with scenarios {
     :shared("/_calls/matches/*"),
     :shared("/_calls/seasons/list"),
     :shared("/_calls/notices/list"),
+    :shared("/_calls/squad_lists/of_match"),
     :shared_input("/_calls/posts/ask_to_join", "club_id"),
   ])
 }

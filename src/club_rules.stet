@@ -2,7 +2,7 @@
 part of state
 
 fn club_rules(before: State, after: State, edit tx: saved_state.Tx) {
-  State { clubs, places, archers, .. } = after
+  State { clubs, places, archers, holds, .. } = after
   is_secretary = roles.is_secretary(tx.role)
 
   clubs_are_kept =
@@ -42,6 +42,16 @@ fn club_rules(before: State, after: State, edit tx: saved_state.Tx) {
 
   kept_squads = tx.keeps_rule("only its captain changes a club's squad", squads_are_own)
   proved require kept_squads
+
+  holds_stand = holds.all_changes(before.holds, (key, was, _) => {
+    was is none and before.has_post(tx.user_id, key.0, :captain)
+  })
+
+  kept_holds = tx.keeps_rule(
+    "only its captain holds a club's archer back, and that's never undone",
+    holds_stand,
+  )
+  proved require kept_holds
 
   squads_fit = archers.all_changes(before.archers, (key, old_archer, _) => {
     old_archer is not none or archers.count_under(key.0) <= max_squad

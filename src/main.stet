@@ -25,6 +25,7 @@ import ./routes
 import ./secrecy  // so that its claims are proved
 import ./sheets
 import ./signing
+import ./squad_lists
 import ./squads
 import ./state { database }
 
@@ -44,8 +45,11 @@ claim never uses access.own_sheet except [
 
 claim never uses state.State.put_sheet except [sheets.save, signing.send_back]
 
-// The same goes for a squad, which has the names of a sheet's newcomers.
-claim never uses state.State.read_squad except [access.own_squad]
+// The same goes for a squad, which has the names of a sheet's newcomers. `public_squad` leaves
+// those out.
+claim never uses state.State.read_squad except [access.own_squad, access.public_squad]
+claim never uses state.State.read_hold except [access.public_squad]
+claim never uses access.public_squad except [squad_lists.of_match]
 
 claim never uses access.own_squad except [
   sheets.own,

@@ -113,8 +113,18 @@ fn counted_cards(
 ) -> List<Card> {
   (id, earlier) = shot
   if not counts_for(db, id, earlier, fixture, zone) { return [] }
-  (first, second) = access.opened_sheets(db, id) else return []
-  if club_id == earlier.first { first.cards } else { second.cards }
+  opened_cards(db, shot, club_id)
+}
+
+fn opened_cards(db: State, shot: (Text, Fixture), club_id: Str) -> List<Card> {
+  (first, second) = access.opened_sheets(db, shot.0) else return []
+  if club_id == shot.1.first { first.cards } else { second.cards }
+}
+
+// Returns the ids of the club's archers who have an opened score, on any round.
+pub fn archers_with_scores(db: State, club_id: Str) -> Set<Text> {
+  cards = matches_of(db, club_id).flat_map(it => opened_cards(db, it, club_id))
+  Set.of(cards.map(card => card.archer_id))
 }
 
 // Two leagues that have the same matches, signatures and opened sheets have the same pars, whatever

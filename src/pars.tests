@@ -65,7 +65,7 @@ pub fn sign(team: Team, match_id: Str, sheet: Str) {
 }
 
 // Hands in a sheet such as "Ann 440, Bo 400". Anyone who isn't in the squad joins it.
-fn hand_in(team: Team, match_id: Str, sheet: Str) {
+pub fn hand_in(team: Team, match_id: Str, sheet: Str) {
   shown = sheet_seen_by(team.captain, match_id).editor else panic("they can't edit it")
   team.hand_in_edited(match_id, it => {
     it.shot_on = shown.days.first()

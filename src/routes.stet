@@ -20,6 +20,7 @@ import ./rulings
 import ./seasons
 import ./sheets
 import ./signing
+import ./squad_lists
 import ./squads
 import ./state { database }
 
@@ -49,6 +50,7 @@ pub fn add(edit router: backend.Router) {
   seasons.add_routes(edit router)
   sheets.add_routes(edit router)
   signing.add_routes(edit router)
+  squad_lists.add_routes(edit router)
   squads.add_routes(edit router)
   backend.add_sign_out(edit router, database)
   router.background(() => account_mail.send_codes(database))

@@ -15,6 +15,7 @@ pub State is saved_state.Stored {
       clubs: _,
       places: _,
       archers: _,
+      holds: _,
       seasons: _,
       fixtures: _,
       sheets: _,

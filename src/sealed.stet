@@ -28,6 +28,17 @@ pub fn State.put_archer(edit self, club_id: Str, id: Str, archer: Archer) {
   @archers.put((club_id, id), archer)
 }
 
+// `match_id` is that of the sheet that they're added on, if any.
+pub fn State.add_archer(edit self, club_id: Str, id: Str, archer: Archer, match_id: Text?) {
+  @archers.insert((club_id, id), archer)
+  if match_id is some(it) { @holds.insert((club_id, id), Hold { match_ids: [it] }) }
+}
+
+// Returns the matches that have to open before this archer is listed.
+pub fn State.read_hold(self, club_id: Str, id: Str) -> List<Text> {
+  @holds.get((club_id, id))?.match_ids else []
+}
+
 // The claim lets the proofs of the rules follow a sheet into its table.
 fn seal(club_id: Str, sheet: Sheet) -> Private<Sheet> {
   claim look_inside(result, club_id) is some(inside) and identical(inside, sheet)
@@ -52,7 +63,7 @@ pub spec fn State.differs_only_in_squads(self, was: State) -> Bool {
 
 // Whether nothing has changed but this club's sheet for this match, and the squads.
 pub spec fn State.differs_only_in_secret(self, was: State, match_id: Str, club_id: Str) -> Bool {
-  identical(self, State { ..was, sheets: @sheets, archers: @archers })
+  identical(self, State { ..was, sheets: @sheets, archers: @archers, holds: @holds })
     and @sheets.differs_only_at(was.sheets, (match_id, club_id))
 }
 

@@ -11,6 +11,7 @@ import ./matches { public_page, terms_of }
 import ./posts { holder, let_in }
 import ./sheets { Newcomer, Team, add_team, mull_against_skye, paper_seen_by }
 import ./signing
+import ./squad_lists
 import ./squads
 import ./rulings
 import ./moving
@@ -85,6 +86,7 @@ test "nobody outside a club can tell what's on its sheets, whatever becomes of t
     // The second archer has a score in one world alone.
     for outsider in outsiders {
       _ = outsider.post_call(Server.archers.one(mull.id, squad[1].id))
+      for id in ids { _ = outsider.send(Server.squad_lists.of_match(id)) }
     }
 
     expect ids.map(id => public_page(id).summary.stage)

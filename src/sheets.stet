@@ -165,7 +165,8 @@ export mutation save(
   shot_on = shown.days.first_where(day => day == entries.shot_on) else fail calls.invalid(
     "Choose the day that you shot on. It has to be in the agreed week, and not still to come."
   )
-  cards = make_cards(edit db, edit tx, viewer, club_id, fixture.round, entries, shown.archers)
+  cards =
+    make_cards(edit db, edit tx, viewer, match_id, club_id, fixture.round, entries, shown.archers)
   if is_for_witness and cards.is_empty() {
     fail calls.invalid("Enter at least one score before you hand the sheet to a witness.")
   }
@@ -208,6 +209,7 @@ fn make_cards(
   edit db: State,
   edit tx: Tx,
   viewer: Viewer,
+  match_id: Text,
   club_id: Str,
   round: Round,
   entries: Entries,
@@ -219,7 +221,7 @@ fn make_cards(
   }
 
   names = entries.newcomers.map(it => copy it.name)
-  for i, id in squads.enroll(edit db, edit tx, viewer, club_id, names) {
+  for i, id in squads.enroll(edit db, edit tx, viewer, club_id, names, match_id) {
     scores[id] = entries.newcomers[i].score
   }
 

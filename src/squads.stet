@@ -25,16 +25,18 @@ export mutation add(user: User, edit db: State, edit tx: Tx, club_id: Text, name
 
   viewer = access.viewer(db, user)
   viewer.permit(:keep_squad, club_id)
-  _ = enroll(edit db, edit tx, viewer, club_id, [name])
+  _ = enroll(edit db, edit tx, viewer, club_id, [name], none)
 }
 
-// Returns the new archers' ids, one for each name.
+// Returns the new archers' ids, one for each name. `match_id` is that of the sheet that they're
+// added on, if any.
 pub fn enroll(
   edit db: State,
   edit tx: Tx,
   viewer: Viewer,
   club_id: Str,
   names: [Name],
+  match_id: Text?,
 ) -> List<Text> {
   squad = access.own_squad(db, viewer, club_id)
   var taken = by_name(squad), ids = List<Text>()
@@ -45,7 +47,7 @@ pub fn enroll(
 
     check_name_is_free(taken, name)
     (id, archer) = (tx.new_id(), state.Archer { name })
-    db.put_archer(club_id, id, archer)
+    db.add_archer(club_id, id, archer, match_id)
     taken[namesakes.key(name)] = archer
     ids.push(id)
   }

@@ -44,6 +44,10 @@ pub PlaceIndexes is store.Indexes<Text, Place> {
 
 pub data Archer { name: Name, is_retired: Bool = false }
 
+// An archer who is added on a sheet joins the squad at once, so listing them would show who is on
+// it. These are the matches that have to open first.
+pub data Hold { match_ids: List<Text> }
+
 // Saves take turns, so this keeps one club's from holding up the rest. It counts retired archers.
 pub const max_squad = 500
 
@@ -132,6 +136,7 @@ pub type State {
   pub places: store.Table<Text, Place, store.InMemory, PlaceIndexes> = store.Table(),
   // By club and id. sealed.stet has the only ways to these.
   archers: store.Table<(Text, Text), Archer> = store.Table(),
+  holds: store.Table<(Text, Text), Hold> = store.Table(),  // The same goes for these.
   pub seasons: store.Table<Text, Season> = store.Table(),  // by id
   // by id
   pub fixtures: store.Table<Text, Fixture, store.InMemory, FixtureIndexes> = store.Table(),

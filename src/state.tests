@@ -158,6 +158,17 @@ test "only its captain changes a club's squad" {
   expect not is_allowed(each("bo", "cy", "secretary"), db => db.archers.put(("mull", "1"), archer))
 }
 
+test "only its captain holds a club's archer back, and that's never undone" {
+  key = ("mull", "1")
+  hold = Hold { match_ids: ["match"] }
+  expect is_allowed("ann", db => db.holds.put(key, hold))
+  expect not is_allowed(each("bo", "cy", "secretary"), db => db.holds.put(key, hold))
+  expect not is_allowed_after(db => db.holds.put(key, hold), "ann", db => db.holds.remove(key))
+  expect not is_allowed_after(db => db.holds.put(key, hold), "ann", db => {
+    db.holds.put(key, Hold { match_ids: [] })
+  })
+}
+
 fn add_archers(edit db: State, club_id: Str, count: Int) {
   for _ in 0..count {
     db.archers.put((club_id, "{db.archers.size()}"), Archer { name: "Morag" })

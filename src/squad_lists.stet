@@ -1,0 +1,27 @@
+// The two squads, as everyone sees them on a match's page until it opens or is ruled on.
+import extra/text_order
+import ./access
+import ./clubs
+import ./clubs { Badge }
+import ./fixtures
+import ./state { State }
+
+pub data ListedArcher { key id: Text, name: Text, has_page: Bool }
+
+pub data SquadList { club: Badge, archers: List<ListedArcher> }
+
+pub data SquadLists { first: SquadList, second: SquadList }
+
+// Gives none if the match has a result or a ruling.
+export query of_match(db: State, id: Text) -> SquadLists? by anyone {
+  fixture = fixtures.find(db, id)
+  if fixture.ruling is not none or db.is_signed_by_both(id, fixture) { return none }
+  SquadLists { first: list_of(db, fixture.first), second: list_of(db, fixture.second) }
+}
+
+fn list_of(db: State, club_id: Str) -> SquadList {
+  archers = access.public_squad(db, club_id)
+    .map(it => ListedArcher { id: it.id, name: it.name, has_page: it.has_opened_score })
+    .sorted_by(archer => text_order.sort_key(archer.name))
+  SquadList { club: clubs.badge(db, club_id), archers }
+}
