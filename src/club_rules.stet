@@ -43,8 +43,9 @@ fn club_rules(before: State, after: State, edit tx: saved_state.Tx) {
   kept_squads = tx.keeps_rule("only its captain changes a club's squad", squads_are_own)
   proved require kept_squads
 
+  is_upgrade = after.has_held_old_archers and not before.has_held_old_archers
   holds_stand = holds.all_changes(before.holds, (key, was, _) => {
-    was is none and before.has_post(tx.user_id, key.0, :captain)
+    was is none and (before.has_post(tx.user_id, key.0, :captain) or is_upgrade)
   })
 
   kept_holds = tx.keeps_rule(

@@ -18,6 +18,7 @@ import ./access
 import ./account
 import ./agenda
 import ./alerts
+import ./old_squads
 import ./people
 import ./posts
 import ./reset
@@ -46,8 +47,13 @@ claim never uses access.own_sheet except [
 claim never uses state.State.put_sheet except [sheets.save, signing.send_back]
 
 // The same goes for a squad, which has the names of a sheet's newcomers. `public_squad` leaves
-// those out.
-claim never uses state.State.read_squad except [access.own_squad, access.public_squad]
+// those out, and old_squads.stet only takes the ids.
+claim never uses state.State.read_squad except [
+  access.own_squad,
+  access.public_squad,
+  old_squads.holds_needed,
+]
+
 claim never uses state.State.read_hold except [access.public_squad]
 claim never uses access.public_squad except [squad_lists.of_match]
 
@@ -88,6 +94,7 @@ fn main() {
     // After a deploy, a returning visitor then downloads only what has changed in the scripts.
     earlier_pages.remember(edit page, database.upload_folder().path)
     people.add_first_secretary()
+    old_squads.hold_back_once()
 
     // Up to four cores serve requests. They share what's provided above, and each has its own
     // copy of anything that's created inside this call (stet doc SERVICE.cores).

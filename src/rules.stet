@@ -16,6 +16,7 @@ pub State is saved_state.Stored {
       places: _,
       archers: _,
       holds: _,
+      has_held_old_archers: _,
       seasons: _,
       fixtures: _,
       sheets: _,

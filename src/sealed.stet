@@ -31,7 +31,11 @@ pub fn State.put_archer(edit self, club_id: Str, id: Str, archer: Archer) {
 // `match_id` is that of the sheet that they're added on, if any.
 pub fn State.add_archer(edit self, club_id: Str, id: Str, archer: Archer, match_id: Text?) {
   @archers.insert((club_id, id), archer)
-  if match_id is some(it) { @holds.insert((club_id, id), Hold { match_ids: [it] }) }
+  if match_id is some(it) { @hold_back(club_id, id, [it]) }
+}
+
+pub fn State.hold_back(edit self, club_id: Str, id: Str, match_ids: List<Text>) {
+  @holds.insert((club_id, id), Hold { match_ids })
 }
 
 // Returns the matches that have to open before this archer is listed.

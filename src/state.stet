@@ -137,6 +137,7 @@ pub type State {
   // By club and id. sealed.stet has the only ways to these.
   archers: store.Table<(Text, Text), Archer> = store.Table(),
   holds: store.Table<(Text, Text), Hold> = store.Table(),  // The same goes for these.
+  pub has_held_old_archers: Bool = false,                  // See old_squads.stet.
   pub seasons: store.Table<Text, Season> = store.Table(),  // by id
   // by id
   pub fixtures: store.Table<Text, Fixture, store.InMemory, FixtureIndexes> = store.Table(),

@@ -17,6 +17,7 @@ fn sample_state() -> State {
   sample.fixtures.put("match", a_fixture)
   put_sheet(edit sample, "mull", a_sheet)
   sample.notices.put(1, a_notice)
+  sample.has_held_old_archers = true
   sample
 }
 
@@ -166,6 +167,12 @@ test "only its captain holds a club's archer back, and that's never undone" {
   expect not is_allowed_after(db => db.holds.put(key, hold), "ann", db => db.holds.remove(key))
   expect not is_allowed_after(db => db.holds.put(key, hold), "ann", db => {
     db.holds.put(key, Hold { match_ids: [] })
+  })
+
+  // The first start on old data does so too.
+  expect is_allowed_after(db => db.has_held_old_archers = false, "", db => {
+    db.holds.put(key, hold)
+    db.has_held_old_archers = true
   })
 }
 

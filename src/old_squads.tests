@@ -1,0 +1,63 @@
+import server/scenarios { anonymous, kill, move_clock, start }
+import ./account { signed_in }
+import ./fixtures { add_match, march }
+import ./main { play }
+import ./matches { terms_of }
+import ./moving
+import ./pars { sign }
+import ./rulings
+import ./seasons
+import ./sheets { Team }
+import ./squad_lists { others_listed }
+import ./squads
+
+with scenarios
+
+// The last build before the lists saved these, in a scene. Each club's first five archers were
+// added before any match was set.
+// - On March 1, Mull added Bo on its page, and Ann on a sheet whose match opened. Yell added Cal on
+//   a sheet, and that match was then moved to the week of March 22.
+// - On March 8, Mull added Zed on that week's sheet, which it signed, and then Dot on its page.
+//   Skye hasn't signed.
+const old_log: [u8] = embed "../test/before_lists/state.0"
+const old_other_log: [u8] = embed "../test/before_lists/state.1"
+
+fn team(club_id: Str, name: Str) -> Team {
+  Team { id: club_id, captain: signed_in("{name}-captain"), witness: signed_in("{name}-witness") }
+}
+
+test "an old archer is listed, unless they could have been added on a sheet that's still sealed" {
+  play(files: [("data/state.0", old_log), ("data/state.1", old_other_log)], () => {
+    move_clock(170h)
+    [_, sealed, moved] = anonymous().send(Server.matches.list(none)) else never
+    lists = anonymous().send(Server.squad_lists.of_match(sealed.id)) else never
+    expect lists.first.archers.map(it => it.name[..]).join(", ")
+      == "Ann, Bo, Mull 1, Mull 2, Mull 3, Mull 4, Mull 5"
+    expect moved.week == march(22) and others_listed(moved.id).is_empty()
+
+    // One who is added now is listed, and a later start holds nobody else back.
+    (mull, skye) = (team(sealed.first.club.id, "mull"), team(sealed.second.club.id, "skye"))
+    mull.captain.send(Server.squads.add(mull.id, "Eve"))
+    kill()
+    start([])
+    expect others_listed(sealed.id) == ["Ann", "Bo", "Eve"]
+
+    season = (anonymous().send(Server.seasons.list(none)).shown else never).id
+    signed_in("secretary").send(Server.rulings.remove(terms_of(moved.id)))
+    expect others_listed(add_match(season, moved.first.club.id, skye.id, march(22))).is_empty()
+
+    sign(skye, sealed.id, "Dee 480")
+    expect others_listed(add_match(season, mull.id, skye.id, march(15)))
+      == ["Ann", "Bo", "Dot", "Eve", "Zed"]
+  })
+}
+
+expect made_at("0668a13e0ee9a0fdd31f2397ee614831") == time.parse("2027-03-01T09:00:00.452Z")
+
+test "a sheet can't be older than its match, or than the Sunday before its week in UTC" {
+  id = "0668a13e0ee9a0fdd31f2397ee614831"
+  fixture = Fixture { season_id: "", first: "a", second: "b", round: :bray, week: march(1) }
+  expect earliest_save(id, fixture, []) == made_at(id)
+  expect earliest_save(id, Fixture { ..fixture, week: march(8) }, [])
+    == time.parse("2027-03-07T00:00:00Z")
+}
