@@ -70,10 +70,11 @@ test "a visitor watches a match open, and reads each duel" with test_tabs {
     mull.shoot_and_sign(id, [480, 551, 300, 530, 512])
     tab = open_tab("/matches/{id}")
     expect tab.texts(css(".signing")) == ["Signed and sealed", "Not signed yet"]
-    expect not tab.received_text().contains("Mull 2")
+    expect not tab.received_text().contains(`"score":`)
 
     skye.shoot_and_sign(id, [480, 560, 512, 540])
     expect becomes_true(15s, () => tab.is_visible("Skye won"))
+    expect tab.received_text().contains(`"score":551`)
     expect tab.texts(css(".score")) == ["2 – 6"]
     expect tab.is_visible("The squads were 5 and 4, so the top 4 from each count.")
     expect tab.texts(css(".duels .first .name")) == ["Mull 2", "Mull 4", "Mull 5", "Mull 1"]

@@ -1,6 +1,6 @@
 import calls { Edit }
 import tasks
-import test_tabs { css, open_tab }
+import test_tabs { css, open_tab, role }
 import time { Date }
 import zone
 import server/scenarios { anonymous, move_clock, start }
@@ -143,7 +143,7 @@ test "the captain's form has each archer's par for its round, in a handicap seas
       :level => []
     }
 
-    tab.type("Ann", "440")
+    tab.type(role(:field, "Ann"), "440")
     expect tab.is_visible("1 score entered")
   })
 }

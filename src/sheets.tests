@@ -1,5 +1,5 @@
 import calls { Seen }
-import test_tabs { BrowserTab, css }
+import test_tabs { BrowserTab, css, role }
 import server/scenarios { TestClient, anonymous, kill, move_clock, start, wait }
 import ./account { joined, sign_in_by_form, signed_in }
 import ./clubs { add_club }
@@ -274,7 +274,7 @@ test "however the squad changes as a captain types, they hand in what their form
 
     tab = mull.captain.open_tab("/matches/{id}")
     for (name, score) in [("Mull 1", "510"), ("Mull 2", "520")] {
-      if tab.is_visible(name) { tab.type(name, score) }
+      if tab.is_visible(role(:field, name)) { tab.type(name, score) }
     }
 
     tab.type("Day shot", "Monday, Mar 1")
@@ -421,7 +421,7 @@ fn type_a_secret(tab: BrowserTab) {
 fn shows_the_secret(tab: BrowserTab) -> Bool {
   ["512", "Ailsa", "480"].any(it => tab.screen().contains(it))
     or tab.count(css(".newcomer")) > 0
-    or (tab.is_visible("Mull 1") and tab.value("Mull 1") != "")
+    or (tab.is_visible(role(:field, "Mull 1")) and tab.value("Mull 1") != "")
 }
 
 test "what a captain has typed isn't shown to the next account on that device" with test_tabs {
@@ -456,7 +456,7 @@ test "signing out takes what a captain has typed off the device" with test_tabs 
     tab.click("Sign out")
     tab.visit("/sign-in?for_match={id}")
     sign_in_by_form(tab, "mull-captain", "a-password")
-    expect tab.is_visible("Mull 1") and not shows_the_secret(tab)
+    expect tab.is_visible(role(:field, "Mull 1")) and not shows_the_secret(tab)
   })
 }
 
@@ -470,7 +470,7 @@ test "what was typed for one club isn't put on the other's sheet" with test_tabs
     mull.captain.send(Server.posts.ask_to_join(skye.id))
     skye.captain.send(Server.posts.set(holder(skye.captain, skye.id, "mull-captain"), :captain))
     tab.reload()
-    expect tab.is_visible("Skye 1") and tab.count(css(".newcomer")) == 0
+    expect tab.is_visible(role(:field, "Skye 1")) and tab.count(css(".newcomer")) == 0
   })
 }
 

@@ -1,12 +1,16 @@
 import calls { Edit }
-import server/scenarios { anonymous, kill, start }
+import test_tabs { BrowserTab, css, open_tab }
+import server/scenarios { anonymous, kill, move_clock, start, wait }
 import ./account { signed_in }
+import ./clubs { add_club }
+import ./fixtures { add_match, add_season, march }
 import ./main { play }
 import ./matches { terms_of }
 import ./moving
 import ./pars { archer_id, hand_in, rivals, sign }
+import ./posts { appointed, let_in }
 import ./rulings
-import ./sheets { Team }
+import ./sheets { Team, mull_against_skye }
 import ./squads
 import ./state { Name }
 
@@ -26,7 +30,98 @@ fn set_retired(team: Team, name: Str, is_retired: Bool) {
   team.captain.send(Server.squads.set_retired(team.id, archer_id(team, name), is_retired))
 }
 
+fn team_of(name: Str, archers: [Name]) -> Team {
+  id = add_club(name)
+  captain = appointed("{name.lower_ascii()}-captain", id, :captain)
+  for archer in archers { captain.send(Server.squads.add(id, archer)) }
+  Team { id, captain, witness: let_in(captain, "{name.lower_ascii()}-witness", id, :witness) }
+}
+
+// Returns each club's name, and then what's under it.
+fn shown(tab: BrowserTab) -> Text {
+  tab.texts(css(".squad-lists h3, .squad-lists li, .squad-lists .sides p")).join(", ")
+}
+
+test "everyone sees both squads, and what a captain does to one shows at once" with test_tabs {
+  set_time_limit(2m)
+  play(() => {
+    (mull, skye) = (team_of("Mull", ["Fay", "Cal", "Émile", "ann", "Bo"]), team_of("Skye", []))
+    set_retired(mull, "Bo", true)
+    address = "/matches/{add_match(add_season("Spring"), mull.id, skye.id, march(8))}"
+    visitor = open_tab(address)
+    expect shown(visitor) == "Mull, ann, Cal, Émile, Fay, Skye, No archers yet."
+    expect visitor.count(css(".squad-lists a")) == 0
+    expect not visitor.screen().lower_ascii().contains("par")
+
+    mull.captain.send(Server.squads.add(mull.id, "Dot"))
+    rename(mull, "Cal", "Gil")
+    set_retired(mull, "Bo", false)
+    set_retired(mull, "Fay", true)
+    wait(5s)
+    now = "Mull, ann, Bo, Dot, Émile, Gil, Skye, No archers yet."
+    expect shown(visitor) == now
+    for other in [copy skye.captain, signed_in("secretary")] {
+      tab = other.open_tab(address)
+      expect shown(tab) == now and tab.count(css(".squad-lists button")) == 0
+      gil = archer_id(mull, "Gil")
+      expect other.send(Server.squads.rename(mull.id, gil, Edit.of("Gil", "Cal"))) fails e
+        and e.kind is :forbidden
+      expect other.send(Server.squads.set_retired(mull.id, gil, true)) fails e
+        and e.kind is :forbidden
+    }
+  })
+}
+
+test "the lists go with a ruling or a result, and return if the ruling is taken back"
+    with test_tabs {
+  set_time_limit(2m)
+  play(() => {
+    (mull, skye) = (team_of("Mull", ["Ann", "Bo"]), team_of("Skye", ["Dee"]))
+    id = add_match(add_season("Spring"), mull.id, skye.id, march(1))
+    (tab, secretary) = (open_tab("/matches/{id}"), signed_in("secretary"))
+    both = "Mull, Ann, Bo, Skye, Dee"
+    expect shown(tab) == both
+    secretary.send(Server.rulings.call_off(terms_of(id), "Storm"))
+    expect shown_soon(tab) == ""
+    secretary.send(Server.rulings.reopen(terms_of(id)))
+    expect shown_soon(tab) == both
+    sign(mull, id, "Ann 500")
+    expect shown_soon(tab) == both and tab.count(css(".squad-lists a")) == 0
+    move_clock(168h)
+    secretary.send(Server.rulings.give_walkover(terms_of(id), "No sheet"))
+    expect shown_soon(tab) == ""
+    secretary.send(Server.rulings.reopen(terms_of(id)))
+    expect shown_soon(tab) == both
+    sign(skye, id, "Dee 480")
+    expect shown_soon(tab) == "" and tab.texts(css(".duels .name")) == ["Ann", "Dee"]
+  })
+}
+
+fn shown_soon(tab: BrowserTab) -> Text {
+  wait(5s)
+  shown(tab)
+}
+
+test "the lists go below a club's own sheet" with test_tabs {
+  play(() => {
+    (id, mull, _) = mull_against_skye()
+    tab = mull.captain.open_tab("/matches/{id}")
+    expect tab.texts(css(".own-sheet h2, .squad-lists h2")) == ["Your club's sheet", "The squads"]
+  })
+}
+
 // ## A sheet's newcomers
+
+test "a club whose archers were all added on a sealed sheet has nobody to list" with test_tabs {
+  play(() => {
+    (mull, skye) = (team_of("Mull", []), team_of("Skye", []))
+    id = add_match(add_season("Spring"), mull.id, skye.id, march(1))
+    sign(mull, id, "Ailsa 500")
+    tab = skye.captain.open_tab("/matches/{id}")
+    expect shown(tab) == "Mull, No archers yet., Skye, No archers yet."
+    expect not tab.received_text().contains("Ailsa")
+  })
+}
 
 test "a sheet's newcomer is listed once its match opens, even if they were taken off it" {
   play(() => {
@@ -64,7 +159,7 @@ test "whatever becomes of a sealed sheet, its newcomer isn't listed until they'v
         kill()
         start([])
       }
-      :moved => secretary.send(Server.moving.set_week(terms_of(sealed), fixtures.march(22)))
+      :moved => secretary.send(Server.moving.set_week(terms_of(sealed), march(22)))
       :called_off => secretary.send(Server.rulings.call_off(terms_of(sealed), "Storm"))
       :walkover => {
         sign(mull, sealed, "Zed 300")

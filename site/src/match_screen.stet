@@ -1,6 +1,7 @@
 // One match, from the week before it's shot to its result.
 import ../../src/account
 import ../../src/matches
+import ../../src/squad_lists
 import ./dates
 import ./duel_list { Duels }
 import ./handicap_note { HandicapNote }
@@ -9,9 +10,11 @@ import ./match_oversight { OversightMenu }
 import ./match_week { ProposalNotice, ProposeButton }
 import ./own_sheet { OwnSheetCard }
 import ./scoreboard { Scoreboard }
+import ./squad_columns { SquadColumns }
 
 view MatchScreen(id: Text) at "/matches/{id}" in Layout {
   live page = await Server.matches.one(id)
+  live squads = await Server.squad_lists.of_match(id)
   live me = await Server.account.me()
   live fixture = @page.summary
   live title = "{@fixture.first.club.name} v {@fixture.second.club.name}"
@@ -48,4 +51,5 @@ view MatchScreen(id: Text) at "/matches/{id}" in Layout {
       }
     </div>
   }
+  if @squads is some(lists) { <SquadColumns lists={lists}/> }
 }
