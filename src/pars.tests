@@ -148,17 +148,19 @@ test "the captain's form has each archer's par for its round, in a handicap seas
   })
 }
 
-test "on a phone, a name that wraps on the captain's form stays clear of its par" with test_tabs {
+test "on a phone, a name that wraps stays clear of its par, on the form and in the list"
+    with test_tabs {
   set_time_limit(2m)
   play(() => {
     league = rivals()
     league.mull.captain.send(Server.squads.add(league.mull.id, "Catriona MacGillivray Campbell"))
     tab = league.mull.captain.open_tab("/matches/{league.add_match()}")
     tab.resize(360, 800)
-    names = tab.bounding_boxes(css(".score-lines .name"))
-    expect names[0].height > 1.5 * names[1].height
-    for i, par in tab.bounding_boxes(css(".score-lines .par")) { expect not par.overlaps(names[i]) }
-
+    on_form = tab.bounding_boxes(css(".score-lines .name"))
+    expect on_form[0].height > 1.5 * on_form[1].height
+    (names, pars) = (tab.bounding_boxes(css(".name")), tab.bounding_boxes(css(".par")))
+    expect names.size == 6 + 11 and pars.size == names.size
+    expect not pars.any(par => names.any(name => name.overlaps(par)))
     expect not tab.overflows_horizontally(css("html"))
   })
 }

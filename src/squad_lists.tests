@@ -5,9 +5,9 @@ import ./account { signed_in }
 import ./clubs { add_club }
 import ./fixtures { add_match, add_season, march }
 import ./main { play }
-import ./matches { terms_of }
+import ./matches { public_page, terms_of }
 import ./moving
-import ./pars { archer_id, hand_in, rivals, sign }
+import ./pars { Rivals, archer_id, hand_in, par_on_form, rivals, sign }
 import ./posts { appointed, let_in }
 import ./rulings
 import ./sheets { Team, mull_against_skye }
@@ -107,6 +107,99 @@ test "the lists go below a club's own sheet" with test_tabs {
     (id, mull, _) = mull_against_skye()
     tab = mull.captain.open_tab("/matches/{id}")
     expect tab.texts(css(".own-sheet h2, .squad-lists h2")) == ["Your club's sheet", "The squads"]
+  })
+}
+
+// ## Pars
+
+const may_change = "Pars can still change before this week begins."
+
+// Cal shoots 550 on a WA 18, and then Ann 400. On March 15 she shoots 460, in a match that Skye has
+// yet to sign. This returns that match, and the next week's.
+fn three_weeks() -> (Rivals, Text, Text) {
+  (mull, skye) = (team_of("Mull", ["Ann", "Bo", "Cal"]), team_of("Skye", ["Dee"]))
+  var league = Rivals { mull, skye, season: add_season("Spring", :handicap), monday: march(1) }
+  league.meet("Cal 550", "Dee 500", round: :wa_18)
+  league.next_week()
+  league.meet("Ann 400", "Dee 480")
+  league.next_week()
+  late = league.add_match()
+  sign(league.mull, late, "Ann 460")
+  next = add_match(league.season, league.mull.id, league.skye.id, march(22))
+  (league, late, next)
+}
+
+fn with_anns_par(par: Int) -> Text {
+  "Mull, Ann Par {par}, Bo No par yet, Cal No par yet, Skye, Dee Par 480"
+}
+
+test "a listed par can change until the week begins, and is the one that the match uses"
+    with test_tabs {
+  set_time_limit(2m)
+  play(() => {
+    (league, late, id) = three_weeks()
+    tab = open_tab("/matches/{id}")
+    expect shown(tab) == with_anns_par(400) and tab.is_visible(may_change)
+    expect tab.texts(css(".squad-lists a")) == ["Ann", "Cal", "Dee"]
+    move_clock(48h)
+    sign(league.skye, late, "Dee 470")
+    expect shown_soon(tab) == with_anns_par(460) and tab.is_visible(may_change)
+    move_clock(120h)
+    tab.reload()
+    expect shown(tab) == with_anns_par(460) and not tab.is_visible(may_change)
+
+    sign(league.mull, id, "Ann 450, Bo 1")
+    sign(league.skye, id, "Dee 500")
+    tab.reload()
+    expect tab.texts(css(".working")) == ["Shot 450 Par 460 Head start 20", "Shot 500 Par 480"]
+  })
+}
+
+test "a listed par is that of the match's week, and follows an archer who is renamed"
+    with test_tabs {
+  set_time_limit(2m)
+  play(() => {
+    (league, late, id) = three_weeks()
+    move_clock(168h)
+    sign(league.skye, late, "Dee 470")
+    tab = open_tab("/matches/{id}")
+    expect shown(tab) == with_anns_par(400) and not tab.is_visible(may_change)
+    expect par_on_form(league.mull, id, "Ann") == 400
+    tab.click("Ann")
+    anns_page = tab.address()
+    expect tab.is_visible("Par 460")
+    tab.back()
+
+    signed_in("secretary").send(Server.moving.set_week(terms_of(id), march(29)))
+    expect shown_soon(tab) == with_anns_par(460) and tab.is_visible(may_change)
+    rename(league.mull, "Ann", "Una")
+    expect shown_soon(tab) == "Mull, Bo No par yet, Cal No par yet, Una Par 460, Skye, Dee Par 480"
+    tab.click("Una")
+    expect tab.address() == anns_page
+    tab.back()
+    tab.click("Dee")
+    expect tab.texts(css("hgroup > *")) == ["Dee", "Skye"]
+  })
+}
+
+test "a level match is sent no pars, and a change to a squad changes no result" with test_tabs {
+  play(() => {
+    var league = rivals()
+    league.meet("Ann 400", "Dee 480")
+    league.next_week()
+    played = league.meet("Ann 450", "Dee 500")
+    league.next_week()
+    league.season = add_season("Summer")
+    (tab, page) = (open_tab("/matches/{league.add_match()}"), public_page(played))
+    expect tab.texts(css(".squad-lists a")) == ["Ann", "Dee"] and tab.count(css(".par")) == 0
+    expect not tab.received_text().contains(`"par":4`)
+
+    rename(league.mull, "Ann", "Una")
+    set_retired(league.skye, "Dee", true)
+    league.mull.captain.send(Server.squads.add(league.mull.id, "Ann"))
+    expect public_page(played) == page
+    tab.reload()
+    expect tab.texts(css(".squad-lists a")) == ["Una"]
   })
 }
 

@@ -1,21 +1,25 @@
 // Who each club has, until their match opens or is ruled on.
 import ../../src/squad_lists { SquadList, SquadLists }
+import ./handicap_note { par_text }
 
-pub view SquadColumns(lists: SquadLists) {
+pub view SquadColumns(lists: SquadLists, is_upcoming: Bool) {
   <div class="stack squad-lists">
     <hgroup>
       <h2>"The squads"</h2>
-      <p>"Anyone who is added on a sheet is left out until its match opens."</p>
+      <p>"A new archer who is added on a sheet isn't listed until its match opens."</p>
+      if lists.is_handicap and is_upcoming {
+        <p>"Pars can still change before this week begins."</p>
+      }
     </hgroup>
     <div class="sides">
-      <SquadColumn list={lists.first} class="first"/>
-      <SquadColumn list={lists.second} class="second"/>
+      <SquadColumn list={lists.first} shows_pars={lists.is_handicap}/>
+      <SquadColumn list={lists.second} shows_pars={lists.is_handicap}/>
     </div>
   </div>
 }
 
-view SquadColumn(list: SquadList, ...div) {
-  <div ...>
+view SquadColumn(list: SquadList, shows_pars: Bool) {
+  <div>
     <h3>{list.club.name}</h3>
     if list.archers.is_empty() {
       <p class="muted">"No archers yet."</p>
@@ -28,6 +32,7 @@ view SquadColumn(list: SquadList, ...div) {
             } else {
               <span class="name">{archer.name}</span>
             }
+            if shows_pars { <small class="par muted">{par_text(archer.par)}</small> }
           </li>
         }
       </ul>
