@@ -37,6 +37,12 @@ pub spec fn result_of(db: State, id: Str) -> Comparison? {
   )
 }
 
+// Adding, renaming and retiring an archer each claim to change nothing but the squads.
+pub proof fn no_result_depends_on_a_squad(db: State, was: State, id: Str) {
+  require db.differs_only_in_squads(was)
+  claim identical(result_of(db, id), result_of(was, id))
+}
+
 // Returns none until both sheets are signed.
 pub fn comparison(db: State, id: Str) -> Comparison? {
   claim identical(result, result_of(db, id))

@@ -3,7 +3,6 @@ import ./account { signed_in }
 import ./fixtures { add_match, march }
 import ./main { play }
 import ./matches { terms_of }
-import ./moving
 import ./pars { sign }
 import ./rulings
 import ./seasons

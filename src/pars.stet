@@ -116,13 +116,15 @@ fn counted_cards(
   opened_cards(db, shot, club_id)
 }
 
-fn opened_cards(db: State, shot: (Text, Fixture), club_id: Str) -> List<Card> {
+pub fn opened_cards(db: State, shot: (Text, Fixture), club_id: Str) -> List<Card> {
   (first, second) = access.opened_sheets(db, shot.0) else return []
   if club_id == shot.1.first { first.cards } else { second.cards }
 }
 
 // Returns the ids of the club's archers who have an opened score, on any round.
 pub fn archers_with_scores(db: State, club_id: Str) -> Set<Text> {
+  claim every id in result { access.is_on_opened_sheet(db, club_id, id) }
+
   cards = matches_of(db, club_id).flat_map(it => opened_cards(db, it, club_id))
   Set.of(cards.map(card => card.archer_id))
 }

@@ -20,6 +20,11 @@ pub fn State.remove_sheet(edit self, match_id: Str, club_id: Str) {
 // Returns the archers with their ids.
 pub fn State.read_squad(self, club_id: Str) -> List<(Text, Archer)> {
   claim every (id, archer) in result { @archer(club_id, id) == archer }
+  claim every id: Text {
+    if @archer(club_id, id) is not none {
+      any found in result { found.0 == id }
+    }
+  }
 
   @archers.all().under(club_id).to_list().map(((key, archer)) => (copy key.1, copy archer))
 }
@@ -60,9 +65,25 @@ pub spec fn State.sheet_row(self, key: (Text, Text)) -> Private<Sheet>? { @sheet
 
 pub spec fn State.archer(self, club_id: Str, id: Str) -> Archer? { @archers.row((club_id, id)) }
 
+pub spec fn State.hold(self, club_id: Str, id: Str) -> Hold? { @holds.row((club_id, id)) }
+
+// Whether every squad is as it was, apart from new archers who are held back for this match.
+pub spec fn State.has_only_gained_newcomers(self, was: State, match_id: Str) -> Bool {
+  every key: (Text, Text) {
+    (@archers.row(key) == was.archers.row(key) and @holds.row(key) == was.holds.row(key))
+      or (was.archers.row(key) is none
+        and @holds.row(key) is some(hold)
+        and hold.match_ids.has(match_id))
+  }
+}
+
 // In these, a table that's added later has to stay the same too.
 pub spec fn State.differs_only_in_squads(self, was: State) -> Bool {
   identical(self, State { ..was, archers: @archers })
+}
+
+pub spec fn State.differs_only_in_sheets(self, was: State) -> Bool {
+  identical(self, State { ..was, sheets: @sheets })
 }
 
 // Whether nothing has changed but this club's sheet for this match, and the squads.

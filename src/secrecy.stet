@@ -1,12 +1,13 @@
 // The harm that the claims in main.stet and access.stet are there to prevent, stated without them.
 // Until both clubs have signed, what one has on its sheet, or whether it has one at all, makes no
 // difference to what an outsider is told, even in a refusal. These are the two queries that show a
-// sheet. Nothing calls this code.
+// sheet, and the one that shows outsiders a squad. Nothing calls this code.
 import server/backend { Now, ServerZone, User }
 import ./access
 import ./matches
 import ./pars
 import ./sheets
+import ./squad_lists
 import ./state { Sheet, State }
 
 // What a club's sheet might have been instead.
@@ -52,6 +53,34 @@ pub fn an_own_sheet_keeps_the_secret(
   }
 
   after = outcome(() => sheets.own(user, db, now, zone, id))
+  proof_only(identical(before, after))
+}
+
+// This keeps the squads as they are. `sheets.save` claims that those who join one are held back.
+pub fn the_squad_lists_keep_the_secret(
+  edit db: State,
+  zone: ServerZone,
+  id: Text,
+  other: OtherSheet,
+) -> ProofOnly<Bool> fails nothing {
+  claim result
+
+  if not is_sealed_from(db, none, other) { return proof_only(true) }
+  before = outcome(() => squad_lists.of_match(db, zone, id))
+  spec was = db
+  swap_in(edit db, other)
+  prove every it: Text {
+    identical(access.signed_sheets(db, it), access.signed_sheets(was, it))
+  }
+
+  if db.fixtures.get(id) is some(fixture) {
+    proof pars.no_par_depends_on_a_sealed_sheet(db, was, fixture.first, fixture, zone)
+    proof pars.no_par_depends_on_a_sealed_sheet(db, was, fixture.second, fixture, zone)
+    proof access.no_public_squad_depends_on_a_sealed_sheet(db, was, fixture.first)
+    proof access.no_public_squad_depends_on_a_sealed_sheet(db, was, fixture.second)
+  }
+
+  after = outcome(() => squad_lists.of_match(db, zone, id))
   proof_only(identical(before, after))
 }
 

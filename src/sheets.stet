@@ -150,6 +150,11 @@ export mutation save(
   claim if succeeds { db.differs_only_in_secret(old db, match_id, club_id) }
   claim before alerts.tell(club_id: told, match_id: about) { told == club_id and about == match_id }
 
+  // So whoever joins the squad here is held back for this match, which hasn't opened.
+  claim if succeeds {
+    db.has_only_gained_newcomers(old db, match_id) and not access.has_opened(db, match_id)
+  }
+
   // Every other save waits for this one, so it can't go through the squad again for each line.
   claim State.read_squad.calls.size <= 4
 

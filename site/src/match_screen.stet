@@ -51,5 +51,7 @@ view MatchScreen(id: Text) at "/matches/{id}" in Layout {
       }
     </div>
   }
-  if @squads is some(lists) { <SquadColumns lists={lists} is_upcoming={@fixture.stage is :upcoming}/> }
+  if @squads is some(lists) {
+    <SquadColumns lists={lists} is_upcoming={@fixture.stage is :upcoming}/>
+  }
 }
