@@ -1,7 +1,7 @@
 #!/usr/bin/env python3
 """Sends the built server the largest sheets. Saves take turns, so a slow one holds up every club."""
 import json, tempfile, time, urllib.error
-from datetime import datetime, timezone
+from datetime import datetime, timedelta, timezone
 from support.league import SECRETARY, Browser, add_club, appointed, server, signed_in
 
 LARGEST_SQUAD = 500
@@ -25,6 +25,16 @@ def hand_in(captain, match, club, newcomer_count):
         assert took < SLOWEST
 
 
+def listed(match):
+    """Returns each club's archers, as a visitor gets them."""
+    started = time.monotonic()
+    lists = Browser().call("squad_lists/of_match", id=match)
+    took = time.monotonic() - started
+    print(f"The squad lists took {took:.3f} s.")
+    assert took < SLOWEST
+    return [lists[side]["archers"] for side in ["first", "second"]]
+
+
 with tempfile.TemporaryDirectory() as folder, server(folder, "UTC0"):
     secretary = signed_in(SECRETARY)
     mull, skye = add_club(secretary, "Mull"), add_club(secretary, "Skye")
@@ -36,9 +46,15 @@ with tempfile.TemporaryDirectory() as folder, server(folder, "UTC0"):
         assert hand_in(captain, match, club, 8000).startswith("A squad can have up to")
         assert hand_in(captain, match, club, LARGEST_SQUAD) is None
         assert hand_in(captain, match, club, 0) is None
+        assert listed(match) == [[], []]
         witness.call("signing/sign", seen=witness.call("sheets/own", match_id=match)["paper"])
 
     duels = Browser().call("matches/one", id=match)["opened"]["comparison"]["duels"]
     assert len(duels) == LARGEST_SQUAD
     page = Browser().call("archers/one", club_id=skye, id=duels[-1]["second"]["archer_id"])
     assert page["rounds"] == [{"round": "portsmouth", "best": 0, "par": 0}]
+
+    next_week = str(datetime.now(timezone.utc).date() + timedelta(days=7))
+    later = secretary.call("fixtures/add", season_id=season, first=mull, second=skye, round="portsmouth", day=next_week)
+    for archers in listed(later):
+        assert sorted(it["par"] for it in archers if it["has_page"]) == list(range(LARGEST_SQUAD))
