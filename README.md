@@ -4,6 +4,8 @@ A league for island archery clubs that can rarely travel. Two clubs shoot the sa
 
 A season has level or handicap scoring. In a handicap season, an archer's par is the middle one of their last five scores on the round, and in each duel the lower par gets the difference as a head start. Each archer has a page with their opened scores and their pars.
 
+Until a match opens or is ruled on, its page lists both squads for everyone, with their pars in a handicap season. **An archer who is added on a sheet isn't listed until that match opens, or they have an opened score,** since their name would show who is on a sealed sheet. To have someone listed at once, add them on the club's page.
+
 **Pars can be gamed.** A club can lower its pars by shooting badly or holding scores back, or shed one by entering an archer as new. Nothing here prevents that. So the promise about walkovers, below, takes other matches' results as given.
 
 NOTES.md has the rules, who may do what, and the open questions.
@@ -36,12 +38,21 @@ That clubmates with the same score and par stand by name is only tested.
 That those steps are put together rightly, with each club's own scores, is only tested. So is what the captain's form and an archer's page show.
 
 **Sealed sheets** (the claims in src/main.stet, and src/access.stet). These cover routes that are added later too.
-- A saved sheet is only read for someone who has been let into its club, or once both sheets are signed. A squad is only read for its club's people. Apart from the rules below, no other code can read or even count them, so nothing that an outsider is sent can depend on them, not even a refusal.
+- A saved sheet is only read for someone who has been let into its club, or once both sheets are signed. A squad is only read for its club's people, for the lists on a match's page, and once on an upgrade. Apart from the rules below, no other code can read or even count them, so nothing else that an outsider is sent can depend on them, not even a refusal.
 - Saving a sheet, sending it back and changing a squad change none of the league's other tables. Signing saves only the witness's id, their name and the time. If it opens a handicap match it also saves the pars, which come from matches that were open already. No other mutation can read a sealed sheet or a squad.
 - Mail about a match has nothing from a sheet in it. When a sheet is saved or sent back, only its own club's officers are mailed, and a signature is only mailed when it opens the match.
-- As a second check, src/secrecy.stet shows that replacing or removing a sealed sheet changes nothing that an outsider is told on a match's page.
+- As a second check, src/secrecy.stet shows that replacing or removing a sealed sheet changes nothing that an outsider is told on a match's page, including its lists.
 
 This says nothing of how long a reply takes, or of when a screen refreshes. That a sheet isn't written to the log is only tested. Whoever can read the server's disk can read every sheet, and a captain's browser keeps what they've typed until it's saved or they sign out. That no other account is shown it is only tested.
+
+**Squad lists** (src/squad_lists.stet and src/access.stet).
+- The server gives a match's lists just when it has neither a result nor a ruling.
+- Whoever is listed is in that club's squad under that name, and hasn't retired. Anyone who hasn't retired and isn't held back is listed.
+- Saving a sheet changes no archer who was in the squad already, and whoever it adds is held back for that match. They're only listed once it has opened, or they're on an opened sheet. Renaming them or bringing them back can't end that.
+- A listed par is the one that signing would save at that moment, and a level match has none.
+- Adding, renaming, retiring or bringing back an archer changes no result.
+
+The order, the links, that an opened score is enough to be listed, and what the page shows are only tested. So is the choice of which archers to hold back from before there were lists (src/old_squads.stet). It can't cover the newcomers on a draft whose match was removed before the upgrade, who are listed like anyone else.
 
 **Signing** (src/signing.stet). A signature is only ever added to a sheet whose day, remarks, names and scores are the ones that the witness's call says they were shown. That the page shows them, and sends back what it showed, is only tested. It's proved that the server only offers a sheet for signing if its day is in the agreed week.
 
@@ -83,13 +94,13 @@ Everything else, including the whole page, that a proper request is accepted, ac
 - src/callers.tests has twelve kinds of person send every call that isn't open to all. It covers the routes that the access test notes as not tested for some callers.
 - Who is mailed a notice is tested for each thing that a secretary can do to someone in each post.
 - The table, the pars and the choice of season are compared with plain models, on generated seasons.
-- One test starts on data that the last build before handicaps saved, which is in test/before_handicaps/.
+- Two tests start on data that the last builds before handicaps and before squad lists saved, which is in test/before_handicaps/ and test/before_lists/.
 - The scripts in test/ run 40 clubs, squads of 500, and a club of 100 people who are all mailed, through the built server.
 
 ## Finding your way
 - src/ is the server. Begin with state.stet for the data, rules.stet, access.stet for who may do what, and the claims in main.stet. Most other files export one feature's queries and mutations, and have a .tests file beside them.
 - site/ is the page, which starts in site/src/app.stet. share/ has what both use, such as the list of rounds.
-- The tables are extra/data_table. The duels, those who also shot and a sheet's scores are plain lists, since their order is their meaning and mustn't be sorted away. Scores are typed in an ordinary form, and not in data_table's grid, so that a whole sheet is saved at once and is easy to fill in on a phone.
+- The tables are extra/data_table. The duels, those who also shot and a sheet's scores are plain lists, since their order is their meaning and mustn't be sorted away. So are a match's squads, which are just names in a fixed order, with perhaps a par. Scores are typed in an ordinary form, and not in data_table's grid, so that a whole sheet is saved at once and is easy to fill in on a phone.
 - Run `stet accept` after changing a saved type.
 
 ## Putting it online
@@ -98,7 +109,7 @@ Stet's pages are experimental.
 For a hosting service, run `stet release --verify --target x86_64-linux-gnu` and then `stet deploy docker`, which adds a Dockerfile and out/backup. Ship everything in out/, and give it these settings. `stet doc DEPLOY BACKUPS` has the rest.
 - HOST=0.0.0.0 serves other machines, and PORT is 8080 by default. HOSTS lists the names that people call it by, separated by commas, such as notes.example.com or a router's nas.lan or nas.fritz.box. The server refuses any other, apart from an address or a local name such as localhost.
 - STET_BEHIND_PROXY=https says that a proxy in front of it handles TLS. With no proxy, as on a local network, set it to `none`. Passwords and cookies then travel unencrypted.
-- DATA is the folder that it saves in, which has to be on a disk that lasts. After the first start, set DATA_THERE=1, so that it won't start empty if that disk is missing. Back it up with `out/backup --from FOLDER --to NEW_FOLDER`, and never with cp. Whoever can read that folder can read the sealed sheets. A build from before handicaps won't start on this one's data, so back it up before you upgrade.
+- DATA is the folder that it saves in, which has to be on a disk that lasts. After the first start, set DATA_THERE=1, so that it won't start empty if that disk is missing. Back it up with `out/backup --from FOLDER --to NEW_FOLDER`, and never with cp. Whoever can read that folder can read the sealed sheets. A build from before squad lists won't start on this one's data, so back it up before you upgrade.
 - TZ is the league's time zone, such as Europe/London, which decides when each week begins and ends.
 - ADMIN_EMAIL and ADMIN_PASSWORD add a secretary. Use an address that's yours, since its mail can reset the password. If no secretary can sign in, a new address adds another.
 - SMTP is the mail relay's HOST:PORT, and SMTP_LOGIN is user:password@HOST if it needs a login. MAIL_FROM is the sender's address, and SITE_URL is where a mail's links lead.
