@@ -4,7 +4,7 @@ A league for island archery clubs that can rarely travel. Two clubs shoot the sa
 
 A season has level or handicap scoring. In a handicap season, an archer's par is the middle one of their last five scores on the round, and in each duel the lower par gets the difference as a head start. Each archer has a page with their opened scores and their pars.
 
-Until a match opens or is ruled on, its page lists both squads for everyone, with their pars in a handicap season. **An archer who is added on a sheet isn't listed until that match opens, or they have an opened score,** since their name would show who is on a sealed sheet. To have someone listed at once, add them on the club's page.
+Until a match opens or is ruled on, its page lists both squads for everyone, with their pars in a handicap season. **An archer who is added on a sheet isn't listed until that match opens, or they have an opened score,** since their name would show who is on a sealed sheet. To have someone listed at once, add them on the club's page before they go on a sheet.
 
 **Pars can be gamed.** A club can lower its pars by shooting badly or holding scores back, or shed one by entering an archer as new. Nothing here prevents that. So the promise about walkovers, below, takes other matches' results as given.
 
@@ -18,9 +18,11 @@ NOTES.md has the rules, who may do what, and the open questions.
 Those two settings add the first secretary. Sign in, and the front page says what to do next: add the clubs, appoint their captains, and draw a season. Everyone else asks to join, and their captain lets them in. `stet run` prints each mail that it would send, including the codes to join. It and the tests need Node 22.15 or later.
 
 ## What's proved
-These are about accounts. They don't stop one person from holding two, so a captain could be their own witness.
+The proofs are about accounts. They don't stop one person from holding two, so a captain could be their own witness.
 
-**A secretary can still get into a club by unseating every captain, but not quietly.** Each unseating, removal and newcomer is posted on the notice board, and mailed to the club's people and to that person, even if they've been disabled. The mail is only tested.
+**A secretary can still get into a club by unseating every captain, but not quietly.** When a secretary unseats a captain, takes someone out or brings someone in, it's posted on the notice board. It's also mailed to the club's people and to that person, even if they've been disabled. The mail is only tested.
+
+There's a quieter way, with help from inside. A secretary can make any of a club's people a captain, which is posted but not mailed. That captain can then remove the others and let the secretary in, with no notice or mail.
 
 **Comparing two sheets** (src/duels.stet), for any scores and pars:
 - Both clubs count as many archers as the smaller squad has. They're the top scores as shot, paired best against best. Clubmates with the same score stand lowest par first, and then those with none.
@@ -32,23 +34,28 @@ That clubmates with the same score and par stand by name is only tested.
 
 **Pars** (src/pars.stet).
 - Given a club's scores with the latest first, each archer's par is the middle one of their own last five, or the higher of two middle ones. With no scores they have none.
-- A club's matches are taken latest week first. One is held to count just when it's on the same round, and both its sheets were signed before this match's week began, in the league's time zone.
+- An earlier match counts toward a par just when it's on the same round, and both its sheets were signed before this match's week began, in the league's time zone. "Latest" goes by the matches' weeks.
 - What's on a sealed sheet makes no difference to any par. Neither a par nor an archer's page reads one, or a squad.
 
 That those steps are put together rightly, with each club's own scores, is only tested. So is what the captain's form and an archer's page show.
 
-**Sealed sheets** (the claims in src/main.stet, and src/access.stet). These cover routes that are added later too.
-- A saved sheet is only read for someone who has been let into its club, or once both sheets are signed. A squad is only read for its club's people, for the lists on a match's page, and once on an upgrade. Apart from the rules below, no other code can read or even count them, so nothing else that an outsider is sent can depend on them, not even a refusal.
+**Sealed sheets** (the claims in src/main.stet, and src/access.stet). These cover routes that are added later too, apart from the gaps below.
+- A saved sheet is only read for someone who has been let into its club, or once both sheets are signed. A squad is only read for its club's people, for the lists on a match's page, and by the upgrade's code. Apart from the checks on saved data, no other code reads or even counts them.
 - Saving a sheet, sending it back and changing a squad change none of the league's other tables. Signing saves only the witness's id, their name and the time. If it opens a handicap match it also saves the pars, which come from matches that were open already. No other mutation can read a sealed sheet or a squad.
 - Mail about a match has nothing from a sheet in it. When a sheet is saved or sent back, only its own club's officers are mailed, and a signature is only mailed when it opens the match.
-- As a second check, src/secrecy.stet shows that replacing or removing a sealed sheet changes nothing that an outsider is told on a match's page, including its lists.
+- As a second check, src/secrecy.stet shows that replacing or removing a sealed sheet changes nothing that an outsider is told on a match's page, including its lists. That takes the squads as given.
 
-This says nothing of how long a reply takes, or of when a screen refreshes. That a sheet isn't written to the log is only tested. Whoever can read the server's disk can read every sheet, and a captain's browser keeps what they've typed until it's saved or they sign out. That no other account is shown it is only tested.
+The gaps in those proofs:
+- An archer's id, which is in their link, has the time at which they were added. So once a sheet's newcomer has an opened score in another match, it can show that they were on the sealed sheet. It doesn't show their score.
+- The upgrade's code (src/old_squads.stet) finds archers' ids, including those of a sealed sheet's newcomers. No route calls it today, but no claim would stop one.
+- Nothing is proved of how long a reply takes, or of when a screen refreshes.
+- Whoever can read the server's disk can read every sheet. That none is written to the log is only tested.
+- A captain's browser keeps what they've typed until it's saved or they sign out. That no other account is shown it is only tested.
 
 **Squad lists** (src/squad_lists.stet and src/access.stet).
 - The server gives a match's lists just when it has neither a result nor a ruling.
-- Whoever is listed is in that club's squad under that name, and hasn't retired. Anyone who hasn't retired and isn't held back is listed.
-- Saving a sheet changes no archer who was in the squad already, and whoever it adds is held back for that match. They're only listed once it has opened, or they're on an opened sheet. Renaming them or bringing them back can't end that.
+- Saving a sheet changes no archer who was in the squad already. Whoever it adds is held back, which means that they aren't listed until that match has opened, or they're on an opened sheet. Renaming them or bringing them back can't end that.
+- Whoever is listed is in that club's squad under that name, and hasn't retired. Everyone who hasn't retired and isn't held back is picked to be listed. That each of them then appears, and just once, is only tested.
 - A listed par is the one that signing would save at that moment, and a level match has none.
 - Adding, renaming, retiring or bringing back an archer changes no result.
 
@@ -70,7 +77,7 @@ The order, the links, that an opened score is enough to be listed, and what the 
 - When a secretary gives a post, a notice under their name says who, which post and which club. A notice is also posted when a secretary removes or renames one of a club's people, and for a ruling, a move, a match's removal, an adjustment and a change of scoring. The words of those are only tested.
 - Notices and adjustments are never rewritten.
 
-**Who may do what** (src/access.stet). A caller counts as a secretary just when their account has that role, and each post allows just the actions in a club that NOTES.md gives it. The list of a club's people only has addresses for its captains and the secretary. Disabling an account ends its post. A secretary may bring someone into a club just when it has no captain, or they're one of its captains. That each route asks about the right action is only tested, except where a rule above covers it.
+**Who may do what** (src/access.stet). A caller counts as a secretary just when their account has that role, and each post allows just the actions in a club that NOTES.md gives it. In a club's list of people, only its captains and the secretary see the email addresses. Disabling an account ends its post. A secretary may bring someone into a club just when it has no captain, or they're one of its captains. That each route asks about the right action is only tested, except where a rule above covers it.
 
 **From the sheets to the table** (src/matches.stet, src/standings.stet and src/league.stet).
 - A match has a result just when both of its sheets are signed. It's the comparison of those two, each under its own club and with its saved pars, and it's what the match's page is sent. With no pars saved, as in a level season, each duel goes to the higher score.
