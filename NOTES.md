@@ -1,7 +1,7 @@
 # Notes
 
 ## Open questions
-- **Should a captain be able to list a sheet's newcomer early?** The ticket on squad lists has every archer listed who hasn't retired. But an archer who is added on a sheet joins the squad as it's saved, so listing them would show who is on a sealed sheet. Rule 1 outranks the ticket, so they're held back (rule 22). If that match never opens, they wait until they shoot in one that does. The same goes for some archers who were added before there were lists, since nothing says where they were added.
+None.
 
 ## Rules that must always hold
 ### Who may see and do what
@@ -12,7 +12,7 @@
 - **The secretary** adds clubs and seasons, chooses each season's scoring, brings people into a club that has no captain, turns down requests to join, changes or ends the posts of those who are in, sets the fixtures, rules on matches that aren't finished, adjusts points and looks after accounts. They may rule on their own club or adjust its points, in public as for any other. Secretaries can demote or disable each other.
 
 ### The rules
-1. Nobody outside a club sees its sheet until both sheets are signed. That includes the secretary. A lone signed sheet stays sealed, even after a walkover or once the match is called off.
+1. Nobody outside a club sees its sheet until both sheets are signed. That includes the secretary. A lone signed sheet stays sealed, even after a walkover or once the match is called off. Rules 21 and 22 each have a limit, by which a name on a sealed sheet can be worked out, but never a score.
 2. A signed sheet never changes, and a signature is never taken back.
 3. Both clubs count the same number of archers: as many as the smaller squad has.
 4. The top scores count, and they're paired best against best. That goes by the scores as shot, in any season.
@@ -32,8 +32,8 @@
 18. Conceding a walkover never puts a club higher in the table than signing would have, whatever its scores. That takes the other matches' results as given.
 19. Once one of a season's sheets is signed, its scoring never changes, even if that match is called off.
 20. Once a match opens, its pars, head starts and result never change, whatever opens later, and even if the league's time zone changes.
-21. No par or archer's page depends on anything in a sealed sheet. For their page, an archer with no opened score gets the same reply as one who doesn't exist.
-22. No squad list depends on anything in a sealed sheet. An archer who was added on a sheet isn't listed until that match opens, or they have an opened score. That holds even if they're renamed, brought back or taken off the sheet, or the match is moved, ruled on or removed.
+21. No par or archer's page depends on anything in a sealed sheet. For their page, an archer with no opened score gets the same reply as one who doesn't exist. The one limit is that an archer's link has the time at which they were added. So once a sheet's newcomer has an opened score in another match, it can show that they were on the sealed sheet.
+22. No squad list depends on anything in a sealed sheet. An archer who was added on a sheet isn't listed until that match opens, or they have an opened score. That holds even if they're renamed, brought back or taken off the sheet, or the match is moved, ruled on or removed, and a captain can't list them early. The one limit is that the newcomers on a draft whose match was removed before there were lists are listed like anyone else.
 23. A listed par is the one that the match would use if it opened at that moment.
 24. Only a club's captain changes its squad, and doing so changes no result.
 
