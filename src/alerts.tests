@@ -1,12 +1,13 @@
 import calls { Seen }
-import server/scenarios { Checkpoint, checkpoint, kill, set_peer, start, wait }
-import ./account { joined, signed_in }
+import server/scenarios { Checkpoint, anonymous, checkpoint, kill, set_peer, start, wait }
+import ./account { joined, mailed_code, signed_in }
 import ./clubs { add_club }
 import ./fixtures { add_match, add_season, march }
 import ./main { play }
 import ./matches { terms_of }
 import ./moving
 import ./notices { newest_notice }
+import ./reset
 import ./posts { GivenPost, Holder, appointed, captain_decides, holder, invite_ann, let_in }
 import ./sheets { Team, add_team, mull_against_skye, paper_seen_by }
 import ./squads
@@ -92,6 +93,46 @@ test "a club is mailed when a secretary unseats its captain, and then lets someo
     expect secretary.send(Server.posts.set(holder(secretary, mull, "bo"), :member)) fails e
       and e.message == captain_decides
     expect readers_of("ann is now a captain of Mull.", letting_in) == ["ann", "cal", "mo", "wyn"]
+  })
+}
+
+test "a stranger who is brought in under the captain's name can't pass for the captain" {
+  play(() => {
+    (mull, secretary) = (add_club("Mull"), signed_in("secretary"))
+    wyn = let_in(appointed("Cal", mull, :captain), "Wyn", mull, :witness)
+    inviting = checkpoint()
+    secretary.send(Server.people.invite("Cal", "spy@example.com", :member))
+    anonymous().send(Server.reset.set_password(mailed_code("spy", inviting), "a-password"))
+    spy = secretary.send(Server.people.list()).first_where(it => it.email == "spy@example.com")
+    secretary.send(Server.posts.set(holder(secretary, mull, "Cal"), :member))
+    wait(30s)
+
+    since = checkpoint()
+    secretary.send(Server.posts.appoint(mull, (spy else never).id, :captain))
+    notice = "Cal was brought into Mull from outside, as a captain."
+    board = anonymous().send(Server.notices.list(none)).notices.map(it => copy it.text)
+    expect board[..2] == [notice, "Cal is now a member of Mull."]
+    expect not board.any(it => it.contains("@"))
+    expect readers_of("{notice} Their address is spy@example.com.", since) == ["cal", "spy", "wyn"]
+    expect wyn.send(Server.posts.in_club(mull)).all(it => it.email is none)
+  })
+}
+
+test "an applicant is brought in from outside too, but not by a promotion or by a captain" {
+  play(() => {
+    (unst, secretary, una) = (add_club("Unst"), signed_in("secretary"), joined("Una"))
+    for applicant in [copy una, joined("Ulf")] { applicant.send(Server.posts.ask_to_join(unst)) }
+    letting_in = checkpoint()
+    secretary.send(Server.posts.set(holder(secretary, unst, "Una"), :witness))
+    notice = "Una was brought into Unst from outside, as a witness."
+    expect newest_notice() == notice
+    expect readers_of("{notice} Their address is una@example.com.", letting_in) == ["una"]
+
+    since = checkpoint()
+    secretary.send(Server.posts.set(holder(secretary, unst, "Una"), :captain))
+    una.send(Server.posts.set(holder(una, unst, "Ulf"), :member))
+    expect newest_notice() == "Una is now a captain of Unst."
+    expect readers_of(newest_notice(), since).is_empty()
   })
 }
 

@@ -9,14 +9,14 @@ import ./roles { Role }
 // Returns someone whom the secretary has invited, and their account's id.
 pub fn invited(name: Str, role: Role = :member) -> (TestClient, Text) {
   (secretary, since) = (signed_in("secretary"), checkpoint())
-  secretary.send(Server.people.invite(name, "{name}@example.com", role))
+  secretary.send(Server.people.invite(name, "{name.lower_ascii()}@example.com", role))
   anonymous().send(Server.reset.set_password(mailed_code(name, since), "a-password"))
   (signed_in(name), id_of(secretary, name))
 }
 
 fn id_of(staff: TestClient, name: Str) -> Text {
   everyone = staff.send(Server.people.list())
-  copy (everyone.first_where(it => it.email == "{name}@example.com") else panic("not listed")).id
+  copy (everyone.first_where(it => it.email == "{name.lower_ascii()}@example.com") else panic("not listed")).id
 }
 
 test "a secretary invites another, demotes them, and disables them" with scenarios, test_tabs {
