@@ -264,6 +264,12 @@ test "whatever a secretary does, a club is mailed just when it loses a captain, 
     is_taken_out = was is not none | some(:applicant) and now is none
     var readers = List<Text>()
     if is_unseated or is_brought_in or is_taken_out { readers = ["ann", "cal", "mo"] }
-    expect readers_of(newest_notice(), since) == readers
+
+    // Only a newcomer is called one, and only their mail has an address.
+    notice = newest_notice()
+    expect notice.starts_with("ann was brought into Mull from outside") == is_brought_in
+    expect not notice.contains("@")
+    address = if is_brought_in { " Their address is ann@example.com." } else { "" }
+    expect readers_of("{notice}{address}", since) == readers
   })
 }

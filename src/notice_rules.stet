@@ -6,11 +6,11 @@ fn notice_rules(before: State, after: State, edit tx: saved_state.Tx) {
   State { names, places, seasons, fixtures, adjustments, .. } = after
   notice = new_notice(before, after, tx.user_id)
 
-  posts_are_announced = places.all_changes(before.places, (id, _, new_place) => {
+  posts_are_announced = places.all_changes(before.places, (id, old_place, new_place) => {
     place = new_place else return true
     place.post is :applicant
       or not roles.is_secretary(tx.role)
-      or (notice is some(text) and names_appointment(after, text, id, place))
+      or (notice is some(text) and names_appointment(after, text, id, old_place, place))
   })
 
   kept_posts = tx.keeps_rule("a secretary's appointments are posted", posts_are_announced)
@@ -60,10 +60,15 @@ fn new_notice(before: State, after: State, user_id: Str) -> Text? {
   if notice.author == (after.names.get(user_id) else "") { notice.text } else { none }
 }
 
-fn names_appointment(db: State, text: Str, person_id: Str, place: Place) -> Bool {
+// Anyone can have any name, so a newcomer's notice mustn't read as a clubmate's change of post.
+fn names_appointment(db: State, text: Str, person_id: Str, was: Place?, place: Place) -> Bool {
   club = db.clubs.get(place.club_id) else return false
   person = db.names.get(person_id) else ""
-  text == "{person} is now a {place.post.name} of {club.name}."
+  if was is some(it) and it.club_id == place.club_id and it.post is not :applicant {
+    text == "{person} is now a {place.post.name} of {club.name}."
+  } else {
+    text == "{person} was brought into {club.name} from outside, as a {place.post.name}."
+  }
 }
 
 // Setting a match isn't one, and nor is proposing another week.

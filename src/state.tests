@@ -69,9 +69,13 @@ fn adjust(edit db: State, adjustment: Adjustment?) {
   post_notice(edit db, "The points have changed.")
 }
 
+const changes_post = "is now a member of A club."
+const comes_in = "was brought into A club from outside, as a member."
+
 fn make_member(edit db: State, id: Str) {
+  was_inside = db.is_in_a_club(id) and db.places.get(id)?.club_id == "mull"
   db.places.put(id, place("mull", :member))
-  post_notice(edit db, " is now a member of A club.")
+  post_notice(edit db, if was_inside { " {changes_post}" } else { " {comes_in}" })
 }
 
 fn remove_from_club(edit db: State, id: Str) {
@@ -413,17 +417,32 @@ fn ed_applies_with_no_captain(edit db: State) {
 }
 
 test "a secretary's appointments are posted" {
-  (text, author, is_fair) = each(
-    ("Ed is now a member of A club.", "Flora", true),
-    ("Ed is now a member of A club.", "Someone else", false),
-    ("Bo is now a member of A club.", "Flora", false),
-    ("Ed is now a witness of A club.", "Flora", false),
-    ("Ed is now a member of another club.", "Flora", false),
+  (earlier, words, other_words) = each<(Place?, Str, Str)>(
+    (some(place("mull", :witness)), changes_post, comes_in),
+    (some(place("mull", :applicant)), comes_in, changes_post),
+    (some(place("skye", :witness)), comes_in, changes_post),
+    (none, comes_in, changes_post),
   )
-  expect is_allowed_after(ed_applies_with_no_captain, "secretary", db => {
-    db.places.put("ed", place("mull", :member))
-    post_notice(edit db, text, author)
-  }) == is_fair
+  (text, author, is_fair) = each(
+    (Text("Ed {words}"), "Flora", true),
+    ("Ed {words}", "Someone else", false),
+    ("Bo {words}", "Flora", false),
+    ("Ed {words.replace("member", "witness")}", "Flora", false),
+    ("Ed {words.replace("A club", "another club")}", "Flora", false),
+    ("Ed {words} Their address is ed@example.com.", "Flora", false),
+    ("Ed {other_words}", "Flora", false),
+  )
+  expect is_allowed_after(
+    db => {
+      ed_applies_with_no_captain(edit db)
+      if earlier is some(it) { db.places.put("ed", it) } else { db.places.remove("ed") }
+    },
+    "secretary",
+    db => {
+      db.places.put("ed", place("mull", :member))
+      post_notice(edit db, text, author)
+    },
+  ) == is_fair
 
   expect is_allowed_after(ed_applies, "ann", db => db.places.put("ed", place("mull", :member)))
   expect not is_allowed_after(ed_applies_with_no_captain, "secretary", db => {
