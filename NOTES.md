@@ -36,6 +36,7 @@ None.
 22. No squad list depends on anything in a sealed sheet. An archer who was added on a sheet isn't listed until that match opens, or they have an opened score. That holds even if they're renamed, brought back or taken off the sheet, or the match is moved, ruled on or removed, and a captain can't list them early. The one limit is that the newcomers on a draft whose match was removed before there were lists are listed like anyone else.
 23. A listed par is the one that the match would use if it opened at that moment.
 24. Only a club's captain changes its squad, and doing so changes no result.
+25. When a secretary brings anyone into a club, including an applicant, the notice says that they came from outside, and its mail adds their address. The notice board never shows that address.
 
 ## Other rules that a user would notice
 - A week runs from Monday to Sunday, in the server's time zone. A match can be set for this week or one within three years.
@@ -65,6 +66,6 @@ None.
 - A secretary who is a club's captain can bring people into it, and that's posted and mailed as any secretary's doing is. A captain who has been invited but hasn't accepted counts as one.
 - A notice is mailed to those who are in the club just after the change, including a newcomer but not an applicant. Someone whose invitation is withdrawn is mailed that they were removed. It still goes to someone who is removed or disabled before it's sent.
 - Turning down a request to join isn't posted or mailed. Nor is what a captain does about posts, or someone's leaving.
-- Only a club's captains and the secretary see its people's email addresses.
+- Only a club's captains and the secretary see its people's email addresses, apart from the one in rule 25's mail. A name is public, even if someone gives an address as theirs.
 - A season begins with its earliest match, and a match is unfinished if it has neither a result nor a ruling. Unless another is chosen, every screen shows the season that began most recently, of those that have an unfinished match. If all that have begun are finished, it's the one of them whose last match has the latest week, even if that was called off. A tie goes to the one that was added first. Before any has begun, it's the one that was added last.
 - Witnesses are mailed when a sheet is handed in. Captains are mailed when it's sent back, when a week is proposed or changed, and when the match opens. No mail has a score in it. Mail about proposed weeks has no limit.

@@ -20,9 +20,12 @@ Those two settings add the first secretary. Sign in, and the front page says wha
 ## What's proved
 The proofs are about accounts. They don't stop one person from holding two, so a captain could be their own witness.
 
-**A secretary can still get into a club by unseating every captain, but not quietly.** When a secretary unseats a captain, takes someone out or brings someone in, it's posted on the notice board. It's also mailed to the club's people and to that person, even if they've been disabled. The mail is only tested.
+**A secretary can still get into a club by unseating every captain, but not quietly.** When a secretary unseats a captain, takes someone out or brings someone in, it's posted on the notice board. It's also mailed to the club's people and to that person, even if they've been disabled. A newcomer's notice says that they were brought in from outside, whatever their name, and its mail adds their address. The mail is only tested.
 
-There's a quieter way, with help from inside. A secretary can make any of a club's people a captain, which is posted but not mailed. That captain can then remove the others and let the secretary in, with no notice or mail.
+That tells the club, but there are things that it can't prevent:
+- Whoever is brought in can read the sealed sheets at once, before anyone has read the mail.
+- The secretary chooses the name and the address of an account that they invite, and can choose an address that looks like a clubmate's. Nothing shows whose it really is.
+- There's a quieter way, with help from inside, or from a second account that got in earlier. A secretary can make any of a club's people a captain, which is posted but not mailed. That captain can then remove the others and let the secretary in, with no notice or mail.
 
 **Comparing two sheets** (src/duels.stet), for any scores and pars:
 - Both clubs count as many archers as the smaller squad has. They're the top scores as shot, paired best against best. Clubmates with the same score stand lowest par first, and then those with none.
@@ -74,7 +77,7 @@ The order, the links, that an opened score is enough to be listed, and what the 
 - A walkover only goes to a club that's in the match and has signed, when the other hasn't. That it waits for the end of the week, in the league's time zone, is proved of the one mutation that gives it.
 - A post is given by that club's captain or a secretary, and never to themselves.
 - While a club has a captain, only its captains bring anyone in.
-- When a secretary gives a post, a notice under their name says who, which post and which club. A notice is also posted when a secretary removes or renames one of a club's people, and for a ruling, a move, a match's removal, an adjustment and a change of scoring. The words of those are only tested.
+- When a secretary gives a post, a notice under their name says who, which post and which club, and whether they came from outside. It says nothing else, so it has no address. A notice is also posted when a secretary removes or renames one of a club's people, and for a ruling, a move, a match's removal, an adjustment and a change of scoring. The words of those are only tested.
 - Notices and adjustments are never rewritten.
 
 **Who may do what** (src/access.stet). A caller counts as a secretary just when their account has that role, and each post allows just the actions in a club that NOTES.md gives it. In a club's list of people, only its captains and the secretary see the email addresses. Disabling an account ends its post. A secretary may bring someone into a club just when it has no captain, or they're one of its captains. That each route asks about the right action is only tested, except where a rule above covers it.
@@ -99,7 +102,7 @@ A call that would break one of these is refused, and saves nothing.
 Everything else, including the whole page, that a proper request is accepted, accounts, the draw, archers' averages and that mail arrives. The tests run the real server and page for several people at once, with stale screens, races, lost replies and crashes.
 - Three tests play matches twice with different sheets, and compare what outsiders are sent. One varies everything on a sheet, and has a former captain and matches that are moved, overdue, awarded and called off.
 - src/callers.tests has twelve kinds of person send every call that isn't open to all. It covers the routes that the access test notes as not tested for some callers.
-- Who is mailed a notice is tested for each thing that a secretary can do to someone in each post.
+- Who is mailed a notice, and whether with an address, is tested for each thing that a secretary can do to someone in each post.
 - The table, the pars and the choice of season are compared with plain models, on generated seasons.
 - Two tests start on data that the last builds before handicaps and before squad lists saved, which is in test/before_handicaps/ and test/before_lists/.
 - The scripts in test/ run 40 clubs, squads of 500, and a club of 100 people who are all mailed, through the built server.

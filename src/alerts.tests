@@ -92,7 +92,9 @@ test "a club is mailed when a secretary unseats its captain, and then lets someo
     secretary.send(Server.posts.set(holder(secretary, mull, "ann"), :captain))
     expect secretary.send(Server.posts.set(holder(secretary, mull, "bo"), :member)) fails e
       and e.message == captain_decides
-    expect readers_of("ann is now a captain of Mull.", letting_in) == ["ann", "cal", "mo", "wyn"]
+    notice = "ann was brought into Mull from outside, as a captain."
+    expect readers_of("{notice} Their address is ann@example.com.", letting_in)
+      == ["ann", "cal", "mo", "wyn"]
   })
 }
 

@@ -136,10 +136,19 @@ fn email_of(tx: Tx, person_id: Str) -> Text {
 // also mailed at each step by which they could get past its captains, or leave nobody to tell.
 fn announce(edit db: State, edit tx: Tx, person_id: Str, place: Place, was: Post?, now: Post?) {
   (person, club) = (account.name_of(db, person_id), clubs.badge(db, place.club_id))
-  change = if now is some(post) { "is now a {post.name} of" } else { "was removed from" }
-  notice = "{person} {change} {club.name}."
-  notices.post(edit db, tx, notice)
   is_brought_in = was is none or was == :applicant
-  is_unseated = was == :captain and now != :captain
-  if is_brought_in or is_unseated or now is none { alerts.tell_club(db, edit tx, place, notice) }
+  notice = match now {
+    some(post) if is_brought_in =>
+      "{person} was brought into {club.name} from outside, as a {post.name}."
+    some(post) => "{person} is now a {post.name} of {club.name}."
+    none => "{person} was removed from {club.name}."
+  }
+
+  notices.post(edit db, tx, notice)
+  if is_brought_in {
+    // Anyone can have any name, so the club needs the address. The public board mustn't have it.
+    alerts.tell_club(db, edit tx, place, "{notice} Their address is {place.email}.")
+  } else if now is none or (was == :captain and now != :captain) {
+    alerts.tell_club(db, edit tx, place, notice)
+  }
 }

@@ -35,7 +35,7 @@ test "someone who asks to join sees nothing until a captain lets them in" {
   play(() => {
     mull = add_club("Mull")
     (captain, bo) = (appointed("ann", mull, :captain), joined("bo"))
-    expect newest_notice() == "ann is now a captain of Mull."
+    expect newest_notice() == "ann was brought into Mull from outside, as a captain."
     bo.send(Server.posts.ask_to_join(mull))
     expect bo.send(Server.posts.in_club(mull)) fails e and e.kind is :forbidden
     expect captain.send(Server.posts.in_club(mull))[0].email == "bo@example.com"
@@ -67,10 +67,10 @@ test "the secretary lets someone in, or changes their post, in public" {
   play(() => {
     (mull, secretary) = (add_club("Mull"), signed_in("secretary"))
     joined("bo").send(Server.posts.ask_to_join(mull))
-    for post in [Post.member, :witness] {
-      secretary.send(Server.posts.set(holder(secretary, mull, "bo"), post))
-      expect newest_notice() == "bo is now a {post.name} of Mull."
-    }
+    secretary.send(Server.posts.set(holder(secretary, mull, "bo"), :member))
+    expect newest_notice() == "bo was brought into Mull from outside, as a member."
+    secretary.send(Server.posts.set(holder(secretary, mull, "bo"), :witness))
+    expect newest_notice() == "bo is now a witness of Mull."
   })
 }
 
@@ -157,7 +157,7 @@ test "inviting someone again under another name is posted, once they have a post
     expect newest_notice() == "Mull joined the league."
     secretary.send(Server.posts.appoint(mull, ann_id, :witness))
     secretary.send(Server.people.invite("Anne", "ann@example.com", :member))
-    expect newest_notice() == "Anne is now a witness of Mull."
+    expect newest_notice() == "Anne was brought into Mull from outside, as a witness."
     secretary.send(Server.people.invite("Morag", "ann@example.com", :member))
     expect newest_notice() == "Anne is now called Morag."
   })
@@ -217,7 +217,7 @@ test "a secretary who is a club's captain brings people into that club, and no o
       and e.message == captain_decides
     ann.send(Server.posts.appoint(mull.id, bo_id, :member))
     _ = let_in(ann, "cy", mull.id, :witness)
-    expect newest_notice() == "cy is now a witness of Mull."
+    expect newest_notice() == "cy was brought into Mull from outside, as a witness."
   })
 }
 

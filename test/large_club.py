@@ -9,7 +9,7 @@ SLOWEST = 2  # seconds, where it should take a few thousandths
 
 def notices_mailed(folder):
     with open(os.path.join(folder, "log")) as log:
-        return log.read().count("is now a member of Mull.")
+        return log.read().count("was brought into Mull from outside, as a member. Their address is person-")
 
 
 with tempfile.TemporaryDirectory() as folder, server(folder, "UTC0"):
