@@ -10,20 +10,28 @@ import ./people { invited }
 // the result, or fails as it would on the page. `post_call` returns the whole reply.
 pub fn joined(name: Str) -> TestClient {
   if not anyone_may_join { return invited(name).0 }
+  joined_at(name, "{name.lower_ascii()}@example.com")
+}
+
+pub fn joined_at(name: Str, email: Str) -> TestClient {
   since = checkpoint()
-  _ = post_join(name, none)
-  as_user(name).with_login(post_join(name, mailed_code(name, since)))
+  _ = anonymous().post_call(Server.account.join(name, email, "a-password", none))
+  joining = Server.account.join(name, email, "a-password", code_mailed_to(email, since))
+  as_user(email).with_login(anonymous().post_call(joining))
 }
 
 fn post_join(name: Str, code: Text?) -> Reply {
-  email = "{name.lower_ascii()}@example.com"
-  anonymous().post_call(Server.account.join(name, email, "a-password", code))
+  anonymous().post_call(Server.account.join(name, "{name}@example.com", "a-password", code))
 }
 
 // Returns the code in the newest mail to them, which starts with that or with a link that ends in
 // it.
 pub fn mailed_code(name: Str, since: Checkpoint) -> Text {
-  to_them: Text = "MAIL {name.lower_ascii()}@example.com"
+  code_mailed_to("{name.lower_ascii()}@example.com", since)
+}
+
+fn code_mailed_to(email: Str, since: Checkpoint) -> Text {
+  to_them: Text = "MAIL {email}"
   expect becomes_true(20s, () => not since.outgoing_calls(to_them).is_empty())
   line = copy last_as_reply(since.outgoing_calls(to_them)).body.lines()[0]
   Text(line.cut('#').1 else line)

@@ -1,7 +1,7 @@
 import tasks
-import test_tabs { css, open_tab, role }
+import test_tabs { BrowserTab, css, in_row, open_tab, role }
 import server/scenarios { TestClient, becomes_true, wait }
-import ./account { joined, signed_in }
+import ./account { joined, joined_at, signed_in }
 import ./agenda { tasks_of }
 import ./clubs { add_club }
 import ./main { play }
@@ -290,5 +290,46 @@ test "the secretary appoints a captain, who lets a witness in" with test_tabs {
     newcomer.click("Leave club")
     newcomer.click("Leave")
     expect newcomer.is_visible("Ask to join") and not newcomer.is_visible("People")
+  })
+}
+
+// ## Reading an address
+
+// Whether it's on the screen, and nothing around it cuts it off or has to be scrolled sideways.
+fn shows_whole(tab: BrowserTab, address: Str) -> Bool {
+  tab.screen().contains(address) and not tab.overflows_horizontally(css("*", showing: address))
+}
+
+test "on a phone, a captain can tell namesakes apart by their addresses, and answer each"
+    with test_tabs {
+  set_time_limit(2m)
+  width = each(360, 430, 800, 1024)
+  play(() => {
+    mull = add_club("Mull")
+    captain = appointed("cal", mull, :captain)
+    _ = let_in(captain, "wyn", mull, :witness)
+    (own, rival) = ("morag.macleod@mull.example", "morag.macleod@skye.example")
+    long = "{"m".repeat(60)}@{"w".repeat(11)}.example"
+    for address in [own, rival, long] {
+      joined_at("Morag MacLeod", address).send(Server.posts.ask_to_join(mull))
+    }
+
+    tab = captain.open_tab("/clubs/{mull}")
+    tab.resize(width, 900)
+    for address in [own, rival, long, "wyn@example.com"] { expect shows_whole(tab, address) }
+    expect not tab.overflows_horizontally(css("html"))
+    for (address, answer) in [
+      (own, "Let in as a member"),
+      (rival, "Turn down"),
+      (long, "Let in as a witness"),
+    ] {
+      wait(2s)
+      tab.click(in_row(address, "Change Morag MacLeod's post"))
+      tab.click(answer)
+    }
+
+    morags = captain.send(Server.posts.in_club(mull)).filter(it => it.name == "Morag MacLeod")
+    expect morags.map(it => "{it.email else ""} {it.holder.post.name}")
+      == ["{long} witness", "{own} member"]
   })
 }
