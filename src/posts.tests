@@ -333,3 +333,40 @@ test "on a phone, a captain can tell namesakes apart by their addresses, and ans
       == ["{long} witness", "{own} member"]
   })
 }
+
+// Returns an address of this size, in the widest letters and with nowhere to break a line.
+fn wide_address(start: Str, size: Int) -> Text {
+  domain = concat(List.filled_by(size - 65 - 8, i => if i % 61 == 60 { "." } else { "w" }))
+  "{start.pad_end(64, 'm')}@{domain.utf8_lossy()}.example"
+}
+
+test "wherever a club's page has an address, it's whole, whatever its length and the screen's width"
+    with test_tabs {
+  set_time_limit(3m)
+  (name, size) = each((Text("Al"), 74), ("W".repeat(100), 254))
+  play(() => {
+    (mull, secretary) = (add_club("Mull"), signed_in("secretary"))
+    [member, applicant, stranger] = ["a", "b", "c"].map(it => wide_address(it, size)) else never
+    joined_at(name, member).send(Server.posts.ask_to_join(mull))
+    secretary.send(Server.posts.set(holder(secretary, mull, name), :witness))
+    joined_at(name, applicant).send(Server.posts.ask_to_join(mull))
+    _ = joined_at(name, stranger)
+    tab = secretary.open_tab("/clubs/{mull}")
+    expect widths_that_hide(tab, [member, applicant]) == []
+    tab.click("Appoint someone")
+    tab.press_in("Person", "down")
+    expect widths_that_hide(tab, [stranger]) == []
+    tab.click(role(:option, "{name} ({stranger})"))
+    expect widths_that_hide(tab, [stranger]) == []
+  })
+}
+
+fn widths_that_hide(tab: BrowserTab, addresses: [Text]) -> List<Int> {
+  var widths = List<Int>()
+  for width in 360..=1320 by 80 {
+    tab.resize(width, 900)
+    if not addresses.all(it => shows_whole(tab, it)) { widths.push(width) }
+  }
+
+  widths
+}
