@@ -66,11 +66,17 @@ fieldset[name=code] { display: contents }
 .cover::after { content: ""; position: absolute; inset: 0 }
 .card:has(.cover:hover) { border-color: var(--primary) }
 header > .club-card { flex: 1 1 16rem }
-.people > li { align-items: center; gap: .75rem }
+.club-lists { --column-width: 20rem }
+.people > li { display: grid; grid-template-columns: auto minmax(0, 1fr) auto auto; align-items: center; gap: 0; overflow-wrap: anywhere }
+.people > li > :first-child { grid-row: span 2; margin-inline-end: .75rem }
+.people > li > :is(.badge, button) { margin-inline-start: .75rem }
+.people .address { grid-area: 2 / 2 / auto / -1 }
+/* An address is all that tells namesakes apart, so it's never cut off. */
+.address, [role=option] { white-space: normal; overflow-wrap: anywhere }
 .person { display: grid }
 .officers { display: flex; flex-wrap: wrap; gap: .5rem 3rem }
 .officers dt { color: var(--muted-foreground); font-size: .85rem; font-weight: 400 }
-.officers dd { margin: 0; font-weight: 500 }
+.officers dd { margin: 0; font-weight: 500; overflow-wrap: anywhere }
 
 /* Lists of matches */
 .season-picker { width: auto }

@@ -8,6 +8,7 @@ import ./main { play }
 import ./notices { newest_notice }
 import ./people { invited }
 import ./sheets { mull_against_skye, scores_seen_by, sheet_seen_by }
+import ./squads
 
 with scenarios
 
@@ -358,12 +359,17 @@ test "wherever a club's page has an address, it's whole, whatever its length and
     expect widths_that_hide(tab, [stranger]) == []
     tab.click(role(:option, "{name} ({stranger})"))
     expect widths_that_hide(tab, [stranger]) == []
+
+    // A captain has the squad beside the people.
+    captain = appointed("cal", mull, :captain)
+    captain.send(Server.squads.add(mull, name.first_bytes(60)))
+    expect widths_that_hide(captain.open_tab("/clubs/{mull}"), [member, applicant]) == []
   })
 }
 
 fn widths_that_hide(tab: BrowserTab, addresses: [Text]) -> List<Int> {
   var widths = List<Int>()
-  for width in 360..=1320 by 80 {
+  for width in 360..=1320 by 40 {
     tab.resize(width, 900)
     if not addresses.all(it => shows_whole(tab, it)) { widths.push(width) }
   }

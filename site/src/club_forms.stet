@@ -61,6 +61,7 @@ view ClubFields(edit club: Draft<ClubDetails>) {
 
 pub view AppointDialog(club: Badge, on.close) {
   var search = ""
+  var chosen = ""
   live everyone = Server.people.list()
   live options = @everyone.map(accounts => {
     accounts
@@ -83,16 +84,21 @@ pub view AppointDialog(club: Badge, on.close) {
         await on.close()
       }
     >
-      <label>
-        "Person"
-        <combobox.SearchableSelect
-          name="person_id"
-          options={@options}
-          no_options="Nobody without a club matches."
-          on.search={@search = value}
-          required
-        />
-      </label>
+      <div>
+        <label>
+          "Person"
+          <combobox.SearchableSelect
+            name="person_id"
+            options={@options}
+            no_options="Nobody without a club matches."
+            on.search={(@search, @chosen) = (value, "")}
+            on.change={@chosen = value}
+            required
+          />
+        </label>
+        // The field has only one line, which may not reach the end of the address.
+        <small class="address muted">{@chosen}</small>
+      </div>
       <label>
         "Post"
         <select name="post">

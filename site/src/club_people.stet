@@ -33,10 +33,8 @@ view ClubmateRow(mate: Clubmate) {
 
   <li>
     <Avatar name={mate.name}/>
-    <div>
-      <strong>{mate.name}</strong>
-      if mate.email is some(email) { <small>{email}</small> }
-    </div>
+    <strong>{mate.name}</strong>
+    if mate.email is some(email) { <small class="address muted">{email}</small> }
     <span
       class="badge"
       class.warning={@post is :applicant}

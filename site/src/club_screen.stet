@@ -42,7 +42,7 @@ view ClubScreen(id: Text) at "/clubs/{id}" in Layout {
     <Officers title="Captain" names={@page.captains}/>
     <Officers title="Witness" names={@page.witnesses}/>
   </dl>
-  <div class="columns">
+  <div class="columns club-lists">
     if @page.may_see_squad {
       <section>
         <h2>"Squad"</h2>
