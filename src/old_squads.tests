@@ -21,7 +21,7 @@ with scenarios
 const old_log: [u8] = embed "../test/before_lists/state.0"
 const old_other_log: [u8] = embed "../test/before_lists/state.1"
 
-fn team(club_id: Str, name: Str) -> Team {
+pub fn team(club_id: Str, name: Str) -> Team {
   Team { id: club_id, captain: signed_in("{name}-captain"), witness: signed_in("{name}-witness") }
 }
 

@@ -30,7 +30,7 @@ fn set_retired(team: Team, name: Str, is_retired: Bool) {
   team.captain.send(Server.squads.set_retired(team.id, archer_id(team, name), is_retired))
 }
 
-fn team_of(name: Str, archers: [Name]) -> Team {
+pub fn team_of(name: Str, archers: [Name]) -> Team {
   id = add_club(name)
   captain = appointed("{name.lower_ascii()}-captain", id, :captain)
   for archer in archers { captain.send(Server.squads.add(id, archer)) }
