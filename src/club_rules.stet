@@ -59,6 +59,18 @@ fn club_rules(before: State, after: State, edit tx: saved_state.Tx) {
   })
 
   tx.guard_rule("a squad doesn't grow past its limit", squads_fit)
+
+  names_are_tidy = archers.all_new_values(before.archers, it => it.name, name => is_tidy(name))
+    and clubs.all_new_values(before.clubs, it => it.name, name => is_tidy(name))
+  tx.guard_rule("an archer's or a club's name is saved with no stray spaces", names_are_tidy)
+}
+
+fn is_tidy(name: Str) -> Bool {
+  for c in name.chars {
+    if c.is_space() and c != ' ' { return false }
+  }
+
+  not " {name} ".contains("  ")
 }
 
 fn State.has_post(self, user_id: Str, club_id: Str, post: Post) -> Bool {

@@ -2,12 +2,14 @@ import calls { Edit }
 import test_tabs { css, open_tab }
 import server/scenarios { anonymous, move_clock }
 import ./account { signed_in }
-import ./clubs { ClubDetails, add_club }
+import ./clubs { Badge, ClubDetails, add_club }
 import ./fixtures { add_match, add_season, march }
 import ./main { play }
 import ./matches { public_page }
 import ./notices { newest_notice }
 import ./old_squads { team }
+import ./pars { archer_id }
+import ./posts { holder }
 import ./sheets { Newcomer, Team, paper_seen_by }
 import ./signing
 import ./squad_lists { team_of }
@@ -26,6 +28,10 @@ fn met_in(match_id: Str) -> List<Text> {
 fn listed_in(match_id: Str) -> List<Text> {
   lists = anonymous().send(Server.squad_lists.of_match(match_id)) else panic("it has no lists")
   lists.first.archers.map(it => copy it.name)
+}
+
+fn names_on_sheet(team: Team, match_id: Str) -> List<Text> {
+  paper_seen_by(team.witness, match_id).value.cards.map(it => copy it.name)
 }
 
 fn club_names() -> List<Text> {
@@ -65,6 +71,59 @@ test "a line break in a name is saved as a space, and a space doesn't put a club
   })
 }
 
+table Space   | text: Str {
+  plain       | " "
+  no_break    | "\u{a0}"
+  thin        | "\u{2009}"
+  ideographic | "\u{3000}"
+  tab         | "\t"
+  line_feed   | "\n"
+  windows     | "\r\n"
+  separator   | "\u{2028}"
+}
+
+type Gap = List<Space> where it.size <= 3
+data Spacing { before: Gap, between: Space, more: Gap, after: Gap }
+
+fn Spacing.spell(self, first: Str, last: Str) -> state.Name {
+  [before, more, after] =
+    [@before, @more, @after].map(gap => gap.map(it => it.text).join("")) else never
+  "{before}{first}{@between.text}{more}{last}{after}"
+}
+
+test "however a name is spaced, and wherever it's typed, it's saved as if it were typed plainly" (
+  spacing: Spacing,
+) {
+  set_time_limit(2m)
+  play(() => {
+    (mull, secretary) = (team_of("Mull", ["Bo Bell", "Cy"]), signed_in("secretary"))
+    added = add_club(spacing.spell("Bo", "Adams"))
+    cy = ClubDetails { name: "Cy", island: "Cy" }
+    renaming = Edit.of(cy, ClubDetails { ..cy, name: spacing.spell("Bo", "Young") })
+    expect secretary.send(Server.clubs.update(add_club("Cy"), renaming)).name == "Bo Young"
+    expect newest_notice() == "Cy is now called Bo Young."
+    expect club_names() == ["Bo Adams", "Bo Young", "Mull"]
+
+    cy_id = archer_id(mull, "Cy")
+    change = Edit.of(cy.name, spacing.spell("Bo", "Young"))
+    expect mull.captain.send(Server.squads.rename(mull.id, cy_id, change)) == "Bo Young"
+    mull.captain.send(Server.squads.add(mull.id, spacing.spell("Bo", "Adams")))
+    id = add_match(add_season("Spring"), mull.id, added, march(1))
+    mull.hand_in(id, [500, 500, 500])
+    newcomer = Newcomer { row: 1, name: spacing.spell("Bo", "Munro"), score: 500 }
+    mull.hand_in_edited(id, it => it.newcomers.push(newcomer))
+    expect names_on_sheet(mull, id) == ["Bo Adams", "Bo Bell", "Bo Munro", "Bo Young"]
+  })
+}
+
+test "a space that has no width doesn't move a name either" {
+  play(() => {
+    mull = team_of("Mull", ["Zed", "\u{200b}Bo", "\u{200b} Cy \u{feff}", "Ann"])
+    expect mull.captain.send(Server.squads.list(mull.id)).map(it => copy it.name)
+      == ["Ann", "\u{200b}Bo", "Cy", "Zed"]
+  })
+}
+
 // ## Names that were saved with stray spaces
 
 // The last build that kept them saved these, in a scene. Both matches are in the week of March 1.
@@ -96,5 +155,67 @@ test "an old result and its notices stand, and the next match has the names in o
     skye.shoot_and_sign(id, [490])
     expect met_in(id) == ["Ann v Dee: 2", " Zed"]
     expect met_in(opened.id) == [" Zed v Dee: 2", "Ann"]
+  })
+}
+
+const unst_as_saved: List<Text> = ["\u{a0}Una", "Al\nZo", "Al Bo", "Bo  Young", "Bo Adams"]
+const unst_in_order: List<Text> = ["Al Bo", "Al\nZo", "Bo Adams", "Bo  Young", "\u{a0}Una"]
+
+test "an old sheet keeps its order until it's saved again, though the lists beside it don't" {
+  is_saved_again = each(false, true)
+  on_old_data((_, sealed) => {
+    unst = team(sealed.first.club.id, "unst")
+    expect listed_in(sealed.id) == unst_in_order
+    expect unst.captain.send(Server.squads.list(unst.id)).map(it => copy it.name) == unst_in_order
+    if is_saved_again {
+      unst.hand_in_edited(sealed.id, _ => {})
+    }
+
+    unst.witness.send(Server.signing.sign(paper_seen_by(unst.witness, sealed.id)))
+    order = if is_saved_again { unst_in_order } else { unst_as_saved }
+    expect met_in(sealed.id) == ["{order[0]} v Ed: 2"] + order[1..]
+  })
+}
+
+test "each list of clubs or archers sorts old names as if they had no stray spaces" with test_tabs {
+  set_time_limit(2m)
+  on_old_data((_, sealed) => {
+    unst = team(sealed.first.club.id, "unst")
+    unst.witness.send(Server.signing.sign(paper_seen_by(unst.witness, sealed.id)))
+    clubs: List<Text> = ["Mull", "Skye", "Unst", "Yell"]
+    tab = signed_in("secretary").open_tab("/clubs")
+    expect tab.texts(css(".club-card h2")) == clubs
+    tab.visit("/")
+    tab.click(css("th button", text: "Club"))
+    expect tab.texts(css(".league-table .club-link")) == clubs
+
+    tab.visit("/archers")
+    tab.click(css("th button", text: "Archer"))
+    expect tab.texts(css("tbody td:first-child"))
+      == ["Al Bo", "Al Zo", "Ann", "Bo Adams", "Bo Young", "Dee", "Ed", "Una", "Zed"]
+    tab.click(css("th button", text: "Club"))
+    expect Set.of(tab.texts(css("tbody .club-link"))).keys() == clubs
+
+    tab.visit("/people")
+    tab.click(css("th button", text: "Club"))
+    expect tab.texts(css("tbody td", showing: "(captain)")) == clubs.map(it => "{it} (captain)")
+  })
+}
+
+test "an old name can be kept or changed, and losing its stray space isn't news" {
+  on_old_data((opened, sealed) => {
+    mull = team(opened.first.club.id, "mull")
+    zed = archer_id(mull, " Zed")
+    mull.captain.send(Server.squads.set_retired(mull.id, zed, true))
+    expect mull.captain.send(Server.squads.rename(mull.id, zed, Edit.of(" Zed", " Zed"))) == "Zed"
+
+    Badge { id, name, island, color } = sealed.first.club
+    secretary = signed_in("secretary")
+    secretary.send(Server.posts.set(holder(secretary, id, "unst-witness"), :member))
+    expect newest_notice() == "unst-witness is now a member of Unst."
+    was = ClubDetails { name, island, color }
+    recoloring = Edit.of(was, ClubDetails { ..was, color: :red })
+    expect secretary.send(Server.clubs.update(id, recoloring)).name == "Unst"
+    expect newest_notice() == "unst-witness is now a member of Unst."
   })
 }

@@ -201,6 +201,20 @@ test "a squad doesn't grow past its limit" {
   })
 }
 
+test "an archer's or a club's name is saved with no stray spaces" {
+  name = each("Al Bo", " Al", "Al ", "Al  Bo", "Al\nBo", "Al\u{a0}Bo")
+  key = ("mull", "1")
+  archer = Archer { name }
+  expect is_allowed("ann", db => db.archers.put(key, archer)) == (name == "Al Bo")
+  expect is_allowed("secretary", db => db.clubs.put("mull", Club { ..a_club, name }))
+    == (name == "Al Bo")
+
+  // One that was saved before there was such a rule can still be kept.
+  expect is_allowed_after(db => db.archers.put(key, archer), "ann", db => {
+    db.archers.put(key, Archer { ..archer, is_retired: true })
+  })
+}
+
 test "only a secretary edits seasons, and none is removed" {
   expect is_allowed("secretary", db => db.seasons.put("summer", Season { name: "Summer" }))
   expect not is_allowed("ann", db => db.seasons.put("summer", Season { name: "Summer" }))
