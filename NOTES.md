@@ -37,6 +37,7 @@ None.
 23. A listed par is the one that the match would use if it opened at that moment.
 24. Only a club's captain changes its squad, and doing so changes no result.
 25. When a secretary brings anyone into a club, including an applicant, the notice says that they came from outside, and its mail adds their address. The notice board never shows that address.
+26. An upgrade changes no signed sheet, opened result or posted notice.
 
 ## Other rules that a user would notice
 - A week runs from Monday to Sunday, in the server's time zone. A match can be set for this week or one within three years.
@@ -47,6 +48,7 @@ None.
 - What a captain types on a sheet, including new archers, comes back unsaved after a reload or a closed tab, for that account alone. It's erased when it's saved or discarded, when they sign out or another account signs in, and perhaps when their session expires. If the form has gone, or an archer with a typed score has retired, it's all listed instead, to copy.
 - A squad can have up to 500 archers, counting retired ones. A retired archer gets no new line on a sheet, but keeps a score that was saved or being typed.
 - Two archers in a squad can't have the same name, and nor can two clubs or two seasons. Capitals, extra spaces and invisible characters make no difference, but accents do.
+- An archer's or a club's name is saved with no spaces at its ends, and one space for any run of spaces or line breaks. An older name sorts as if it had been, in lists and on a sheet that's saved now, and invisible characters don't affect the order. A sheet keeps the order that it was saved in.
 - While a match has neither a result nor a ruling, its page lists both squads, below a club's own sheet. Everyone sees the same lists: today's names in alphabetical order, without those who have retired or are held back by rule 22. A name links to the archer's page if they have one. A club with nobody to list has "No archers yet."
 - In a handicap match the lists have each archer's par for that match, and until its week begins the page says that pars can still change.
 - An archer from before there were lists is held back if they could have been added on a sheet that was still sealed at the upgrade. That's when their club's match had been set before they were added, and either its week was less than a day off or had begun, or it may have been moved since. They're listed once those matches open, or they have an opened score.

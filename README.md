@@ -97,6 +97,7 @@ A call that would break one of these is refused, and saves nothing.
 - A club has at most one match in a week, and its squad can't grow past 500.
 - No mutation gives a walkover before its week's Sunday has begun in UTC.
 - Only a secretary sets someone else's name.
+- A new name for an archer or a club has no space at either end, no two together and no line break.
 
 ## What's only tested
 Everything else, including the whole page, that a proper request is accepted, accounts, the draw, archers' averages and that mail arrives. The tests run the real server and page for several people at once, with stale screens, races, lost replies and crashes.

@@ -10,6 +10,7 @@ import ./clubs
 import ./clubs { Badge }
 import ./duels { Competitor, Score }
 import ./matches
+import ./namesakes
 import ./pars
 import ./seasons
 import ./standings
@@ -91,7 +92,7 @@ fn row(db: State, appearances: [Appearance]) -> ArcherRow {
   latest = appearances.last() else panic("an archer is only listed once they've shot")
   ArcherRow {
     id: latest.card.archer_id,
-    name: latest.card.name,
+    name: namesakes.tidy(latest.card.name),  // since the page sorts by it
     club: clubs.badge(db, latest.club_id),
     points: appearances.sum(it => it.points else 0),
     won: appearances.count(it => it.points == 2),

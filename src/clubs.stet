@@ -1,6 +1,5 @@
 // The league's clubs. Anyone can see them, and the secretary adds them.
 import calls { Edit }
-import extra/text_order
 import server/backend { Staff, Tx, User }
 import ./access
 import ./account
@@ -10,12 +9,12 @@ import ./state { Color, Name, Post, State }
 
 pub data ClubDetails { name: Name, island: Name, color: Color = :blue }
 
-// What's shown wherever a club is named.
+// What's shown wherever a club is named. The page sorts by the name, so even an old one is tidy.
 pub data Badge { key id: Text, name: Name, island: Name, color: Color }
 
 pub fn badge(db: State, id: Str) -> Badge {
   club = db.clubs.get(id) else fail calls.not_found("There's no such club.")
-  Badge { id, name: club.name, island: club.island, color: club.color }
+  Badge { id, name: namesakes.tidy(club.name), island: club.island, color: club.color }
 }
 
 export query list(db: State) -> List<Badge> by anyone { by_name(db) }
@@ -27,7 +26,7 @@ pub fn by_name(db: State) -> List<Badge> {
     }
   }
 
-  db.clubs.all().keys().map(id => badge(db, id)).sorted_by(club => text_order.sort_key(club.name))
+  db.clubs.all().keys().map(id => badge(db, id)).sorted_by(club => namesakes.sort_key(club.name))
 }
 
 pub data ClubPage {
@@ -67,8 +66,8 @@ pub fn holders_of(db: State, club_id: Str, post: Post) -> List<Text> {
 
 export mutation add(_: Staff, edit db: State, edit tx: Tx, details: ClubDetails) -> Text {
   id = tx.new_id()
-  save(edit db, id, details)
-  notices.post(edit db, tx, "{details.name} joined the league.")
+  saved = save(edit db, id, details)
+  notices.post(edit db, tx, "{saved.name} joined the league.")
   id
 }
 
@@ -80,8 +79,7 @@ export mutation update(
   change: Edit<ClubDetails>,
 ) -> ClubDetails {
   Badge { name, island, color, .. } = badge(db, id)
-  details = change.over(ClubDetails { name, island, color })
-  save(edit db, id, details)
+  details = save(edit db, id, change.over(ClubDetails { name, island, color }))
   if details.name != name {
     notices.post(edit db, tx, "{name} is now called {details.name}.")
   }
@@ -89,8 +87,9 @@ export mutation update(
   details
 }
 
-fn save(edit db: State, id: Str, details: ClubDetails) {
-  ClubDetails { name, island, color } = details
+// Returns the details as it saved them.
+fn save(edit db: State, id: Str, typed: ClubDetails) -> ClubDetails {
+  (name, island, color) = (namesakes.tidy(typed.name), typed.island, typed.color)
   for row in db.clubs.all() {
     if row.key() != id and namesakes.key(row.value().name) == namesakes.key(name) {
       fail calls.invalid("There's already a club with that name.", field: "name")
@@ -98,4 +97,5 @@ fn save(edit db: State, id: Str, details: ClubDetails) {
   }
 
   db.clubs.put(id, state.Club { name, island, color })
+  ClubDetails { name, island, color }
 }

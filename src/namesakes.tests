@@ -134,7 +134,9 @@ const old_other_log: [u8] = embed "../test/before_tidy_names/state.1"
 
 fn on_old_data(scene: fn(matches.Match, matches.Match)) {
   play(files: [("data/state.0", old_log), ("data/state.1", old_other_log)], () => {
-    move_clock(1h)
+    // Each scene numbers its calls alike, so any sooner they'd be taken for repeats of the old
+    // ones.
+    move_clock(168h)
     [opened, sealed] = anonymous().send(Server.matches.list(none)) else never
     scene(opened, sealed)
   })
@@ -147,7 +149,6 @@ test "an old result and its notices stand, and the next match has the names in o
     expect board.has(" Unst joined the league.")
     expect board.has("mull-captain is now a captain of Mull.")
 
-    move_clock(168h)
     (mull, skye) = (team(opened.first.club.id, "mull"), team(opened.second.club.id, "skye"))
     id = add_match(public_page(opened.id).season.id, mull.id, skye.id, march(8))
     expect listed_in(id) == ["Ann", " Zed"]

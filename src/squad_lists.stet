@@ -1,11 +1,11 @@
 // The two squads, as everyone sees them on a match's page until it opens or is ruled on.
-import extra/text_order
 import server/backend { ServerZone }
 import ./access
 import ./clubs
 import ./clubs { Badge }
 import ./duels { Pars, Score }
 import ./fixtures
+import ./namesakes
 import ./pars
 import ./state { State }
 
@@ -59,6 +59,6 @@ fn list_of(db: State, club_id: Str, known: Pars) -> SquadList {
       has_page: it.has_opened_score,
       par: known.get(it.id),
     })
-    .sorted_by(archer => text_order.sort_key(archer.name))
+    .sorted_by(archer => namesakes.sort_key(archer.name))
   SquadList { club: clubs.badge(db, club_id), archers }
 }

@@ -1,6 +1,5 @@
 // The archers whom a captain can put on a sheet. They don't need accounts.
 import calls { Edit }
-import extra/text_order
 import server/backend { Tx, User }
 import ./access
 import ./access { Viewer }
@@ -13,7 +12,7 @@ pub data Archer { key id: Text, name: Name, is_retired: Bool }
 pub fn archers_of(db: State, viewer: Viewer, club_id: Str) -> List<Archer> {
   access.own_squad(db, viewer, club_id)
     .map(((id, saved)) => Archer { id, name: saved.name, is_retired: saved.is_retired })
-    .sorted_by(archer => text_order.sort_key(archer.name))
+    .sorted_by(archer => namesakes.sort_key(archer.name))
 }
 
 export query list(user: User, db: State, club_id: Text) -> List<Archer> {
@@ -40,7 +39,8 @@ pub fn enroll(
 ) -> List<Text> {
   squad = access.own_squad(db, viewer, club_id)
   var taken = by_name(squad), ids = List<Text>()
-  for name in names {
+  for typed in names {
+    name = namesakes.tidy(typed)
     if squad.size + ids.size >= max_squad {
       fail calls.invalid("A squad can have up to {max_squad} archers, counting retired ones.")
     }
@@ -66,7 +66,7 @@ export mutation rename(
 
   viewer = access.viewer(db, user)
   saved = archer_to_change(db, viewer, club_id, id)
-  name = change.over(saved.name)
+  name = namesakes.tidy(change.over(saved.name))
   if namesakes.key(name) != namesakes.key(saved.name) {
     check_name_is_free(by_name(access.own_squad(db, viewer, club_id)), name)
   }
