@@ -98,6 +98,46 @@ test "a sheet that was handed in goes back to its captain when the match moves" 
   })
 }
 
+test "a match that's moved and moved back has to be handed in again" with test_tabs {
+  set_time_limit(2m)
+  play(() => {
+    (id, mull, skye) = mull_against_skye()
+    mull.hand_in(id, [500])
+    witness = mull.witness.open_tab("/matches/{id}")
+    witness.click("Sign as witness")
+    mull.captain.send(Server.moving.propose(terms_of(id), march(8)))
+    skye.captain.send(Server.moving.accept(terms_of(id)))
+    signed_in("secretary").send(Server.moving.set_week(terms_of(id), march(1)))
+    expect tasks_of(mull.witness).is_empty()
+    signing = Server.signing.sign(paper_seen_by(mull.witness, id))
+    expect mull.witness.send(signing) fails e
+      and e.message == "The match has moved. The captain has to hand it in again."
+    witness.click("Sign and seal")
+    wait(30s)
+    expect witness.is_visible("Your captain hasn't handed this to a witness yet.")
+    expect sheet_seen_by(mull.witness, id).signed is none
+
+    (captain, since) = (mull.captain.open_tab("/matches/{id}"), checkpoint())
+    expect captain.value("Mull 1") == "500" and captain.value("Day shot") == "2027-03-01"
+    captain.click("Hand to witness")
+    expect mail_to("mull-witness", since) == ["Mull v Skye: a sheet is ready for you to sign."]
+    witness.click("Sign as witness")
+    witness.click("Sign and seal")
+    expect sheet_seen_by(mull.witness, id).signed is not none
+  })
+}
+
+test "a sheet stays with the witness if another week is only proposed and declined" {
+  play(() => {
+    (id, mull, skye) = mull_against_skye()
+    mull.hand_in(id, [500])
+    mull.captain.send(Server.moving.propose(terms_of(id), march(8)))
+    skye.captain.send(Server.moving.drop_proposal(terms_of(id)))
+    expect tasks_of(mull.witness) == ["Check and sign the sheet against Skye."]
+    mull.witness.send(Server.signing.sign(paper_seen_by(mull.witness, id)))
+  })
+}
+
 test "one captain proposes a week, the other agrees, and the secretary moves it on" with test_tabs {
   play(() => {
     (id, mull, skye) = mull_against_skye()
