@@ -1,5 +1,5 @@
 import test_tabs { css }
-import server/scenarios { becomes_true, checkpoint, move_clock, wait }
+import server/scenarios { becomes_true, checkpoint, kill, move_clock, start, wait }
 import ./account { signed_in }
 import ./agenda { tasks_of }
 import ./alerts { mail_to }
@@ -7,7 +7,8 @@ import ./fixtures { add_match, march }
 import ./main { play }
 import ./matches { public_page, terms_of }
 import ./notices { newest_notice }
-import ./sheets { add_team, mull_against_skye, paper_seen_by, sheet_seen_by }
+import ./rulings
+import ./sheets { Team, add_team, mull_against_skye, paper_seen_by, scores_seen_by, sheet_seen_by }
 import ./signing
 
 with scenarios
@@ -161,5 +162,86 @@ test "one captain proposes a week, the other agrees, and the secretary moves it 
     office.type("New week", "2027-03-28")
     office.click("Move")
     expect office.texts(css("h1")) == ["Portsmouth, Mar 22 – Mar 28"]
+  })
+}
+
+// ## Against a plain model
+
+type Mover = captains | secretary
+
+type Event =
+  | hand_in
+  | save_draft
+  | send_back
+  | move(Mover)
+  | move_and_move_back(Mover, Mover)
+  | decline_a_week
+  | call_off_and_reopen
+  | restart
+
+type Events = List<Event> where it.size <= 8
+
+// Moves it between the weeks of March 1 and March 8.
+fn switch_week(id: Str, mull: Team, skye: Team, mover: Mover) {
+  day = march(if public_page(id).summary.week == march(1) { 8 } else { 1 })
+  if mover is :secretary {
+    return signed_in("secretary").send(Server.moving.set_week(terms_of(id), day))
+  }
+
+  skye.captain.send(Server.moving.propose(terms_of(id), day))
+  mull.captain.send(Server.moving.accept(terms_of(id)))
+}
+
+test "whatever happens to a match, its witness has the sheet just when a plain model says so" (
+  events: Events,
+) {
+  set_time_limit(2m)
+  play(() => {
+    (id, mull, skye) = mull_against_skye()
+    mull.hand_in(id, [500])
+    var is_with_witness = true
+    for event in events {
+      has_begun = public_page(id).summary.week == march(1)
+      match event {
+        :hand_in | :save_draft => if has_begun {
+          is_with_witness = event is :hand_in
+          change = mull.entering(id, [500])
+          _ = mull.captain.send(Server.sheets.save(id, mull.id, change, is_with_witness))
+        }
+        :send_back => {
+          sending = Server.signing.send_back(paper_seen_by(mull.witness, id), "Check it")
+          expect (mull.witness.post_call(sending).status() == 200) == is_with_witness
+          is_with_witness = false
+        }
+        :move(mover) => {
+          switch_week(id, mull, skye, mover)
+          is_with_witness = false
+        }
+        :move_and_move_back(first, second) => {
+          for mover in [first, second] { switch_week(id, mull, skye, mover) }
+          is_with_witness = false
+        }
+        :decline_a_week => {
+          skye.captain.send(Server.moving.propose(terms_of(id), march(15)))
+          mull.captain.send(Server.moving.drop_proposal(terms_of(id)))
+        }
+        :call_off_and_reopen => {
+          signed_in("secretary").send(Server.rulings.call_off(terms_of(id), "Storm"))
+          signed_in("secretary").send(Server.rulings.reopen(terms_of(id)))
+        }
+        :restart => {
+          kill()
+          start([])
+        }
+      }
+
+      shown = sheet_seen_by(mull.witness, id)
+      expect shown.may_sign == is_with_witness and shown.may_send_back == is_with_witness
+      expect tasks_of(mull.witness).is_empty() != is_with_witness
+      expect scores_seen_by(mull.captain, id) == [500]
+    }
+
+    signing = Server.signing.sign(paper_seen_by(mull.witness, id))
+    expect (mull.witness.post_call(signing).status() == 200) == is_with_witness
   })
 }
