@@ -38,13 +38,14 @@ None.
 24. Only a club's captain changes its squad, and doing so changes no result.
 25. When a secretary brings anyone into a club, including an applicant, the notice says that they came from outside, and its mail adds their address. The notice board never shows that address.
 26. An upgrade changes no signed sheet, opened result or posted notice.
+27. A witness can only sign a sheet that was handed in since its match last moved.
 
 ## Other rules that a user would notice
 - A week runs from Monday to Sunday, in the server's time zone. A match can be set for this week or one within three years.
 - A club has at most one match in a week, so that one result can't give away its sheet for another. Calling a match off frees its week.
 - Scores can be entered once the week begins. They can be entered and signed late, until the secretary rules on the match.
 - A sheet needs at least one score. A score of 0 counts, and a blank means that the archer didn't shoot.
-- A captain can correct a sheet until it's signed. If the match moves, the sheet is theirs again, to hand in with a day in the new week.
+- A captain can correct a sheet until it's signed. After any move the sheet is theirs again, scores and all, until they hand it in with a day in the match's week. That's so even if the match moves back, but not if a week is only proposed.
 - What a captain types on a sheet, including new archers, comes back unsaved after a reload or a closed tab, for that account alone. It's erased when it's saved or discarded, when they sign out or another account signs in, and perhaps when their session expires. If the form has gone, or an archer with a typed score has retired, it's all listed instead, to copy.
 - A squad can have up to 500 archers, counting retired ones. A retired archer gets no new line on a sheet, but keeps a score that was saved or being typed.
 - Two archers in a squad can't have the same name, and nor can two clubs or two seasons. Capitals, extra spaces and invisible characters make no difference, but accents do.

@@ -64,12 +64,13 @@ The gaps in those proofs:
 
 The order, the links, that an opened score is enough to be listed, and what the page shows are only tested. So is the choice of which archers to hold back from before there were lists (src/old_squads.stet). It can't cover the newcomers on a draft whose match was removed before the upgrade, who are listed like anyone else.
 
-**Signing** (src/signing.stet). A signature is only ever added to a sheet whose day, remarks, names and scores are the ones that the witness's call says they were shown. That the page shows them, and sends back what it showed, is only tested. It's proved that the server only offers a sheet for signing if its day is in the agreed week.
+**Signing** (src/signing.stet). A signature is only ever added to a sheet whose day, remarks, names and scores are the ones that the witness's call says they were shown. That the page shows them, and sends back what it showed, is only tested. It's proved that the server only offers a sheet for signing if its day is in the agreed week, and it was handed in since the match last moved.
 
 **Saved data** (src/rules.stet and its parts), for every mutation. These are also checked on each save. They're about changes, so they say nothing of rows that an earlier version saved.
 - A signed sheet never changes, and a signature is never taken back.
 - Only a club's captain enters its scores or changes its squad.
 - A sheet is only signed by its club's witness, who didn't enter it, and only if its day is in the agreed week.
+- Every move is counted, and a sheet is only signed if it was handed in since the last one.
 - A match keeps its clubs and round. Once a sheet is signed it keeps its week and can't be removed, and once both are, it can't change at all.
 - Pars are saved just when a match opens in a handicap season, and never change. A result is made from those and the two signed sheets alone, so neither a later opening nor another time zone can change it.
 - Once one of a season's sheets is signed, its scoring can't change.

@@ -57,7 +57,7 @@ fn sheet_task(db: State, viewer: Viewer, id: Str, fixture: Fixture, club_id: Str
   if db.is_signed(id, club_id) { return none }
   sheet = access.own_sheet(db, viewer, id, club_id)
   may_enter = viewer.may(:enter_scores, club_id)
-  match sheets.step_of(sheet, fixture) {
+  match sheets.step_of(db, id, fixture, sheet) {
     :draft if may_enter => "Enter and hand in your scores"
     :sent_back(_) if may_enter => "Correct the sheet that your witness sent back, for the match"
     :with_witness if sheet is some(it) and viewer.may_sign(club_id, it) =>

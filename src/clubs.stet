@@ -13,6 +13,9 @@ pub data ClubDetails { name: Name, island: Name, color: Color = :blue }
 pub data Badge { key id: Text, name: Name, island: Name, color: Color }
 
 pub fn badge(db: State, id: Str) -> Badge {
+  claim succeeds == (db.clubs.row(id) is not none)
+  claim if succeeds { result.id == id }
+
   club = db.clubs.get(id) else fail calls.not_found("There's no such club.")
   Badge { id, name: namesakes.tidy(club.name), island: club.island, color: club.color }
 }

@@ -2,7 +2,7 @@
 part of state
 
 fn fixture_rules(before: State, after: State, edit tx: saved_state.Tx) {
-  State { seasons, fixtures, adjustments, .. } = after
+  State { seasons, fixtures, moves, adjustments, .. } = after
   is_secretary = roles.is_secretary(tx.role)
 
   seasons_are_kept =
@@ -34,6 +34,19 @@ fn fixture_rules(before: State, after: State, edit tx: saved_state.Tx) {
   kept_terms =
     tx.keeps_rule("a match keeps its clubs and round, and once signed, its week", terms_stand)
   proved require kept_terms
+
+  // A week can come back, but a count can't. So a sheet that has the count has seen every move.
+  moves_are_counted = fixtures.all_changes(before.fixtures, (id, was, now) => {
+    (some(earlier), some(fixture)) = (was, now) else return true
+    fixture.week == earlier.week or after.moves_of(id) > before.moves_of(id)
+  })
+
+  counts_rise = moves.all_changes(before.moves, (id, _, _) => {
+    after.moves_of(id) > before.moves_of(id) or not fixtures.has(id)
+  })
+
+  kept_moves = tx.keeps_rule("every move is counted, for good", moves_are_counted and counts_rise)
+  proved require kept_moves
 
   results_stand = fixtures.all_changes(before.fixtures, (id, was, _) => {
     was is not some(it) or not before.is_signed(id, it.first) or not before.is_signed(id, it.second)

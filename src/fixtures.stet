@@ -83,10 +83,15 @@ export mutation draw(
 
   today = calendar.today(now, zone)
   opening = calendar.week_to_come(day, today)
+  spec at_first = db
   for number, pairs in round_robin.draw(entrants.size) {
+    invariant keeps_matches(db, at_first)
+
     monday = opening.plus_days(7 * weeks_apart * number) else fail calls.invalid("That's too long.")
     week = calendar.week_to_come(monday, today)
     for (a, b) in pairs {
+      invariant keeps_matches(db, at_first)
+
       fixture = Fixture { season_id, first: entrants[a], second: entrants[b], round, week }
       _ = insert(edit db, edit tx, fixture)
     }
@@ -94,6 +99,10 @@ export mutation draw(
 
   start = calendar.describe(opening)
   notices.post(edit db, tx, "{season} was drawn for {entrants.size} clubs, from {start}.")
+}
+
+spec fn keeps_matches(db: State, was: State) -> Bool {
+  every id: Text { was.fixtures.row(id) is none or db.fixtures.row(id) == was.fixtures.row(id) }
 }
 
 fn insert(edit db: State, edit tx: Tx, fixture: Fixture) -> Text {

@@ -95,6 +95,7 @@ fn new_week(db: State, id: Str, fixture: Fixture, day: Date, today: Date) -> Dat
 
 fn move(edit db: State, edit tx: Tx, id: Str, fixture: Fixture, week: Date, how: Str) {
   db.fixtures.put(id, Fixture { ..fixture, week, proposal: none })
+  db.moves.put(id, db.moves_of(id) + 1)
   title = fixtures.title(db, fixture)
   notices.post(edit db, tx, "{title} was moved {how} to {calendar.describe(week)}.")
   alerts.tell_both_captains(db, edit tx, id, fixture, :moved)

@@ -19,6 +19,7 @@ pub State is saved_state.Stored {
       has_held_old_archers: _,
       seasons: _,
       fixtures: _,
+      moves: _,
       sheets: _,
       signatures: _,
       pars: _,

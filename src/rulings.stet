@@ -110,6 +110,7 @@ fn remove_unsigned(edit db: State, id: Str) {
   }
 
   db.fixtures.remove(id)
+  db.moves.remove(id)
   db.remove_sheet(id, fixture.first)
   db.remove_sheet(id, fixture.second)
 }

@@ -7,7 +7,7 @@ fn sheet_rules(before: State, after: State, edit tx: saved_state.Tx) {
   sheets_are_own = sheets.all_changes(before.sheets, (key, old_row, new_row) => {
     if new_row is none { return not fixtures.has(key.0) }  // It can only go with its match.
     (was, now) = (look_inside(old_row, key.1), look_inside(new_row, key.1))
-    is_captains_edit(before, tx.user_id, key.1, was, now)
+    (is_captains_edit(before, tx.user_id, key.1, was, now) and now?.moves == before.moves_of(key.0))
       or is_sent_back(before, tx.user_id, key.1, was, now)
   })
 
@@ -58,6 +58,7 @@ fn can_witness(before: State, user_id: Str, match_id: Str, club_id: Str) -> Bool
     and (club_id == fixture.first or club_id == fixture.second)
     and fixture.ruling is none
     and sheet.step is :with_witness
+    and sheet.moves == before.moves_of(match_id)
     and not sheet.authors.has(user_id)
     and 0 <= sheet.shot_on.day_number() - fixture.week.day_number() <= 6
     and not sheet.cards.is_empty()

@@ -43,11 +43,12 @@ pub fn paper(match_id: Str, club_id: Str, sheet: Sheet) -> Paper {
   Paper { match_id, club_id, shot_on, cards: duels.best_first(cards), remarks }
 }
 
-// Moving a match can't touch its sealed sheets. So one that was handed in for the old week still
-// says that it's with the witness, though it's the captain who has to act.
-pub fn step_of(sheet: Sheet?, fixture: Fixture) -> Step {
-  Sheet { step, shot_on, .. } = sheet else return :draft
-  if step is :with_witness and not weeks.has(fixture.week, shot_on) { :draft } else { step }
+// Moving a match can't touch its sealed sheets. So one that was handed in before a move still says
+// that it's with the witness, though it's the captain who has to act.
+pub fn step_of(db: State, match_id: Str, fixture: Fixture, sheet: Sheet?) -> Step {
+  Sheet { step, shot_on, moves, .. } = sheet else return :draft
+  is_current = moves == db.moves_of(match_id) and weeks.has(fixture.week, shot_on)
+  if step is :with_witness and not is_current { :draft } else { step }
 }
 
 pub data Signed { witness: Text, at: Moment }
@@ -72,11 +73,12 @@ pub data OwnSheet {
 
 export query own(user: User, db: State, now: Now, zone: ServerZone, match_id: Text) -> OwnSheet {
   // Nobody is asked to sign a sheet, or told to wait for that, unless its day is in the agreed
-  // week.
+  // week, and it was handed in since the match last moved.
   claim if succeeds and (result.may_sign or result.step is :with_witness) {
     db.fixtures.row(match_id) is some(it)
       and result.paper is some(shown)
       and 0 <= shown.shot_on.day_number() - it.week.day_number() <= 6
+      and db.sheet(match_id, result.club_id)?.moves == db.moves_of(match_id)
   }
 
   (viewer, fixture) = (access.viewer(db, user), fixtures.find(db, match_id))
@@ -84,7 +86,7 @@ export query own(user: User, db: State, now: Now, zone: ServerZone, match_id: Te
     viewer.side_in(fixture) else fail calls.forbidden("You aren't in either of these clubs.")
   (sheet, today) = (access.own_sheet(db, viewer, match_id, club_id), calendar.today(now, zone))
   can_change = fixture.ruling is none and not db.is_signed(match_id, club_id)
-  step = step_of(sheet, fixture)
+  step = step_of(db, match_id, fixture, sheet)
   is_waiting = can_change and step is :with_witness
   may_enter =
     can_change and viewer.may(:enter_scores, club_id) and weeks.has_begun(fixture.week, today)
@@ -179,9 +181,9 @@ export mutation save(
   var authors = saved?.authors else Set<Text>()
   authors.add(tx.user_id)
   step: Step = if is_for_witness { :with_witness } else { :draft }
-  sheet = Sheet { shot_on, cards, remarks: entries.remarks, authors, step }
+  sheet = Sheet { shot_on, cards, remarks: entries.remarks, authors, step, moves: db.moves_of(match_id) }
   db.put_sheet(match_id, club_id, sheet)
-  if is_for_witness and step_of(saved, fixture) is not :with_witness {
+  if is_for_witness and step_of(db, match_id, fixture, saved) is not :with_witness {
     alerts.tell(db, edit tx, club_id, :witness, match_id, :to_sign)
   }
 

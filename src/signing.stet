@@ -9,7 +9,7 @@ import ./alerts
 import ./pars
 import ./sheets
 import ./sheets { Paper }
-import ./state { Reason, Sheet, Signature, State }
+import ./state { Fixture, Reason, Sheet, Signature, State }
 
 export mutation sign(user: User, edit db: State, edit tx: Tx, zone: ServerZone, seen: Seen<Paper>) {
   // The witness signs just the sheet that they were shown.
@@ -48,14 +48,9 @@ export mutation sign(user: User, edit db: State, edit tx: Tx, zone: ServerZone, 
   Paper { match_id, club_id, .. } = seen.value
   viewer = access.viewer(db, user)
   fixture = sheets.fixture_to_work_on(db, viewer, :witness_sheet, match_id, club_id)
-  sheet = sheet_with_witness(db, viewer, seen)
+  sheet = sheet_with_witness(db, viewer, fixture, seen)
   if not viewer.may_sign(club_id, sheet) {
     fail calls.forbidden("You helped to enter this sheet, so another witness has to sign it.")
-  }
-
-  // The match may have been moved since the captain saved the sheet.
-  if not weeks.has(fixture.week, sheet.shot_on) {
-    fail calls.invalid("This wasn't shot in the agreed week. The captain has to hand it in again.")
   }
 
   if sheet.cards.is_empty() or sheet.cards.any(card => card.score > fixture.round.max_score) {
@@ -94,8 +89,8 @@ export mutation send_back(
 
   Paper { match_id, club_id, .. } = seen.value
   viewer = access.viewer(db, user)
-  _ = sheets.fixture_to_work_on(db, viewer, :witness_sheet, match_id, club_id)
-  sheet = Sheet { ..sheet_with_witness(db, viewer, seen), step: :sent_back(reason) }
+  fixture = sheets.fixture_to_work_on(db, viewer, :witness_sheet, match_id, club_id)
+  sheet = Sheet { ..sheet_with_witness(db, viewer, fixture, seen), step: :sent_back(reason) }
   db.put_sheet(match_id, club_id, sheet)
   alerts.tell(db, edit tx, club_id, :captain, match_id, :sent_back)
 }
@@ -106,15 +101,21 @@ spec fn is_as_shown(db: State, shown: Paper) -> Bool {
   sheet = db.sheet(match_id, club_id) else return false
 
   // A new field won't compile until it's listed here.
-  Sheet { shot_on, cards, remarks, authors: _, step: _ } = sheet
+  Sheet { shot_on, cards, remarks, authors: _, step: _, moves: _ } = sheet
   shown.shot_on == shot_on and shown.remarks == remarks and is_permutation(shown.cards, cards)
 }
 
 // Returns the sheet if it's waiting for a witness, and is just as this one was shown it.
-fn sheet_with_witness(db: State, viewer: Viewer, seen: Seen<Paper>) -> Sheet {
+fn sheet_with_witness(db: State, viewer: Viewer, fixture: Fixture, seen: Seen<Paper>) -> Sheet {
   Paper { match_id, club_id, .. } = seen.value
   if access.own_sheet(db, viewer, match_id, club_id) is some(sheet)
       and sheet.step is :with_witness {
+    if sheets.step_of(db, match_id, fixture, sheet) is not :with_witness {
+      is_in_week = weeks.has(fixture.week, sheet.shot_on)
+      why = if is_in_week { "The match has moved." } else { "This wasn't shot in the agreed week." }
+      fail calls.invalid("{why} The captain has to hand it in again.")
+    }
+
     changed = "The captain has changed this sheet since you saw it. Please check it again."
     seen.check_unchanged(sheets.paper(match_id, club_id, sheet), message: changed)
     return sheet

@@ -108,13 +108,15 @@ pub type Remarks = Text where it.char_count() <= 300, "Keep that to 300 characte
 // Whose hands a sheet is in.
 pub type Step = draft | with_witness | sent_back(Reason)
 
-// `authors` has the id of everyone who has entered anything on it.
+// `authors` has the id of everyone who has entered anything on it. `moves` is how many times its
+// match had moved when a captain last saved it.
 pub data Sheet {
   shot_on: Date,
   cards: List<Card>,
   remarks: Remarks,
   authors: Set<Text>,
   step: Step,
+  moves: Int = 0,
 } where Set.of(cards.map(card => card.archer_id)).size == cards.size
 
 pub data Signature { witness_id: Text, witness: Text, at: Moment }
@@ -142,6 +144,7 @@ pub type State {
   pub seasons: store.Table<Text, Season> = store.Table(),  // by id
   // by id
   pub fixtures: store.Table<Text, Fixture, store.InMemory, FixtureIndexes> = store.Table(),
+  pub moves: store.Table<Text, Int> = store.Table(),  // how many, by match, if it has had any
   // By match and club. Each is owned by its club, and sealed.stet has the only ways to them.
   sheets: store.Table<(Text, Text), Private<Sheet>> = store.Table(),
   // By match and club. These are apart from the sheets, since everyone may know what's signed.
@@ -166,6 +169,8 @@ pub fn State.has_captain(self, club_id: Str) -> Bool {
 
   @places.all_with_key(it => it.club, club_id).to_list().any(((_, it)) => it.post is :captain)
 }
+
+pub fn State.moves_of(self, match_id: Str) -> Int { @moves.get(match_id) else 0 }
 
 pub fn State.is_signed(self, match_id: Str, club_id: Str) -> Bool {
   // The rules and the code both call this, so only this claim would notice a mistake in it.

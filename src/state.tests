@@ -57,8 +57,10 @@ fn sign_for_both(edit db: State) {
   sign(edit db, "skye", "di")
 }
 
-// These post a notice too, so that a test of another rule doesn't pass just for the lack of one.
+// These post a notice and count a move too, so that a test of another rule doesn't pass just for
+// the lack of one.
 fn put_match(edit db: State, fixture: Fixture?, id: Str = "match") {
+  if db.fixtures.get(id)?.week != fixture?.week { db.moves.put(id, db.moves_of(id) + 1) }
   if fixture is some(it) { db.fixtures.put(id, it) } else { db.fixtures.remove(id) }
   post_notice(edit db, "The match has changed.")
 }
@@ -358,6 +360,30 @@ test "it takes both captains to move a match" {
   }
 }
 
+test "every move is counted, for good" {
+  (count, is_moved) = (each(none, some(1), some(2), some(3)), each(true, false))
+  expect is_allowed_after(db => db.moves.put("match", 2), "secretary", db => {
+    if is_moved {
+      put_match(edit db, Fixture { ..a_fixture, week: next_monday })
+    }
+
+    if count is some(it) { db.moves.put("match", it) } else { db.moves.remove("match") }
+  }) == (count == 3 or (count == 2 and not is_moved))
+}
+
+test "a sheet has its match's count of moves as it's saved, and as it's signed" {
+  sheet = Sheet { ..a_sheet, remarks: "Again", moves: each(0, 1, 2) }
+  expect is_allowed_after(
+    db => db.moves.put("match", 1),
+    "ann",
+    db => put_sheet(edit db, "mull", sheet),
+  ) == (sheet.moves == 1)
+  expect is_allowed_after(db => {
+    db.moves.put("match", 1)
+    put_sheet(edit db, "mull", sheet)
+  }, "bo", sign_for_mull) == (sheet.moves == 1)
+}
+
 test "a match keeps its clubs and round, and once signed, its week" {
   changed = each(Fixture { ..a_fixture, round: :wa_18 }, Fixture { ..a_fixture, second: "yell" })
   expect not is_allowed("secretary", db => put_match(edit db, changed))
@@ -492,7 +518,10 @@ test "a ruling, a move, a match's removal and an adjustment are posted" {
       match decision {
         "call off" => db.fixtures.put("match", called_off)
         "reopen" => db.fixtures.put("match", a_fixture)
-        "move" => db.fixtures.put("match", moved)
+        "move" => {
+          db.fixtures.put("match", moved)
+          db.moves.put("match", 1)
+        }
         "remove" => db.fixtures.remove("match")
         else => db.adjustments.put(("spring", 1), penalty)
       }
