@@ -46,6 +46,7 @@ None.
 - Scores can be entered once the week begins. They can be entered and signed late, until the secretary rules on the match.
 - A sheet needs at least one score. A score of 0 counts, and a blank means that the archer didn't shoot.
 - A captain can correct a sheet until it's signed. After any move the sheet is theirs again, scores and all, until they hand it in with a day in the match's week. That's so even if the match moves back, but not if a week is only proposed.
+- A sheet that was handed in before moves were counted goes back to its captain if the notice board shows that its match may have left that week and come back since the week began. That's so even if it was handed in again afterward, since nothing says when it was.
 - What a captain types on a sheet, including new archers, comes back unsaved after a reload or a closed tab, for that account alone. It's erased when it's saved or discarded, when they sign out or another account signs in, and perhaps when their session expires. If the form has gone, or an archer with a typed score has retired, it's all listed instead, to copy.
 - A squad can have up to 500 archers, counting retired ones. A retired archer gets no new line on a sheet, but keeps a score that was saved or being typed.
 - Two archers in a squad can't have the same name, and nor can two clubs or two seasons. Capitals, extra spaces and invisible characters make no difference, but accents do.

@@ -70,7 +70,7 @@ The order, the links, that an opened score is enough to be listed, and what the 
 - A signed sheet never changes, and a signature is never taken back.
 - Only a club's captain enters its scores or changes its squad.
 - A sheet is only signed by its club's witness, who didn't enter it, and only if its day is in the agreed week.
-- Every move is counted, and a sheet is only signed if it was handed in since the last one.
+- Every move is counted, and a sheet is only signed if it was handed in since the last one. For moves from before they were counted, the first start goes by the notice board (src/old_moves.stet), which is only tested.
 - A match keeps its clubs and round. Once a sheet is signed it keeps its week and can't be removed, and once both are, it can't change at all.
 - Pars are saved just when a match opens in a handicap season, and never change. A result is made from those and the two signed sheets alone, so neither a later opening nor another time zone can change it.
 - Once one of a season's sheets is signed, its scoring can't change.
@@ -106,7 +106,7 @@ Everything else, including the whole page, that a proper request is accepted, ac
 - src/callers.tests has twelve kinds of person send every call that isn't open to all. It covers the routes that the access test notes as not tested for some callers.
 - Who is mailed a notice, and whether with an address, is tested for each thing that a secretary can do to someone in each post.
 - The table, the pars and the choice of season are compared with plain models, on generated seasons.
-- Two tests start on data that the last builds before handicaps and before squad lists saved, which is in test/before_handicaps/ and test/before_lists/.
+- Some tests start on data that earlier builds saved, which is in the folders test/before_*/. They're from before handicaps, squad lists, tidy names and counted moves.
 - The scripts in test/ run 40 clubs, squads of 500, and a club of 100 people who are all mailed, through the built server.
 
 ## Finding your way
@@ -121,7 +121,7 @@ Stet's pages are experimental.
 For a hosting service, run `stet release --verify --target x86_64-linux-gnu` and then `stet deploy docker`, which adds a Dockerfile and out/backup. Ship everything in out/, and give it these settings. `stet doc DEPLOY BACKUPS` has the rest.
 - HOST=0.0.0.0 serves other machines, and PORT is 8080 by default. HOSTS lists the names that people call it by, separated by commas, such as notes.example.com or a router's nas.lan or nas.fritz.box. The server refuses any other, apart from an address or a local name such as localhost.
 - STET_BEHIND_PROXY=https says that a proxy in front of it handles TLS. With no proxy, as on a local network, set it to `none`. Passwords and cookies then travel unencrypted.
-- DATA is the folder that it saves in, which has to be on a disk that lasts. After the first start, set DATA_THERE=1, so that it won't start empty if that disk is missing. Back it up with `out/backup --from FOLDER --to NEW_FOLDER`, and never with cp. Whoever can read that folder can read the sealed sheets. A build from before squad lists won't start on this one's data, so back it up before you upgrade.
+- DATA is the folder that it saves in, which has to be on a disk that lasts. After the first start, set DATA_THERE=1, so that it won't start empty if that disk is missing. Back it up with `out/backup --from FOLDER --to NEW_FOLDER`, and never with cp. Whoever can read that folder can read the sealed sheets. A build from before moves were counted won't start on this one's data, so back it up before you upgrade.
 - TZ is the league's time zone, such as Europe/London, which decides when each week begins and ends.
 - ADMIN_EMAIL and ADMIN_PASSWORD add a secretary. Use an address that's yours, since its mail can reset the password. If no secretary can sign in, a new address adds another.
 - SMTP is the mail relay's HOST:PORT, and SMTP_LOGIN is user:password@HOST if it needs a login. MAIL_FROM is the sender's address, and SITE_URL is where a mail's links lead.

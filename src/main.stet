@@ -18,6 +18,7 @@ import ./access
 import ./account
 import ./agenda
 import ./alerts
+import ./old_moves
 import ./old_squads
 import ./people
 import ./posts
@@ -95,6 +96,7 @@ fn main() {
     earlier_pages.remember(edit page, database.upload_folder().path)
     people.add_first_secretary()
     old_squads.hold_back_once()
+    old_moves.count_once()
 
     // Up to four cores serve requests. They share what's provided above, and each has its own
     // copy of anything that's created inside this call (stet doc SERVICE.cores).

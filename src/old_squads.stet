@@ -37,9 +37,16 @@ pub fn holds_needed(db: State) -> List<(Text, Text, List<Text>)> {
 // No sheet was saved for this match any earlier.
 fn earliest_save(id: Str, fixture: Fixture, moves: [state.Notice]) -> Moment {
   // Only the notice board shows that a match has moved, and it doesn't say from which week.
-  week = calendar.describe(fixture.week)
-  if moves.any(it => it.text.ends_with(" to {week}.")) { return made_at(id) }
+  if moves.any(it => is_move_to(it, fixture.week)) { return made_at(id) }
+  earliest_save_in_week(id, fixture)
+}
 
+pub fn is_move_to(move: state.Notice, week: time.Date) -> Bool {
+  move.text.ends_with(" to {calendar.describe(week)}.")
+}
+
+// No sheet was saved any earlier with a day in this match's week.
+pub fn earliest_save_in_week(id: Str, fixture: Fixture) -> Moment {
   // The league's time zone may have been another, but none is a day ahead of UTC.
   max(made_at(id), Moment.epoch() + 24h * (fixture.week.day_number() - 1))
 }

@@ -20,6 +20,7 @@ pub State is saved_state.Stored {
       seasons: _,
       fixtures: _,
       moves: _,
+      has_counted_old_moves: _,
       sheets: _,
       signatures: _,
       pars: _,

@@ -145,6 +145,7 @@ pub type State {
   // by id
   pub fixtures: store.Table<Text, Fixture, store.InMemory, FixtureIndexes> = store.Table(),
   pub moves: store.Table<Text, Int> = store.Table(),  // how many, by match, if it has had any
+  pub has_counted_old_moves: Bool = false,  // See old_moves.stet.
   // By match and club. Each is owned by its club, and sealed.stet has the only ways to them.
   sheets: store.Table<(Text, Text), Private<Sheet>> = store.Table(),
   // By match and club. These are apart from the sheets, since everyone may know what's signed.
