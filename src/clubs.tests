@@ -1,9 +1,11 @@
 import test_tabs { css, open_tab }
-import server/scenarios { anonymous }
+import server/scenarios { anonymous, move_clock }
 import ./account { joined, signed_in }
+import ./fixtures { add_match, add_season, march }
 import ./league { shoot_two_weeks }
 import ./main { play }
 import ./notices { newest_notice }
+import ./sheets { add_team }
 
 with scenarios
 
@@ -66,5 +68,39 @@ test "a member finds their club, whose page has its own matches" with test_tabs 
     expect tab.texts(css(".match-line .name")) == ["Unst", "Yell", "Mull", "Yell"]
     expect tab.texts(css(".outcome")) == ["2 – 2", "0 – 2"]
     expect not tab.is_visible("Squad") and not tab.is_visible("Ask to join")
+  })
+}
+
+// ## A club's matches
+
+// Returns each season on the club's page, followed by the clubs in its matches.
+fn matches_shown(club_id: Str) -> Text {
+  tab = open_tab("/clubs/{club_id}")
+  shown = tab.texts(css("main h3, .match-line .name, main .empty")).join(", ")
+  tab.close()
+  shown
+}
+
+test "a club's page has its matches, whichever season the front page shows" with test_tabs {
+  set_time_limit(2m)
+  play(() => {
+    [mull, skye, unst, yell] =
+      ["Mull", "Skye", "Unst", "Yell"].map(name => add_team(name)) else never
+    _ = add_match(add_season("Spring"), mull.id, skye.id, march(1))
+    division = add_match(add_season("Division two"), unst.id, yell.id, march(1))
+    expect matches_shown(unst.id) == "Division two, Unst, Yell"
+    expect open_tab("/").texts(css("h1")) == ["Spring"]
+
+    cup = add_match(add_season("Cup"), unst.id, mull.id, march(15))
+    expect matches_shown(unst.id) == "Cup, Unst, Mull, Division two, Unst, Yell"
+    for team in [copy unst, copy yell] { team.shoot_and_sign(division, [500]) }
+    expect matches_shown(unst.id) == "Cup, Unst, Mull, Division two, Unst, Yell"
+
+    move_clock(14 * 24h)
+    for team in [copy unst, copy mull] { team.shoot_and_sign(cup, [500]) }
+    expect matches_shown(unst.id) == "Cup, Unst, Mull"
+    expect matches_shown(yell.id) == "Division two, Unst, Yell"
+    expect matches_shown(mull.id) == "Cup, Unst, Mull, Spring, Mull, Skye"
+    expect matches_shown(add_club("Jura")) == "This club has no matches yet."
   })
 }
