@@ -4,7 +4,9 @@ import ./account { joined, signed_in }
 import ./fixtures { add_match, add_season, march }
 import ./league { shoot_two_weeks }
 import ./main { play }
+import ./matches { terms_of }
 import ./notices { newest_notice }
+import ./rulings
 import ./sheets { add_team }
 
 with scenarios
@@ -102,5 +104,100 @@ test "a club's page has its matches, whichever season the front page shows" with
     expect matches_shown(yell.id) == "Division two, Unst, Yell"
     expect matches_shown(mull.id) == "Cup, Unst, Mull, Spring, Mull, Skye"
     expect matches_shown(add_club("Jura")) == "This club has no matches yet."
+  })
+}
+
+// The seasons are added in this order.
+type Season = spring | summer | autumn
+
+type Week = Int where 0 <= it <= 2
+type Ending = unsigned | one_signed | played | walkover | called_off
+type Pairing = mull_first | mull_second | without_mull
+data Booked { season: Season, week: Week, pairing: Pairing, ending: Ending }
+type Bookings = List<Booked> where it.size <= 6
+
+table clubs_in(pairing: Pairing) -> (Str, Str) {
+  :mull_first   => ("Mull", "Skye")
+  :mull_second  => ("Yell", "Mull")
+  :without_mull => ("Skye", "Yell")
+}
+
+// Sets the matches and ends them, and returns Mull's id and those that could be set. Any two of
+// them share a club, so a week is only free again if its match was called off.
+fn play_out(drawn: [Booked]) -> (Text, List<Booked>) {
+  teams = Map.of(["Mull", "Skye", "Yell"], name => (Text(name), add_team(name)))
+  season_ids = Season.all.map(it => add_season(it.name))
+  var booked = List<Booked>(), ids = List<Text>()
+  for it in drawn {
+    if booked.any(other => other.week == it.week and other.ending is not :called_off) { continue }
+    (first, second) = clubs_in(it.pairing)
+    id = add_match(
+      season_ids[Int(it.season)],
+      teams[first].id,
+      teams[second].id,
+      march(1 + 7 * it.week),
+    )
+    if it.ending is :called_off {
+      signed_in("secretary").send(Server.rulings.call_off(terms_of(id), "Storm"))
+    }
+
+    booked.push(it)
+    ids.push(id)
+  }
+
+  move_clock(21 * 24h)
+  for i, it in booked {
+    (first, second) = clubs_in(it.pairing)
+    if it.ending is :one_signed | :played | :walkover { teams[first].shoot_and_sign(ids[i], [500]) }
+    if it.ending is :played { teams[second].shoot_and_sign(ids[i], [500]) }
+    if it.ending is :walkover {
+      signed_in("secretary").send(Server.rulings.give_walkover(terms_of(ids[i]), "No sheet"))
+    }
+  }
+
+  (teams["Mull"].id, booked)
+}
+
+// This is written from the ticket. A match brings its season along, unless it's finished and so is
+// a later one.
+fn modeled(booked: [Booked]) -> Text {
+  own = booked.filter(it => it.pairing is not :without_mull)
+  finished = own.filter(it => it.ending is :played | :walkover | :called_off)
+  current = own.filter(it => not finished.has(it) or finished.all(other => other.week <= it.week))
+  var shown = List<Text>()
+  for season in reverse Season.all {
+    if not current.any(it => it.season == season) { continue }
+    shown.push(season.name)
+    for it in own.filter(it => it.season == season).sorted_by(it => it.week) {
+      (first, second) = clubs_in(it.pairing)
+      shown.push("{first}, {second}")
+    }
+  }
+
+  if own.is_empty() { "This club has no matches yet." } else { shown.join(", ") }
+}
+
+test "however its matches fall and end, a club's page has those that a plain model gives" (
+  drawn: Bookings,
+) with test_tabs {
+  set_time_limit(2m)
+  play(() => {
+    (mull, booked) = play_out(drawn)
+    expect matches_shown(mull) == modeled(booked)
+  })
+}
+
+test "a club's page has both seasons if its latest finished matches are in one week"
+    with test_tabs {
+  set_time_limit(2m)
+  play(() => {
+    (mull, _) = play_out([
+      Booked { season: :spring, week: 1, pairing: :mull_first, ending: :called_off },
+      Booked { season: :autumn, week: 1, pairing: :mull_second, ending: :played },
+      Booked { season: :summer, week: 0, pairing: :mull_first, ending: :walkover },
+      Booked { season: :summer, week: 2, pairing: :without_mull, ending: :unsigned },
+    ])
+
+    expect matches_shown(mull) == "autumn, Yell, Mull, spring, Mull, Skye"
   })
 }
