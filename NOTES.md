@@ -72,5 +72,6 @@ None.
 - Turning down a request to join isn't posted or mailed. Nor is what a captain does about posts, or someone's leaving.
 - Only a club's captains and the secretary see its people's email addresses, apart from the one in rule 25's mail. A name is public, even if someone gives an address as theirs.
 - A club's page shows each address whole, at any width from 360 pixels.
-- A season begins with its earliest match, and a match is unfinished if it has neither a result nor a ruling. Unless another is chosen, every screen shows the season that began most recently, of those that have an unfinished match. If all that have begun are finished, it's the one of them whose last match has the latest week, even if that was called off. A tie goes to the one that was added first. Before any has begun, it's the one that was added last.
+- A season begins with its earliest match, and a match is unfinished if it has neither a result nor a ruling. Unless another is chosen, every screen but a club's page shows the season that began most recently, of those that have an unfinished match. If all that have begun are finished, it's the one of them whose last match has the latest week, even if that was called off. A tie goes to the one that was added first. Before any has begun, it's the one that was added last.
+- A club's page has each season in which it has an unfinished match, and the season of its latest finished match by week, or each of them on a tie. Each has its name and all the club's matches in it, and the one that was added last comes first, as in the season picker. A club with no match has "This club has no matches yet."
 - Witnesses are mailed when a sheet is handed in. Captains are mailed when it's sent back, when a week is proposed or changed, and when the match opens. No mail has a score in it. Mail about proposed weeks has no limit.

@@ -33,7 +33,7 @@ That tells the club, but there are things that it can't prevent:
 - Each duel awards exactly two points, to the higher total or one each for a tie, and a club's total is the sum of its duels.
 - It makes no difference which club is named first.
 
-That clubmates with the same score and par stand by name is only tested.
+That clubmates with the same score and par stand by name, whatever stray spaces it had, is only tested.
 
 **Pars** (src/pars.stet).
 - Given a club's scores with the latest first, each archer's par is the middle one of their own last five, or the higher of two middle ones. With no scores they have none.
@@ -92,6 +92,8 @@ The order, the links, that an opened score is enough to be listed, and what the 
 
 Choosing the season, adding up a club's adjustments, that no club is listed twice, and the columns for matches played and form are only tested.
 
+**A club's matches** (src/matches.stet). The server gives a club's page every match that the club has yet to finish, under its own season. Which other seasons and matches it gives, their order and what the page shows are only tested.
+
 ## What's checked as it runs
 A call that would break one of these is refused, and saves nothing.
 - A signed sheet has at least one score, none above the round's maximum, and each archer once.
@@ -105,7 +107,8 @@ Everything else, including the whole page, that a proper request is accepted, ac
 - Three tests play matches twice with different sheets, and compare what outsiders are sent. One varies everything on a sheet, and has a former captain and matches that are moved, overdue, awarded and called off.
 - src/callers.tests has twelve kinds of person send every call that isn't open to all. It covers the routes that the access test notes as not tested for some callers.
 - Who is mailed a notice, and whether with an address, is tested for each thing that a secretary can do to someone in each post.
-- The table, the pars and the choice of season are compared with plain models, on generated seasons.
+- The table, the pars, the choice of season and a club's matches are compared with plain models, on generated seasons. So is whose hands a sheet is in, as its match moves.
+- A club's page is measured in Chromium, from 360 to 1320 pixels, with addresses of up to 254 characters.
 - Some tests start on data that earlier builds saved, which is in the folders test/before_*/. They're from before handicaps, squad lists, tidy names and counted moves.
 - The scripts in test/ run 40 clubs, squads of 500, and a club of 100 people who are all mailed, through the built server.
 

@@ -79,6 +79,7 @@ header > .club-card { flex: 1 1 16rem }
 .officers dd { margin: 0; font-weight: 500; overflow-wrap: anywhere }
 
 /* Lists of matches */
+.club-matches h3 { overflow-wrap: anywhere }
 .season-picker { width: auto }
 .week { margin-top: 1.75rem; display: grid; gap: .6rem }
 .week h2 { margin: 0; font-size: 1.15rem }

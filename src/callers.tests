@@ -86,8 +86,8 @@ fn Cast.only<T: Owned>(edit self, allowed: [Who], call: ExportCall<T>) -> ignora
 const open_routes = """
   account/change_password account/join account/me account/my_name account/sign_in adjustments/list
   agenda/mine archers/list archers/one clubs/list clubs/one league/table live matches/list
-  matches/one notices/list posts/ask_to_join posts/leave reset/send_link reset/set_password
-  seasons/list session sign_out squad_lists/of_match
+  matches/of_club matches/one notices/list posts/ask_to_join posts/leave reset/send_link
+  reset/set_password seasons/list session sign_out squad_lists/of_match
   """
 
 test "each call is refused to everyone but those whom it's for" {

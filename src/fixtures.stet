@@ -102,7 +102,9 @@ export mutation draw(
 }
 
 spec fn keeps_matches(db: State, was: State) -> Bool {
-  every id: Text { was.fixtures.row(id) is none or db.fixtures.row(id) == was.fixtures.row(id) }
+  every id: Text {
+    was.fixtures.row(id) is none or db.fixtures.row(id) == was.fixtures.row(id)
+  }
 }
 
 fn insert(edit db: State, edit tx: Tx, fixture: Fixture) -> Text {

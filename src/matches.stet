@@ -148,6 +148,71 @@ export query list(db: State, now: Now, zone: ServerZone, season: Text?) -> List<
   seasons.fixtures_of(db, season_id).map(((id, fixture)) => summary(db, id, fixture, today))
 }
 
+// `matches` are one club's, earliest first.
+pub data ClubSeason { key id: Text, name: Text, matches: List<Match> }
+
+// Gives each season in which the club has an unfinished match, or one of its latest finished ones.
+export query of_club(
+  db: State,
+  now: Now,
+  zone: ServerZone,
+  club_id: Text,
+) -> List<ClubSeason> by anyone {
+  // No match that the club has yet to finish is left out.
+  claim if succeeds {
+    every id: Text {
+      if db.fixtures.row(id) is some(it)
+          and (it.first == club_id or it.second == club_id)
+          and db.seasons.row(it.season_id) is not none
+          and it.ruling is none
+          and not access.has_opened(db, id) {
+        any season in result {
+          season.id == it.season_id and (any shown in season.matches { shown.id == id })
+        }
+      }
+    }
+  }
+
+  (current, today) = (current_seasons(db, club_id), calendar.today(now, zone))
+  seasons.in_picker_order(db)
+    .filter(season => current.has(season.id))
+    .map(season => club_season(db, season, club_id, today))
+}
+
+// Returns their ids, perhaps with repeats.
+fn current_seasons(db: State, club_id: Str) -> List<Text> {
+  claim every id: Text {
+    if db.fixtures.row(id) is some(it) and it.has_club(club_id) and not db.is_finished(id, it) {
+      result.has(it.season_id)
+    }
+  }
+
+  own = db.fixtures.all().to_list().filter(((_, it)) => it.has_club(club_id))
+  latest = own.filter(((id, it)) => db.is_finished(id, it)).map(((_, it)) => it.week).max()
+  current = own.filter(((id, it)) => not db.is_finished(id, it) or it.week == latest)
+  prove every id: Text {
+    if db.fixtures.row(id) is some(it) and it.has_club(club_id) {
+      any found in own { found.0 == id and found.1 == it }
+    }
+  }
+
+  current.map(((_, it)) => copy it.season_id)
+}
+
+fn club_season(db: State, season: seasons.Season, club_id: Str, today: Date) -> ClubSeason {
+  claim if succeeds {
+    result.id == season.id and every id: Text {
+      if db.fixtures.row(id) is some(it) and it.has_club(club_id) and it.season_id == season.id {
+        any shown in result.matches { shown.id == id }
+      }
+    }
+  }
+
+  own = seasons.fixtures_of(db, season.id).filter(((_, it)) => it.has_club(club_id))
+  matches = own.map(((id, it)) => summary(db, id, it, today))
+  ClubSeason { id: season.id, name: season.name, matches }
+}
+
 // What a sheet says besides its scores.
 pub data Footnote { shot_on: Date, remarks: Text, signed: Signed? }
 

@@ -4,6 +4,7 @@ import server/scenarios { TestClient, becomes_true, wait }
 import ./account { joined, joined_at, signed_in }
 import ./agenda { tasks_of }
 import ./clubs { add_club }
+import ./fixtures { add_match, add_season, march }
 import ./main { play }
 import ./notices { newest_notice }
 import ./people { invited }
@@ -360,9 +361,10 @@ test "wherever a club's page has an address, it's whole, whatever its length and
     tab.click(role(:option, "{name} ({stranger})"))
     expect widths_that_hide(tab, [stranger]) == []
 
-    // A captain has the squad beside the people.
+    // A captain has the squad beside the people. No other long name may widen the page either.
     captain = appointed("cal", mull, :captain)
     captain.send(Server.squads.add(mull, name.first_bytes(60)))
+    _ = add_match(add_season(name.first_bytes(60)), mull, add_club(name.first_bytes(60)), march(1))
     expect widths_that_hide(captain.open_tab("/clubs/{mull}"), [member, applicant]) == []
   })
 }

@@ -15,8 +15,18 @@ pub data Seasons { newest_first: List<Season>, shown: Season? }
 
 export query list(db: State, now: Now, zone: ServerZone, season: Text?) -> Seasons by anyone {
   shown_id = chosen(db, season, calendar.today(now, zone))
-  newest_first = db.seasons.all().reversed().keys().map(id => find(db, id))
+  newest_first = in_picker_order(db)
   Seasons { shown: newest_first.first_where(it => it.id == shown_id), newest_first }
+}
+
+pub fn in_picker_order(db: State) -> List<Season> {
+  claim if succeeds {
+    every id: Text {
+      db.seasons.row(id) is none or (any it in result { it.id == id })
+    }
+  }
+
+  db.seasons.all().reversed().keys().map(id => find(db, id))
 }
 
 // Returns the season that was asked for. Otherwise it's the unfinished one that began last, so that
@@ -48,7 +58,7 @@ fn span_of(db: State, season_id: Str) -> Span? {
     season_id,
     first_week: try match_weeks.min(),
     last_week: try match_weeks.max(),
-    is_finished: fixtures.all(((id, it)) => it.ruling is not none or db.is_signed_by_both(id, it)),
+    is_finished: fixtures.all(((id, it)) => db.is_finished(id, it)),
   }
 }
 

@@ -181,7 +181,15 @@ export mutation save(
   var authors = saved?.authors else Set<Text>()
   authors.add(tx.user_id)
   step: Step = if is_for_witness { :with_witness } else { :draft }
-  sheet = Sheet { shot_on, cards, remarks: entries.remarks, authors, step, moves: db.moves_of(match_id) }
+  sheet = Sheet {
+    shot_on,
+    cards,
+    remarks: entries.remarks,
+    authors,
+    step,
+    moves: db.moves_of(match_id),
+  }
+
   db.put_sheet(match_id, club_id, sheet)
   if is_for_witness and step_of(db, match_id, fixture, saved) is not :with_witness {
     alerts.tell(db, edit tx, club_id, :witness, match_id, :to_sign)

@@ -145,7 +145,7 @@ pub type State {
   // by id
   pub fixtures: store.Table<Text, Fixture, store.InMemory, FixtureIndexes> = store.Table(),
   pub moves: store.Table<Text, Int> = store.Table(),  // how many, by match, if it has had any
-  pub has_counted_old_moves: Bool = false,  // See old_moves.stet.
+  pub has_counted_old_moves: Bool = false,            // See old_moves.stet.
   // By match and club. Each is owned by its club, and sealed.stet has the only ways to them.
   sheets: store.Table<(Text, Text), Private<Sheet>> = store.Table(),
   // By match and club. These are apart from the sheets, since everyone may know what's signed.
@@ -191,6 +191,10 @@ pub fn State.has_any_signature(self, match_id: Str, fixture: Fixture) -> Bool {
 
 pub fn State.is_signed_by_both(self, match_id: Str, fixture: Fixture) -> Bool {
   @is_signed(match_id, fixture.first) and @is_signed(match_id, fixture.second)
+}
+
+pub fn State.is_finished(self, match_id: Str, fixture: Fixture) -> Bool {
+  fixture.ruling is not none or @is_signed_by_both(match_id, fixture)
 }
 
 pub fn State.is_handicap(self, fixture: Fixture) -> Bool {

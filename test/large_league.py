@@ -19,3 +19,7 @@ with tempfile.TemporaryDirectory() as folder:
         assert len(secretary.call("matches/list")) == CLUBS * (CLUBS - 1) // 2
         assert len(secretary.call("league/table")) == CLUBS
         print(f"The matches and the table took {time.monotonic() - started:.3f} s.")
+
+        started = time.monotonic()
+        assert [len(it["matches"]) for it in secretary.call("matches/of_club", club_id=clubs[0])] == [CLUBS - 1]
+        print(f"One club's matches took {time.monotonic() - started:.3f} s.")

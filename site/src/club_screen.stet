@@ -13,8 +13,7 @@ import ./pennant { Pennant }
 
 view ClubScreen(id: Text) at "/clubs/{id}" in Layout {
   live page = await Server.clubs.one(id)
-  live all_matches = await Server.matches.list(none)
-  live own_matches = @all_matches.filter(it => it.first.club.id == id or it.second.club.id == id)
+  live seasons = await Server.matches.of_club(id)
   var is_editing = false
   var is_appointing = false
 
@@ -56,12 +55,12 @@ view ClubScreen(id: Text) at "/clubs/{id}" in Layout {
       </section>
     }
   </div>
-  <section>
-    <h2>"This season's matches"</h2>
-    if @own_matches.is_empty() {
-      <p class="empty">"This club has no matches this season."</p>
-    } else {
-      <MatchList matches={@own_matches}/>
+  <section class="club-matches">
+    <h2>"Matches"</h2>
+    if @seasons.is_empty() { <p class="empty">"This club has no matches yet."</p> }
+    for season in @seasons {
+      <h3>{season.name}</h3>
+      <MatchList matches={season.matches}/>
     }
   </section>
   if @is_editing {
