@@ -1,3 +1,4 @@
+import tasks
 import test_tabs { css }
 import server/scenarios { becomes_true, checkpoint, kill, move_clock, start, wait }
 import ./account { signed_in }
@@ -125,6 +126,23 @@ test "a match that's moved and moved back has to be handed in again" with test_t
     witness.click("Sign as witness")
     witness.click("Sign and seal")
     expect sheet_seen_by(mull.witness, id).signed is not none
+  })
+}
+
+test "of a move and a signature that race, exactly one wins" {
+  play(() => {
+    (id, mull, _) = mull_against_skye()
+    mull.hand_in(id, [500])
+    racers = [
+      mull.witness.new_call(Server.signing.sign(paper_seen_by(mull.witness, id))),
+      signed_in("secretary").new_call(Server.moving.set_week(terms_of(id), march(8))),
+    ]
+    simulate(only: [], () => {
+      won = tasks.map_index(2, i => racers[i].send().status() == 200)
+      expect won[0] != won[1]
+      summary = public_page(id).summary
+      expect summary.first.is_signed == won[0] and (summary.week == march(8)) == won[1]
+    })
   })
 }
 
