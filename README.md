@@ -33,7 +33,7 @@ That tells the club, but there are things that it can't prevent:
 - Each duel awards exactly two points, to the higher total or one each for a tie, and a club's total is the sum of its duels.
 - It makes no difference which club is named first.
 
-That clubmates with the same score and par stand by name, whatever stray spaces it had, is only tested.
+That clubmates with the same score and par stand by name, ignoring stray spaces, is only tested.
 
 **Pars** (src/pars.stet).
 - Given a club's scores with the latest first, each archer's par is the middle one of their own last five, or the higher of two middle ones. With no scores they have none.
@@ -78,7 +78,7 @@ The order, the links, that an opened score is enough to be listed, and what the 
 - A walkover only goes to a club that's in the match and has signed, when the other hasn't. That it waits for the end of the week, in the league's time zone, is proved of the one mutation that gives it.
 - A post is given by that club's captain or a secretary, and never to themselves.
 - While a club has a captain, only its captains bring anyone in.
-- When a secretary gives a post, a notice under their name says who, which post and which club, and whether they came from outside. It says nothing else, so it has no address. A notice is also posted when a secretary removes or renames one of a club's people, and for a ruling, a move, a match's removal, an adjustment and a change of scoring. The words of those are only tested.
+- When a secretary gives a post, a notice under their name says who, which post and which club, and whether they came from outside. It says nothing else, so it has no address, unless that's what someone gave as their name. A notice is also posted when a secretary removes or renames one of a club's people, and for a ruling, a move, a match's removal, an adjustment and a change of scoring. The words of those are only tested.
 - Notices and adjustments are never rewritten.
 
 **Who may do what** (src/access.stet). A caller counts as a secretary just when their account has that role, and each post allows just the actions in a club that NOTES.md gives it. In a club's list of people, only its captains and the secretary see the email addresses. Disabling an account ends its post. A secretary may bring someone into a club just when it has no captain, or they're one of its captains. That each route asks about the right action is only tested, except where a rule above covers it.
@@ -108,7 +108,7 @@ Everything else, including the whole page, that a proper request is accepted, ac
 - src/callers.tests has twelve kinds of person send every call that isn't open to all. It covers the routes that the access test notes as not tested for some callers.
 - Who is mailed a notice, and whether with an address, is tested for each thing that a secretary can do to someone in each post.
 - The table, the pars, the choice of season and a club's matches are compared with plain models, on generated seasons. So is whose hands a sheet is in, as its match moves.
-- A club's page is measured in Chromium, from 360 to 1320 pixels, with addresses of up to 254 characters.
+- A club's page is measured in Chromium, at every 40 pixels from 360 to 1320, with addresses of up to 254 characters.
 - Some tests start on data that earlier builds saved, which is in the folders test/before_*/. They're from before handicaps, squad lists, tidy names and counted moves.
 - The scripts in test/ run 40 clubs, squads of 500, and a club of 100 people who are all mailed, through the built server.
 
