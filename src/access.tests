@@ -5,15 +5,16 @@ import server/two_worlds
 import ./account { joined, signed_in }
 import ./clubs { add_club }
 import ./duels { Score }
-import ./fixtures { add_match, add_season, march }
+import ./fixtures { add_match, march }
 import ./main { play }
 import ./matches { terms_of }
 import ./people { invited }
 import ./posts { Holder, appointed, holder }
-import ./sheets { Team, mull_against_skye, paper_seen_by }
+import ./seasons { add_season }
 import ./squads
 import ./signing
 import ./moving
+import ./teams { Team, mull_against_skye, paper_seen_by }
 
 // This fails if a club can see or change what's another's, or use what's the secretary's. It finds
 // each export by itself. What the league publishes is listed here.
@@ -93,7 +94,7 @@ test "nobody outside a club can tell what's on a sheet that only it has signed" 
 
 fn signed_with(team: Team, match_id: Str, scores: [Score]) -> Reply {
   team.hand_in(match_id, scores)
-  team.witness.post_call(Server.signing.sign(paper_seen_by(team.witness, match_id)))
+  team.witness.post_call(team.signing(match_id))
 }
 
 // This is for the calls whose arguments two_worlds can't make up.

@@ -1,11 +1,12 @@
 import test_tabs { css }
 import server/scenarios { anonymous, becomes_true, move_clock }
 import ./account { signed_in }
-import ./fixtures { add_match, add_season, march }
+import ./fixtures { add_match, march }
 import ./league { rows_in, shoot_two_weeks }
 import ./main { play }
 import ./notices { newest_notice }
-import ./sheets { add_team, mull_against_skye }
+import ./seasons { add_season }
+import ./teams { add_team, mull_against_skye }
 
 with scenarios
 

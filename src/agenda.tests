@@ -8,8 +8,8 @@ import ./matches { terms_of }
 import ./moving
 import ./posts { appointed }
 import ./rulings
-import ./sheets { mull_against_skye, paper_seen_by, sheet_seen_by }
 import ./signing
+import ./teams { mull_against_skye, paper_seen_by, sheet_seen_by }
 
 with scenarios
 
@@ -62,7 +62,7 @@ test "whatever befalls a match, its witness is asked to sign just when that woul
 
     (for_captain, for_witness) = (sheet_seen_by(mull.captain, id), sheet_seen_by(mull.witness, id))
     is_asked = [mull.captain, mull.witness].map(it => not tasks_of(it).is_empty())
-    signing = Server.signing.sign(paper_seen_by(mull.witness, id))
+    signing = mull.signing(id)
     is_signed = mull.witness.post_call(signing).status() == 200
     expect for_witness.may_sign == is_signed and is_asked[1] == is_signed
 

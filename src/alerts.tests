@@ -2,17 +2,18 @@ import calls { Seen }
 import server/scenarios { Checkpoint, anonymous, checkpoint, kill, set_peer, start, wait }
 import ./account { joined, mailed_code, signed_in }
 import ./clubs { add_club }
-import ./fixtures { add_match, add_season, march }
+import ./fixtures { add_match, march }
 import ./main { play }
 import ./matches { terms_of }
 import ./moving
 import ./notices { newest_notice }
 import ./reset
 import ./posts { GivenPost, Holder, appointed, captain_decides, holder, invite_ann, let_in }
-import ./sheets { Team, add_team, mull_against_skye, paper_seen_by }
+import ./seasons { add_season }
 import ./squads
 import ./signing
 import ./people { invited }
+import ./teams { Team, add_team, mull_against_skye, paper_seen_by }
 
 with scenarios
 

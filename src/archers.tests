@@ -3,14 +3,15 @@ import test_tabs { css, open_tab }
 import server/scenarios
 import server/scenarios { anonymous, move_clock }
 import ./account { signed_in }
-import ./fixtures { add_season, march }
+import ./fixtures { march }
 import ./league { rows_in, shoot_two_weeks }
 import ./main { play }
 import ./matches { public_page, terms_of }
-import ./pars { archer_id, par_on_form, rivals, sign }
+import ./pars { par_on_form }
 import ./rulings
-import ./sheets { Team, mull_against_skye }
+import ./seasons { add_season }
 import ./squads
+import ./teams { Team, archer_id, mull_against_skye, rivals }
 
 with scenarios
 
@@ -123,7 +124,7 @@ test "a sealed score is in no par and on no page, until its match opens" {
     league.meet("Ann 400", "Dee 480")
     league.next_week()
     (sealed, secretary) = (league.add_match(), signed_in("secretary"))
-    sign(league.mull, sealed, "Ann 590, Zed 300")
+    league.mull.shoot_and_sign_by_name(sealed, "Ann 590, Zed 300")
     league.next_week()
     secretary.send(Server.rulings.give_walkover(terms_of(sealed), "No sheet"))
     (mull, next) = (copy league.mull, league.add_match())
@@ -142,7 +143,7 @@ test "a sealed score is in no par and on no page, until its match opens" {
 
     secretary.send(Server.rulings.reopen(terms_of(sealed)))
     move_clock(24h)
-    sign(league.skye, sealed, "Dee 480")
+    league.skye.shoot_and_sign_by_name(sealed, "Dee 480")
     expect scores_on_page(mull, "Ann") == [590, 400] and scores_on_page(mull, "Zed") == [300]
     expect ["Ann", "Zed"].map(name => par_on_form(mull, next, name)) == [some(400), none]
     league.next_week(after: 144h)

@@ -9,13 +9,14 @@ import ./main { play }
 import ./matches { terms_of }
 import ./people { invited }
 import ./posts { holder, let_in }
-import ./sheets { Team, add_team, mull_against_skye, paper_seen_by }
 import ./squads
 import ./seasons
 import ./adjustments
 import ./moving
 import ./rulings
 import ./signing
+import ./teams { Team, add_team, mull_against_skye, paper_seen_by }
+import ./sheets
 
 with scenarios
 
@@ -165,7 +166,7 @@ fn try_a_match(edit cast: Cast, id: Str, mull: Team) {
   cast.only([:member, :witness, :captain, :rival_witness, :rival_captain], Server.sheets.own(id))
   cast.only([:witness], Server.signing.send_back(paper_seen_by(mull.witness, id), "Check it"))
   mull.hand_in(id, [501])
-  cast.only([:witness], Server.signing.sign(paper_seen_by(mull.witness, id)))
+  cast.only([:witness], mull.signing(id))
 
   move_clock(168h)
   cast.only([:secretary], Server.rulings.give_walkover(terms_of(id), "No sheet"))

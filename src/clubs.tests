@@ -1,13 +1,14 @@
 import test_tabs { css, open_tab }
 import server/scenarios { anonymous, move_clock }
 import ./account { joined, signed_in }
-import ./fixtures { add_match, add_season, march }
+import ./fixtures { add_match, march }
 import ./league { shoot_two_weeks }
 import ./main { play }
 import ./matches { terms_of }
 import ./notices { newest_notice }
 import ./rulings
-import ./sheets { add_team }
+import ./seasons { add_season }
+import ./teams { add_team }
 
 with scenarios
 

@@ -9,16 +9,13 @@ import ./main { play }
 import ./matches { terms_of }
 import ./moving
 import ./posts { appointed }
-import ./sheets { add_team }
+import ./seasons { add_season }
+import ./teams { add_team }
 
 with scenarios
 
 // Scenes start on Monday, March 1.
 pub fn march(day: Int) -> Date { Date.of(2027, 3, day) else panic("March has no such day") }
-
-pub fn add_season(name: Str, scoring: state.Scoring = :level) -> Text {
-  signed_in("secretary").send(Server.seasons.add(name, scoring))
-}
 
 pub fn add_match(season: Str, first: Str, second: Str, day: Date) -> Text {
   signed_in("secretary").send(Server.fixtures.add(season, first, second, :portsmouth, day))

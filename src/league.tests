@@ -1,14 +1,15 @@
 import test_tabs { BrowserTab, css, open_tab }
 import time { Date }
 import server/scenarios { anonymous, move_clock }
-import ./fixtures { add_match, add_season, march }
+import ./fixtures { add_match, march }
 import ./account { signed_in }
 import ./duels { Score, cards }
 import ./main { play }
 import ./matches { terms_of }
 import ./rulings
-import ./sheets { Team, add_team }
+import ./seasons { add_season }
 import ./state { Adjustment, PointsChange, Ruling, Sheet, Signature }
+import ./teams { Team, add_team, signed_in_team }
 
 with scenarios
 
@@ -72,10 +73,7 @@ test "a club's form is its last five matches" with test_tabs {
     (season, mull, skye) = (add_season("Spring"), add_team("Mull"), add_team("Skye"))
     for week, score in [100, 100, 300, 300, 200, 300] {
       // They sign in each week, since a session doesn't last for six.
-      [home, away] = [(mull, "mull"), (skye, "skye")].map(((team, name)) => {
-        Team { ..team, captain: signed_in("{name}-captain"), witness: signed_in("{name}-witness") }
-      }) else never
-
+      (home, away) = (signed_in_team(mull.id, "Mull"), signed_in_team(skye.id, "Skye"))
       id = add_match(season, mull.id, skye.id, march(1).plus_days(7 * week) else never)
       home.shoot_and_sign(id, [score])
       away.shoot_and_sign(id, [200])

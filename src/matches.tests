@@ -4,8 +4,8 @@ import test_tabs { css, open_tab }
 import server/scenarios { anonymous, becomes_true }
 import ./main { play }
 import ./fixtures { march }
-import ./sheets { Newcomer, mull_against_skye, paper_seen_by }
-import ./signing
+import ./sheets { Newcomer }
+import ./teams { mull_against_skye }
 
 with scenarios
 
@@ -23,7 +23,7 @@ test "a match opens to everyone with the second signature, and not before" {
     expect sealed.summary.first.is_signed and not sealed.summary.second.is_signed
     expect sealed.summary.first.points is none and sealed.summary.second.points is none
 
-    skye.witness.send(Server.signing.sign(paper_seen_by(skye.witness, id)))
+    skye.sign(id)
     page = public_page(id)
     expect page.summary.stage is :played
     expect page.summary.first.points == 5 and page.summary.second.points == 1
@@ -41,7 +41,7 @@ test "of clubmates who tie for the last place, the first in the alphabet takes i
       it.newcomers.push(Newcomer { row: 2, name: earlier, score: 500 })
     })
 
-    mull.witness.send(Server.signing.sign(paper_seen_by(mull.witness, id)))
+    mull.sign(id)
     skye.shoot_and_sign(id, [400])
     expect (public_page(id).opened else never).comparison.duels[0].first.name == earlier
   })
@@ -53,7 +53,7 @@ test "two witnesses who sign at the same moment open the match" {
       (id, mull, skye) = mull_against_skye()
       racers = [mull, skye].map(team => {
         team.hand_in(id, [500])
-        team.witness.new_call(Server.signing.sign(paper_seen_by(team.witness, id)))
+        team.witness.new_call(team.signing(id))
       })
 
       expect tasks.map_index(2, i => racers[i].send().status()) == [200, 200]

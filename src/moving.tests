@@ -9,8 +9,9 @@ import ./main { play }
 import ./matches { public_page, terms_of }
 import ./notices { newest_notice }
 import ./rulings
-import ./sheets { Team, add_team, mull_against_skye, paper_seen_by, scores_seen_by, sheet_seen_by }
 import ./signing
+import ./teams { Team, add_team, mull_against_skye, paper_seen_by, scores_seen_by, sheet_seen_by }
+import ./sheets
 
 with scenarios
 
@@ -72,8 +73,7 @@ test "scores from the old week can't be signed once a match has moved" {
     mull.hand_in(id, [500])
     signed_in("secretary").send(Server.moving.set_week(terms_of(id), march(8)))
     move_clock(168h)
-    expect mull.witness.send(Server.signing.sign(paper_seen_by(mull.witness, id))) fails e
-      and e.message.starts_with("This wasn't shot in the agreed week.")
+    expect mull.sign(id) fails e and e.message.starts_with("This wasn't shot in the agreed week.")
     expect (sheet_seen_by(mull.captain, id).editor else never).entries.shot_on is none
   })
 }
@@ -111,7 +111,7 @@ test "a match that's moved and moved back has to be handed in again" with test_t
     skye.captain.send(Server.moving.accept(terms_of(id)))
     signed_in("secretary").send(Server.moving.set_week(terms_of(id), march(1)))
     expect tasks_of(mull.witness).is_empty()
-    signing = Server.signing.sign(paper_seen_by(mull.witness, id))
+    signing = mull.signing(id)
     expect mull.witness.send(signing) fails e
       and e.message == "The match has moved. The captain has to hand it in again."
     witness.click("Sign and seal")
@@ -134,7 +134,7 @@ test "of a move and a signature that race, exactly one wins" {
     (id, mull, _) = mull_against_skye()
     mull.hand_in(id, [500])
     racers = [
-      mull.witness.new_call(Server.signing.sign(paper_seen_by(mull.witness, id))),
+      mull.witness.new_call(mull.signing(id)),
       signed_in("secretary").new_call(Server.moving.set_week(terms_of(id), march(8))),
     ]
     simulate(only: [], () => {
@@ -153,7 +153,7 @@ test "a sheet stays with the witness if another week is only proposed and declin
     mull.captain.send(Server.moving.propose(terms_of(id), march(8)))
     skye.captain.send(Server.moving.drop_proposal(terms_of(id)))
     expect tasks_of(mull.witness) == ["Check and sign the sheet against Skye."]
-    mull.witness.send(Server.signing.sign(paper_seen_by(mull.witness, id)))
+    mull.sign(id)
   })
 }
 
@@ -259,7 +259,7 @@ test "whatever happens to a match, its witness has the sheet just when a plain m
       expect scores_seen_by(mull.captain, id) == [500]
     }
 
-    signing = Server.signing.sign(paper_seen_by(mull.witness, id))
+    signing = mull.signing(id)
     expect (mull.witness.post_call(signing).status() == 200) == is_with_witness
   })
 }

@@ -1,20 +1,19 @@
 import calls { Edit }
-import test_tabs { css, open_tab }
+import test_tabs { css }
 import server/scenarios { anonymous, move_clock }
 import ./account { signed_in }
 import ./clubs { Badge, ClubDetails, add_club }
-import ./fixtures { add_match, add_season, march }
+import ./fixtures { add_match, march }
 import ./main { play }
 import ./matches { public_page }
 import ./notices { newest_notice }
-import ./old_squads { team }
-import ./pars { archer_id }
 import ./posts { holder }
-import ./sheets { Newcomer, Team, paper_seen_by }
-import ./signing
-import ./squad_lists { team_of }
+import ./seasons { add_season }
+import ./sheets { Newcomer }
 import ./squads
 import ./state
+import ./teams { Team, add_team, archer_id, paper_seen_by, signed_in_team }
+import ./squad_lists
 
 with scenarios
 
@@ -42,8 +41,8 @@ test "a stray space doesn't take a duel from a clubmate" {
   (zed, are_newcomers) = (each(" Zed", "\u{a0}Zed"), each(false, true))
   play(() => {
     names: List<state.Name> = [zed, "Bo  Young", "Bo Adams", "Ann"]
-    mull = team_of("Mull", if are_newcomers { [] } else { names })
-    skye = team_of("Skye", ["Dee", "Ed"])
+    mull = add_team("Mull", archers: if are_newcomers { [] } else { names })
+    skye = add_team("Skye", archers: ["Dee", "Ed"])
     id = add_match(add_season("Spring"), mull.id, skye.id, march(1))
     if are_newcomers {
       mull.hand_in_edited(id, it => {
@@ -55,7 +54,7 @@ test "a stray space doesn't take a duel from a clubmate" {
       mull.hand_in(id, [500, 500, 500, 500])
     }
 
-    mull.witness.send(Server.signing.sign(paper_seen_by(mull.witness, id)))
+    mull.sign(id)
     skye.shoot_and_sign(id, [490, 480])
     expect met_in(id) == ["Ann v Dee: 2", "Bo Adams v Ed: 2", "Bo Young", "Zed"]
   })
@@ -63,7 +62,7 @@ test "a stray space doesn't take a duel from a clubmate" {
 
 test "a line break in a name is saved as a space, and a space doesn't put a club first" {
   play(() => {
-    club = team_of("Skye", ["Al\nBo"])
+    club = add_team("Skye", archers: ["Al\nBo"])
     expect club.captain.send(Server.squads.list(club.id))[0].name == "Al Bo"
     for name in ["Al\nBo", " Unst"] { _ = add_club(name) }
     expect club_names() == ["Al Bo", "Skye", "Unst"]
@@ -96,7 +95,7 @@ test "however a name is spaced, and wherever it's typed, it's saved as if it wer
 ) {
   set_time_limit(2m)
   play(() => {
-    (mull, secretary) = (team_of("Mull", ["Bo Bell", "Cy"]), signed_in("secretary"))
+    (mull, secretary) = (add_team("Mull", archers: ["Bo Bell", "Cy"]), signed_in("secretary"))
     added = add_club(spacing.spell("Bo", "Adams"))
     cy = ClubDetails { name: "Cy", island: "Cy" }
     renaming = Edit.of(cy, ClubDetails { ..cy, name: spacing.spell("Bo", "Young") })
@@ -118,7 +117,7 @@ test "however a name is spaced, and wherever it's typed, it's saved as if it wer
 
 test "a space that has no width doesn't move a name either" {
   play(() => {
-    mull = team_of("Mull", ["Zed", "\u{200b}Bo", "\u{200b} Cy \u{feff}", "Ann"])
+    mull = add_team("Mull", archers: ["Zed", "\u{200b}Bo", "\u{200b} Cy \u{feff}", "Ann"])
     expect mull.captain.send(Server.squads.list(mull.id)).map(it => copy it.name)
       == ["Ann", "\u{200b}Bo", "Cy", "Zed"]
   })
@@ -149,7 +148,8 @@ test "an old result and its notices stand, and the next match has the names in o
     expect board.has(" Unst joined the league.")
     expect board.has("mull-captain is now a captain of Mull.")
 
-    (mull, skye) = (team(opened.first.club.id, "mull"), team(opened.second.club.id, "skye"))
+    (mull, skye) =
+      (signed_in_team(opened.first.club.id, "Mull"), signed_in_team(opened.second.club.id, "Skye"))
     id = add_match(public_page(opened.id).season.id, mull.id, skye.id, march(8))
     expect listed_in(id) == ["Ann", " Zed"]
     mull.shoot_and_sign(id, [500, 500])
@@ -165,14 +165,14 @@ const unst_in_order: List<Text> = ["Al Bo", "Al\nZo", "Bo Adams", "Bo  Young", "
 test "an old sheet keeps its order until it's saved again, though the lists beside it don't" {
   is_saved_again = each(false, true)
   on_old_data((_, sealed) => {
-    unst = team(sealed.first.club.id, "unst")
+    unst = signed_in_team(sealed.first.club.id, "Unst")
     expect listed_in(sealed.id) == unst_in_order
     expect unst.captain.send(Server.squads.list(unst.id)).map(it => copy it.name) == unst_in_order
     if is_saved_again {
       unst.hand_in_edited(sealed.id, _ => {})
     }
 
-    unst.witness.send(Server.signing.sign(paper_seen_by(unst.witness, sealed.id)))
+    unst.sign(sealed.id)
     order = if is_saved_again { unst_in_order } else { unst_as_saved }
     expect met_in(sealed.id) == ["{order[0]} v Ed: 2"] + order[1..]
   })
@@ -181,8 +181,8 @@ test "an old sheet keeps its order until it's saved again, though the lists besi
 test "each list of clubs or archers sorts old names as if they had no stray spaces" with test_tabs {
   set_time_limit(2m)
   on_old_data((_, sealed) => {
-    unst = team(sealed.first.club.id, "unst")
-    unst.witness.send(Server.signing.sign(paper_seen_by(unst.witness, sealed.id)))
+    unst = signed_in_team(sealed.first.club.id, "Unst")
+    unst.sign(sealed.id)
     clubs: List<Text> = ["Mull", "Skye", "Unst", "Yell"]
     tab = signed_in("secretary").open_tab("/clubs")
     expect tab.texts(css(".club-card h2")) == clubs
@@ -205,7 +205,7 @@ test "each list of clubs or archers sorts old names as if they had no stray spac
 
 test "an old name can be kept or changed, and losing its stray space isn't news" {
   on_old_data((opened, sealed) => {
-    mull = team(opened.first.club.id, "mull")
+    mull = signed_in_team(opened.first.club.id, "Mull")
     zed = archer_id(mull, " Zed")
     mull.captain.send(Server.squads.set_retired(mull.id, zed, true))
     expect mull.captain.send(Server.squads.rename(mull.id, zed, Edit.of(" Zed", " Zed"))) == "Zed"

@@ -5,9 +5,7 @@ import ./fixtures { march }
 import ./main { play }
 import ./matches { terms_of }
 import ./moving
-import ./old_squads { team }
-import ./sheets { Team, paper_seen_by, scores_seen_by, sheet_seen_by }
-import ./signing
+import ./teams { Team, scores_seen_by, sheet_seen_by, signed_in_team }
 
 with scenarios
 
@@ -28,13 +26,13 @@ test "an old sheet stays with its witness, unless its match may have moved since
   play(files: [("data/state.0", old_log), ("data/state.1", old_other_log)], () => {
     move_clock(144h)
     fixture = copy anonymous().send(Server.matches.list(none))[index]
-    (id, club) = (fixture.id, team(fixture.first.club.id, name))
+    (id, club) = (fixture.id, signed_in_team(fixture.first.club.id, name))
     if fixture.week != march(1) {
       signed_in("secretary").send(Server.moving.set_week(terms_of(id), march(1)))
     }
 
     expect may_sign(club, id) == is_kept and scores_seen_by(club.captain, id) == [500]
-    signing = Server.signing.sign(paper_seen_by(club.witness, id))
+    signing = club.signing(id)
     if not is_kept {
       expect club.witness.send(signing) fails e and e.message.starts_with("The match has moved.")
       club.hand_in_edited(id, _ => {})

@@ -3,12 +3,11 @@ import ./account { signed_in }
 import ./fixtures { add_match, march }
 import ./main { play }
 import ./matches { terms_of }
-import ./pars { sign }
 import ./rulings
 import ./seasons
-import ./sheets { Team }
 import ./squad_lists { others_listed }
 import ./squads
+import ./teams { signed_in_team }
 
 with scenarios
 
@@ -21,10 +20,6 @@ with scenarios
 const old_log: [u8] = embed "../test/before_lists/state.0"
 const old_other_log: [u8] = embed "../test/before_lists/state.1"
 
-pub fn team(club_id: Str, name: Str) -> Team {
-  Team { id: club_id, captain: signed_in("{name}-captain"), witness: signed_in("{name}-witness") }
-}
-
 test "an old archer is listed, unless they could have been added on a sheet that's still sealed" {
   play(files: [("data/state.0", old_log), ("data/state.1", old_other_log)], () => {
     move_clock(170h)
@@ -35,7 +30,8 @@ test "an old archer is listed, unless they could have been added on a sheet that
     expect moved.week == march(22) and others_listed(moved.id).is_empty()
 
     // One who is added now is listed, and a later start holds nobody else back.
-    (mull, skye) = (team(sealed.first.club.id, "mull"), team(sealed.second.club.id, "skye"))
+    (mull, skye) =
+      (signed_in_team(sealed.first.club.id, "Mull"), signed_in_team(sealed.second.club.id, "Skye"))
     mull.captain.send(Server.squads.add(mull.id, "Eve"))
     kill()
     start([])
@@ -45,7 +41,7 @@ test "an old archer is listed, unless they could have been added on a sheet that
     signed_in("secretary").send(Server.rulings.remove(terms_of(moved.id)))
     expect others_listed(add_match(season, moved.first.club.id, skye.id, march(22))).is_empty()
 
-    sign(skye, sealed.id, "Dee 480")
+    skye.shoot_and_sign_by_name(sealed.id, "Dee 480")
     expect others_listed(add_match(season, mull.id, skye.id, march(15)))
       == ["Ann", "Bo", "Dot", "Eve", "Zed"]
   })

@@ -1,90 +1,24 @@
 import calls { Edit }
 import tasks
 import test_tabs { css, open_tab, role }
-import time { Date }
+import time
 import zone
 import server/scenarios { anonymous, move_clock, start }
-import ../share/rounds
 import ./account { signed_in }
 import ./clubs
 import ./duels { described }
-import ./fixtures { add_match, add_season, march }
+import ./fixtures { add_match, march }
 import ./league { rows_in }
 import ./main { play }
 import ./matches { public_page, terms_of }
 import ./moving
 import ./rulings
-import ./sheets { Newcomer, Team, add_team, paper_seen_by, sheet_seen_by }
-import ./signing
 import ./squads
 import ./state { Sheet, Signature }
-import ./seasons
+import ./seasons { add_season }
+import ./teams { Rivals, Team, archer_id, rivals, sheet_seen_by, signed_in_team }
 
 with scenarios
-
-// Two clubs, and the season that their next match is put in.
-pub data Rivals { mull: Team, skye: Team, season: Text, monday: Date }
-
-pub fn rivals(scoring: state.Scoring = :handicap) -> Rivals {
-  Rivals {
-    mull: add_team("Mull"),
-    skye: add_team("Skye"),
-    season: add_season("Spring", scoring),
-    monday: march(1),
-  }
-}
-
-// They sign in again, since a session doesn't last for six weeks.
-pub fn Rivals.next_week(edit self, after: Duration = 168h) {
-  move_clock(after)
-  @monday = @monday.plus_days(7) else never
-  @mull = Team { ..@mull, captain: signed_in("mull-captain"), witness: signed_in("mull-witness") }
-  @skye = Team { ..@skye, captain: signed_in("skye-captain"), witness: signed_in("skye-witness") }
-}
-
-pub fn Rivals.add_match(self, round: rounds.Round = :portsmouth) -> Text {
-  signed_in("secretary").send(Server.fixtures.add(@season, @mull.id, @skye.id, round, @monday))
-}
-
-// Adds a match in this week, and opens it.
-pub fn Rivals.meet(
-  self,
-  mull: Str,
-  skye: Str,
-  round: rounds.Round = :portsmouth,
-) -> ignorable Text {
-  id = @add_match(round)
-  sign(@mull, id, mull)
-  sign(@skye, id, skye)
-  id
-}
-
-pub fn sign(team: Team, match_id: Str, sheet: Str) {
-  hand_in(team, match_id, sheet)
-  team.witness.send(Server.signing.sign(paper_seen_by(team.witness, match_id)))
-}
-
-// Hands in a sheet such as "Ann 440, Bo 400". Anyone who isn't in the squad joins it.
-pub fn hand_in(team: Team, match_id: Str, sheet: Str) {
-  shown = sheet_seen_by(team.captain, match_id).editor else panic("they can't edit it")
-  team.hand_in_edited(match_id, it => {
-    it.shot_on = shown.days.first()
-    for row, line in sheet.split_text(", ").list() {
-      (name, some(digits)) = line.cut(' ') else never
-      score = Score(digits.to_int() else never)
-      if shown.archers.find_where(archer => archer.name == name) is some(i) {
-        it.lines[i].score = score
-      } else {
-        it.newcomers.push(Newcomer { row, name, score })
-      }
-    }
-  })
-}
-
-pub fn archer_id(team: Team, name: Str) -> Text {
-  squad = team.captain.send(Server.squads.list(team.id))
-  (squad.first_where(it => it.name == name) else panic("they aren't in the squad")).id
-}
 
 pub fn par_on_form(team: Team, match_id: Str, name: Str) -> Score? {
   pars = sheet_seen_by(team.captain, match_id).pars else panic("the form has no pars")
@@ -177,7 +111,7 @@ fn skye_is_late(edit league: Rivals) -> Text {
   league.meet("Ann 400", "Dee 480")
   league.next_week()
   late = league.add_match()
-  sign(league.mull, late, "Ann 460")
+  league.mull.shoot_and_sign_by_name(late, "Ann 460")
   late
 }
 
@@ -191,10 +125,10 @@ test "a score counts if its match opened before the week began, and no time zone
     var league = rivals()
     late = skye_is_late(edit league)
     move_clock(if opening is :on_sunday { to_monday - 30m } else { to_monday + 30m })
-    if opening is not :afterward { sign(league.skye, late, "Dee 480") }
+    if opening is not :afterward { league.skye.shoot_and_sign_by_name(late, "Dee 480") }
     league.next_week(after: 1h)
     id = league.meet("Ann 450", "Dee 500")
-    if opening is :afterward { sign(league.skye, late, "Dee 480") }
+    if opening is :afterward { league.skye.shoot_and_sign_by_name(late, "Dee 480") }
     expect duels_of(id)
       == [if opening is :on_sunday { "Ann +20 0–2 Dee +0" } else { "Ann +80 2–0 Dee +0" }]
 
@@ -211,14 +145,14 @@ test "a match that moves has the pars of its new week" {
     var league = rivals()
     late = skye_is_late(edit league)
     league.next_week()
-    sign(league.skye, late, "Dee 480")
+    league.skye.shoot_and_sign_by_name(late, "Dee 480")
     id = league.add_match()
     expect par_on_form(league.mull, id, "Ann") == 400
     signed_in("secretary").send(Server.moving.set_week(terms_of(id), march(22)))
     league.next_week()
     expect par_on_form(league.mull, id, "Ann") == 460
-    sign(league.mull, id, "Ann 450")
-    sign(league.skye, id, "Dee 500")
+    league.mull.shoot_and_sign_by_name(id, "Ann 450")
+    league.skye.shoot_and_sign_by_name(id, "Dee 500")
     expect duels_of(id) == ["Ann +20 0–2 Dee +0"]
   })
 }
@@ -227,18 +161,18 @@ test "a clock that's put back changes no result, and no match counts toward its 
   play(() => {
     var league = rivals()
     late = skye_is_late(edit league)
-    hand_in(league.skye, late, "Dee 480")
+    league.skye.hand_in_by_name(late, "Dee 480")
     league.next_week()
     id = league.add_match()
-    hand_in(league.mull, id, "Ann 450")
-    hand_in(league.skye, id, "Dee 500")
+    league.mull.hand_in_by_name(id, "Ann 450")
+    league.skye.hand_in_by_name(id, "Dee 500")
     move_clock(-24h)
     for (team, signed) in [
       (copy league.mull, copy id),
       (copy league.skye, copy id),
       (copy league.skye, late),
     ] {
-      team.witness.send(Server.signing.sign(paper_seen_by(team.witness, signed)))
+      team.sign(signed)
     }
 
     expect duels_of(id) == ["Ann +80 2–0 Dee +0"]
@@ -251,12 +185,9 @@ test "two witnesses who sign at the same moment open a handicap match with its p
     league.meet("Ann 400", "Dee 480")
     league.next_week()
     id = league.add_match()
-    hand_in(league.mull, id, "Ann 450")
-    hand_in(league.skye, id, "Dee 500")
-    racers = [league.mull.witness, league.skye.witness].map(witness => {
-      witness.new_call(Server.signing.sign(paper_seen_by(witness, id)))
-    })
-
+    league.mull.hand_in_by_name(id, "Ann 450")
+    league.skye.hand_in_by_name(id, "Dee 500")
+    racers = [league.mull, league.skye].map(team => team.witness.new_call(team.signing(id)))
     simulate(only: [], () => {
       expect tasks.map_index(2, i => racers[i].send().status()) == [200, 200]
       expect duels_of(id) == ["Ann +80 2–0 Dee +0"]
@@ -352,15 +283,8 @@ test "a season that was saved before handicaps is level, and its scores make par
     tab.click("Ann")
     expect rows_in(tab, ".shoots") == ["Mar 1 – Mar 7, 2027 Skye Portsmouth Used for par 512 2"]
 
-    [mull, skye] = anonymous().send(Server.clubs.list()).map(club => {
-      name = club.name.lower_ascii()
-      Team {
-        id: club.id,
-        captain: signed_in("{name}-captain"),
-        witness: signed_in("{name}-witness"),
-      }
-    }) else never
-
+    badges = anonymous().send(Server.clubs.list())
+    [mull, skye] = badges.map(club => signed_in_team(club.id, club.name)) else never
     id = add_match(add_season("Summer", :handicap), mull.id, skye.id, march(8))
     expect par_on_form(mull, id, "Ann") == 512
     mull.shoot_and_sign(id, [505])

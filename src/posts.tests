@@ -4,12 +4,14 @@ import server/scenarios { TestClient, becomes_true, wait }
 import ./account { joined, joined_at, signed_in }
 import ./agenda { tasks_of }
 import ./clubs { add_club }
-import ./fixtures { add_match, add_season, march }
+import ./fixtures { add_match, march }
 import ./main { play }
 import ./notices { newest_notice }
 import ./people { invited }
-import ./sheets { mull_against_skye, scores_seen_by, sheet_seen_by }
+import ./seasons { add_season }
 import ./squads
+import ./teams { mull_against_skye, scores_seen_by, sheet_seen_by }
+import ./sheets
 
 with scenarios
 

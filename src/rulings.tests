@@ -1,14 +1,16 @@
 import test_tabs { css, open_tab }
 import server/scenarios { anonymous, move_clock }
 import ./account { signed_in }
-import ./fixtures { add_match, add_season, march }
+import ./fixtures { add_match, march }
 import ./league { rows_in }
 import ./main { play }
 import ./matches { public_page, terms_of }
 import ./moving
 import ./notices { newest_notice }
-import ./sheets { Team, mull_against_skye, paper_seen_by, sheet_seen_by }
+import ./seasons { add_season }
 import ./signing
+import ./teams { Team, mull_against_skye, sheet_seen_by }
+import ./sheets
 
 with scenarios
 
@@ -48,7 +50,7 @@ test "nothing happens in a match that's been ruled on, until it's reopened" {
   play(() => {
     ((id, mull, skye), secretary) = (mull_against_skye(), signed_in("secretary"))
     mull.hand_in(id, [500])
-    signing = Server.signing.sign(paper_seen_by(mull.witness, id))
+    signing = mull.signing(id)
     saving = Server.sheets.save(id, skye.id, skye.entering(id, [400]), true)
     secretary.send(Server.rulings.call_off(terms_of(id), "Storm"))
     expect newest_notice() == "Mull v Skye was called off: Storm"

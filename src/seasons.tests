@@ -2,16 +2,19 @@ import tasks
 import test_tabs { css, open_tab }
 import server/scenarios { anonymous, wait }
 import ./account { signed_in }
-import ./fixtures { add_match, add_season, march }
+import ./fixtures { add_match, march }
 import ./main { play }
 import ./matches { public_page, terms_of }
 import ./notices { newest_notice }
 import ./rulings
-import ./sheets { add_team, mull_against_skye, paper_seen_by }
-import ./signing
 import ./state { Ruling, Signature }
+import ./teams { add_team, mull_against_skye }
 
 with scenarios
+
+pub fn add_season(name: Str, scoring: Scoring = :level) -> Text {
+  signed_in("secretary").send(Server.seasons.add(name, scoring))
+}
 
 // The seasons are added in this order.
 type Added = first | second | third
@@ -122,7 +125,7 @@ test "the secretary can change a season's scoring until a sheet is signed" with 
     tab.click("Seasons")
     tab.click("Change scoring")
     tab.type("Scoring", "Level")
-    mull.witness.send(Server.signing.sign(paper_seen_by(mull.witness, id)))
+    mull.sign(id)
     wait(20s)
     tab.click("Save")
     expect tab.is_visible(too_late)
@@ -150,10 +153,7 @@ test "a change of scoring that races a signature is saved before it, or not at a
     (id, mull, _) = mull_against_skye()
     mull.hand_in(id, [500])
     changing = Server.seasons.set_scoring(public_page(id).season.id, Edit.of(:level, :handicap))
-    racers = [
-      mull.witness.new_call(Server.signing.sign(paper_seen_by(mull.witness, id))),
-      signed_in("secretary").new_call(changing),
-    ]
+    racers = [mull.witness.new_call(mull.signing(id)), signed_in("secretary").new_call(changing)]
     simulate(only: [], () => {
       replies = tasks.map_index(2, i => racers[i].send())
       expect replies[0].status() == 200

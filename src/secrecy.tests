@@ -1,20 +1,22 @@
-import calls { Edit, Seen }
+import time { Date }
 import server/scenarios { Reply, checkpoint, move_clock, stored_rows, wait }
 import server/two_worlds
 import ./access { all_try, confirming_the_witness, outsiders_of }
 import ./account { signed_in }
 import ./archers
 import ./duels { Score }
-import ./fixtures { add_match, add_season, march }
+import ./fixtures { add_match, march }
 import ./main { play }
 import ./matches { public_page, terms_of }
 import ./posts { holder, let_in }
-import ./sheets { Newcomer, Team, add_team, mull_against_skye, paper_seen_by }
+import ./seasons { add_season }
+import ./sheets { Entries, Newcomer }
 import ./signing
 import ./squad_lists
 import ./squads
 import ./rulings
 import ./moving
+import ./teams { Team, add_team, mull_against_skye, paper_seen_by }
 
 with scenarios
 
@@ -24,21 +26,22 @@ data Shoot { day: Int, scores: List<Score>, newcomers: List<Text>, remarks: Text
 const calm = Shoot { day: 0, scores: [510, 480], newcomers: ["Ailsa"], remarks: "Dead calm" }
 const windy = Shoot { day: 1, scores: [90], newcomers: ["Brodie", "Calum"], remarks: "A gale" }
 
-fn hand_in(team: Team, match_id: Str, shoot: Shoot) {
-  week = public_page(match_id).summary.week
-  team.hand_in_edited(match_id, it => {
-    it.shot_on = week.plus_days(shoot.day)
-    it.remarks = shoot.remarks
-    for i, score in shoot.scores { it.lines[i].score = score }
-    for row, name in shoot.newcomers {
-      it.newcomers.push(Newcomer { row, name: "{name} of {week}", score: 400 + shoot.day })
-    }
-  })
+fn Shoot.fill_in(self, edit entries: Entries, week: Date) {
+  entries.shot_on = week.plus_days(@day)
+  entries.remarks = @remarks
+  for i, score in @scores { entries.lines[i].score = score }
+  for row, name in @newcomers {
+    entries.newcomers.push(Newcomer { row, name: "{name} of {week}", score: 400 + @day })
+  }
 }
 
 // Hands in a sheet for each match, and has the last sent back.
 fn hand_in_all(team: Team, match_ids: [Text], shoot: Shoot) -> Reply {
-  for id in match_ids { hand_in(team, id, shoot) }
+  for id in match_ids {
+    week = public_page(id).summary.week
+    team.hand_in_edited(id, it => shoot.fill_in(edit it, week))
+  }
+
   last = paper_seen_by(team.witness, match_ids.last() else never)
   team.witness.post_call(Server.signing.send_back(last, "Was it really {shoot.remarks}?"))
 }
@@ -63,9 +66,7 @@ test "nobody outside a club can tell what's on its sheets, whatever becomes of t
       () => hand_in_all(mull, ids, windy),
     )
 
-    for id in [won[..], called_off[..]] {
-      mull.witness.send(Server.signing.sign(paper_seen_by(mull.witness, id)))
-    }
+    for id in [won[..], called_off[..]] { mull.sign(id) }
 
     skye.shoot_and_sign(lost, [500])
     for id in [won[..], lost[..]] {
@@ -125,7 +126,7 @@ test "what's on a sheet reaches no mail, no log and no public table" {
     ((id, mull, skye), since) = (mull_against_skye(), checkpoint())
     _ = hand_in_all(mull, [id], calm)
     mull.hand_in_edited(id, it => it.lines[0].score = 509)
-    mull.witness.send(Server.signing.sign(paper_seen_by(mull.witness, id)))
+    mull.sign(id)
     skye.shoot_and_sign(id, [500])
     wait(30s)
     expect since.places_reached("Mull v Skye").size == 4

@@ -1,67 +1,13 @@
-import calls { Seen }
 import test_tabs { BrowserTab, css, role }
-import server/scenarios { TestClient, anonymous, kill, move_clock, start, wait }
+import server/scenarios { anonymous, kill, move_clock, start, wait }
 import ./account { joined, sign_in_by_form, signed_in }
-import ./clubs { add_club }
-import ./fixtures { add_match, add_season, march }
+import ./fixtures { march }
 import ./main { play }
-import ./posts { appointed, holder, let_in }
+import ./posts { holder, let_in }
 import ./signing
+import ./teams { Team, add_team, mull_against_skye, paper_seen_by, scores_seen_by, sheet_seen_by }
 
 with scenarios
-
-pub data Team { id: Text, captain: TestClient, witness: TestClient }
-
-// Adds a club with a captain, a witness, and archers such as "Mull 1" to "Mull 5".
-pub fn add_team(name: Str) -> Team {
-  id = add_club(name)
-  captain = appointed("{name.lower_ascii()}-captain", id, :captain)
-  for number in 1..=5 { captain.send(Server.squads.add(id, "{name} {number}")) }
-  Team { id, captain, witness: let_in(captain, "{name.lower_ascii()}-witness", id, :witness) }
-}
-
-// Returns a match between Mull and Skye in the week that has this day of March, and those clubs.
-pub fn mull_against_skye(day: Int = 1) -> (Text, Team, Team) {
-  (mull, skye) = (add_team("Mull"), add_team("Skye"))
-  (add_match(add_season("Spring"), mull.id, skye.id, march(day)), mull, skye)
-}
-
-pub fn sheet_seen_by(client: TestClient, match_id: Str) -> OwnSheet {
-  client.send(Server.sheets.own(match_id))
-}
-
-// Gives the scores to the squad's first archers, on the latest day that's offered.
-pub fn Team.entering(self, match_id: Str, scores: [Score]) -> Edit<Entries> {
-  shown = sheet_seen_by(@captain, match_id).editor else panic("they can't edit it")
-  var typed = Entries { ..shown.entries, shot_on: shown.days.last() }
-  for i, edit line in typed.lines { line.score = scores.get(i) }
-  Edit.of(shown.entries, typed)
-}
-
-pub fn Team.hand_in(self, match_id: Str, scores: [Score]) {
-  _ = @captain.send(Server.sheets.save(match_id, @id, @entering(match_id, scores), true))
-}
-
-// Hands in the sheet as it stands, once `change` has edited it.
-pub fn Team.hand_in_edited(self, match_id: Str, change: fn(edit Entries)) {
-  shown = sheet_seen_by(@captain, match_id).editor else panic("they can't edit it")
-  var typed = copy shown.entries
-  change(edit typed)
-  _ = @captain.send(Server.sheets.save(match_id, @id, Edit.of(shown.entries, typed), true))
-}
-
-pub fn paper_seen_by(client: TestClient, match_id: Str) -> Seen<Paper> {
-  Seen.of(sheet_seen_by(client, match_id).paper else panic("nothing has been entered"))
-}
-
-pub fn Team.shoot_and_sign(self, match_id: Str, scores: [Score]) {
-  @hand_in(match_id, scores)
-  @witness.send(Server.signing.sign(paper_seen_by(@witness, match_id)))
-}
-
-pub fn scores_seen_by(client: TestClient, match_id: Str) -> List<Score> {
-  (sheet_seen_by(client, match_id).paper?.cards else []).map(card => card.score)
-}
 
 test "a sheet is seen by its own club, and by nobody else" {
   play(() => {

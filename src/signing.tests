@@ -7,8 +7,8 @@ import ./duels { Card }
 import ./fixtures { march }
 import ./main { play }
 import ./posts { holder, let_in }
-import ./sheets { Team, mull_against_skye, paper_seen_by, scores_seen_by, sheet_seen_by }
 import ./squads
+import ./teams { Team, mull_against_skye, paper_seen_by, scores_seen_by, sheet_seen_by }
 
 with scenarios
 
@@ -66,7 +66,7 @@ test "a witness can't sign a draft, or scores that have changed since they looke
   play(() => {
     (id, mull, _) = mull_against_skye()
     mull.hand_in(id, [500])
-    signing = Server.signing.sign(paper_seen_by(mull.witness, id))
+    signing = mull.signing(id)
     _ = mull.captain.send(Server.sheets.save(id, mull.id, mull.entering(id, [500]), false))
     expect mull.witness.send(signing) fails e and e.message.contains("with the captain")
     mull.hand_in(id, [590])
@@ -98,7 +98,7 @@ test "a witness can't sign or send back a day, remarks or names that they weren'
       expect mull.witness.send(call) fails e and e.message.contains("changed this sheet")
     }
 
-    mull.witness.send(Server.signing.sign(paper_seen_by(mull.witness, id)))
+    mull.sign(id)
   })
 }
 
@@ -108,7 +108,7 @@ test "of a correction and a signature that race, exactly one wins" {
       (id, mull, _) = mull_against_skye()
       mull.hand_in(id, [500])
       racers = [
-        mull.witness.new_call(Server.signing.sign(paper_seen_by(mull.witness, id))),
+        mull.witness.new_call(mull.signing(id)),
         mull.captain.new_call(Server.sheets.save(id, mull.id, mull.entering(id, [600]), true)),
       ]
       won = tasks.map_index(2, i => racers[i].send().status() == 200)
@@ -123,7 +123,7 @@ test "a signature is saved once, even if the server crashes or its disk fails" {
   play(() => {
     (id, mull, _) = mull_against_skye()
     mull.hand_in(id, [500])
-    signing = Server.signing.sign(paper_seen_by(mull.witness, id))
+    signing = mull.signing(id)
     same_call = mull.witness.with_header("idempotency-key", "first-signature")
     _ = simulate(() => same_call.post_call(signing))
     same_call.send(signing)

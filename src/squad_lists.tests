@@ -2,17 +2,16 @@ import calls { Edit }
 import test_tabs { BrowserTab, css, open_tab }
 import server/scenarios { anonymous, kill, move_clock, start, wait }
 import ./account { signed_in }
-import ./clubs { add_club }
-import ./fixtures { add_match, add_season, march }
+import ./fixtures { add_match, march }
 import ./main { play }
 import ./matches { public_page, terms_of }
 import ./moving
-import ./pars { Rivals, archer_id, hand_in, par_on_form, rivals, sign }
-import ./posts { appointed, let_in }
+import ./pars { par_on_form }
 import ./rulings
-import ./sheets { Team, mull_against_skye }
+import ./seasons { add_season }
 import ./squads
 import ./state { Name }
+import ./teams { Rivals, Team, add_team, archer_id, mull_against_skye, rivals }
 
 with scenarios
 
@@ -30,13 +29,6 @@ fn set_retired(team: Team, name: Str, is_retired: Bool) {
   team.captain.send(Server.squads.set_retired(team.id, archer_id(team, name), is_retired))
 }
 
-pub fn team_of(name: Str, archers: [Name]) -> Team {
-  id = add_club(name)
-  captain = appointed("{name.lower_ascii()}-captain", id, :captain)
-  for archer in archers { captain.send(Server.squads.add(id, archer)) }
-  Team { id, captain, witness: let_in(captain, "{name.lower_ascii()}-witness", id, :witness) }
-}
-
 // Returns each club's name, and then what's under it.
 fn shown(tab: BrowserTab) -> Text {
   tab.texts(css(".squad-lists h3, .squad-lists li, .squad-lists .sides p")).join(", ")
@@ -45,7 +37,10 @@ fn shown(tab: BrowserTab) -> Text {
 test "everyone sees both squads, and what a captain does to one shows at once" with test_tabs {
   set_time_limit(2m)
   play(() => {
-    (mull, skye) = (team_of("Mull", ["Fay", "Cal", "Émile", "ann", "Bo"]), team_of("Skye", []))
+    (mull, skye) = (
+      add_team("Mull", archers: ["Fay", "Cal", "Émile", "ann", "Bo"]),
+      add_team("Skye", archers: []),
+    )
     set_retired(mull, "Bo", true)
     address = "/matches/{add_match(add_season("Spring"), mull.id, skye.id, march(8))}"
     visitor = open_tab(address)
@@ -76,7 +71,7 @@ test "the lists go with a ruling or a result, and return if the ruling is taken 
     with test_tabs {
   set_time_limit(2m)
   play(() => {
-    (mull, skye) = (team_of("Mull", ["Ann", "Bo"]), team_of("Skye", ["Dee"]))
+    (mull, skye) = (add_team("Mull", archers: ["Ann", "Bo"]), add_team("Skye", archers: ["Dee"]))
     id = add_match(add_season("Spring"), mull.id, skye.id, march(1))
     (tab, secretary) = (open_tab("/matches/{id}"), signed_in("secretary"))
     both = "Mull, Ann, Bo, Skye, Dee"
@@ -85,14 +80,14 @@ test "the lists go with a ruling or a result, and return if the ruling is taken 
     expect shown_soon(tab) == ""
     secretary.send(Server.rulings.reopen(terms_of(id)))
     expect shown_soon(tab) == both
-    sign(mull, id, "Ann 500")
+    mull.shoot_and_sign_by_name(id, "Ann 500")
     expect shown_soon(tab) == both and tab.count(css(".squad-lists a")) == 0
     move_clock(168h)
     secretary.send(Server.rulings.give_walkover(terms_of(id), "No sheet"))
     expect shown_soon(tab) == ""
     secretary.send(Server.rulings.reopen(terms_of(id)))
     expect shown_soon(tab) == both
-    sign(skye, id, "Dee 480")
+    skye.shoot_and_sign_by_name(id, "Dee 480")
     expect shown_soon(tab) == "" and tab.texts(css(".duels .name")) == ["Ann", "Dee"]
   })
 }
@@ -117,14 +112,15 @@ const may_change = "Pars can still change before this week begins."
 // Cal shoots 550 on a WA 18, and then Ann 400. On March 15 she shoots 460, in a match that Skye has
 // yet to sign. This returns that match, and the next week's.
 fn three_weeks() -> (Rivals, Text, Text) {
-  (mull, skye) = (team_of("Mull", ["Ann", "Bo", "Cal"]), team_of("Skye", ["Dee"]))
+  (mull, skye) =
+    (add_team("Mull", archers: ["Ann", "Bo", "Cal"]), add_team("Skye", archers: ["Dee"]))
   var league = Rivals { mull, skye, season: add_season("Spring", :handicap), monday: march(1) }
   league.meet("Cal 550", "Dee 500", round: :wa_18)
   league.next_week()
   league.meet("Ann 400", "Dee 480")
   league.next_week()
   late = league.add_match()
-  sign(league.mull, late, "Ann 460")
+  league.mull.shoot_and_sign_by_name(late, "Ann 460")
   next = add_match(league.season, league.mull.id, league.skye.id, march(22))
   (league, late, next)
 }
@@ -142,14 +138,14 @@ test "a listed par can change until the week begins, and is the one that the mat
     expect shown(tab) == with_anns_par(400) and tab.is_visible(may_change)
     expect tab.texts(css(".squad-lists a")) == ["Ann", "Cal", "Dee"]
     move_clock(48h)
-    sign(league.skye, late, "Dee 470")
+    league.skye.shoot_and_sign_by_name(late, "Dee 470")
     expect shown_soon(tab) == with_anns_par(460) and tab.is_visible(may_change)
     move_clock(120h)
     tab.reload()
     expect shown(tab) == with_anns_par(460) and not tab.is_visible(may_change)
 
-    sign(league.mull, id, "Ann 450, Bo 1")
-    sign(league.skye, id, "Dee 500")
+    league.mull.shoot_and_sign_by_name(id, "Ann 450, Bo 1")
+    league.skye.shoot_and_sign_by_name(id, "Dee 500")
     tab.reload()
     expect tab.texts(css(".working")) == ["Shot 450 Par 460 Head start 20", "Shot 500 Par 480"]
   })
@@ -161,7 +157,7 @@ test "a listed par is that of the match's week, and follows an archer who is ren
   play(() => {
     (league, late, id) = three_weeks()
     move_clock(168h)
-    sign(league.skye, late, "Dee 470")
+    league.skye.shoot_and_sign_by_name(late, "Dee 470")
     tab = open_tab("/matches/{id}")
     expect shown(tab) == with_anns_par(400) and not tab.is_visible(may_change)
     expect par_on_form(league.mull, id, "Ann") == 400
@@ -207,9 +203,9 @@ test "a level match is sent no pars, and a change to a squad changes no result" 
 
 test "a club whose archers were all added on a sealed sheet has nobody to list" with test_tabs {
   play(() => {
-    (mull, skye) = (team_of("Mull", []), team_of("Skye", []))
+    (mull, skye) = (add_team("Mull", archers: []), add_team("Skye", archers: []))
     id = add_match(add_season("Spring"), mull.id, skye.id, march(1))
-    sign(mull, id, "Ailsa 500")
+    mull.shoot_and_sign_by_name(id, "Ailsa 500")
     tab = skye.captain.open_tab("/matches/{id}")
     expect shown(tab) == "Mull, No archers yet., Skye, No archers yet."
     expect not tab.received_text().contains("Ailsa")
@@ -221,14 +217,14 @@ test "a sheet's newcomer is listed once its match opens, even if they were taken
     var league = rivals()
     (mull, sealed) = (copy league.mull, league.add_match())
     mull.captain.send(Server.squads.add(mull.id, "Bo"))
-    hand_in(mull, sealed, "Bo 500, Yann 400, Zed 300")
+    mull.hand_in_by_name(sealed, "Bo 500, Yann 400, Zed 300")
     expect others_listed(sealed) == ["Bo"]
     mull.hand_in_edited(sealed, it => it.lines[it.lines.size - 1].score = none)
-    sign(mull, sealed, "Bo 510")
+    mull.shoot_and_sign_by_name(sealed, "Bo 510")
     league.next_week()
     next = league.add_match()
     expect others_listed(sealed) == ["Bo"] and others_listed(next) == ["Bo"]
-    sign(league.skye, sealed, "Dee 480")
+    league.skye.shoot_and_sign_by_name(sealed, "Dee 480")
     expect others_listed(next) == ["Bo", "Yann", "Zed"]
   })
 }
@@ -241,7 +237,7 @@ test "whatever becomes of a sealed sheet, its newcomer isn't listed until they'v
   play(() => {
     var league = rivals()
     sealed = league.add_match()
-    hand_in(league.mull, sealed, "Zed 300")
+    league.mull.hand_in_by_name(sealed, "Zed 300")
     league.next_week()
     (mull, next, secretary) = (copy league.mull, league.add_match(), signed_in("secretary"))
     match fate {
@@ -255,16 +251,16 @@ test "whatever becomes of a sealed sheet, its newcomer isn't listed until they'v
       :moved => secretary.send(Server.moving.set_week(terms_of(sealed), march(22)))
       :called_off => secretary.send(Server.rulings.call_off(terms_of(sealed), "Storm"))
       :walkover => {
-        sign(mull, sealed, "Zed 300")
+        mull.shoot_and_sign_by_name(sealed, "Zed 300")
         secretary.send(Server.rulings.give_walkover(terms_of(sealed), "No sheet"))
       }
       :removed => secretary.send(Server.rulings.remove(terms_of(sealed)))
     }
 
     name = if fate is :renamed { "Zoe" } else { "Zed" }
-    sign(mull, next, "{name} 310")
+    mull.shoot_and_sign_by_name(next, "{name} 310")
     expect others_listed(next).is_empty()
-    sign(league.skye, next, "Dee 480")
+    league.skye.shoot_and_sign_by_name(next, "Dee 480")
     league.next_week()
     expect others_listed(league.add_match()) == [name]
   })

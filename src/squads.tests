@@ -2,9 +2,9 @@ import test_tabs { css }
 import server/scenarios
 import ./account { signed_in }
 import ./clubs { add_club }
-import ./fixtures { add_season }
 import ./main { play }
 import ./posts { appointed, let_in }
+import ./seasons { add_season }
 
 with scenarios
 
