@@ -10,10 +10,10 @@ import ./notices { newest_notice }
 import ./posts { holder }
 import ./seasons { add_season }
 import ./sheets { Newcomer }
+import ./squad_lists { listed_in }
 import ./squads
 import ./state
 import ./teams { Team, add_team, archer_id, paper_seen_by, signed_in_team }
-import ./squad_lists
 
 with scenarios
 
@@ -22,11 +22,6 @@ fn met_in(match_id: Str) -> List<Text> {
   compared = (public_page(match_id).opened else panic("it hasn't opened")).comparison
   compared.duels.map(it => "{it.first.name} v {it.second.name}: {it.first_points}")
     + compared.first_reserves.map(it => copy it.name)
-}
-
-fn listed_in(match_id: Str) -> List<Text> {
-  lists = anonymous().send(Server.squad_lists.of_match(match_id)) else panic("it has no lists")
-  lists.first.archers.map(it => copy it.name)
 }
 
 fn names_on_sheet(team: Team, match_id: Str) -> List<Text> {
@@ -40,7 +35,7 @@ fn club_names() -> List<Text> {
 test "a stray space doesn't take a duel from a clubmate" {
   (zed, are_newcomers) = (each(" Zed", "\u{a0}Zed"), each(false, true))
   play(() => {
-    names: List<state.Name> = [zed, "Bo  Young", "Bo Adams", "Ann"]
+    names: List<Text> = [zed, "Bo  Young", "Bo Adams", "Ann"]
     mull = add_team("Mull", archers: if are_newcomers { [] } else { names })
     skye = add_team("Skye", archers: ["Dee", "Ed"])
     id = add_match(add_season("Spring"), mull.id, skye.id, march(1))

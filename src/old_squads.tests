@@ -5,9 +5,9 @@ import ./main { play }
 import ./matches { terms_of }
 import ./rulings
 import ./seasons
-import ./squad_lists { others_listed }
+import ./squad_lists { listed_in }
 import ./squads
-import ./teams { signed_in_team }
+import ./teams { signed_in_team, usual_archers }
 
 with scenarios
 
@@ -20,14 +20,14 @@ with scenarios
 const old_log: [u8] = embed "../test/before_lists/state.0"
 const old_other_log: [u8] = embed "../test/before_lists/state.1"
 
+fn mulls_list(others: [Text]) -> List<Text> { (usual_archers("Mull") + others).sorted() }
+
 test "an old archer is listed, unless they could have been added on a sheet that's still sealed" {
   play(files: [("data/state.0", old_log), ("data/state.1", old_other_log)], () => {
     move_clock(170h)
     [_, sealed, moved] = anonymous().send(Server.matches.list(none)) else never
-    lists = anonymous().send(Server.squad_lists.of_match(sealed.id)) else never
-    expect lists.first.archers.map(it => it.name[..]).join(", ")
-      == "Ann, Bo, Mull 1, Mull 2, Mull 3, Mull 4, Mull 5"
-    expect moved.week == march(22) and others_listed(moved.id).is_empty()
+    expect listed_in(sealed.id) == mulls_list(["Ann", "Bo"])
+    expect moved.week == march(22) and listed_in(moved.id) == usual_archers("Yell")
 
     // One who is added now is listed, and a later start holds nobody else back.
     (mull, skye) =
@@ -35,15 +35,16 @@ test "an old archer is listed, unless they could have been added on a sheet that
     mull.captain.send(Server.squads.add(mull.id, "Eve"))
     kill()
     start([])
-    expect others_listed(sealed.id) == ["Ann", "Bo", "Eve"]
+    expect listed_in(sealed.id) == mulls_list(["Ann", "Bo", "Eve"])
 
     season = (anonymous().send(Server.seasons.list(none)).shown else never).id
     signed_in("secretary").send(Server.rulings.remove(terms_of(moved.id)))
-    expect others_listed(add_match(season, moved.first.club.id, skye.id, march(22))).is_empty()
+    expect listed_in(add_match(season, moved.first.club.id, skye.id, march(22)))
+      == usual_archers("Yell")
 
     skye.shoot_and_sign_by_name(sealed.id, "Dee 480")
-    expect others_listed(add_match(season, mull.id, skye.id, march(15)))
-      == ["Ann", "Bo", "Dot", "Eve", "Zed"]
+    expect listed_in(add_match(season, mull.id, skye.id, march(15)))
+      == mulls_list(["Ann", "Bo", "Dot", "Eve", "Zed"])
   })
 }
 

@@ -11,14 +11,14 @@ import ./rulings
 import ./seasons { add_season }
 import ./squads
 import ./state { Name }
-import ./teams { Rivals, Team, add_team, archer_id, mull_against_skye, rivals }
+import ./teams { Rivals, Team, add_team, archer_id, mull_against_skye, rivals, usual_archers }
 
 with scenarios
 
-// Returns the first club's names, apart from the five that every test's team begins with.
-pub fn others_listed(match_id: Str) -> List<Text> {
+// Returns the names in the first club's list.
+pub fn listed_in(match_id: Str) -> List<Text> {
   lists = anonymous().send(Server.squad_lists.of_match(match_id)) else panic("it has no lists")
-  lists.first.archers.map(it => copy it.name).filter(name => not name.contains(" "))
+  lists.first.archers.map(it => copy it.name)
 }
 
 fn rename(team: Team, was: Name, now: Name) {
@@ -218,14 +218,15 @@ test "a sheet's newcomer is listed once its match opens, even if they were taken
     (mull, sealed) = (copy league.mull, league.add_match())
     mull.captain.send(Server.squads.add(mull.id, "Bo"))
     mull.hand_in_by_name(sealed, "Bo 500, Yann 400, Zed 300")
-    expect others_listed(sealed) == ["Bo"]
+    without_newcomers = [Text("Bo")] + usual_archers("Mull")
+    expect listed_in(sealed) == without_newcomers
     mull.hand_in_edited(sealed, it => it.lines[it.lines.size - 1].score = none)
     mull.shoot_and_sign_by_name(sealed, "Bo 510")
     league.next_week()
     next = league.add_match()
-    expect others_listed(sealed) == ["Bo"] and others_listed(next) == ["Bo"]
+    expect listed_in(sealed) == without_newcomers and listed_in(next) == without_newcomers
     league.skye.shoot_and_sign_by_name(sealed, "Dee 480")
-    expect others_listed(next) == ["Bo", "Yann", "Zed"]
+    expect listed_in(next) == without_newcomers + ["Yann", "Zed"]
   })
 }
 
@@ -259,9 +260,9 @@ test "whatever becomes of a sealed sheet, its newcomer isn't listed until they'v
 
     name = if fate is :renamed { "Zoe" } else { "Zed" }
     mull.shoot_and_sign_by_name(next, "{name} 310")
-    expect others_listed(next).is_empty()
+    expect listed_in(next) == usual_archers("Mull")
     league.skye.shoot_and_sign_by_name(next, "Dee 480")
     league.next_week()
-    expect others_listed(league.add_match()) == [name]
+    expect listed_in(league.add_match()) == usual_archers("Mull") + [name]
   })
 }

@@ -13,7 +13,7 @@ import ./seasons { add_season }
 import ./sheets { Editor, Entries, Newcomer, OwnSheet, Paper }
 import ./signing
 import ./squads
-import ./state { Name, Scoring }
+import ./state { Scoring }
 
 // ## Setting up
 
@@ -21,7 +21,7 @@ pub data Team { id: Text, captain: TestClient, witness: TestClient }
 
 // Adds a club with a captain and a witness, such as "mull-captain" and "mull-witness". Its archers
 // are the usual ones, unless others are given.
-pub fn add_team(name: Str, archers: List<Name>? = none) -> Team {
+pub fn add_team(name: Str, archers: List<Text>? = none) -> Team {
   id = add_club(name)
   captain = appointed("{name.lower_ascii()}-captain", id, :captain)
   for archer in archers else usual_archers(name) { captain.send(Server.squads.add(id, archer)) }
@@ -29,7 +29,7 @@ pub fn add_team(name: Str, archers: List<Name>? = none) -> Team {
 }
 
 // Returns five, such as "Mull 1" to "Mull 5".
-pub fn usual_archers(club: Str) -> List<Name> { List.filled_by(5, i => Name("{club} {i + 1}")) }
+pub fn usual_archers(club: Str) -> List<Text> { List.filled_by(5, i => "{club} {i + 1}") }
 
 // This is for old data, and for a scene that outlasts a session's thirty days. `name` is the one
 // that the club was added under.
