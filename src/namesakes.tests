@@ -1,12 +1,13 @@
 import calls { Edit }
 import test_tabs { css }
-import server/scenarios { anonymous, move_clock }
+import server/scenarios { anonymous }
 import ./account { signed_in }
 import ./clubs { Badge, ClubDetails, add_club }
 import ./fixtures { add_match, march }
 import ./main { play }
 import ./matches { public_page }
 import ./notices { newest_notice }
+import ./old_data { play_on_old_data }
 import ./posts { holder }
 import ./seasons { add_season }
 import ./sheets { Newcomer }
@@ -120,24 +121,18 @@ test "a space that has no width doesn't move a name either" {
 
 // ## Names that were saved with stray spaces
 
-// The last build that kept them saved these, in a scene. Both matches are in the week of March 1.
+// The last build that kept them saved this data. Both matches are in the week of March 1.
 // - Mull's "Ann" and " Zed" shot 500 and Skye's Dee 490, and that match opened.
 // - " Unst" handed in 500 for each of its five archers, and Yell signed Ed's 490.
-const old_log: [u8] = embed "../test/before_tidy_names/state.0"
-const old_other_log: [u8] = embed "../test/before_tidy_names/state.1"
-
-fn on_old_data(scene: fn(matches.Match, matches.Match)) {
-  play(files: [("data/state.0", old_log), ("data/state.1", old_other_log)], () => {
-    // Each scene numbers its calls alike, so any sooner they'd be taken for repeats of the old
-    // ones.
-    move_clock(168h)
+fn play_on_old_names(scene: fn(matches.Match, matches.Match)) {
+  play_on_old_data(:before_tidy_names, () => {
     [opened, sealed] = anonymous().send(Server.matches.list(none)) else never
     scene(opened, sealed)
   })
 }
 
 test "an old result and its notices stand, and the next match has the names in order" {
-  on_old_data((opened, _) => {
+  play_on_old_names((opened, _) => {
     expect met_in(opened.id) == [" Zed v Dee: 2", "Ann"]
     board = anonymous().send(Server.notices.list(none)).notices.map(it => copy it.text)
     expect board.has(" Unst joined the league.")
@@ -159,7 +154,7 @@ const unst_in_order: List<Text> = ["Al Bo", "Al\nZo", "Bo Adams", "Bo  Young", "
 
 test "an old sheet keeps its order until it's saved again, though the lists beside it don't" {
   is_saved_again = each(false, true)
-  on_old_data((_, sealed) => {
+  play_on_old_names((_, sealed) => {
     unst = signed_in_team(sealed.first.club.id, "Unst")
     expect listed_in(sealed.id) == unst_in_order
     expect unst.captain.send(Server.squads.list(unst.id)).map(it => copy it.name) == unst_in_order
@@ -175,7 +170,7 @@ test "an old sheet keeps its order until it's saved again, though the lists besi
 
 test "each list of clubs or archers sorts old names as if they had no stray spaces" with test_tabs {
   set_time_limit(2m)
-  on_old_data((_, sealed) => {
+  play_on_old_names((_, sealed) => {
     unst = signed_in_team(sealed.first.club.id, "Unst")
     unst.sign(sealed.id)
     clubs: List<Text> = ["Mull", "Skye", "Unst", "Yell"]
@@ -199,7 +194,7 @@ test "each list of clubs or archers sorts old names as if they had no stray spac
 }
 
 test "an old name can be kept or changed, and losing its stray space isn't news" {
-  on_old_data((opened, sealed) => {
+  play_on_old_names((opened, sealed) => {
     mull = signed_in_team(opened.first.club.id, "Mull")
     zed = archer_id(mull, " Zed")
     mull.captain.send(Server.squads.set_retired(mull.id, zed, true))

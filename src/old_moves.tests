@@ -1,30 +1,26 @@
 import time
-import server/scenarios { anonymous, kill, move_clock, start }
+import server/scenarios { anonymous, kill, start }
 import ./account { signed_in }
 import ./fixtures { march }
-import ./main { play }
 import ./matches { terms_of }
 import ./moving
+import ./old_data { play_on_old_data }
 import ./teams { Team, scores_seen_by, sheet_seen_by, signed_in_team }
 
 with scenarios
 
-// The last build before moves were counted saved these, in a scene. On March 1, the first club in
+fn may_sign(club: Team, match_id: Str) -> Bool { sheet_seen_by(club.witness, match_id).may_sign }
+
+// The last build before moves were counted saved this data. On March 1, the first club in
 // each match handed in a 500.
 // - Mull v Skye was then moved to March 8 and back, and Mull was renamed.
 // - Unst v Yell never moved.
 // - Coll v Jura had already been moved, from March 8.
 // - Barra v Islay was then moved to March 8.
-const old_log: [u8] = embed "../test/before_move_counts/state.0"
-const old_other_log: [u8] = embed "../test/before_move_counts/state.1"
-
-fn may_sign(club: Team, match_id: Str) -> Bool { sheet_seen_by(club.witness, match_id).may_sign }
-
 test "an old sheet stays with its witness, unless its match may have moved since it was handed in" {
   (index, name, is_kept) =
     each((0, "mull", false), (1, "unst", true), (2, "coll", true), (3, "barra", false))
-  play(files: [("data/state.0", old_log), ("data/state.1", old_other_log)], () => {
-    move_clock(144h)
+  play_on_old_data(:before_move_counts, () => {
     fixture = copy anonymous().send(Server.matches.list(none))[index]
     (id, club) = (fixture.id, signed_in_team(fixture.first.club.id, name))
     if fixture.week != march(1) {

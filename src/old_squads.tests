@@ -1,8 +1,8 @@
-import server/scenarios { anonymous, kill, move_clock, start }
+import server/scenarios { anonymous, kill, start }
 import ./account { signed_in }
 import ./fixtures { add_match, march }
-import ./main { play }
 import ./matches { terms_of }
+import ./old_data { play_on_old_data }
 import ./rulings
 import ./seasons
 import ./squad_lists { listed_in }
@@ -11,20 +11,16 @@ import ./teams { signed_in_team, usual_archers }
 
 with scenarios
 
-// The last build before the lists saved these, in a scene. Each club's first five archers were
+fn mulls_list(others: [Text]) -> List<Text> { (usual_archers("Mull") + others).sorted() }
+
+// The last build before the lists saved this data. Each club's first five archers were
 // added before any match was set.
 // - On March 1, Mull added Bo on its page, and Ann on a sheet whose match opened. Yell added Cal on
 //   a sheet, and that match was then moved to the week of March 22.
 // - On March 8, Mull added Zed on that week's sheet, which it signed, and then Dot on its page.
 //   Skye hasn't signed.
-const old_log: [u8] = embed "../test/before_lists/state.0"
-const old_other_log: [u8] = embed "../test/before_lists/state.1"
-
-fn mulls_list(others: [Text]) -> List<Text> { (usual_archers("Mull") + others).sorted() }
-
 test "an old archer is listed, unless they could have been added on a sheet that's still sealed" {
-  play(files: [("data/state.0", old_log), ("data/state.1", old_other_log)], () => {
-    move_clock(170h)
+  play_on_old_data(:before_lists, () => {
     [_, sealed, moved] = anonymous().send(Server.matches.list(none)) else never
     expect listed_in(sealed.id) == mulls_list(["Ann", "Bo"])
     expect moved.week == march(22) and listed_in(moved.id) == usual_archers("Yell")

@@ -12,6 +12,7 @@ import ./league { rows_in }
 import ./main { play }
 import ./matches { public_page, terms_of }
 import ./moving
+import ./old_data { play_on_old_data }
 import ./rulings
 import ./squads
 import ./state { Sheet, Signature }
@@ -266,14 +267,10 @@ test "pars order clubmates with the same score, and either side can get the head
   })
 }
 
-// The last build before handicaps saved these, in a scene. In the week of March 1, Ann's 512 for
+// The last build before handicaps saved this data. In the week of March 1, Ann's 512 for
 // Mull beat Skye's 500 and 400, in a season called Spring.
-const old_log: [u8] = embed "../test/before_handicaps/state.0"
-const old_other_log: [u8] = embed "../test/before_handicaps/state.1"
-
 test "a season that was saved before handicaps is level, and its scores make pars" with test_tabs {
-  play(files: [("data/state.0", old_log), ("data/state.1", old_other_log)], () => {
-    move_clock(168h)
+  play_on_old_data(:before_handicaps, () => {
     expect anonymous().send(Server.seasons.list(none)).shown?.scoring == :level
     tab = open_tab("/")
     expect rows_in(tab, ".league-table")
