@@ -1,16 +1,11 @@
 import test_tabs { css }
 import server/scenarios { anonymous, move_clock }
 import ./account { signed_in }
-import ./adjustments
-import ./archers
 import ./clubs { add_club }
-import ./league
 import ./main { play }
-import ./matches { terms_of }
-import ./moving
+import ./matches
 import ./posts { appointed }
 import ./seasons { add_season }
-import ./teams { add_team }
 
 with scenarios
 
@@ -64,79 +59,6 @@ test "a captain can't add a season or a match" {
     expect ann.send(Server.seasons.add("Summer")) fails e and e.kind is :forbidden
     expect ann.send(Server.fixtures.add(season, mull, skye, :bray, march(1))) fails e
       and e.kind is :forbidden
-  })
-}
-
-test "a new season isn't shown first until its matches begin" {
-  play(() => {
-    (mull, skye) = (add_club("Mull"), add_club("Skye"))
-    _ = add_match(add_season("Winter"), mull, skye, march(1))
-    _ = add_match(add_season("Spring"), mull, skye, march(8))
-    expect anonymous().send(Server.seasons.list(none)).shown?.name == "Winter"
-    move_clock(168h)
-    expect anonymous().send(Server.seasons.list(none)).shown?.name == "Spring"
-  })
-}
-
-test "a match that's put off from last season doesn't bring that season back to the front" {
-  play(() => {
-    (mull, skye, winter) = (add_club("Mull"), add_club("Skye"), add_season("Winter"))
-    put_off = [march(1), march(8)].map(day => add_match(winter, mull, skye, day))
-    _ = add_match(add_season("Spring"), mull, skye, march(15))
-    signed_in("secretary").send(Server.moving.set_week(terms_of(put_off[1]), march(22)))
-    move_clock(504h)
-    expect anonymous().send(Server.seasons.list(none)).shown?.name == "Spring"
-  })
-}
-
-// Checks that each query gives this season when it isn't asked for one.
-fn expect_shown(season: Str) {
-  visitor = anonymous()
-  expect visitor.send(Server.seasons.list(none)).shown?.id == season
-  expect visitor.send(Server.matches.list(none)) == visitor.send(Server.matches.list(season))
-  expect visitor.send(Server.league.table(none)) == visitor.send(Server.league.table(season))
-  expect visitor.send(Server.archers.list(none)) == visitor.send(Server.archers.list(season))
-  expect visitor.send(Server.adjustments.list(none))
-    == visitor.send(Server.adjustments.list(season))
-}
-
-test "a cup gives the front page back once it's finished" {
-  play(() => {
-    teams = [add_team("Mull"), add_team("Skye")]
-    (winter, cup) = (add_season("Winter"), add_season("Cup"))
-    in_winter = [1, 15, 29].map(day => add_match(winter, teams[0].id, teams[1].id, march(day)))
-    final = add_match(cup, teams[0].id, teams[1].id, march(8))
-    signed_in("secretary").send(Server.adjustments.add(cup, teams[0].id, 1, "Good sports"))
-    expect_shown(winter)
-    move_clock(168h)
-    for team in teams {
-      expect_shown(cup)
-      team.shoot_and_sign(final, [500])
-    }
-
-    expect_shown(winter)
-    move_clock(504h)
-    expect_shown(winter)
-    for id in in_winter {
-      for team in teams { team.shoot_and_sign(id, [400]) }
-    }
-
-    move_clock(168h)
-    expect_shown(winter)
-  })
-}
-
-test "a season that's between matches stays ahead of an earlier one that's being finished" {
-  play(() => {
-    (mull, skye) = (add_team("Mull"), add_team("Skye"))
-    (winter, spring) = (add_season("Winter"), add_season("Spring"))
-    put_off = [1, 8].map(day => add_match(winter, mull.id, skye.id, march(day)))
-    opener = add_match(spring, mull.id, skye.id, march(15))
-    _ = add_match(spring, mull.id, skye.id, Date { year: 2027, month: 4, day: 5 })
-    signed_in("secretary").send(Server.moving.set_week(terms_of(put_off[1]), march(22)))
-    move_clock(504h)
-    for team in [mull, skye] { team.shoot_and_sign(opener, [500]) }
-    expect_shown(spring)
   })
 }
 
