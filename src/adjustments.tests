@@ -4,6 +4,7 @@ import ./account { signed_in }
 import ./fixtures { add_match, march }
 import ./league { rows_in, shoot_two_weeks }
 import ./main { play }
+import ./matches { public_page }
 import ./notices { newest_notice }
 import ./seasons { add_season }
 import ./teams { add_team, mull_against_skye }
@@ -29,6 +30,34 @@ test "adjustments add up, move a club in the table, and are listed with their re
       == ["* Mull +1: Fair play", "* Mull −4: Wrong distance"]
     expect newest_notice() == "Mull lost 4 points in Spring: Wrong distance"
     expect not mull.captain.open_tab("/").is_visible("Adjust points")
+  })
+}
+
+test "adjustments can add up to more than 20 points, though no single one can" with test_tabs {
+  play(() => {
+    ((id, mull, _), secretary) = (mull_against_skye(), signed_in("secretary"))
+    season = copy public_page(id).season.id
+    secretary.send(Server.adjustments.add(season, mull.id, 1, "Fair play"))
+    expect newest_notice() == "Mull was given 1 point in Spring: Fair play"
+    secretary.send(Server.adjustments.add(season, mull.id, 20, "Fair play"))
+    expect newest_notice() == "Mull was given 20 points in Spring: Fair play"
+
+    tab = secretary.open_tab("/")
+    tab.click("Adjust points")
+    tab.type("Which club", "Mull")
+    tab.type("Reason", "Fair play")
+    refusal = "Enter a number from -20 to 20, other than 0."
+    points = each(21, -21)
+    tab.type("Points to add", "{points}")
+    tab.click("Post adjustment")
+    expect tab.is_visible(refusal)
+
+    // The page won't send it, so this goes around the page.
+    fields = "\"season_id\":\"{season}\",\"club_id\":\"{mull.id}\",\"reason\":\"Fair play\""
+    reply = secretary.post("/_calls/adjustments/add", "\{{fields},\"points\":{points}}")
+    expect reply.contains(refusal)
+    leader = copy anonymous().send(Server.league.table(season))[0]
+    expect leader.club.name == "Mull" and leader.record.points == 21 and leader.played == 0
   })
 }
 

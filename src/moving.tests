@@ -55,6 +55,41 @@ test "a proposal can't be accepted if it has changed, been overtaken or gone by"
   })
 }
 
+test "a call that would change nothing is refused, and nothing is posted or mailed" {
+  play(() => {
+    ((id, mull, skye), secretary) = (mull_against_skye(), signed_in("secretary"))
+    wait(30s)
+    (terms, board, since) = (terms_of(id), newest_notice(), checkpoint())
+    same_week = "That's the week it's in already."
+    expect mull.captain.send(Server.moving.propose(terms, march(5))) fails e
+      and e.message == same_week
+    expect secretary.send(Server.moving.set_week(terms, march(5))) fails e
+      and e.message == same_week
+    expect skye.captain.send(Server.moving.accept(terms)) fails e
+      and e.message == "No other week has been proposed."
+    expect secretary.send(Server.rulings.reopen(terms)) fails e
+      and e.message == "There's no ruling to take back."
+    wait(30s)
+    expect newest_notice() == board and since.outgoing_calls("MAIL").is_empty()
+  })
+}
+
+test "a secretary's move ends a proposal, and both captains are mailed" {
+  play(() => {
+    (id, mull, skye) = mull_against_skye()
+    mull.captain.send(Server.moving.propose(terms_of(id), march(8)))
+    wait(30s)
+    since = checkpoint()
+    signed_in("secretary").send(Server.moving.set_week(terms_of(id), march(15)))
+    expect public_page(id).terms.proposal is none and tasks_of(skye.captain).is_empty()
+    expect newest_notice()
+      == "Mull v Skye was moved by the secretary to the week of March 15, 2027."
+    for captain in ["mull-captain", "skye-captain"] {
+      expect mail_to(captain, since) == ["Mull v Skye: the match has moved to another week."]
+    }
+  })
+}
+
 test "nobody can move a match once a sheet is signed" {
   play(() => {
     (id, mull, skye) = mull_against_skye()

@@ -1,6 +1,7 @@
 import test_tabs { css, open_tab }
 import server/scenarios { anonymous, move_clock }
 import ./account { signed_in }
+import ./clubs { add_club }
 import ./fixtures { add_match, march }
 import ./league { rows_in }
 import ./main { play }
@@ -103,6 +104,33 @@ test "a captain can't rule on a match" {
       Server.rulings.remove(seen),
     )
     expect mull.captain.send(ruling) fails e and e.kind is :forbidden
+  })
+}
+
+test "a draw for five clubs rests each once, and clearing it keeps a match that was called off" {
+  play(() => {
+    (season, secretary) = (add_season("Spring"), signed_in("secretary"))
+    club_ids = ["Coll", "Mull", "Skye", "Unst", "Yell"].map(name => add_club(name))
+    secretary.send(Server.fixtures.draw(season, club_ids, :portsmouth, march(8), 1))
+    expect newest_notice() == "Spring was drawn for 5 clubs, from the week of March 8, 2027."
+    drawn = anonymous().send(Server.matches.list(season))
+    mondays = [march(8), march(15), march(22), march(29), Date { year: 2027, month: 4, day: 5 }]
+    expect drawn.map(it => it.week) == mondays.flat_map(it => List.filled(2, it))
+    for id in club_ids {
+      own = drawn.filter(it => it.first.club.id == id or it.second.club.id == id)
+      expect mondays.count(monday => own.all(it => it.week != monday)) == 1
+    }
+
+    kept = drawn[0]
+    secretary.send(Server.rulings.call_off(terms_of(kept.id), "Storm"))
+    secretary.send(Server.rulings.clear_upcoming(season, Seen.of(drawn[1..].map(it => copy it.id))))
+    expect newest_notice() == "Spring was cleared of 9 upcoming matches."
+    [left] = anonymous().send(Server.matches.list(season)) else panic("just one should be left")
+    expect left.id == kept.id and left.stage is :called_off
+    rows = anonymous().send(Server.league.table(season))
+    expect rows.map(it => copy it.club.name)
+      == [kept.first.club.name, kept.second.club.name].sorted()
+    expect rows.all(it => it.position == 1 and it.played == 0)
   })
 }
 

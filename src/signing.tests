@@ -1,14 +1,17 @@
 import calls { Edit }
 import tasks
 import test_tabs { css, open_tab }
-import server/scenarios { becomes_true, kill, move_clock, start, wait }
+import server/scenarios { becomes_true, checkpoint, kill, move_clock, start, wait }
 import ./account { sign_in_by_form, signed_in }
+import ./alerts { mail_to }
+import ./clubs { add_club }
 import ./duels { Card }
-import ./fixtures { march }
+import ./fixtures { add_match, march }
 import ./main { play }
-import ./posts { holder, let_in }
+import ./posts { appointed, holder, let_in }
+import ./seasons { add_season }
 import ./squads
-import ./teams { Team, mull_against_skye, paper_seen_by, scores_seen_by, sheet_seen_by }
+import ./teams { Team, add_team, mull_against_skye, paper_seen_by, scores_seen_by, sheet_seen_by }
 
 with scenarios
 
@@ -155,6 +158,34 @@ test "a witness sends a sheet back, and signs it once it's corrected" with test_
     witness.click("Sign and seal")
     expect witness.is_visible("Signed by mull-witness on Mar 1, 2027. It can't be changed.")
     expect becomes_true(15s, () => not captain.is_visible("Make a correction"))
+  })
+}
+
+test "either of two witnesses can sign, and the result names that one even after they've left"
+    with test_tabs {
+  play(() => {
+    (club, skye) = (add_club("Mull"), add_team("Skye"))
+    captain = appointed("Cal", club, :captain)
+    [wyn, vi] = ["Wyn", "Vi"].map(name => let_in(captain, name, club, :witness)) else never
+    mull = Team { id: club, captain, witness: vi }
+    id = add_match(add_season("Spring"), club, skye.id, march(1))
+    since = checkpoint()
+    mull.hand_in_by_name(id, "Ann 500, Bo 480, Cy 460")
+    expect captain.open_tab("/matches/{id}").is_visible("Waiting for Wyn or Vi to sign.")
+    for name in ["wyn", "vi"] {
+      expect mail_to(name, since) == ["Mull v Skye: a sheet is ready for you to sign."]
+    }
+
+    seen_by_wyn = paper_seen_by(wyn, id)
+    mull.sign(id)
+    expect wyn.send(Server.signing.sign(seen_by_wyn)) fails e
+      and e.message == "This sheet has been signed, so it can't change."
+    vi.send(Server.posts.leave(club))
+    skye.shoot_and_sign(id, [490])
+    tab = open_tab("/matches/{id}")
+    expect tab.texts(css(".score")) == ["2 – 0"] and tab.is_visible("Mull won")
+    expect tab.is_visible("The squads were 3 and 1, so the top score from each counts.")
+    expect tab.texts(css(".witnessed"))[0] == "Shot on Monday, Mar 1. Signed by Vi on Mar 1, 2027."
   })
 }
 

@@ -2,9 +2,11 @@ import test_tabs { css }
 import server/scenarios
 import ./account { signed_in }
 import ./clubs { add_club }
+import ./fixtures { add_match, march }
 import ./main { play }
 import ./posts { appointed, let_in }
 import ./seasons { add_season }
+import ./teams { add_team, archer_id, sheet_seen_by }
 
 with scenarios
 
@@ -52,6 +54,24 @@ test "only its own captain changes a squad, and only the club sees it" {
       renaming = Server.squads.rename(mull, morag, Edit.of("Morag", "Calum"))
       expect other.send(renaming) fails e and e.kind is :forbidden
     }
+  })
+}
+
+test "nobody can take a retired archer's name, and a sheet that tries to saves nothing" {
+  play(() => {
+    mull = add_team("Mull", archers: ["Ann", "Bo"])
+    id = add_match(add_season("Spring"), mull.id, add_club("Skye"), march(1))
+    (captain, bo) = (copy mull.captain, archer_id(mull, "Bo"))
+    captain.send(Server.squads.set_retired(mull.id, archer_id(mull, "Ann"), true))
+    refusal = "Ann has retired. You can bring them back on the club's page."
+    expect captain.send(Server.squads.add(mull.id, "ann")) fails e and e.message == refusal
+    expect captain.send(Server.squads.rename(mull.id, bo, Edit.of("Bo", "ann"))) fails e
+      and e.message == refusal
+    expect mull.hand_in_by_name(id, "Cy 400, ann 500") fails e and e.message == refusal
+    expect sheet_seen_by(captain, id).paper is none
+
+    expect captain.send(Server.squads.rename(mull.id, bo, Edit.of("Bo", "BO"))) == "BO"
+    expect captain.send(Server.squads.list(mull.id)).map(it => copy it.name) == ["Ann", "BO"]
   })
 }
 
