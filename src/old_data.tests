@@ -1,5 +1,6 @@
 // Scenes on the data that earlier builds saved. The tests that use each say what's in it.
 import server/scenarios { move_clock }
+import ./fixtures { march }
 import ./main { play }
 
 // Each is the last build before that feature. Its scenes go on this long after 09:00 on March 1.
@@ -32,4 +33,14 @@ pub fn play_on_old_data(build: OldBuild, scene: fn()) {
     move_clock(build.resumes_after)
     scene()
   })
+}
+
+expect made_at("0668a13e0ee9a0fdd31f2397ee614831") == time.parse("2027-03-01T09:00:00.452Z")
+
+test "a move is read in the words that earlier builds posted" {
+  text = "Mull v Skye was moved by agreement to the week of March 8, 2027."
+  move = Notice { at: Moment.epoch(), author: "", text }
+  expect moves_on([move, Notice { ..move, text: "Mull v Skye was reopened." }]) == [move]
+  expect is_move_of(move, "Mull", "Skye") and not is_move_of(move, "Skye", "Mull")
+  expect is_move_to(move, march(8)) and not is_move_to(move, march(1))
 }

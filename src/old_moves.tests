@@ -5,6 +5,7 @@ import ./fixtures { march }
 import ./matches { terms_of }
 import ./moving
 import ./old_data { play_on_old_data }
+import ./state { Fixture, Notice }
 import ./teams { Team, scores_seen_by, sheet_seen_by, signed_in_team }
 
 with scenarios

@@ -1,3 +1,4 @@
+import time
 import server/scenarios { anonymous, kill, start }
 import ./account { signed_in }
 import ./fixtures { add_match, march }
@@ -44,12 +45,10 @@ test "an old archer is listed, unless they could have been added on a sheet that
   })
 }
 
-expect made_at("0668a13e0ee9a0fdd31f2397ee614831") == time.parse("2027-03-01T09:00:00.452Z")
-
 test "a sheet can't be older than its match, or than the Sunday before its week in UTC" {
   id = "0668a13e0ee9a0fdd31f2397ee614831"
   fixture = Fixture { season_id: "", first: "a", second: "b", round: :bray, week: march(1) }
-  expect earliest_save(id, fixture, []) == made_at(id)
+  expect earliest_save(id, fixture, []) == old_data.made_at(id)
   expect earliest_save(id, Fixture { ..fixture, week: march(8) }, [])
     == time.parse("2027-03-07T00:00:00Z")
 }
