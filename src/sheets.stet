@@ -44,11 +44,22 @@ pub fn paper(match_id: Str, club_id: Str, sheet: Sheet) -> Paper {
 }
 
 // Moving a match can't touch its sealed sheets. So one that was handed in before a move still says
-// that it's with the witness, though it's the captain who has to act.
-pub fn step_of(db: State, match_id: Str, fixture: Fixture, sheet: Sheet?) -> Step {
-  Sheet { step, shot_on, moves, .. } = sheet else return :draft
-  is_current = moves == db.moves_of(match_id) and weeks.has(fixture.week, shot_on)
-  if step is :with_witness and not is_current { :draft } else { step }
+// that it's with the witness, though that has lapsed and it's the captain who has to act.
+pub table Lapse | reason: Str {
+  out_of_week   | "This wasn't shot in the agreed week."
+  match_moved   | "The match has moved."
+}
+
+pub fn lapse_of(db: State, match_id: Str, fixture: Fixture, sheet: Sheet) -> Lapse? {
+  if not weeks.has(fixture.week, sheet.shot_on) { return :out_of_week }
+  if sheet.moves != db.moves_of(match_id) { :match_moved } else { none }
+}
+
+// Returns whose hands it's in now.
+pub fn step_of(db: State, match_id: Str, fixture: Fixture, saved: Sheet?) -> Step {
+  sheet = saved else return :draft
+  has_lapsed = sheet.step is :with_witness and lapse_of(db, match_id, fixture, sheet) is not none
+  if has_lapsed { :draft } else { sheet.step }
 }
 
 pub data Signed { witness: Text, at: Moment }

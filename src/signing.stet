@@ -1,7 +1,6 @@
 // A witness signs their club's sheet, or sends it back.
 import calls { Seen }
 import server/backend { ServerZone, Tx, User }
-import ../share/weeks
 import ./access
 import ./access { Viewer }
 import ./account
@@ -108,18 +107,14 @@ spec fn is_as_shown(db: State, shown: Paper) -> Bool {
 // Returns the sheet if it's waiting for a witness, and is just as this one was shown it.
 fn sheet_with_witness(db: State, viewer: Viewer, fixture: Fixture, seen: Seen<Paper>) -> Sheet {
   Paper { match_id, club_id, .. } = seen.value
-  if access.own_sheet(db, viewer, match_id, club_id) is some(sheet)
-      and sheet.step is :with_witness {
-    if sheets.step_of(db, match_id, fixture, sheet) is not :with_witness {
-      is_in_week = weeks.has(fixture.week, sheet.shot_on)
-      why = if is_in_week { "The match has moved." } else { "This wasn't shot in the agreed week." }
-      fail calls.invalid("{why} The captain has to hand it in again.")
-    }
-
-    changed = "The captain has changed this sheet since you saw it. Please check it again."
-    seen.check_unchanged(sheets.paper(match_id, club_id, sheet), message: changed)
-    return sheet
+  with_captain = "This sheet is with the captain, so there's nothing to witness yet."
+  sheet = access.own_sheet(db, viewer, match_id, club_id) else fail calls.invalid(with_captain)
+  if sheet.step is not :with_witness { fail calls.invalid(with_captain) }
+  if sheets.lapse_of(db, match_id, fixture, sheet) is some(lapse) {
+    fail calls.invalid("{lapse.reason} The captain has to hand it in again.")
   }
 
-  fail calls.invalid("This sheet is with the captain, so there's nothing to witness yet.")
+  changed = "The captain has changed this sheet since you saw it. Please check it again."
+  seen.check_unchanged(sheets.paper(match_id, club_id, sheet), message: changed)
+  sheet
 }
