@@ -7,12 +7,24 @@ fn sheet_rules(before: State, after: State, edit tx: saved_state.Tx) {
   sheets_are_own = sheets.all_changes(before.sheets, (key, old_row, new_row) => {
     if new_row is none { return not fixtures.has(key.0) }  // It can only go with its match.
     (was, now) = (look_inside(old_row, key.1), look_inside(new_row, key.1))
-    (is_captains_edit(before, tx.user_id, key.1, was, now) and now?.moves == before.moves_of(key.0))
+    is_captains_edit(before, tx.user_id, key.1, was, now)
       or is_sent_back(before, tx.user_id, key.1, was, now)
   })
 
   kept_sheets = tx.keeps_rule("only its captain enters a club's scores", sheets_are_own)
   proved require kept_sheets
+
+  // That's how `can_witness` tells that a sheet was handed in since the last move. By the rule
+  // above, nobody else can change its count.
+  counts_are_current = sheets.all_changes(before.sheets, (key, _, new_row) => {
+    new_row is none
+      or not before.has_post(tx.user_id, key.1, :captain)
+      or look_inside(new_row, key.1)?.moves == before.moves_of(key.0)
+  })
+
+  kept_counts =
+    tx.keeps_rule("a captain saves a sheet with its match's count of moves", counts_are_current)
+  proved require kept_counts
 
   signed_sheets_stand = signatures.all_old_rows(before.signatures, _ => false)
     and sheets.all_changes(before.sheets, (key, _, _) => not after.is_signed(key.0, key.1))

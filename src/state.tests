@@ -288,6 +288,7 @@ test "a witness can send a sheet back, but not correct it" {
   expect is_allowed("bo", db => put_sheet(edit db, "mull", returned))
   expect not is_allowed("di", db => put_sheet(edit db, "mull", returned))
   expect not is_allowed("bo", db => put_sheet(edit db, "mull", Sheet { ..returned, cards: [] }))
+  expect not is_allowed("bo", db => put_sheet(edit db, "mull", Sheet { ..returned, moves: 1 }))
 }
 
 test "a signed sheet never changes" {
