@@ -183,8 +183,11 @@ export mutation save(
   shot_on = shown.days.first_where(day => day == entries.shot_on) else fail calls.invalid(
     "Choose the day that you shot on. It has to be in the agreed week, and not still to come."
   )
-  cards =
-    make_cards(edit db, edit tx, viewer, match_id, club_id, fixture.round, entries, shown.archers)
+  check_scores(entries, shown.archers, fixture.round)
+
+  names = entries.newcomers.map(it => copy it.name)
+  newcomer_ids = squads.enroll(edit db, edit tx, viewer, club_id, names, match_id)
+  cards = cards_for(entries, newcomer_ids, squads.archers_of(db, viewer, club_id))
   if is_for_witness and cards.is_empty() {
     fail calls.invalid("Enter at least one score before you hand the sheet to a witness.")
   }
@@ -209,19 +212,20 @@ export mutation save(
   editor(db, viewer, club_id, fixture, sheet, today).entries
 }
 
-fn scores_by_archer(lines: [Line], archers: [Archer], round: Round) -> Map<Text, Score> {
-  var scores = Map<Text, Score>()
-  for i, line in lines {
+fn check_scores(entries: Entries, squad: [Archer], round: Round) {
+  var unscored = Set.of(squad.map(it => copy it.id))
+  for i, line in entries.lines {
     score = line.score else continue
-    if scores.has(line.archer_id) or not archers.any(it => it.id == line.archer_id) {
+    if not unscored.swap_remove(line.archer_id) {
       fail calls.invalid("Each score has to be for a different archer in your squad.")
     }
 
     check_score(score, round, field: "change.lines[{i}].score")
-    scores[line.archer_id] = score
   }
 
-  scores
+  for i, newcomer in entries.newcomers {
+    check_score(newcomer.score, round, field: "change.newcomers[{i}].score")
+  }
 }
 
 fn check_score(score: Score, round: Round, field: Str) {
@@ -230,28 +234,15 @@ fn check_score(score: Score, round: Round, field: Str) {
   }
 }
 
-// Returns a card for each score, in the squad's order. Any newcomers join the squad.
-fn make_cards(
-  edit db: State,
-  edit tx: Tx,
-  viewer: Viewer,
-  match_id: Text,
-  club_id: Str,
-  round: Round,
-  entries: Entries,
-  archers: [Archer],
-) -> List<Card> {
-  var scores = scores_by_archer(entries.lines, archers, round)
-  for i, newcomer in entries.newcomers {
-    check_score(newcomer.score, round, field: "change.newcomers[{i}].score")
+// Returns a card for each score, in the order of the squad, which the newcomers have joined.
+fn cards_for(entries: Entries, newcomer_ids: [Text], squad: [Archer]) -> List<Card> {
+  var scores = Map<Text, Score>()
+  for line in entries.lines {
+    if line.score is some(score) { scores[line.archer_id] = score }
   }
 
-  names = entries.newcomers.map(it => copy it.name)
-  for i, id in squads.enroll(edit db, edit tx, viewer, club_id, names, match_id) {
-    scores[id] = entries.newcomers[i].score
-  }
-
-  squads.archers_of(db, viewer, club_id).filter_map(archer => {
+  for i, id in newcomer_ids { scores[id] = entries.newcomers[i].score }
+  squad.filter_map(archer => {
     Card { archer_id: archer.id, name: archer.name, score: try scores.get(archer.id) }
   })
 }
