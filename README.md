@@ -55,7 +55,7 @@ The gaps in those proofs:
 - Whoever can read the server's disk can read every sheet. That none is written to the log is only tested.
 - A captain's browser keeps what they've typed until it's saved or they sign out. That no other account is shown it is only tested.
 
-**Squad lists** (src/squad_lists.stet and src/access.stet).
+**Squad lists** (src/squad_lists.stet and src/public_squads.stet).
 - The server gives a match's lists just when it has neither a result nor a ruling.
 - Saving a sheet changes no archer who was in the squad already. Whoever it adds is held back, which means that they aren't listed until that match has opened, or they're on an opened sheet. Renaming them or bringing them back can't end that.
 - Whoever is listed is in that club's squad under that name, and hasn't retired. Everyone who hasn't retired and isn't held back is picked to be listed. That each of them then appears, and just once, is only tested.

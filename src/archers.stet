@@ -6,6 +6,7 @@ import server/backend { Now, ServerZone }
 import ../share/rounds { Round }
 import ./access
 import ./calendar
+import ./club_record
 import ./clubs
 import ./clubs { Badge }
 import ./duels { Competitor, Score }
@@ -134,7 +135,7 @@ export query one(db: State, club_id: Text, id: Text) -> ArcherPage by anyone {
   claim never uses access.own_squad
 
   var name: Text? = none, shoots = List<Shoot>()
-  for (match_id, fixture) in pars.matches_of(db, club_id) {
+  for (match_id, fixture) in club_record.matches_of(db, club_id) {
     found = appearances_in(db, match_id, fixture)
         .first_where(it => it.club_id == club_id and it.card.archer_id == id)
       else continue

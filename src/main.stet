@@ -22,6 +22,7 @@ import ./old_moves
 import ./old_squads
 import ./people
 import ./posts
+import ./public_squads
 import ./reset
 import ./routes
 import ./secrecy  // so that its claims are proved
@@ -47,16 +48,16 @@ claim never uses access.own_sheet except [
 
 claim never uses state.State.put_sheet except [sheets.save, signing.send_back]
 
-// The same goes for a squad, which has the names of a sheet's newcomers. `public_squad` leaves
-// those out, and old_squads.stet only takes the ids.
+// The same goes for a squad, which has the names of a sheet's newcomers. public_squads.stet
+// leaves those out, and old_squads.stet only takes the ids.
 claim never uses state.State.read_squad except [
   access.own_squad,
-  access.public_squad,
   old_squads.holds_needed,
+  public_squads.of_club,
 ]
 
-claim never uses state.State.read_hold except [access.public_squad]
-claim never uses access.public_squad except [squad_lists.of_match]
+claim never uses state.State.read_hold except [public_squads.of_club]
+claim never uses public_squads.of_club except [squad_lists.of_match]
 
 claim never uses access.own_squad except [
   sheets.own,

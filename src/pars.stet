@@ -3,6 +3,7 @@ import server/backend { ServerZone }
 import ../share/weeks
 import ./access
 import ./calendar
+import ./club_record
 import ./duels { Card, Pars, Score }
 import ./state { Fixture, MatchPars, State }
 
@@ -55,7 +56,10 @@ pub fn of_club(db: State, club_id: Str, fixture: Fixture, zone: ServerZone) -> P
   claim never uses access.own_sheet
   claim never uses access.own_squad
 
-  pars_from(matches_of(db, club_id).flat_map(it => counted_cards(db, it, club_id, fixture, zone)))
+  pars_from(
+    club_record.matches_of(db, club_id)
+      .flat_map(it => counted_cards(db, it, club_id, fixture, zone))
+  )
 }
 
 pub fn of_match(db: State, fixture: Fixture, zone: ServerZone) -> MatchPars {
@@ -63,28 +67,6 @@ pub fn of_match(db: State, fixture: Fixture, zone: ServerZone) -> MatchPars {
     first: of_club(db, fixture.first, fixture, zone),
     second: of_club(db, fixture.second, fixture, zone),
   }
-}
-
-// Returns them with their ids, latest week first. That leaves out any that were called off.
-pub fn matches_of(db: State, club_id: Str) -> List<(Text, Fixture)> {
-  claim every (id, fixture) in result {
-    db.fixtures.row(id) == fixture and fixture.has_club(club_id)
-  }
-
-  claim every id: Text {
-    if db.fixtures.row(id) is some(it) and it.has_club(club_id) and it.ruling is none {
-      any found in result { found.0 == id }
-    }
-  }
-
-  claim every i in 0..result.size {
-    every j in i..result.size {
-      result[j].1.week.day_number() <= result[i].1.week.day_number()
-    }
-  }
-
-  booked = db.fixtures.all_by(it => it.booking).under(club_id).to_list()
-  booked.sorted_by(((_, fixture)) => -fixture.week.day_number())
 }
 
 // Whether the scores from `earlier`, which has this id, count toward the pars for `fixture`.
@@ -113,20 +95,7 @@ fn counted_cards(
 ) -> List<Card> {
   (id, earlier) = shot
   if not counts_for(db, id, earlier, fixture, zone) { return [] }
-  opened_cards(db, shot, club_id)
-}
-
-pub fn opened_cards(db: State, shot: (Text, Fixture), club_id: Str) -> List<Card> {
-  (first, second) = access.opened_sheets(db, shot.0) else return []
-  if club_id == shot.1.first { first.cards } else { second.cards }
-}
-
-// Returns the ids of the club's archers who have an opened score, on any round.
-pub fn archers_with_scores(db: State, club_id: Str) -> Set<Text> {
-  claim every id in result { access.is_on_opened_sheet(db, club_id, id) }
-
-  cards = matches_of(db, club_id).flat_map(it => opened_cards(db, it, club_id))
-  Set.of(cards.map(card => card.archer_id))
+  club_record.opened_cards(db, shot, club_id)
 }
 
 // Two leagues that have the same matches, signatures and opened sheets have the same pars, whatever
@@ -146,9 +115,9 @@ pub proof fn no_par_depends_on_a_sealed_sheet(
   claim identical(of_club(a, club_id, fixture, zone), of_club(b, club_id, fixture, zone))
 
   flat_map_same(
-    matches_of(a, club_id),
+    club_record.matches_of(a, club_id),
     it => counted_cards(a, it, club_id, fixture, zone),
-    matches_of(b, club_id),
+    club_record.matches_of(b, club_id),
     it => counted_cards(b, it, club_id, fixture, zone),
   )
 }

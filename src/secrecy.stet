@@ -6,6 +6,7 @@ import server/backend { Now, ServerZone, User }
 import ./access
 import ./matches
 import ./pars
+import ./public_squads
 import ./sheets
 import ./squad_lists
 import ./state { Sheet, State }
@@ -76,8 +77,8 @@ pub fn the_squad_lists_keep_the_secret(
   if db.fixtures.get(id) is some(fixture) {
     proof pars.no_par_depends_on_a_sealed_sheet(db, was, fixture.first, fixture, zone)
     proof pars.no_par_depends_on_a_sealed_sheet(db, was, fixture.second, fixture, zone)
-    proof access.no_public_squad_depends_on_a_sealed_sheet(db, was, fixture.first)
-    proof access.no_public_squad_depends_on_a_sealed_sheet(db, was, fixture.second)
+    proof public_squads.no_public_squad_depends_on_a_sealed_sheet(db, was, fixture.first)
+    proof public_squads.no_public_squad_depends_on_a_sealed_sheet(db, was, fixture.second)
   }
 
   after = outcome(() => squad_lists.of_match(db, zone, id))

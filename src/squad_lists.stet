@@ -7,6 +7,7 @@ import ./duels { Pars, Score }
 import ./fixtures
 import ./namesakes
 import ./pars
+import ./public_squads
 import ./state { State }
 
 pub data ListedArcher { key id: Text, name: Text, has_page: Bool, par: Score? }
@@ -43,7 +44,7 @@ export query of_match(db: State, zone: ServerZone, id: Text) -> SquadLists? by a
 }
 
 spec fn is_list_of(db: State, club_id: Str, list: SquadList, known: Pars) -> Bool {
-  squad = access.public_squad(db, club_id)
+  squad = public_squads.of_club(db, club_id)
   list.club.id == club_id
     and list.archers.size == squad.size
     and (every it in list.archers {
@@ -52,7 +53,7 @@ spec fn is_list_of(db: State, club_id: Str, list: SquadList, known: Pars) -> Boo
 }
 
 fn list_of(db: State, club_id: Str, known: Pars) -> SquadList {
-  archers = access.public_squad(db, club_id)
+  archers = public_squads.of_club(db, club_id)
     .map(it => ListedArcher {
       id: it.id,
       name: it.name,
