@@ -10,9 +10,9 @@ import ./club_record
 import ./clubs
 import ./clubs { Badge }
 import ./duels { Competitor, Score }
-import ./matches
 import ./namesakes
 import ./pars
+import ./results
 import ./seasons
 import ./standings
 import ./state { Fixture, State }
@@ -54,7 +54,7 @@ export query list(
 }
 
 fn appearances_in(db: State, id: Str, fixture: Fixture) -> List<Appearance> {
-  compared = matches.comparison(db, id) else return []
+  compared = results.of_match(db, id) else return []
   (first, second, max_score) = (fixture.first, fixture.second, fixture.round.max_score)
   var found = List<Appearance>()
   for duel in compared.duels {

@@ -1,4 +1,4 @@
-// How two signed sheets become a result.
+// How two squads' scores are paired off and compared.
 
 pub type Score = Int where 0 <= it <= 720, "Enter a whole number, from 0 to the round's maximum."
 

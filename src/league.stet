@@ -5,7 +5,7 @@ import ./adjustments
 import ./calendar
 import ./clubs
 import ./clubs { Badge }
-import ./matches
+import ./results
 import ./seasons
 import ./standings
 import ./standings { Finish, Outing, Record, Standing, is_ahead }
@@ -33,7 +33,7 @@ fn table_of(db: State, season_id: Str) -> List<TableRow> {
   // It has each entrant's record beside that club's name, made from all of the season's matches.
   claim if succeeds {
     spec fixtures = seasons.fixtures_of(db, season_id)
-    spec outings = fixtures.flat_map(((id, it)) => matches.outings_in(db, id, it))
+    spec outings = fixtures.flat_map(((id, it)) => results.outings_in(db, id, it))
     is_permutation(result.map(it => it.record), records_of(db, season_id, fixtures, outings))
       and (every row in result { row.club.id == row.record.club_id })
   }
@@ -52,7 +52,7 @@ fn table_of(db: State, season_id: Str) -> List<TableRow> {
   }
 
   fixtures = seasons.fixtures_of(db, season_id)
-  outings = fixtures.flat_map(((id, fixture)) => matches.outings_in(db, id, fixture))
+  outings = fixtures.flat_map(((id, fixture)) => results.outings_in(db, id, fixture))
   records = records_of(db, season_id, fixtures, outings)
   ranked = standings.rank(records)
   rows = ranked.map(standing => row_for(db, standing, outings))

@@ -7,17 +7,16 @@ import ./access
 import ./calendar
 import ./clubs
 import ./clubs { Badge }
-import ./duels
 import ./duels { Comparison }
 import ./fixtures
 import ./moving
+import ./results
 import ./rulings
 import ./seasons
 import ./sheets
 import ./sheets { Signed }
-import ./standings
 import ./standings { Outing }
-import ./state { Fixture, MatchPars, State }
+import ./state { Fixture, State }
 
 pub type Stage = upcoming | shooting | overdue | played | walkover | called_off
 
@@ -26,79 +25,10 @@ pub data Side { club: Badge, is_signed: Bool, points: Int?, has_won: Bool }
 
 pub data Match { key id: Text, week: Date, round: Round, stage: Stage, first: Side, second: Side }
 
-// The result of a match is the comparison of its two signed sheets, each under its own club and
-// with the pars that were saved for it.
-pub spec fn result_of(db: State, id: Str) -> Comparison? {
-  (first, second) = try access.signed_sheets(db, id)
-  pars = db.pars.row(id)
-  duels.compare(
-    duels.competitors(first.cards, pars?.first else Map()),
-    duels.competitors(second.cards, pars?.second else Map()),
-  )
-}
-
-// Adding, renaming and retiring an archer each claim to change nothing but the squads.
-pub proof fn no_result_depends_on_a_squad(db: State, was: State, id: Str) {
-  require db.differs_only_in_squads(was)
-  claim identical(result_of(db, id), result_of(was, id))
-}
-
-// Returns none until both sheets are signed.
-pub fn comparison(db: State, id: Str) -> Comparison? {
-  claim identical(result, result_of(db, id))
-
-  // With no pars saved, as in a level season, each duel goes to the higher score as shot.
-  claim if db.pars.row(id) is none and result is some(compared) {
-    every it in compared.duels {
-      (it.first_points == 2) == (it.first.score > it.second.score)
-        and (it.first_points == 1) == (it.first.score == it.second.score)
-    }
-  }
-
-  (first, second) = try access.opened_sheets(db, id)
-  compare(db, id, first, second)
-}
-
-// A level match has no pars.
-fn compare(db: State, id: Str, first: state.Sheet, second: state.Sheet) -> Comparison {
-  pars = db.pars.get(id) else MatchPars { first: Map(), second: Map() }
-  duels.compare(
-    duels.competitors(first.cards, pars.first),
-    duels.competitors(second.cards, pars.second),
-  )
-}
-
-// Returns one for each club, or none if the match doesn't count in the table.
-pub fn outings_in(db: State, id: Str, fixture: Fixture) -> List<Outing> {
-  claim if fixture.ruling?.walkover_to is some(winner) {
-    result
-      == [standings.walkover(fixture.first, winner), standings.walkover(fixture.second, winner)]
-  } else if result_of(db, id) is some(it) {
-    result == [
-      standings.outing(fixture.first, it.first_points, it.second_points),
-      standings.outing(fixture.second, it.second_points, it.first_points),
-    ]
-  } else {
-    result.is_empty()
-  }
-
-  if fixture.ruling?.walkover_to is some(winner) {
-    return [fixture.first[..], fixture.second[..]].map(
-      club_id => standings.walkover(club_id, winner)
-    )
-  }
-
-  compared = comparison(db, id) else return []
-  [
-    standings.outing(fixture.first, compared.first_points, compared.second_points),
-    standings.outing(fixture.second, compared.second_points, compared.first_points),
-  ]
-}
-
 pub fn summary(db: State, id: Str, fixture: Fixture, today: Date) -> Match {
   // Each club is shown with its own points, and only the one with more has won.
   claim if succeeds {
-    spec compared = result_of(db, id)
+    spec compared = results.result_of(db, id)
     result.first.club.id == fixture.first
       and result.second.club.id == fixture.second
       and result.first.points == compared?.first_points
@@ -106,13 +36,13 @@ pub fn summary(db: State, id: Str, fixture: Fixture, today: Date) -> Match {
       and (result.stage is :played) == (compared is not none)
   }
 
-  claim if succeeds and fixture.ruling is none and result_of(db, id) is some(it) {
+  claim if succeeds and fixture.ruling is none and results.result_of(db, id) is some(it) {
     result.first.has_won == (it.first_points > it.second_points)
       and result.second.has_won == (it.second_points > it.first_points)
   }
 
-  compared = comparison(db, id)
-  outings = outings_in(db, id, fixture)
+  compared = results.of_match(db, id)
+  outings = results.outings_in(db, id, fixture)
   Match {
     id,
     week: fixture.week,
@@ -239,7 +169,10 @@ export query one(
   id: Text,
 ) -> MatchPage by anyone {
   // The page has the result, and each club's own day and remarks.
-  claim if succeeds { identical(result.opened?.comparison, result_of(db, id)) }
+  claim if succeeds {
+    identical(result.opened?.comparison, results.result_of(db, id))
+  }
+
   claim if succeeds and result.opened is some(shown) {
     access.signed_sheets(db, id) is some((first, second))
       and (shown.first.shot_on, shown.first.remarks) == (first.shot_on, first.remarks)
@@ -270,7 +203,7 @@ export query one(
 fn opened(db: State, id: Str, fixture: Fixture) -> Opened? {
   (first, second) = try access.opened_sheets(db, id)
   Opened {
-    comparison: compare(db, id, first, second),
+    comparison: results.from_sheets(db, id, first, second),
     first: footnote(first, sheets.signed(db, id, fixture.first)),
     second: footnote(second, sheets.signed(db, id, fixture.second)),
   }
