@@ -33,7 +33,7 @@ export query mine(user: User?, db: State, now: Now, zone: ServerZone) -> List<Ta
 
 fn match_tasks(db: State, viewer: Viewer, id: Str, fixture: Fixture, today: Date) -> List<Text> {
   var texts = List<Text>()
-  if fixture.ruling is not none or db.is_signed_by_both(id, fixture) { return texts }
+  if db.is_finished(id, fixture) { return texts }
   if viewer.is_secretary and weeks.has_ended(fixture.week, today) {
     texts.push("{fixtures.title(db, fixture)} is overdue. Chase it, or rule on it.")
   }

@@ -81,7 +81,7 @@ export query list(db: State, now: Now, zone: ServerZone, season: Text?) -> List<
 // `matches` are one club's, earliest first.
 pub data ClubSeason { key id: Text, name: Text, matches: List<Match> }
 
-// Gives each season in which the club has an unfinished match, or one of its latest finished ones.
+// Gives the club's current seasons, each with all of its matches there.
 export query of_club(
   db: State,
   now: Now,
@@ -103,30 +103,10 @@ export query of_club(
     }
   }
 
-  (current, today) = (current_seasons(db, club_id), calendar.today(now, zone))
+  (current, today) = (seasons.current_for_club(db, club_id), calendar.today(now, zone))
   seasons.in_picker_order(db)
     .filter(season => current.has(season.id))
     .map(season => club_season(db, season, club_id, today))
-}
-
-// Returns their ids, perhaps with repeats.
-fn current_seasons(db: State, club_id: Str) -> List<Text> {
-  claim every id: Text {
-    if db.fixtures.row(id) is some(it) and it.has_club(club_id) and not db.is_finished(id, it) {
-      result.has(it.season_id)
-    }
-  }
-
-  own = db.fixtures.all().to_list().filter(((_, it)) => it.has_club(club_id))
-  latest = own.filter(((id, it)) => db.is_finished(id, it)).map(((_, it)) => it.week).max()
-  current = own.filter(((id, it)) => not db.is_finished(id, it) or it.week == latest)
-  prove every id: Text {
-    if db.fixtures.row(id) is some(it) and it.has_club(club_id) {
-      any found in own { found.0 == id and found.1 == it }
-    }
-  }
-
-  current.map(((_, it)) => copy it.season_id)
 }
 
 fn club_season(db: State, season: seasons.Season, club_id: Str, today: Date) -> ClubSeason {

@@ -62,6 +62,27 @@ fn span_of(db: State, season_id: Str) -> Span? {
   }
 }
 
+// Returns the id of each season in which the club has an unfinished match, or one of its latest
+// finished ones. There may be repeats.
+pub fn current_for_club(db: State, club_id: Str) -> List<Text> {
+  claim every id: Text {
+    if db.fixtures.row(id) is some(it) and it.has_club(club_id) and not db.is_finished(id, it) {
+      result.has(it.season_id)
+    }
+  }
+
+  own = db.fixtures.all().to_list().filter(((_, it)) => it.has_club(club_id))
+  latest = own.filter(((id, it)) => db.is_finished(id, it)).map(((_, it)) => it.week).max()
+  current = own.filter(((id, it)) => not db.is_finished(id, it) or it.week == latest)
+  prove every id: Text {
+    if db.fixtures.row(id) is some(it) and it.has_club(club_id) {
+      any found in own { found.0 == id and found.1 == it }
+    }
+  }
+
+  current.map(((_, it)) => copy it.season_id)
+}
+
 pub fn find(db: State, id: Str) -> Season {
   saved = db.seasons.get(id) else fail calls.not_found("There's no such season.")
   Season { id, name: saved.name, scoring: saved.scoring }

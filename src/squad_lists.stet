@@ -33,7 +33,7 @@ export query of_match(db: State, zone: ServerZone, id: Text) -> SquadLists? by a
   }
 
   fixture = fixtures.find(db, id)
-  if fixture.ruling is not none or db.is_signed_by_both(id, fixture) { return none }
+  if db.is_finished(id, fixture) { return none }
   is_handicap = db.is_handicap(fixture)
   known = if is_handicap { some(pars.of_match(db, fixture, zone)) } else { none }
   SquadLists {
