@@ -8,12 +8,12 @@ import ./duels { Score }
 import ./fixtures { add_match, march }
 import ./main { play }
 import ./matches { terms_of }
+import ./moving
 import ./people { invited }
 import ./posts { Holder, appointed, holder }
 import ./seasons { add_season }
-import ./squads
 import ./signing
-import ./moving
+import ./squads
 import ./teams { Team, mull_against_skye, paper_seen_by }
 
 // This fails if a club can see or change what's another's, or use what's the secretary's. It finds

@@ -100,8 +100,9 @@ MailedNotices is jobs.Queue {
 }
 
 // Mails the club's people, and the one whom the notice is about. `place` is what they hold or have
-// just lost, and has their address even if their account has gone.
-pub fn tell_club(db: State, edit tx: Tx, place: Place, notice: Str) {
+// just lost, and has their address even if their account has gone. `text` may add a newcomer's
+// address to the notice, so it must never be posted on the board.
+pub fn tell_club(db: State, edit tx: Tx, place: Place, text: Str) {
   claim never uses State.read_sheet
   claim never uses State.read_squad
 
@@ -109,7 +110,7 @@ pub fn tell_club(db: State, edit tx: Tx, place: Place, notice: Str) {
   var emails = places.filter(it => it.post is not :applicant).map(it => copy it.email)
   if not emails.has(place.email) { emails.push(place.email) }
   for email in emails {
-    MailedNotices {}.add(edit tx, place.club_id, MailedNotice { email, text: notice })
+    MailedNotices {}.add(edit tx, place.club_id, MailedNotice { email, text })
   }
 }
 

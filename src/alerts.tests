@@ -7,12 +7,12 @@ import ./main { play }
 import ./matches { terms_of }
 import ./moving
 import ./notices { newest_notice }
-import ./reset
-import ./posts { GivenPost, Holder, appointed, captain_decides, holder, invite_ann, let_in }
-import ./seasons { add_season }
-import ./squads
-import ./signing
 import ./people { invited }
+import ./posts { GivenPost, Holder, appointed, captain_decides, holder, invite_ann, let_in }
+import ./reset
+import ./seasons { add_season }
+import ./signing
+import ./squads
 import ./teams { Team, add_team, mull_against_skye, paper_seen_by }
 
 with scenarios

@@ -10,7 +10,7 @@ import ./club_record
 import ./clubs
 import ./clubs { Badge }
 import ./duels { Competitor, Score }
-import ./namesakes
+import ./naming
 import ./pars
 import ./results
 import ./seasons
@@ -93,7 +93,7 @@ fn row(db: State, appearances: [Appearance]) -> ArcherRow {
   latest = appearances.last() else panic("an archer is only listed once they've shot")
   ArcherRow {
     id: latest.card.archer_id,
-    name: namesakes.tidy(latest.card.name),  // since the page sorts by it
+    name: naming.tidy(latest.card.name),  // since the page sorts by it
     club: clubs.badge(db, latest.club_id),
     points: appearances.sum(it => it.points else 0),
     won: appearances.count(it => it.points == 2),

@@ -3,20 +3,20 @@
 import calls { Edit, ExportCall, Seen }
 import server/scenarios { TestClient, anonymous, move_clock, served_routes }
 import ./account { joined, signed_in }
+import ./adjustments
 import ./clubs { ClubDetails, add_club }
 import ./fixtures { march }
 import ./main { play }
 import ./matches { terms_of }
+import ./moving
 import ./people { invited }
 import ./posts { holder, let_in }
-import ./squads
-import ./seasons
-import ./adjustments
-import ./moving
 import ./rulings
-import ./signing
-import ./teams { Team, add_team, mull_against_skye, paper_seen_by }
+import ./seasons
 import ./sheets
+import ./signing
+import ./squads
+import ./teams { Team, add_team, mull_against_skye, paper_seen_by }
 
 with scenarios
 

@@ -3,7 +3,7 @@ import calls { Edit }
 import server/backend { Staff, Tx, User }
 import ./access
 import ./account
-import ./namesakes
+import ./naming
 import ./notices
 import ./state { Color, Name, Post, State }
 
@@ -17,7 +17,7 @@ pub fn badge(db: State, id: Str) -> Badge {
   claim if succeeds { result.id == id }
 
   club = db.clubs.get(id) else fail calls.not_found("There's no such club.")
-  Badge { id, name: namesakes.tidy(club.name), island: club.island, color: club.color }
+  Badge { id, name: naming.tidy(club.name), island: club.island, color: club.color }
 }
 
 export query list(db: State) -> List<Badge> by anyone { by_name(db) }
@@ -29,7 +29,7 @@ pub fn by_name(db: State) -> List<Badge> {
     }
   }
 
-  db.clubs.all().keys().map(id => badge(db, id)).sorted_by(club => namesakes.sort_key(club.name))
+  db.clubs.all().keys().map(id => badge(db, id)).sorted_by(club => naming.sort_key(club.name))
 }
 
 pub data ClubPage {
@@ -92,9 +92,9 @@ export mutation update(
 
 // Returns the details as it saved them.
 fn save(edit db: State, id: Str, typed: ClubDetails) -> ClubDetails {
-  (name, island, color) = (namesakes.tidy(typed.name), typed.island, typed.color)
+  (name, island, color) = (naming.tidy(typed.name), typed.island, typed.color)
   for row in db.clubs.all() {
-    if row.key() != id and namesakes.key(row.value().name) == namesakes.key(name) {
+    if row.key() != id and naming.key(row.value().name) == naming.key(name) {
       fail calls.invalid("There's already a club with that name.", field: "name")
     }
   }

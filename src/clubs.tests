@@ -159,8 +159,8 @@ fn play_out(drawn: [Booked]) -> (Text, List<Booked>) {
   (teams["Mull"].id, booked)
 }
 
-// This is written from the ticket. A match brings its season along, unless it's finished and so is
-// a later one.
+// This is written from NOTES.md. A match brings its season along, unless it's finished and so is a
+// later one.
 fn modeled(booked: [Booked]) -> Text {
   own = booked.filter(it => it.pairing is not :without_mull)
   finished = own.filter(it => it.ending is :played | :walkover | :called_off)

@@ -1,9 +1,9 @@
 import test_tabs { BrowserTab, css, open_tab }
 import time { Date }
 import server/scenarios { anonymous, move_clock }
-import ./fixtures { add_match, march }
 import ./account { signed_in }
 import ./duels { Score, cards }
+import ./fixtures { add_match, march }
 import ./main { play }
 import ./matches { terms_of }
 import ./rulings

@@ -2,8 +2,8 @@ import calls { Seen }
 import tasks
 import test_tabs { css, open_tab }
 import server/scenarios { anonymous, becomes_true }
-import ./main { play }
 import ./fixtures { march }
+import ./main { play }
 import ./sheets { Newcomer }
 import ./teams { mull_against_skye }
 

@@ -9,9 +9,9 @@ import ./main { play }
 import ./matches { public_page, terms_of }
 import ./notices { newest_notice }
 import ./rulings
+import ./sheets
 import ./signing
 import ./teams { Team, add_team, mull_against_skye, paper_seen_by, scores_seen_by, sheet_seen_by }
-import ./sheets
 
 with scenarios
 

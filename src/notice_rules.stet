@@ -62,7 +62,7 @@ fn new_notice(before: State, after: State, user_id: Str) -> Text? {
 
 // Anyone can have any name, so a newcomer's notice mustn't read as a clubmate's change of post.
 fn names_appointment(db: State, text: Str, person_id: Str, was: Place?, place: Place) -> Bool {
-  club = namesakes.tidy(db.clubs.get(place.club_id)?.name else return false)
+  club = naming.tidy(db.clubs.get(place.club_id)?.name else return false)
   person = db.names.get(person_id) else ""
   if was is some(it) and it.club_id == place.club_id and it.post is not :applicant {
     text == "{person} is now a {place.post.name} of {club}."

@@ -14,9 +14,9 @@ import ./matches { public_page, terms_of }
 import ./moving
 import ./old_data { play_on_old_data }
 import ./rulings
+import ./seasons { add_season }
 import ./squads
 import ./state { Sheet, Signature }
-import ./seasons { add_season }
 import ./teams { Rivals, Team, archer_id, rivals, sheet_seen_by, signed_in_team }
 
 with scenarios
@@ -196,7 +196,7 @@ test "two witnesses who sign at the same moment open a handicap match with its p
   })
 }
 
-// The first week is in another season, and gives everyone the par that the ticket has for them.
+// The first week is in another season, and each archer's one score in it becomes their par.
 fn barebows_against_recurves(scoring: state.Scoring) -> Text {
   var league = rivals(scoring: :level)
   league.meet("Ann 430, Bo 410, Cal 330", "Dee 555, Ed 515, Flo 480, Gus 400")
@@ -344,7 +344,7 @@ fn saved(history: [Week]) -> State {
   db
 }
 
-// This is written from the ticket. It drops the lowest and the highest score in turn.
+// This is written from NOTES.md. It drops the lowest and the highest score in turn.
 fn modeled(history: [Week], archer: Archer, number: Int) -> Score? {
   var recent = List<Score>()
   for earlier, week in reverse history {

@@ -9,9 +9,9 @@ import ./main { play }
 import ./notices { newest_notice }
 import ./people { invited }
 import ./seasons { add_season }
+import ./sheets
 import ./squads
 import ./teams { mull_against_skye, scores_seen_by, sheet_seen_by }
-import ./sheets
 
 with scenarios
 

@@ -9,9 +9,9 @@ import ./matches { public_page, terms_of }
 import ./moving
 import ./notices { newest_notice }
 import ./seasons { add_season }
+import ./sheets
 import ./signing
 import ./teams { Team, mull_against_skye, sheet_seen_by }
-import ./sheets
 
 with scenarios
 

@@ -4,7 +4,7 @@ import time { Date }
 import server/backend { Now, ServerZone, Staff, Tx }
 import ../share/weeks
 import ./calendar
-import ./namesakes
+import ./naming
 import ./notices
 import ./state { Fixture, Name, Scoring, State }
 
@@ -157,7 +157,7 @@ export mutation set_scoring(
 
 fn check_name_is_free(db: State, id: Str, name: Name) {
   for row in db.seasons.all() {
-    if row.key() != id and namesakes.key(row.value().name) == namesakes.key(name) {
+    if row.key() != id and naming.key(row.value().name) == naming.key(name) {
       fail calls.invalid("There's already a season with that name.")
     }
   }

@@ -8,14 +8,14 @@ import ./duels { Score }
 import ./fixtures { add_match, march }
 import ./main { play }
 import ./matches { public_page, terms_of }
+import ./moving
 import ./posts { holder, let_in }
+import ./rulings
 import ./seasons { add_season }
 import ./sheets { Entries, Newcomer }
 import ./signing
 import ./squad_lists
 import ./squads
-import ./rulings
-import ./moving
 import ./teams { Team, add_team, mull_against_skye, paper_seen_by }
 
 with scenarios

@@ -5,7 +5,7 @@ import ./clubs
 import ./clubs { Badge }
 import ./duels { Pars, Score }
 import ./fixtures
-import ./namesakes
+import ./naming
 import ./pars
 import ./public_squads
 import ./state { State }
@@ -60,6 +60,6 @@ fn list_of(db: State, club_id: Str, known: Pars) -> SquadList {
       has_page: it.has_opened_score,
       par: known.get(it.id),
     })
-    .sorted_by(archer => namesakes.sort_key(archer.name))
+    .sorted_by(archer => naming.sort_key(archer.name))
   SquadList { club: clubs.badge(db, club_id), archers }
 }

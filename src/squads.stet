@@ -3,7 +3,7 @@ import calls { Edit }
 import server/backend { Tx, User }
 import ./access
 import ./access { Viewer }
-import ./namesakes
+import ./naming
 import ./state { max_squad, Name, State }
 
 // An archer retires and isn't removed, so that their record goes on if they come back.
@@ -12,7 +12,7 @@ pub data Archer { key id: Text, name: Name, is_retired: Bool }
 pub fn archers_of(db: State, viewer: Viewer, club_id: Str) -> List<Archer> {
   access.own_squad(db, viewer, club_id)
     .map(((id, saved)) => Archer { id, name: saved.name, is_retired: saved.is_retired })
-    .sorted_by(archer => namesakes.sort_key(archer.name))
+    .sorted_by(archer => naming.sort_key(archer.name))
 }
 
 export query list(user: User, db: State, club_id: Text) -> List<Archer> {
@@ -40,7 +40,7 @@ pub fn enroll(
   squad = access.own_squad(db, viewer, club_id)
   var taken = by_name(squad), ids = List<Text>()
   for typed in names {
-    name = namesakes.tidy(typed)
+    name = naming.tidy(typed)
     if squad.size + ids.size >= max_squad {
       fail calls.invalid("A squad can have up to {max_squad} archers, counting retired ones.")
     }
@@ -48,7 +48,7 @@ pub fn enroll(
     check_name_is_free(taken, name)
     (id, archer) = (tx.new_id(), state.Archer { name })
     db.add_archer(club_id, id, archer, match_id)
-    taken[namesakes.key(name)] = archer
+    taken[naming.key(name)] = archer
     ids.push(id)
   }
 
@@ -66,8 +66,8 @@ export mutation rename(
 
   viewer = access.viewer(db, user)
   saved = archer_to_change(db, viewer, club_id, id)
-  name = namesakes.tidy(change.over(saved.name))
-  if namesakes.key(name) != namesakes.key(saved.name) {
+  name = naming.tidy(change.over(saved.name))
+  if naming.key(name) != naming.key(saved.name) {
     check_name_is_free(by_name(access.own_squad(db, viewer, club_id)), name)
   }
 
@@ -92,12 +92,12 @@ fn archer_to_change(db: State, viewer: Viewer, club_id: Str, id: Str) -> state.A
 }
 
 fn by_name(squad: [(Text, state.Archer)]) -> Map<Text, state.Archer> {
-  Map.of(squad, ((_, it)) => (namesakes.key(it.name), copy it))
+  Map.of(squad, ((_, it)) => (naming.key(it.name), copy it))
 }
 
 // A witness has only the name to tell archers apart by.
 fn check_name_is_free(taken: Map<Text, state.Archer>, name: Str) {
-  archer = taken.get(namesakes.key(name)) else return
+  archer = taken.get(naming.key(name)) else return
   if archer.is_retired {
     fail calls.invalid("{archer.name} has retired. You can bring them back on the club's page.")
   }

@@ -15,7 +15,7 @@ import server/saved_state
 import server/store
 import ../share/rounds { Round }
 import ./duels { Card, Pars }
-import ./namesakes
+import ./naming
 import ./roles { Role }
 
 // A form shows the message that follows each `where`.

@@ -1,4 +1,5 @@
-// Treating names as they read, whatever stray spaces or invisible characters they were typed with.
+// Tidying, comparing and sorting names. They're treated as they read, whatever stray spaces or
+// invisible characters they were typed with.
 import unicode
 import extra/text_order
 
