@@ -1,21 +1,59 @@
 # Archery Between Islands
 
-A league for island archery clubs that can rarely travel. Two clubs shoot the same round at home in an agreed week. Each captain enters the scores and a local witness signs them. When both sheets are signed, the match opens: the top scores meet best against best, and the table follows. A secretary draws the fixtures and rules on matches that go unfinished.
+This is a web app that runs a league for island archery clubs that can rarely travel. Two clubs shoot the same round at home in an agreed week. Each captain enters the scores on a sheet, and a local witness signs it. Nobody outside a club sees its sheet until both are signed, and then the match opens.
+
+Squads can be of different sizes, so both clubs count as many archers as the smaller one has. Their top scores meet in duels, best against best, and the league table follows. A secretary sets the matches, and rules on any that go unfinished.
+
+## A first match
+In this example you play all five people, in one browser. You need Stet, and Node 22.15 or later. Start an empty server from this folder:
+
+    DATA=$(mktemp -d) ADMIN_EMAIL=secretary@example.com ADMIN_PASSWORD=three-gold-arrows stet run
+
+That adds the first secretary, and keeps the data in a new temporary folder. It prints each mail in the terminal, and sends none.
+
+First set the league up, as its secretary.
+1. Open http://127.0.0.1:8080, press **Sign in or join**, and sign in with that address and password.
+2. Go to **Clubs** and then **Accounts**. Invite Cal, Wyn, Kit and Vi, at cal@example.com, wyn@example.com, kit@example.com and vi@example.com.
+3. Go to **Clubs**, press **Add a club**, and add Mull, on the island of Mull. Use **Appoint someone** to make Wyn its witness, and then Cal its captain. Keep to that order, since once a club has a captain, it's the captain who lets people in.
+4. Add Skye in the same way, with Vi as its witness and Kit as its captain.
+5. Go to **Matches**, press **Start a season**, and call it Spring. Then use **Add a match** to set Mull against Skye, with today's date as its week. Leave the scoring as Level and the round as Portsmouth.
+
+Then be each of the others in turn. Find the mail "You're invited" to them in the terminal, and open its link. Set the same password, press **Sign in with it**, and sign in with their address. The front page has a link to what they need to do.
+
+6. As Cal, press **Add an archer** for each of Ann 540, Bo 510, Cy 480 and Dot 450. Choose the day shot, and press **Hand to witness**.
+7. As Wyn, press **Sign as witness** and then **Sign and seal**.
+8. As Kit, you can see that Mull has signed, but not what it shot. Hand in Ed 530, Flo 510 and Gus 470.
+9. As Vi, sign Skye's sheet.
+
+The match opens to everyone, and its page says "The squads were 4 and 3, so the top 3 from each count." Each duel is worth two points, which are split for a tie. So Mull wins 5–1, and Dot is shown as having also shot.
+
+| Mull | Points | Skye |
+|-|-|-|
+| Ann 540 | 2–0 | Ed 530 |
+| Bo 510 | 1–1 | Flo 510 |
+| Cy 480 | 2–0 | Gus 470 |
+
+Go to **League** for the table, where a match that's won is worth two points and a draw is worth one.
+
+| # | Club | Points | Played | Won | Drawn | Lost | Walkovers conceded | Duel points | Share | Form |
+|-|-|-|-|-|-|-|-|-|-|-|
+| 1 | Mull | 2 | 1 | 1 | 0 | 0 | 0 | 5–1 | 83.3% | W |
+| 2 | Skye | 0 | 1 | 0 | 0 | 1 | 0 | 1–5 | 16.7% | L |
+
+Press Ctrl-C to stop the server. For a real league, see "Putting it online".
+
+## Running a season
+The front page tells each person what the league is waiting for from them. Usually the secretary appoints only the captains. Everyone else creates an account and asks to join a club, and its captain lets them in. **Draw fixtures** sets a match between every two clubs at once.
+
+Until a sheet is signed, the two captains can agree another week, or the secretary can move the match. The secretary can also call off an unfinished match, or give a walkover to the only club that has signed once the week is over. Moves and rulings are posted on the public notice board.
 
 A season has level or handicap scoring. In a handicap season, an archer's par is the middle one of their last five scores on the round, and in each duel the lower par gets the difference as a head start. Each archer has a page with their opened scores and their pars.
 
-Until a match opens or is ruled on, its page lists both squads for everyone, with their pars in a handicap season. **An archer who is added on a sheet isn't listed until that match opens, or they have an opened score,** since their name would show who is on a sealed sheet. To have someone listed at once, add them on the club's page before they go on a sheet.
+Until a match opens or is ruled on, its page lists both squads for everyone, with their pars in a handicap season. An archer who is added on a sheet, as in the example, isn't listed until that match opens or they have an opened score, since their name would show who is on a sealed sheet. To have someone listed at once, add them on the club's page before they go on a sheet.
 
 **Pars can be gamed.** A club can lower its pars by shooting badly or holding scores back, or shed one by entering an archer as new. Nothing here prevents that. So the promise about walkovers, below, takes other matches' results as given.
 
 NOTES.md has the rules, who may do what, and the open questions.
-
-## Starting it
-    ADMIN_EMAIL=you@example.com ADMIN_PASSWORD=… stet run --watch    # serves http://127.0.0.1:8081
-    stet prove
-    stet test --scripts
-
-Those two settings add the first secretary. Sign in, and the front page says what to do next: add the clubs, appoint their captains, and draw a season. Everyone else asks to join, and their captain lets them in. `stet run` prints each mail that it would send, including the codes to join. It and the tests need Node 22.15 or later.
 
 ## What's proved
 The proofs are about accounts. They don't stop one person from holding two, so a captain could be their own witness.
@@ -110,13 +148,14 @@ Everything else, including the whole page, that a proper request is accepted, ac
 - The table, the pars, the choice of season and a club's matches are compared with plain models, on generated seasons. So is whose hands a sheet is in, as its match moves.
 - A club's page is measured in Chromium, at every 40 pixels from 360 to 1320, with addresses of up to 254 characters.
 - Some tests start on data that earlier builds saved, which is in the folders test/before_*/. They're from before handicaps, squad lists, tidy names and counted moves.
+- src/first_match.tests follows the steps of "A first match" through the page.
 - The scripts in test/ run 40 clubs, squads of 500, and a club of 100 people who are all mailed, through the built server.
 
 ## Finding your way
 - src/ is the server. Begin with state.stet for the data, rules.stet, access.stet for who may do what, and the claims in main.stet. Most other files export one feature's queries and mutations, and have a .tests file beside them.
 - site/ is the page, which starts in site/src/app.stet. share/ has what both use, such as the list of rounds.
 - The tables are extra/data_table. The duels, those who also shot and a sheet's scores are plain lists, since their order is their meaning and mustn't be sorted away. So are a match's squads, which are just names in a fixed order, with perhaps a par. Scores are typed in an ordinary form, and not in data_table's grid, so that a whole sheet is saved at once and is easy to fill in on a phone.
-- Run `stet accept` after changing a saved type.
+- `stet run --watch` serves http://127.0.0.1:8081 as you edit. Check a change with `stet prove` and `stet test --scripts`, and run `stet accept` after changing a saved type.
 
 ## Putting it online
 Stet's pages are experimental.
