@@ -51,19 +51,12 @@ A season has level or handicap scoring. In a handicap season, an archer's par is
 
 Until a match opens or is ruled on, its page lists both squads for everyone, with their pars in a handicap season. An archer who is added on a sheet, as in the example, isn't listed until that match opens or they have an opened score, since their name would show who is on a sealed sheet. To have someone listed at once, add them on the club's page before they go on a sheet.
 
-**Pars can be gamed.** A club can lower its pars by shooting badly or holding scores back, or shed one by entering an archer as new. Nothing here prevents that. So the promise about walkovers, below, takes other matches' results as given.
-
-NOTES.md has the rules, who may do what, and the open questions.
+NOTES.md says who may do what, and has the rest of the rules.
 
 ## What's proved
-The proofs are about accounts. They don't stop one person from holding two, so a captain could be their own witness.
+Stet proves the claims in the code for every input, where a test only tries some. It's proved that nobody outside a club is sent its sheet until both are signed, that a signed sheet never changes, that both clubs count the same number of archers, and that each duel awards exactly two points. What the page shows is only tested.
 
-**A secretary can still get into a club by unseating every captain, but not quietly.** When a secretary unseats a captain, takes someone out or brings someone in, it's posted on the notice board. It's also mailed to the club's people and to that person, even if they've been disabled. A newcomer's notice says that they were brought in from outside, whatever their name, and its mail adds their address. The mail is only tested.
-
-That tells the club, but there are things that it can't prevent:
-- Whoever is brought in can read the sealed sheets at once, before anyone has read the mail.
-- The secretary chooses the name and the address of an account that they invite, and can choose an address that looks like a clubmate's. Nothing shows whose it really is.
-- There's a quieter way, with help from inside, or from a second account that got in earlier. A secretary can make any of a club's people a captain, which is posted but not mailed. That captain can then remove the others and let the secretary in, with no notice or mail.
+This section says exactly how far each proof goes. "Known limits" has what they can't prevent.
 
 **Comparing two sheets** (src/duels.stet), for any scores and pars:
 - Both clubs count as many archers as the smaller squad has. They're the top scores as shot, paired best against best. Clubmates with the same score stand lowest par first, and then those with none.
@@ -73,25 +66,18 @@ That tells the club, but there are things that it can't prevent:
 
 That clubmates with the same score and par stand by name, ignoring stray spaces, is only tested.
 
-**Pars** (src/pars.stet).
+**Pars** (src/pars.stet and src/club_record.stet).
 - Given a club's scores with the latest first, each archer's par is the middle one of their own last five, or the higher of two middle ones. With no scores they have none.
 - An earlier match counts toward a par just when it's on the same round, and both its sheets were signed before this match's week began, in the league's time zone. "Latest" goes by the matches' weeks.
 - What's on a sealed sheet makes no difference to any par. Neither a par nor an archer's page reads one, or a squad.
 
 That those steps are put together rightly, with each club's own scores, is only tested. So is what the captain's form and an archer's page show.
 
-**Sealed sheets** (the claims in src/main.stet, and src/access.stet). These cover routes that are added later too, apart from the gaps below.
+**Sealed sheets** (the claims in src/main.stet, and src/access.stet). These cover routes that are added later too, apart from the gaps under "Known limits".
 - A saved sheet is only read for someone who has been let into its club, or once both sheets are signed. A squad is only read for its club's people, for the lists on a match's page, and by the upgrade's code. Apart from the checks on saved data, no other code reads or even counts them.
 - Saving a sheet, sending it back and changing a squad change none of the league's other tables. Signing saves only the witness's id, their name and the time. If it opens a handicap match it also saves the pars, which come from matches that were open already. No other mutation can read a sealed sheet or a squad.
 - Mail about a match has nothing from a sheet in it. When a sheet is saved or sent back, only its own club's officers are mailed, and a signature is only mailed when it opens the match.
 - As a second check, src/secrecy.stet shows that replacing or removing a sealed sheet changes nothing that an outsider is told on a match's page, including its lists. That takes the squads as given.
-
-The gaps in those proofs:
-- An archer's id, which is in their link, has the time at which they were added. So once a sheet's newcomer has an opened score in another match, it can show that they were on the sealed sheet. It doesn't show their score.
-- The upgrade's code (src/old_squads.stet) finds archers' ids, including those of a sealed sheet's newcomers. No route calls it today, but no claim would stop one.
-- Nothing is proved of how long a reply takes, or of when a screen refreshes.
-- Whoever can read the server's disk can read every sheet. That none is written to the log is only tested.
-- A captain's browser keeps what they've typed until it's saved or they sign out. That no other account is shown it is only tested.
 
 **Squad lists** (src/squad_lists.stet and src/public_squads.stet).
 - The server gives a match's lists just when it has neither a result nor a ruling.
@@ -100,7 +86,7 @@ The gaps in those proofs:
 - A listed par is the one that signing would save at that moment, and a level match has none.
 - Adding, renaming, retiring or bringing back an archer changes no result.
 
-The order, the links, that an opened score is enough to be listed, and what the page shows are only tested. So is the choice of which archers to hold back from before there were lists (src/old_squads.stet). It can't cover the newcomers on a draft whose match was removed before the upgrade, who are listed like anyone else.
+The order, the links, that an opened score is enough to be listed, and what the page shows are only tested. So is the choice of which archers to hold back from before there were lists (src/old_squads.stet).
 
 **Signing** (src/signing.stet). A signature is only ever added to a sheet whose day, remarks, names and scores are the ones that the witness's call says they were shown. That the page shows them, and sends back what it showed, is only tested. It's proved that the server only offers a sheet for signing if its day is in the agreed week, and it was handed in since the match last moved.
 
@@ -121,16 +107,16 @@ The order, the links, that an opened score is enough to be listed, and what the 
 
 **Who may do what** (src/access.stet). A caller counts as a secretary just when their account has that role, and each post allows just the actions in a club that NOTES.md gives it. In a club's list of people, only its captains and the secretary see the email addresses. Disabling an account ends its post. A secretary may bring someone into a club just when it has no captain, or they're one of its captains. That each route asks about the right action is only tested, except where a rule above covers it.
 
-**From the sheets to the table** (src/matches.stet, src/standings.stet and src/league.stet).
+**From the sheets to the table** (src/results.stet, src/match_page.stet, src/standings.stet and src/league.stet).
 - A match has a result just when both of its sheets are signed. It's the comparison of those two, each under its own club and with its saved pars, and it's what the match's page is sent. With no pars saved, as in a level season, each duel goes to the higher score.
 - The club with more duel points wins. A walkover is a win and a loss with no duels, and a match with neither a result nor a walkover doesn't count.
 - A season's table has the clubs that have a match in it, and counts each of its matches once. A club gets two points for a win and one for a draw, plus its adjustment.
 - A club's share is its part of the duel points, to the nearest tenth of a percent. Clubs are ordered by points, then by fewer walkovers conceded and then by share, and level clubs share a place.
-- Conceding a walkover never puts a club higher than signing would have: whatever the duels, each club that would have been ahead of it still is. This takes the other matches' results as given, though scores that are held back can change later pars. It says nothing of a match that's left overdue or called off.
+- Conceding a walkover never puts a club higher than signing would have: whatever the duels, each club that would have been ahead of it still is. This takes the other matches' results as given, and says nothing of a match that's left overdue or called off.
 
 Choosing the season, adding up a club's adjustments, that no club is listed twice, and the columns for matches played and form are only tested.
 
-**A club's matches** (src/matches.stet). The server gives a club's page every match that the club has yet to finish, under its own season. Which other seasons and matches it gives, their order and what the page shows are only tested.
+**A club's matches** (src/matches.stet and src/seasons.stet). The server gives a club's page every match that the club has yet to finish, under its own season. Which other seasons and matches it gives, their order and what the page shows are only tested.
 
 ## What's checked as it runs
 A call that would break one of these is refused, and saves nothing.
@@ -141,7 +127,7 @@ A call that would break one of these is refused, and saves nothing.
 - A new name for an archer or a club has no space at either end, no two together and no line break.
 
 ## What's only tested
-Everything else, including the whole page, that a proper request is accepted, accounts, the draw, archers' averages and that mail arrives. The tests run the real server and page for several people at once, with stale screens, races, lost replies and crashes.
+Everything else is only tested. That includes the whole page, that a proper request is accepted, accounts, the draw, archers' averages and that mail arrives. The tests run the real server and page for several people at once, with stale screens, races, lost replies and crashes.
 - Three tests play matches twice with different sheets, and compare what outsiders are sent. One varies everything on a sheet, and has a former captain and matches that are moved, overdue, awarded and called off.
 - src/callers.tests has twelve kinds of person send every call that isn't open to all. It covers the routes that the access test notes as not tested for some callers.
 - Who is mailed a notice, and whether with an address, is tested for each thing that a secretary can do to someone in each post.
@@ -151,8 +137,44 @@ Everything else, including the whole page, that a proper request is accepted, ac
 - src/first_match.tests follows the steps of "A first match" through the page.
 - The scripts in test/ run 40 clubs, squads of 500, and a club of 100 people who are all mailed, through the built server.
 
+## Known limits
+**Fair play**
+- The proofs are about accounts. They don't stop one person from holding two, so a captain could be their own witness.
+- Holding back a losing sheet pays until the secretary gives the walkover. The loss isn't in the table while the match is overdue, or if it's called off.
+- Pars can be gamed. A club can lower its pars by shooting badly or holding scores back, or shed one by entering an archer as new. So a club that concedes a walkover might still gain by it in a later handicap match.
+
+**Trusting the secretary**
+- A secretary can get into a club by unseating every captain. Each step is posted on the notice board, and mailed to the club's people and to the person concerned. But whoever is brought in can read the sealed sheets at once, before anyone has read the mail.
+- A newcomer's notice says that they came from outside, and its mail adds their address. But the secretary chooses the name and the address of an account that they invite, and can choose ones that look like a clubmate's. Nothing shows whose it really is.
+- There's a quieter way in, with help from inside, or from a second account that got in earlier. A secretary can make any of a club's people a captain, which is posted but not mailed. That captain can then remove the others and let the secretary in, with no notice or mail.
+- Making someone a secretary isn't posted, though they can then demote or disable every other secretary.
+
+**Sealed sheets**
+- An archer's id, which is in their link, has the time at which they were added. So once a sheet's newcomer has an opened score in another match, it can show that they were on the sealed sheet. It doesn't show their score.
+- The upgrade's code (src/old_squads.stet) finds archers' ids, including those of a sealed sheet's newcomers. No route calls it today, but no claim would stop one.
+- Nothing is proved of how long a reply takes, or of when a screen refreshes.
+- Whoever can read the server's disk can read every sheet. That none is written to the log is only tested.
+- A captain's browser keeps what they've typed until it's saved or they sign out. That no other account is shown it is only tested.
+
+**Squads and names**
+- An archer who was added on a sheet whose match was then removed isn't listed until they have an opened score.
+- The upgrade to squad lists had to guess who was added on a sealed sheet. So it holds back some archers who were added on the club's page, and lists the newcomers on a draft whose match had already been removed.
+- Straight and curly apostrophes make different names. So "O'Neil" and "O’Neil" can be added as two archers, each with their own par.
+
+**Mail**
+- A notice's mail is dropped if the relay is down for three days, and only the server's log says so.
+- Proposals of another week are mailed without limit, so a captain can flood a rival's mailbox or use up the relay's allowance.
+
+**The page**
+- A sign-in expires after 30 days, and a reload after that can erase unsaved typing. Signing in again on the same screen keeps it.
+- A link in a reason, or a long season name, can make a phone's page scroll sideways.
+- A hand-made sign-in link, such as `/sign-in?for_match=..%2F..%2F%2Fevil.example`, can panic the page for someone who is signed in.
+
 ## Finding your way
 - src/ is the server. Begin with state.stet for the data, rules.stet, access.stet for who may do what, and the claims in main.stet. Most other files export one feature's queries and mutations, and have a .tests file beside them.
+- A match goes through sheets.stet, signing.stet, results.stet and duels.stet, and then reaches the table in standings.stet and league.stet.
+- old_squads.stet and old_moves.stet each upgrade an earlier build's data once, as the server starts. Both read it through old_data.stet.
+- AGENTS.md says what to keep to when you change the code, and where the tests' helpers are.
 - site/ is the page, which starts in site/src/app.stet. share/ has what both use, such as the list of rounds.
 - The tables are extra/data_table. The duels, those who also shot and a sheet's scores are plain lists, since their order is their meaning and mustn't be sorted away. So are a match's squads, which are just names in a fixed order, with perhaps a par. Scores are typed in an ordinary form, and not in data_table's grid, so that a whole sheet is saved at once and is easy to fill in on a phone.
 - `stet run --watch` serves http://127.0.0.1:8081 as you edit. Check a change with `stet prove` and `stet test --scripts`, and run `stet accept` after changing a saved type.
