@@ -224,7 +224,7 @@ fn save_game(edit db: State, id: Str, week: Date, game: Game) {
   }
 }
 
-// This is written from NOTES.md, and calls none of the league's code.
+// This is written from README.md and NOTES.md, and calls none of the league's code.
 fn modeled(club: Island, games: [Game], penalties: [Penalty]) -> (Record, List<Finish>) {
   var finishes = List<Finish>(), scored = 0, conceded = 0, walkovers_conceded = 0
   for game in games {

@@ -344,7 +344,7 @@ fn saved(history: [Week]) -> State {
   db
 }
 
-// This is written from NOTES.md. It drops the lowest and the highest score in turn.
+// This is written from README.md. It drops the lowest and the highest score in turn.
 fn modeled(history: [Week], archer: Archer, number: Int) -> Score? {
   var recent = List<Score>()
   for earlier, week in reverse history {
